@@ -1,0 +1,14 @@
+# Notes
+
+## Open questions about the spec
+- Does a network with no nodes count as connected? It has no pieces, and "one fewer" would be -1, so connecting it adds nothing.
+- Do a ring's shortcuts replace ring edges, or come on top of them? They come on top, so that the planted neighborhoods stay whole.
+- May a connecting edge join communities whose link chance is zero? The spec forbids only *drawn* edges there, and such a network couldn't be connected otherwise, so it may.
+
+## Rules that must always hold
+1. No edge is repeated or joins a node to itself, whatever random numbers I supply.
+2. Communities with a link chance of zero get no drawn edges between them, and a chance of one gives them all.
+3. Connecting a network leaves it in one piece, keeps what was drawn, and adds exactly one fewer edge than there were pieces, each marked as an addition.
+4. The truth that I'm given is the truth that was planted: labels, edge kinds and expected counts describe how the edges were really drawn.
+5. The same model and the same random numbers give me the same network.
+6. A sparse network is cheap: I pay for the edges that are there, and not for those that are absent.
