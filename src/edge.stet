@@ -1,0 +1,15 @@
+// Nodes and edges. A network's nodes are numbered from 0.
+
+// Node numbers fit in 32 signed bits, as most graph tools expect, and so a count of pairs of nodes
+// fits in an Int.
+pub const max_nodes = 2_147_483_647
+
+pub type NodeCount = Int where 0 <= it <= max_nodes
+
+// Says why an edge is there.
+pub type Kind =
+  | within   // It was drawn between two members of one community.
+  | between  // It was drawn between members of different communities.
+
+// An edge has no direction, so its smaller node always comes first.
+pub data Edge { low: u32, high: u32, kind: Kind } where low < high

@@ -1,0 +1,18 @@
+// The random numbers that a caller supplies, and what's made from them.
+
+import random
+
+// An endless supply of random numbers. All 64 bits of each should be random, though any numbers at
+// all give a valid network.
+pub trait Source { bits(edit self) -> u64 }
+
+pub random.Rng is Source {
+  fn bits(edit self) -> u64 { @next() }
+}
+
+// Scales random bits to a number between 0 and 1. It's never 0 or 1, so its logarithm is finite
+// and negative.
+pub fn fraction(bits: u64) -> F64 { (F64(Int(bits >> 12)) + 0.5) * F64.epsilon() }
+
+expect fraction(0) > 0.0 and fraction(u64.max_value()) < 1.0
+expect fraction(1 << 63).is_near(0.5, 1e-15)

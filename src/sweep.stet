@@ -1,0 +1,39 @@
+// Links each of a run of pairs with the same chance, without visiting the pairs that it leaves out.
+// The number of absent edges before the next one has a geometric distribution, so one random number
+// decides the whole jump (Batagelj and Brandes, "Efficient generation of large random networks").
+
+import ./edge { Edge, Kind }
+import ./pairs { Pairs }
+import ./source { Source, fraction }
+
+pub type Chance = F64 where 0.0 <= it <= 1.0
+
+// The pairs that are numbered from at up to end are still to be decided.
+pub type Sweep { pairs: Pairs, at: Int, end: Int, chance: Chance, log_of_miss: F64, kind: Kind }
+  where 0 <= at <= end <= pairs.size()
+
+// Sweeps all of the pairs.
+pub fn Sweep.new(pairs: Pairs, chance: Chance, kind: Kind) -> Sweep {
+  // log1p stays accurate for a chance so small that 1 - chance would round to 1.
+  Sweep { pairs, at: 0, end: pairs.size(), chance, log_of_miss: (-chance).log1p(), kind }
+}
+
+// Returns the next edge, or none if there are no more.
+pub fn Sweep.next<S: Source>(edit self, edit source: S) -> Edge? {
+  gap = @draw_gap(edit source) else {
+    @at = @end
+    return none
+  }
+
+  (low, high) = @pairs.at(@at + gap)
+  @at += gap + 1
+  Edge { low, high, kind: @kind }
+}
+
+// Returns how many pairs to leave out before the next edge, or none to leave out all the rest.
+// Chances of 0 and 1 are decided without arithmetic, so that no rounding can affect them.
+fn Sweep.draw_gap<S: Source>(self, edit source: S) -> Int? {
+  if @at == @end or @chance == 0.0 { return none }
+  if @chance == 1.0 { return 0 }
+  (fraction(source.bits()).ln() / @log_of_miss).to_int(0, @end - @at - 1)
+}
