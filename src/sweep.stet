@@ -3,7 +3,7 @@
 // decides the whole jump (Batagelj and Brandes, "Efficient generation of large random networks").
 
 import ./edge { Edge, Kind }
-import ./pairs { Pairs }
+import ./pairs { Pairs, Span }
 import ./source { Source, fraction }
 
 pub type Chance = F64 where 0.0 <= it <= 1.0
@@ -17,6 +17,8 @@ pub fn Sweep.new(pairs: Pairs, chance: Chance, kind: Kind) -> Sweep {
   // log1p stays accurate for a chance so small that 1 - chance would round to 1.
   Sweep { pairs, at: 0, end: pairs.size(), chance, log_of_miss: (-chance).log1p(), kind }
 }
+
+pub fn Sweep.empty() -> Sweep { Sweep(:among(Span { start: 0, end: 0 }), 0.0, :within) }
 
 // Returns the next edge, or none if there are no more.
 pub fn Sweep.next<S: Source>(edit self, edit source: S) -> Edge? {

@@ -1,7 +1,6 @@
 import random
 import ./edge { max_nodes }
-import ./helpers { Counting, Repeating, is_likely }
-import ./pairs { Span }
+import ../tests/helpers { Counting, Repeating, is_likely }
 
 fn swept<S: Source>(node_count: Int, chance: Chance, edit source: S) -> List<Edge> {
   var sweep = Sweep(:among(Span { start: 0, end: node_count }), chance, :within)

@@ -1,7 +1,7 @@
 // What the tests of several modules share.
 
+import planted { Edge, Model, Source }
 import random
-import ./source { Source }
 
 // Supplies the given numbers over and over, however far from random they are. With none, it
 // supplies zeros.
@@ -29,4 +29,20 @@ pub Counting is Source {
 pub fn is_likely(successes: Int, trials: Int, chance: F64) -> Bool {
   mean = F64(trials) * chance
   (F64(successes) - mean).abs() <= 5.0 * (mean * (1.0 - chance)).sqrt()
+}
+
+pub fn streamed<S: Source>(model: Model, edit source: S) -> List<Edge> {
+  var stream = model.stream(), edges = List<Edge>()
+  while stream.next(edit source) is some(edge) { edges.push(edge) }
+  expect stream.next(edit source) is none
+  edges
+}
+
+pub fn pairs_of(edges: [Edge]) -> Set<(Int, Int)> {
+  Set.of(edges.map(edge => (Int(edge.low), Int(edge.high))))
+}
+
+// Whether each edge joins two different nodes of the network, and no two join the same ones.
+pub fn is_simple(node_count: Int, edges: [Edge]) -> Bool {
+  edges.all(edge => edge.low < edge.high < node_count) and pairs_of(edges).size == edges.size
 }

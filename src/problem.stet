@@ -1,0 +1,32 @@
+// Why a model was refused.
+
+import ./edge { NodeCount, max_nodes }
+import ./sweep { Chance }
+
+pub type Problem =
+  | negative_count(Int)
+  | too_many_nodes
+  | not_a_chance(F64)
+  | wrong_matrix_size
+  | not_symmetric(Int, Int)  // It holds the two communities that disagree.
+
+pub Problem is Shown {
+  fn text(self) -> Text {
+    match self {
+      :negative_count(count) => "a count can't be negative, but one is {count}"
+      :too_many_nodes => "a network can have at most {max_nodes} nodes"
+      :not_a_chance(number) => "a chance has to be from 0 to 1, but one is {number}"
+      :wrong_matrix_size => "the chances need a row and a column for each community"
+      :not_symmetric(a, b) => "chances[{a}][{b}] has to equal chances[{b}][{a}]"
+    }
+  }
+}
+
+pub fn checked_node_count(count: Int) -> NodeCount fails Problem {
+  if count < 0 { fail :negative_count(count) }
+  NodeCount.of(count) else fail :too_many_nodes
+}
+
+pub fn checked_chance(number: F64) -> Chance fails Problem {
+  Chance.of(number) else fail :not_a_chance(number)
+}

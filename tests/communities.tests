@@ -1,0 +1,111 @@
+import planted { max_nodes }
+import random
+import ./helpers { Counting, Repeating, is_likely, is_simple, pairs_of, streamed }
+
+type Few = Int where 0 <= it <= 5
+type Sizes = List<Few> where it.size <= 5
+
+table Odds | chance: F64 {
+  zero     | 0.0
+  small    | 0.1
+  even     | 0.5
+  one      | 1.0
+}
+
+fn plain_labels(sizes: [Int]) -> List<Int> {
+  var labels = List<Int>()
+  for community, size in sizes { labels.grow_by(size, community) }
+  labels
+}
+
+// Looks at every pair of nodes, and expects what the spec promises whatever the random numbers.
+fn expect_rules_hold(sizes: [Int], edges: [planted.Edge], chance_of: fn(Int, Int) -> F64) {
+  labels = plain_labels(sizes)
+  expect is_simple(labels.size, edges)
+  expect edges.all(edge => (edge.kind == :within) == (labels[edge.low] == labels[edge.high]))
+
+  pairs = pairs_of(edges)
+  for high in 0..labels.size {
+    for low in 0..high {
+      chance = chance_of(labels[low], labels[high])
+      if chance == 0.0 { expect not pairs.has((low, high)) }
+      if chance == 1.0 { expect pairs.has((low, high)) }
+    }
+  }
+}
+
+test "two chances keep the rules" (few: Sizes, within: Odds, between: Odds, numbers: List<u64>) {
+  sizes = few.map(size => Int(size))
+  var source = Repeating { numbers }
+  edges = streamed(planted.communities(sizes, within.chance, between.chance), edit source)
+  expect_rules_hold(sizes, edges, (a, b) => if a == b { within.chance } else { between.chance })
+}
+
+test "a matrix keeps the rules" (few: Sizes, odds: [[Odds; 5]; 5], numbers: List<u64>) {
+  sizes = few.map(size => Int(size))
+  chances = List.filled_by(sizes.size, a => {
+    List.filled_by(sizes.size, b => odds[min(a, b)][max(a, b)].chance)
+  })
+
+  var source = Repeating { numbers }
+  edges = streamed(planted.communities_by_matrix(sizes, chances), edit source)
+  expect_rules_hold(sizes, edges, (a, b) => chances[a][b])
+}
+
+fn expect_frequencies(model: planted.Model, sizes: [Int], chance_of: fn(Int, Int) -> F64) {
+  var rng = random.new(3), seen = Map<(Int, Int), Int>()
+  for _ in 0..4000 {
+    for pair in pairs_of(streamed(model, edit rng)) { seen.increment(pair) }
+  }
+
+  labels = plain_labels(sizes)
+  for high in 0..labels.size {
+    for low in 0..high {
+      expect is_likely(seen.get((low, high)) else 0, 4000, chance_of(labels[low], labels[high]))
+    }
+  }
+}
+
+test "each pair is linked as often as its two chances say" {
+  model = planted.communities([4, 0, 3, 2], within: 0.6, between: 0.15)
+  expect_frequencies(model, [4, 0, 3, 2], (a, b) => if a == b { 0.6 } else { 0.15 })
+}
+
+test "each pair is linked as often as its matrix says" {
+  chances: List<List<F64>> = [[0.7, 0.05, 0.4], [0.05, 0.2, 0.9], [0.4, 0.9, 0.55]]
+  model = planted.communities_by_matrix([4, 3, 2], chances)
+  expect_frequencies(model, [4, 3, 2], (a, b) => chances[a][b])
+}
+
+test "the largest network costs only its edges" {
+  model = planted.communities([1 << 30, (1 << 30) - 1], within: 1e-15, between: 1e-16)
+  var source = Counting { rng: random.new(4) }
+  edges = streamed(model, edit source)
+  expect model.node_count() == max_nodes and is_simple(max_nodes, edges)
+  expect is_likely(edges.count(edge => edge.kind == :between), (1 << 60) - (1 << 30), 1e-16)
+  expect source.used == edges.size + 3
+}
+
+test "many communities don't cost a number for each two of them" {
+  var source = Counting { rng: random.new(5) }
+  edges = streamed(planted.communities(List.filled(20_000, 3), 0.1, 1e-6), edit source)
+  expect source.used <= edges.size + 2 * 20_000
+}
+
+test "sizes that make no network are refused" {
+  expect planted.communities([3, -1], 0.5, 0.5) fails :negative_count(-1)
+  expect planted.communities([1, each(max_nodes, Int.max_value())], 0.5, 0.5) fails :too_many_nodes
+}
+
+test "a number that isn't a chance is refused" {
+  number = each(-0.1, 1.1, F64.nan(), F64.infinity())
+  expect planted.communities([2], number, 0.5) fails :not_a_chance(_)
+  expect planted.communities([2], 0.5, number) fails :not_a_chance(_)
+  expect planted.communities_by_matrix([2], [[number]]) fails :not_a_chance(_)
+}
+
+test "a matrix has to be square and symmetric" {
+  expect planted.communities_by_matrix([2, 2], [[0.5, 0.5]]) fails :wrong_matrix_size
+  expect planted.communities_by_matrix([2, 2], [[0.5, 0.5], [0.5]]) fails :wrong_matrix_size
+  expect planted.communities_by_matrix([2, 2], [[0.5, 0.1], [0.2, 0.5]]) fails :not_symmetric(0, 1)
+}
