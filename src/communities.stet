@@ -1,7 +1,7 @@
 // Communities with link chances between them, also known as the stochastic block model.
 
 import ./edge { Edge, NodeCount }
-import ./pairs { Grid, Span }
+import ./pairs { Grid, Pairs, Span }
 import ./problem { Problem, checked_chance, checked_node_count }
 import ./source { Source }
 import ./sweep { Chance, Sweep }
@@ -52,6 +52,12 @@ pub fn Communities.members(self, community: Size) -> Span {
   Span { start: @bounds[community], end: @bounds[community + 1] }
 }
 
+pub fn Communities.community_of(self, node: Int) -> Size {
+  require 0 <= node < @node_count()
+
+  @bounds[1..].partition_point(end => end <= node)
+}
+
 fn Communities.chance(self, a: Size, b: Size) -> Chance {
   require a < @count(), b < @count()
 
@@ -59,6 +65,39 @@ fn Communities.chance(self, a: Size, b: Size) -> Chance {
     :uniform(uniform) => if a == b { uniform.within } else { uniform.between }
     :matrix(matrix) => matrix[a][b]
   }
+}
+
+// The expected number of edges with one end in a and the other in b, which may be the same.
+pub fn Communities.expected_edges(self, a: Size, b: Size) -> F64 {
+  require a < @count(), b < @count()
+
+  pairs = if a == b {
+    Pairs.among(@members(a))
+  } else {
+    Pairs.across(Grid { lows: @members(min(a, b)), highs: @members(max(a, b)) })
+  }
+
+  F64(pairs.size()) * @chance(a, b)
+}
+
+pub fn Communities.expected_within(self) -> F64 {
+  var total = 0.0
+  for community in 0..@count() { total += @expected_edges(community, community) }
+  total
+}
+
+pub fn Communities.expected_between(self) -> F64 {
+  var total = 0.0
+  for community in 0..@count() {
+    members = @members(community)
+    if @chances is :uniform(uniform) {
+      total += F64(members.start * members.size()) * uniform.between
+    } else {
+      for earlier in 0..community { total += @expected_edges(earlier, community) }
+    }
+  }
+
+  total
 }
 
 // Takes each community in turn, and sweeps its pairs with each earlier community and then its own

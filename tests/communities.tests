@@ -18,6 +18,10 @@ fn plain_labels(sizes: [Int]) -> List<Int> {
   labels
 }
 
+fn symmetric(size: Int, odds: [[Odds; 5]; 5]) -> List<List<F64>> {
+  List.filled_by(size, a => List.filled_by(size, b => odds[min(a, b)][max(a, b)].chance))
+}
+
 // Looks at every pair of nodes, and expects what the spec promises whatever the random numbers.
 fn expect_rules_hold(sizes: [Int], edges: [planted.Edge], chance_of: fn(Int, Int) -> F64) {
   labels = plain_labels(sizes)
@@ -43,10 +47,7 @@ test "two chances keep the rules" (few: Sizes, within: Odds, between: Odds, numb
 
 test "a matrix keeps the rules" (few: Sizes, odds: [[Odds; 5]; 5], numbers: List<u64>) {
   sizes = few.map(size => Int(size))
-  chances = List.filled_by(sizes.size, a => {
-    List.filled_by(sizes.size, b => odds[min(a, b)][max(a, b)].chance)
-  })
-
+  chances = symmetric(sizes.size, odds)
   var source = Repeating { numbers }
   edges = streamed(planted.communities_by_matrix(sizes, chances), edit source)
   expect_rules_hold(sizes, edges, (a, b) => chances[a][b])
@@ -77,6 +78,47 @@ test "each pair is linked as often as its matrix says" {
   expect_frequencies(model, [4, 3, 2], (a, b) => chances[a][b])
 }
 
+test "labels follow the sizes, even with empty communities" (few: Sizes) {
+  sizes = few.map(size => Int(size))
+  model = planted.communities(sizes, 0.5, 0.5)
+  expect model.labels().map(label => Int(label)) == plain_labels(sizes)
+  expect model.community_count() == sizes.size and model.node_count() == sizes.sum()
+}
+
+// Adds up the chance of each pair, one at a time.
+fn expect_counts(model: planted.Model, sizes: [Int], chance_of: fn(Int, Int) -> F64) {
+  labels = plain_labels(sizes)
+  var sums = [[0.0; 5]; 5], within = 0.0, between = 0.0
+  for high in 0..labels.size {
+    for low in 0..high {
+      (a, b) = (labels[low], labels[high])
+      sums[a][b] += chance_of(a, b)
+      if a == b { within += chance_of(a, b) } else { between += chance_of(a, b) }
+    }
+  }
+
+  expect model.expected_edges_of(:within).is_near(within, 1e-9)
+  expect model.expected_edges_of(:between).is_near(between, 1e-9)
+  expect model.expected_edges().is_near(within + between, 1e-9)
+  for a in 0..sizes.size {
+    for b in 0..sizes.size {
+      expect model.expected_edges_between(a, b).is_near(sums[min(a, b)][max(a, b)], 1e-9)
+    }
+  }
+}
+
+test "expected counts are sums of two chances" (few: Sizes, within: Odds, between: Odds) {
+  sizes = few.map(size => Int(size))
+  model = planted.communities(sizes, within.chance, between.chance)
+  expect_counts(model, sizes, (a, b) => if a == b { within.chance } else { between.chance })
+}
+
+test "expected counts are sums of a matrix's chances" (few: Sizes, odds: [[Odds; 5]; 5]) {
+  sizes = few.map(size => Int(size))
+  chances = symmetric(sizes.size, odds)
+  expect_counts(planted.communities_by_matrix(sizes, chances), sizes, (a, b) => chances[a][b])
+}
+
 test "the largest network costs only its edges" {
   model = planted.communities([1 << 30, (1 << 30) - 1], within: 1e-15, between: 1e-16)
   var source = Counting { rng: random.new(4) }
@@ -84,6 +126,8 @@ test "the largest network costs only its edges" {
   expect model.node_count() == max_nodes and is_simple(max_nodes, edges)
   expect is_likely(edges.count(edge => edge.kind == :between), (1 << 60) - (1 << 30), 1e-16)
   expect source.used == edges.size + 3
+  expect model.community_of((1 << 30) - 1) == 0 and model.community_of(1 << 30) == 1
+  expect model.expected_edges().is_near(1268.2136, 0.001)
 }
 
 test "many communities don't cost a number for each two of them" {

@@ -1,0 +1,22 @@
+import planted { Model }
+import random
+import ./helpers { streamed }
+
+fn models() -> List<Model> { [planted.communities([30, 20], within: 0.3, between: 0.02)] }
+
+test "the same numbers give the same network, streamed or whole" (seed: u32) {
+  for model in models() {
+    var first = random.new(seed), second = random.new(seed)
+    edges = model.generate(edit first).edges
+    expect edges == streamed(model, edit second)
+
+    // The generator has moved on, so the next network is another one.
+    expect edges != model.generate(edit first).edges
+  }
+}
+
+test "edges are counted by kind" {
+  var rng = random.new(1)
+  network = planted.communities([3, 4], within: 1.0, between: 1.0).generate(edit rng)
+  expect network.count_of(:within) == 9 and network.count_of(:between) == 12
+}
