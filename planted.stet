@@ -9,6 +9,7 @@ pub module
 import ./src/communities as community_model { Communities }
 import ./src/edge as edge_types
 import ./src/problem
+import ./src/ring as ring_model { Ring }
 import ./src/source as sources
 
 pub const max_nodes = edge_types.max_nodes
@@ -24,7 +25,7 @@ pub trait Source = sources.Source
 // Says how a network is drawn, and holds the truth that's planted in it.
 pub type Model { shape: Shape }
 
-type Shape = communities(Communities)
+type Shape = communities(Communities) | ring(Ring)
 
 // Plants communities of these sizes. The first has the lowest node numbers, and so on. Two nodes
 // are linked with the chance `within` if they share a community, and otherwise with `between`.
@@ -38,24 +39,28 @@ pub fn communities_by_matrix(sizes: [Int], chances: [List<F64>]) -> Model fails 
   Model { shape: :communities(Communities.by_matrix(sizes, chances)) }
 }
 
+// Stands the nodes in a circle in the order of their numbers, and links each to the `reach` nearest
+// on either side. Each other pair gets a shortcut with the chance `shortcut_chance`.
+pub fn ring(node_count: Int, reach: Int, shortcut_chance: F64) -> Model fails Problem {
+  Model { shape: :ring(Ring(node_count, reach, shortcut_chance)) }
+}
+
 pub fn Model.node_count(self) -> NodeCount {
   match @shape {
     :communities(model) => model.node_count()
+    :ring(model) => model.node_count
   }
 }
 
+// A model that wasn't given communities has all of its nodes in one.
 pub fn Model.community_count(self) -> Size {
-  match @shape {
-    :communities(model) => model.count()
-  }
+  if @shape is :communities(model) { model.count() } else { 1 }
 }
 
 pub fn Model.community_of(self, node: Int) -> Size {
   require 0 <= node < @node_count()
 
-  match @shape {
-    :communities(model) => model.community_of(node)
-  }
+  if @shape is :communities(model) { model.community_of(node) } else { 0 }
 }
 
 // Returns each node's community.
@@ -75,6 +80,9 @@ pub fn Model.expected_edges_of(self, kind: Kind) -> F64 {
   match (@shape, kind) {
     (:communities(model), :within) => model.expected_within()
     (:communities(model), :between) => model.expected_between()
+    (:ring(model), :neighbor) => F64(model.neighbor_count())
+    (:ring(model), :shortcut) => model.expected_shortcuts()
+    else => 0.0
   }
 }
 
@@ -82,19 +90,18 @@ pub fn Model.expected_edges_of(self, kind: Kind) -> F64 {
 pub fn Model.expected_edges_between(self, a: Int, b: Int) -> F64 {
   require 0 <= a < @community_count(), 0 <= b < @community_count()
 
-  match @shape {
-    :communities(model) => model.expected_edges(a, b)
-  }
+  if @shape is :communities(model) { model.expected_edges(a, b) } else { @expected_edges() }
 }
 
 // Draws one network, an edge at a time.
 pub type Stream { walk: Walk }
 
-type Walk = communities(community_model.Walk)
+type Walk = communities(community_model.Walk) | ring(ring_model.Walk)
 
 pub fn Model.stream(self) -> Stream {
   walk: Walk = match @shape {
     :communities(model) => :communities(model.walk())
+    :ring(model) => :ring(model.walk())
   }
 
   Stream { walk }
@@ -104,6 +111,7 @@ pub fn Model.stream(self) -> Stream {
 pub fn Stream.next<S: Source>(edit self, edit source: S) -> Edge? {
   match edit @walk {
     :communities(walk) => walk.next(edit source)
+    :ring(walk) => walk.next(edit source)
   }
 }
 

@@ -8,8 +8,10 @@ pub type NodeCount = Int where 0 <= it <= max_nodes
 
 // Says why an edge is there.
 pub type Kind =
-  | within   // It was drawn between two members of one community.
-  | between  // It was drawn between members of different communities.
+  | within    // It was drawn between two members of one community.
+  | between   // It was drawn between members of different communities.
+  | neighbor  // It joins two nodes that are within reach of each other on a ring.
+  | shortcut  // It was drawn between two nodes of a ring that aren't.
 
 // An edge has no direction, so its smaller node always comes first.
 pub data Edge { low: u32, high: u32, kind: Kind } where low < high

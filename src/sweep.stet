@@ -14,8 +14,15 @@ pub type Sweep { pairs: Pairs, at: Int, end: Int, chance: Chance, log_of_miss: F
 
 // Sweeps all of the pairs.
 pub fn Sweep.new(pairs: Pairs, chance: Chance, kind: Kind) -> Sweep {
+  Sweep.part(pairs, 0, pairs.size(), chance, kind)
+}
+
+// Sweeps the pairs that are numbered from start up to end.
+pub fn Sweep.part(pairs: Pairs, start: Int, end: Int, chance: Chance, kind: Kind) -> Sweep {
+  require 0 <= start <= end <= pairs.size()
+
   // log1p stays accurate for a chance so small that 1 - chance would round to 1.
-  Sweep { pairs, at: 0, end: pairs.size(), chance, log_of_miss: (-chance).log1p(), kind }
+  Sweep { pairs, at: start, end, chance, log_of_miss: (-chance).log1p(), kind }
 }
 
 pub fn Sweep.empty() -> Sweep { Sweep(:among(Span { start: 0, end: 0 }), 0.0, :within) }

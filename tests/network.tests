@@ -2,7 +2,12 @@ import planted { Model }
 import random
 import ./helpers { streamed }
 
-fn models() -> List<Model> { [planted.communities([30, 20], within: 0.3, between: 0.02)] }
+fn models() -> List<Model> {
+  [
+    planted.communities([30, 20], within: 0.3, between: 0.02),
+    planted.ring(50, reach: 2, shortcut_chance: 0.05),
+  ]
+}
 
 test "the same numbers give the same network, streamed or whole" (seed: u32) {
   for model in models() {
