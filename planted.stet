@@ -8,6 +8,7 @@ pub module
 
 import ./src/communities as community_model { Communities }
 import ./src/edge as edge_types
+import ./src/hubs as hub_model { Hubs }
 import ./src/problem
 import ./src/ring as ring_model { Ring }
 import ./src/source as sources
@@ -25,7 +26,7 @@ pub trait Source = sources.Source
 // Says how a network is drawn, and holds the truth that's planted in it.
 pub type Model { shape: Shape }
 
-type Shape = communities(Communities) | ring(Ring)
+type Shape = communities(Communities) | hubs(Hubs) | ring(Ring)
 
 // Plants communities of these sizes. The first has the lowest node numbers, and so on. Two nodes
 // are linked with the chance `within` if they share a community, and otherwise with `between`.
@@ -39,6 +40,14 @@ pub fn communities_by_matrix(sizes: [Int], chances: [List<F64>]) -> Model fails 
   Model { shape: :communities(Communities.by_matrix(sizes, chances)) }
 }
 
+// Grows a network in which well-linked nodes attract more links, so that the earliest tend to
+// become hubs. It starts with the nodes 0 to `links`, all linked to each other. Each later node
+// links to `links` different earlier ones, picked with chances in proportion to their numbers of
+// edges.
+pub fn hubs(node_count: Int, links: Int) -> Model fails Problem {
+  Model { shape: :hubs(Hubs(node_count, links)) }
+}
+
 // Stands the nodes in a circle in the order of their numbers, and links each to the `reach` nearest
 // on either side. Each other pair gets a shortcut with the chance `shortcut_chance`.
 pub fn ring(node_count: Int, reach: Int, shortcut_chance: F64) -> Model fails Problem {
@@ -48,6 +57,7 @@ pub fn ring(node_count: Int, reach: Int, shortcut_chance: F64) -> Model fails Pr
 pub fn Model.node_count(self) -> NodeCount {
   match @shape {
     :communities(model) => model.node_count()
+    :hubs(model) => model.node_count
     :ring(model) => model.node_count
   }
 }
@@ -80,6 +90,8 @@ pub fn Model.expected_edges_of(self, kind: Kind) -> F64 {
   match (@shape, kind) {
     (:communities(model), :within) => model.expected_within()
     (:communities(model), :between) => model.expected_between()
+    (:hubs(model), :founding) => F64(model.founding_count())
+    (:hubs(model), :attached) => F64(model.attached_count())
     (:ring(model), :neighbor) => F64(model.neighbor_count())
     (:ring(model), :shortcut) => model.expected_shortcuts()
     else => 0.0
@@ -96,11 +108,12 @@ pub fn Model.expected_edges_between(self, a: Int, b: Int) -> F64 {
 // Draws one network, an edge at a time.
 pub type Stream { walk: Walk }
 
-type Walk = communities(community_model.Walk) | ring(ring_model.Walk)
+type Walk = communities(community_model.Walk) | hubs(hub_model.Walk) | ring(ring_model.Walk)
 
 pub fn Model.stream(self) -> Stream {
   walk: Walk = match @shape {
     :communities(model) => :communities(model.walk())
+    :hubs(model) => :hubs(model.walk())
     :ring(model) => :ring(model.walk())
   }
 
@@ -111,6 +124,7 @@ pub fn Model.stream(self) -> Stream {
 pub fn Stream.next<S: Source>(edit self, edit source: S) -> Edge? {
   match edit @walk {
     :communities(walk) => walk.next(edit source)
+    :hubs(walk) => walk.next(edit source)
     :ring(walk) => walk.next(edit source)
   }
 }
@@ -126,3 +140,14 @@ pub fn Model.generate<S: Source>(self, edit source: S) -> Network {
 }
 
 pub fn Network.count_of(self, kind: Kind) -> Size { @edges.count(edge => edge.kind == kind) }
+
+// Returns each node's number of edges.
+pub fn Network.degrees(self) -> List<Int> {
+  var degrees = List.filled(@model.node_count(), 0)
+  for edge in @edges {
+    degrees[edge.low] += 1
+    degrees[edge.high] += 1
+  }
+
+  degrees
+}

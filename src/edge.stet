@@ -12,6 +12,8 @@ pub type Kind =
   | between   // It was drawn between members of different communities.
   | neighbor  // It joins two nodes that are within reach of each other on a ring.
   | shortcut  // It was drawn between two nodes of a ring that aren't.
+  | founding  // It joins two of the nodes that a growing network starts with.
+  | attached  // Its high node picked its low one on arriving in a growing network.
 
 // An edge has no direction, so its smaller node always comes first.
 pub data Edge { low: u32, high: u32, kind: Kind } where low < high

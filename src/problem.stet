@@ -9,6 +9,7 @@ pub type Problem =
   | not_a_chance(F64)
   | wrong_matrix_size
   | not_symmetric(Int, Int)  // It holds the two communities that disagree.
+  | links_out_of_range(Int)
 
 pub Problem is Shown {
   fn text(self) -> Text {
@@ -18,6 +19,8 @@ pub Problem is Shown {
       :not_a_chance(number) => "a chance has to be from 0 to 1, but one is {number}"
       :wrong_matrix_size => "the chances need a row and a column for each community"
       :not_symmetric(a, b) => "chances[{a}][{b}] has to equal chances[{b}][{a}]"
+      :links_out_of_range(links) =>
+        "links has to be from 1 to one fewer than the nodes, not {links}"
     }
   }
 }

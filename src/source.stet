@@ -14,5 +14,15 @@ pub random.Rng is Source {
 // and negative.
 pub fn fraction(bits: u64) -> F64 { (F64(Int(bits >> 12)) + 0.5) * F64.epsilon() }
 
+// Scales random bits to a number from 0 up to `count`. No number's chance is off by more than
+// 2^-64.
+pub fn below(bits: u64, count: Int) -> Int {
+  require count >= 1
+  claim 0 <= result < count
+
+  Int((i128(bits) * count) >> 64)
+}
+
+expect below(0, 10) == 0 and below(1 << 63, 10) == 5 and below(u64.max_value(), 10) == 9
 expect fraction(0) > 0.0 and fraction(u64.max_value()) < 1.0
 expect fraction(1 << 63).is_near(0.5, 1e-15)

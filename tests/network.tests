@@ -5,6 +5,7 @@ import ./helpers { streamed }
 fn models() -> List<Model> {
   [
     planted.communities([30, 20], within: 0.3, between: 0.02),
+    planted.hubs(50, links: 3),
     planted.ring(50, reach: 2, shortcut_chance: 0.05),
   ]
 }
@@ -24,4 +25,10 @@ test "edges are counted by kind" {
   var rng = random.new(1)
   network = planted.communities([3, 4], within: 1.0, between: 1.0).generate(edit rng)
   expect network.count_of(:within) == 9 and network.count_of(:between) == 12
+}
+
+test "a degree counts both ends of an edge" {
+  var rng = random.new(1)
+  network = planted.communities([1, 3], within: 0.0, between: 1.0).generate(edit rng)
+  expect network.degrees() == [3, 1, 1, 1]
 }
