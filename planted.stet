@@ -9,15 +9,17 @@ pub module
 import ./src/communities as community_model { Communities }
 import ./src/edge as edge_types
 import ./src/hubs as hub_model { Hubs }
+import ./src/pieces as piece_types
 import ./src/problem
 import ./src/ring as ring_model { Ring }
-import ./src/source as sources
+import ./src/source as sources { below }
 
 pub const max_nodes = edge_types.max_nodes
 
 pub type Edge = edge_types.Edge
 pub type Kind = edge_types.Kind
 pub type NodeCount = edge_types.NodeCount
+pub type Pieces = piece_types.Pieces
 pub type Problem = problem.Problem
 
 // A `random.Rng` is a Source, and a type of your own can be one.
@@ -129,6 +131,38 @@ pub fn Stream.next<S: Source>(edit self, edit source: S) -> Edge? {
   }
 }
 
+// Returns the edges that join these pieces into one, each of the kind `added`. To connect a
+// streamed network, give each of its edges to a `Pieces`, and call this at the end.
+//
+// Each piece but node 0's gets an edge from its first node to a random earlier one, which has to be
+// in another piece. Joining them all to one node, or in a row, would plant a hub or a long path.
+pub fn Model.connecting_edges<S: Source>(self, pieces: Pieces, edit source: S) -> List<Edge> {
+  require pieces.node_count() == @node_count()
+
+  var edges = List<Edge>()
+  for node in 1..@node_count() {
+    if pieces.is_first(node) {
+      edges.push(Edge { low: @pick_earlier(node, source.bits()), high: u32(node), kind: :added })
+    }
+  }
+
+  edges
+}
+
+// Stays in the node's own community if it can, so as not to blur the communities.
+fn Model.pick_earlier(self, node: Int, bits: u64) -> u32 {
+  require 1 <= node < @node_count()
+
+  start = if @shape is :communities(model) {
+    model.members(model.community_of(node)).start
+  } else {
+    0
+  }
+
+  lowest = if start < node { start } else { 0 }
+  u32(lowest + below(bits, node - lowest))
+}
+
 // A whole network in memory, with the model that it was drawn from.
 pub type Network { pub readonly model: Model, pub readonly edges: List<Edge> }
 
@@ -150,4 +184,19 @@ pub fn Network.degrees(self) -> List<Int> {
   }
 
   degrees
+}
+
+// The number of connected pieces. A node that has no edges is a piece by itself.
+pub fn Network.piece_count(self) -> Size { @pieces().count }
+
+// Leaves the network in one piece, by appending as few edges as that takes, each of the kind
+// `added`.
+pub fn Network.connect<S: Source>(edit self, edit source: S) {
+  @edges.append(@model.connecting_edges(@pieces(), edit source))
+}
+
+fn Network.pieces(self) -> Pieces {
+  var pieces = Pieces.new(@model.node_count())
+  for edge in @edges { pieces.add(edge) }
+  pieces
 }

@@ -14,6 +14,7 @@ pub type Kind =
   | shortcut  // It was drawn between two nodes of a ring that aren't.
   | founding  // It joins two of the nodes that a growing network starts with.
   | attached  // Its high node picked its low one on arriving in a growing network.
+  | added     // It wasn't drawn from the model, but was added to connect the network.
 
 // An edge has no direction, so its smaller node always comes first.
 pub data Edge { low: u32, high: u32, kind: Kind } where low < high

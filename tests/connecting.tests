@@ -1,0 +1,104 @@
+import planted { Edge, Model, Pieces }
+import random
+import ./helpers { Repeating, is_likely, is_simple }
+
+// Gives each node a color, and repaints one of two pieces whenever an edge joins them.
+fn plain_piece_count(node_count: Int, edges: [Edge]) -> Int {
+  var colors = List.filled_by(node_count, node => node)
+  for edge in edges {
+    (from, to) = (colors[edge.low], colors[edge.high])
+    colors = colors.map(color => if color == from { to } else { color })
+  }
+
+  Set.of(colors).size
+}
+
+fn models() -> List<Model> {
+  [
+    planted.communities([1], within: 0.5, between: 0.5),
+    planted.communities([9, 0, 12, 1, 8], within: 0.15, between: 0.01),
+    planted.communities([4, 4, 4], within: 1.0, between: 0.0),
+    planted.communities([8, 8], within: 0.0, between: 0.1),
+    planted.hubs(12, links: 1),
+    planted.ring(30, reach: 0, shortcut_chance: 0.04),
+    planted.ring(12, reach: 1, shortcut_chance: 0.0),
+  ]
+}
+
+test "connecting adds one fewer edge than there are pieces" (seed: u32, numbers: List<u64>) {
+  var rng = random.new(seed), source = Repeating { numbers }
+  for model in models() {
+    var network = model.generate(edit rng)
+    drawn = network.edges
+    pieces = plain_piece_count(model.node_count(), drawn)
+    expect network.piece_count() == pieces and network.count_of(:added) == 0
+
+    network.connect(edit source)
+    expect network.edges[..drawn.size] == drawn
+    expect network.edges.size == drawn.size + pieces - 1 and network.count_of(:added) == pieces - 1
+    expect plain_piece_count(model.node_count(), network.edges) == 1 and network.piece_count() == 1
+    expect is_simple(model.node_count(), network.edges)
+
+    // There's nothing left to add.
+    network.connect(edit source)
+    expect network.count_of(:added) == pieces - 1
+  }
+}
+
+test "a streamed network is connected just as a whole one is" (seed: u32) {
+  for model in models() {
+    var rng = random.new(seed), stream = model.stream(), pieces = Pieces.new(model.node_count())
+    var edges = List<Edge>()
+    while stream.next(edit rng) is some(edge) {
+      pieces.add(edge)
+      edges.push(edge)
+    }
+
+    edges.append(model.connecting_edges(pieces, edit rng))
+
+    rng = random.new(seed)
+    var network = model.generate(edit rng)
+    network.connect(edit rng)
+    expect network.edges == edges
+  }
+}
+
+type Node = u32 where it < 12
+
+test "pieces are counted for any edges, even repeated ones" (ends: List<(Node, Node)>) {
+  var pieces = Pieces.new(12), edges = List<Edge>()
+  for (a, b) in ends {
+    if a == b { continue }
+    edge = Edge { low: min(a, b), high: max(a, b), kind: :within }
+    pieces.add(edge)
+    edges.push(edge)
+    expect pieces.count == plain_piece_count(12, edges)
+  }
+}
+
+test "a network with no nodes has no pieces, and needs no edges" {
+  var rng = random.new(1), network = planted.communities([], 0.5, 0.5).generate(edit rng)
+  network.connect(edit rng)
+  expect network.piece_count() == 0 and network.edges.is_empty()
+}
+
+test "additions cross between communities only to reach a community's first node" {
+  model = planted.communities([20, 0, 20, 20], within: 0.0, between: 0.0)
+  var rng = random.new(2), network = model.generate(edit rng)
+  network.connect(edit rng)
+  labels = model.labels()
+  crossing = network.edges.filter(edge => labels[edge.low] != labels[edge.high])
+  expect crossing.map(edge => edge.high) == [20, 40]
+}
+
+test "each earlier member of a community is as likely to get an addition" {
+  model = planted.communities([2, 5], within: 0.0, between: 0.0)
+  var rng = random.new(3), seen = [0; 7]
+  for _ in 0..4000 {
+    seen[model.connecting_edges(Pieces.new(7), edit rng)[5].low] += 1
+  }
+
+  for node in 0..7 {
+    expect is_likely(seen[node], 4000, if 2 <= node < 6 { 0.25 } else { 0.0 })
+  }
+}
