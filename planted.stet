@@ -14,6 +14,8 @@ import ./src/problem
 import ./src/ring as ring_model { Ring }
 import ./src/source as sources { below }
 
+pub type Pair = edge_types.Pair
+
 pub const max_nodes = edge_types.max_nodes
 
 pub type Edge = edge_types.Edge

@@ -18,3 +18,8 @@ pub type Kind =
 
 // An edge has no direction, so its smaller node always comes first.
 pub data Edge { low: u32, high: u32, kind: Kind } where low < high
+
+// Two different nodes, whether or not they're linked.
+pub data Pair { low: u32, high: u32 } where low < high
+
+pub spec fn Edge.pair(self) -> Pair { Pair { low: @low, high: @high } }

@@ -1,6 +1,6 @@
 // Numbers the pairs of nodes in a part of a network, so that any of them can be found in one step.
 
-import ./edge { NodeCount }
+import ./edge { NodeCount, Pair }
 
 // The nodes from start up to, but not including, end.
 pub data Span { start: NodeCount, end: NodeCount } where start <= end
@@ -16,15 +16,23 @@ pub data Grid { lows: Span, highs: Span } where lows.end <= highs.start
 pub type Pairs = across(Grid) | among(Span)
 
 pub fn Pairs.size(self) -> Int {
+  claim result >= 0
+
   match self {
     :across(grid) => grid.lows.size() * grid.highs.size()
     :among(span) => span.size() * (span.size() - 1) / 2
   }
 }
 
-// Returns the pair that has this number, with its smaller node first.
-pub fn Pairs.at(self, index: Int) -> (u32, u32) {
+// Returns the pair that has this number.
+pub fn Pairs.at(self, index: Int) -> Pair {
   require 0 <= index < @size()
+  claim @has(result) and @index_of(result) == index
+  claim every pair: Pair {
+    if @has(pair) and @index_of(pair) == index { pair == result }
+  } by {
+    numbers_differ(self, pair, result)
+  }
 
   match self {
     :across(grid) => grid.at(index)
@@ -32,14 +40,70 @@ pub fn Pairs.at(self, index: Int) -> (u32, u32) {
   }
 }
 
-fn Grid.at(self, index: Int) -> (u32, u32) {
+fn Grid.at(self, index: Int) -> Pair {
   width = @lows.size()
-  (u32(@lows.start + index % width), u32(@highs.start + index / width))
+  Pair { low: u32(@lows.start + index % width), high: u32(@highs.start + index / width) }
 }
 
-fn around(circle: Span, index: Int) -> (u32, u32) {
+fn around(circle: Span, index: Int) -> Pair {
   size = circle.size()
   from = circle.start + index % size
   to = from + index / size + 1
-  if to < circle.end { (u32(from), u32(to)) } else { (u32(to - size), u32(from)) }
+  if to < circle.end {
+    Pair { low: u32(from), high: u32(to) }
+  } else {
+    Pair { low: u32(to - size), high: u32(from) }
+  }
+}
+
+pub spec fn Span.has(self, node: Int) -> Bool { @start <= node < @end }
+
+pub spec fn Pairs.has(self, pair: Pair) -> Bool {
+  match self {
+    :across(grid) => grid.lows.has(pair.low) and grid.highs.has(pair.high)
+    :among(span) => span.has(pair.low) and span.has(pair.high)
+  }
+}
+
+// Both shapes are numbered like the cells of a table, a row at a time.
+pub spec fn Pairs.index_of(self, pair: Pair) -> Int {
+  (row, column) = @cell_of(pair)
+  row * @width() + column
+}
+
+spec fn Pairs.width(self) -> Int {
+  match self {
+    :across(grid) => grid.lows.size()
+    :among(span) => span.size()
+  }
+}
+
+spec fn Pairs.cell_of(self, pair: Pair) -> (Int, Int) {
+  match self {
+    :across(grid) => (pair.high - grid.highs.start, pair.low - grid.lows.start)
+    :among(span) => {
+      steps = Int(pair.high) - pair.low
+      if 2 * steps <= span.size() {
+        (steps - 1, pair.low - span.start)
+      } else {
+        (span.size() - steps - 1, pair.high - span.start)
+      }
+    }
+  }
+}
+
+proof fn numbers_differ(pairs: Pairs, a: Pair, b: Pair) {
+  require pairs.has(a), pairs.has(b), pairs.index_of(a) == pairs.index_of(b)
+  claim a == b
+
+  (row, column) = pairs.cell_of(a)
+  (other_row, other_column) = pairs.cell_of(b)
+  prove 0 <= column < pairs.width() and 0 <= other_column < pairs.width()
+  prove row == other_row
+}
+
+pub proof fn numbers_are_in_range(pairs: Pairs) {
+  claim every pair: Pair {
+    if pairs.has(pair) { 0 <= pairs.index_of(pair) < pairs.size() }
+  }
 }

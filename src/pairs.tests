@@ -1,6 +1,8 @@
 import ./edge { max_nodes }
 
-fn listed(pairs: Pairs) -> List<(u32, u32)> { List.filled_by(pairs.size(), i => pairs.at(i)) }
+fn listed(pairs: Pairs) -> List<(u32, u32)> {
+  List.filled_by(pairs.size(), i => (pairs.at(i).low, pairs.at(i).high))
+}
 
 test "a span's pairs are each numbered once" {
   span = Span { start: 3, end: 3 + each(0..12) }
@@ -31,5 +33,5 @@ test "the nearest pairs of a circle come first" {
 test "the last pair of the largest network is found exactly" {
   pairs = Pairs.among(Span { start: 0, end: max_nodes })
   expect pairs.size() == 2_305_843_005_992_468_481
-  expect pairs.at(pairs.size() - 1) == (1_073_741_822, 2_147_483_646)
+  expect pairs.at(pairs.size() - 1) == Pair { low: 1_073_741_822, high: 2_147_483_646 }
 }

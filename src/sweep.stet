@@ -2,18 +2,28 @@
 // The number of absent edges before the next one has a geometric distribution, so one random number
 // decides the whole jump (Batagelj and Brandes, "Efficient generation of large random networks").
 
-import ./edge { Edge, Kind }
-import ./pairs { Pairs, Span }
+import ./edge { Edge, Kind, Pair }
+import ./pairs { Pairs, Span, numbers_are_in_range }
 import ./source { Source, fraction }
 
 pub type Chance = F64 where 0.0 <= it <= 1.0
 
 // The pairs that are numbered from at up to end are still to be decided.
-pub type Sweep { pairs: Pairs, at: Int, end: Int, chance: Chance, log_of_miss: F64, kind: Kind }
-  where 0 <= at <= end <= pairs.size()
+pub type Sweep {
+  pairs: Pairs,
+  at: Int,
+  end: Int,
+  pub readonly chance: Chance,
+  log_of_miss: F64,
+  pub readonly kind: Kind,
+} where 0 <= at <= end <= pairs.size()
 
 // Sweeps all of the pairs.
 pub fn Sweep.new(pairs: Pairs, chance: Chance, kind: Kind) -> Sweep {
+  claim result.chance == chance and result.kind == kind
+  claim every pair: Pair { result.is_pending(pair) == pairs.has(pair) }
+
+  proof numbers_are_in_range(pairs)
   Sweep.part(pairs, 0, pairs.size(), chance, kind)
 }
 
@@ -29,20 +39,48 @@ pub fn Sweep.empty() -> Sweep { Sweep(:among(Span { start: 0, end: 0 }), 0.0, :w
 
 // Returns the next edge, or none if there are no more.
 pub fn Sweep.next<S: Source>(edit self, edit source: S) -> Edge? {
+  claim identical(@chance, old @chance) and @kind == old @kind
+
+  // An edge settles a pair that was pending, and no pair is ever pending again.
+  claim if result is some(edge) {
+    (old self).is_pending(edge.pair())
+      and not @is_pending(edge.pair())
+      and edge.kind == @kind
+      and @chance != 0.0
+  }
+
+  claim every pair: Pair {
+    if @is_pending(pair) { (old self).is_pending(pair) and result is not none }
+  }
+
+  // A pair that's certain is never jumped over.
+  claim every pair: Pair {
+    if (old self).is_pending(pair) and @chance == 1.0 {
+      @is_pending(pair) or (result is some(edge) and edge.pair() == pair)
+    }
+  }
+
   gap = @draw_gap(edit source) else {
     @at = @end
     return none
   }
 
-  (low, high) = @pairs.at(@at + gap)
+  pair = @pairs.at(@at + gap)
   @at += gap + 1
-  Edge { low, high, kind: @kind }
+  Edge { low: pair.low, high: pair.high, kind: @kind }
 }
 
 // Returns how many pairs to leave out before the next edge, or none to leave out all the rest.
 // Chances of 0 and 1 are decided without arithmetic, so that no rounding can affect them.
 fn Sweep.draw_gap<S: Source>(self, edit source: S) -> Int? {
+  claim if result is some(gap) { 0 <= gap < @end - @at }
+
   if @at == @end or @chance == 0.0 { return none }
   if @chance == 1.0 { return 0 }
   (fraction(source.bits()).ln() / @log_of_miss).to_int(0, @end - @at - 1)
+}
+
+// Whether this pair is still to be decided.
+pub spec fn Sweep.is_pending(self, pair: Pair) -> Bool {
+  @pairs.has(pair) and @at <= @pairs.index_of(pair) < @end
 }
