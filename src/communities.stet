@@ -1,6 +1,6 @@
 // Communities with link chances between them, also known as the stochastic block model.
 
-import ./edge { Edge, NodeCount }
+import ./edge { Edge, Kind, NodeCount, Pair }
 import ./pairs { Grid, Pairs, Span }
 import ./problem { Problem, checked_chance, checked_node_count }
 import ./source { Source }
@@ -8,6 +8,10 @@ import ./sweep { Chance, Sweep }
 
 // Community c has the nodes from bounds[c] up to bounds[c + 1].
 pub type Communities { bounds: List<NodeCount>, chances: Chances } where bounds.size >= 1
+  claim @bounds[0] == 0 and is_rising(@bounds)
+  claim if @chances is :matrix(matrix) {
+    matrix.size == @bounds.size - 1 and every row in matrix { row.size == matrix.size }
+  }
 
 type Chances = uniform(Uniform) | matrix(List<List<Chance>>)
 data Uniform { within: Chance, between: Chance }
@@ -33,8 +37,17 @@ pub fn Communities.by_matrix(sizes: [Int], chances: [List<F64>]) -> Communities 
 }
 
 fn bounds_of(sizes: [Int]) -> List<NodeCount> fails Problem {
+  claim if succeeds {
+    result.size == sizes.size + 1
+      and is_rising(result)
+      and every at, bound in result { bound == sizes[..at].sum() }
+  }
+
   var bounds: List<NodeCount> = [0], total: NodeCount = 0
-  for size in sizes {
+  for done, size in sizes {
+    invariant bounds.size == done + 1 and bounds[done] == total and is_rising(bounds)
+    invariant every at, bound in bounds { bound == sizes[..at].sum() }
+
     total = checked_node_count(total + checked_node_count(size))
     bounds.push(total)
   }
@@ -54,6 +67,7 @@ pub fn Communities.members(self, community: Size) -> Span {
 
 pub fn Communities.community_of(self, node: Int) -> Size {
   require 0 <= node < @node_count()
+  claim result < @count() and @bounds[result] <= node < @bounds[result + 1]
 
   @bounds[1..].partition_point(end => end <= node)
 }
@@ -103,16 +117,56 @@ pub fn Communities.expected_between(self) -> F64 {
 // Takes each community in turn, and sweeps its pairs with each earlier community and then its own
 // pairs. The sweep that follows the current one is of `community` with `partner`.
 pub type Walk {
-  model: Communities,
+  pub readonly model: Communities,
   sweep: Sweep = Sweep.empty(),
   community: Size = 0,
   partner: Size = 0,
 } where partner <= community <= model.count()
+  claim every pair: Pair {
+    if @sweep.is_pending(pair) {
+      pair.high < @model.node_count()
+        and not @is_in_later_sweep(pair)
+        and @sweep.chance == @model.chance_of(pair)
+        and @sweep.kind == @model.kind_of(pair)
+    }
+  }
 
-pub fn Communities.walk(self) -> Walk { Walk { model: self } }
+pub fn Communities.walk(self) -> Walk {
+  claim identical(result.model, self)
+  claim every pair: Pair { result.is_pending(pair) == (pair.high < @node_count()) }
+
+  Walk { model: self }
+}
 
 pub fn Walk.next<S: Source>(edit self, edit source: S) -> Edge? {
+  claim identical(@model, old @model)
+
+  claim if result is some(edge) {
+    (old self).is_pending(edge.pair()) and not @is_pending(edge.pair()) and @model.allows(edge)
+  }
+
+  claim every pair: Pair {
+    if @is_pending(pair) { (old self).is_pending(pair) and result is not none }
+  }
+
+  claim every pair: Pair {
+    if (old self).is_pending(pair) and @model.must_link(pair) {
+      @is_pending(pair) or (result is some(edge) and edge.pair() == pair)
+    }
+  }
+
   loop {
+    invariant identical(@model, old @model)
+    invariant every pair: Pair {
+      if @is_pending(pair) { (old self).is_pending(pair) }
+    }
+
+    invariant every pair: Pair {
+      if (old self).is_pending(pair) and @model.must_link(pair) { @is_pending(pair) }
+    }
+
+    decreases (@model.count() - @community, @community - @partner)
+
     if @sweep.next(edit source) is some(edge) { return edge }
     if @community == @model.count() { return none }
     @start_next_sweep()
@@ -121,6 +175,9 @@ pub fn Walk.next<S: Source>(edit self, edit source: S) -> Edge? {
 
 fn Walk.start_next_sweep(edit self) {
   require @community < @model.count()
+  claim identical(@model, old @model)
+  claim every pair: Pair { @is_pending(pair) == (old self).is_in_later_sweep(pair) }
+  claim @community > old @community or (@community == old @community and @partner > old @partner)
 
   members = @model.members(@community)
   chance = @model.chance(@partner, @community)
@@ -135,4 +192,42 @@ fn Walk.start_next_sweep(edit self) {
     @sweep = Sweep(:across(Grid { lows: partners, highs: members }), chance, :between)
     @partner = partners_end
   }
+}
+
+spec fn is_rising(bounds: [NodeCount]) -> Bool {
+  every j in 0..bounds.size {
+    every i in 0..j { bounds[i] <= bounds[j] }
+  }
+}
+
+spec fn Communities.chance_of(self, pair: Pair) -> F64 {
+  require pair.high < @node_count()
+
+  @chance(@community_of(pair.low), @community_of(pair.high))
+}
+
+spec fn Communities.kind_of(self, pair: Pair) -> Kind {
+  require pair.high < @node_count()
+
+  if @community_of(pair.low) == @community_of(pair.high) { :within } else { :between }
+}
+
+pub spec fn Communities.allows(self, edge: Edge) -> Bool {
+  edge.high < @node_count()
+    and @chance_of(edge.pair()) != 0.0
+    and edge.kind == @kind_of(edge.pair())
+}
+
+pub spec fn Communities.must_link(self, pair: Pair) -> Bool {
+  pair.high < @node_count() and @chance_of(pair) == 1.0
+}
+
+pub spec fn Walk.is_pending(self, pair: Pair) -> Bool {
+  @sweep.is_pending(pair) or @is_in_later_sweep(pair)
+}
+
+spec fn Walk.is_in_later_sweep(self, pair: Pair) -> Bool {
+  @community < @model.count()
+    and @model.bounds[@community] <= pair.high < @model.node_count()
+    and (pair.high >= @model.bounds[@community + 1] or pair.low >= @model.bounds[@partner])
 }

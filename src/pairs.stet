@@ -107,3 +107,16 @@ pub proof fn numbers_are_in_range(pairs: Pairs) {
     if pairs.has(pair) { 0 <= pairs.index_of(pair) < pairs.size() }
   }
 }
+
+pub proof fn nearest_come_first(circle: Span, reach: Int) {
+  claim every pair: Pair {
+    if Pairs.among(circle).has(pair) {
+      (Pairs.among(circle).index_of(pair) < reach * circle.size())
+        == (pair.high - pair.low <= reach or pair.low + circle.size() - pair.high <= reach)
+    }
+  } by {
+    (row, column) = Pairs.among(circle).cell_of(pair)
+    prove 0 <= column < circle.size()
+    prove (row * circle.size() + column < reach * circle.size()) == (row < reach)
+  }
+}

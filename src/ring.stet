@@ -1,8 +1,8 @@
 // A ring of neighborhoods with random shortcuts, after Newman and Watts. The shortcuts come on top
 // of the ring, so that no neighborhood loses an edge.
 
-import ./edge { Edge, NodeCount }
-import ./pairs { Pairs, Span }
+import ./edge { Edge, NodeCount, Pair }
+import ./pairs { Pairs, Span, nearest_come_first, numbers_are_in_range }
 import ./problem { Problem, checked_chance, checked_node_count }
 import ./source { Source }
 import ./sweep { Chance, Sweep }
@@ -30,16 +30,67 @@ pub fn Ring.expected_shortcuts(self) -> F64 {
   F64(@pairs().size() - @neighbor_count()) * @shortcut_chance
 }
 
-pub type Walk { neighbors: Sweep, shortcuts: Sweep }
+pub type Walk { pub readonly model: Ring, neighbors: Sweep, shortcuts: Sweep }
+  claim @neighbors.kind == :neighbor and @neighbors.chance == 1.0
+  claim @shortcuts.kind == :shortcut and @shortcuts.chance == @model.shortcut_chance
+  claim every pair: Pair {
+    if @neighbors.is_pending(pair) { pair.high < @model.node_count and @model.is_near(pair) }
+  }
+  claim every pair: Pair {
+    if @shortcuts.is_pending(pair) { pair.high < @model.node_count and not @model.is_near(pair) }
+  }
 
 pub fn Ring.walk(self) -> Walk {
+  claim identical(result.model, self)
+  claim every pair: Pair { result.is_pending(pair) == (pair.high < @node_count) }
+
   pairs = @pairs()
+  proof numbers_are_in_range(pairs)
+  proof nearest_come_first(Span { start: 0, end: @node_count }, @reach)
   Walk {
+    model: self,
     neighbors: Sweep.part(pairs, 0, @neighbor_count(), 1.0, :neighbor),
     shortcuts: Sweep.part(pairs, @neighbor_count(), pairs.size(), @shortcut_chance, :shortcut),
   }
 }
 
 pub fn Walk.next<S: Source>(edit self, edit source: S) -> Edge? {
+  claim identical(@model, old @model)
+
+  claim if result is some(edge) {
+    (old self).is_pending(edge.pair()) and not @is_pending(edge.pair()) and @model.allows(edge)
+  }
+
+  claim every pair: Pair {
+    if @is_pending(pair) { (old self).is_pending(pair) and result is not none }
+  }
+
+  claim every pair: Pair {
+    if (old self).is_pending(pair) and @model.must_link(pair) {
+      @is_pending(pair) or (result is some(edge) and edge.pair() == pair)
+    }
+  }
+
   @neighbors.next(edit source) else @shortcuts.next(edit source)
+}
+
+pub spec fn Ring.is_near(self, pair: Pair) -> Bool {
+  pair.high - pair.low <= @reach or pair.low + @node_count - pair.high <= @reach
+}
+
+pub spec fn Ring.allows(self, edge: Edge) -> Bool {
+  edge.high < @node_count
+    and if @is_near(edge.pair()) {
+      edge.kind == :neighbor
+    } else {
+      edge.kind == :shortcut and @shortcut_chance != 0.0
+    }
+}
+
+pub spec fn Ring.must_link(self, pair: Pair) -> Bool {
+  pair.high < @node_count and (@is_near(pair) or @shortcut_chance == 1.0)
+}
+
+pub spec fn Walk.is_pending(self, pair: Pair) -> Bool {
+  @neighbors.is_pending(pair) or @shortcuts.is_pending(pair)
 }
