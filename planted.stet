@@ -7,7 +7,7 @@
 pub module
 
 import ./src/communities as community_model { Communities }
-import ./src/edge as edge_types
+import ./src/edge as edge_types { has_edge, has_no_repeats }
 import ./src/hubs as hub_model { Hubs }
 import ./src/pieces as piece_types
 import ./src/problem
@@ -115,6 +115,9 @@ pub type Stream { walk: Walk }
 type Walk = communities(community_model.Walk) | hubs(hub_model.Walk) | ring(ring_model.Walk)
 
 pub fn Model.stream(self) -> Stream {
+  claim identical(result.model(), self)
+  claim every pair: Pair { result.is_pending(pair) == (pair.high < @node_count()) }
+
   walk: Walk = match @shape {
     :communities(model) => :communities(model.walk())
     :hubs(model) => :hubs(model.walk())
@@ -126,6 +129,24 @@ pub fn Model.stream(self) -> Stream {
 
 // Returns the next edge, or none once the network is complete.
 pub fn Stream.next<S: Source>(edit self, edit source: S) -> Edge? {
+  claim identical(@model(), (old self).model())
+
+  // An edge settles a pair that was pending, and no pair is ever pending again.
+  claim if result is some(edge) {
+    (old self).is_pending(edge.pair()) and not @is_pending(edge.pair()) and @model().allows(edge)
+  }
+
+  claim every pair: Pair {
+    if @is_pending(pair) { (old self).is_pending(pair) and result is not none }
+  }
+
+  // A pair that's certain is never jumped over.
+  claim every pair: Pair {
+    if (old self).is_pending(pair) and @model().must_link(pair) {
+      @is_pending(pair) or (result is some(edge) and edge.pair() == pair)
+    }
+  }
+
   match edit @walk {
     :communities(walk) => walk.next(edit source)
     :hubs(walk) => walk.next(edit source)
@@ -140,6 +161,7 @@ pub fn Stream.next<S: Source>(edit self, edit source: S) -> Edge? {
 // in another piece. Joining them all to one node, or in a row, would plant a hub or a long path.
 pub fn Model.connecting_edges<S: Source>(self, pieces: Pieces, edit source: S) -> List<Edge> {
   require pieces.node_count() == @node_count()
+  claim every edge in result { edge.high < @node_count() and edge.kind == :added }
 
   var edges = List<Edge>()
   for node in 1..@node_count() {
@@ -167,11 +189,27 @@ fn Model.pick_earlier(self, node: Int, bits: u64) -> u32 {
 
 // A whole network in memory, with the model that it was drawn from.
 pub type Network { pub readonly model: Model, pub readonly edges: List<Edge> }
+  claim every edge in @edges { edge.high < @model.node_count() }
 
 // Draws the edges that a stream would, and keeps them.
 pub fn Model.generate<S: Source>(self, edit source: S) -> Network {
+  claim identical(result.model, self) and has_no_repeats(result.edges)
+  claim every edge in result.edges { @allows(edge) and edge.kind != :added }
+  claim every pair: Pair {
+    if @must_link(pair) { has_edge(result.edges, pair) }
+  }
+
   var stream = @stream(), edges = List<Edge>()
-  while stream.next(edit source) is some(edge) { edges.push(edge) }
+  while stream.next(edit source) is some(edge) {
+    invariant identical(stream.model(), self) and has_no_repeats(edges)
+    invariant every drawn in edges { @allows(drawn) and not stream.is_pending(drawn.pair()) }
+    invariant every pair: Pair {
+      if @must_link(pair) { stream.is_pending(pair) or has_edge(edges, pair) }
+    }
+
+    edges.push(edge)
+  }
+
   Network { model: self, edges }
 }
 
@@ -201,4 +239,41 @@ fn Network.pieces(self) -> Pieces {
   var pieces = Pieces.new(@model.node_count())
   for edge in @edges { pieces.add(edge) }
   pieces
+}
+
+// The claims above are written in terms of these definitions, which are never compiled.
+
+// Whether the model can draw this edge, with this kind.
+pub spec fn Model.allows(self, edge: Edge) -> Bool {
+  match @shape {
+    :communities(model) => model.allows(edge)
+    :hubs(model) => model.allows(edge)
+    :ring(model) => model.allows(edge)
+  }
+}
+
+// Whether the model links this pair whatever the random numbers are.
+pub spec fn Model.must_link(self, pair: Pair) -> Bool {
+  match @shape {
+    :communities(model) => model.must_link(pair)
+    :hubs(model) => model.must_link(pair)
+    :ring(model) => model.must_link(pair)
+  }
+}
+
+pub spec fn Stream.model(self) -> Model {
+  match @walk {
+    :communities(walk) => Model { shape: :communities(walk.model) }
+    :hubs(walk) => Model { shape: :hubs(walk.model) }
+    :ring(walk) => Model { shape: :ring(walk.model) }
+  }
+}
+
+// Whether the stream has neither given this pair's edge nor passed over it.
+pub spec fn Stream.is_pending(self, pair: Pair) -> Bool {
+  match @walk {
+    :communities(walk) => walk.is_pending(pair)
+    :hubs(walk) => walk.is_pending(pair)
+    :ring(walk) => walk.is_pending(pair)
+  }
 }

@@ -22,13 +22,35 @@ pub fn Communities.uniform(sizes: [Int], within: F64, between: F64) -> Communiti
 }
 
 pub fn Communities.by_matrix(sizes: [Int], chances: [List<F64>]) -> Communities fails Problem {
+  claim if succeeds {
+    result.count() == sizes.size and every at, bound in result.bounds { bound == sizes[..at].sum() }
+  }
+
+  claim if succeeds {
+    chances.size == sizes.size and every row in chances { row.size == sizes.size }
+  }
+
+  claim if succeeds {
+    every a in 0..sizes.size {
+      every b in 0..sizes.size {
+        result.chance(a, b) == chances[a][b] and result.chance(b, a) == chances[a][b]
+      }
+    }
+  }
+
   if chances.size != sizes.size or chances.any(row => row.size != sizes.size) {
     fail :wrong_matrix_size
   }
 
   matrix = chances.map(row => row.map(number => checked_chance(number)))
   for a in 0..matrix.size {
+    invariant every i in 0..a {
+      every j in 0..i { matrix[i][j] == matrix[j][i] }
+    }
+
     for b in 0..a {
+      invariant every j in 0..b { matrix[a][j] == matrix[j][a] }
+
       if matrix[a][b] != matrix[b][a] { fail :not_symmetric(b, a) }
     }
   }

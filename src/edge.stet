@@ -23,3 +23,13 @@ pub data Edge { low: u32, high: u32, kind: Kind } where low < high
 pub data Pair { low: u32, high: u32 } where low < high
 
 pub spec fn Edge.pair(self) -> Pair { Pair { low: @low, high: @high } }
+
+pub spec fn has_edge(edges: [Edge], pair: Pair) -> Bool {
+  any edge in edges { edge.pair() == pair }
+}
+
+pub spec fn has_no_repeats(edges: [Edge]) -> Bool {
+  every j in 0..edges.size {
+    every i in 0..j { edges[i].pair() != edges[j].pair() }
+  }
+}

@@ -1,0 +1,134 @@
+// This file is only here for its proofs. Each function builds a model and draws from it as a caller
+// would, and its claims say what comes out, in terms of the caller's own arguments.
+
+import ./planted { Edge, Pair, Source, max_nodes }
+import ./src/edge { has_edge, has_no_repeats }
+
+spec fn is_chance(number: F64) -> Bool { 0.0 <= number <= 1.0 }
+
+spec fn are_valid(sizes: [Int]) -> Bool {
+  (every size in sizes { size >= 0 }) and sizes.sum() <= max_nodes
+}
+
+spec fn is_member(sizes: [Int], community: Int, node: Int) -> Bool {
+  0 <= community < sizes.size and sizes[..community].sum() <= node < sizes[..community + 1].sum()
+}
+
+spec fn joins(sizes: [Int], a: Int, b: Int, pair: Pair) -> Bool {
+  is_member(sizes, a, pair.low) and is_member(sizes, b, pair.high)
+}
+
+spec fn is_simple(node_count: Int, edges: [Edge]) -> Bool {
+  has_no_repeats(edges) and every edge in edges { edge.low < edge.high < node_count }
+}
+
+// Whether the edges from community a to community b are right for this chance.
+spec fn respects(sizes: [Int], a: Int, b: Int, chance: F64, edges: [Edge]) -> Bool {
+  (every edge in edges {
+    if joins(sizes, a, b, edge.pair()) {
+      chance != 0.0 and edge.kind == if a == b { :within } else { :between }
+    }
+  })
+    and every pair: Pair {
+      if joins(sizes, a, b, pair) and chance == 1.0 { has_edge(edges, pair) }
+    }
+}
+
+pub fn labels(sizes: [Int], within: F64, between: F64) -> List<Size> {
+  claim if succeeds {
+    result.size == sizes.sum() and every node, label in result { is_member(sizes, label, node) }
+  }
+
+  planted.communities(sizes, within, between).labels()
+}
+
+pub fn matrix_labels(sizes: [Int], chances: [List<F64>]) -> List<Size> {
+  claim if succeeds {
+    result.size == sizes.sum() and every node, label in result { is_member(sizes, label, node) }
+  }
+
+  planted.communities_by_matrix(sizes, chances).labels()
+}
+
+pub fn two_chances<S: Source>(
+  sizes: [Int],
+  within: F64,
+  between: F64,
+  edit source: S,
+) -> List<Edge> {
+  claim succeeds == (are_valid(sizes) and is_chance(within) and is_chance(between))
+  claim if succeeds { is_simple(sizes.sum(), result) }
+  claim if succeeds {
+    every a in 0..sizes.size {
+      every b in 0..sizes.size {
+        respects(sizes, a, b, if a == b { within } else { between }, result)
+      }
+    }
+  }
+
+  planted.communities(sizes, within, between).generate(edit source).edges
+}
+
+spec fn is_valid_matrix(size: Int, chances: [List<F64>]) -> Bool {
+  chances.size == size and (every row in chances { row.size == size }) and every a in 0..size {
+    every b in 0..size { is_chance(chances[a][b]) and chances[a][b] == chances[b][a] }
+  }
+}
+
+pub fn matrix<S: Source>(sizes: [Int], chances: [List<F64>], edit source: S) -> List<Edge> {
+  claim succeeds == (are_valid(sizes) and is_valid_matrix(sizes.size, chances))
+  claim if succeeds { is_simple(sizes.sum(), result) }
+  claim if succeeds {
+    every a in 0..sizes.size {
+      every b in 0..sizes.size { respects(sizes, a, b, chances[a][b], result) }
+    }
+  }
+
+  planted.communities_by_matrix(sizes, chances).generate(edit source).edges
+}
+
+spec fn steps_apart(node_count: Int, pair: Pair) -> Int {
+  min(pair.high - pair.low, pair.low + node_count - pair.high)
+}
+
+pub fn ring<S: Source>(node_count: Int, reach: Int, chance: F64, edit source: S) -> List<Edge> {
+  claim succeeds == (0 <= node_count <= max_nodes and reach >= 0 and is_chance(chance))
+  claim if succeeds { is_simple(node_count, result) }
+  claim if succeeds {
+    every edge in result {
+      if steps_apart(node_count, edge.pair()) <= reach {
+        edge.kind == :neighbor
+      } else {
+        edge.kind == :shortcut and chance != 0.0
+      }
+    }
+  }
+
+  claim if succeeds {
+    every pair: Pair {
+      if pair.high < node_count and (steps_apart(node_count, pair) <= reach or chance == 1.0) {
+        has_edge(result, pair)
+      }
+    }
+  }
+
+  planted.ring(node_count, reach, chance).generate(edit source).edges
+}
+
+pub fn hubs<S: Source>(node_count: Int, links: Int, edit source: S) -> List<Edge> {
+  claim succeeds == (1 <= links < node_count <= max_nodes)
+  claim if succeeds { is_simple(node_count, result) }
+  claim if succeeds {
+    every edge in result {
+      edge.kind == if edge.high <= links { :founding } else { :attached }
+    }
+  }
+
+  claim if succeeds {
+    every pair: Pair {
+      if pair.high <= links { has_edge(result, pair) }
+    }
+  }
+
+  planted.hubs(node_count, links).generate(edit source).edges
+}
