@@ -7,9 +7,10 @@
 pub module
 
 import ./src/communities as community_model { Communities }
+import ./src/connectivity { is_coloring, number_of_pieces }
 import ./src/edge as edge_types { has_edge, has_no_repeats }
 import ./src/hubs as hub_model { Hubs }
-import ./src/pieces as piece_types
+import ./src/pieces as piece_types { firsts_are_right }
 import ./src/problem
 import ./src/ring as ring_model { Ring }
 import ./src/source as sources { below }
@@ -227,7 +228,13 @@ pub fn Network.degrees(self) -> List<Int> {
 }
 
 // The number of connected pieces. A node that has no edges is a piece by itself.
-pub fn Network.piece_count(self) -> Size { @pieces().count }
+pub fn Network.piece_count(self) -> Size {
+  claim result == number_of_pieces(@model.node_count(), @edges)
+
+  pieces = @pieces()
+  proof firsts_are_right(pieces, @edges)
+  pieces.count
+}
 
 // Leaves the network in one piece, by appending as few edges as that takes, each of the kind
 // `added`.
@@ -236,8 +243,15 @@ pub fn Network.connect<S: Source>(edit self, edit source: S) {
 }
 
 fn Network.pieces(self) -> Pieces {
+  claim result.node_count() == @model.node_count() and result.describes(@edges)
+
   var pieces = Pieces.new(@model.node_count())
-  for edge in @edges { pieces.add(edge) }
+  for done, edge in @edges {
+    invariant pieces.node_count() == @model.node_count() and pieces.describes(@edges[..done])
+
+    pieces.add(edge)
+  }
+
   pieces
 }
 

@@ -1,13 +1,21 @@
 // Tracks which nodes are connected as edges go by, in four bytes a node (union-find).
 
-import ./edge { Edge, NodeCount }
+import ./connectivity {
+  is_coloring, is_connected, is_first_in_piece, number_of_pieces, share_a_piece,
+}
+import ./edge { Edge, NodeCount, max_nodes }
 
 // Each node points to an earlier one in its piece, except for a piece's first node, which points to
 // itself.
 pub type Pieces { parents: List<u32>, pub readonly count: Size }
+  claim @parents.size <= max_nodes and points_back(@parents)
+  claim @count == firsts_below(@parents, @parents.size)
 
 // Starts with no edges, so that each node is a piece.
 pub fn Pieces.new(node_count: NodeCount) -> Pieces {
+  claim result.node_count() == node_count
+  claim every colors: List<Int> { result.fits(colors) == (colors.size == node_count) }
+
   Pieces { parents: List.filled_by(node_count, node => u32(node)), count: node_count }
 }
 
@@ -15,11 +23,18 @@ pub fn Pieces.node_count(self) -> Size { @parents.size }
 
 pub fn Pieces.add(edit self, edge: Edge) {
   require edge.high < @node_count()
+  claim @node_count() == (old self).node_count()
+  claim every colors: List<Int> {
+    @fits(colors) == ((old self).fits(colors) and colors[edge.low] == colors[edge.high])
+  }
 
   a = first_of_piece(edit @parents, edge.low)
   b = first_of_piece(edit @parents, edge.high)
+  proof same_firsts(old @parents, @parents, @parents.size)
   if a != b {
+    spec before = @parents
     @parents[max(a, b)] = min(a, b)
+    proof one_fewer_first(before, @parents, max(a, b), @parents.size)
     @count -= 1
   }
 }
@@ -33,12 +48,101 @@ pub fn Pieces.is_first(self, node: Size) -> Bool {
 
 // This halves the path that it follows, so that later searches are short.
 fn first_of_piece(edit parents: [u32], start: u32) -> u32 {
+  proved require points_back(parents) and start < parents.size
+  claim is_shortened(old parents, parents)
+  claim result <= start and parents[result] == result
+  claim every colors: List<Int> {
+    if follows(colors, parents) { colors[result] == colors[start] }
+  }
+
   var node = start
   while parents[node] != node {
+    invariant node <= start and is_shortened(old parents, parents)
+    invariant every colors: List<Int> {
+      if follows(colors, parents) { colors[node] == colors[start] }
+    }
+
+    decreases node
+
     grandparent = parents[parents[node]]
     parents[node] = grandparent
     node = grandparent
   }
 
   node
+}
+
+// Whether each piece has a single color.
+pub spec fn Pieces.fits(self, colors: [Int]) -> Bool { follows(colors, @parents) }
+
+// Whether these are the pieces that the edges make.
+pub spec fn Pieces.describes(self, edges: [Edge]) -> Bool {
+  every colors: List<Int> { @fits(colors) == is_coloring(@node_count(), edges, colors) }
+}
+
+spec fn points_back(parents: [u32]) -> Bool {
+  every node, parent in parents { parent <= node }
+}
+
+spec fn firsts_below(parents: [u32], end: Int) -> Int {
+  require 0 <= end <= parents.size
+
+  range_list(0, end).count(node => parents[node] == node)
+}
+
+proof fn same_firsts(before: [u32], after: [u32], end: Int) {
+  require 0 <= end <= before.size, after.size == before.size
+  require every node in 0..end { (after[node] == node) == (before[node] == node) }
+  claim firsts_below(after, end) == firsts_below(before, end)
+}
+
+proof fn one_fewer_first(before: [u32], after: [u32], joined: Int, end: Int) {
+  require 0 <= joined < before.size, 0 <= end <= before.size, after.size == before.size
+  require before[joined] == joined, after[joined] != joined
+  require every node in 0..before.size { node == joined or after[node] == before[node] }
+  claim firsts_below(after, end) == firsts_below(before, end) - if joined < end { 1 } else { 0 }
+
+  if end > 0 { one_fewer_first(before, after, joined, end - 1) }
+}
+
+spec fn follows(colors: [Int], parents: [u32]) -> Bool {
+  colors.size == parents.size
+    and every node, parent in parents { parent < colors.size and colors[parent] == colors[node] }
+}
+
+// Whether the two have the same pieces, with the same first nodes.
+spec fn is_shortened(before: [u32], after: [u32]) -> Bool {
+  after.size == before.size
+    and points_back(after)
+    and (every node, parent in after { (parent == node) == (before[node] == node) })
+    and every colors: List<Int> { follows(colors, after) == follows(colors, before) }
+}
+
+spec fn root(parents: [u32], node: Int) -> Int {
+  require points_back(parents), 0 <= node < parents.size
+  claim 0 <= result <= node
+  decreases node
+
+  if parents[node] == node { node } else { root(parents, parents[node]) }
+}
+
+pub proof fn firsts_are_right(pieces: Pieces, edges: [Edge]) {
+  require pieces.describes(edges)
+  claim every node in 0..pieces.node_count() {
+    pieces.is_first(node) == is_first_in_piece(pieces.node_count(), edges, node)
+  }
+
+  claim pieces.count == number_of_pieces(pieces.node_count(), edges)
+
+  size = pieces.node_count()
+
+  // Coloring each node by the first of its piece tells all the pieces apart.
+  colors = range_list(0, size).map(node => root(pieces.parents, node))
+  prove pieces.fits(colors)
+  prove is_coloring(size, edges, colors)
+  prove every node in 0..size {
+    if pieces.is_first(node) { is_first_in_piece(size, edges, node) }
+  }
+
+  prove every node in 0..size { share_a_piece(size, edges, pieces.parents[node], node) }
 }
