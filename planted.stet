@@ -7,7 +7,9 @@
 pub module
 
 import ./src/communities as community_model { Communities }
-import ./src/connectivity { is_coloring, number_of_pieces }
+import ./src/connectivity {
+  is_connected, joining_connects, joining_repeats_nothing, joins_each_piece, number_of_pieces,
+}
 import ./src/edge as edge_types { has_edge, has_no_repeats }
 import ./src/hubs as hub_model { Hubs }
 import ./src/pieces as piece_types { firsts_are_right }
@@ -163,9 +165,15 @@ pub fn Stream.next<S: Source>(edit self, edit source: S) -> Edge? {
 pub fn Model.connecting_edges<S: Source>(self, pieces: Pieces, edit source: S) -> List<Edge> {
   require pieces.node_count() == @node_count()
   claim every edge in result { edge.high < @node_count() and edge.kind == :added }
+  claim result.size == max(pieces.count - 1, 0)
+  claim joins_firsts(pieces, result, @node_count())
 
   var edges = List<Edge>()
   for node in 1..@node_count() {
+    invariant every edge in edges { edge.kind == :added }
+    invariant joins_firsts(pieces, edges, node)
+    invariant edges.size == if @node_count() == 0 { 0 } else { pieces.count_below(node) - 1 }
+
     if pieces.is_first(node) {
       edges.push(Edge { low: @pick_earlier(node, source.bits()), high: u32(node), kind: :added })
     }
@@ -177,6 +185,7 @@ pub fn Model.connecting_edges<S: Source>(self, pieces: Pieces, edit source: S) -
 // Stays in the node's own community if it can, so as not to blur the communities.
 fn Model.pick_earlier(self, node: Int, bits: u64) -> u32 {
   require 1 <= node < @node_count()
+  claim result < node
 
   start = if @shape is :communities(model) {
     model.members(model.community_of(node)).start
@@ -191,6 +200,7 @@ fn Model.pick_earlier(self, node: Int, bits: u64) -> u32 {
 // A whole network in memory, with the model that it was drawn from.
 pub type Network { pub readonly model: Model, pub readonly edges: List<Edge> }
   claim every edge in @edges { edge.high < @model.node_count() }
+  claim has_no_repeats(@edges)
 
 // Draws the edges that a stream would, and keeps them.
 pub fn Model.generate<S: Source>(self, edit source: S) -> Network {
@@ -239,7 +249,19 @@ pub fn Network.piece_count(self) -> Size {
 // Leaves the network in one piece, by appending as few edges as that takes, each of the kind
 // `added`.
 pub fn Network.connect<S: Source>(edit self, edit source: S) {
-  @edges.append(@model.connecting_edges(@pieces(), edit source))
+  spec drawn = old @edges
+  claim identical(@model, old @model) and is_connected(@model.node_count(), @edges)
+  claim drawn.is_prefix_of(@edges) and every edge in @edges[drawn.size..] { edge.kind == :added }
+  claim if @model.node_count() > 0 {
+    @edges.size - drawn.size == number_of_pieces(@model.node_count(), drawn) - 1
+  }
+
+  pieces = @pieces()
+  added = @model.connecting_edges(pieces, edit source)
+  proof firsts_are_right(pieces, @edges)
+  proof joining_connects(@model.node_count(), @edges, added)
+  proof joining_repeats_nothing(@model.node_count(), @edges, added)
+  @edges.append(added)
 }
 
 fn Network.pieces(self) -> Pieces {
@@ -290,4 +312,19 @@ pub spec fn Stream.is_pending(self, pair: Pair) -> Bool {
     :hubs(walk) => walk.is_pending(pair)
     :ring(walk) => walk.is_pending(pair)
   }
+}
+
+// Whether there's one edge down from each piece's first node that's in 1..end, and no others.
+pub spec fn joins_firsts(pieces: Pieces, edges: [Edge], end: Int) -> Bool {
+  (every edge in edges {
+    edge.high < min(end, pieces.node_count()) and pieces.is_first(edge.high)
+  })
+    and (every j in 0..edges.size {
+      every i in 0..j { edges[i].high < edges[j].high }
+    })
+    and every node in 1..min(end, pieces.node_count()) {
+      if pieces.is_first(node) {
+        any edge in edges { edge.high == node }
+      }
+    }
 }

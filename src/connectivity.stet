@@ -3,7 +3,7 @@
 // It's said with colors and not with paths: two nodes are in one piece if there's no way to color
 // them differently while giving both ends of each edge the same color.
 
-import ./edge { Edge }
+import ./edge { Edge, has_no_repeats }
 
 pub spec fn is_coloring(node_count: Int, edges: [Edge], colors: [Int]) -> Bool {
   colors.size == node_count and every edge in edges {
@@ -28,4 +28,60 @@ pub spec fn number_of_pieces(node_count: Int, edges: [Edge]) -> Int {
 
 pub spec fn is_connected(node_count: Int, edges: [Edge]) -> Bool {
   every node in 0..node_count { share_a_piece(node_count, edges, 0, node) }
+}
+
+// Whether `added` has one edge from the first node of each piece but node 0's, to an earlier node.
+pub spec fn joins_each_piece(node_count: Int, edges: [Edge], added: [Edge]) -> Bool {
+  (every edge in added {
+    edge.high < node_count and is_first_in_piece(node_count, edges, edge.high)
+  })
+    and (every j in 0..added.size {
+      every i in 0..j { added[i].high < added[j].high }
+    })
+    and every node in 1..node_count {
+      if is_first_in_piece(node_count, edges, node) {
+        any edge in added { edge.high == node }
+      }
+    }
+}
+
+pub proof fn joining_repeats_nothing(node_count: Int, edges: [Edge], added: [Edge]) {
+  require joins_each_piece(node_count, edges, added), has_no_repeats(edges)
+  claim has_no_repeats(edges + added)
+
+  prove every edge in edges {
+    if edge.high < node_count { share_a_piece(node_count, edges, edge.low, edge.high) }
+  }
+}
+
+pub proof fn joining_connects(node_count: Int, edges: [Edge], added: [Edge]) {
+  require joins_each_piece(node_count, edges, added)
+  claim is_connected(node_count, edges + added)
+
+  prove every colors: List<Int> {
+    if is_coloring(node_count, edges + added, colors) {
+      every node in 0..node_count { colors[node] == colors[0] }
+    }
+  } by {
+    one_color_below(node_count, edges, added, colors, node_count)
+  }
+}
+
+// Each node but 0 shares a piece with an earlier one, or else has a new edge to one.
+proof fn one_color_below(
+  node_count: Int,
+  edges: [Edge],
+  added: [Edge],
+  colors: List<Int>,
+  end: Int,
+) {
+  require joins_each_piece(node_count, edges, added), is_coloring(node_count, edges + added, colors)
+  require 0 <= end <= node_count
+  claim every node in 0..end { colors[node] == colors[0] }
+
+  if end > 1 {
+    one_color_below(node_count, edges, added, colors, end - 1)
+    prove is_coloring(node_count, edges, colors) and is_coloring(node_count, added, colors)
+    prove colors[end - 1] == colors[0] by { cases is_first_in_piece(node_count, edges, end - 1) }
+  }
 }

@@ -1,8 +1,6 @@
 // Tracks which nodes are connected as edges go by, in four bytes a node (union-find).
 
-import ./connectivity {
-  is_coloring, is_connected, is_first_in_piece, number_of_pieces, share_a_piece,
-}
+import ./connectivity { is_coloring, is_first_in_piece, number_of_pieces, share_a_piece }
 import ./edge { Edge, NodeCount, max_nodes }
 
 // Each node points to an earlier one in its piece, except for a piece's first node, which points to
@@ -78,6 +76,13 @@ pub spec fn Pieces.fits(self, colors: [Int]) -> Bool { follows(colors, @parents)
 // Whether these are the pieces that the edges make.
 pub spec fn Pieces.describes(self, edges: [Edge]) -> Bool {
   every colors: List<Int> { @fits(colors) == is_coloring(@node_count(), edges, colors) }
+}
+
+// The number of pieces that have a node below `end`.
+pub spec fn Pieces.count_below(self, end: Int) -> Int {
+  require 0 <= end <= @node_count()
+
+  firsts_below(@parents, end)
 }
 
 spec fn points_back(parents: [u32]) -> Bool {
