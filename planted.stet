@@ -6,6 +6,8 @@
 
 pub module
 
+must only panic explicitly
+
 import ./src/communities as community_model { Communities }
 import ./src/connectivity {
   is_connected, joining_connects, joining_repeats_nothing, joins_each_piece, number_of_pieces,

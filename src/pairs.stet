@@ -41,11 +41,15 @@ pub fn Pairs.at(self, index: Int) -> Pair {
 }
 
 fn Grid.at(self, index: Int) -> Pair {
+  proved require 0 <= index < @lows.size() * @highs.size()
+
   width = @lows.size()
   Pair { low: u32(@lows.start + index % width), high: u32(@highs.start + index / width) }
 }
 
 fn around(circle: Span, index: Int) -> Pair {
+  proved require 0 <= index < circle.size() * (circle.size() - 1) / 2
+
   size = circle.size()
   from = circle.start + index % size
   to = from + index / size + 1
