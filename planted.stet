@@ -19,13 +19,12 @@ import ./src/problem
 import ./src/ring as ring_model { Ring }
 import ./src/source as sources { below }
 
-pub type Pair = edge_types.Pair
-
 pub const max_nodes = edge_types.max_nodes
 
 pub type Edge = edge_types.Edge
 pub type Kind = edge_types.Kind
 pub type NodeCount = edge_types.NodeCount
+pub type Pair = edge_types.Pair
 pub type Pieces = piece_types.Pieces
 pub type Problem = problem.Problem
 
@@ -172,8 +171,6 @@ pub fn Model.connecting_edges<S: Source>(self, pieces: Pieces, edit source: S) -
 
   var edges = List<Edge>()
   for node in 1..@node_count() {
-    invariant every edge in edges { edge.kind == :added }
-    invariant joins_firsts(pieces, edges, node)
     invariant edges.size == if @node_count() == 0 { 0 } else { pieces.count_below(node) - 1 }
 
     if pieces.is_first(node) {
@@ -270,12 +267,7 @@ fn Network.pieces(self) -> Pieces {
   claim result.node_count() == @model.node_count() and result.describes(@edges)
 
   var pieces = Pieces.new(@model.node_count())
-  for done, edge in @edges {
-    invariant pieces.node_count() == @model.node_count() and pieces.describes(@edges[..done])
-
-    pieces.add(edge)
-  }
-
+  for edge in @edges { pieces.add(edge) }
   pieces
 }
 

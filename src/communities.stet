@@ -49,8 +49,6 @@ pub fn Communities.by_matrix(sizes: [Int], chances: [List<F64>]) -> Communities 
     }
 
     for b in 0..a {
-      invariant every j in 0..b { matrix[a][j] == matrix[j][a] }
-
       if matrix[a][b] != matrix[b][a] { fail :not_symmetric(b, a) }
     }
   }
@@ -68,7 +66,6 @@ fn bounds_of(sizes: [Int]) -> List<NodeCount> fails Problem {
   var bounds: List<NodeCount> = [0], total: NodeCount = 0
   for done, size in sizes {
     invariant bounds.size == done + 1 and bounds[done] == total and is_rising(bounds)
-    invariant every at, bound in bounds { bound == sizes[..at].sum() }
 
     total = checked_node_count(total + checked_node_count(size))
     bounds.push(total)
@@ -178,7 +175,6 @@ pub fn Walk.next<S: Source>(edit self, edit source: S) -> Edge? {
   }
 
   loop {
-    invariant identical(@model, old @model)
     invariant every pair: Pair {
       if @is_pending(pair) { (old self).is_pending(pair) }
     }

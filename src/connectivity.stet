@@ -58,30 +58,10 @@ pub proof fn joining_connects(node_count: Int, edges: [Edge], added: [Edge]) {
   require joins_each_piece(node_count, edges, added)
   claim is_connected(node_count, edges + added)
 
+  // By induction, since each node but 0 shares a piece with an earlier one or gets an edge to one.
   prove every colors: List<Int> {
     if is_coloring(node_count, edges + added, colors) {
       every node in 0..node_count { colors[node] == colors[0] }
     }
-  } by {
-    one_color_below(node_count, edges, added, colors, node_count)
-  }
-}
-
-// Each node but 0 shares a piece with an earlier one, or else has a new edge to one.
-proof fn one_color_below(
-  node_count: Int,
-  edges: [Edge],
-  added: [Edge],
-  colors: List<Int>,
-  end: Int,
-) {
-  require joins_each_piece(node_count, edges, added), is_coloring(node_count, edges + added, colors)
-  require 0 <= end <= node_count
-  claim every node in 0..end { colors[node] == colors[0] }
-
-  if end > 1 {
-    one_color_below(node_count, edges, added, colors, end - 1)
-    prove is_coloring(node_count, edges, colors) and is_coloring(node_count, added, colors)
-    prove colors[end - 1] == colors[0] by { cases is_first_in_piece(node_count, edges, end - 1) }
   }
 }

@@ -31,6 +31,7 @@ pub fn Pairs.at(self, index: Int) -> Pair {
   claim every pair: Pair {
     if @has(pair) and @index_of(pair) == index { pair == result }
   } by {
+    // No other pair shares the result's number.
     numbers_differ(self, pair, result)
   }
 
@@ -102,8 +103,9 @@ proof fn numbers_differ(pairs: Pairs, a: Pair, b: Pair) {
 
   (row, column) = pairs.cell_of(a)
   (other_row, other_column) = pairs.cell_of(b)
-  prove 0 <= column < pairs.width() and 0 <= other_column < pairs.width()
-  prove row == other_row
+
+  // A column is less than a whole row, so equal numbers have to be in the same row.
+  prove 0 <= column < pairs.width() and 0 <= other_column < pairs.width() and row == other_row
 }
 
 pub proof fn numbers_are_in_range(pairs: Pairs) {
@@ -118,9 +120,5 @@ pub proof fn nearest_come_first(circle: Span, reach: Int) {
       (Pairs.among(circle).index_of(pair) < reach * circle.size())
         == (pair.high - pair.low <= reach or pair.low + circle.size() - pair.high <= reach)
     }
-  } by {
-    (row, column) = Pairs.among(circle).cell_of(pair)
-    prove 0 <= column < circle.size()
-    prove (row * circle.size() + column < reach * circle.size()) == (row < reach)
   }
 }

@@ -55,6 +55,7 @@ fn first_of_piece(edit parents: [u32], start: u32) -> u32 {
 
   var node = start
   while parents[node] != node {
+    // Halving changes no piece, and the search never leaves the piece that it started in.
     invariant node <= start and is_shortened(old parents, parents)
     invariant every colors: List<Int> {
       if follows(colors, parents) { colors[node] == colors[start] }

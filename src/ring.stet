@@ -45,7 +45,11 @@ pub fn Ring.walk(self) -> Walk {
   claim every pair: Pair { result.is_pending(pair) == (pair.high < @node_count) }
 
   pairs = @pairs()
+
+  // Every pair is in one of the two sweeps,
   proof numbers_are_in_range(pairs)
+
+  // and the first has just those that are within reach.
   proof nearest_come_first(Span { start: 0, end: @node_count }, @reach)
   Walk {
     model: self,

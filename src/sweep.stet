@@ -23,6 +23,7 @@ pub fn Sweep.new(pairs: Pairs, chance: Chance, kind: Kind) -> Sweep {
   claim result.chance == chance and result.kind == kind
   claim every pair: Pair { result.is_pending(pair) == pairs.has(pair) }
 
+  // No pair's number falls outside the sweep.
   proof numbers_are_in_range(pairs)
   Sweep.part(pairs, 0, pairs.size(), chance, kind)
 }
