@@ -12,3 +12,12 @@
 4. The truth that I'm given is the truth that was planted: labels, edge kinds and expected counts describe how the edges were really drawn.
 5. The same model and the same random numbers give me the same network.
 6. A sparse network is cheap: I pay for the edges that are there, and not for those that are absent.
+
+## Other rules that a user would notice
+- A connecting edge goes from a piece's lowest node to a random earlier node of the same community, even if that community's own chance is zero. From a community's first node, it goes to any earlier node.
+- Expected counts leave out connecting edges.
+- A community may be empty, and communities or a ring may have no nodes. Hubs need `1 <= links < node_count`.
+- A ring's reach may be 0, which leaves only shortcuts. One that reaches halfway around or further gives the complete graph.
+- Chances of 0 and 1, and the edges that a model always has, use no random numbers. Any other drawn or added edge uses one, and one more may end each run of pairs that share a chance.
+- If a newcomer to a hub network picks a node twice, its further tries come from a generator that's seeded by the supplied number, so that a poor source can't make it loop forever.
+- A jump is worked out from 52 random bits. So with a chance below about 1e-15, counts are still right, but not every pair can come next.
