@@ -1,0 +1,128 @@
+// Compares everything that the package returns, and the numbers that it uses, with the plain
+// version in plain.tests.
+
+import planted { Model, Pieces, Source }
+import random
+import sim
+import ./helpers { Counting, Repeating }
+import ./plain { Caller, Recipe }
+
+fn model_of(recipe: Recipe) -> Model {
+  match recipe {
+    :two_chances(sizes, within, between) => planted.communities(sizes, within, between)
+    :matrix(sizes, chances) => planted.communities_by_matrix(sizes, chances)
+    :hubs(node_count, links) => planted.hubs(node_count, links)
+    :ring(node_count, reach, chance) => planted.ring(node_count, reach, chance)
+  }
+}
+
+fn expect_same_stream<S: Source + Copy>(recipe: Recipe, start: S, period: Int = Int.max_value()) {
+  var plain_source = copy start, expected = Caller { period }
+  plain.draw(recipe, edit expected, edit plain_source)
+
+  model = model_of(recipe)
+  var source = copy start, caller = Caller { period }
+  var stream = model.stream(), pieces = Pieces.new(model.node_count())
+  while stream.next(edit source) is some(edge) {
+    pieces.add(edge)
+    caller.receive(edge, edit source)
+  }
+
+  expect caller == expected and stream.next(edit source) is none
+  expect pieces.count == plain.firsts(model.node_count(), expected.edges).size
+  expect model.connecting_edges(pieces, edit source)
+    == plain.connecting_edges(recipe, expected.edges, edit plain_source)
+  expect source.bits() == plain_source.bits()
+}
+
+fn expect_same_network<S: Source + Copy>(recipe: Recipe, start: S) {
+  var plain_source = copy start, expected = Caller {}
+  plain.draw(recipe, edit expected, edit plain_source)
+
+  model = model_of(recipe)
+  var source = copy start, network = model.generate(edit source)
+  expect network.edges == expected.edges
+  expect network.degrees() == plain.degrees(model.node_count(), expected.edges)
+
+  added = plain.connecting_edges(recipe, expected.edges, edit plain_source)
+  expect network.piece_count() == if model.node_count() == 0 { 0 } else { added.size + 1 }
+  network.connect(edit source)
+  expect network.edges == expected.edges + added
+  expect network.degrees() == plain.degrees(model.node_count(), network.edges)
+  expect model.labels().map(label => Int(label)) == plain.labels(recipe)
+  expect source.bits() == plain_source.bits()
+}
+
+fn any_chance() -> F64 {
+  sim.one_of([0.0, 1.0, 0.5, 0.999, 0.1, 0.02, 1e-4, 1e-13, 1e-300])
+}
+
+fn any_recipe() -> Recipe {
+  sizes = List.filled_by(Sim.below(6), _ => sim.one_of([0, 1, 2, Sim.below(8), Sim.below(40)]))
+  match Sim.below(4) {
+    0 => :two_chances(sizes, any_chance(), any_chance())
+    1 => {
+      lower = List.filled_by(sizes.size, a => List.filled_by(a + 1, _ => any_chance()))
+      row = sizes.size
+      :matrix(
+        sizes,
+        List.filled_by(row, a => List.filled_by(row, b => lower[max(a, b)][min(a, b)])),
+      )
+    }
+    2 => {
+      links = 1 + Sim.below(sim.one_of([3, 40]))
+      :hubs(links + 1 + Sim.below(60), links)
+    }
+    else => :ring(Sim.below(70), Sim.below(sim.one_of([3, 40])), any_chance())
+  }
+}
+
+test "small networks are the plain ones, from a generator" (seed: u32, period: u8) {
+  recipe = any_recipe()
+  expect_same_stream(recipe, random.new(seed), Int(period) + 1)
+  expect_same_network(recipe, random.new(seed))
+}
+
+test "small networks are the plain ones, from any numbers" (numbers: List<u64>, period: u8) {
+  recipe = any_recipe()
+  expect_same_stream(recipe, Repeating { numbers }, Int(period) + 1)
+  expect_same_network(recipe, Repeating { numbers })
+}
+
+fn large_recipes() -> List<Recipe> {
+  mixed = [0.0, 0.002, 0.03, 1.0, 1e-9, 0.01, 0.005]
+  chances = List.filled_by(50, a => List.filled_by(50, b => mixed[(a * b + a + b) % 7]))
+  [
+    :two_chances(List.filled(4, 10_000), 8e-4, 7e-5),
+    :two_chances(List.filled(400, 100), 0.08, 5e-5),
+    :two_chances(List.filled_by(20_000, community => community % 5), 0.9, 1e-4),
+    :two_chances([1, 30_000, 30_000], 1e-4, 0.0),
+    :two_chances(List.filled(300, 30), 1.0, 0.002),
+    :two_chances([120_000], 1e-5, 0.0),
+    :matrix(List.filled_by(50, community => community * 7 % 60), chances),
+    :hubs(40_000, 5),
+    :hubs(100_000, 1),
+    :hubs(2500, 60),
+    :ring(40_000, 2, 2e-4),
+    :ring(50_000, 0, 1e-4),
+  ]
+}
+
+test "large networks are the plain ones" {
+  set_time_limit(120s)
+  recipe = large_recipes()[each(0..12)]
+  expect_same_stream(recipe, random.new(1))
+  expect_same_network(recipe, random.new(2))
+}
+
+test "large networks are the plain ones, from a source of the caller's own" {
+  set_time_limit(120s)
+  recipe = large_recipes()[each(1, 7, 10)]
+  expect_same_stream(recipe, Counting { rng: random.new(3) })
+  expect_same_network(recipe, Counting { rng: random.new(4) })
+}
+
+test "a caller can take numbers from the generator between edges" {
+  set_time_limit(120s)
+  expect_same_stream(large_recipes()[each(1, 6, 7)], random.new(5), period: each(1, 100, 45_001))
+}
