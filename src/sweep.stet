@@ -3,8 +3,9 @@
 // decides the whole jump (Batagelj and Brandes, "Efficient generation of large random networks").
 
 import ./edge { Edge, Kind, Pair }
+import ./gaps { Gaps }
 import ./pairs { Pairs, Span, numbers_are_in_range }
-import ./source { Source, fraction }
+import ./source { Source }
 
 pub type Chance = F64 where 0.0 <= it <= 1.0
 
@@ -14,7 +15,7 @@ pub type Sweep {
   at: Int,
   end: Int,
   pub readonly chance: Chance,
-  log_of_miss: F64,
+  gaps: Gaps,
   pub readonly kind: Kind,
 } where 0 <= at <= end <= pairs.size()
 
@@ -32,8 +33,7 @@ pub fn Sweep.new(pairs: Pairs, chance: Chance, kind: Kind) -> Sweep {
 pub fn Sweep.part(pairs: Pairs, start: Int, end: Int, chance: Chance, kind: Kind) -> Sweep {
   require 0 <= start <= end <= pairs.size()
 
-  // log1p stays accurate for a chance so small that 1 - chance would round to 1.
-  Sweep { pairs, at: start, end, chance, log_of_miss: (-chance).log1p(), kind }
+  Sweep { pairs, at: start, end, chance, gaps: Gaps(chance), kind }
 }
 
 pub fn Sweep.empty() -> Sweep { Sweep(:among(Span { start: 0, end: 0 }), 0.0, :within) }
@@ -78,7 +78,8 @@ fn Sweep.draw_gap<S: Source>(self, edit source: S) -> Int? {
 
   if @at == @end or @chance == 0.0 { return none }
   if @chance == 1.0 { return 0 }
-  (fraction(source.bits()).ln() / @log_of_miss).to_int(0, @end - @at - 1)
+  gap = @gaps.of(source.bits())
+  if gap < @end - @at { gap } else { none }
 }
 
 // Whether this pair is still to be decided.

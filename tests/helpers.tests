@@ -2,6 +2,7 @@
 
 import planted { Edge, Model, Source }
 import random
+import ./plain
 
 // Supplies the given numbers over and over, however far from random they are. With none, it
 // supplies zeros.
@@ -45,4 +46,20 @@ pub fn pairs_of(edges: [Edge]) -> Set<(Int, Int)> {
 // Whether each edge joins two different nodes of the network, and no two join the same ones.
 pub fn is_simple(node_count: Int, edges: [Edge]) -> Bool {
   edges.all(edge => edge.low < edge.high < node_count) and pairs_of(edges).size == edges.size
+}
+
+// Returns `bits`, and numbers at all distances on both sides of the next one whose gap is shorter.
+pub fn near_a_change_of_gap(bits: u64, chance: F64) -> List<u64> {
+  var low = bits, high = u64.max_value()
+  while high - low > 1 {
+    middle = low + (high - low) / 2
+    if plain.gap(middle, chance) == plain.gap(bits, chance) { low = middle } else { high = middle }
+  }
+
+  var numbers: List<u64> = [bits, low, high]
+  for shift in 12..48 {
+    numbers.extend([low -% (u64(1) << shift), high +% (u64(1) << shift)])
+  }
+
+  numbers
 }
