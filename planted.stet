@@ -12,6 +12,7 @@ import ./src/communities as community_model { Communities }
 import ./src/connectivity {
   is_connected, joining_connects, joining_repeats_nothing, joins_each_piece, number_of_pieces,
 }
+import ./src/degrees { degrees_of }
 import ./src/edge as edge_types { has_edge, has_no_repeats }
 import ./src/hubs as hub_model { Hubs }
 import ./src/pieces as piece_types { firsts_are_right }
@@ -83,7 +84,7 @@ pub fn Model.community_of(self, node: Int) -> Size {
 
 // Returns each node's community.
 pub fn Model.labels(self) -> List<Size> {
-  List.filled_by(@node_count(), node => @community_of(node))
+  if @shape is :communities(model) { model.labels() } else { List.filled(@node_count(), Size(0)) }
 }
 
 // The number of edges that are drawn, on average over all the networks that the model can give.
@@ -227,13 +228,12 @@ pub fn Network.count_of(self, kind: Kind) -> Size { @edges.count(edge => edge.ki
 
 // Returns each node's number of edges.
 pub fn Network.degrees(self) -> List<Int> {
-  var degrees = List.filled(@model.node_count(), 0)
-  for edge in @edges {
-    degrees[edge.low] += 1
-    degrees[edge.high] += 1
+  if @model.shape is :ring(model) {
+    // The neighbors' edges come first, and each node has the same number of them.
+    degrees_of(model.node_count, @edges[model.neighbor_count()..], model.neighbors_of_each())
+  } else {
+    degrees_of(@model.node_count(), @edges)
   }
-
-  degrees
 }
 
 // The number of connected pieces. A node that has no edges is a piece by itself.

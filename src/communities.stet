@@ -1,5 +1,6 @@
 // Communities with link chances between them, also known as the stochastic block model.
 
+import parallel
 import ./edge { Edge, Kind, NodeCount, Pair }
 import ./pairs { Grid, Pairs, Span }
 import ./problem { Problem, checked_chance, checked_node_count }
@@ -89,6 +90,13 @@ pub fn Communities.community_of(self, node: Int) -> Size {
   claim result < @count() and @bounds[result] <= node < @bounds[result + 1]
 
   @bounds[1..].partition_point(end => end <= node)
+}
+
+pub fn Communities.labels(self) -> List<Size> {
+  var labels = List.filled(@node_count(), Size(0))
+  bounds = @bounds.map(bound => Int(bound))
+  parallel.parts(edit labels, bounds, (community, edit members) => members.fill(community))
+  labels
 }
 
 fn Communities.chance(self, a: Size, b: Size) -> Chance {

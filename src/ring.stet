@@ -26,6 +26,8 @@ fn Ring.pairs(self) -> Pairs { :among(Span { start: 0, end: @node_count }) }
 // The nearest pairs have the lowest numbers, so this is also where the shortcuts' numbers begin.
 pub fn Ring.neighbor_count(self) -> Int { min(@reach * @node_count, @pairs().size()) }
 
+pub fn Ring.neighbors_of_each(self) -> NodeCount { min(2 * @reach, max(@node_count - 1, 0)) }
+
 pub fn Ring.expected_shortcuts(self) -> F64 {
   F64(@pairs().size() - @neighbor_count()) * @shortcut_chance
 }

@@ -32,3 +32,9 @@ test "a degree counts both ends of an edge" {
   network = planted.communities([1, 3], within: 0.0, between: 1.0).generate(edit rng)
   expect network.degrees() == [3, 1, 1, 1]
 }
+
+test "degrees are right in a large network, even past 255" {
+  var rng = random.new(1)
+  network = planted.communities([2, 100_000], within: 0.0, between: 1.0).generate(edit rng)
+  expect network.degrees() == List.filled(2, 100_000) + List.filled(100_000, 2)
+}
