@@ -174,6 +174,7 @@ pub fn Model.connecting_edges<S: Source>(self, pieces: Pieces, edit source: S) -
   for node in 1..@node_count() {
     invariant edges.size == if @node_count() == 0 { 0 } else { pieces.count_below(node) - 1 }
 
+    if edges.size == pieces.count - 1 { break }
     if pieces.is_first(node) {
       edges.push(Edge { low: @pick_earlier(node, source.bits()), high: u32(node), kind: :added })
     }

@@ -1,39 +1,88 @@
-// Tracks which nodes are connected as edges go by, in four bytes a node (union-find).
+// Tracks which nodes are connected as edges go by, in five bytes a node (union-find).
+//
+// In most networks, one piece soon takes in node 0 and nearly all of the others. So a byte for each
+// node says whether it's known to be in that piece, and most edges need look no further.
 
+import hint
 import ./connectivity { is_coloring, is_first_in_piece, number_of_pieces, share_a_piece }
 import ./edge { Edge, NodeCount, max_nodes }
 
-// Each node points to an earlier one in its piece, except for a piece's first node, which points to
-// itself.
-pub type Pieces { parents: List<u32>, pub readonly count: Size }
-  claim @parents.size <= max_nodes and points_back(@parents)
-  claim @count == firsts_below(@parents, @parents.size)
+// `main` is node 0's piece. A node that's `linked` has an edge, and may or may not be in it.
+type Standing = alone | main | linked
+
+// A node that isn't alone points to an earlier one in its piece, except for a piece's first node,
+// which points to itself. The others point to node 0 already, in case they join it.
+pub type Pieces {
+  standings: List<Standing>,
+  parents: List<u32>,
+
+  // Each node below this is in the main piece.
+  settled: Size,
+  pub readonly count: Size,
+}
+  claim @standings.size <= max_nodes and is_forest(@standings, @parents)
+  claim @settled <= @standings.size and every node in 0..@settled { @standings[node] == :main }
+  claim @count == firsts_below(@tree(), @standings.size)
 
 // Starts with no edges, so that each node is a piece.
 pub fn Pieces.new(node_count: NodeCount) -> Pieces {
   claim result.node_count() == node_count
   claim every colors: List<Int> { result.fits(colors) == (colors.size == node_count) }
 
-  Pieces { parents: List.filled_by(node_count, node => u32(node)), count: node_count }
+  var standings = List.filled(node_count, Standing.alone)
+  if node_count > 0 { standings[0] = :main }
+  parents = List.filled(node_count, u32(0))
+  Pieces { standings, parents, settled: min(node_count, 1), count: node_count }
 }
 
-pub fn Pieces.node_count(self) -> Size { @parents.size }
+pub fn Pieces.node_count(self) -> Size { @standings.size }
 
-pub fn Pieces.add(edit self, edge: Edge) {
+pub inline fn Pieces.add(edit self, edge: Edge) {
   require edge.high < @node_count()
   claim @node_count() == (old self).node_count()
   claim every colors: List<Int> {
     @fits(colors) == ((old self).fits(colors) and colors[edge.low] == colors[edge.high])
   }
 
-  a = first_of_piece(edit @parents, edge.low)
-  b = first_of_piece(edit @parents, edge.high)
-  proof same_firsts(old @parents, @parents, @parents.size)
-  if a != b {
-    spec before = @parents
-    @parents[max(a, b)] = min(a, b)
-    proof one_fewer_first(before, @parents, max(a, b), @parents.size)
-    @count -= 1
+  if edge.high > @settled {
+    @link(edge.low, edge.high)
+  } else if edge.high == @settled {
+    // Hubs and rings stay in one piece as they grow, and so never look at an edge's low node.
+    @link(0, edge.high)
+    @settled += 1
+  }
+}
+
+inline fn Pieces.link(edit self, low: u32, high: u32) {
+  (a, b) = (Int(@standings[low]), Int(@standings[high]))
+
+  // One test finds the edges whose ends are both in the main piece, or in it and alone.
+  if (a | b) == Int(Standing.main) {
+    @standings[low] = :main
+    @standings[high] = :main
+    @count -= a ^ b
+  } else {
+    @count -= Int(join(edit @standings, edit @parents, low, high))
+  }
+}
+
+// Returns whether the two nodes were in different pieces.
+fn join(edit standings: [Standing], edit parents: [u32], low: u32, high: u32) -> Bool {
+  hint.no_inline()
+  a = first_of(standings, edit parents, low)
+  b = first_of(standings, edit parents, high)
+  first = min(a, b)
+  standing: Standing = if first == 0 { :main } else { :linked }
+  (parents[a], parents[b]) = (first, first)
+  (standings[low], standings[high]) = (standing, standing)
+  a != b
+}
+
+inline fn first_of(standings: [Standing], edit parents: [u32], node: u32) -> u32 {
+  if standings[node] == :linked {
+    first_of_piece(edit parents, node)
+  } else {
+    node * u32(standings[node] == :alone)
   }
 }
 
@@ -41,7 +90,11 @@ pub fn Pieces.add(edit self, edge: Edge) {
 pub fn Pieces.is_first(self, node: Size) -> Bool {
   require node < @node_count()
 
-  @parents[node] == node
+  match @standings[node] {
+    :alone => true
+    :main => node == 0
+    :linked => @parents[node] == node
+  }
 }
 
 // This halves the path that it follows, so that later searches are short.
@@ -72,7 +125,7 @@ fn first_of_piece(edit parents: [u32], start: u32) -> u32 {
 }
 
 // Whether each piece has a single color.
-pub spec fn Pieces.fits(self, colors: [Int]) -> Bool { follows(colors, @parents) }
+pub spec fn Pieces.fits(self, colors: [Int]) -> Bool { follows(colors, @tree()) }
 
 // Whether these are the pieces that the edges make.
 pub spec fn Pieces.describes(self, edges: [Edge]) -> Bool {
@@ -83,7 +136,24 @@ pub spec fn Pieces.describes(self, edges: [Edge]) -> Bool {
 pub spec fn Pieces.count_below(self, end: Int) -> Int {
   require 0 <= end <= @node_count()
 
-  firsts_below(@parents, end)
+  firsts_below(@tree(), end)
+}
+
+spec fn Pieces.tree(self) -> [u32] { tree_of(@standings, @parents) }
+
+// Each node's parent, with a node that's alone as its own.
+spec fn tree_of(standings: [Standing], parents: [u32]) -> [u32] {
+  require standings.size == parents.size, parents.size <= max_nodes
+
+  range_list(0, parents.size).map(node => {
+    if standings[node] == :alone { u32(node) } else { parents[node] }
+  })
+}
+
+spec fn is_forest(standings: [Standing], parents: [u32]) -> Bool {
+  standings.size == parents.size and points_back(parents) and every node, parent in parents {
+    standings[parent] != :alone and (standings[node] == :linked or parent == 0)
+  }
 }
 
 spec fn points_back(parents: [u32]) -> Bool {
@@ -143,12 +213,12 @@ pub proof fn firsts_are_right(pieces: Pieces, edges: [Edge]) {
   size = pieces.node_count()
 
   // Coloring each node by the first of its piece tells all the pieces apart.
-  colors = range_list(0, size).map(node => root(pieces.parents, node))
+  colors = range_list(0, size).map(node => root(pieces.tree(), node))
   prove pieces.fits(colors)
   prove is_coloring(size, edges, colors)
   prove every node in 0..size {
     if pieces.is_first(node) { is_first_in_piece(size, edges, node) }
   }
 
-  prove every node in 0..size { share_a_piece(size, edges, pieces.parents[node], node) }
+  prove every node in 0..size { share_a_piece(size, edges, pieces.tree()[node], node) }
 }

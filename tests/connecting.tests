@@ -1,6 +1,7 @@
 import planted { Edge, Model, Pieces }
 import random
 import ./helpers { Repeating, is_likely, is_simple }
+import ./plain
 
 // Gives each node a color, and repaints one of two pieces whenever an edge joins them.
 fn plain_piece_count(node_count: Int, edges: [Edge]) -> Int {
@@ -73,6 +74,8 @@ test "pieces are counted for any edges, even repeated ones" (ends: List<(Node, N
     pieces.add(edge)
     edges.push(edge)
     expect pieces.count == plain_piece_count(12, edges)
+    expect List.filled_by(12, node => node).filter(node => pieces.is_first(node))
+      == plain.firsts(12, edges)
   }
 }
 
