@@ -14,8 +14,9 @@ import ./src/connectivity {
 }
 import ./src/degrees { degrees_of }
 import ./src/edge as edge_types { has_edge, has_no_repeats }
+import ./src/flood { firsts_of }
 import ./src/hubs as hub_model { Hubs }
-import ./src/pieces as piece_types { firsts_are_right }
+import ./src/pieces as piece_types { firsts_in }
 import ./src/problem
 import ./src/ring as ring_model { Ring }
 import ./src/source as sources { below }
@@ -170,13 +171,14 @@ pub fn Model.connecting_edges<S: Source>(self, pieces: Pieces, edit source: S) -
   claim result.size == max(pieces.count - 1, 0)
   claim joins_firsts(pieces, result, @node_count())
 
-  var edges = List<Edge>()
-  for node in 1..@node_count() {
-    invariant edges.size == if @node_count() == 0 { 0 } else { pieces.count_below(node) - 1 }
+  @edges_down_from(firsts_in(pieces), edit source)
+}
 
-    if edges.size == pieces.count - 1 { break }
-    if pieces.is_first(node) {
-      edges.push(Edge { low: @pick_earlier(node, source.bits()), high: u32(node), kind: :added })
+fn Model.edges_down_from<S: Source>(self, firsts: [u32], edit source: S) -> List<Edge> {
+  var edges = List<Edge>()
+  for node in firsts {
+    if node > 0 {
+      edges.push(Edge { low: @pick_earlier(node, source.bits()), high: node, kind: :added })
     }
   }
 
@@ -241,9 +243,7 @@ pub fn Network.degrees(self) -> List<Int> {
 pub fn Network.piece_count(self) -> Size {
   claim result == number_of_pieces(@model.node_count(), @edges)
 
-  pieces = @pieces()
-  proof firsts_are_right(pieces, @edges)
-  pieces.count
+  @firsts().size
 }
 
 // Leaves the network in one piece, by appending as few edges as that takes, each of the kind
@@ -256,20 +256,21 @@ pub fn Network.connect<S: Source>(edit self, edit source: S) {
     @edges.size - drawn.size == number_of_pieces(@model.node_count(), drawn) - 1
   }
 
-  pieces = @pieces()
-  added = @model.connecting_edges(pieces, edit source)
-  proof firsts_are_right(pieces, @edges)
+  added = @model.edges_down_from(@firsts(), edit source)
   proof joining_connects(@model.node_count(), @edges, added)
   proof joining_repeats_nothing(@model.node_count(), @edges, added)
   @edges.append(added)
 }
 
-fn Network.pieces(self) -> Pieces {
-  claim result.node_count() == @model.node_count() and result.describes(@edges)
+// Returns the lowest node of each piece, in order.
+fn Network.firsts(self) -> List<u32> {
+  is_one_piece = match @model.shape {
+    :communities(_) => false
+    :hubs(_) => true
+    :ring(model) => model.neighbor_count() > 0
+  }
 
-  var pieces = Pieces.new(@model.node_count())
-  for edge in @edges { pieces.add(edge) }
-  pieces
+  if is_one_piece { [0] } else { firsts_of(@model.node_count(), @edges) }
 }
 
 // The claims above are written in terms of these definitions, which are never compiled.
