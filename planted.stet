@@ -16,10 +16,12 @@ import ./src/degrees { degrees_of }
 import ./src/edge as edge_types { has_edge, has_no_repeats }
 import ./src/flood { firsts_of }
 import ./src/hubs as hub_model { Hubs }
+import ./src/lookahead { Lookahead }
 import ./src/pieces as piece_types { firsts_in }
 import ./src/problem
 import ./src/ring as ring_model { Ring }
 import ./src/source as sources { below }
+import ./src/walk { Walk }
 
 pub const max_nodes = edge_types.max_nodes
 
@@ -116,9 +118,7 @@ pub fn Model.expected_edges_between(self, a: Int, b: Int) -> F64 {
 }
 
 // Draws one network, an edge at a time.
-pub type Stream { walk: Walk }
-
-type Walk = communities(community_model.Walk) | hubs(hub_model.Walk) | ring(ring_model.Walk)
+pub type Stream { lookahead: Lookahead }
 
 pub fn Model.stream(self) -> Stream {
   claim identical(result.model(), self)
@@ -130,11 +130,11 @@ pub fn Model.stream(self) -> Stream {
     :ring(model) => :ring(model.walk())
   }
 
-  Stream { walk }
+  Stream { lookahead: Lookahead(walk) }
 }
 
 // Returns the next edge, or none once the network is complete.
-pub fn Stream.next<S: Source>(edit self, edit source: S) -> Edge? {
+pub inline fn Stream.next<S: Source>(edit self, edit source: S) -> Edge? {
   claim identical(@model(), (old self).model())
 
   // An edge settles a pair that was pending, and no pair is ever pending again.
@@ -153,11 +153,7 @@ pub fn Stream.next<S: Source>(edit self, edit source: S) -> Edge? {
     }
   }
 
-  match edit @walk {
-    :communities(walk) => walk.next(edit source)
-    :hubs(walk) => walk.next(edit source)
-    :ring(walk) => walk.next(edit source)
-  }
+  @lookahead.next(edit source)
 }
 
 // Returns the edges that join these pieces into one, each of the kind `added`. To connect a
@@ -294,7 +290,7 @@ pub spec fn Model.must_link(self, pair: Pair) -> Bool {
 }
 
 pub spec fn Stream.model(self) -> Model {
-  match @walk {
+  match @lookahead.walk {
     :communities(walk) => Model { shape: :communities(walk.model) }
     :hubs(walk) => Model { shape: :hubs(walk.model) }
     :ring(walk) => Model { shape: :ring(walk.model) }
@@ -303,7 +299,7 @@ pub spec fn Stream.model(self) -> Model {
 
 // Whether the stream has neither given this pair's edge nor passed over it.
 pub spec fn Stream.is_pending(self, pair: Pair) -> Bool {
-  match @walk {
+  match @lookahead.walk {
     :communities(walk) => walk.is_pending(pair)
     :hubs(walk) => walk.is_pending(pair)
     :ring(walk) => walk.is_pending(pair)

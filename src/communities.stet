@@ -1,7 +1,7 @@
 // Communities with link chances between them, also known as the stochastic block model.
 
 import parallel
-import ./edge { Edge, Kind, NodeCount, Pair }
+import ./edge { Edge, Kind, NodeCount, Pair, Run }
 import ./pairs { Grid, Pairs, Span }
 import ./problem { Problem, checked_chance, checked_node_count }
 import ./source { Source }
@@ -198,6 +198,12 @@ pub fn Walk.next<S: Source>(edit self, edit source: S) -> Edge? {
     @start_next_sweep()
   }
 }
+
+pub fn Walk.run(edit self, halvings: [F64], edit ends: [u64]) -> Run {
+  @sweep.run(halvings, edit ends)
+}
+
+pub fn Walk.take_back(edit self, numbers: [u64]) { @sweep.take_back(numbers) }
 
 fn Walk.start_next_sweep(edit self) {
   require @community < @model.count()

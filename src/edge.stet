@@ -22,6 +22,16 @@ pub data Edge { low: u32, high: u32, kind: Kind } where low < high
 // Two different nodes, whether or not they're linked.
 pub data Pair { low: u32, high: u32 } where low < high
 
+// Edges of one kind that were worked out together. Each used one number, unless they're certain.
+pub data Run { size: Size = 0, kind: Kind = :within, is_certain: Bool = false }
+
+// A run keeps each edge's two ends in one word.
+pub inline fn pack(low: u32, high: u32) -> u64 { u64(low) | (u64(high) << 32) }
+
+pub inline fn unpack(ends: u64, kind: Kind) -> Edge {
+  Edge { low: u32.wrap(ends), high: u32(ends >> 32), kind }
+}
+
 pub spec fn Edge.pair(self) -> Pair { Pair { low: @low, high: @high } }
 
 pub spec fn has_edge(edges: [Edge], pair: Pair) -> Bool {

@@ -10,7 +10,10 @@ import ./source { fraction }
 pub type Gaps {
   log_of_miss: F64,
 
-  // The length of a gap for each halving of the random fraction, with 24 bits after the point.
+  // The length of a gap for each halving of the random fraction.
+  pub readonly per_halving: F64,
+
+  // The same, with 24 bits after the point.
   scale: u64,
 
   // An estimate is never too high, and has the right whole part if its 64 bits after the point are
@@ -29,9 +32,9 @@ pub fn Gaps.new(chance: F64) -> Gaps {
   scale = (per_halving * scale_unit).to_int(low: 1)
   safe_share = ((1.0 - doubt) * 4_294_967_296.0).to_int(0, (1 << 32) - 1)
   if scale is some(units) and safe_share is some(share) {
-    Gaps { log_of_miss, scale: u64(units), safe_below: u64(share) << 32 }
+    Gaps { log_of_miss, per_halving, scale: u64(units), safe_below: u64(share) << 32 }
   } else {
-    Gaps { log_of_miss, scale: 0, safe_below: 0 }
+    Gaps { log_of_miss, per_halving, scale: 0, safe_below: 0 }
   }
 }
 

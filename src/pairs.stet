@@ -1,6 +1,6 @@
 // Numbers the pairs of nodes in a part of a network, so that any of them can be found in one step.
 
-import ./edge { NodeCount, Pair }
+import ./edge { NodeCount, Pair, pack }
 
 // The nodes from start up to, but not including, end.
 pub data Span { start: NodeCount, end: NodeCount } where start <= end
@@ -58,6 +58,53 @@ fn around(circle: Span, index: Int) -> Pair {
   // Whether a pair passes the circle's end can't be predicted, so this is written with no branch.
   other = to - size * Int(to >= circle.end)
   Pair { low: u32(min(from, other)), high: u32(max(from, other)) }
+}
+
+// Describes either shape as a table, for code that finds many pairs at once. A cell has the nodes
+// `first + column` and `second + row + slant * column`, less `width` if that reaches `wrap`.
+pub data Layout { width: NodeCount, first: NodeCount, second: Size, slant: u8, wrap: NodeCount }
+
+pub fn Pairs.layout(self) -> Layout {
+  match self {
+    :across(Grid { lows, highs }) => Layout {
+      width: lows.size(),
+      first: lows.start,
+      second: highs.start,
+      slant: 0,
+      wrap: highs.end,
+    }
+    :among(span) => Layout {
+      width: span.size(),
+      first: span.start,
+      second: span.start + 1,
+      slant: 1,
+      wrap: span.end,
+    }
+  }
+}
+
+// Fills `ends` with the pairs from the one numbered `start` on.
+pub simd fn Pairs.list_from(self, start: Int, edit ends: [u64]) {
+  require 0 <= start <= @size() - ends.size
+
+  layout = @layout()
+  var done: Size = 0
+  while done < ends.size {
+    // Each pair is the same step from the last, up to the end of a row or of the circle.
+    (row, column) = ((start + done) / layout.width, (start + done) % layout.width)
+    before_wrap = if layout.slant == 1 { layout.wrap - (layout.second + row + column) } else { 0 }
+    length =
+      min(if before_wrap > 0 { before_wrap } else { layout.width - column }, ends.size - done)
+    pair = @at(start + done)
+    var next = pack(pair.low, pair.high)
+    step = pack(1, layout.slant)
+    for edit slot in ends[done..done + length] {
+      slot = next
+      next = next +% step
+    }
+
+    done += length
+  }
 }
 
 pub spec fn Span.has(self, node: Int) -> Bool { @start <= node < @end }

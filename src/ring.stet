@@ -1,7 +1,7 @@
 // A ring of neighborhoods with random shortcuts, after Newman and Watts. The shortcuts come on top
 // of the ring, so that no neighborhood loses an edge.
 
-import ./edge { Edge, NodeCount, Pair }
+import ./edge { Edge, NodeCount, Pair, Run }
 import ./pairs { Pairs, Span, nearest_come_first, numbers_are_in_range }
 import ./problem { Problem, checked_chance, checked_node_count }
 import ./source { Source }
@@ -79,6 +79,16 @@ pub fn Walk.next<S: Source>(edit self, edit source: S) -> Edge? {
 
   @neighbors.next(edit source) else @shortcuts.next(edit source)
 }
+
+pub fn Walk.run(edit self, halvings: [F64], edit ends: [u64]) -> Run {
+  if @neighbors.is_over() {
+    @shortcuts.run(halvings, edit ends)
+  } else {
+    @neighbors.run(halvings, edit ends)
+  }
+}
+
+pub fn Walk.take_back(edit self, numbers: [u64]) { @shortcuts.take_back(numbers) }
 
 pub spec fn Ring.is_near(self, pair: Pair) -> Bool {
   pair.high - pair.low <= @reach or pair.low + @node_count - pair.high <= @reach

@@ -4,10 +4,24 @@ import random
 
 // An endless supply of random numbers. All 64 bits of each should be random, though any numbers at
 // all give a valid network.
-pub trait Source { bits(edit self) -> u64 }
+pub trait Source {
+  bits(edit self) -> u64
+
+  // Only a `random.Rng` has one. Its numbers can be worked out ahead, which is much faster.
+  internal copy_of_generator_(self) -> random.Rng? uses nothing { none }
+}
 
 pub random.Rng is Source {
   fn bits(edit self) -> u64 { @next() }
+  fn copy_of_generator_(self) -> random.Rng? { self }
+}
+
+pub inline fn generator_of<S: Source>(source: S) -> random.Rng? { source.copy_of_generator_() }
+
+// Returns the number that the source will give next, if that's known.
+pub inline fn peek<S: Source>(source: S) -> u64? {
+  var rng = try generator_of(source)
+  rng.next()
 }
 
 // Scales random bits to a number between 0 and 1. It's never 0 or 1, so its logarithm is finite

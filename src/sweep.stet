@@ -2,8 +2,9 @@
 // The number of absent edges before the next one has a geometric distribution, so one random number
 // decides the whole jump (Batagelj and Brandes, "Efficient generation of large random networks").
 
-import ./edge { Edge, Kind, Pair }
+import ./edge { Edge, Kind, Pair, Run }
 import ./gaps { Gaps }
+import ./jumps { jump_along, most_per_halving }
 import ./pairs { Pairs, Span, numbers_are_in_range }
 import ./source { Source }
 
@@ -80,6 +81,32 @@ fn Sweep.draw_gap<S: Source>(self, edit source: S) -> Int? {
   if @chance == 1.0 { return 0 }
   gap = @gaps.of(source.bits())
   if gap < @end - @at { gap } else { none }
+}
+
+pub fn Sweep.is_over(self) -> Bool { @at == @end }
+
+// Draws the edges that `next` would, for as long as that's quick, and stores their ends.
+pub fn Sweep.run(edit self, halvings: [F64], edit ends: [u64]) -> Run {
+  require halvings.size <= ends.size
+
+  // `next` is quicker for just a few edges.
+  if F64(@end - @at) * @chance < 3.0 { return Run {} }
+  if @chance == 1.0 {
+    size = min(@end - @at, ends.size)
+    @pairs.list_from(@at, edit ends[..size])
+    @at += size
+    return Run { size, kind: @kind, is_certain: true }
+  }
+
+  if halvings.size < 8 or @gaps.per_halving > most_per_halving { return Run {} }
+  (size, at) = jump_along(@pairs.layout(), @at, @end, @gaps.per_halving, halvings, edit ends)
+  @at = at
+  Run { size, kind: @kind }
+}
+
+// Undoes the last edges of a run, which were drawn with these numbers.
+pub fn Sweep.take_back(edit self, numbers: [u64]) {
+  for bits in numbers { @at -= @gaps.of(bits) + 1 }
 }
 
 // Whether this pair is still to be decided.

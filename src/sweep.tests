@@ -1,6 +1,10 @@
 import random
-import ./edge { max_nodes }
-import ../tests/helpers { Counting, Repeating, is_likely }
+import sim
+import ./edge { max_nodes, unpack }
+import ./forecast { halvings_error }
+import ./pairs { Grid }
+import ./source { fraction }
+import ../tests/helpers { Counting, Repeating, is_likely, near_a_change_of_gap }
 
 fn swept<S: Source>(node_count: Int, chance: Chance, edit source: S) -> List<Edge> {
   var sweep = Sweep(:among(Span { start: 0, end: node_count }), chance, :within)
@@ -45,4 +49,46 @@ test "a sweep of the largest network takes one number for each edge, and one to 
   edges = swept(max_nodes, 1e-15, edit source)
   expect is_likely(edges.size, 2_305_843_005_992_468_481, 1e-15)
   expect source.used == edges.size + 1
+}
+
+fn any_pairs() -> Pairs {
+  start = sim.one_of([0, 7, 1 << 29])
+  middle = start + sim.one_of([1, 2, 49, 100, 1 + Sim.below(1 << 29)])
+  end = sim.one_of([middle + 1, middle + 1 + Sim.below(1000), max_nodes])
+  if Sim.below(2) == 0 { return :among(Span { start, end }) }
+  :across(Grid { lows: Span { start, end: middle }, highs: Span { start: middle, end } })
+}
+
+// The halvings are as far off as a forecast's can be, and the gaps are as close to changing.
+test "a run has the edges that next gives, and can be taken back" (seed: u32, is_close: Bool) {
+  var rng = random.new(seed)
+  chance = sim.one_of([1.0, 0.999, 0.5, 0.08, 1e-4, 2e-7, 2e-8, 1e-12])
+  pairs = any_pairs()
+  from = sim.one_of([0, rng.below(pairs.size()), max(pairs.size() - rng.below(1000), 0)])
+  start = Sweep.part(pairs, from, pairs.size(), chance, :within)
+
+  var numbers = List.filled_by(43, _ => rng.next())
+  if is_close {
+    numbers[rng.below(20)] = sim.one_of(near_a_change_of_gap(rng.next(), chance))
+  }
+
+  error = sim.one_of([-1.0, 1.0]) * (halvings_error - 1e-11)
+  halvings = numbers.map(bits => error - fraction(bits).log2())
+
+  var fast = copy start, slow = copy start, ends = List.filled(43, u64(0))
+  var source = Repeating { numbers }
+  run = fast.run(halvings, edit ends)
+  for pair in ends[..run.size] { expect slow.next(edit source) == unpack(pair, run.kind) }
+  expect fast.at == slow.at and source.used == if run.is_certain { 0 } else { run.size }
+
+  if not run.is_certain {
+    fast.take_back(numbers[..run.size])
+    expect fast.at == start.at
+  }
+}
+
+test "a run goes on for as long as it has numbers" {
+  var sweep = Sweep(:among(Span { start: 0, end: 1000 }), 0.01, :within)
+  var ends = List.filled(64, u64(0))
+  expect sweep.run(List.filled(64, 1.5), edit ends) == Run { size: 64 }
 }

@@ -126,3 +126,17 @@ test "a caller can take numbers from the generator between edges" {
   set_time_limit(120s)
   expect_same_stream(large_recipes()[each(1, 6, 7)], random.new(5), period: each(1, 100, 45_001))
 }
+
+test "a stream can be copied, and its source swapped for another kind" {
+  model = model_of(large_recipes()[each(1, 4, 7, 10)])
+  var stream = model.stream(), rng = random.new(6), counting = Counting { rng: random.new(7) }
+  var slow = model.stream(), slow_rng = Counting { rng }, slow_counting = copy counting
+  for round in 0..3 {
+    for _ in 0..9001 { expect stream.next(edit rng) == slow.next(edit slow_rng) }
+    var twin = copy stream, twin_rng = copy rng
+    for _ in 0..100 { _ = twin.next(edit twin_rng) }
+    for _ in 0..=round {
+      expect stream.next(edit counting) == slow.next(edit slow_counting)
+    }
+  }
+}

@@ -1,0 +1,98 @@
+// Gives a walk's edges one at a time, but works them out in runs.
+//
+// Between two edges, a caller may take numbers from the source, or swap it for another. So an edge
+// that was worked out ahead is only given if its number is the one that the source has next. If it
+// isn't, the rest of the run is taken back.
+
+import hint
+import ./edge { Edge, Kind, unpack }
+import ./forecast { Forecast }
+import ./lanes { block_size }
+import ./source { Source, generator_of, peek }
+import ./walk { Walk }
+
+type Position = Int where 0 <= it <= block_size
+type EndsPosition = Int where 0 <= it <= 2 * block_size
+
+// Looking ahead costs as much as some hundreds of edges do without it. So this many are drawn
+// singly at the start, in case the network is small, and again after each wrong forecast.
+const patience = 4096
+
+pub type Lookahead {
+  pub readonly walk: Walk,
+  block: Box<Block>? = none,
+  wait: Size = patience,
+
+  // The source's next number should be the forecast's at `at`. The edges for the numbers from
+  // there up to `drawn_end` are ready, at the same positions in `ends`.
+  at: Position = block_size,
+  drawn_end: Position = 0,
+
+  // These are the positions in `ends` of edges that are ready, and that use no numbers.
+  certain_at: EndsPosition = 0,
+  certain_end: EndsPosition = 0,
+  kind: Kind = :within,
+}
+
+// `ends` has room for a long run of certain edges, wherever it starts.
+data Block { forecast: Forecast, ends: [u64; 2 * block_size] }
+
+pub fn Lookahead.new(take walk: Walk) -> Lookahead { Lookahead { walk } }
+
+pub inline fn Lookahead.next<S: Source>(edit self, edit source: S) -> Edge? {
+  if @block is some(block) {
+    if @at < @drawn_end and peek(source) == block.forecast.numbers[@at] {
+      _ = source.bits()
+      @at += 1
+      return unpack(block.ends[@at - 1], @kind)
+    }
+
+    if @certain_at < @certain_end {
+      @certain_at += 1
+      return unpack(block.ends[@certain_at - 1], @kind)
+    }
+  }
+
+  @next_without_run(edit source)
+}
+
+// Draws one edge by itself, and then works out the run that follows it.
+fn Lookahead.next_without_run<S: Source>(edit self, edit source: S) -> Edge? {
+  hint.no_inline()
+  if @block is some(block) and @at < block_size and peek(source) != block.forecast.numbers[@at] {
+    if @at < @drawn_end { @walk.take_back(block.forecast.numbers[@at..@drawn_end]) }
+    (@at, @wait) = (block_size, patience)
+  }
+
+  @drawn_end = 0
+  edge = try @walk.next(edit source)
+  if @wait > 0 { @wait -= 1 } else { @start_run(source) }
+  edge
+}
+
+fn Lookahead.start_run<S: Source>(edit self, source: S) {
+  if @block is none {
+    @block = Box.of(Block { forecast: Forecast.new(), ends: [0; 2 * block_size] })
+  }
+
+  edit block = @block else panic("it was just made")
+  if generator_of(source) is some(rng) {
+    // The last edge may have used any count of numbers.
+    next_number = peek(source) else panic("it has a generator")
+    if block.forecast.numbers[@at..].find(next_number) is some(used) {
+      @at += used
+    } else {
+      _ = block.forecast.fill(rng, @walk.needs_halvings())
+      @at = 0
+    }
+  }
+
+  numbers = block.forecast.numbers[@at..]
+  run = @walk.run(numbers, block.forecast.halvings[@at..], edit block.ends[@at..@at + block_size])
+  @kind = run.kind
+  if run.is_certain {
+    (@certain_at, @certain_end) = (@at, @at + run.size)
+  } else {
+    @drawn_end = @at + run.size
+  }
+}
