@@ -4,9 +4,10 @@
 // edges that they had when it arrived.
 
 import random
-import ./edge { Edge, Kind, NodeCount, Pair }
+import ./edge { Edge, Kind, NodeCount, Pair, Run, pack }
 import ./problem { Problem, checked_node_count }
 import ./source { Source, below }
+import ./tickets { draw_tickets, lead, redeem_tickets, slot_of }
 
 pub type Hubs { pub readonly node_count: NodeCount, links: NodeCount } where 1 <= links < node_count
 
@@ -32,18 +33,16 @@ pub type Walk {
   // Each pick that a newcomer has made, in order.
   picks: List<u32> = [],
 
-  // For each node before the newest, the last one that linked to it, or 0 if none has.
-  linked_by: List<u32> = [0],
+  // A slot for each remainder of a node's number, with the last newcomer that picked such a node.
+  // It's far smaller than the network, so that it stays in the cache.
+  picked_by: List<u32> = [],
+
+  // Scratch space for a run.
+  places: List<u64> = [],
 }
-  claim 1 <= @newest <= @model.node_count and @linked_by.size == @newest
+  claim 1 <= @newest <= @model.node_count
   claim @linked < min(@newest, @model.links)
   claim every node in @picks { node < @newest }
-  claim every node in @linked_by { node <= @newest }
-
-  // A founder links to the earlier nodes in order.
-  claim if @newest <= @model.links {
-    every node, last in @linked_by { (last == @newest) == (node < @linked) }
-  }
 
 pub fn Hubs.walk(self) -> Walk {
   claim identical(result.model, self)
@@ -71,49 +70,107 @@ pub fn Walk.next<S: Source>(edit self, edit source: S) -> Edge? {
 
   if @newest == @model.node_count { return none }
   is_founder = @newest <= @model.links
-  low = if is_founder { u32(@linked) } else { @pick(source.bits()) }
+  low = if is_founder {
+    u32(@linked)
+  } else {
+    pick(@model, @newest, @picks, @picked_by, source.bits())
+  }
+
   edge = Edge { low, high: u32(@newest), kind: if is_founder { Kind.founding } else { :attached } }
 
-  if not is_founder { @picks.push(low) }
-  @linked_by[low] = edge.high
+  if not is_founder {
+    @picks.push(low)
+    @picked_by[slot_of(low, @picked_by)] = edge.high
+  }
+
   @linked += 1
   if @linked == min(@newest, @model.links) {
-    @linked_by.push(0)
+    if @newest == @model.links { @picked_by = List.filled(@model.slot_count(), u32(0)) }
     (@newest, @linked) = (@newest + 1, 0)
   }
 
   edge
 }
 
-// Picks a node that the newest one isn't linked to yet.
-fn Walk.pick(self, bits: u64) -> u32 {
-  require @newest > @model.links
-  claim result < @newest and @linked_by[result] != @newest
+// With this many slots, a pick seldom shares one with another of the same newcomer's.
+fn Hubs.slot_count(self) -> Size { 1 << (min(@node_count, 1024 * @links) - 1).bit_width() }
 
-  // The newest node's own picks don't count until it has made them all.
-  tickets = @newest * @model.links + @picks.size - @linked
-  first = @holder(below(bits, tickets))
-  if @linked_by[first] != @newest { return first }
+// A newcomer's own picks don't count until it has made them all.
+inline fn Hubs.tickets(self, newcomer: NodeCount) -> Int { @links * (2 * newcomer - @links - 1) }
+
+// Picks a node that the newest one isn't linked to yet.
+fn pick(model: Hubs, newest: NodeCount, picks: [u32], picked_by: [u32], bits: u64) -> u32 {
+  tickets = model.tickets(newest)
+  own = picks[tickets - newest * model.links..]
+  first = holder(below(bits, tickets), model, newest, picks)
+  if not is_among(first, own, newest, picked_by) { return first }
 
   // The caller's source might give the same ticket forever, so further tries come from a generator
   // that its number seeds.
-  var retries = random.stream(bits, @picks.size)
+  var retries = random.stream(bits, picks.size)
   loop {
-    node = @holder(retries.below(tickets))
-    if @linked_by[node] != @newest { return node }
+    node = holder(retries.below(tickets), model, newest, picks)
+    if not is_among(node, own, newest, picked_by) { return node }
   }
 }
 
-fn Walk.holder(self, ticket: Int) -> u32 {
-  require 0 <= ticket < @newest * @model.links + @picks.size
-  claim result < @newest
+fn is_among(node: u32, own: [u32], newest: NodeCount, picked_by: [u32]) -> Bool {
+  // While there's a slot for each node, there's no need to search.
+  picked_by[slot_of(node, picked_by)] == newest and (newest <= picked_by.size or own.has(node))
+}
 
-  starting_tickets = @newest * @model.links
+fn holder(ticket: Int, model: Hubs, newest: NodeCount, picks: [u32]) -> u32 {
+  starting_tickets = newest * model.links
   if ticket < starting_tickets {
-    u32(ticket / @model.links)
+    u32(ticket / model.links)
   } else {
-    @picks[ticket - starting_tickets]
+    picks[ticket - starting_tickets]
   }
+}
+
+// Draws the edges that `next` would with these numbers, and stores their ends.
+pub fn Walk.run(edit self, numbers: [u64], edit ends: [u64]) -> Run {
+  if @newest <= @model.links { return Run {} }
+  start = @picks.size
+  size = min(numbers.size, @model.attached_count() - start) / 8 * 8
+  @picks.grow_by(size, 0)
+  @places.grow_to(size + lead, 0)
+  draw_tickets(@model.links, start, numbers[..size], edit ends[..size], edit @places[..size])
+
+  var done = 0
+  while done < size {
+    done += redeem_tickets(
+      start + done,
+      @places[done..],
+      edit ends[done..size],
+      edit @picks,
+      edit @picked_by,
+    )
+    if done < size {
+      newest = u32(ends[done] >> 32)
+      low = pick(@model, newest, @picks[..start + done], @picked_by, numbers[done])
+      @picked_by[slot_of(low, @picked_by)] = newest
+      @picks[start + done] = low
+      ends[done] = pack(low, newest)
+      done += 1
+    }
+  }
+
+  @catch_up()
+  Run { size, kind: :attached }
+}
+
+// Undoes the last few picks.
+pub fn Walk.take_back(edit self, count: Size) {
+  for node in @picks[@picks.size - count..] { @picked_by[slot_of(node, @picked_by)] = 0 }
+  @picks.truncate(@picks.size - count)
+  @catch_up()
+  for node in @picks.last_items(@linked) { @picked_by[slot_of(node, @picked_by)] = u32(@newest) }
+}
+
+fn Walk.catch_up(edit self) {
+  @newest = @model.links + 1 + @picks.size / @model.links
+  @linked = @picks.size % @model.links
 }
 
 pub spec fn Hubs.allows(self, edge: Edge) -> Bool {
@@ -124,5 +181,10 @@ pub spec fn Hubs.must_link(self, pair: Pair) -> Bool { pair.high <= @links }
 
 pub spec fn Walk.is_pending(self, pair: Pair) -> Bool {
   @newest <= pair.high < @model.node_count
-    and (pair.high > @newest or @linked_by[pair.low] != @newest)
+    and (pair.high > @newest
+      or if @newest <= @model.links {
+        pair.low >= @linked
+      } else {
+        not @picks.last_items(@linked).has(pair.low)
+      })
 }

@@ -21,7 +21,7 @@ pub fn Walk.next<S: Source>(edit self, edit source: S) -> Edge? {
 pub fn Walk.run(edit self, numbers: [u64], halvings: [F64], edit ends: [u64]) -> Run {
   match edit self {
     :communities(walk) => walk.run(halvings, edit ends)
-    :hubs(_) => Run {}
+    :hubs(walk) => walk.run(numbers, edit ends)
     :ring(walk) => walk.run(halvings, edit ends)
   }
 }
@@ -32,7 +32,7 @@ pub fn Walk.needs_halvings(self) -> Bool { self is not :hubs(_) }
 pub fn Walk.take_back(edit self, numbers: [u64]) {
   match edit self {
     :communities(walk) => walk.take_back(numbers)
-    :hubs(_) => {}
+    :hubs(walk) => walk.take_back(numbers.size)
     :ring(walk) => walk.take_back(numbers)
   }
 }

@@ -124,7 +124,7 @@ test "large networks are the plain ones, from a source of the caller's own" {
 
 test "a caller can take numbers from the generator between edges" {
   set_time_limit(120s)
-  expect_same_stream(large_recipes()[each(1, 6, 7)], random.new(5), period: each(1, 100, 45_001))
+  expect_same_stream(large_recipes()[each(1, 6, 7, 9)], random.new(5), period: each(1, 100, 45_001))
 }
 
 test "a stream can be copied, and its source swapped for another kind" {
