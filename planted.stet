@@ -8,6 +8,7 @@ pub module
 
 must only panic explicitly
 
+import ./src/bulk { draw_in_bulk }
 import ./src/communities as community_model { Communities }
 import ./src/connectivity {
   is_connected, joining_connects, joining_repeats_nothing, joins_each_piece, number_of_pieces,
@@ -124,13 +125,15 @@ pub fn Model.stream(self) -> Stream {
   claim identical(result.model(), self)
   claim every pair: Pair { result.is_pending(pair) == (pair.high < @node_count()) }
 
-  walk: Walk = match @shape {
+  Stream { lookahead: Lookahead(@walk()) }
+}
+
+fn Model.walk(self) -> Walk {
+  match @shape {
     :communities(model) => :communities(model.walk())
     :hubs(model) => :hubs(model.walk())
     :ring(model) => :ring(model.walk())
   }
-
-  Stream { lookahead: Lookahead(walk) }
 }
 
 // Returns the next edge, or none once the network is complete.
@@ -207,6 +210,10 @@ pub fn Model.generate<S: Source>(self, edit source: S) -> Network {
   claim every edge in result.edges { @allows(edge) and edge.kind != :added }
   claim every pair: Pair {
     if @must_link(pair) { has_edge(result.edges, pair) }
+  }
+
+  if draw_in_bulk(@walk(), @expected_edges(), edit source) is some(edges) {
+    return Network { model: self, edges }
   }
 
   var stream = @stream(), edges = List<Edge>()

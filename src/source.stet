@@ -9,11 +9,13 @@ pub trait Source {
 
   // Only a `random.Rng` has one. Its numbers can be worked out ahead, which is much faster.
   internal copy_of_generator_(self) -> random.Rng? uses nothing { none }
+  internal replace_generator_(edit self, _rng: random.Rng) uses nothing {}
 }
 
 pub random.Rng is Source {
   fn bits(edit self) -> u64 { @next() }
   fn copy_of_generator_(self) -> random.Rng? { self }
+  fn replace_generator_(edit self, rng: random.Rng) { self = rng }
 }
 
 pub inline fn generator_of<S: Source>(source: S) -> random.Rng? { source.copy_of_generator_() }
