@@ -22,13 +22,13 @@ pub fn degrees_of(node_count: NodeCount, edges: [Edge], others: NodeCount = 0) -
     carries[share] = tally(edges, share, edit tables.chunk(share, node_count))
   })
 
+  // The tables are added into one, and the rest are freed before the result takes its memory.
+  carries.append(merge(edit tables[..node_count], tables[node_count..]))
+  tables.truncate(node_count)
+  tables.shrink_to_fit()
   var degrees = List.filled(node_count, 0)
   degrees.parallel_chunks(1 << 19, (start, edit chunk) => {
-    for i in 0..chunk.size {
-      var degree: Int = others
-      for share in 0..shares { degree += tables[share * node_count + start + i] }
-      chunk[i] = degree
-    }
+    for i, count in tables[start..start + chunk.size] { chunk[i] = others + count }
   })
 
   for nodes in carries {
@@ -71,4 +71,23 @@ inline fn count_end(node: u32, edit counts: [u8], edit carries: List<u32>) {
     hint.cold_path()
     carries.push(node)
   }
+}
+
+// Adds the other tables to the first, and returns lists of carries.
+fn merge(edit first: [u8], rest: [u8]) -> List<List<u32>> {
+  node_count = first.size
+  var carries = List.filled(node_count.ceil_div(batch_size), List<u32>())
+  parallel.each_index(carries.size, k => {
+    edit counts = first.chunk_up_to(k, batch_size)
+    var sums = counts.map(count => u16(count))
+    for share in 0..shares - 1 {
+      for i, count in rest[share * node_count + k * batch_size..][..sums.size] { sums[i] += count }
+    }
+
+    for i, sum in sums { counts[i] = u8.wrap(sum) }
+    if sums.all(sum => sum < 256) { return }
+    for i, sum in sums { carries[k].grow_by(sum / 256, u32(k * batch_size + i)) }
+  })
+
+  carries
 }

@@ -27,8 +27,12 @@ pub simd fn jump_along(
   width = F64(layout.width)
   per_column = 1.0 / width
   sure_within = 0.5 - per_halving * halvings_error - 1e-12
-  (first, slant, wrap) = (F64(layout.first), F64(layout.slant), F64(layout.wrap))
-  second = F64(layout.second + at / layout.width)
+  half_column = 0.5 * per_column
+  slant = F64(layout.slant)
+
+  // Nodes are counted from 2^52, which leaves them in a float's low bits.
+  (first, wrap) = (two_to_52 + F64(layout.first), two_to_52 + F64(layout.wrap))
+  second = two_to_52 + F64(layout.second + at / layout.width)
 
   var last = F64(at - origin - 1), done: Size = 0
   while done + 8 <= halvings.size {
@@ -43,13 +47,13 @@ pub simd fn jump_along(
     total = places[7]
     for k in 0..8 { places[k] += last }
     for k in 0..8 {
-      row = ((places[k] + 0.5) * per_column).floor()
+      row = places[k].mul_add(per_column, half_column).floor()
       column = row.mul_add(-width, places[k])
       (a, past) = (first + column, column.mul_add(slant, second + row))
       b = if past >= wrap { past - width } else { past }
       low = if a < b { a } else { b }
       high = if a > b { a } else { b }
-      ends[done + k] = ((low + two_to_52).bits() & 0xffff_ffff) | ((high + two_to_52).bits() <<% 32)
+      ends[done + k] = (low.bits() & 0xffff_ffff) | (high.bits() <<% 32)
     }
 
     var stops: u64 = 0
