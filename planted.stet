@@ -8,7 +8,7 @@ pub module
 
 must only panic explicitly
 
-import ./src/bulk { draw_in_bulk }
+import ./src/bulk { draw_in_bulk, least_bulk_edges }
 import ./src/communities as community_model { Communities }
 import ./src/connectivity {
   is_connected, joining_connects, joining_repeats_nothing, joins_each_piece, number_of_pieces,
@@ -18,7 +18,7 @@ import ./src/edge as edge_types { has_edge, has_no_repeats }
 import ./src/flood { firsts_of }
 import ./src/hubs as hub_model { Hubs }
 import ./src/lookahead { Lookahead }
-import ./src/pieces as piece_types { firsts_in }
+import ./src/pieces as piece_types
 import ./src/problem
 import ./src/ring as ring_model { Ring }
 import ./src/source as sources { below }
@@ -170,24 +170,22 @@ pub fn Model.connecting_edges<S: Source>(self, pieces: Pieces, edit source: S) -
   claim result.size == max(pieces.count - 1, 0)
   claim joins_firsts(pieces, result, @node_count())
 
-  @edges_down_from(firsts_in(pieces), edit source)
-}
-
-fn Model.edges_down_from<S: Source>(self, firsts: [u32], edit source: S) -> List<Edge> {
   var edges = List<Edge>()
-  for node in firsts {
-    if node > 0 {
-      edges.push(Edge { low: @pick_earlier(node, source.bits()), high: node, kind: :added })
-    }
+  if pieces.count <= 1 { return edges }
+  edges.reserve_exact(pieces.count - 1)
+  for node in 1..@node_count() {
+    invariant edges.size == pieces.count_below(node) - 1
+
+    if pieces.is_first(node) { edges.push(@edge_down_from(node, source.bits())) }
   }
 
   edges
 }
 
 // Stays in the node's own community if it can, so as not to blur the communities.
-fn Model.pick_earlier(self, node: Int, bits: u64) -> u32 {
+fn Model.edge_down_from(self, node: Int, bits: u64) -> Edge {
   require 1 <= node < @node_count()
-  claim result < node
+  claim result.high == node and result.kind == :added
 
   start = if @shape is :communities(model) {
     model.members(model.community_of(node)).start
@@ -196,7 +194,7 @@ fn Model.pick_earlier(self, node: Int, bits: u64) -> u32 {
   }
 
   lowest = if start < node { start } else { 0 }
-  u32(lowest + below(bits, node - lowest))
+  Edge { low: u32(lowest + below(bits, node - lowest)), high: u32(node), kind: :added }
 }
 
 // A whole network in memory, with the model that it was drawn from.
@@ -212,7 +210,8 @@ pub fn Model.generate<S: Source>(self, edit source: S) -> Network {
     if @must_link(pair) { has_edge(result.edges, pair) }
   }
 
-  if draw_in_bulk(@walk(), @expected_edges(), edit source) is some(edges) {
+  expected = @expected_edges()
+  if expected >= least_bulk_edges and draw_in_bulk(@walk(), expected, edit source) is some(edges) {
     return Network { model: self, edges }
   }
 
@@ -259,7 +258,9 @@ pub fn Network.connect<S: Source>(edit self, edit source: S) {
     @edges.size - drawn.size == number_of_pieces(@model.node_count(), drawn) - 1
   }
 
-  added = @model.edges_down_from(@firsts(), edit source)
+  firsts = @firsts()
+  added = firsts.last_items(max(firsts.size - 1, 0))
+    .map(node => @model.edge_down_from(node, source.bits()))
   proof joining_connects(@model.node_count(), @edges, added)
   proof joining_repeats_nothing(@model.node_count(), @edges, added)
   @edges.append(added)

@@ -9,11 +9,10 @@ import ./source { Source }
 import ./walk { Walk }
 
 // With fewer edges than this, threads don't pay.
-const least_edges = 50_000.0
+pub const least_bulk_edges = 50_000.0
 
-// Draws all of the walk's edges, or returns none if the source or the network doesn't suit.
+// Draws all of the walk's edges, or returns none if the source isn't a `random.Rng`.
 pub fn draw_in_bulk<S: Source>(take walk: Walk, expected: F64, edit source: S) -> List<Edge>? {
-  if expected < least_edges { return none }
   rng = try source.copy_of_generator_()
   var edges = List<Edge>()
   edges.reserve_exact((expected + 8.0 * expected.sqrt()).to_int() else 0)

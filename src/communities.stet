@@ -93,6 +93,11 @@ pub fn Communities.community_of(self, node: Int) -> Size {
 }
 
 pub fn Communities.labels(self) -> List<Size> {
+  // Threads don't pay for a small network.
+  if @node_count() < 10_000 {
+    return List.filled_by(@node_count(), node => @community_of(node))
+  }
+
   var labels = List.filled(@node_count(), Size(0))
   bounds = @bounds.map(bound => Int(bound))
   parallel.parts(edit labels, bounds, (community, edit members) => members.fill(community))

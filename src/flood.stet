@@ -6,7 +6,7 @@
 // `Pieces`.
 
 import ./edge { Edge, NodeCount }
-import ./pieces { Pieces, firsts_in }
+import ./pieces { Pieces }
 
 const shares = 4
 
@@ -21,7 +21,13 @@ pub fn firsts_of(node_count: NodeCount, edges: [Edge]) -> List<u32> {
 
   var pieces = Pieces.new(node_count)
   for edge in edges { pieces.add(edge) }
-  firsts_in(pieces)
+  var firsts = List<u32>()
+  firsts.reserve_exact(pieces.count)
+  for node in 0..node_count {
+    if pieces.is_first(node) { firsts.push(u32(node)) }
+  }
+
+  firsts
 }
 
 // `reached` has a bit for each node, and `missed` has edges with neither end reached, oldest first.

@@ -97,21 +97,6 @@ pub fn Pieces.is_first(self, node: Size) -> Bool {
   }
 }
 
-// Returns the lowest node of each piece, in order.
-pub fn firsts_in(pieces: Pieces) -> List<u32> {
-  if pieces.count == 0 { return [] }
-  var firsts: List<u32> = [0], from: Size = 1
-  while firsts.size < pieces.count {
-    skipped = pieces.standings[from..].find_where(standing => standing != :main)
-      else panic("each piece has a first node")
-
-    if pieces.is_first(from + skipped) { firsts.push(u32(from + skipped)) }
-    from += skipped + 1
-  }
-
-  firsts
-}
-
 internal fn Pieces.is_known_to_be_main(self, node: Size) -> Bool { @standings[node] == :main }
 
 // Joins each node that has an edge and passes the test to node 0.
