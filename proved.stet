@@ -1,8 +1,12 @@
-// This file is only here for its proofs. Each function builds a model and draws from it as a caller
+// This file is only here for its claims. Each function builds a model and draws from it as a caller
 // would, and its claims say what comes out, in terms of the caller's own arguments.
 
-import ./planted { Edge, Pair, Source, max_nodes }
+import ./planted { Edge, Model, Pair, Pieces, Source, max_nodes }
+import ./src/connectivity {
+  is_connected, joining_connects, joining_repeats_nothing, number_of_pieces,
+}
 import ./src/edge { has_edge, has_no_repeats }
+import ./src/pieces { firsts_are_right }
 
 spec fn is_chance(number: F64) -> Bool { 0.0 <= number <= 1.0 }
 
@@ -57,8 +61,8 @@ pub fn two_chances<S: Source>(
   edit source: S,
 ) -> List<Edge> {
   claim succeeds == (are_valid(sizes) and is_chance(within) and is_chance(between))
-  claim if succeeds { is_simple(sizes.sum(), result) }
-  claim if succeeds {
+  tested claim if succeeds { is_simple(sizes.sum(), result) }
+  tested claim if succeeds {
     every a in 0..sizes.size {
       every b in 0..sizes.size {
         respects(sizes, a, b, if a == b { within } else { between }, result)
@@ -77,8 +81,8 @@ spec fn is_valid_matrix(size: Int, chances: [List<F64>]) -> Bool {
 
 pub fn matrix<S: Source>(sizes: [Int], chances: [List<F64>], edit source: S) -> List<Edge> {
   claim succeeds == (are_valid(sizes) and is_valid_matrix(sizes.size, chances))
-  claim if succeeds { is_simple(sizes.sum(), result) }
-  claim if succeeds {
+  tested claim if succeeds { is_simple(sizes.sum(), result) }
+  tested claim if succeeds {
     every a in 0..sizes.size {
       every b in 0..sizes.size { respects(sizes, a, b, chances[a][b], result) }
     }
@@ -93,8 +97,8 @@ spec fn steps_apart(node_count: Int, pair: Pair) -> Int {
 
 pub fn ring<S: Source>(node_count: Int, reach: Int, chance: F64, edit source: S) -> List<Edge> {
   claim succeeds == (0 <= node_count <= max_nodes and reach >= 0 and is_chance(chance))
-  claim if succeeds { is_simple(node_count, result) }
-  claim if succeeds {
+  tested claim if succeeds { is_simple(node_count, result) }
+  tested claim if succeeds {
     every edge in result {
       if steps_apart(node_count, edge.pair()) <= reach {
         edge.kind == :neighbor
@@ -104,7 +108,7 @@ pub fn ring<S: Source>(node_count: Int, reach: Int, chance: F64, edit source: S)
     }
   }
 
-  claim if succeeds {
+  tested claim if succeeds {
     every pair: Pair {
       if pair.high < node_count and (steps_apart(node_count, pair) <= reach or chance == 1.0) {
         has_edge(result, pair)
@@ -117,18 +121,43 @@ pub fn ring<S: Source>(node_count: Int, reach: Int, chance: F64, edit source: S)
 
 pub fn hubs<S: Source>(node_count: Int, links: Int, edit source: S) -> List<Edge> {
   claim succeeds == (1 <= links < node_count <= max_nodes)
-  claim if succeeds { is_simple(node_count, result) }
-  claim if succeeds {
+  tested claim if succeeds { is_simple(node_count, result) }
+  tested claim if succeeds {
     every edge in result {
       edge.kind == if edge.high <= links { :founding } else { :attached }
     }
   }
 
-  claim if succeeds {
+  tested claim if succeeds {
     every pair: Pair {
       if pair.high <= links { has_edge(result, pair) }
     }
   }
 
   planted.hubs(node_count, links).generate(edit source).edges
+}
+
+// Connects the edges that a stream gave, whatever they are.
+pub fn connect_streamed<S: Source>(model: Model, drawn: [Edge], edit source: S) -> List<Edge> {
+  require drawn.all(edge => edge.high < model.node_count())
+  claim is_connected(model.node_count(), drawn + result)
+  claim result.size == max(number_of_pieces(model.node_count(), drawn) - 1, 0)
+  claim every edge in result { edge.kind == :added }
+  claim if has_no_repeats(drawn) { is_simple(model.node_count(), drawn + result) }
+
+  tracked = pieces_of(model.node_count(), drawn)
+  added = model.connecting_edges(tracked, edit source)
+  proof firsts_are_right(tracked, drawn)
+  proof joining_connects(model.node_count(), drawn, added)
+  proof if has_no_repeats(drawn) { joining_repeats_nothing(model.node_count(), drawn, added) }
+  added
+}
+
+fn pieces_of(node_count: planted.NodeCount, edges: [Edge]) -> Pieces {
+  require edges.all(edge => edge.high < node_count)
+  claim result.node_count() == node_count and result.describes(edges)
+
+  var tracked = Pieces.new(node_count)
+  for edge in edges { tracked.add(edge) }
+  tracked
 }

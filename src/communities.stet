@@ -155,7 +155,7 @@ pub type Walk {
   partner: Size = 0,
 } where partner <= community <= model.count()
   claim every pair: Pair {
-    if @sweep.is_pending(pair) {
+    if @sweep.covers(pair) {
       pair.high < @model.node_count()
         and not @is_in_later_sweep(pair)
         and @sweep.chance == @model.chance_of(pair)

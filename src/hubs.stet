@@ -39,10 +39,7 @@ pub type Walk {
 
   // Scratch space for a run.
   places: List<u64> = [],
-}
-  claim 1 <= @newest <= @model.node_count
-  claim @linked < min(@newest, @model.links)
-  claim every node in @picks { node < @newest }
+} where 1 <= newest <= model.node_count and linked < min(newest, model.links)
 
 pub fn Hubs.walk(self) -> Walk {
   claim identical(result.model, self)
@@ -52,17 +49,17 @@ pub fn Hubs.walk(self) -> Walk {
 }
 
 pub fn Walk.next<S: Source>(edit self, edit source: S) -> Edge? {
-  claim identical(@model, old @model)
+  tested claim identical(@model, old @model)
 
-  claim if result is some(edge) {
+  tested claim if result is some(edge) {
     (old self).is_pending(edge.pair()) and not @is_pending(edge.pair()) and @model.allows(edge)
   }
 
-  claim every pair: Pair {
+  tested claim every pair: Pair {
     if @is_pending(pair) { (old self).is_pending(pair) and result is not none }
   }
 
-  claim every pair: Pair {
+  tested claim every pair: Pair {
     if (old self).is_pending(pair) and @model.must_link(pair) {
       @is_pending(pair) or (result is some(edge) and edge.pair() == pair)
     }

@@ -5,7 +5,7 @@
 // isn't, the rest of the run is taken back.
 
 import hint
-import ./edge { Edge, Kind, unpack }
+import ./edge { Edge, Kind, Pair, pack, unpack }
 import ./forecast { Forecast }
 import ./lanes { block_size }
 import ./source { Source, generator_of, peek }
@@ -95,4 +95,21 @@ fn Lookahead.start_run<S: Source>(edit self, source: S) {
   } else {
     @drawn_end = @at + run.size
   }
+}
+
+// Whether this pair's edge has neither been given nor passed over.
+pub spec fn Lookahead.is_pending(self, pair: Pair) -> Bool {
+  block = @block else return @walk.is_pending(pair)
+  if @at < @drawn_end {
+    taken_back(@walk, block.forecast.numbers[@at..@drawn_end]).is_pending(pair)
+  } else {
+    @walk.is_pending(pair)
+      or any at in @certain_at..@certain_end { block.ends[at] == pack(pair.low, pair.high) }
+  }
+}
+
+// Only claims call this.
+fn taken_back(take walk: Walk, numbers: [u64]) -> Walk {
+  walk.take_back(numbers)
+  walk
 }

@@ -54,10 +54,11 @@ fn around(circle: Span, index: Int) -> Pair {
   size = circle.size()
   from = circle.start + index % size
   to = from + index / size + 1
-
-  // Whether a pair passes the circle's end can't be predicted, so this is written with no branch.
-  other = to - size * Int(to >= circle.end)
-  Pair { low: u32(min(from, other)), high: u32(max(from, other)) }
+  if to < circle.end {
+    Pair { low: u32(from), high: u32(to) }
+  } else {
+    Pair { low: u32(to - size), high: u32(from) }
+  }
 }
 
 // Describes either shape as a table, for code that finds many pairs at once. A cell has the nodes

@@ -22,7 +22,7 @@ pub type Pieces {
 }
   claim @standings.size <= max_nodes and is_forest(@standings, @parents)
   claim @settled <= @standings.size and every node in 0..@settled { @standings[node] == :main }
-  claim @count == firsts_below(@tree(), @standings.size)
+  claim @count == firsts_below(@standings, @parents, @standings.size)
 
 // Starts with no edges, so that each node is a piece.
 pub fn Pieces.new(node_count: NodeCount) -> Pieces {
@@ -49,17 +49,36 @@ pub inline fn Pieces.add(edit self, edge: Edge) {
   } else if edge.high == @settled {
     // Hubs and rings stay in one piece as they grow, and so never look at an edge's low node.
     @link(0, edge.high)
-    @settled += 1
+    if @standings[edge.high] == :main { @settled += 1 }
   }
 }
 
 inline fn Pieces.link(edit self, low: u32, high: u32) {
+  require low < high < @node_count()
+  claim @node_count() == (old self).node_count() and @settled == old @settled
+  claim every colors: List<Int> {
+    @fits(colors) == ((old self).fits(colors) and colors[low] == colors[high])
+  }
+
   (a, b) = (Int(@standings[low]), Int(@standings[high]))
 
   // One test finds the edges whose ends are both in the main piece, or in it and alone.
   if (a | b) == Int(Standing.main) {
     @standings[low] = :main
     @standings[high] = :main
+    proof if a == b {
+      same_firsts(old @standings, @parents, @standings, @parents, @parents.size)
+    } else {
+      one_fewer_first(
+        old @standings,
+        @parents,
+        @standings,
+        @parents,
+        if a == 0 { low } else { high },
+        @parents.size,
+      )
+    }
+
     @count -= a ^ b
   } else {
     @count -= Int(join(edit @standings, edit @parents, low, high))
@@ -68,27 +87,46 @@ inline fn Pieces.link(edit self, low: u32, high: u32) {
 
 // Returns whether the two nodes were in different pieces.
 fn join(edit standings: [Standing], edit parents: [u32], low: u32, high: u32) -> Bool {
+  proved require is_forest(standings, parents) and low < high < parents.size
+  claim is_forest(standings, parents)
+  claim every node, standing in old standings {
+    if standing == :main { standings[node] == :main }
+  }
+
+  claim firsts_below(standings, parents, parents.size)
+    == firsts_below(old standings, old parents, parents.size) - Int(result)
+  claim every colors: List<Int> {
+    follows(colors, standings, parents)
+      == (follows(colors, old standings, old parents) and colors[low] == colors[high])
+  }
+
   hint.no_inline()
-  a = first_of(standings, edit parents, low)
-  b = first_of(standings, edit parents, high)
-  first = min(a, b)
-  standing: Standing = if first == 0 { :main } else { :linked }
-  (parents[a], parents[b]) = (first, first)
-  (standings[low], standings[high]) = (standing, standing)
+  a = first_of_piece(standings, edit parents, low)
+  b = first_of_piece(standings, edit parents, high)
+  proof same_firsts(standings, old parents, standings, parents, parents.size)
+  spec before = parents
+  (parents[a], parents[b]) = (min(a, b), min(a, b))
+  promote(edit standings[low], parents[low])
+  promote(edit standings[high], parents[high])
+  proof if a == b {
+    same_firsts(old standings, before, standings, parents, parents.size)
+  } else {
+    one_fewer_first(old standings, before, standings, parents, max(a, b), parents.size)
+  }
+
   a != b
 }
 
-inline fn first_of(standings: [Standing], edit parents: [u32], node: u32) -> u32 {
-  if standings[node] == :linked {
-    first_of_piece(edit parents, node)
-  } else {
-    node * u32(standings[node] == :alone)
+inline fn promote(edit standing: Standing, parent: u32) {
+  if standing != :main {
+    standing = if parent == 0 { :main } else { :linked }
   }
 }
 
 // Whether this node has the lowest number in its piece.
 pub fn Pieces.is_first(self, node: Size) -> Bool {
   require node < @node_count()
+  claim result == is_root(@standings, @parents, node)
 
   match @standings[node] {
     :alone => true
@@ -107,20 +145,27 @@ internal fn Pieces.join_linked_to_main(edit self, test: fn(Size) -> Bool) {
 }
 
 // This halves the path that it follows, so that later searches are short.
-fn first_of_piece(edit parents: [u32], start: u32) -> u32 {
-  proved require points_back(parents) and start < parents.size
-  claim is_shortened(old parents, parents)
-  claim result <= start and parents[result] == result
+inline fn first_of_piece(standings: [Standing], edit parents: [u32], start: u32) -> u32 {
+  proved require is_forest(standings, parents) and start < parents.size
+  claim is_shortened(standings, old parents, parents)
+  claim result <= start and is_root(standings, parents, result)
+  claim (result == start) == is_root(standings, parents, start)
+  claim standings[result] != :alone or result == start
+  claim if standings[start] == :main { result == 0 }
   claim every colors: List<Int> {
-    if follows(colors, parents) { colors[result] == colors[start] }
+    if follows(colors, standings, parents) { colors[result] == colors[start] }
   }
 
+  if standings[start] != :linked { return start * u32(standings[start] == :alone) }
   var node = start
   while parents[node] != node {
     // Halving changes no piece, and the search never leaves the piece that it started in.
-    invariant node <= start and is_shortened(old parents, parents)
+    invariant node <= start
+      and standings[node] != :alone
+      and is_shortened(standings, old parents, parents)
+    invariant node == start or parents[start] != start
     invariant every colors: List<Int> {
-      if follows(colors, parents) { colors[node] == colors[start] }
+      if follows(colors, standings, parents) { colors[node] == colors[start] }
     }
 
     decreases node
@@ -134,7 +179,7 @@ fn first_of_piece(edit parents: [u32], start: u32) -> u32 {
 }
 
 // Whether each piece has a single color.
-pub spec fn Pieces.fits(self, colors: [Int]) -> Bool { follows(colors, @tree()) }
+pub spec fn Pieces.fits(self, colors: [Int]) -> Bool { follows(colors, @standings, @parents) }
 
 // Whether these are the pieces that the edges make.
 pub spec fn Pieces.describes(self, edges: [Edge]) -> Bool {
@@ -145,70 +190,91 @@ pub spec fn Pieces.describes(self, edges: [Edge]) -> Bool {
 pub spec fn Pieces.count_below(self, end: Int) -> Int {
   require 0 <= end <= @node_count()
 
-  firsts_below(@tree(), end)
-}
-
-spec fn Pieces.tree(self) -> [u32] { tree_of(@standings, @parents) }
-
-// Each node's parent, with a node that's alone as its own.
-spec fn tree_of(standings: [Standing], parents: [u32]) -> [u32] {
-  require standings.size == parents.size, parents.size <= max_nodes
-
-  range_list(0, parents.size).map(node => {
-    if standings[node] == :alone { u32(node) } else { parents[node] }
-  })
+  firsts_below(@standings, @parents, end)
 }
 
 spec fn is_forest(standings: [Standing], parents: [u32]) -> Bool {
-  standings.size == parents.size and points_back(parents) and every node, parent in parents {
-    standings[parent] != :alone and (standings[node] == :linked or parent == 0)
+  standings.size == parents.size
+    and (standings.size == 0 or standings[0] == :main)
+    and every node, parent in parents {
+      parent <= node and standings[parent] != :alone and (standings[node] == :linked or parent == 0)
+    }
+}
+
+spec fn is_root(standings: [Standing], parents: [u32], node: Int) -> Bool {
+  require standings.size == parents.size, 0 <= node < parents.size
+
+  standings[node] == :alone or parents[node] == node
+}
+
+spec fn firsts_below(standings: [Standing], parents: [u32], end: Int) -> Int {
+  require standings.size == parents.size, 0 <= end <= parents.size
+
+  range_list(0, end).count(node => is_root(standings, parents, node))
+}
+
+proof fn same_firsts(
+  old_standings: [Standing],
+  old_parents: [u32],
+  standings: [Standing],
+  parents: [u32],
+  end: Int,
+) {
+  require old_standings.size == old_parents.size == standings.size == parents.size
+  require 0 <= end <= parents.size
+  require every node in 0..end {
+    is_root(standings, parents, node) == is_root(old_standings, old_parents, node)
+  }
+
+  claim firsts_below(standings, parents, end) == firsts_below(old_standings, old_parents, end)
+}
+
+proof fn one_fewer_first(
+  old_standings: [Standing],
+  old_parents: [u32],
+  standings: [Standing],
+  parents: [u32],
+  joined: Int,
+  end: Int,
+) {
+  require old_standings.size == old_parents.size == standings.size == parents.size
+  require 0 <= joined < parents.size, 0 <= end <= parents.size
+  require is_root(old_standings, old_parents, joined)
+  require every node in 0..parents.size {
+    is_root(standings, parents, node)
+      == (node != joined and is_root(old_standings, old_parents, node))
+  }
+
+  claim firsts_below(standings, parents, end)
+    == firsts_below(old_standings, old_parents, end) - if joined < end { 1 } else { 0 }
+
+  if end > 0 {
+    one_fewer_first(old_standings, old_parents, standings, parents, joined, end - 1)
   }
 }
 
-spec fn points_back(parents: [u32]) -> Bool {
-  every node, parent in parents { parent <= node }
-}
-
-spec fn firsts_below(parents: [u32], end: Int) -> Int {
-  require 0 <= end <= parents.size
-
-  range_list(0, end).count(node => parents[node] == node)
-}
-
-proof fn same_firsts(before: [u32], after: [u32], end: Int) {
-  require 0 <= end <= before.size, after.size == before.size
-  require every node in 0..end { (after[node] == node) == (before[node] == node) }
-  claim firsts_below(after, end) == firsts_below(before, end)
-}
-
-proof fn one_fewer_first(before: [u32], after: [u32], joined: Int, end: Int) {
-  require 0 <= joined < before.size, 0 <= end <= before.size, after.size == before.size
-  require before[joined] == joined, after[joined] != joined
-  require every node in 0..before.size { node == joined or after[node] == before[node] }
-  claim firsts_below(after, end) == firsts_below(before, end) - if joined < end { 1 } else { 0 }
-
-  if end > 0 { one_fewer_first(before, after, joined, end - 1) }
-}
-
-spec fn follows(colors: [Int], parents: [u32]) -> Bool {
-  colors.size == parents.size
-    and every node, parent in parents { parent < colors.size and colors[parent] == colors[node] }
+spec fn follows(colors: [Int], standings: [Standing], parents: [u32]) -> Bool {
+  colors.size == parents.size and standings.size == parents.size and every node, parent in parents {
+    standings[node] == :alone or (parent < colors.size and colors[parent] == colors[node])
+  }
 }
 
 // Whether the two have the same pieces, with the same first nodes.
-spec fn is_shortened(before: [u32], after: [u32]) -> Bool {
+spec fn is_shortened(standings: [Standing], before: [u32], after: [u32]) -> Bool {
   after.size == before.size
-    and points_back(after)
+    and is_forest(standings, after)
     and (every node, parent in after { (parent == node) == (before[node] == node) })
-    and every colors: List<Int> { follows(colors, after) == follows(colors, before) }
+    and every colors: List<Int> {
+      follows(colors, standings, after) == follows(colors, standings, before)
+    }
 }
 
-spec fn root(parents: [u32], node: Int) -> Int {
-  require points_back(parents), 0 <= node < parents.size
+spec fn root(standings: [Standing], parents: [u32], node: Int) -> Int {
+  require is_forest(standings, parents), 0 <= node < parents.size
   claim 0 <= result <= node
   decreases node
 
-  if parents[node] == node { node } else { root(parents, parents[node]) }
+  if is_root(standings, parents, node) { node } else { root(standings, parents, parents[node]) }
 }
 
 pub proof fn firsts_are_right(pieces: Pieces, edges: [Edge]) {
@@ -222,12 +288,14 @@ pub proof fn firsts_are_right(pieces: Pieces, edges: [Edge]) {
   size = pieces.node_count()
 
   // Coloring each node by the first of its piece tells all the pieces apart.
-  colors = range_list(0, size).map(node => root(pieces.tree(), node))
+  colors = range_list(0, size).map(node => root(pieces.standings, pieces.parents, node))
   prove pieces.fits(colors)
   prove is_coloring(size, edges, colors)
   prove every node in 0..size {
     if pieces.is_first(node) { is_first_in_piece(size, edges, node) }
   }
 
-  prove every node in 0..size { share_a_piece(size, edges, pieces.tree()[node], node) }
+  prove every node in 0..size {
+    pieces.is_first(node) or share_a_piece(size, edges, pieces.parents[node], node)
+  }
 }

@@ -36,10 +36,10 @@ pub type Walk { pub readonly model: Ring, neighbors: Sweep, shortcuts: Sweep }
   claim @neighbors.kind == :neighbor and @neighbors.chance == 1.0
   claim @shortcuts.kind == :shortcut and @shortcuts.chance == @model.shortcut_chance
   claim every pair: Pair {
-    if @neighbors.is_pending(pair) { pair.high < @model.node_count and @model.is_near(pair) }
+    if @neighbors.covers(pair) { pair.high < @model.node_count and @model.is_near(pair) }
   }
   claim every pair: Pair {
-    if @shortcuts.is_pending(pair) { pair.high < @model.node_count and not @model.is_near(pair) }
+    if @shortcuts.covers(pair) { pair.high < @model.node_count and not @model.is_near(pair) }
   }
 
 pub fn Ring.walk(self) -> Walk {

@@ -10,20 +10,24 @@ import ./source { Source }
 
 pub type Chance = F64 where 0.0 <= it <= 1.0
 
-// The pairs that are numbered from at up to end are still to be decided.
+// It covers the pairs that are numbered from start up to end. Those from at on are still to be
+// decided.
 pub type Sweep {
   pairs: Pairs,
+  start: Int,
   at: Int,
   end: Int,
   pub readonly chance: Chance,
   gaps: Gaps,
   pub readonly kind: Kind,
-} where 0 <= at <= end <= pairs.size()
+} where 0 <= start <= at <= end <= pairs.size()
 
 // Sweeps all of the pairs.
 pub fn Sweep.new(pairs: Pairs, chance: Chance, kind: Kind) -> Sweep {
   claim result.chance == chance and result.kind == kind
-  claim every pair: Pair { result.is_pending(pair) == pairs.has(pair) }
+  claim every pair: Pair {
+    result.is_pending(pair) == pairs.has(pair) and result.covers(pair) == pairs.has(pair)
+  }
 
   // No pair's number falls outside the sweep.
   proof numbers_are_in_range(pairs)
@@ -34,14 +38,14 @@ pub fn Sweep.new(pairs: Pairs, chance: Chance, kind: Kind) -> Sweep {
 pub fn Sweep.part(pairs: Pairs, start: Int, end: Int, chance: Chance, kind: Kind) -> Sweep {
   require 0 <= start <= end <= pairs.size()
 
-  Sweep { pairs, at: start, end, chance, gaps: Gaps(chance), kind }
+  Sweep { pairs, start, at: start, end, chance, gaps: Gaps(chance), kind }
 }
 
 pub fn Sweep.empty() -> Sweep { Sweep(:among(Span { start: 0, end: 0 }), 0.0, :within) }
 
 // Returns the next edge, or none if there are no more.
 pub fn Sweep.next<S: Source>(edit self, edit source: S) -> Edge? {
-  claim identical(@chance, old @chance) and @kind == old @kind
+  claim @is_same_sweep_as(old self)
 
   // An edge settles a pair that was pending, and no pair is ever pending again.
   claim if result is some(edge) {
@@ -88,6 +92,7 @@ pub fn Sweep.is_over(self) -> Bool { @at == @end }
 // Draws the edges that `next` would, for as long as that's quick, and stores their ends.
 pub fn Sweep.run(edit self, halvings: [F64], edit ends: [u64]) -> Run {
   require halvings.size <= ends.size
+  claim @is_same_sweep_as(old self)
 
   // `next` is quicker for just a few edges.
   if F64(@end - @at) * @chance < 3.0 { return Run {} }
@@ -106,10 +111,26 @@ pub fn Sweep.run(edit self, halvings: [F64], edit ends: [u64]) -> Run {
 
 // Undoes the last edges of a run, which were drawn with these numbers.
 pub fn Sweep.take_back(edit self, numbers: [u64]) {
+  claim @is_same_sweep_as(old self)
+
   for bits in numbers { @at -= @gaps.of(bits) + 1 }
 }
 
 // Whether this pair is still to be decided.
 pub spec fn Sweep.is_pending(self, pair: Pair) -> Bool {
   @pairs.has(pair) and @at <= @pairs.index_of(pair) < @end
+}
+
+// Whether this pair is one of the sweep's, decided or not.
+pub spec fn Sweep.covers(self, pair: Pair) -> Bool {
+  @pairs.has(pair) and @start <= @pairs.index_of(pair) < @end
+}
+
+// Whether the two differ only in how far they've got.
+pub spec fn Sweep.is_same_sweep_as(self, other: Sweep) -> Bool {
+  @pairs == other.pairs
+    and @start == other.start
+    and @end == other.end
+    and identical(@chance, other.chance)
+    and @kind == other.kind
 }

@@ -36,3 +36,11 @@ pub fn Walk.take_back(edit self, numbers: [u64]) {
     :ring(walk) => walk.take_back(numbers)
   }
 }
+
+pub spec fn Walk.is_pending(self, pair: Pair) -> Bool {
+  match self {
+    :communities(walk) => walk.is_pending(pair)
+    :hubs(walk) => walk.is_pending(pair)
+    :ring(walk) => walk.is_pending(pair)
+  }
+}
