@@ -1,6 +1,5 @@
 // Counts each node's edges.
 
-import hint
 import parallel
 import ./edge { Edge, NodeCount }
 
@@ -67,10 +66,7 @@ fn tally(edges: [Edge], share: Int, edit counts: [u8]) -> List<u32> {
 
 inline fn count_end(node: u32, edit counts: [u8], edit carries: List<u32>) {
   counts[node] = counts[node] +% 1
-  if counts[node] == 0 {
-    hint.cold_path()
-    carries.push(node)
-  }
+  if counts[node] == 0 { carries.push(node) }
 }
 
 // Adds the other tables to the first, and returns lists of carries.

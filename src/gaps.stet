@@ -4,7 +4,6 @@
 // whole part matters, so an estimate from a table settles nearly every gap, and `exact_gap` is left
 // with those that are too close to call.
 
-import hint
 import ./source { fraction }
 
 pub type Gaps {
@@ -53,7 +52,6 @@ pub inline fn Gaps.of(self, bits: u64) -> Int {
 fn exact_gap(bits: u64, log_of_miss: F64) -> Int {
   claim result >= 0
 
-  hint.no_inline()
   (fraction(bits).ln() / log_of_miss).to_int(low: 0) else Int.max_value()
 }
 

@@ -4,7 +4,6 @@
 // that was worked out ahead is only given if its number is the one that the source has next. If it
 // isn't, the rest of the run is taken back.
 
-import hint
 import ./edge { Edge, Kind, Pair, pack, unpack }
 import ./forecast { Forecast }
 import ./lanes { block_size }
@@ -58,7 +57,6 @@ pub inline fn Lookahead.next<S: Source>(edit self, edit source: S) -> Edge? {
 
 // Draws one edge by itself, and then works out the run that follows it.
 fn Lookahead.next_without_run<S: Source>(edit self, edit source: S) -> Edge? {
-  hint.no_inline()
   if @block is some(block) and @at < block_size and peek(source) != block.forecast.numbers[@at] {
     if @at < @drawn_end { @walk.take_back(block.forecast.numbers[@at..@drawn_end]) }
     (@at, @wait) = (block_size, patience)

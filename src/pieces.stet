@@ -3,7 +3,6 @@
 // In most networks, one piece soon takes in node 0 and nearly all of the others. So a byte for each
 // node says whether it's known to be in that piece, and most edges need look no further.
 
-import hint
 import ./connectivity { is_coloring, is_first_in_piece, number_of_pieces, share_a_piece }
 import ./edge { Edge, NodeCount, max_nodes }
 
@@ -100,7 +99,6 @@ fn join(edit standings: [Standing], edit parents: [u32], low: u32, high: u32) ->
       == (follows(colors, old standings, old parents) and colors[low] == colors[high])
   }
 
-  hint.no_inline()
   a = first_of_piece(standings, edit parents, low)
   b = first_of_piece(standings, edit parents, high)
   proof same_firsts(standings, old parents, standings, parents, parents.size)
