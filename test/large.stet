@@ -1,7 +1,8 @@
 // Streams and connects a large network of each kind, checks its counts, and prints the time taken.
+// It then draws each whole, and compares the two, since only a built program uses threads.
 // An argument sets the number of nodes.
 
-import planted { Model, Pieces }
+import planted { Edge, Model, Pieces }
 import random
 
 data Wrong { what: Text }
@@ -49,4 +50,31 @@ fn run(name: Str, model: Model) {
   connected = Clock.monotonic()
   Console.print("{name}: {drawn} edges in {(streamed - start).ms()} ms")
   Console.print("  with {added.size} more to connect them, {(connected - streamed).ms()} ms")
+  compare_whole(name, model, added)
+}
+
+fn compare_whole(name: Str, model: Model, added: [Edge]) {
+  var rng = random.new(1), network = model.generate(edit rng)
+  network.connect(edit rng)
+
+  rng = random.new(1)
+  var stream = model.stream(), edges = List<Edge>()
+  while stream.next(edit rng) is some(edge) { edges.push(edge) }
+  edges.extend(added)
+  if network.edges != edges {
+    fail Wrong { what: "{name}: the whole network isn't the stream's" }
+  }
+
+  var degrees = List.filled(model.node_count(), 0)
+  for edge in edges {
+    degrees[edge.low] += 1
+    degrees[edge.high] += 1
+  }
+
+  if network.degrees() != degrees { fail Wrong { what: "{name}: the degrees are wrong" } }
+  for node, label in model.labels() {
+    if label != model.community_of(node) {
+      fail Wrong { what: "{name}: node {node}'s label is wrong" }
+    }
+  }
 }
