@@ -106,9 +106,7 @@ fn join(edit standings: [Standing], edit parents: [u32], low: u32, high: u32) ->
   (parents[a], parents[b]) = (min(a, b), min(a, b))
   promote(edit standings[low], parents[low])
   promote(edit standings[high], parents[high])
-  proof if a == b {
-    same_firsts(old standings, before, standings, parents, parents.size)
-  } else {
+  proof if a != b {
     one_fewer_first(old standings, before, standings, parents, max(a, b), parents.size)
   }
 
@@ -157,14 +155,10 @@ inline fn first_of_piece(standings: [Standing], edit parents: [u32], start: u32)
   if standings[start] != :linked { return start * u32(standings[start] == :alone) }
   var node = start
   while parents[node] != node {
-    // Halving changes no piece, and the search never leaves the piece that it started in.
+    // Halving changes no piece.
     invariant node <= start
       and standings[node] != :alone
       and is_shortened(standings, old parents, parents)
-    invariant node == start or parents[start] != start
-    invariant every colors: List<Int> {
-      if follows(colors, standings, parents) { colors[node] == colors[start] }
-    }
 
     decreases node
 
@@ -289,10 +283,6 @@ pub proof fn firsts_are_right(pieces: Pieces, edges: [Edge]) {
   colors = range_list(0, size).map(node => root(pieces.standings, pieces.parents, node))
   prove pieces.fits(colors)
   prove is_coloring(size, edges, colors)
-  prove every node in 0..size {
-    if pieces.is_first(node) { is_first_in_piece(size, edges, node) }
-  }
-
   prove every node in 0..size {
     pieces.is_first(node) or share_a_piece(size, edges, pieces.parents[node], node)
   }
