@@ -17,10 +17,14 @@ type EndsPosition = Int where 0 <= it <= 2 * block_size
 // singly at the start, in case the network is small, and again after each wrong forecast.
 const patience = 4096
 
+// So many empty runs in a row, as tiny communities give, also start a wait.
+const most_empty_runs = 32
+
 pub type Lookahead {
   pub readonly walk: Walk,
   block: Box<Block>? = none,
   wait: Size = patience,
+  empty_runs: Size = 0,
 
   // The source's next number should be the forecast's at `at`. The edges for the numbers from
   // there up to `drawn_end` are ready, at the same positions in `ends`.
@@ -93,6 +97,9 @@ fn Lookahead.start_run<S: Source>(edit self, source: S) {
   } else {
     @drawn_end = @at + run.size
   }
+
+  @empty_runs = if run.size == 0 { @empty_runs + 1 } else { 0 }
+  if @empty_runs == most_empty_runs { (@at, @wait, @empty_runs) = (block_size, patience, 0) }
 }
 
 // Whether this pair's edge has neither been given nor passed over.
