@@ -20,4 +20,5 @@
 - A ring's reach may be 0, which leaves only shortcuts. One that reaches halfway around or further gives the complete graph.
 - Chances of 0 and 1, and the edges that a model always has, use no random numbers. Any other drawn or added edge uses one, and one more may end each run of pairs that share a chance.
 - If a newcomer to a hub network picks a node twice, its further tries come from a generator that's seeded by the supplied number, so that a poor source can't make it loop forever.
+- `generate` takes the memory for a large network's expected edges at the start if its source is a `random.Rng`, so a network that's far too large for the machine may fail at once.
 - A jump is worked out from 52 random bits. So with a chance below about 1e-15, counts are still right, but not every pair can come next.

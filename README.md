@@ -71,22 +71,42 @@ fn main() {
 }
 ```
 
-A stream of communities or a ring keeps nothing for each node or edge. One of hubs keeps 4 bytes for each of both, `Pieces` keeps 4 bytes a node, and a `Network` 12 bytes an edge. With ten million nodes, one core streamed 50 million edges in 1 s for a ring, 2 s for communities and 4 s for hubs (test/large.stet).
+A stream takes each number from the source as it gives that number's edge, so you can use the same source for other things in between.
+
+## Speed and memory
+
+A `random.Rng` is the fastest source by far, since the package can work out its numbers ahead, in vectors. A stream only gains from that while nothing else takes numbers from the generator, so give your own work a second one.
+
+bench/main.stet draws five networks of 10 million nodes and 50 million edges. On four cores of a shared machine, it took under 6 s and 632 MiB in all:
+
+| In seconds | Streamed, with `Pieces` | `generate` | `connect` | `degrees` |
+|-|-|-|-|-|
+| Communities | 0.7 to 0.8 | 0.2 | 0.1 to 0.2 | 0.07 |
+| Hubs | 0.6 | 0.5 | 0 | 0.08 |
+| Ring | 0.2 | 0.13 | 0 | 0.04 |
+
+A stream uses one core. For a large network, `generate`, `connect`, `piece_count`, `degrees` and `labels` use several, and give the same answers on any number of them.
+
+A long stream keeps about 130 KB, and one of hubs also keeps 4 bytes an edge. `Pieces` keeps up to 5 bytes a node, and a `Network` 9 bytes an edge.
 
 ## What's proved
 
-These hold whatever numbers the source supplies. The first four are in proved.stet, and the last two in planted.stet.
+These hold whatever numbers the source supplies. The first three are in proved.stet, and the last in planted.stet.
 
-- No drawn edge is repeated, joins a node to itself or names a node that isn't there.
-- Communities with a link chance of zero get no drawn edges between them, and a chance of one gives them all. That goes for the inside of a community and for a ring's shortcuts too. A ring has all of its neighbor edges, and the founders of a hub network are all linked.
-- The labels of communities follow the sizes that you gave, and each drawn edge has the right kind.
+- The labels of communities follow the sizes that you gave.
 - A model is refused exactly when its numbers are invalid.
-- `connect` keeps the drawn edges, leaves one piece, repeats no edge, and adds exactly one fewer edge than there were pieces, each marked `:added`. `piece_count` is right.
-- No index or sum in the package can panic. Passing it a node or a community that isn't there, or the `Pieces` of another size of network, is checked on every call, and panics.
+- If you give a network's edges to a `Pieces`, then `connecting_edges` leaves it in one piece, repeats no edge, and returns exactly one fewer edge than there were pieces, each marked `:added`.
+- `connect` keeps the drawn edges, and only appends edges that are marked `:added`. Which ones it appends is only tested.
+
+Drawing communities or a ring one edge at a time is also proved to repeat no pair, to give each edge the right kind, and to be exact for chances of 0 and 1. But a large network's edges are mostly drawn in runs, which aren't proved, so for a stream or a whole network those rules are only tested.
 
 ## What's only tested
 
+- That every edge, label, degree and piece count is the same as in a plain version of the package (tests/plain.tests), and that the same numbers are taken from the source. So the same numbers give the same network, streamed or whole.
+- That no drawn edge is repeated, joins a node to itself or names a node that isn't there, and that each has the right kind.
+- That communities with a link chance of zero get no drawn edges between them, and a chance of one gives them all. That goes for the inside of a community and for a ring's shortcuts too. A ring has all of its neighbor edges, and the founders of a hub network are all linked.
+- That `connect` leaves one piece, repeats no edge and adds exactly one fewer edge than there were pieces, and that `piece_count` is right.
 - That edges come with the right probabilities, by comparing frequencies with chances that are worked out the slow way.
-- The expected counts, `degrees` and `count_of`, and that each newcomer to a hub network makes exactly `links` edges.
-- That the same numbers give the same network, streamed or whole, and that additions stay in their community where they can.
+- The expected counts and `count_of`, that each newcomer to a hub network makes exactly `links` edges, and that additions stay in their community where they can.
 - That generating ends, even on a source that's stuck on one number, and how few random numbers it takes.
+- That nothing panics. Indexes and sums that aren't proved safe are checked as the code runs. Passing the package a node or a community that isn't there, or the `Pieces` of another size of network, is checked on every call, and panics.
