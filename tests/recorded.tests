@@ -1,0 +1,82 @@
+// What some seeds gave when the package was first published. Users rely on getting the same
+// networks again, so a failure here means that the code has to change back, and not the record.
+
+import planted { Edge, Model }
+import random
+import ./helpers { streamed }
+
+// Each kind is named where it starts, as in "within 0-1 0-2 between 1-3".
+fn written(edges: [Edge]) -> Text {
+  var words = List<Text>()
+  for at, edge in edges {
+    if at == 0 or edges[at - 1].kind != edge.kind { words.push(edge.kind.name) }
+    words.push("{edge.low}-{edge.high}")
+  }
+
+  words.join(" ")
+}
+
+// Returns the edges of a connected network, and the number that the generator has next.
+fn connected(model: Model, seed: Int) -> (List<Edge>, u64) {
+  var rng = random.new(seed), stream_rng = random.new(seed)
+  var network = model.generate(edit rng)
+  expect network.edges == streamed(model, edit stream_rng)
+  network.connect(edit rng)
+  (network.edges, rng.next())
+}
+
+fn small(model: Model) -> Text { written(connected(model, 7).0) }
+
+test "small networks have the recorded edges" {
+  expect small(planted.communities([4, 0, 5], within: 0.4, between: 0.05))
+    == "within 0-1 0-3 0-2 1-3 between 0-4 3-4 within 4-8 5-7 added 4-5 5-6"
+
+  chances: List<List<F64>> = [[0.5, 0.0, 0.2], [0.0, 1.0, 0.1], [0.2, 0.1, 0.0]]
+  expect small(planted.communities_by_matrix([4, 2, 3], chances))
+    == "within 0-1 2-3 0-3 0-2 1-3 4-5 between 0-6 added 1-4 6-7 7-8"
+  expect small(planted.hubs(7, links: 2))
+    == "founding 0-1 0-2 1-2 attached 2-3 0-3 2-4 0-4 0-5 2-5 0-6 4-6"
+  expect small(planted.ring(8, reach: 1, shortcut_chance: 0.2))
+    == "neighbor 0-1 1-2 2-3 3-4 4-5 5-6 6-7 0-7 shortcut 1-3 1-7 0-3 1-4 2-5 3-6"
+  expect small(planted.ring(8, reach: 0, shortcut_chance: 0.15))
+    == "shortcut 2-3 2-4 4-6 5-7 0-6 1-7 added 0-1"
+}
+
+// Returns the number of edges, and a hash of them all and of the generator's next number.
+fn large(model: Model) -> (Int, u64) {
+  (edges, next_number) = connected(model, 11)
+  var hash = next_number
+  for edge in edges {
+    for part in [Int(edge.low), Int(edge.high), Int(edge.kind)] {
+      hash = ((hash ^ u64(part)) *% 0x100_0000_01b3).rotate_left(23)
+    }
+  }
+
+  (edges.size, hash)
+}
+
+fn uneven_matrix() -> Model {
+  mixed = [0.0, 0.002, 0.03, 1.0, 1e-9, 0.01, 0.005]
+  chances = List.filled_by(30, a => List.filled_by(30, b => mixed[(a * b + a + b) % 7]))
+  planted.communities_by_matrix(List.filled_by(30, community => community * 7 % 80), chances)
+}
+
+test "networks that are drawn in runs have the recorded edges" {
+  expect large(planted.communities([9000, 5000, 7000], within: 8e-4, between: 3e-5))
+    == (66593, 7844217116010187421)
+  expect large(planted.communities(List.filled(300, 60), within: 0.1, between: 0.0))
+    == (53588, 5043843970612499795)
+  expect large(uneven_matrix()) == (74141, 15823905542586680413)
+  expect large(planted.hubs(15_000, links: 4)) == (59990, 1367414751889772748)
+  expect large(planted.hubs(1200, links: 50)) == (58725, 13079195772669602124)
+  expect large(planted.ring(15_000, reach: 2, shortcut_chance: 3e-4))
+    == (63743, 2350148360032122920)
+}
+
+test "the largest network has the recorded edges" {
+  var rng = random.new(3)
+  model = planted.communities([1 << 30, (1 << 30) - 1], within: 2e-18, between: 1e-18)
+  expect written(streamed(model, edit rng))
+    == "within 570406912-742766336 359951345-1053937665 between 631565056-1658082760 "
+      + "within 1410573180-1837827385"
+}
