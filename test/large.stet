@@ -2,7 +2,7 @@
 // It then draws each whole, and compares the two, since only a built program uses threads.
 // An argument sets the number of nodes.
 
-import planted { Edge, Model, Pieces }
+import planted { Edge, Model, Pieces, Source }
 import random
 
 data Wrong { what: Text }
@@ -20,6 +20,31 @@ fn main() {
   run("communities of ten", planted.communities(List.filled(nodes / 10, 10), 0.9, rare))
   run("hubs", planted.hubs(nodes, links: 5))
   run("ring", planted.ring(nodes, reach: 4, shortcut_chance: rare))
+  run("matrix", by_matrix(100, nodes, (a, b) => rare * F64((a + b) % 11)))
+
+  // These have no piece that holds nearly every node. In the first two, the flood that looks for
+  // node 0's piece starts and has to give up, and in the second it starts again.
+  run("ten apart", planted.communities(List.filled(10, nodes / 10), 50.0 * rare, 0.0))
+  run("ends linked", by_matrix(10, nodes, (a, b) => {
+    if a == b { 50.0 * rare } else if (a - b).abs() == 9 { 10.0 * rare } else { 0.0 }
+  }))
+
+  run("node 0 apart", planted.communities([1, nodes / 2, nodes / 2], 10.0 * rare, 0.0))
+  run("tens apart", planted.communities(List.filled(nodes / 10, 10), 0.9, 0.0))
+  run("few shortcuts", planted.ring(nodes, reach: 0, shortcut_chance: 0.6 * rare))
+}
+
+fn by_matrix(count: Int, nodes: Int, chance_of: fn(Int, Int) -> F64) -> Model {
+  chances = List.filled_by(count, a => List.filled_by(count, b => chance_of(a, b)))
+  planted.communities_by_matrix(List.filled(count, nodes / count), chances)
+}
+
+// Gives the same numbers as its generator, but hides that it has one, so that nothing is worked out
+// ahead or in vectors.
+data Hidden { rng: random.Rng }
+
+Hidden is Source {
+  fn bits(edit self) -> u64 { @rng.next() }
 }
 
 fn run(name: Str, model: Model) {
@@ -55,11 +80,14 @@ fn run(name: Str, model: Model) {
 
 fn compare_whole(name: Str, model: Model, added: [Edge]) {
   var rng = random.new(1), network = model.generate(edit rng)
+  piece_count = network.piece_count()
   network.connect(edit rng)
+  if piece_count != added.size + 1 or network.piece_count() != 1 {
+    fail Wrong { what: "{name}: {piece_count} pieces became {network.piece_count()}" }
+  }
 
-  rng = random.new(1)
-  var stream = model.stream(), edges = List<Edge>()
-  while stream.next(edit rng) is some(edge) { edges.push(edge) }
+  var source = Hidden { rng: random.new(1) }, stream = model.stream(), edges = List<Edge>()
+  while stream.next(edit source) is some(edge) { edges.push(edge) }
   edges.extend(added)
   if network.edges != edges {
     fail Wrong { what: "{name}: the whole network isn't the stream's" }
