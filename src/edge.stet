@@ -26,10 +26,29 @@ pub data Pair { low: u32, high: u32 } where low < high
 pub data Run { size: Size = 0, kind: Kind = :within, is_certain: Bool = false }
 
 // A run keeps each edge's two ends in one word.
-pub inline fn pack(low: u32, high: u32) -> u64 { u64(low) | (u64(high) << 32) }
+pub inline fn pack(low: u32, high: u32) -> u64 {
+  claim result == low + (Int(high) << 32)
+
+  u64(low) | (u64(high) << 32)
+}
+
+pub inline fn low_end(ends: u64) -> u32 { u32.wrap(ends) }
+
+pub inline fn high_end(ends: u64) -> u32 { u32(ends >> 32) }
 
 pub inline fn unpack(ends: u64, kind: Kind) -> Edge {
-  Edge { low: u32.wrap(ends), high: u32(ends >> 32), kind }
+  Edge { low: low_end(ends), high: high_end(ends), kind }
+}
+
+// Whether a word has two different nodes, with the smaller in its low half.
+pub spec fn is_packed_pair(ends: u64) -> Bool { low_end(ends) < high_end(ends) }
+
+pub spec fn pair_in(ends: u64) -> Pair {
+  if is_packed_pair(ends) {
+    Pair { low: low_end(ends), high: high_end(ends) }
+  } else {
+    Pair { low: 0, high: 1 }
+  }
 }
 
 pub spec fn Edge.pair(self) -> Pair { Pair { low: @low, high: @high } }

@@ -1,6 +1,6 @@
 // Numbers the pairs of nodes in a part of a network, so that any of them can be found in one step.
 
-import ./edge { NodeCount, Pair, pack }
+import ./edge { NodeCount, Pair, high_end, is_packed_pair, low_end, pack, pair_in }
 
 // The nodes from start up to, but not including, end.
 pub data Span { start: NodeCount, end: NodeCount } where start <= end
@@ -84,13 +84,49 @@ pub fn Pairs.layout(self) -> Layout {
   }
 }
 
+// A cell has its row in the high half of a word and its column in the low, so that cells compare as
+// their numbers do.
+pub inline fn Layout.cell_at(self, number: Int) -> u64 {
+  require @width >= 1, number >= 0
+  claim low_end(result) < @width and @number_of(result) == number
+
+  pack(u32(number % @width), u32(number / @width))
+}
+
+pub inline fn Layout.number_of(self, cell: u64) -> Int {
+  Int(high_end(cell)) * @width + low_end(cell)
+}
+
+// Returns the ends of the cell's pair. For a word that isn't a cell, they mean nothing.
+pub inline fn Layout.ends_in(self, cell: u64) -> u64 {
+  spec a = @first + low_end(cell)
+  spec b = @second + high_end(cell) + if @slant == 1 { low_end(cell) } else { 0 }
+  claim if @slant <= 1 and a < 1 << 32 and b < 1 << 32 and (b < @wrap or b >= @width) {
+    result == if b < @wrap { a + (b << 32) } else { b - @width + (a << 32) }
+  }
+
+  rise = (cell <<% 32) & (0 -% u64(@slant))
+  prove if @slant <= 1 {
+    rise == if @slant == 1 { Int(low_end(cell)) << 32 } else { 0 }
+  }
+
+  prove cell == low_end(cell) + (Int(high_end(cell)) << 32)
+  ends = cell +% pack(u32(@first), u32.wrap(@second)) +% rise
+  prove if @slant <= 1 and a < 1 << 32 and b < 1 << 32 { ends == a + (b << 32) }
+  prove ends.rotate_left(32) == high_end(ends) + (Int(low_end(ends)) << 32)
+  if ends >= pack(0, u32(@wrap)) { ends.rotate_left(32) -% u64(@width) } else { ends }
+}
+
 // Fills `ends` with the pairs from the one numbered `start` on.
 pub simd fn Pairs.list_from(self, start: Int, edit ends: [u64]) {
   require 0 <= start <= @size() - ends.size
+  claim every i in 0..ends.size { @number_in(ends[i]) == start + i }
 
   layout = @layout()
   var done: Size = 0
   while done < ends.size {
+    invariant done <= ends.size and every i in 0..done { @number_in(ends[i]) == start + i }
+
     // Each pair is the same step from the last, up to the end of a row or of the circle.
     (row, column) = ((start + done) / layout.width, (start + done) % layout.width)
     before_wrap = if layout.slant == 1 { layout.wrap - (layout.second + row + column) } else { 0 }
@@ -99,7 +135,11 @@ pub simd fn Pairs.list_from(self, start: Int, edit ends: [u64]) {
     pair = @at(start + done)
     var next = pack(pair.low, pair.high)
     step = pack(1, layout.slant)
-    for edit slot in ends[done..done + length] {
+    for i, edit slot in ends[done..done + length] {
+      invariant next == pack(pair.low, pair.high) + i * step
+      invariant every j in 0..done + i { @number_in(ends[j]) == start + j }
+
+      proof row_goes_in_steps(self, pair, row, column, i, next)
       slot = next
       next = next +% step
     }
@@ -121,6 +161,19 @@ pub spec fn Pairs.has(self, pair: Pair) -> Bool {
 pub spec fn Pairs.index_of(self, pair: Pair) -> Int {
   (row, column) = @cell_of(pair)
   row * @width() + column
+}
+
+// The number of the pair that's packed in a word, or -1 if it isn't one of these.
+pub spec fn Pairs.number_in(self, ends: u64) -> Int {
+  opaque
+  if is_packed_pair(ends) and @has(pair_in(ends)) { @index_of(pair_in(ends)) } else { -1 }
+}
+
+// Whether these words have pairs whose numbers rise, and are from `start` up to `end`.
+pub spec fn Pairs.rise(self, ends: [u64], start: Int, end: Int) -> Bool {
+  (every i in 0..ends.size { start <= @number_in(ends[i]) < end }) and every j in 0..ends.size {
+    every i in 0..j { @number_in(ends[i]) < @number_in(ends[j]) }
+  }
 }
 
 spec fn Pairs.width(self) -> Int {
@@ -168,4 +221,53 @@ pub proof fn nearest_come_first(circle: Span, reach: Int) {
         == (pair.high - pair.low <= reach or pair.low + circle.size() - pair.high <= reach)
     }
   }
+}
+
+pub proof fn cell_has_its_pair(pairs: Pairs, cell: u64) {
+  spec layout = pairs.layout()
+
+  require low_end(cell) < layout.width, layout.number_of(cell) < pairs.size()
+
+  claim pairs.number_in(layout.ends_in(cell)) == layout.number_of(cell)
+
+  (row, column) = (Int(high_end(cell)), Int(low_end(cell)))
+  (a, b) = (layout.first + column, layout.second + row + layout.slant * column)
+  ends = layout.ends_in(cell)
+  match pairs {
+    :across(grid) => { prove row < grid.highs.size() }
+    :among(span) => {
+      prove 2 * (row + 1) < span.size() or (2 * (row + 1) == span.size() and column <= row)
+    }
+  }
+
+  prove (low_end(ends), high_end(ends))
+    == if b < layout.wrap { (a, b) } else { (b - layout.width, a) }
+  prove is_packed_pair(ends) and pairs.has(pair_in(ends))
+  prove pairs.cell_of(pair_in(ends)) == (row, column)
+}
+
+proof fn row_goes_in_steps(pairs: Pairs, pair: Pair, row: Int, column: Int, steps: Int, ends: u64) {
+  spec layout = pairs.layout()
+  spec before_wrap = layout.wrap - (layout.second + row + column)
+
+  require pairs.has(pair), 0 <= column < layout.width, steps >= 0, column + steps < layout.width
+  require pairs.index_of(pair) == row * layout.width + column
+  require row * layout.width + column + steps < pairs.size()
+  require layout.slant == 0 or before_wrap <= 0 or steps < before_wrap
+  require ends == pack(pair.low, pair.high) + steps * pack(1, layout.slant)
+
+  claim pairs.number_in(ends) == row * layout.width + column + steps
+  claim ends < 1 << 63
+
+  prove 0 <= pairs.cell_of(pair).1 < layout.width
+  prove pairs.cell_of(pair) == (row, column)
+  (low, high) = (pair.low + steps, pair.high + if layout.slant == 1 { steps } else { 0 })
+  prove ends == low + (high << 32)
+  prove low_end(ends) == low and high_end(ends) == high
+  prove if pairs is :among(span) {
+    2 * (row + 1) < span.size() or (2 * (row + 1) == span.size() and column + steps <= row)
+  }
+
+  prove is_packed_pair(ends) and pairs.has(pair_in(ends))
+  prove pairs.cell_of(pair_in(ends)) == (row, column + steps)
 }

@@ -94,8 +94,8 @@ pub fn Sweep.run(edit self, halvings: [F64], edit ends: [u64]) -> Run {
   require halvings.size <= ends.size
   claim @is_same_sweep_as(old self)
 
-  // `next` is quicker for just a few edges.
-  if F64(@end - @at) * @chance < 3.0 { return Run {} }
+  // A run goes on from an earlier edge, and `next` is quicker for just a few.
+  if @at == @start or F64(@end - @at) * @chance < 3.0 { return Run {} }
   if @chance == 1.0 {
     size = min(@end - @at, ends.size)
     @pairs.list_from(@at, edit ends[..size])
@@ -104,7 +104,7 @@ pub fn Sweep.run(edit self, halvings: [F64], edit ends: [u64]) -> Run {
   }
 
   if halvings.size < 8 or @gaps.per_halving > most_per_halving { return Run {} }
-  (size, at) = jump_along(@pairs.layout(), @at, @end, @gaps.per_halving, halvings, edit ends)
+  (size, at) = jump_along(@pairs, @at, @end, @gaps.per_halving, halvings, edit ends)
   @at = at
   Run { size, kind: @kind }
 }

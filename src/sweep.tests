@@ -59,13 +59,20 @@ fn any_pairs() -> Pairs {
   :across(Grid { lows: Span { start, end: middle }, highs: Span { start: middle, end } })
 }
 
+// Gives the sweep's first pair an edge, so that a run can follow it.
+fn begun(take sweep: Sweep) -> Sweep {
+  var highest = Repeating { numbers: [u64.max_value()] }
+  _ = sweep.next(edit highest)
+  sweep
+}
+
 // The halvings are as far off as a forecast's can be, and the gaps are as close to changing.
 test "a run has the edges that next gives, and can be taken back" (seed: u32, is_close: Bool) {
   var rng = random.new(seed)
   chance = sim.one_of([1.0, 0.999, 0.5, 0.08, 1e-4, 2e-7, 2e-8, 1e-12])
   pairs = any_pairs()
   from = sim.one_of([0, rng.below(pairs.size()), max(pairs.size() - rng.below(1000), 0)])
-  start = Sweep.part(pairs, from, pairs.size(), chance, :within)
+  start = begun(Sweep.part(pairs, from, pairs.size(), chance, :within))
 
   var numbers = List.filled_by(43, _ => rng.next())
   if is_close {
@@ -88,7 +95,22 @@ test "a run has the edges that next gives, and can be taken back" (seed: u32, is
 }
 
 test "a run goes on for as long as it has numbers" {
-  var sweep = Sweep(:among(Span { start: 0, end: 1000 }), 0.01, :within)
+  var sweep = begun(Sweep(:among(Span { start: 0, end: 1000 }), 0.01, :within))
   var ends = List.filled(64, u64(0))
   expect sweep.run(List.filled(64, 1.5), edit ends) == Run { size: 64 }
+}
+
+test "a run that lands anywhere but forward is dropped" {
+  start = begun(Sweep(:among(Span { start: 0, end: 1000 }), 0.01, :within))
+  var sweep = copy start, ends = List.filled(64, u64(0)), halvings = List.filled(64, 1.5)
+  halvings[each(0, 7, 8, 63)] = each(-0.007, -1.5, F64.nan())
+  expect sweep.run(halvings, edit ends).size == 0 and sweep.at == start.at
+}
+
+test "a run in a narrow table stops before its rows overflow a float" {
+  grid = Grid { lows: Span { start: 0, end: 1 }, highs: Span { start: 1, end: max_nodes } }
+  var fast = begun(Sweep(:across(grid), 1e-5, :between)), slow = copy fast
+  var source = Repeating { numbers: [1 << 62] }, ends = List.filled(64, u64(0))
+  expect fast.run(List.filled(64, 2.0), edit ends).size == 7
+  for pair in ends[..7] { expect slow.next(edit source) == unpack(pair, :between) }
 }
