@@ -1,11 +1,11 @@
 // Communities with link chances between them, also known as the stochastic block model.
 
 import parallel
-import ./edge { Edge, Kind, NodeCount, Pair, Run }
+import ./edge { Edge, Kind, NodeCount, Pair, Run, has_edge, has_no_repeats }
 import ./pairs { Grid, Pairs, Span }
 import ./problem { Problem, checked_chance, checked_node_count }
 import ./source { Source }
-import ./sweep { Chance, Sweep }
+import ./sweep { Chance, Sweep, sweep_keeps_its_rules }
 
 // Community c has the nodes from bounds[c] up to bounds[c + 1].
 pub type Communities { bounds: List<NodeCount>, chances: Chances } where bounds.size >= 1
@@ -153,6 +153,9 @@ pub type Walk {
   sweep: Sweep = Sweep.empty(),
   community: Size = 0,
   partner: Size = 0,
+
+  // The edges of the earlier sweeps.
+  earlier: ProofOnly<List<Edge>> = proof_only([]),
 } where partner <= community <= model.count()
   claim every pair: Pair {
     if @sweep.covers(pair) {
@@ -162,9 +165,14 @@ pub type Walk {
         and @sweep.kind == @model.kind_of(pair)
     }
   }
+  claim has_no_repeats(@earlier)
+  claim every edge in @earlier { @model.allows(edge) and not @is_ahead(edge.pair()) }
+  claim every pair: Pair {
+    if @model.must_link(pair) { @is_ahead(pair) or has_edge(@earlier, pair) }
+  }
 
 pub fn Communities.walk(self) -> Walk {
-  claim identical(result.model, self)
+  claim identical(result.model, self) and result.drawn().is_empty()
   claim every pair: Pair { result.is_pending(pair) == (pair.high < @node_count()) }
 
   Walk { model: self }
@@ -172,6 +180,11 @@ pub fn Communities.walk(self) -> Walk {
 
 pub fn Walk.next<S: Source>(edit self, edit source: S) -> Edge? {
   claim identical(@model, old @model)
+  claim if result is some(edge) {
+    @drawn() == (old self).drawn() + [edge] and not (old self).is_over()
+  } else {
+    @drawn() == (old self).drawn() and @is_over()
+  }
 
   claim if result is some(edge) {
     (old self).is_pending(edge.pair()) and not @is_pending(edge.pair()) and @model.allows(edge)
@@ -188,6 +201,7 @@ pub fn Walk.next<S: Source>(edit self, edit source: S) -> Edge? {
   }
 
   loop {
+    invariant @drawn() == (old self).drawn() and (@is_over() or not (old self).is_over())
     invariant every pair: Pair {
       if @is_pending(pair) { (old self).is_pending(pair) }
     }
@@ -205,17 +219,31 @@ pub fn Walk.next<S: Source>(edit self, edit source: S) -> Edge? {
 }
 
 pub fn Walk.run(edit self, halvings: [F64], edit ends: [u64]) -> Run {
+  require halvings.size <= ends.size
+  claim identical(@model, old @model) and result.extends((old self).drawn(), @drawn(), ends)
+  claim result.is_certain or (result.size <= halvings.size and result.size <= @undoable())
+
   @sweep.run(halvings, edit ends)
 }
 
-pub fn Walk.take_back(edit self, numbers: [u64]) { @sweep.take_back(numbers) }
+pub fn Walk.take_back(edit self, count: Size, last_kept: u64) {
+  proved require 0 < count <= @undoable()
+    and @drawn()[@drawn().size - count - 1].is_packed_in(last_kept)
+  claim identical(@model, old @model)
+    and @drawn() == (old self).drawn()[..(old self).drawn().size - count]
+
+  @sweep.take_back(count, last_kept)
+}
 
 fn Walk.start_next_sweep(edit self) {
   require @community < @model.count()
-  claim identical(@model, old @model)
+  proved require @sweep.is_over()
+  claim identical(@model, old @model) and @drawn() == (old self).drawn()
   claim every pair: Pair { @is_pending(pair) == (old self).is_in_later_sweep(pair) }
   claim @community > old @community or (@community == old @community and @partner > old @partner)
 
+  proof sweep_keeps_its_rules(@sweep)
+  @earlier = proof_only(@earlier + @sweep.drawn)
   members = @model.members(@community)
   chance = @model.chance(@partner, @community)
   if @partner == @community {
@@ -267,4 +295,22 @@ spec fn Walk.is_in_later_sweep(self, pair: Pair) -> Bool {
   @community < @model.count()
     and @model.bounds[@community] <= pair.high < @model.node_count()
     and (pair.high >= @model.bounds[@community + 1] or pair.low >= @model.bounds[@partner])
+}
+
+// Whether this pair is in the current sweep or a later one.
+spec fn Walk.is_ahead(self, pair: Pair) -> Bool { @sweep.covers(pair) or @is_in_later_sweep(pair) }
+
+pub spec fn Walk.drawn(self) -> [Edge] { @earlier + @sweep.drawn }
+
+pub spec fn Walk.is_over(self) -> Bool { @community == @model.count() and @sweep.is_over() }
+
+pub spec fn Walk.undoable(self) -> Int { max(@sweep.drawn.size - 1, 0) }
+
+pub proof fn walk_keeps_its_rules(walk: Walk) {
+  claim has_no_repeats(walk.drawn()) and every edge in walk.drawn() { walk.model.allows(edge) }
+  claim every pair: Pair {
+    if walk.is_over() and walk.model.must_link(pair) { has_edge(walk.drawn(), pair) }
+  }
+
+  sweep_keeps_its_rules(walk.sweep)
 }

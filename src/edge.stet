@@ -51,6 +51,25 @@ pub spec fn pair_in(ends: u64) -> Pair {
   }
 }
 
+pub spec fn edge_in(ends: u64, kind: Kind) -> Edge {
+  Edge { low: pair_in(ends).low, high: pair_in(ends).high, kind }
+}
+
+// Whether this word has the edge's ends.
+pub spec fn Edge.is_packed_in(self, ends: u64) -> Bool {
+  @low == low_end(ends) and @high == high_end(ends)
+}
+
+// Whether `after` is `before` and then the run, whose edges are at the start of `ends`.
+pub spec fn Run.extends(self, before: [Edge], after: [Edge], ends: [u64]) -> Bool {
+  @size <= ends.size
+    and after.size == before.size + @size
+    and before.is_prefix_of(after)
+    and every i in before.size..after.size {
+      after[i].is_packed_in(ends[i - before.size]) and after[i].kind == @kind
+    }
+}
+
 pub spec fn Edge.pair(self) -> Pair { Pair { low: @low, high: @high } }
 
 pub spec fn has_edge(edges: [Edge], pair: Pair) -> Bool {

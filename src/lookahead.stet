@@ -27,18 +27,19 @@ pub type Lookahead {
   empty_runs: Size = 0,
 
   // The source's next number should be the forecast's at `at`. The edges for the numbers from
-  // there up to `drawn_end` are ready, at the same positions in `ends`.
+  // there up to `drawn_end` are ready, each one place further on in `ends`. So `ends[at]` is the
+  // last edge that was given.
   at: Position = block_size,
   drawn_end: Position = 0,
 
-  // These are the positions in `ends` of edges that are ready, and that use no numbers.
+  // The edges in `ends` after `certain_at`, as far as `certain_end`, are ready and use no numbers.
   certain_at: EndsPosition = 0,
   certain_end: EndsPosition = 0,
   kind: Kind = :within,
 }
 
 // `ends` has room for a long run of certain edges, wherever it starts.
-data Block { forecast: Forecast, ends: [u64; 2 * block_size] }
+data Block { forecast: Forecast, ends: [u64; 2 * block_size + 1] }
 
 pub fn Lookahead.new(take walk: Walk) -> Lookahead { Lookahead { walk } }
 
@@ -47,12 +48,12 @@ pub inline fn Lookahead.next<S: Source>(edit self, edit source: S) -> Edge? {
     if @at < @drawn_end and peek(source) == block.forecast.numbers[@at] {
       _ = source.bits()
       @at += 1
-      return unpack(block.ends[@at - 1], @kind)
+      return unpack(block.ends[@at], @kind)
     }
 
     if @certain_at < @certain_end {
       @certain_at += 1
-      return unpack(block.ends[@certain_at - 1], @kind)
+      return unpack(block.ends[@certain_at], @kind)
     }
   }
 
@@ -62,19 +63,19 @@ pub inline fn Lookahead.next<S: Source>(edit self, edit source: S) -> Edge? {
 // Draws one edge by itself, and then works out the run that follows it.
 fn Lookahead.next_without_run<S: Source>(edit self, edit source: S) -> Edge? {
   if @block is some(block) and @at < block_size and peek(source) != block.forecast.numbers[@at] {
-    if @at < @drawn_end { @walk.take_back(block.forecast.numbers[@at..@drawn_end]) }
+    if @at < @drawn_end { @walk.take_back(@drawn_end - @at, block.ends[@at]) }
     (@at, @wait) = (block_size, patience)
   }
 
   @drawn_end = 0
   edge = try @walk.next(edit source)
-  if @wait > 0 { @wait -= 1 } else { @start_run(source) }
+  if @wait > 0 { @wait -= 1 } else { @start_run(edge, source) }
   edge
 }
 
-fn Lookahead.start_run<S: Source>(edit self, source: S) {
+fn Lookahead.start_run<S: Source>(edit self, last: Edge, source: S) {
   if @block is none {
-    @block = Box.of(Block { forecast: Forecast.new(), ends: [0; 2 * block_size] })
+    @block = Box.of(Block { forecast: Forecast.new(), ends: [0; 2 * block_size + 1] })
   }
 
   edit block = @block else panic("it was just made")
@@ -90,7 +91,9 @@ fn Lookahead.start_run<S: Source>(edit self, source: S) {
   }
 
   numbers = block.forecast.numbers[@at..]
-  run = @walk.run(numbers, block.forecast.halvings[@at..], edit block.ends[@at..@at + block_size])
+  block.ends[@at] = pack(last.low, last.high)
+  edit ends = block.ends[@at + 1..@at + 1 + block_size]
+  run = @walk.run(numbers, block.forecast.halvings[@at..], edit ends)
   @kind = run.kind
   if run.is_certain {
     (@certain_at, @certain_end) = (@at, @at + run.size)
@@ -106,15 +109,15 @@ fn Lookahead.start_run<S: Source>(edit self, source: S) {
 pub spec fn Lookahead.is_pending(self, pair: Pair) -> Bool {
   block = @block else return @walk.is_pending(pair)
   if @at < @drawn_end {
-    taken_back(@walk, block.forecast.numbers[@at..@drawn_end]).is_pending(pair)
+    taken_back(@walk, @drawn_end - @at, block.ends[@at]).is_pending(pair)
   } else {
     @walk.is_pending(pair)
-      or any at in @certain_at..@certain_end { block.ends[at] == pack(pair.low, pair.high) }
+      or any at in @certain_at..@certain_end { block.ends[at + 1] == pack(pair.low, pair.high) }
   }
 }
 
 // Only claims call this.
-fn taken_back(take walk: Walk, numbers: [u64]) -> Walk {
-  walk.take_back(numbers)
+fn taken_back(take walk: Walk, count: Size, last_kept: u64) -> Walk {
+  walk.take_back(count, last_kept)
   walk
 }

@@ -41,6 +41,22 @@ pub fn Pairs.at(self, index: Int) -> Pair {
   }
 }
 
+// Returns the number of the pair that has these ends.
+pub fn Pairs.find(self, ends: u64) -> Int {
+  proved require is_packed_pair(ends) and @has(pair_in(ends))
+  claim result == @index_of(pair_in(ends))
+
+  (low, high) = (Int(low_end(ends)), Int(high_end(ends)))
+  match self {
+    :across(grid) => (high - grid.highs.start) * grid.lows.size() + (low - grid.lows.start)
+    :among(span) => if 2 * (high - low) <= span.size() {
+      (high - low - 1) * span.size() + (low - span.start)
+    } else {
+      (span.size() - (high - low) - 1) * span.size() + (high - span.start)
+    }
+  }
+}
+
 fn Grid.at(self, index: Int) -> Pair {
   proved require 0 <= index < @lows.size() * @highs.size()
 
@@ -197,7 +213,7 @@ spec fn Pairs.cell_of(self, pair: Pair) -> (Int, Int) {
   }
 }
 
-proof fn numbers_differ(pairs: Pairs, a: Pair, b: Pair) {
+pub proof fn numbers_differ(pairs: Pairs, a: Pair, b: Pair) {
   require pairs.has(a), pairs.has(b), pairs.index_of(a) == pairs.index_of(b)
   claim a == b
 

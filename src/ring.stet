@@ -1,11 +1,11 @@
 // A ring of neighborhoods with random shortcuts, after Newman and Watts. The shortcuts come on top
 // of the ring, so that no neighborhood loses an edge.
 
-import ./edge { Edge, NodeCount, Pair, Run }
+import ./edge { Edge, NodeCount, Pair, Run, has_edge, has_no_repeats }
 import ./pairs { Pairs, Span, nearest_come_first, numbers_are_in_range }
 import ./problem { Problem, checked_chance, checked_node_count }
 import ./source { Source }
-import ./sweep { Chance, Sweep }
+import ./sweep { Chance, Sweep, sweep_keeps_its_rules }
 
 pub type Ring { pub readonly node_count: NodeCount, reach: NodeCount, shortcut_chance: Chance }
 
@@ -36,14 +36,15 @@ pub type Walk { pub readonly model: Ring, neighbors: Sweep, shortcuts: Sweep }
   claim @neighbors.kind == :neighbor and @neighbors.chance == 1.0
   claim @shortcuts.kind == :shortcut and @shortcuts.chance == @model.shortcut_chance
   claim every pair: Pair {
-    if @neighbors.covers(pair) { pair.high < @model.node_count and @model.is_near(pair) }
+    @neighbors.covers(pair) == (pair.high < @model.node_count and @model.is_near(pair))
   }
   claim every pair: Pair {
-    if @shortcuts.covers(pair) { pair.high < @model.node_count and not @model.is_near(pair) }
+    @shortcuts.covers(pair) == (pair.high < @model.node_count and not @model.is_near(pair))
   }
+  claim @neighbors.is_over() or @shortcuts.drawn.is_empty()
 
 pub fn Ring.walk(self) -> Walk {
-  claim identical(result.model, self)
+  claim identical(result.model, self) and result.drawn().is_empty()
   claim every pair: Pair { result.is_pending(pair) == (pair.high < @node_count) }
 
   pairs = @pairs()
@@ -62,6 +63,11 @@ pub fn Ring.walk(self) -> Walk {
 
 pub fn Walk.next<S: Source>(edit self, edit source: S) -> Edge? {
   claim identical(@model, old @model)
+  claim if result is some(edge) {
+    @drawn() == (old self).drawn() + [edge] and not (old self).is_over()
+  } else {
+    @drawn() == (old self).drawn() and @is_over()
+  }
 
   claim if result is some(edge) {
     (old self).is_pending(edge.pair()) and not @is_pending(edge.pair()) and @model.allows(edge)
@@ -81,6 +87,10 @@ pub fn Walk.next<S: Source>(edit self, edit source: S) -> Edge? {
 }
 
 pub fn Walk.run(edit self, halvings: [F64], edit ends: [u64]) -> Run {
+  require halvings.size <= ends.size
+  claim identical(@model, old @model) and result.extends((old self).drawn(), @drawn(), ends)
+  claim result.is_certain or (result.size <= halvings.size and result.size <= @undoable())
+
   if @neighbors.is_over() {
     @shortcuts.run(halvings, edit ends)
   } else {
@@ -88,7 +98,14 @@ pub fn Walk.run(edit self, halvings: [F64], edit ends: [u64]) -> Run {
   }
 }
 
-pub fn Walk.take_back(edit self, numbers: [u64]) { @shortcuts.take_back(numbers) }
+pub fn Walk.take_back(edit self, count: Size, last_kept: u64) {
+  proved require 0 < count <= @undoable()
+    and @drawn()[@drawn().size - count - 1].is_packed_in(last_kept)
+  claim identical(@model, old @model)
+    and @drawn() == (old self).drawn()[..(old self).drawn().size - count]
+
+  @shortcuts.take_back(count, last_kept)
+}
 
 pub spec fn Ring.is_near(self, pair: Pair) -> Bool {
   pair.high - pair.low <= @reach or pair.low + @node_count - pair.high <= @reach
@@ -109,4 +126,20 @@ pub spec fn Ring.must_link(self, pair: Pair) -> Bool {
 
 pub spec fn Walk.is_pending(self, pair: Pair) -> Bool {
   @neighbors.is_pending(pair) or @shortcuts.is_pending(pair)
+}
+
+pub spec fn Walk.drawn(self) -> [Edge] { @neighbors.drawn + @shortcuts.drawn }
+
+pub spec fn Walk.is_over(self) -> Bool { @neighbors.is_over() and @shortcuts.is_over() }
+
+pub spec fn Walk.undoable(self) -> Int { max(@shortcuts.drawn.size - 1, 0) }
+
+pub proof fn walk_keeps_its_rules(walk: Walk) {
+  claim has_no_repeats(walk.drawn()) and every edge in walk.drawn() { walk.model.allows(edge) }
+  claim every pair: Pair {
+    if walk.is_over() and walk.model.must_link(pair) { has_edge(walk.drawn(), pair) }
+  }
+
+  sweep_keeps_its_rules(walk.neighbors)
+  sweep_keeps_its_rules(walk.shortcuts)
 }

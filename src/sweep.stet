@@ -2,10 +2,10 @@
 // The number of absent edges before the next one has a geometric distribution, so one random number
 // decides the whole jump (Batagelj and Brandes, "Efficient generation of large random networks").
 
-import ./edge { Edge, Kind, Pair, Run }
+import ./edge { Edge, Kind, Pair, Run, edge_in, has_edge, has_no_repeats }
 import ./gaps { Gaps }
 import ./jumps { jump_along, most_per_halving }
-import ./pairs { Pairs, Span, numbers_are_in_range }
+import ./pairs { Pairs, Span, numbers_are_in_range, numbers_differ }
 import ./source { Source }
 
 pub type Chance = F64 where 0.0 <= it <= 1.0
@@ -20,11 +20,23 @@ pub type Sweep {
   pub readonly chance: Chance,
   gaps: Gaps,
   pub readonly kind: Kind,
+  pub readonly drawn: ProofOnly<List<Edge>> = proof_only([]),
 } where 0 <= start <= at <= end <= pairs.size()
+  claim every edge in @drawn {
+    @covers(edge.pair()) and @number_of(edge) < @at and edge.kind == @kind and @chance != 0.0
+  }
+  claim every j in 0..@drawn.size {
+    every i in 0..j { @number_of(@drawn[i]) < @number_of(@drawn[j]) }
+  }
+  // A pair that's certain is never jumped over.
+  claim if @chance == 1.0 {
+    @drawn.size == @at - @start and every i, edge in @drawn { @number_of(edge) == @start + i }
+  }
+  claim @at == @start or @at == @end or @drawn.size > 0
 
 // Sweeps all of the pairs.
 pub fn Sweep.new(pairs: Pairs, chance: Chance, kind: Kind) -> Sweep {
-  claim result.chance == chance and result.kind == kind
+  claim result.chance == chance and result.kind == kind and result.drawn.is_empty()
   claim every pair: Pair {
     result.is_pending(pair) == pairs.has(pair) and result.covers(pair) == pairs.has(pair)
   }
@@ -46,6 +58,11 @@ pub fn Sweep.empty() -> Sweep { Sweep(:among(Span { start: 0, end: 0 }), 0.0, :w
 // Returns the next edge, or none if there are no more.
 pub fn Sweep.next<S: Source>(edit self, edit source: S) -> Edge? {
   claim @is_same_sweep_as(old self)
+  claim if result is some(edge) {
+    @drawn == old @drawn + [edge] and not (old self).is_over()
+  } else {
+    @drawn == old @drawn and @is_over()
+  }
 
   // An edge settles a pair that was pending, and no pair is ever pending again.
   claim if result is some(edge) {
@@ -73,7 +90,9 @@ pub fn Sweep.next<S: Source>(edit self, edit source: S) -> Edge? {
 
   pair = @pairs.at(@at + gap)
   @at += gap + 1
-  Edge { low: pair.low, high: pair.high, kind: @kind }
+  edge = Edge { low: pair.low, high: pair.high, kind: @kind }
+  @drawn = proof_only(@drawn + [edge])
+  edge
 }
 
 // Returns how many pairs to leave out before the next edge, or none to leave out all the rest.
@@ -92,28 +111,73 @@ pub fn Sweep.is_over(self) -> Bool { @at == @end }
 // Draws the edges that `next` would, for as long as that's quick, and stores their ends.
 pub fn Sweep.run(edit self, halvings: [F64], edit ends: [u64]) -> Run {
   require halvings.size <= ends.size
-  claim @is_same_sweep_as(old self)
+  claim @is_same_sweep_as(old self) and result.extends(old @drawn, @drawn, ends)
+  claim result.is_certain or result.size == 0 or (@chance != 1.0 and result.size <= halvings.size)
+  claim result.size == 0 or result.size < @drawn.size
+  claim if (old self).is_over() { @is_over() and result.size == 0 }
 
   // A run goes on from an earlier edge, and `next` is quicker for just a few.
-  if @at == @start or F64(@end - @at) * @chance < 3.0 { return Run {} }
+  if @at == @start or @at == @end or F64(@end - @at) * @chance < 3.0 { return Run {} }
   if @chance == 1.0 {
     size = min(@end - @at, ends.size)
     @pairs.list_from(@at, edit ends[..size])
-    @at += size
+    @pass(ends[..size], @at + size)
     return Run { size, kind: @kind, is_certain: true }
   }
 
-  if halvings.size < 8 or @gaps.per_halving > most_per_halving { return Run {} }
+  if @chance == 0.0 or halvings.size < 8 or @gaps.per_halving > most_per_halving { return Run {} }
   (size, at) = jump_along(@pairs, @at, @end, @gaps.per_halving, halvings, edit ends)
-  @at = at
+  @pass(ends[..size], at)
   Run { size, kind: @kind }
 }
 
-// Undoes the last edges of a run, which were drawn with these numbers.
-pub fn Sweep.take_back(edit self, numbers: [u64]) {
-  claim @is_same_sweep_as(old self)
+// Moves on to the pair numbered `at`, having drawn these edges.
+inline fn Sweep.pass(edit self, ends: [u64], at: Int) {
+  proved require @start < @at <= at <= @end and @at < @end and @chance != 0.0
+  proved require @pairs.rise(ends, @at, at)
+  proved require if @chance == 1.0 {
+    at == @at + ends.size and every i in 0..ends.size { @pairs.number_in(ends[i]) == @at + i }
+  }
 
-  for bits in numbers { @at -= @gaps.of(bits) + 1 }
+  claim @is_same_sweep_as(old self)
+  claim Run { size: ends.size, kind: @kind }.extends(old @drawn, @drawn, ends)
+
+  spec added = ends.map(word => edge_in(word, @kind))
+  prove every i, edge in added {
+    @pairs.has(edge.pair())
+      and @number_of(edge) == @pairs.number_in(ends[i])
+      and edge.is_packed_in(ends[i])
+  }
+
+  (@at, @drawn) = (at, proof_only(@drawn + added))
+}
+
+// Undoes the last few edges. `last_kept` has the ends of the one before them.
+pub fn Sweep.take_back(edit self, count: Size, last_kept: u64) {
+  proved require count < @drawn.size and @drawn[@drawn.size - count - 1].is_packed_in(last_kept)
+  claim @is_same_sweep_as(old self) and @drawn == (old @drawn)[..old @drawn.size - count]
+
+  @at = @pairs.find(last_kept) + 1
+  @drawn = proof_only(@drawn[..@drawn.size - count])
+}
+
+pub spec fn Sweep.number_of(self, edge: Edge) -> Int { @pairs.index_of(edge.pair()) }
+
+pub proof fn sweep_keeps_its_rules(sweep: Sweep) {
+  claim has_no_repeats(sweep.drawn)
+  claim if sweep.is_over() and sweep.chance == 1.0 {
+    every pair: Pair {
+      if sweep.covers(pair) { has_edge(sweep.drawn, pair) }
+    }
+  }
+
+  prove every pair: Pair {
+    if sweep.is_over() and sweep.chance == 1.0 and sweep.covers(pair) {
+      has_edge(sweep.drawn, pair)
+    }
+  } by {
+    numbers_differ(sweep.pairs, pair, sweep.drawn[sweep.pairs.index_of(pair) - sweep.start].pair())
+  }
 }
 
 // Whether this pair is still to be decided.

@@ -1,6 +1,6 @@
 import random
 import sim
-import ./edge { max_nodes, unpack }
+import ./edge { max_nodes, pack, unpack }
 import ./forecast { halvings_error }
 import ./pairs { Grid }
 import ./source { fraction }
@@ -89,7 +89,8 @@ test "a run has the edges that next gives, and can be taken back" (seed: u32, is
   expect fast.at == slow.at and source.used == if run.is_certain { 0 } else { run.size }
 
   if not run.is_certain {
-    fast.take_back(numbers[..run.size])
+    first = pairs.at(min(from, pairs.size() - 1))
+    if run.size > 0 { fast.take_back(run.size, pack(first.low, first.high)) }
     expect fast.at == start.at
   }
 }

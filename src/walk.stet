@@ -28,12 +28,12 @@ pub fn Walk.run(edit self, numbers: [u64], halvings: [F64], edit ends: [u64]) ->
 
 pub fn Walk.needs_halvings(self) -> Bool { self is not :hubs(_) }
 
-// Undoes the last edges of the last run, which were drawn with these numbers.
-pub fn Walk.take_back(edit self, numbers: [u64]) {
+// Undoes the last few edges of the last run. `last_kept` has the ends of the edge before them.
+pub fn Walk.take_back(edit self, count: Size, last_kept: u64) {
   match edit self {
-    :communities(walk) => walk.take_back(numbers)
-    :hubs(walk) => walk.take_back(numbers.size)
-    :ring(walk) => walk.take_back(numbers)
+    :communities(walk) => walk.take_back(count, last_kept)
+    :hubs(walk) => walk.take_back(count)
+    :ring(walk) => walk.take_back(count, last_kept)
   }
 }
 
