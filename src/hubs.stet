@@ -4,10 +4,13 @@
 // edges that they had when it arrived.
 
 import random
-import ./edge { Edge, Kind, NodeCount, Pair, Run, pack }
+import ./edge { Edge, Kind, NodeCount, Pair, Run, edge_in, has_edge, has_no_repeats, pack }
 import ./problem { Problem, checked_node_count }
 import ./source { Source, below }
-import ./tickets { draw_tickets, lead, redeem_tickets, slot_of }
+import ./tickets {
+  are_marked, are_valid, draw_tickets, is_edge_of_pick, lead, picker, picker_at, progress,
+  redeem_tickets, slot_of,
+}
 
 pub type Hubs { pub readonly node_count: NodeCount, links: NodeCount } where 1 <= links < node_count
 
@@ -39,65 +42,106 @@ pub type Walk {
 
   // Scratch space for a run.
   places: List<u64> = [],
+
+  // The edges so far.
+  founding: ProofOnly<List<Edge>> = proof_only([]),
+  attached: ProofOnly<List<Edge>> = proof_only([]),
 } where 1 <= newest <= model.node_count and linked < min(newest, model.links)
+  claim has_no_repeats(@founding)
+  claim every edge in @founding { edge.kind == :founding and @has_founded(edge.pair()) }
+  claim every pair: Pair {
+    if @has_founded(pair) { has_edge(@founding, pair) }
+  }
+  claim @attached.size == @picks.size and every i, edge in @attached {
+    edge.low == @picks[i] and edge.high == picker(@model.links, i) and edge.kind == :attached
+  }
+  claim are_valid(@model.links, @picks, @picks.size)
+  claim if @newest <= @model.links {
+    @picks.is_empty()
+  } else {
+    @newest == picker(@model.links, @picks.size)
+      and @picks.size == (@newest - @model.links - 1) * @model.links + @linked
+      and (@newest < @model.node_count or @linked == 0)
+      and are_marked(@model.links, @picks, @picks.size, @picked_by)
+  }
 
 pub fn Hubs.walk(self) -> Walk {
-  claim identical(result.model, self)
+  claim identical(result.model, self) and result.drawn().is_empty()
   claim every pair: Pair { result.is_pending(pair) == (pair.high < @node_count) }
 
   Walk { model: self }
 }
 
 pub fn Walk.next<S: Source>(edit self, edit source: S) -> Edge? {
-  tested claim identical(@model, old @model)
-
-  tested claim if result is some(edge) {
-    (old self).is_pending(edge.pair()) and not @is_pending(edge.pair()) and @model.allows(edge)
-  }
-
-  tested claim every pair: Pair {
-    if @is_pending(pair) { (old self).is_pending(pair) and result is not none }
-  }
-
-  tested claim every pair: Pair {
-    if (old self).is_pending(pair) and @model.must_link(pair) {
-      @is_pending(pair) or (result is some(edge) and edge.pair() == pair)
-    }
+  claim identical(@model, old @model)
+  claim if result is some(edge) {
+    @drawn() == (old self).drawn() + [edge] and not (old self).is_over()
+  } else {
+    @drawn() == (old self).drawn() and @is_over()
   }
 
   if @newest == @model.node_count { return none }
-  is_founder = @newest <= @model.links
-  low = if is_founder {
-    u32(@linked)
+  if @newest <= @model.links { @link_founders() } else { @attach(source.bits()) }
+}
+
+fn Walk.link_founders(edit self) -> Edge {
+  proved require @newest <= @model.links
+  claim identical(@model, old @model) and @drawn() == (old self).drawn() + [result]
+
+  edge = Edge { low: u32(@linked), high: u32(@newest), kind: :founding }
+  @founding = proof_only(@founding + [edge])
+  if @linked + 1 < @newest {
+    @linked += 1
   } else {
-    pick(@model, @newest, @picks, @picked_by, source.bits())
-  }
-
-  edge = Edge { low, high: u32(@newest), kind: if is_founder { Kind.founding } else { :attached } }
-
-  if not is_founder {
-    @picks.push(low)
-    @picked_by[slot_of(low, @picked_by)] = edge.high
-  }
-
-  @linked += 1
-  if @linked == min(@newest, @model.links) {
     if @newest == @model.links { @picked_by = List.filled(@model.slot_count(), u32(0)) }
     (@newest, @linked) = (@newest + 1, 0)
+    proof if @newest > @model.links { picker_at(@model.links, 0, @newest, 0) }
   }
 
   edge
 }
 
+inline fn Walk.attach(edit self, bits: u64) -> Edge {
+  proved require @model.links < @newest < @model.node_count
+  claim identical(@model, old @model) and @drawn() == (old self).drawn() + [result]
+
+  low = pick(@model, @newest, @picks, @picked_by, bits)
+  edge = Edge { low, high: u32(@newest), kind: :attached }
+  @attached = proof_only(@attached + [edge])
+  @picks.push(low)
+  @picked_by[slot_of(low, @picked_by.size)] = edge.high
+  (@newest, @linked) = if @linked + 1 < @model.links {
+    (@newest, @linked + 1)
+  } else {
+    (@newest + 1, 0)
+  }
+
+  proof picker_at(@model.links, @picks.size, @newest, @linked)
+  edge
+}
+
 // With this many slots, a pick seldom shares one with another of the same newcomer's.
-fn Hubs.slot_count(self) -> Size { 1 << (min(@node_count, 1024 * @links) - 1).bit_width() }
+fn Hubs.slot_count(self) -> Size {
+  claim result >= 1
+
+  1 << (min(@node_count, 1024 * @links) - 1).bit_width()
+}
 
 // A newcomer's own picks don't count until it has made them all.
 inline fn Hubs.tickets(self, newcomer: NodeCount) -> Int { @links * (2 * newcomer - @links - 1) }
 
 // Picks a node that the newest one isn't linked to yet.
 fn pick(model: Hubs, newest: NodeCount, picks: [u32], picked_by: [u32], bits: u64) -> u32 {
+  proved require newest == picker(model.links, picks.size)
+  proved require are_valid(model.links, picks, picks.size)
+  proved require are_marked(model.links, picks, picks.size, picked_by)
+  claim result < newest
+  claim every i, node in picks { node != result or picker(model.links, i) != newest }
+
+  spec linked = progress(model.links, picks.size).1
+  proof picker_at(model.links, picks.size, newest, linked)
   tickets = model.tickets(newest)
+  prove tickets - newest * model.links == picks.size - linked
   own = picks[tickets - newest * model.links..]
   first = holder(below(bits, tickets), model, newest, picks)
   if not is_among(first, own, newest, picked_by) { return first }
@@ -113,10 +157,14 @@ fn pick(model: Hubs, newest: NodeCount, picks: [u32], picked_by: [u32], bits: u6
 
 fn is_among(node: u32, own: [u32], newest: NodeCount, picked_by: [u32]) -> Bool {
   // While there's a slot for each node, there's no need to search.
-  picked_by[slot_of(node, picked_by)] == newest and (newest <= picked_by.size or own.has(node))
+  picked_by[slot_of(node, picked_by.size)] == newest and (newest <= picked_by.size or own.has(node))
 }
 
 fn holder(ticket: Int, model: Hubs, newest: NodeCount, picks: [u32]) -> u32 {
+  proved require 0 <= ticket < newest * model.links + picks.size
+  proved require every node in picks { node < newest }
+  claim result < newest
+
   starting_tickets = newest * model.links
   if ticket < starting_tickets {
     u32(ticket / model.links)
@@ -127,47 +175,88 @@ fn holder(ticket: Int, model: Hubs, newest: NodeCount, picks: [u32]) -> u32 {
 
 // Draws the edges that `next` would with these numbers, and stores their ends.
 pub fn Walk.run(edit self, numbers: [u64], edit ends: [u64]) -> Run {
+  require numbers.size <= ends.size
+  claim identical(@model, old @model) and result.extends((old self).drawn(), @drawn(), ends)
+  claim result.size <= numbers.size and result.size <= @undoable()
+
   if @newest <= @model.links { return Run {} }
   start = @picks.size
   size = min(numbers.size, @model.attached_count() - start) / 8 * 8
   @picks.grow_by(size, 0)
   @places.grow_to(size + lead, 0)
   draw_tickets(@model.links, start, numbers[..size], edit ends[..size], edit @places[..size])
+  proof picks_end(@model, start + size)
+  make_picks(@model, start, numbers, @places, edit ends[..size], edit @picks, edit @picked_by)
+  spec added = ends[..size].map(word => edge_in(word, :attached))
+  @attached = proof_only(@attached + added)
+  (@newest, @linked) = progress(@model.links, @picks.size)
+  Run { size, kind: :attached }
+}
 
-  var done = 0
-  while done < size {
+// Makes the picks from `start` on, whose tickets have been drawn.
+inline fn make_picks(
+  model: Hubs,
+  start: Size,
+  numbers: [u64],
+  places: [u64],
+  edit ends: [u64],
+  edit picks: [u32],
+  edit picked_by: [u32],
+) {
+  spec links = model.links
+  proved require start + ends.size == picks.size and picker(links, picks.size) <= model.node_count
+  proved require numbers.size >= ends.size and places.size >= ends.size + lead
+  proved require are_valid(links, picks, start) and are_marked(links, picks, start, picked_by)
+  claim picks[..start] == (old picks)[..start]
+  claim are_valid(links, picks, picks.size) and are_marked(links, picks, picks.size, picked_by)
+  claim every i in 0..ends.size { is_edge_of_pick(links, picks, start + i, ends[i]) }
+
+  var done: Size = 0
+  while done < ends.size {
+    invariant done <= ends.size and picks[..start] == (old picks)[..start]
+    invariant are_valid(links, picks, start + done)
+      and are_marked(links, picks, start + done, picked_by)
+    invariant every i in 0..done { is_edge_of_pick(links, picks, start + i, ends[i]) }
+
     done += redeem_tickets(
+      model.links,
       start + done,
-      @places[done..],
-      edit ends[done..size],
-      edit @picks,
-      edit @picked_by,
+      places[done..],
+      edit ends[done..],
+      edit picks,
+      edit picked_by,
     )
-    if done < size {
-      newest = u32(ends[done] >> 32)
-      low = pick(@model, newest, @picks[..start + done], @picked_by, numbers[done])
-      @picked_by[slot_of(low, @picked_by)] = newest
-      @picks[start + done] = low
-      ends[done] = pack(low, newest)
+    if done < ends.size {
+      (newest, _) = progress(model.links, start + done)
+      low = pick(model, newest, picks[..start + done], picked_by, numbers[done])
+      picked_by[slot_of(low, picked_by.size)] = u32(newest)
+      picks[start + done] = low
+      ends[done] = pack(low, u32(newest))
       done += 1
     }
   }
-
-  @catch_up()
-  Run { size, kind: :attached }
 }
 
 // Undoes the last few picks.
 pub fn Walk.take_back(edit self, count: Size) {
-  for node in @picks[@picks.size - count..] { @picked_by[slot_of(node, @picked_by)] = 0 }
-  @picks.truncate(@picks.size - count)
-  @catch_up()
-  for node in @picks.last_items(@linked) { @picked_by[slot_of(node, @picked_by)] = u32(@newest) }
+  proved require 0 < count <= @undoable()
+  claim identical(@model, old @model)
+    and @drawn() == (old self).drawn()[..(old self).drawn().size - count]
+
+  kept = @picks.size - count
+  for node in @picks[kept..] { @picked_by[slot_of(node, @picked_by.size)] = 0 }
+  @picks.truncate(kept)
+  @attached = proof_only(@attached[..kept])
+  (@newest, @linked) = progress(@model.links, kept)
+  proof picker_at(@model.links, kept, @newest, @linked)
+  mark(@picks[kept - @linked..], u32(@newest), edit @picked_by)
 }
 
-fn Walk.catch_up(edit self) {
-  @newest = @model.links + 1 + @picks.size / @model.links
-  @linked = @picks.size % @model.links
+fn mark(nodes: [u32], newest: u32, edit picked_by: [u32]) {
+  require picked_by.size >= 1
+  claim every node in nodes { picked_by[slot_of(node, picked_by.size)] == newest }
+
+  for node in nodes { picked_by[slot_of(node, picked_by.size)] = newest }
 }
 
 pub spec fn Hubs.allows(self, edge: Edge) -> Bool {
@@ -184,4 +273,38 @@ pub spec fn Walk.is_pending(self, pair: Pair) -> Bool {
       } else {
         not @picks.last_items(@linked).has(pair.low)
       })
+}
+
+spec fn Walk.has_founded(self, pair: Pair) -> Bool {
+  pair.high <= @model.links
+    and (pair.high < @newest or (pair.high == @newest and pair.low < @linked))
+}
+
+pub spec fn Walk.drawn(self) -> [Edge] { @founding + @attached }
+
+pub spec fn Walk.is_over(self) -> Bool { @newest == @model.node_count }
+
+pub spec fn Walk.undoable(self) -> Int { @picks.size }
+
+// The last newcomer's picks are the last of all.
+proof fn picks_end(model: Hubs, count: Size) {
+  require count <= model.attached_count()
+  claim picker(model.links, count) <= model.node_count
+  claim picker(model.links, count) < model.node_count or count == model.attached_count()
+
+  (newest, linked) = progress(model.links, count)
+  prove (newest - model.links - 1) * model.links + linked
+    <= (model.node_count - model.links - 1) * model.links
+}
+
+pub proof fn walk_keeps_its_rules(walk: Walk) {
+  claim has_no_repeats(walk.drawn()) and every edge in walk.drawn() { walk.model.allows(edge) }
+  claim every pair: Pair {
+    if walk.is_over() and walk.model.must_link(pair) { has_edge(walk.drawn(), pair) }
+  }
+
+  if walk.picks.size > 0 {
+    picker_at(walk.model.links, 0, walk.model.links + 1, 0)
+    picker_at(walk.model.links, walk.picks.size, walk.newest, walk.linked)
+  }
 }
