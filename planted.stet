@@ -17,7 +17,7 @@ import ./src/pieces as piece_types
 import ./src/problem
 import ./src/ring as ring_model { Ring }
 import ./src/source as sources { below }
-import ./src/walk { Walk }
+import ./src/walk { Shape, walk_keeps_its_rules }
 
 pub const max_nodes = edge_types.max_nodes
 
@@ -33,8 +33,6 @@ pub trait Source = sources.Source
 
 // Says how a network is drawn, and holds the truth that's planted in it.
 pub type Model { shape: Shape }
-
-type Shape = communities(Communities) | hubs(Hubs) | ring(Ring)
 
 // Plants communities of these sizes. The first has the lowest node numbers, and so on. Two nodes
 // are linked with the chance `within` if they share a community, and otherwise with `between`.
@@ -118,40 +116,37 @@ pub type Stream { lookahead: Lookahead }
 
 pub fn Model.stream(self) -> Stream {
   claim identical(result.model(), self)
+  claim result.given().is_empty()
   claim every pair: Pair { result.is_pending(pair) == (pair.high < @node_count()) }
 
-  Stream { lookahead: Lookahead(@walk()) }
-}
-
-fn Model.walk(self) -> Walk {
-  match @shape {
-    :communities(model) => :communities(model.walk())
-    :hubs(model) => :hubs(model.walk())
-    :ring(model) => :ring(model.walk())
-  }
+  Stream { lookahead: Lookahead(@shape.walk()) }
 }
 
 // Returns the next edge, or none once the network is complete.
 pub inline fn Stream.next<S: Source>(edit self, edit source: S) -> Edge? {
-  tested claim identical(@model(), (old self).model())
+  claim identical(@model(), (old self).model())
+  claim @given()
+    == if result is some(edge) { (old self).given() + [edge] } else { (old self).given() }
 
   // An edge settles a pair that was pending, and no pair is ever pending again.
-  tested claim if result is some(edge) {
+  claim if result is some(edge) {
     (old self).is_pending(edge.pair()) and not @is_pending(edge.pair()) and @model().allows(edge)
   }
 
-  tested claim every pair: Pair {
+  claim every pair: Pair {
     if @is_pending(pair) { (old self).is_pending(pair) and result is not none }
   }
 
   // A pair that's certain is never jumped over.
-  tested claim every pair: Pair {
+  claim every pair: Pair {
     if (old self).is_pending(pair) and @model().must_link(pair) {
       @is_pending(pair) or (result is some(edge) and edge.pair() == pair)
     }
   }
 
-  @lookahead.next(edit source)
+  next = @lookahead.next(edit source)
+  proof walk_keeps_its_rules(@lookahead.walk)
+  next
 }
 
 // Returns the edges that join these pieces into one, each of the kind `added`. To connect a
@@ -204,7 +199,8 @@ pub fn Model.generate<S: Source>(self, edit source: S) -> Network {
   }
 
   expected = @expected_edges()
-  if expected >= least_bulk_edges and draw_in_bulk(@walk(), expected, edit source) is some(edges) {
+  if expected >= least_bulk_edges
+      and draw_in_bulk(@shape.walk(), expected, edit source) is some(edges) {
     return Network { model: self, edges }
   }
 
@@ -256,33 +252,20 @@ fn Network.firsts(self) -> List<u32> {
 // The claims above are written in terms of these definitions, which are never compiled.
 
 // Whether the model can draw this edge, with this kind.
-pub spec fn Model.allows(self, edge: Edge) -> Bool {
-  match @shape {
-    :communities(model) => model.allows(edge)
-    :hubs(model) => model.allows(edge)
-    :ring(model) => model.allows(edge)
-  }
-}
+pub spec fn Model.allows(self, edge: Edge) -> Bool { @shape.allows(edge) }
 
 // Whether the model links this pair whatever the random numbers are.
-pub spec fn Model.must_link(self, pair: Pair) -> Bool {
-  match @shape {
-    :communities(model) => model.must_link(pair)
-    :hubs(model) => model.must_link(pair)
-    :ring(model) => model.must_link(pair)
-  }
-}
+pub spec fn Model.must_link(self, pair: Pair) -> Bool { @shape.must_link(pair) }
 
-pub spec fn Stream.model(self) -> Model {
-  match @lookahead.walk {
-    :communities(walk) => Model { shape: :communities(walk.model) }
-    :hubs(walk) => Model { shape: :hubs(walk.model) }
-    :ring(walk) => Model { shape: :ring(walk.model) }
-  }
-}
+pub spec fn Stream.model(self) -> Model { Model { shape: @lookahead.walk.shape() } }
 
-// Whether the stream has neither given this pair's edge nor passed over it.
-pub spec fn Stream.is_pending(self, pair: Pair) -> Bool { @lookahead.is_pending(pair) }
+// The edges that the stream has given, in order.
+pub spec fn Stream.given(self) -> [Edge] { @lookahead.given }
+
+// Whether the stream has neither given this pair's edge nor come to its end.
+pub spec fn Stream.is_pending(self, pair: Pair) -> Bool {
+  pair.high < @model().node_count() and not has_edge(@given(), pair) and not @lookahead.is_over()
+}
 
 // Whether there's one edge down from each piece's first node that's in 1..end, and no others.
 pub spec fn joins_firsts(pieces: Pieces, edges: [Edge], end: Int) -> Bool {

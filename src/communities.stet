@@ -173,7 +173,6 @@ pub type Walk {
 
 pub fn Communities.walk(self) -> Walk {
   claim identical(result.model, self) and result.drawn().is_empty()
-  claim every pair: Pair { result.is_pending(pair) == (pair.high < @node_count()) }
 
   Walk { model: self }
 }
@@ -186,30 +185,8 @@ pub fn Walk.next<S: Source>(edit self, edit source: S) -> Edge? {
     @drawn() == (old self).drawn() and @is_over()
   }
 
-  claim if result is some(edge) {
-    (old self).is_pending(edge.pair()) and not @is_pending(edge.pair()) and @model.allows(edge)
-  }
-
-  claim every pair: Pair {
-    if @is_pending(pair) { (old self).is_pending(pair) and result is not none }
-  }
-
-  claim every pair: Pair {
-    if (old self).is_pending(pair) and @model.must_link(pair) {
-      @is_pending(pair) or (result is some(edge) and edge.pair() == pair)
-    }
-  }
-
   loop {
     invariant @drawn() == (old self).drawn() and (@is_over() or not (old self).is_over())
-    invariant every pair: Pair {
-      if @is_pending(pair) { (old self).is_pending(pair) }
-    }
-
-    invariant every pair: Pair {
-      if (old self).is_pending(pair) and @model.must_link(pair) { @is_pending(pair) }
-    }
-
     decreases (@model.count() - @community, @community - @partner)
 
     if @sweep.next(edit source) is some(edge) { return edge }
@@ -239,7 +216,6 @@ fn Walk.start_next_sweep(edit self) {
   require @community < @model.count()
   proved require @sweep.is_over()
   claim identical(@model, old @model) and @drawn() == (old self).drawn()
-  claim every pair: Pair { @is_pending(pair) == (old self).is_in_later_sweep(pair) }
   claim @community > old @community or (@community == old @community and @partner > old @partner)
 
   proof sweep_keeps_its_rules(@sweep)
@@ -285,10 +261,6 @@ pub spec fn Communities.allows(self, edge: Edge) -> Bool {
 
 pub spec fn Communities.must_link(self, pair: Pair) -> Bool {
   pair.high < @node_count() and @chance_of(pair) == 1.0
-}
-
-pub spec fn Walk.is_pending(self, pair: Pair) -> Bool {
-  @sweep.is_pending(pair) or @is_in_later_sweep(pair)
 }
 
 spec fn Walk.is_in_later_sweep(self, pair: Pair) -> Bool {

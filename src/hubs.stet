@@ -67,7 +67,6 @@ pub type Walk {
 
 pub fn Hubs.walk(self) -> Walk {
   claim identical(result.model, self) and result.drawn().is_empty()
-  claim every pair: Pair { result.is_pending(pair) == (pair.high < @node_count) }
 
   Walk { model: self }
 }
@@ -264,16 +263,6 @@ pub spec fn Hubs.allows(self, edge: Edge) -> Bool {
 }
 
 pub spec fn Hubs.must_link(self, pair: Pair) -> Bool { pair.high <= @links }
-
-pub spec fn Walk.is_pending(self, pair: Pair) -> Bool {
-  @newest <= pair.high < @model.node_count
-    and (pair.high > @newest
-      or if @newest <= @model.links {
-        pair.low >= @linked
-      } else {
-        not @picks.last_items(@linked).has(pair.low)
-      })
-}
 
 spec fn Walk.has_founded(self, pair: Pair) -> Bool {
   pair.high <= @model.links

@@ -4,7 +4,7 @@
 // that was worked out ahead is only given if its number is the one that the source has next. If it
 // isn't, the rest of the run is taken back.
 
-import ./edge { Edge, Kind, Pair, pack, unpack }
+import ./edge { Edge, Kind, pack, unpack }
 import ./forecast { Forecast }
 import ./lanes { block_size }
 import ./source { Source, generator_of, peek }
@@ -36,24 +36,51 @@ pub type Lookahead {
   certain_at: EndsPosition = 0,
   certain_end: EndsPosition = 0,
   kind: Kind = :within,
+  pub readonly given: ProofOnly<List<Edge>> = proof_only([]),
 }
+  // The walk has drawn the edges that were given, and then those that are ready.
+  claim @certain_at <= @certain_end and (@at >= @drawn_end or @certain_at == @certain_end)
+  claim @given.is_prefix_of(@walk.drawn()) and @walk.drawn().size == @given.size + @ready()
+  claim if @ready() > 0 {
+    @given.size > 0 and @block is some(block) and every i in @given.size - 1..@walk.drawn().size {
+      @walk.drawn()[i].is_packed_in(block.ends[@last_given_at() + 1 + i - @given.size])
+        and (i < @given.size or @walk.drawn()[i].kind == @kind)
+    }
+  }
+  claim @at >= @drawn_end or @ready() <= @walk.undoable()
 
 // `ends` has room for a long run of certain edges, wherever it starts.
 data Block { forecast: Forecast, ends: [u64; 2 * block_size + 1] }
 
-pub fn Lookahead.new(take walk: Walk) -> Lookahead { Lookahead { walk } }
+pub fn Lookahead.new(take walk: Walk) -> Lookahead {
+  proved require walk.drawn().is_empty()
+  claim identical(result.walk, old walk) and result.given.is_empty()
+
+  Lookahead { walk }
+}
 
 pub inline fn Lookahead.next<S: Source>(edit self, edit source: S) -> Edge? {
+  claim identical(@walk.shape(), (old @walk).shape())
+  claim if result is some(edge) {
+    @given == old @given + [edge] and not (old self).is_over()
+  } else {
+    @given == old @given and @is_over()
+  }
+
   if @block is some(block) {
     if @at < @drawn_end and peek(source) == block.forecast.numbers[@at] {
       _ = source.bits()
       @at += 1
-      return unpack(block.ends[@at], @kind)
+      edge = unpack(block.ends[@at], @kind)
+      @given = proof_only(@given + [edge])
+      return edge
     }
 
     if @certain_at < @certain_end {
       @certain_at += 1
-      return unpack(block.ends[@certain_at], @kind)
+      edge = unpack(block.ends[@certain_at], @kind)
+      @given = proof_only(@given + [edge])
+      return edge
     }
   }
 
@@ -62,18 +89,32 @@ pub inline fn Lookahead.next<S: Source>(edit self, edit source: S) -> Edge? {
 
 // Draws one edge by itself, and then works out the run that follows it.
 fn Lookahead.next_without_run<S: Source>(edit self, edit source: S) -> Edge? {
-  if @block is some(block) and @at < block_size and peek(source) != block.forecast.numbers[@at] {
+  proved require @certain_at == @certain_end
+  claim identical(@walk.shape(), (old @walk).shape())
+  claim if result is some(edge) {
+    @given == old @given + [edge] and not (old self).is_over()
+  } else {
+    @given == old @given and @is_over()
+  }
+
+  if @block is some(block) and @at < block_size {
     if @at < @drawn_end { @walk.take_back(@drawn_end - @at, block.ends[@at]) }
-    (@at, @wait) = (block_size, patience)
+    if @at < @drawn_end or peek(source) != block.forecast.numbers[@at] {
+      (@at, @wait) = (block_size, patience)
+    }
   }
 
   @drawn_end = 0
   edge = try @walk.next(edit source)
+  @given = proof_only(@given + [edge])
   if @wait > 0 { @wait -= 1 } else { @start_run(edge, source) }
   edge
 }
 
 fn Lookahead.start_run<S: Source>(edit self, last: Edge, source: S) {
+  proved require @certain_at == @certain_end and @drawn_end == 0 and @given.last() == last
+  claim identical(@walk.shape(), (old @walk).shape()) and @given == old @given
+
   if @block is none {
     @block = Box.of(Block { forecast: Forecast.new(), ends: [0; 2 * block_size + 1] })
   }
@@ -105,19 +146,11 @@ fn Lookahead.start_run<S: Source>(edit self, last: Edge, source: S) {
   if @empty_runs == most_empty_runs { (@at, @wait, @empty_runs) = (block_size, patience, 0) }
 }
 
-// Whether this pair's edge has neither been given nor passed over.
-pub spec fn Lookahead.is_pending(self, pair: Pair) -> Bool {
-  block = @block else return @walk.is_pending(pair)
-  if @at < @drawn_end {
-    taken_back(@walk, @drawn_end - @at, block.ends[@at]).is_pending(pair)
-  } else {
-    @walk.is_pending(pair)
-      or any at in @certain_at..@certain_end { block.ends[at + 1] == pack(pair.low, pair.high) }
-  }
+// How many edges have been worked out, but not given.
+spec fn Lookahead.ready(self) -> Int { max(@drawn_end - @at, 0) + @certain_end - @certain_at }
+
+spec fn Lookahead.last_given_at(self) -> Int {
+  if @at < @drawn_end { @at } else { @certain_at }
 }
 
-// Only claims call this.
-fn taken_back(take walk: Walk, count: Size, last_kept: u64) -> Walk {
-  walk.take_back(count, last_kept)
-  walk
-}
+pub spec fn Lookahead.is_over(self) -> Bool { @walk.is_over() and @ready() == 0 }

@@ -45,7 +45,6 @@ pub type Walk { pub readonly model: Ring, neighbors: Sweep, shortcuts: Sweep }
 
 pub fn Ring.walk(self) -> Walk {
   claim identical(result.model, self) and result.drawn().is_empty()
-  claim every pair: Pair { result.is_pending(pair) == (pair.high < @node_count) }
 
   pairs = @pairs()
 
@@ -67,20 +66,6 @@ pub fn Walk.next<S: Source>(edit self, edit source: S) -> Edge? {
     @drawn() == (old self).drawn() + [edge] and not (old self).is_over()
   } else {
     @drawn() == (old self).drawn() and @is_over()
-  }
-
-  claim if result is some(edge) {
-    (old self).is_pending(edge.pair()) and not @is_pending(edge.pair()) and @model.allows(edge)
-  }
-
-  claim every pair: Pair {
-    if @is_pending(pair) { (old self).is_pending(pair) and result is not none }
-  }
-
-  claim every pair: Pair {
-    if (old self).is_pending(pair) and @model.must_link(pair) {
-      @is_pending(pair) or (result is some(edge) and edge.pair() == pair)
-    }
   }
 
   @neighbors.next(edit source) else @shortcuts.next(edit source)
@@ -122,10 +107,6 @@ pub spec fn Ring.allows(self, edge: Edge) -> Bool {
 
 pub spec fn Ring.must_link(self, pair: Pair) -> Bool {
   pair.high < @node_count and (@is_near(pair) or @shortcut_chance == 1.0)
-}
-
-pub spec fn Walk.is_pending(self, pair: Pair) -> Bool {
-  @neighbors.is_pending(pair) or @shortcuts.is_pending(pair)
 }
 
 pub spec fn Walk.drawn(self) -> [Edge] { @neighbors.drawn + @shortcuts.drawn }

@@ -37,9 +37,7 @@ pub type Sweep {
 // Sweeps all of the pairs.
 pub fn Sweep.new(pairs: Pairs, chance: Chance, kind: Kind) -> Sweep {
   claim result.chance == chance and result.kind == kind and result.drawn.is_empty()
-  claim every pair: Pair {
-    result.is_pending(pair) == pairs.has(pair) and result.covers(pair) == pairs.has(pair)
-  }
+  claim every pair: Pair { result.covers(pair) == pairs.has(pair) }
 
   // No pair's number falls outside the sweep.
   proof numbers_are_in_range(pairs)
@@ -62,25 +60,6 @@ pub fn Sweep.next<S: Source>(edit self, edit source: S) -> Edge? {
     @drawn == old @drawn + [edge] and not (old self).is_over()
   } else {
     @drawn == old @drawn and @is_over()
-  }
-
-  // An edge settles a pair that was pending, and no pair is ever pending again.
-  claim if result is some(edge) {
-    (old self).is_pending(edge.pair())
-      and not @is_pending(edge.pair())
-      and edge.kind == @kind
-      and @chance != 0.0
-  }
-
-  claim every pair: Pair {
-    if @is_pending(pair) { (old self).is_pending(pair) and result is not none }
-  }
-
-  // A pair that's certain is never jumped over.
-  claim every pair: Pair {
-    if (old self).is_pending(pair) and @chance == 1.0 {
-      @is_pending(pair) or (result is some(edge) and edge.pair() == pair)
-    }
   }
 
   gap = @draw_gap(edit source) else {
@@ -178,11 +157,6 @@ pub proof fn sweep_keeps_its_rules(sweep: Sweep) {
   } by {
     numbers_differ(sweep.pairs, pair, sweep.drawn[sweep.pairs.index_of(pair) - sweep.start].pair())
   }
-}
-
-// Whether this pair is still to be decided.
-pub spec fn Sweep.is_pending(self, pair: Pair) -> Bool {
-  @pairs.has(pair) and @at <= @pairs.index_of(pair) < @end
 }
 
 // Whether this pair is one of the sweep's, decided or not.

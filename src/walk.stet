@@ -1,14 +1,34 @@
 // A model's way through its edges, either one at a time or in runs.
 
-import ./communities
-import ./edge { Edge, Pair, Run }
-import ./hubs
-import ./ring
+import ./communities { Communities }
+import ./edge { Edge, Pair, Run, has_edge, has_no_repeats }
+import ./hubs { Hubs }
+import ./ring { Ring }
 import ./source { Source }
+
+pub type Shape = communities(Communities) | hubs(Hubs) | ring(Ring)
 
 pub type Walk = communities(communities.Walk) | hubs(hubs.Walk) | ring(ring.Walk)
 
+pub fn Shape.walk(self) -> Walk {
+  claim identical(result.shape(), self) and result.drawn().is_empty()
+  claim not result.is_over() or every pair: Pair { not @has(pair) }
+
+  match self {
+    :communities(model) => :communities(model.walk())
+    :hubs(model) => :hubs(model.walk())
+    :ring(model) => :ring(model.walk())
+  }
+}
+
 pub fn Walk.next<S: Source>(edit self, edit source: S) -> Edge? {
+  claim identical(@shape(), (old self).shape())
+  claim if result is some(edge) {
+    @drawn() == (old self).drawn() + [edge] and not (old self).is_over()
+  } else {
+    @drawn() == (old self).drawn() and @is_over()
+  }
+
   match edit self {
     :communities(walk) => walk.next(edit source)
     :hubs(walk) => walk.next(edit source)
@@ -19,6 +39,11 @@ pub fn Walk.next<S: Source>(edit self, edit source: S) -> Edge? {
 // Draws the edges that `next` would with these numbers, for as long as that's quick, and stores
 // their ends. The run may be empty, and `next` has to deal with whatever stopped it.
 pub fn Walk.run(edit self, numbers: [u64], halvings: [F64], edit ends: [u64]) -> Run {
+  require numbers.size == halvings.size <= ends.size
+  claim identical(@shape(), (old self).shape())
+    and result.extends((old self).drawn(), @drawn(), ends)
+  claim result.is_certain or (result.size <= numbers.size and result.size <= @undoable())
+
   match edit self {
     :communities(walk) => walk.run(halvings, edit ends)
     :hubs(walk) => walk.run(numbers, edit ends)
@@ -30,6 +55,11 @@ pub fn Walk.needs_halvings(self) -> Bool { self is not :hubs(_) }
 
 // Undoes the last few edges of the last run. `last_kept` has the ends of the edge before them.
 pub fn Walk.take_back(edit self, count: Size, last_kept: u64) {
+  spec kept = (old self).drawn().size - count
+  proved require 0 < count <= @undoable() and count < @drawn().size
+  proved require @drawn()[@drawn().size - count - 1].is_packed_in(last_kept)
+  claim identical(@shape(), (old self).shape()) and @drawn() == (old self).drawn()[..kept]
+
   match edit self {
     :communities(walk) => walk.take_back(count, last_kept)
     :hubs(walk) => walk.take_back(count)
@@ -37,10 +67,76 @@ pub fn Walk.take_back(edit self, count: Size, last_kept: u64) {
   }
 }
 
-pub spec fn Walk.is_pending(self, pair: Pair) -> Bool {
+pub spec fn Walk.shape(self) -> Shape {
   match self {
-    :communities(walk) => walk.is_pending(pair)
-    :hubs(walk) => walk.is_pending(pair)
-    :ring(walk) => walk.is_pending(pair)
+    :communities(walk) => :communities(walk.model)
+    :hubs(walk) => :hubs(walk.model)
+    :ring(walk) => :ring(walk.model)
+  }
+}
+
+// The edges so far, in order.
+pub spec fn Walk.drawn(self) -> [Edge] {
+  opaque
+  match self {
+    :communities(walk) => walk.drawn()
+    :hubs(walk) => walk.drawn()
+    :ring(walk) => walk.drawn()
+  }
+}
+
+pub spec fn Walk.is_over(self) -> Bool {
+  opaque
+  match self {
+    :communities(walk) => walk.is_over()
+    :hubs(walk) => walk.is_over()
+    :ring(walk) => walk.is_over()
+  }
+}
+
+// How many of the last edges can be taken back.
+pub spec fn Walk.undoable(self) -> Int {
+  opaque
+  match self {
+    :communities(walk) => walk.undoable()
+    :hubs(walk) => walk.undoable()
+    :ring(walk) => walk.undoable()
+  }
+}
+
+pub spec fn Shape.has(self, pair: Pair) -> Bool {
+  match self {
+    :communities(model) => pair.high < model.node_count()
+    :hubs(model) => pair.high < model.node_count
+    :ring(model) => pair.high < model.node_count
+  }
+}
+
+pub spec fn Shape.allows(self, edge: Edge) -> Bool {
+  match self {
+    :communities(model) => model.allows(edge)
+    :hubs(model) => model.allows(edge)
+    :ring(model) => model.allows(edge)
+  }
+}
+
+pub spec fn Shape.must_link(self, pair: Pair) -> Bool {
+  match self {
+    :communities(model) => model.must_link(pair)
+    :hubs(model) => model.must_link(pair)
+    :ring(model) => model.must_link(pair)
+  }
+}
+
+pub proof fn walk_keeps_its_rules(walk: Walk) {
+  claim has_no_repeats(walk.drawn()) and every edge in walk.drawn() { walk.shape().allows(edge) }
+  claim every pair: Pair {
+    if walk.is_over() and walk.shape().must_link(pair) { has_edge(walk.drawn(), pair) }
+  }
+
+  match walk {
+    :communities(inner) => communities.walk_keeps_its_rules(inner)
+    :hubs(inner) => hubs.walk_keeps_its_rules(inner)
+    :ring(inner) => ring.walk_keeps_its_rules(inner)
   }
 }
