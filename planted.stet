@@ -192,9 +192,9 @@ pub type Network { pub readonly model: Model, pub readonly edges: List<Edge> }
 
 // Draws the edges that a stream would, and keeps them.
 pub fn Model.generate<S: Source>(self, edit source: S) -> Network {
-  tested claim identical(result.model, self) and has_no_repeats(result.edges)
-  tested claim every edge in result.edges { @allows(edge) and edge.kind != :added }
-  tested claim every pair: Pair {
+  claim identical(result.model, self) and has_no_repeats(result.edges)
+  claim every edge in result.edges { @allows(edge) and edge.kind != :added }
+  claim every pair: Pair {
     if @must_link(pair) { has_edge(result.edges, pair) }
   }
 
@@ -205,8 +205,13 @@ pub fn Model.generate<S: Source>(self, edit source: S) -> Network {
   }
 
   var stream = @stream(), edges = List<Edge>()
-  while stream.next(edit source) is some(edge) { edges.push(edge) }
+  while stream.next(edit source) is some(edge) {
+    invariant identical(stream.model(), self) and edges == stream.given()
 
+    edges.push(edge)
+  }
+
+  proof walk_keeps_its_rules(stream.lookahead.walk)
   Network { model: self, edges }
 }
 

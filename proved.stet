@@ -61,8 +61,8 @@ pub fn two_chances<S: Source>(
   edit source: S,
 ) -> List<Edge> {
   claim succeeds == (are_valid(sizes) and is_chance(within) and is_chance(between))
-  tested claim if succeeds { is_simple(sizes.sum(), result) }
-  tested claim if succeeds {
+  claim if succeeds { is_simple(sizes.sum(), result) }
+  claim if succeeds {
     every a in 0..sizes.size {
       every b in 0..sizes.size {
         respects(sizes, a, b, if a == b { within } else { between }, result)
@@ -81,14 +81,21 @@ spec fn is_valid_matrix(size: Int, chances: [List<F64>]) -> Bool {
 
 pub fn matrix<S: Source>(sizes: [Int], chances: [List<F64>], edit source: S) -> List<Edge> {
   claim succeeds == (are_valid(sizes) and is_valid_matrix(sizes.size, chances))
-  tested claim if succeeds { is_simple(sizes.sum(), result) }
-  tested claim if succeeds {
+  claim if succeeds { is_simple(sizes.sum(), result) }
+  claim if succeeds {
     every a in 0..sizes.size {
       every b in 0..sizes.size { respects(sizes, a, b, chances[a][b], result) }
     }
   }
 
-  planted.communities_by_matrix(sizes, chances).generate(edit source).edges
+  model = planted.communities_by_matrix(sizes, chances)
+  prove every community in 0..sizes.size {
+    every node in 0..model.node_count() {
+      if is_member(sizes, community, node) { model.community_of(node) == community }
+    }
+  }
+
+  model.generate(edit source).edges
 }
 
 spec fn steps_apart(node_count: Int, pair: Pair) -> Int {
@@ -97,8 +104,8 @@ spec fn steps_apart(node_count: Int, pair: Pair) -> Int {
 
 pub fn ring<S: Source>(node_count: Int, reach: Int, chance: F64, edit source: S) -> List<Edge> {
   claim succeeds == (0 <= node_count <= max_nodes and reach >= 0 and is_chance(chance))
-  tested claim if succeeds { is_simple(node_count, result) }
-  tested claim if succeeds {
+  claim if succeeds { is_simple(node_count, result) }
+  claim if succeeds {
     every edge in result {
       if steps_apart(node_count, edge.pair()) <= reach {
         edge.kind == :neighbor
@@ -108,7 +115,7 @@ pub fn ring<S: Source>(node_count: Int, reach: Int, chance: F64, edit source: S)
     }
   }
 
-  tested claim if succeeds {
+  claim if succeeds {
     every pair: Pair {
       if pair.high < node_count and (steps_apart(node_count, pair) <= reach or chance == 1.0) {
         has_edge(result, pair)
@@ -121,14 +128,14 @@ pub fn ring<S: Source>(node_count: Int, reach: Int, chance: F64, edit source: S)
 
 pub fn hubs<S: Source>(node_count: Int, links: Int, edit source: S) -> List<Edge> {
   claim succeeds == (1 <= links < node_count <= max_nodes)
-  tested claim if succeeds { is_simple(node_count, result) }
-  tested claim if succeeds {
+  claim if succeeds { is_simple(node_count, result) }
+  claim if succeeds {
     every edge in result {
       edge.kind == if edge.high <= links { :founding } else { :attached }
     }
   }
 
-  tested claim if succeeds {
+  claim if succeeds {
     every pair: Pair {
       if pair.high <= links { has_edge(result, pair) }
     }

@@ -1,8 +1,8 @@
-// These calls try the claims in proved.stet that are only tested.
+// These calls try the rules in proved.stet on real draws, in case a claim says less than it should.
 
 import random
 import sim
-import ./tests/helpers { Repeating }
+import ./tests/helpers { Repeating, pairs_of }
 
 fn any_chance() -> F64 { sim.one_of([0.0, 0.3, 1.0]) }
 
@@ -16,4 +16,61 @@ test "the claims about drawn edges hold for small networks" (numbers: List<u64>)
   expect matrix(sizes, chances, edit source).size <= 15
   expect ring(Sim.below(7), Sim.below(4), any_chance(), edit source).size <= 15
   expect hubs(6, 1 + Sim.below(5), edit source).size <= 15
+}
+
+// Streams the edges, and takes a number now and then, so that the rest of a run is taken back.
+fn interrupted(model: Model, seed: Int) -> List<Edge> {
+  var rng = random.new(seed), stream = model.stream(), edges = List<Edge>()
+  while stream.next(edit rng) is some(edge) {
+    edges.push(edge)
+    if edges.size % 4500 == 0 { _ = rng.next() }
+  }
+
+  edges
+}
+
+// Returns a network that's drawn in bulk, and one that's streamed in runs.
+fn large_draws(model: Model) -> List<List<Edge>> {
+  var rng = random.new(1)
+  expect model.expected_edges() > 50_000.0
+  [model.generate(edit rng).edges, interrupted(model, 2)]
+}
+
+test "chances of 0 and 1 are exact in runs and in bulk" {
+  chances: List<List<F64>> = [[1.0, 0.0, 0.3], [0.0, 0.4, 1.0], [0.3, 1.0, 0.0]]
+  for edges in large_draws(planted.communities_by_matrix([160, 160, 160], chances)) {
+    expect pairs_of(edges).size == edges.size
+    var counts = [[0; 3]; 3]
+    for edge in edges {
+      (a, b) = (edge.low / 160, edge.high / 160)
+      expect edge.kind == if a == b { :within } else { :between }
+      counts[a][b] += 1
+    }
+
+    expect (counts[0][0], counts[1][2], counts[0][1], counts[2][2]) == (12_720, 25_600, 0, 0)
+  }
+}
+
+test "a ring has all of its neighbors in runs and in bulk" {
+  for edges in large_draws(planted.ring(2000, reach: 15, shortcut_chance: 0.015)) {
+    expect pairs_of(edges).size == edges.size and edges.all(edge => edge.high < 2000)
+    expect edges.count(edge => edge.kind == :neighbor) == 2000 * 15
+    for edge in edges {
+      expect edge.kind == if 15 < edge.high - edge.low < 1985 { :shortcut } else { :neighbor }
+    }
+  }
+}
+
+test "each newcomer makes all its links in runs and in bulk" {
+  (node_count, links) = each((20_000, 3), (600, 100))
+  for edges in large_draws(planted.hubs(node_count, links)) {
+    expect pairs_of(edges).size == edges.size
+    var made = List.filled(node_count, 0)
+    for edge in edges {
+      expect edge.kind == if edge.high <= links { :founding } else { :attached }
+      made[edge.high] += 1
+    }
+
+    expect made == List.filled_by(node_count, node => min(node, links))
+  }
 }

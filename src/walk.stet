@@ -128,11 +128,16 @@ pub spec fn Shape.must_link(self, pair: Pair) -> Bool {
   }
 }
 
+// Whether these edges are a whole network that keeps the model's rules.
+pub spec fn Shape.can_give(self, edges: [Edge]) -> Bool {
+  has_no_repeats(edges) and (every edge in edges { @allows(edge) }) and every pair: Pair {
+    if @must_link(pair) { has_edge(edges, pair) }
+  }
+}
+
 pub proof fn walk_keeps_its_rules(walk: Walk) {
   claim has_no_repeats(walk.drawn()) and every edge in walk.drawn() { walk.shape().allows(edge) }
-  claim every pair: Pair {
-    if walk.is_over() and walk.shape().must_link(pair) { has_edge(walk.drawn(), pair) }
-  }
+  claim if walk.is_over() { walk.shape().can_give(walk.drawn()) }
 
   match walk {
     :communities(inner) => communities.walk_keeps_its_rules(inner)
