@@ -8,6 +8,7 @@ pub module
 
 import ./src/bulk { draw_in_bulk, least_bulk_edges }
 import ./src/communities as community_model { Communities }
+import ./src/connectivity { are_within }
 import ./src/degrees { degrees_of }
 import ./src/edge as edge_types { has_edge, has_no_repeats }
 import ./src/flood { firsts_of }
@@ -189,6 +190,7 @@ fn Model.edge_down_from(self, node: Int, bits: u64) -> Edge {
 
 // A whole network in memory, with the model that it was drawn from.
 pub type Network { pub readonly model: Model, pub readonly edges: List<Edge> }
+  claim are_within(@model.node_count(), @edges)
 
 // Draws the edges that a stream would, and keeps them.
 pub fn Model.generate<S: Source>(self, edit source: S) -> Network {

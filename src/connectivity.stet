@@ -5,6 +5,10 @@
 
 import ./edge { Edge, has_no_repeats }
 
+pub spec fn are_within(node_count: Int, edges: [Edge]) -> Bool {
+  every edge in edges { edge.high < node_count }
+}
+
 pub spec fn is_coloring(node_count: Int, edges: [Edge], colors: [Int]) -> Bool {
   colors.size == node_count and every edge in edges {
     edge.high < node_count and colors[edge.low] == colors[edge.high]
@@ -24,6 +28,12 @@ pub spec fn is_first_in_piece(node_count: Int, edges: [Edge], node: Int) -> Bool
 // Each piece has exactly one first node.
 pub spec fn number_of_pieces(node_count: Int, edges: [Edge]) -> Int {
   range_list(0, node_count).count(node => is_first_in_piece(node_count, edges, node))
+}
+
+// Whether these are the first nodes of all the pieces that start below `end`, in order.
+pub spec fn are_firsts(node_count: Int, edges: [Edge], end: Int, firsts: [u32]) -> Bool {
+  firsts.map(node => Int(node))
+    == range_list(0, end).filter(node => is_first_in_piece(node_count, edges, node))
 }
 
 pub spec fn is_connected(node_count: Int, edges: [Edge]) -> Bool {

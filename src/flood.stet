@@ -5,8 +5,11 @@
 // they pool the nodes that they've reached, and the few edges that the flood missed go to a
 // `Pieces`.
 
+import ./connectivity { are_firsts, are_within, is_coloring }
 import ./edge { Edge, NodeCount }
-import ./pieces { Pieces }
+import ./pieces { Pieces, firsts_are_right, firsts_are_right_but_for }
+import ./reached { has_bit, has_grown, is_flooded, is_reached, reach }
+import ./spreading { flood_batch }
 
 const shares = 4
 
@@ -15,15 +18,24 @@ const least_batch_size = 1 << 14
 
 // Returns the lowest node of each piece, in order.
 pub fn firsts_of(node_count: NodeCount, edges: [Edge]) -> List<u32> {
+  proved require are_within(node_count, edges)
+  claim are_firsts(node_count, edges, node_count, result)
+
   // Pooling takes time for each node, so a larger network needs larger batches.
   batch_size = max(node_count / 32, least_batch_size)
-  if edges.size >= shares * batch_size { return flood(node_count, edges, batch_size) }
+  if edges.size >= shares * batch_size {
+    prove edges[0].high < node_count
+    return flood(node_count, edges, batch_size)
+  }
 
   var pieces = Pieces.new(node_count)
   for edge in edges { pieces.add(edge) }
+  proof firsts_are_right(pieces, edges)
   var firsts = List<u32>()
   firsts.reserve_exact(pieces.count)
   for node in 0..node_count {
+    invariant are_firsts(node_count, edges, node, firsts)
+
     if pieces.is_first(node) { firsts.push(u32(node)) }
   }
 
@@ -33,53 +45,156 @@ pub fn firsts_of(node_count: NodeCount, edges: [Edge]) -> List<u32> {
 // `reached` has a bit for each node, and `missed` has edges with neither end reached, oldest first.
 data Share { reached: List<u64>, missed: List<Edge> = [] }
 
-fn flood(node_count: NodeCount, edges: [Edge], batch_size: Size) -> List<u32> {
-  require node_count >= 1, batch_size >= 1
+// What's known of the pieces so far: those in `pieces`, the nodes that have been reached, and the
+// edges that the shares have missed.
+type Flood { node_count: NodeCount, pieces: Pieces, reached: List<u64>, all_shares: List<Share> }
+  claim @node_count >= 1 and @pieces.node_count() == @node_count and @all_shares.size == shares
+  claim @reached.size == @node_count.ceil_div(64)
+  claim every share in @all_shares {
+    share.reached.size == @reached.size and are_within(@node_count, share.missed)
+  }
 
-  var pieces = Pieces.new(node_count), reached = List.filled(node_count.ceil_div(64), u64(0))
-  reached[0] = 1
-  var all_shares = List.filled(shares, Share { reached })
-  var is_flooding = false
-  for round in edges.chunks(shares * batch_size) {
+fn flood(node_count: NodeCount, edges: [Edge], batch_size: NodeCount) -> List<u32> {
+  require node_count >= 1, batch_size >= 1
+  proved require are_within(node_count, edges)
+  claim are_firsts(node_count, edges, node_count, result)
+
+  var state = Flood(node_count), is_flooding = false, done: Size = 0
+  while done < edges.size {
+    invariant done <= edges.size and state.node_count == node_count
+    invariant every colors: List<Int> {
+      state.fits(colors) == is_coloring(node_count, edges[..done], colors)
+    }
+
+    round = edges[done..min(done + shares * batch_size, edges.size)]
+    prove edges[..done + round.size] == edges[..done] + round
+    done += round.size
+
     // A flood would spread too slowly from node 0 alone, and some networks have no large piece.
     if not is_flooding {
-      is_flooding = 8 * add_all(round, edit pieces, edit reached) > round.size
+      is_flooding = 8 * add_all(round, edit state.pieces, edit state.reached) > round.size
       continue
     }
 
-    all_shares.parallel_each((k, edit share) => {
-      share.reached.copy_from(reached)
-      batch = round[min(k * batch_size, round.size)..].first_items(batch_size)
-      flood_batch(batch, edit share.reached, edit share.missed)
-
-      // The flood may have got to an edge since it was missed.
-      waiting = share.missed.take()
-      flood_batch(waiting, edit share.reached, edit share.missed)
-    })
-
-    pool(all_shares, edit reached)
+    state.flood_round(round, batch_size)
 
     // A missed edge is tried again in later rounds, unless too many are waiting.
-    is_flooding = all_shares.sum(share => share.missed.size) < 7 * round.size / 4
-    for edit share in all_shares {
-      overdue = max(share.missed.size - batch_size, 0)
-      _ = add_all(share.missed[..overdue], edit pieces, edit reached)
-      share.missed.remove_range(0, overdue)
-    }
+    is_flooding = state.all_shares.sum(share => share.missed.size) < 7 * round.size / 4
+    state.add_missed(batch_size)
   }
 
-  for share in all_shares { _ = add_all(share.missed, edit pieces, edit reached) }
-  firsts_left(edit pieces, reached)
+  state.add_missed(0)
+  firsts_left(edit state.pieces, state.reached, proof_only(edges))
+}
+
+fn Flood.new(node_count: NodeCount) -> Flood {
+  require node_count >= 1
+  claim result.node_count == node_count
+  claim every colors: List<Int> { result.fits(colors) == (colors.size == node_count) }
+
+  var reached = List.filled(node_count.ceil_div(64), u64(0))
+  reach(0, 1, edit reached)
+  all_shares = List.filled(shares, Share { reached })
+  Flood { node_count, pieces: Pieces.new(node_count), reached, all_shares }
+}
+
+fn Flood.flood_round(edit self, round: [Edge], batch_size: NodeCount) {
+  proved require are_within(@node_count, round) and round.size <= shares * batch_size
+  claim @node_count == old @node_count
+  claim every colors: List<Int> {
+    @fits(colors) == ((old self).fits(colors) and is_coloring(@node_count, round, colors))
+  }
+
+  @all_shares.parallel_each((k, edit share) => {
+    invariant @all_shares.size == shares and every j in 0..shares {
+      if j < k {
+        @all_shares[j].has_flooded(
+          (old @all_shares)[j],
+          batch_of(round, j, batch_size),
+          @reached,
+          @node_count,
+        )
+      } else {
+        @all_shares[j] == (old @all_shares)[j]
+      }
+    }
+
+    share.flood(batch_of(round, k, batch_size), @reached, @node_count)
+  })
+
+  prove round
+    == batch_of(round, 0, batch_size)
+      + batch_of(round, 1, batch_size)
+      + batch_of(round, 2, batch_size)
+      + batch_of(round, 3, batch_size)
+  pool(@all_shares, edit @reached)
+}
+
+inline fn batch_of(round: [Edge], share: Int, batch_size: NodeCount) -> [Edge] {
+  require 0 <= share < shares
+
+  round[min(share * batch_size, round.size)..].first_items(batch_size)
+}
+
+fn Share.flood(edit self, batch: [Edge], reached: [u64], node_count: NodeCount) {
+  proved require @reached.size == reached.size and node_count <= 64 * reached.size
+  proved require are_within(node_count, batch) and are_within(node_count, @missed)
+  claim @has_flooded(old self, batch, reached, node_count)
+
+  @reached.copy_from(reached)
+  flood_batch(batch, edit @reached, edit @missed)
+
+  // The flood may have got to an edge since it was missed.
+  waiting = @missed.take()
+  flood_batch(waiting, edit @reached, edit @missed)
+}
+
+// Gives each share's missed edges to the `Pieces`, but for the newest few.
+fn Flood.add_missed(edit self, kept: Size) {
+  claim @node_count == old @node_count and every share in @all_shares { share.missed.size <= kept }
+  claim every colors: List<Int> { @fits(colors) == (old self).fits(colors) }
+
+  for k in 0..shares {
+    invariant @node_count == old @node_count
+      and every j in 0..k { @all_shares[j].missed.size <= kept }
+    invariant every colors: List<Int> { @fits(colors) == (old self).fits(colors) }
+
+    edit missed = @all_shares[k].missed
+    overdue = max(missed.size - kept, 0)
+    prove missed == missed[..overdue] + missed[overdue..]
+    _ = add_all(missed[..overdue], edit @pieces, edit @reached)
+    missed.remove_range(0, overdue)
+  }
 }
 
 // Returns node 0, and the first node of each piece that the flood hasn't touched.
-fn firsts_left(edit pieces: Pieces, reached: [u64]) -> List<u32> {
-  pieces.join_linked_to_main(node => bit_at(reached, node) == 1)
+fn firsts_left(edit pieces: Pieces, reached: [u64], edges: ProofOnly<[Edge]>) -> List<u32> {
+  spec size = (old pieces).node_count()
+  proved require pieces.node_count() >= 1 and reached.size == pieces.node_count().ceil_div(64)
+  proved require every colors: List<Int> {
+    (pieces.fits(colors) and is_flooded(reached, colors))
+      == is_coloring(pieces.node_count(), edges, colors)
+  }
+
+  claim are_firsts(size, edges, size, result)
+
+  pieces.join_linked_to_main(node => is_reached(reached, node))
+  proof firsts_are_right_but_for(pieces, edges, node => is_reached(reached, node))
   var firsts: List<u32> = [0]
   for number, word in reached {
-    if word == u64.max_value() { continue }
-    for node in number * 64..min(number * 64 + 64, pieces.node_count()) {
-      if bit_at(reached, node) == 0 and pieces.is_first(node) { firsts.push(u32(node)) }
+    invariant are_firsts(size, edges, max(min(number * 64, size), 1), firsts)
+
+    (start, end) = (max(number * 64, 1), min(number * 64 + 64, pieces.node_count()))
+    if word == u64.max_value() {
+      prove every node in start..end { is_reached(reached, node) }
+      prove every node in start..end + 1 { are_firsts(size, edges, node, firsts) }
+      continue
+    }
+
+    for node in start..end {
+      invariant are_firsts(size, edges, node, firsts)
+
+      if not is_reached(reached, node) and pieces.is_first(node) { firsts.push(u32(node)) }
     }
   }
 
@@ -88,11 +203,33 @@ fn firsts_left(edit pieces: Pieces, reached: [u64]) -> List<u32> {
 
 // Returns how many of the edges were found to be in node 0's piece.
 fn add_all(edges: [Edge], edit pieces: Pieces, edit reached: [u64]) -> Int {
-  for edge in edges { pieces.add(edge) }
+  spec size = (old pieces).node_count()
+  proved require are_within(pieces.node_count(), edges) and pieces.node_count() <= 64 * reached.size
+  claim pieces.node_count() == size and 0 <= result <= edges.size
+  claim every colors: List<Int> {
+    (pieces.fits(colors) and is_flooded(reached, colors))
+      == ((old pieces).fits(colors)
+        and is_flooded(old reached, colors)
+        and is_coloring(size, edges, colors))
+  }
+
+  for at, edge in edges {
+    invariant pieces.node_count() == size and every colors: List<Int> {
+      pieces.fits(colors) == ((old pieces).fits(colors) and is_coloring(size, edges[..at], colors))
+    }
+
+    pieces.add(edge)
+  }
+
   var found = 0
-  for edge in edges {
+  for at, edge in edges {
+    invariant 0 <= found <= at and has_grown(old reached, reached)
+    invariant every node in 0..size {
+      if is_reached(reached, node) { is_reached(old reached, node) or pieces.is_main(node) }
+    }
+
     is_main = pieces.is_known_to_be_main(edge.high)
-    reached[edge.high / 64] |= u64(is_main) << (edge.high % 64)
+    reach(edge.high, u64(is_main), edit reached)
     found += Int(is_main)
   }
 
@@ -100,46 +237,79 @@ fn add_all(edges: [Edge], edit pieces: Pieces, edit reached: [u64]) -> Int {
 }
 
 fn pool(all_shares: [Share], edit reached: [u64]) {
+  proved require every share in all_shares { share.reached.size == reached.size }
+  claim every node in 0..64 * reached.size {
+    is_reached(reached, node)
+      == (is_reached(old reached, node)
+        or any share in all_shares { is_reached(share.reached, node) })
+  }
+
   reached.parallel_chunks(1 << 12, (start, edit words) => {
-    for share in all_shares {
-      for i, word in share.reached[start..start + words.size] { words[i] |= word }
+    invariant every i in 0..reached.size {
+      reached[i]
+        == if i < start { pooled(all_shares, i, (old reached)[i]) } else { (old reached)[i] }
     }
+
+    pool_chunk(all_shares, start, edit words)
   })
-}
 
-// Floods the batch, and adds the edges that have neither end reached to `missed`.
-simd fn flood_batch(batch: [Edge], edit reached: [u64], edit missed: List<Edge>) {
-  // Edges that are close together often share a word of `reached`, and would wait for each other.
-  // So this goes through several stretches of the batch side by side.
-  stretch = batch.size / (4 * 16) * 16
-  for start in 0..stretch by 16 {
-    // Which edges are missed can't be predicted, so they're noted in a mask, with no branch.
-    var hits: u64 = 0
-    for at in start..start + 16 {
-      for k in 0..4 {
-        hits = (hits <<% 1) | spread(batch[k * stretch + at], edit reached)
-      }
-    }
-
-    var misses = ~hits
-    while misses != 0 {
-      turn = 63 - misses.trailing_zeros()
-      missed.push(batch[turn % 4 * stretch + start + turn / 4])
-      misses &= misses - 1
-    }
-  }
-
-  for edge in batch[4 * stretch..] {
-    if spread(edge, edit reached) == 0 { missed.push(edge) }
+  prove every node in 0..64 * reached.size {
+    is_reached(reached, node)
+      == (is_reached(old reached, node)
+        or any share in all_shares { is_reached(share.reached, node) })
+  } by {
+    pooling_keeps_each_bit(all_shares, node, (old reached)[node / 64])
   }
 }
 
-// Returns 1 if the flood has got to this edge, and otherwise 0.
-inline fn spread(edge: Edge, edit reached: [u64]) -> u64 {
-  either = bit_at(reached, edge.low) | bit_at(reached, edge.high)
-  reached[edge.low / 64] |= either << (edge.low % 64)
-  reached[edge.high / 64] |= either << (edge.high % 64)
-  either
+inline fn pool_chunk(all_shares: [Share], start: Size, edit words: [u64]) {
+  proved require every share in all_shares { start + words.size <= share.reached.size }
+  claim every i in 0..words.size { words[i] == pooled(all_shares, start + i, (old words)[i]) }
+
+  for k, share in all_shares {
+    invariant every i in 0..words.size {
+      words[i] == pooled(all_shares[..k], start + i, (old words)[i])
+    }
+
+    for i, word in share.reached[start..start + words.size] { words[i] |= word }
+  }
 }
 
-inline fn bit_at(reached: [u64], node: Size) -> u64 { (reached[node / 64] >> (node % 64)) & 1 }
+// The proof follows the colorings that fit what's known, which stay just those of the edges so far.
+
+spec fn Flood.fits(self, colors: [Int]) -> Bool {
+  @pieces.fits(colors)
+    and is_flooded(@reached, colors)
+    and every share in @all_shares { is_coloring(@node_count, share.missed, colors) }
+}
+
+// Whether the share now knows just what it had missed, the batch, and the nodes that were reached.
+spec fn Share.has_flooded(
+  self,
+  before: Share,
+  batch: [Edge],
+  reached: [u64],
+  node_count: Int,
+) -> Bool {
+  @reached.size == reached.size and are_within(node_count, @missed) and every colors: List<Int> {
+    (is_flooded(@reached, colors) and is_coloring(node_count, @missed, colors))
+      == (is_flooded(reached, colors)
+        and is_coloring(node_count, before.missed, colors)
+        and is_coloring(node_count, batch, colors))
+  }
+}
+
+// A word with the bits of each share's word at this position added to it.
+spec fn pooled(all_shares: [Share], at: Int, word: u64) -> u64 {
+  last = all_shares.last() else return word
+  pooled(all_shares[..all_shares.size - 1], at, word) | (last.reached.get(at) else 0)
+}
+
+proof fn pooling_keeps_each_bit(all_shares: [Share], node: Size, word: u64) {
+  claim has_bit(pooled(all_shares, node / 64, word), node % 64)
+    == (has_bit(word, node % 64) or any share in all_shares { is_reached(share.reached, node) })
+
+  if all_shares.size > 0 {
+    pooling_keeps_each_bit(all_shares[..all_shares.size - 1], node, word)
+  }
+}
