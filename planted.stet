@@ -145,6 +145,8 @@ pub inline fn Stream.next<S: Source>(edit self, edit source: S) -> Edge? {
     }
   }
 
+  claim if result is none { @model().can_give(@given()) }
+
   next = @lookahead.next(edit source)
   proof walk_keeps_its_rules(@lookahead.walk)
   next
@@ -199,6 +201,8 @@ pub fn Model.generate<S: Source>(self, edit source: S) -> Network {
   claim every pair: Pair {
     if @must_link(pair) { has_edge(result.edges, pair) }
   }
+
+  claim @can_give(result.edges)
 
   expected = @expected_edges()
   if expected >= least_bulk_edges
@@ -263,6 +267,9 @@ pub spec fn Model.allows(self, edge: Edge) -> Bool { @shape.allows(edge) }
 
 // Whether the model links this pair whatever the random numbers are.
 pub spec fn Model.must_link(self, pair: Pair) -> Bool { @shape.must_link(pair) }
+
+// Whether these edges are a whole network that keeps all of the model's rules.
+pub spec fn Model.can_give(self, edges: [Edge]) -> Bool { @shape.can_give(edges) }
 
 pub spec fn Stream.model(self) -> Model { Model { shape: @lookahead.walk.shape() } }
 

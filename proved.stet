@@ -141,6 +141,10 @@ pub fn hubs<S: Source>(node_count: Int, links: Int, edit source: S) -> List<Edge
     }
   }
 
+  claim if succeeds {
+    every node in links + 1..node_count { result.count(edge => edge.high == node) == links }
+  }
+
   planted.hubs(node_count, links).generate(edit source).edges
 }
 

@@ -264,6 +264,11 @@ pub spec fn Hubs.allows(self, edge: Edge) -> Bool {
 
 pub spec fn Hubs.must_link(self, pair: Pair) -> Bool { pair.high <= @links }
 
+// Whether each newcomer has exactly `links` edges to earlier nodes.
+pub spec fn Hubs.has_all_links(self, edges: [Edge]) -> Bool {
+  every node in @links + 1..@node_count { edges.count(edge => edge.high == node) == @links }
+}
+
 spec fn Walk.has_founded(self, pair: Pair) -> Bool {
   pair.high <= @model.links
     and (pair.high < @newest or (pair.high == @newest and pair.low < @linked))
@@ -286,10 +291,35 @@ proof fn picks_end(model: Hubs, count: Size) {
     <= (model.node_count - model.links - 1) * model.links
 }
 
+proof fn picks_are_in_turn(links: Int, edges: [Edge], node: Int) {
+  require 1 <= links < node, every i, edge in edges { edge.high == picker(links, i) }
+  claim edges.count(edge => edge.high == node)
+    == min(max(edges.size - (node - links - 1) * links, 0), links)
+
+  if edges.size > 0 {
+    last = edges.size - 1
+    picks_are_in_turn(links, edges[..last], node)
+    prove (picker(links, last) == node) == (0 <= last - (node - links - 1) * links < links)
+  }
+}
+
 pub proof fn walk_keeps_its_rules(walk: Walk) {
   claim has_no_repeats(walk.drawn()) and every edge in walk.drawn() { walk.model.allows(edge) }
   claim every pair: Pair {
     if walk.is_over() and walk.model.must_link(pair) { has_edge(walk.drawn(), pair) }
+  }
+
+  claim if walk.is_over() { walk.model.has_all_links(walk.drawn()) }
+
+  links = walk.model.links
+  prove every node in links + 1..walk.model.node_count {
+    not walk.is_over() or walk.drawn().count(edge => edge.high == node) == links
+  } by {
+    prove walk.founding.count(edge => edge.high == node) == 0
+    if walk.is_over() {
+      picks_are_in_turn(links, walk.attached, node)
+      prove (node - links) * links <= (walk.newest - links - 1) * links
+    }
   }
 
   if walk.picks.size > 0 {

@@ -130,9 +130,16 @@ pub spec fn Shape.must_link(self, pair: Pair) -> Bool {
 
 // Whether these edges are a whole network that keeps the model's rules.
 pub spec fn Shape.can_give(self, edges: [Edge]) -> Bool {
-  has_no_repeats(edges) and (every edge in edges { @allows(edge) }) and every pair: Pair {
-    if @must_link(pair) { has_edge(edges, pair) }
-  }
+  has_no_repeats(edges)
+    and (every edge in edges { @allows(edge) })
+    and (every pair: Pair {
+      if @must_link(pair) { has_edge(edges, pair) }
+    })
+    and match self {
+      :communities(_) => true
+      :hubs(model) => model.has_all_links(edges)
+      :ring(_) => true
+    }
 }
 
 pub proof fn walk_keeps_its_rules(walk: Walk) {
