@@ -8,7 +8,10 @@ pub module
 
 import ./src/bulk { draw_in_bulk, least_bulk_edges }
 import ./src/communities as community_model { Communities }
-import ./src/connectivity { are_within }
+import ./src/connectivity {
+  are_firsts, are_within, firsts_are_listed, is_connected, joining_connects,
+  joining_repeats_nothing, joins_each_piece, number_of_pieces, one_piece_has_one_first,
+}
 import ./src/degrees { degrees_of }
 import ./src/edge as edge_types { has_edge, has_no_repeats }
 import ./src/flood { firsts_of }
@@ -18,7 +21,7 @@ import ./src/pieces as piece_types
 import ./src/problem
 import ./src/ring as ring_model { Ring }
 import ./src/source as sources { below }
-import ./src/walk { Shape, walk_keeps_its_rules }
+import ./src/walk { Shape, each_node_links_down, walk_keeps_its_rules }
 
 pub const max_nodes = edge_types.max_nodes
 
@@ -61,13 +64,7 @@ pub fn ring(node_count: Int, reach: Int, shortcut_chance: F64) -> Model fails Pr
   Model { shape: :ring(Ring(node_count, reach, shortcut_chance)) }
 }
 
-pub fn Model.node_count(self) -> NodeCount {
-  match @shape {
-    :communities(model) => model.node_count()
-    :hubs(model) => model.node_count
-    :ring(model) => model.node_count
-  }
-}
+pub fn Model.node_count(self) -> NodeCount { @shape.node_count() }
 
 // A model that wasn't given communities has all of its nodes in one.
 pub fn Model.community_count(self) -> Size {
@@ -191,8 +188,15 @@ fn Model.edge_down_from(self, node: Int, bits: u64) -> Edge {
 }
 
 // A whole network in memory, with the model that it was drawn from.
-pub type Network { pub readonly model: Model, pub readonly edges: List<Edge> }
-  claim are_within(@model.node_count(), @edges)
+pub type Network {
+  pub readonly model: Model,
+  pub readonly edges: List<Edge>,
+  drawn: ProofOnly<List<Edge>>,
+}
+  claim are_within(@model.node_count(), @edges) and has_no_repeats(@edges)
+  // It starts with what was drawn, and any other edges are additions.
+  claim @model.can_give(@drawn) and @drawn.is_prefix_of(@edges)
+  claim every at in @drawn.size..@edges.size { @edges[at].kind == :added }
 
 // Draws the edges that a stream would, and keeps them.
 pub fn Model.generate<S: Source>(self, edit source: S) -> Network {
@@ -207,7 +211,7 @@ pub fn Model.generate<S: Source>(self, edit source: S) -> Network {
   expected = @expected_edges()
   if expected >= least_bulk_edges
       and draw_in_bulk(@shape.walk(), expected, edit source) is some(edges) {
-    return Network { model: self, edges }
+    return Network { model: self, edges, drawn: proof_only(edges) }
   }
 
   var stream = @stream(), edges = List<Edge>()
@@ -218,7 +222,7 @@ pub fn Model.generate<S: Source>(self, edit source: S) -> Network {
   }
 
   proof walk_keeps_its_rules(stream.lookahead.walk)
-  Network { model: self, edges }
+  Network { model: self, edges, drawn: proof_only(edges) }
 }
 
 pub fn Network.count_of(self, kind: Kind) -> Size { @edges.count(edge => edge.kind == kind) }
@@ -234,30 +238,48 @@ pub fn Network.degrees(self) -> List<Int> {
 }
 
 // The number of connected pieces. A node that has no edges is a piece by itself.
-pub fn Network.piece_count(self) -> Size { @firsts().size }
+pub fn Network.piece_count(self) -> Size {
+  claim result == number_of_pieces(@model.node_count(), @edges)
+
+  firsts = @firsts()
+  proof firsts_are_listed(@model.node_count(), @edges, firsts)
+  firsts.size
+}
 
 // Leaves the network in one piece, by appending as few edges as that takes, each of the kind
 // `added`.
 pub fn Network.connect<S: Source>(edit self, edit source: S) {
-  spec drawn = old @edges
-  claim identical(@model, old @model)
-  claim drawn.is_prefix_of(@edges) and every edge in @edges[drawn.size..] { edge.kind == :added }
+  spec before = old @edges
+  claim identical(@model, old @model) and is_connected(@model.node_count(), @edges)
+  claim before.is_prefix_of(@edges) and every edge in @edges[before.size..] { edge.kind == :added }
+  claim @edges.size - before.size == max(number_of_pieces(@model.node_count(), before) - 1, 0)
 
   firsts = @firsts()
-  added = firsts.last_items(max(firsts.size - 1, 0))
-    .map(node => @model.edge_down_from(node, source.bits()))
+  proof firsts_are_listed(@model.node_count(), @edges, firsts)
+  added = @model.edges_down_from(firsts.last_items(max(firsts.size - 1, 0)), edit source)
+  prove every at in 1..firsts.size { added[at - 1].high == firsts[at] }
+  prove joins_each_piece(@model.node_count(), @edges, added)
+  proof joining_connects(@model.node_count(), @edges, added)
+  proof joining_repeats_nothing(@model.node_count(), @edges, added)
   @edges.append(added)
+}
+
+fn Model.edges_down_from<S: Source>(self, nodes: [u32], edit source: S) -> List<Edge> {
+  proved require every node in nodes { 1 <= node < @node_count() }
+  claim result.size == nodes.size
+  claim every at, edge in result { edge.high == nodes[at] and edge.kind == :added }
+
+  nodes.map(node => @edge_down_from(node, source.bits()))
 }
 
 // Returns the lowest node of each piece, in order.
 fn Network.firsts(self) -> List<u32> {
-  is_one_piece = match @model.shape {
-    :communities(_) => false
-    :hubs(_) => true
-    :ring(model) => model.neighbor_count() > 0
-  }
+  claim are_firsts(@model.node_count(), @edges, @model.node_count(), result)
 
-  if is_one_piece { [0] } else { firsts_of(@model.node_count(), @edges) }
+  if not @model.shape.is_always_one_piece() { return firsts_of(@model.node_count(), @edges) }
+  proof each_node_links_down(@model.shape, @drawn)
+  proof one_piece_has_one_first(@model.node_count(), @edges)
+  [0]
 }
 
 // The claims above are written in terms of these definitions, which are never compiled.

@@ -148,6 +148,23 @@ pub fn hubs<S: Source>(node_count: Int, links: Int, edit source: S) -> List<Edge
   planted.hubs(node_count, links).generate(edit source).edges
 }
 
+// Returns the number of pieces that a network was drawn in, and its edges once it's connected.
+pub fn connect_whole<S: Source>(model: Model, edit source: S) -> (Size, List<Edge>) {
+  spec drawn = result.1.filter(edge => edge.kind != :added)
+  claim is_connected(model.node_count(), result.1) and is_simple(model.node_count(), result.1)
+  claim model.can_give(drawn) and result.0 == number_of_pieces(model.node_count(), drawn)
+  claim result.1.size == drawn.size + max(result.0 - 1, 0)
+
+  var network = model.generate(edit source)
+  spec before = network.edges
+  piece_count = network.piece_count()
+  network.connect(edit source)
+  prove network.edges == before + network.edges[before.size..]
+  prove before.filter(edge => edge.kind != :added) == before
+  prove network.edges[before.size..].filter(edge => edge.kind != :added).is_empty()
+  (piece_count, network.edges)
+}
+
 // Connects the edges that a stream gave, whatever they are.
 pub fn connect_streamed<S: Source>(model: Model, drawn: [Edge], edit source: S) -> List<Edge> {
   require drawn.all(edge => edge.high < model.node_count())

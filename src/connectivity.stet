@@ -75,3 +75,41 @@ pub proof fn joining_connects(node_count: Int, edges: [Edge], added: [Edge]) {
     }
   }
 }
+
+// Whether each node but 0 has an edge to an earlier one.
+pub spec fn has_edges_down(node_count: Int, edges: [Edge]) -> Bool {
+  every node in 1..node_count {
+    any edge in edges { edge.high == node }
+  }
+}
+
+pub proof fn one_piece_has_one_first(node_count: Int, edges: [Edge]) {
+  require node_count >= 1, has_edges_down(node_count, edges)
+  claim are_firsts(node_count, edges, node_count, [0])
+
+  prove every edge in edges {
+    if edge.high < node_count { share_a_piece(node_count, edges, edge.low, edge.high) }
+  }
+
+  prove every node in 1..node_count { not is_first_in_piece(node_count, edges, node) }
+  prove every end in 1..node_count + 1 { are_firsts(node_count, edges, end, [0]) }
+}
+
+pub proof fn firsts_are_listed(node_count: Int, edges: [Edge], firsts: [u32]) {
+  require node_count >= 0, are_firsts(node_count, edges, node_count, firsts)
+  claim firsts.size == number_of_pieces(node_count, edges)
+  claim if node_count > 0 { firsts.first() == 0 }
+  claim every node in firsts {
+    node < node_count and is_first_in_piece(node_count, edges, node)
+  }
+
+  claim every j in 0..firsts.size {
+    every i in 0..j { firsts[i] < firsts[j] }
+  }
+
+  claim every node in 0..node_count {
+    if is_first_in_piece(node_count, edges, node) {
+      any first in firsts { first == node }
+    }
+  }
+}

@@ -1,7 +1,8 @@
 // A model's way through its edges, either one at a time or in runs.
 
 import ./communities { Communities }
-import ./edge { Edge, Pair, Run, has_edge, has_no_repeats }
+import ./connectivity { has_edges_down }
+import ./edge { Edge, NodeCount, Pair, Run, has_edge, has_no_repeats }
 import ./hubs { Hubs }
 import ./ring { Ring }
 import ./source { Source }
@@ -10,9 +11,25 @@ pub type Shape = communities(Communities) | hubs(Hubs) | ring(Ring)
 
 pub type Walk = communities(communities.Walk) | hubs(hubs.Walk) | ring(ring.Walk)
 
+pub fn Shape.node_count(self) -> NodeCount {
+  match self {
+    :communities(model) => model.node_count()
+    :hubs(model) => model.node_count
+    :ring(model) => model.node_count
+  }
+}
+
+pub fn Shape.is_always_one_piece(self) -> Bool {
+  match self {
+    :communities(_) => false
+    :hubs(_) => true
+    :ring(model) => model.neighbor_count() > 0
+  }
+}
+
 pub fn Shape.walk(self) -> Walk {
   claim identical(result.shape(), self) and result.drawn().is_empty()
-  claim not result.is_over() or every pair: Pair { not @has(pair) }
+  claim not result.is_over() or every pair: Pair { pair.high >= @node_count() }
 
   match self {
     :communities(model) => :communities(model.walk())
@@ -104,14 +121,6 @@ pub spec fn Walk.undoable(self) -> Int {
   }
 }
 
-pub spec fn Shape.has(self, pair: Pair) -> Bool {
-  match self {
-    :communities(model) => pair.high < model.node_count()
-    :hubs(model) => pair.high < model.node_count
-    :ring(model) => pair.high < model.node_count
-  }
-}
-
 pub spec fn Shape.allows(self, edge: Edge) -> Bool {
   match self {
     :communities(model) => model.allows(edge)
@@ -150,5 +159,21 @@ pub proof fn walk_keeps_its_rules(walk: Walk) {
     :communities(inner) => communities.walk_keeps_its_rules(inner)
     :hubs(inner) => hubs.walk_keeps_its_rules(inner)
     :ring(inner) => ring.walk_keeps_its_rules(inner)
+  }
+}
+
+pub proof fn each_node_links_down(shape: Shape, edges: [Edge]) {
+  require shape.is_always_one_piece(), shape.can_give(edges)
+  claim shape.node_count() >= 1 and has_edges_down(shape.node_count(), edges)
+
+  prove every node in 1..shape.node_count() {
+    any edge in edges { edge.high == node }
+  } by {
+    pair = Pair { low: u32(node - 1), high: u32(node) }
+    if shape.must_link(pair) {
+      prove has_edge(edges, pair)
+    } else {
+      prove edges.count(edge => edge.high == node) >= 1
+    }
   }
 }
