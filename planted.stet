@@ -159,6 +159,7 @@ pub fn Model.connecting_edges<S: Source>(self, pieces: Pieces, edit source: S) -
   claim every edge in result { edge.high < @node_count() and edge.kind == :added }
   claim result.size == max(pieces.count - 1, 0)
   claim joins_firsts(pieces, result, @node_count())
+  claim every edge in result { @stays_home(edge) }
 
   var edges = List<Edge>()
   if pieces.count <= 1 { return edges }
@@ -175,7 +176,7 @@ pub fn Model.connecting_edges<S: Source>(self, pieces: Pieces, edit source: S) -
 // Stays in the node's own community if it can, so as not to blur the communities.
 fn Model.edge_down_from(self, node: Int, bits: u64) -> Edge {
   require 1 <= node < @node_count()
-  claim result.high == node and result.kind == :added
+  claim result.high == node and result.kind == :added and @stays_home(result)
 
   start = if @shape is :communities(model) {
     model.members(model.community_of(node)).start
@@ -253,6 +254,7 @@ pub fn Network.connect<S: Source>(edit self, edit source: S) {
   claim identical(@model, old @model) and is_connected(@model.node_count(), @edges)
   claim before.is_prefix_of(@edges) and every edge in @edges[before.size..] { edge.kind == :added }
   claim @edges.size - before.size == max(number_of_pieces(@model.node_count(), before) - 1, 0)
+  claim every edge in @edges[before.size..] { @model.stays_home(edge) }
 
   firsts = @firsts()
   proof firsts_are_listed(@model.node_count(), @edges, firsts)
@@ -267,7 +269,9 @@ pub fn Network.connect<S: Source>(edit self, edit source: S) {
 fn Model.edges_down_from<S: Source>(self, nodes: [u32], edit source: S) -> List<Edge> {
   proved require every node in nodes { 1 <= node < @node_count() }
   claim result.size == nodes.size
-  claim every at, edge in result { edge.high == nodes[at] and edge.kind == :added }
+  claim every at, edge in result {
+    edge.high == nodes[at] and edge.kind == :added and @stays_home(edge)
+  }
 
   nodes.map(node => @edge_down_from(node, source.bits()))
 }
@@ -292,6 +296,13 @@ pub spec fn Model.must_link(self, pair: Pair) -> Bool { @shape.must_link(pair) }
 
 // Whether these edges are a whole network that keeps all of the model's rules.
 pub spec fn Model.can_give(self, edges: [Edge]) -> Bool { @shape.can_give(edges) }
+
+// Whether the edge is inside one community, or else its high node is the first of its own.
+pub spec fn Model.stays_home(self, edge: Edge) -> Bool {
+  edge.high < @node_count()
+    and (@community_of(edge.low) == @community_of(edge.high)
+      or every earlier in 0..edge.high { @community_of(earlier) != @community_of(edge.high) })
+}
 
 pub spec fn Stream.model(self) -> Model { Model { shape: @lookahead.walk.shape() } }
 

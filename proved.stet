@@ -54,6 +54,14 @@ pub fn matrix_labels(sizes: [Int], chances: [List<F64>]) -> List<Size> {
   planted.communities_by_matrix(sizes, chances).labels()
 }
 
+// The labels are what the other claims mean by a node's community, whatever the model.
+pub fn any_labels(model: Model) -> List<Size> {
+  claim result.size == model.node_count()
+  claim every node, label in result { label == model.community_of(node) < model.community_count() }
+
+  model.labels()
+}
+
 pub fn two_chances<S: Source>(
   sizes: [Int],
   within: F64,
