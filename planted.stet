@@ -13,7 +13,7 @@ import ./src/connectivity {
   joining_repeats_nothing, joins_each_piece, number_of_pieces, one_piece_has_one_first,
 }
 import ./src/degrees { degrees_of }
-import ./src/edge as edge_types { has_edge, has_no_repeats }
+import ./src/edge as edge_types { degree_in, has_edge, has_no_repeats }
 import ./src/flood { firsts_of }
 import ./src/hubs as hub_model { Hubs }
 import ./src/lookahead { Lookahead }
@@ -226,12 +226,20 @@ pub fn Model.generate<S: Source>(self, edit source: S) -> Network {
   Network { model: self, edges, drawn: proof_only(edges) }
 }
 
-pub fn Network.count_of(self, kind: Kind) -> Size { @edges.count(edge => edge.kind == kind) }
+pub fn Network.count_of(self, kind: Kind) -> Size {
+  claim result == @edges.filter(edge => edge.kind == kind).size
+
+  @edges.count(edge => edge.kind == kind)
+}
 
 // Returns each node's number of edges.
 pub fn Network.degrees(self) -> List<Int> {
+  claim result.size == @model.node_count()
+  claim every node, degree in result { degree == degree_in(@edges, node) }
+
   if @model.shape is :ring(model) {
     // The neighbors' edges come first, and each node has the same number of them.
+    prove @edges == @drawn[..model.neighbor_count()] + @edges[model.neighbor_count()..]
     degrees_of(model.node_count, @edges[model.neighbor_count()..], model.neighbors_of_each())
   } else {
     degrees_of(@model.node_count(), @edges)

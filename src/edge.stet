@@ -81,3 +81,7 @@ pub spec fn has_no_repeats(edges: [Edge]) -> Bool {
     every i in 0..j { edges[i].pair() != edges[j].pair() }
   }
 }
+
+pub spec fn degree_in(edges: [Edge], node: Int) -> Int {
+  edges.count(edge => edge.low == node or edge.high == node)
+}

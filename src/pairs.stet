@@ -1,6 +1,6 @@
 // Numbers the pairs of nodes in a part of a network, so that any of them can be found in one step.
 
-import ./edge { NodeCount, Pair, high_end, is_packed_pair, low_end, pack, pair_in }
+import ./edge { Edge, NodeCount, Pair, degree_in, high_end, is_packed_pair, low_end, pack, pair_in }
 
 // The nodes from start up to, but not including, end.
 pub data Span { start: NodeCount, end: NodeCount } where start <= end
@@ -192,6 +192,11 @@ pub spec fn Pairs.rise(self, ends: [u64], start: Int, end: Int) -> Bool {
   }
 }
 
+// Whether these edges have the first few pairs, in order.
+pub spec fn Pairs.start_with(self, edges: [Edge]) -> Bool {
+  every i, edge in edges { @has(edge.pair()) and @index_of(edge.pair()) == i }
+}
+
 spec fn Pairs.width(self) -> Int {
   match self {
     :across(grid) => grid.lows.size()
@@ -286,4 +291,26 @@ proof fn row_goes_in_steps(pairs: Pairs, pair: Pair, row: Int, column: Int, step
 
   prove is_packed_pair(ends) and pairs.has(pair_in(ends))
   prove pairs.cell_of(pair_in(ends)) == (row, column + steps)
+}
+
+// Each whole row of a circle's pairs gives every node one edge forward and one back.
+pub proof fn rows_give_two_edges(size: NodeCount, edges: [Edge], row: Int, column: Int, node: Int) {
+  spec pairs = Pairs.among(Span { start: 0, end: size })
+  spec behind = if node > row { node - row - 1 } else { node - row - 1 + size }
+
+  require 0 <= node < size, 0 <= row < size, 0 <= column <= size
+  require edges.size == row * size + column, pairs.start_with(edges)
+
+  claim degree_in(edges, node) == 2 * row + Int(node < column) + Int(behind < column)
+
+  decreases (row, column)
+
+  if column > 0 {
+    rows_give_two_edges(size, edges[..edges.size - 1], row, column - 1, node)
+    last = edges[edges.size - 1].pair()
+    prove 0 <= pairs.cell_of(last).1 < size
+    prove pairs.cell_of(last) == (row, column - 1)
+  } else if row > 0 {
+    rows_give_two_edges(size, edges, row - 1, size, node)
+  }
 }

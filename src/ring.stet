@@ -1,8 +1,8 @@
 // A ring of neighborhoods with random shortcuts, after Newman and Watts. The shortcuts come on top
 // of the ring, so that no neighborhood loses an edge.
 
-import ./edge { Edge, NodeCount, Pair, Run, has_edge, has_no_repeats }
-import ./pairs { Pairs, Span, nearest_come_first, numbers_are_in_range }
+import ./edge { Edge, NodeCount, Pair, Run, degree_in, has_edge, has_no_repeats }
+import ./pairs { Pairs, Span, nearest_come_first, numbers_are_in_range, rows_give_two_edges }
 import ./problem { Problem, checked_chance, checked_node_count }
 import ./source { Source }
 import ./sweep { Chance, Sweep, sweep_keeps_its_rules }
@@ -24,7 +24,11 @@ pub fn Ring.new(node_count: Int, reach: Int, shortcut_chance: F64) -> Ring fails
 fn Ring.pairs(self) -> Pairs { :among(Span { start: 0, end: @node_count }) }
 
 // The nearest pairs have the lowest numbers, so this is also where the shortcuts' numbers begin.
-pub fn Ring.neighbor_count(self) -> Int { min(@reach * @node_count, @pairs().size()) }
+pub fn Ring.neighbor_count(self) -> Int {
+  claim result >= 0
+
+  min(@reach * @node_count, @pairs().size())
+}
 
 pub fn Ring.neighbors_of_each(self) -> NodeCount { min(2 * @reach, max(@node_count - 1, 0)) }
 
@@ -41,6 +45,9 @@ pub type Walk { pub readonly model: Ring, neighbors: Sweep, shortcuts: Sweep }
   claim every pair: Pair {
     @shortcuts.covers(pair) == (pair.high < @model.node_count and not @model.is_near(pair))
   }
+  claim @neighbors.pairs == @model.pairs()
+    and @neighbors.start == 0
+    and @neighbors.end == @model.neighbor_count()
   claim @neighbors.is_over() or @shortcuts.drawn.is_empty()
 
 pub fn Ring.walk(self) -> Walk {
@@ -109,6 +116,13 @@ pub spec fn Ring.must_link(self, pair: Pair) -> Bool {
   pair.high < @node_count and (@is_near(pair) or @shortcut_chance == 1.0)
 }
 
+// Whether the edges start with those between neighbors, and each node has the same number of those.
+pub spec fn Ring.has_neighbors_first(self, edges: [Edge]) -> Bool {
+  @neighbor_count() <= edges.size and every node in 0..@node_count {
+    degree_in(edges[..@neighbor_count()], node) == @neighbors_of_each()
+  }
+}
+
 pub spec fn Walk.drawn(self) -> [Edge] { @neighbors.drawn + @shortcuts.drawn }
 
 pub spec fn Walk.is_over(self) -> Bool { @neighbors.is_over() and @shortcuts.is_over() }
@@ -121,6 +135,33 @@ pub proof fn walk_keeps_its_rules(walk: Walk) {
     if walk.is_over() and walk.model.must_link(pair) { has_edge(walk.drawn(), pair) }
   }
 
+  claim if walk.is_over() { walk.model.has_neighbors_first(walk.drawn()) }
+
   sweep_keeps_its_rules(walk.neighbors)
   sweep_keeps_its_rules(walk.shortcuts)
+  if walk.is_over() {
+    prove walk.drawn()[..walk.model.neighbor_count()] == walk.neighbors.drawn
+    prove every node in 0..walk.model.node_count {
+      degree_in(walk.neighbors.drawn, node) == walk.model.neighbors_of_each()
+    } by {
+      neighbors_are_even(walk.model, walk.neighbors.drawn, node)
+    }
+  }
+}
+
+proof fn neighbors_are_even(model: Ring, edges: [Edge], node: Int) {
+  require 0 <= node < model.node_count,
+    edges.size == model.neighbor_count(),
+    model.pairs().start_with(edges)
+  claim degree_in(edges, node) == model.neighbors_of_each()
+
+  size = model.node_count
+  if 2 * model.reach < size {
+    rows_give_two_edges(size, edges, model.reach, 0, node)
+  } else if size % 2 == 1 {
+    rows_give_two_edges(size, edges, size / 2, 0, node)
+  } else {
+    // The last row is of opposite nodes, and is half as long.
+    rows_give_two_edges(size, edges, size / 2 - 1, size / 2, node)
+  }
 }

@@ -13,10 +13,10 @@ pub type Chance = F64 where 0.0 <= it <= 1.0
 // It covers the pairs that are numbered from start up to end. Those from at on are still to be
 // decided.
 pub type Sweep {
-  pairs: Pairs,
-  start: Int,
+  pub readonly pairs: Pairs,
+  pub readonly start: Int,
   at: Int,
-  end: Int,
+  pub readonly end: Int,
   pub readonly chance: Chance,
   gaps: Gaps,
   pub readonly kind: Kind,
@@ -144,6 +144,10 @@ pub spec fn Sweep.number_of(self, edge: Edge) -> Int { @pairs.index_of(edge.pair
 
 pub proof fn sweep_keeps_its_rules(sweep: Sweep) {
   claim has_no_repeats(sweep.drawn)
+  claim if sweep.is_over() and sweep.chance == 1.0 and sweep.start == 0 {
+    sweep.drawn.size == sweep.end and sweep.pairs.start_with(sweep.drawn)
+  }
+
   claim if sweep.is_over() and sweep.chance == 1.0 {
     every pair: Pair {
       if sweep.covers(pair) { has_edge(sweep.drawn, pair) }

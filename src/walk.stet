@@ -147,7 +147,7 @@ pub spec fn Shape.can_give(self, edges: [Edge]) -> Bool {
     and match self {
       :communities(_) => true
       :hubs(model) => model.has_all_links(edges)
-      :ring(_) => true
+      :ring(model) => model.has_neighbors_first(edges)
     }
 }
 
