@@ -6,6 +6,8 @@
 
 pub module
 
+must only panic explicitly
+
 import ./src/bulk { draw_in_bulk, least_bulk_edges }
 import ./src/communities as community_model { Communities }
 import ./src/connectivity {

@@ -189,6 +189,7 @@ inline fn add_counts(counts: [u8], edit sums: [u16]) {
 // Returns each node's count, with its carries and `others` added.
 fn widen(counts: [u8], carries: [List<u32>], others: NodeCount) -> List<Int> {
   proved require every nodes in carries { are_below(counts.size, nodes) }
+  proved require every node in 0..counts.size { carried(carries, node) <= 1 << 48 }
   claim result.size == counts.size
   claim every node, degree in result {
     degree == others + counts[node] + 256 * carried(carries, node)
@@ -214,6 +215,9 @@ fn widen(counts: [u8], carries: [List<u32>], others: NodeCount) -> List<Int> {
             + 256 * (carried(carries[..k], node) + count_in(nodes[..i], node))
       }
 
+      prove carried(carries[..k], carry) + count_in(nodes[..i], carry)
+        <= carried(carries[..k + 1], carry)
+        <= carried(carries, carry)
       degrees[carry] += 256
     }
   }

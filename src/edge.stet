@@ -37,6 +37,8 @@ pub inline fn low_end(ends: u64) -> u32 { u32.wrap(ends) }
 pub inline fn high_end(ends: u64) -> u32 { u32(ends >> 32) }
 
 pub inline fn unpack(ends: u64, kind: Kind) -> Edge {
+  proved require is_packed_pair(ends)
+
   Edge { low: low_end(ends), high: high_end(ends), kind }
 }
 

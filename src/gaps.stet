@@ -13,7 +13,7 @@ pub type Gaps {
   pub readonly per_halving: F64,
 
   // The same, with 24 bits after the point.
-  scale: u64,
+  scale: u64 where it < 1 << 63,
 
   // An estimate is never too high, and has the right whole part if its 64 bits after the point are
   // below this.
@@ -66,7 +66,7 @@ const table_error = 4.6e-10
 
 // At `along` 2^32nds into a step, the halvings are `start - along * (slope - along * bend)`, with
 // 40, 8 + 32 and 8 + 64 bits after the points.
-data Step { start: u64, slope: u32, bend: u32 }
+data Step { start: u64, slope: u32, bend: u32 } where bend <= slope
 
 const steps: [Step; 512] = table()
 
@@ -76,18 +76,19 @@ fn table() -> [Step; 512] {
     middle = 1.0 + (F64(number) + 0.5) / 512.0
     half = 1.0 / (1024.0 * middle)
     start = 1.0 - (middle.ln() - half - half * half / 2.0) / ln_2
-    step = Step {
-      start: u64(whole((start - table_error) * halving_unit)),
-      slope: u32(whole(2.0 * (half + half * half) / ln_2 * halving_unit)),
-      bend: u32(whole(2.0 * half * half / ln_2 * halving_unit)),
-    }
+    slope = u32(in_units(2.0 * (half + half * half) / ln_2, 1 << 32))
+    bend = u32(in_units(2.0 * half * half / ln_2, Int(slope) + 1))
+    step = Step { start: u64(in_units(start - table_error, 1 << 41)), slope, bend }
   }
 
   found
 }
 
-fn whole(x: F64) -> Int {
-  x.round().to_int() else panic("the table's numbers are small")
+fn in_units(amount: F64, limit: Size) -> Int {
+  require limit >= 1
+  claim 0 <= result < limit
+
+  (amount * halving_unit).round().to_int(0, limit - 1) else panic("the table's numbers are small")
 }
 
 // Estimates -log2(fraction(bits)), with 40 bits after the point. It's never too high, and is too

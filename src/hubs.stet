@@ -155,6 +155,8 @@ fn pick(model: Hubs, newest: NodeCount, picks: [u32], picked_by: [u32], bits: u6
 }
 
 fn is_among(node: u32, own: [u32], newest: NodeCount, picked_by: [u32]) -> Bool {
+  proved require picked_by.size >= 1
+
   // While there's a slot for each node, there's no need to search.
   picked_by[slot_of(node, picked_by.size)] == newest and (newest <= picked_by.size or own.has(node))
 }

@@ -82,6 +82,8 @@ fn all_leaps() -> [[State; 16]; 64] {
 }
 
 fn leap_of_bit(bit: Size) -> State {
+  require bit < 256
+
   var state: State = [0; 4]
   state[bit / 64] = u64(1) << (bit % 64)
   var rng = Rng.from_stand_in((state[0], state[1], state[2], state[3]))

@@ -7,7 +7,7 @@
 import ./edge { Edge, Kind, pack, unpack }
 import ./forecast { Forecast }
 import ./lanes { block_size }
-import ./source { Source, generator_of, peek }
+import ./source { Source, generator_of, next_number_of, peek }
 import ./walk { Walk }
 
 type Position = Int where 0 <= it <= block_size
@@ -24,7 +24,7 @@ pub type Lookahead {
   pub readonly walk: Walk,
   block: Box<Block>? = none,
   wait: Size = patience,
-  empty_runs: Size = 0,
+  empty_runs: Size where it < most_empty_runs = 0,
 
   // The source's next number should be the forecast's at `at`. The edges for the numbers from
   // there up to `drawn_end` are ready, each one place further on in `ends`. So `ends[at]` is the
@@ -122,8 +122,7 @@ fn Lookahead.start_run<S: Source>(edit self, last: Edge, source: S) {
   edit block = @block else panic("it was just made")
   if generator_of(source) is some(rng) {
     // The last edge may have used any count of numbers.
-    next_number = peek(source) else panic("it has a generator")
-    if block.forecast.numbers[@at..].find(next_number) is some(used) {
+    if block.forecast.numbers[@at..].find(next_number_of(rng)) is some(used) {
       @at += used
     } else {
       _ = block.forecast.fill(rng, @walk.needs_halvings())
@@ -142,8 +141,13 @@ fn Lookahead.start_run<S: Source>(edit self, last: Edge, source: S) {
     @drawn_end = @at + run.size
   }
 
-  @empty_runs = if run.size == 0 { @empty_runs + 1 } else { 0 }
-  if @empty_runs == most_empty_runs { (@at, @wait, @empty_runs) = (block_size, patience, 0) }
+  if run.size > 0 {
+    @empty_runs = 0
+  } else if @empty_runs + 1 < most_empty_runs {
+    @empty_runs += 1
+  } else {
+    (@at, @wait, @empty_runs) = (block_size, patience, 0)
+  }
 }
 
 // How many edges have been worked out, but not given.

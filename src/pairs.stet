@@ -104,6 +104,7 @@ pub fn Pairs.layout(self) -> Layout {
 // their numbers do.
 pub inline fn Layout.cell_at(self, number: Int) -> u64 {
   require @width >= 1, number >= 0
+  proved require number < @width << 32
   claim low_end(result) < @width and @number_of(result) == number
 
   pack(u32(number % @width), u32(number / @width))

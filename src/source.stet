@@ -21,9 +21,11 @@ pub random.Rng is Source {
 pub inline fn generator_of<S: Source>(source: S) -> random.Rng? { source.copy_of_generator_() }
 
 // Returns the number that the source will give next, if that's known.
-pub inline fn peek<S: Source>(source: S) -> u64? {
-  var rng = try generator_of(source)
-  rng.next()
+pub inline fn peek<S: Source>(source: S) -> u64? { next_number_of(try generator_of(source)) }
+
+pub inline fn next_number_of(rng: random.Rng) -> u64 {
+  var ahead = copy rng
+  ahead.next()
 }
 
 // Scales random bits to a number between 0 and 1. It's never 0 or 1, so its logarithm is finite
