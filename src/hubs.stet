@@ -8,8 +8,8 @@ import ./edge { Edge, Kind, NodeCount, Pair, Run, edge_in, has_edge, has_no_repe
 import ./problem { Problem, checked_node_count }
 import ./source { Source, below }
 import ./tickets {
-  are_marked, are_valid, draw_tickets, is_edge_of_pick, lead, picker, picker_at, progress,
-  redeem_tickets, slot_of,
+  are_by_pickers, are_marked, are_valid, draw_tickets, is_edge_of_pick, lead, picker, picker_at,
+  progress, redeem_tickets, slot_of,
 }
 
 pub type Hubs { pub readonly node_count: NodeCount, links: NodeCount } where 1 <= links < node_count
@@ -207,6 +207,7 @@ inline fn make_picks(
   spec links = model.links
   proved require start + ends.size == picks.size and picker(links, picks.size) <= model.node_count
   proved require numbers.size >= ends.size and places.size >= ends.size + lead
+  proved require are_by_pickers(links, start, ends)
   proved require are_valid(links, picks, start) and are_marked(links, picks, start, picked_by)
   claim picks[..start] == (old picks)[..start]
   claim are_valid(links, picks, picks.size) and are_marked(links, picks, picks.size, picked_by)
@@ -214,13 +215,14 @@ inline fn make_picks(
 
   var done: Size = 0
   while done < ends.size {
+    invariant are_by_pickers(links, start, ends)
     invariant done <= ends.size and picks[..start] == (old picks)[..start]
     invariant are_valid(links, picks, start + done)
       and are_marked(links, picks, start + done, picked_by)
     invariant every i in 0..done { is_edge_of_pick(links, picks, start + i, ends[i]) }
 
     done += redeem_tickets(
-      model.links,
+      proof_only(model.links),
       start + done,
       places[done..],
       edit ends[done..],

@@ -3,7 +3,7 @@
 //
 // hubs.stet says how tickets are numbered, and makes the few picks that these functions leave.
 
-import ./edge { NodeCount, high_end, low_end, max_nodes, pack }
+import ./edge { NodeCount, high_end, low_end, max_nodes }
 import ./forecast { two_to_52 }
 
 // A holder is fetched this many picks before it's needed.
@@ -12,29 +12,44 @@ pub const lead = 64
 // Stands for the place of a ticket that's too close to call in floats.
 const in_doubt = u64.max_value()
 
-// Draws a ticket with each number, for the picks from `start` on. A ticket's holder is then its
-// item of `nodes` plus the pick at its item of `places`. If the ticket is one that a node started
-// with, the place is the pick's own, which is still 0. Nothing is proved about these floats.
+// Draws a ticket with each number, for the picks from `start` on. A pick's edge is then its item of
+// `ends` plus the pick at its item of `places`. If the ticket is one that a node started with, the
+// edge is whole already, and the place is the pick's own, which is still 0.
+//
+// Nothing is proved about the floats, so the newcomers are counted in integers too.
 pub simd fn draw_tickets(
-  links: Int,
+  links: NodeCount,
   start: Size,
   numbers: [u64],
-  edit nodes: [u64],
+  edit ends: [u64],
   edit places: [u64],
 ) {
-  require links >= 1, numbers.size % 8 == 0, nodes.size == numbers.size, places.size == numbers.size
+  require links >= 1, numbers.size % 8 == 0, ends.size == numbers.size, places.size == numbers.size
+  claim are_by_pickers(links, start, ends)
+
+  var newcomers = [u64(0); 8], linked = [u64(0); 8]
+  for k in 0..8 {
+    invariant every j in 0..k { is_progress(links, start + j, newcomers[j], linked[j]) }
+
+    (newcomers[k], linked[k]) = (u64(links + 1 + (start + k) / links), u64((start + k) % links))
+  }
 
   per_node = F64(links)
   per_link = 1.0 / per_node
   var positions = [0.0; 8]
   for k in 0..8 { positions[k] = F64(start + k) }
   for row in 0..numbers.size / 8 {
+    invariant are_by_pickers(links, start, ends[..8 * row])
+    invariant every k in 0..8 {
+      is_progress(links, start + 8 * row + k, newcomers[k], linked[k])
+    }
+
     var shares = [0.0; 8]
     for k in 0..8 {
       shares[k] = F64.from_bits(1.0.bits() | (numbers[8 * row + k] >> 12)) - 1.0
     }
 
-    var holders = [u64(0); 8], found = [u64(0); 8]
+    var edges = [u64(0); 8], found = [u64(0); 8]
     for k in 0..8 {
       earlier_newcomers = ((positions[k] + 0.5) * per_link).floor()
       newest = earlier_newcomers + (per_node + 1.0)
@@ -47,21 +62,54 @@ pub simd fn draw_tickets(
       is_sure = (point - ticket - 0.5).abs() < tickets.mul_add(-4.0 * F64.epsilon(), 0.5)
       node = if ticket < starting { ((ticket + 0.5) * per_link).floor() } else { 0.0 }
       place = if ticket < starting { positions[k] } else { ticket - starting }
-      holders[k] = (node + two_to_52).bits() & 0xffff_ffff
+      edges[k] = (node + two_to_52).bits()
       found[k] = if is_sure { (place + two_to_52).bits() ^ two_to_52.bits() } else { in_doubt }
       positions[k] += 8.0
     }
 
-    for k in 0..8 { nodes[8 * row + k] = holders[k] }
+    for k in 0..8 {
+      ends[8 * row + k] = (edges[k] & 0xffff_ffff) | (newcomers[k] <<% 32)
+    }
+
     for k in 0..8 { places[8 * row + k] = found[k] }
+    prove every k in 0..8 { is_by_picker(links, start + 8 * row + k, ends[8 * row + k]) } by {
+      picker_at(links, start + 8 * row + k, newcomers[k], linked[k])
+    }
+
+    step_by_eight(links, edit newcomers, edit linked, proof_only(start + 8 * row))
   }
 }
 
-// Turns the nodes in `ends` into edges, and makes them the picks from `start` on. It stops at a
-// ticket that's in doubt, or whose holder may have been picked already, and returns how many are
-// done. `picked_by` is as in hubs.stet.
-pub fn redeem_tickets(
+// Moves each lane on by eight picks.
+inline fn step_by_eight(
   links: NodeCount,
+  edit newcomers: [u64; 8],
+  edit linked: [u64; 8],
+  first: ProofOnly<Int>,
+) {
+  require links >= 1
+  proved require first < 1 << 60
+    and every k in 0..8 { is_progress(links, first + k, newcomers[k], linked[k]) }
+  claim every k in 0..8 { is_progress(links, first + 8 + k, newcomers[k], linked[k]) }
+
+  (whole, part) = (u64(8 / links), u64(8 % links))
+  for k in 0..8 {
+    invariant every j in 0..8 {
+      is_progress(links, first + j + if j < k { 8 } else { 0 }, newcomers[j], linked[j])
+    }
+
+    prove newcomers[k] < 1 << 61
+    sum = linked[k] +% part
+    newcomers[k] = newcomers[k] +% if sum >= u64(links) { whole + 1 } else { whole }
+    linked[k] = if sum >= u64(links) { sum -% u64(links) } else { sum }
+  }
+}
+
+// Completes the edges in `ends`, and makes them the picks from `start` on. It stops at a ticket
+// that's in doubt, or whose holder may have been picked already, and returns how many are done.
+// `picked_by` is as in hubs.stet.
+pub fn redeem_tickets(
+  links: ProofOnly<Int>,
   start: Size,
   places: [u64],
   edit ends: [u64],
@@ -69,32 +117,31 @@ pub fn redeem_tickets(
   edit picked_by: [u32],
 ) -> Size {
   require places.size >= ends.size + lead, start + ends.size <= picks.size, picked_by.size >= 1
-  require links >= 1
   proved require picker(links, start + ends.size) <= max_nodes
+    and are_by_pickers(links, start, ends)
   proved require are_valid(links, picks, start) and are_marked(links, picks, start, picked_by)
-  claim result <= ends.size and picks[..start] == (old picks)[..start]
+  claim result <= ends.size
+    and picks[..start] == (old picks)[..start]
+    and are_by_pickers(links, start, ends)
   claim are_valid(links, picks, start + result)
     and are_marked(links, picks, start + result, picked_by)
   claim every i in 0..result { is_edge_of_pick(links, picks, start + i, ends[i]) }
 
-  var (newest, linked) = progress(links, start)
   for i in 0..ends.size {
-    invariant newest == picker(links, start + i) and 0 <= linked < links
-    invariant start + i == (newest - links - 1) * links + linked
+    invariant are_by_pickers(links, start, ends)
     invariant are_valid(links, picks, start + i) and are_marked(links, picks, start + i, picked_by)
     invariant picks[..start] == (old picks)[..start]
     invariant every j in 0..i { is_edge_of_pick(links, picks, start + j, ends[j]) }
 
     picks.prefetch(Int.wrap(places[i + lead]))
     if places[i] >= u64(picks.size) { return i }
-    low = low_end(ends[i]) | picks[Int(places[i])]
+    edge = ends[i] | u64(picks[Int(places[i])])
+    (low, newest) = (low_end(edge), high_end(edge))
+    prove newest == high_end(ends[i])
     if low >= newest { return i }
-    high = u32.wrap(newest)
-    if replace(edit picked_by[slot_of(low, picked_by.size)], high) == high { return i }
+    if replace(edit picked_by[slot_of(low, picked_by.size)], newest) == newest { return i }
     picks[start + i] = low
-    ends[i] = pack(low, high)
-    (newest, linked) = if linked + 1 == links { (newest + 1, 0) } else { (newest, linked + 1) }
-    proof picker_at(links, start + i + 1, newest, linked)
+    ends[i] = edge
   }
 
   ends.size
@@ -155,4 +202,17 @@ pub spec fn are_marked(links: Int, picks: [u32], count: Int, picked_by: [u32]) -
 
 pub spec fn is_edge_of_pick(links: Int, picks: [u32], pick: Int, ends: u64) -> Bool {
   0 <= pick < picks.size and low_end(ends) == picks[pick] and high_end(ends) == picker(links, pick)
+}
+
+spec fn is_progress(links: Int, pick: Int, newest: Int, linked: Int) -> Bool {
+  0 <= linked < links < newest and pick == (newest - links - 1) * links + linked
+}
+
+pub spec fn is_by_picker(links: Int, pick: Int, ends: u64) -> Bool {
+  picker(links, pick) > max_nodes or high_end(ends) == picker(links, pick)
+}
+
+// Whether each edge's high end is the newcomer whose pick it is, if there's such a node.
+pub spec fn are_by_pickers(links: Int, start: Int, ends: [u64]) -> Bool {
+  every i in 0..ends.size { is_by_picker(links, start + i, ends[i]) }
 }

@@ -1,5 +1,6 @@
 import random
 import sim
+import ./edge { pack }
 import ./source { below }
 
 test "a ticket is the exact one or in doubt, even where it's about to change" (seed: u32) {
@@ -13,13 +14,14 @@ test "a ticket is the exact one or in doubt, even where it's about to change" (s
     sim.one_of([change +% distance, change -% distance, change, u64.max_value()])
   })
 
-  var nodes = [u64(0); 8], places = [u64(0); 8]
-  draw_tickets(links, start, numbers, edit nodes, edit places)
+  var ends = [u64(0); 8], places = [u64(0); 8]
+  draw_tickets(links, start, numbers, edit ends, edit places)
   for i, bits in numbers {
     newest = links + 1 + (start + i) / links
     ticket = below(bits, tickets_at[i])
+    expect ends[i] >> 32 == newest
     if places[i] == in_doubt { continue }
-    expect (Int(nodes[i]), Int(places[i]))
+    expect (Int(u32.wrap(ends[i])), Int(places[i]))
       == if ticket < newest * links {
         (ticket / links, start + i)
       } else {
@@ -29,8 +31,10 @@ test "a ticket is the exact one or in doubt, even where it's about to change" (s
 }
 
 test "a ticket isn't redeemed unless its holder is an earlier node" {
-  var ends: [u64; 3] = [0, 1, each(4, 5, 1 << 31)], picks = [u32(0); 3], picked_by = [u32(0); 8]
+  var ends: [u64; 3] = [pack(0, 3), pack(1, 3), pack(each(4, 5, 1 << 31), 4)]
+  var picks = [u32(0); 3]
+  var picked_by = [u32(0); 8]
   places = List.filled_by(3 + lead, i => u64(i))
-  expect redeem_tickets(2, 0, places, edit ends, edit picks, edit picked_by) == 2
-  expect ends[..2] == [pack(0, 3), pack(1, 3)]
+  expect redeem_tickets(proof_only(2), 0, places, edit ends, edit picks, edit picked_by) == 2
+  expect picks == [0, 1, 0]
 }
