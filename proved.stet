@@ -62,10 +62,30 @@ pub fn any_labels(model: Model) -> List<Size> {
   model.labels()
 }
 
+// An interrupted stream's caller takes a number for itself after every so many edges.
+pub type Way = whole | streamed | interrupted(Period)
+pub type Period = Int where it >= 1
+
+fn draw<S: Source>(model: Model, way: Way, edit source: S) -> List<Edge> {
+  claim model.can_give(result)
+
+  if way is :whole { return model.generate(edit source).edges }
+  var stream = model.stream(), edges = List<Edge>()
+  while stream.next(edit source) is some(edge) {
+    invariant identical(stream.model(), model) and edges == stream.given()
+
+    edges.push(edge)
+    if way is :interrupted(period) and edges.size % period == 0 { _ = source.bits() }
+  }
+
+  edges
+}
+
 pub fn two_chances<S: Source>(
   sizes: [Int],
   within: F64,
   between: F64,
+  way: Way,
   edit source: S,
 ) -> List<Edge> {
   claim succeeds == (are_valid(sizes) and is_chance(within) and is_chance(between))
@@ -78,7 +98,7 @@ pub fn two_chances<S: Source>(
     }
   }
 
-  planted.communities(sizes, within, between).generate(edit source).edges
+  draw(planted.communities(sizes, within, between), way, edit source)
 }
 
 spec fn is_valid_matrix(size: Int, chances: [List<F64>]) -> Bool {
@@ -87,7 +107,12 @@ spec fn is_valid_matrix(size: Int, chances: [List<F64>]) -> Bool {
   }
 }
 
-pub fn matrix<S: Source>(sizes: [Int], chances: [List<F64>], edit source: S) -> List<Edge> {
+pub fn matrix<S: Source>(
+  sizes: [Int],
+  chances: [List<F64>],
+  way: Way,
+  edit source: S,
+) -> List<Edge> {
   claim succeeds == (are_valid(sizes) and is_valid_matrix(sizes.size, chances))
   claim if succeeds { is_simple(sizes.sum(), result) }
   claim if succeeds {
@@ -103,14 +128,20 @@ pub fn matrix<S: Source>(sizes: [Int], chances: [List<F64>], edit source: S) -> 
     }
   }
 
-  model.generate(edit source).edges
+  draw(model, way, edit source)
 }
 
 spec fn steps_apart(node_count: Int, pair: Pair) -> Int {
   min(pair.high - pair.low, pair.low + node_count - pair.high)
 }
 
-pub fn ring<S: Source>(node_count: Int, reach: Int, chance: F64, edit source: S) -> List<Edge> {
+pub fn ring<S: Source>(
+  node_count: Int,
+  reach: Int,
+  chance: F64,
+  way: Way,
+  edit source: S,
+) -> List<Edge> {
   claim succeeds == (0 <= node_count <= max_nodes and reach >= 0 and is_chance(chance))
   claim if succeeds { is_simple(node_count, result) }
   claim if succeeds {
@@ -131,10 +162,10 @@ pub fn ring<S: Source>(node_count: Int, reach: Int, chance: F64, edit source: S)
     }
   }
 
-  planted.ring(node_count, reach, chance).generate(edit source).edges
+  draw(planted.ring(node_count, reach, chance), way, edit source)
 }
 
-pub fn hubs<S: Source>(node_count: Int, links: Int, edit source: S) -> List<Edge> {
+pub fn hubs<S: Source>(node_count: Int, links: Int, way: Way, edit source: S) -> List<Edge> {
   claim succeeds == (1 <= links < node_count <= max_nodes)
   claim if succeeds { is_simple(node_count, result) }
   claim if succeeds {
@@ -153,7 +184,7 @@ pub fn hubs<S: Source>(node_count: Int, links: Int, edit source: S) -> List<Edge
     every node in links + 1..node_count { result.count(edge => edge.high == node) == links }
   }
 
-  planted.hubs(node_count, links).generate(edit source).edges
+  draw(planted.hubs(node_count, links), way, edit source)
 }
 
 // Returns the number of pieces that a network was drawn in, and its edges once it's connected.

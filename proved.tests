@@ -6,34 +6,23 @@ import ./tests/helpers { Repeating, pairs_of }
 
 fn any_chance() -> F64 { sim.one_of([0.0, 0.3, 1.0]) }
 
-test "the claims about drawn edges hold for small networks" (numbers: List<u64>) {
+test "the claims about drawn edges hold for small networks" (numbers: List<u64>, way: Way) {
   var source = Repeating { numbers }
   sizes = List.filled_by(2, _ => Sim.below(4))
-  expect two_chances(sizes, any_chance(), any_chance(), edit source).size <= 15
+  expect two_chances(sizes, any_chance(), any_chance(), way, edit source).size <= 15
 
   between = any_chance()
   chances: List<List<F64>> = [[any_chance(), between], [between, any_chance()]]
-  expect matrix(sizes, chances, edit source).size <= 15
-  expect ring(Sim.below(7), Sim.below(4), any_chance(), edit source).size <= 15
-  expect hubs(6, 1 + Sim.below(5), edit source).size <= 15
+  expect matrix(sizes, chances, way, edit source).size <= 15
+  expect ring(Sim.below(7), Sim.below(4), any_chance(), way, edit source).size <= 15
+  expect hubs(6, 1 + Sim.below(5), way, edit source).size <= 15
 }
 
-// Streams the edges, and takes a number now and then, so that the rest of a run is taken back.
-fn interrupted(model: Model, seed: Int) -> List<Edge> {
-  var rng = random.new(seed), stream = model.stream(), edges = List<Edge>()
-  while stream.next(edit rng) is some(edge) {
-    edges.push(edge)
-    if edges.size % 4500 == 0 { _ = rng.next() }
-  }
-
-  edges
-}
-
-// Returns a network that's drawn in bulk, and one that's streamed in runs.
+// Returns a network that's drawn in bulk, and one that's streamed in runs, some of them taken back.
 fn large_draws(model: Model) -> List<List<Edge>> {
   var rng = random.new(1)
   expect model.expected_edges() > 50_000.0
-  [model.generate(edit rng).edges, interrupted(model, 2)]
+  [draw(model, :whole, edit rng), draw(model, :interrupted(4500), edit rng)]
 }
 
 test "chances of 0 and 1 are exact in runs and in bulk" {
