@@ -191,15 +191,10 @@ fn Model.edge_down_from(self, node: Int, bits: u64) -> Edge {
 }
 
 // A whole network in memory, with the model that it was drawn from.
-pub type Network {
-  pub readonly model: Model,
-  pub readonly edges: List<Edge>,
-  drawn: ProofOnly<List<Edge>>,
-}
+pub type Network { pub readonly model: Model, pub readonly edges: List<Edge> }
   claim are_within(@model.node_count(), @edges) and has_no_repeats(@edges)
   // It starts with what was drawn, and any other edges are additions.
-  claim @model.can_give(@drawn) and @drawn.is_prefix_of(@edges)
-  claim every at in @drawn.size..@edges.size { @edges[at].kind == :added }
+  claim @model.can_give(drawn_of(@edges)) and drawn_of(@edges).is_prefix_of(@edges)
 
 // Draws the edges that a stream would, and keeps them.
 pub fn Model.generate<S: Source>(self, edit source: S) -> Network {
@@ -214,7 +209,8 @@ pub fn Model.generate<S: Source>(self, edit source: S) -> Network {
   expected = @expected_edges()
   if expected >= least_bulk_edges
       and draw_in_bulk(@shape.walk(), expected, edit source) is some(edges) {
-    return Network { model: self, edges, drawn: proof_only(edges) }
+    prove drawn_of(edges) == edges
+    return Network { model: self, edges }
   }
 
   var stream = @stream(), edges = List<Edge>()
@@ -225,7 +221,8 @@ pub fn Model.generate<S: Source>(self, edit source: S) -> Network {
   }
 
   proof walk_keeps_its_rules(stream.lookahead.walk)
-  Network { model: self, edges, drawn: proof_only(edges) }
+  prove drawn_of(edges) == edges
+  Network { model: self, edges }
 }
 
 pub fn Network.count_of(self, kind: Kind) -> Size {
@@ -241,7 +238,7 @@ pub fn Network.degrees(self) -> List<Int> {
 
   if @model.shape is :ring(model) {
     // The neighbors' edges come first, and each node has the same number of them.
-    prove @edges == @drawn[..model.neighbor_count()] + @edges[model.neighbor_count()..]
+    prove @edges == drawn_of(@edges)[..model.neighbor_count()] + @edges[model.neighbor_count()..]
     degrees_of(model.node_count, @edges[model.neighbor_count()..], model.neighbors_of_each())
   } else {
     degrees_of(@model.node_count(), @edges)
@@ -273,6 +270,7 @@ pub fn Network.connect<S: Source>(edit self, edit source: S) {
   prove joins_each_piece(@model.node_count(), @edges, added)
   proof joining_connects(@model.node_count(), @edges, added)
   proof joining_repeats_nothing(@model.node_count(), @edges, added)
+  prove drawn_of(added).is_empty() and drawn_of(@edges + added) == drawn_of(@edges)
   @edges.append(added)
 }
 
@@ -291,7 +289,7 @@ fn Network.firsts(self) -> List<u32> {
   claim are_firsts(@model.node_count(), @edges, @model.node_count(), result)
 
   if not @model.shape.is_always_one_piece() { return firsts_of(@model.node_count(), @edges) }
-  proof each_node_links_down(@model.shape, @drawn)
+  proof each_node_links_down(@model.shape, drawn_of(@edges))
   proof one_piece_has_one_first(@model.node_count(), @edges)
   [0]
 }
@@ -313,6 +311,8 @@ pub spec fn Model.stays_home(self, edge: Edge) -> Bool {
     and (@community_of(edge.low) == @community_of(edge.high)
       or every earlier in 0..edge.high { @community_of(earlier) != @community_of(edge.high) })
 }
+
+pub spec fn drawn_of(edges: [Edge]) -> [Edge] { edges.filter(edge => edge.kind != :added) }
 
 pub spec fn Stream.model(self) -> Model { Model { shape: @lookahead.walk.shape() } }
 

@@ -1,7 +1,7 @@
 // This file is only here for its claims. Each function builds a model and draws from it as a caller
 // would, and its claims say what comes out, in terms of the caller's own arguments.
 
-import ./planted { Edge, Model, Pair, Pieces, Source, max_nodes }
+import ./planted { Edge, Model, Pair, Pieces, Source, drawn_of, max_nodes }
 import ./src/connectivity {
   is_connected, joining_connects, joining_repeats_nothing, number_of_pieces,
 }
@@ -189,7 +189,7 @@ pub fn hubs<S: Source>(node_count: Int, links: Int, way: Way, edit source: S) ->
 
 // Returns the number of pieces that a network was drawn in, and its edges once it's connected.
 pub fn connect_whole<S: Source>(model: Model, edit source: S) -> (Size, List<Edge>) {
-  spec drawn = result.1.filter(edge => edge.kind != :added)
+  spec drawn = drawn_of(result.1)
   claim is_connected(model.node_count(), result.1) and is_simple(model.node_count(), result.1)
   claim model.can_give(drawn) and result.0 == number_of_pieces(model.node_count(), drawn)
   claim result.1.size == drawn.size + max(result.0 - 1, 0)
@@ -199,8 +199,8 @@ pub fn connect_whole<S: Source>(model: Model, edit source: S) -> (Size, List<Edg
   piece_count = network.piece_count()
   network.connect(edit source)
   prove network.edges == before + network.edges[before.size..]
-  prove before.filter(edge => edge.kind != :added) == before
-  prove network.edges[before.size..].filter(edge => edge.kind != :added).is_empty()
+  prove drawn_of(before) == before
+  prove drawn_of(network.edges[before.size..]).is_empty()
   (piece_count, network.edges)
 }
 

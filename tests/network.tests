@@ -38,3 +38,10 @@ test "degrees are right in a large network, even past 255" {
   network = planted.communities([2, 100_000], within: 0.0, between: 1.0).generate(edit rng)
   expect network.degrees() == List.filled(2, 100_000) + List.filled(100_000, 2)
 }
+
+test "a caller can take a network apart into its model and its edges" {
+  var rng = random.new(1)
+  network = planted.hubs(4, links: 1).generate(edit rng)
+  planted.Network { model, edges } = network
+  expect model.node_count() == 4 and edges.size == 3
+}
