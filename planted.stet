@@ -177,7 +177,7 @@ pub fn Model.connecting_edges<S: Source>(self, pieces: Pieces, edit source: S) -
 
 // Stays in the node's own community if it can, so as not to blur the communities.
 fn Model.edge_down_from(self, node: Int, bits: u64) -> Edge {
-  require 1 <= node < @node_count()
+  proved require 1 <= node < @node_count()
   claim result.high == node and result.kind == :added and @stays_home(result)
 
   start = if @shape is :communities(model) {

@@ -39,6 +39,8 @@ pub inline fn high_end(ends: u64) -> u32 { u32(ends >> 32) }
 pub inline fn unpack(ends: u64, kind: Kind) -> Edge {
   proved require is_packed_pair(ends)
 
+  // This can't happen. But an importer's release would refuse the guard that `Edge` puts here.
+  if low_end(ends) >= high_end(ends) { panic("a run's ends are in order") }
   Edge { low: low_end(ends), high: high_end(ends), kind }
 }
 

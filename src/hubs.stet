@@ -100,7 +100,7 @@ fn Walk.link_founders(edit self) -> Edge {
   edge
 }
 
-inline fn Walk.attach(edit self, bits: u64) -> Edge {
+fn Walk.attach(edit self, bits: u64) -> Edge {
   proved require @model.links < @newest < @model.node_count
   claim identical(@model, old @model) and @drawn() == (old self).drawn() + [result]
 

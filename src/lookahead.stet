@@ -4,6 +4,7 @@
 // that was worked out ahead is only given if its number is the one that the source has next. If it
 // isn't, the rest of the run is taken back.
 
+import random { Rng }
 import ./edge { Edge, Kind, pack, unpack }
 import ./forecast { Forecast }
 import ./lanes { block_size }
@@ -107,11 +108,11 @@ fn Lookahead.next_without_run<S: Source>(edit self, edit source: S) -> Edge? {
   @drawn_end = 0
   edge = try @walk.next(edit source)
   @given = proof_only(@given + [edge])
-  if @wait > 0 { @wait -= 1 } else { @start_run(edge, source) }
+  if @wait > 0 { @wait -= 1 } else { @start_run(edge, generator_of(source)) }
   edge
 }
 
-fn Lookahead.start_run<S: Source>(edit self, last: Edge, source: S) {
+fn Lookahead.start_run(edit self, last: Edge, generator: Rng?) {
   proved require @certain_at == @certain_end and @drawn_end == 0 and @given.last() == last
   claim identical(@walk.shape(), (old @walk).shape()) and @given == old @given
 
@@ -120,7 +121,7 @@ fn Lookahead.start_run<S: Source>(edit self, last: Edge, source: S) {
   }
 
   edit block = @block else panic("it was just made")
-  if generator_of(source) is some(rng) {
+  if generator is some(rng) {
     // The last edge may have used any count of numbers.
     if block.forecast.numbers[@at..].find(next_number_of(rng)) is some(used) {
       @at += used

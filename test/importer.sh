@@ -1,0 +1,45 @@
+#!/bin/sh
+# Adds the package to a new project, and releases a program that uses it. That release proves the
+# guards in each generic function again, for the program's own Source, and gets little help from the
+# package's claims. So it can refuse a guard that `stet prove` accepts here.
+
+set -eu
+package=$PWD
+project=$(mktemp -d)
+trap 'rm -rf "$project"' EXIT
+cd "$project"
+
+stet new . tool empty
+rm -f src/main.tests
+stet add "$package" graphs/planted
+cat > src/main.stet <<'END'
+import graphs/planted { Pieces, Source }
+import random
+
+type SystemRandom {}
+
+SystemRandom is Source {
+  fn bits(edit self) -> u64 { Random.bytes(8).load_le64(0) }
+}
+
+fn draw<S: Source>(edit source: S) {
+  model = planted.communities([600, 400], within: 1.0, between: 0.0)
+  var network = model.generate(edit source)
+  network.connect(edit source)
+
+  var stream = model.stream(), pieces = Pieces.new(model.node_count())
+  while stream.next(edit source) is some(edge) { pieces.add(edge) }
+  added = model.connecting_edges(pieces, edit source)
+  Console.print("{network.edges.size} {network.piece_count()} {network.degrees()[999]} {added.size}")
+}
+
+fn main() {
+  var rng = random.new(7), source = SystemRandom {}
+  draw(edit rng)
+  draw(edit source)
+}
+END
+
+stet release
+test "$(out/main)" = "259501 1 399 1
+259501 1 399 1"
