@@ -130,7 +130,7 @@ fn Hubs.slot_count(self) -> Size {
 inline fn Hubs.tickets(self, newcomer: NodeCount) -> Int { @links * (2 * newcomer - @links - 1) }
 
 // Picks a node that the newest one isn't linked to yet.
-fn pick(model: Hubs, newest: NodeCount, picks: [u32], picked_by: [u32], bits: u64) -> u32 {
+inline fn pick(model: Hubs, newest: NodeCount, picks: [u32], picked_by: [u32], bits: u64) -> u32 {
   proved require newest == picker(model.links, picks.size)
   proved require are_valid(model.links, picks, picks.size)
   proved require are_marked(model.links, picks, picks.size, picked_by)
