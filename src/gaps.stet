@@ -66,29 +66,32 @@ const table_error = 4.6e-10
 
 // At `along` 2^32nds into a step, the halvings are `start - along * (slope - along * bend)`, with
 // 40, 8 + 32 and 8 + 64 bits after the points.
-data Step { start: u64, slope: u32, bend: u32 } where bend <= slope
+data Step { start: u64, slope: u32 where it >= 1 << 30, bend: u32 where it < 1 << 30 }
 
 const steps: [Step; 512] = table()
 
 fn table() -> [Step; 512] {
-  var found = [Step { start: 0, slope: 0, bend: 0 }; 512]
+  var found = [Step { start: 0, slope: 1 << 30, bend: 0 }; 512]
   for number, edit step in found {
     middle = 1.0 + (F64(number) + 0.5) / 512.0
     half = 1.0 / (1024.0 * middle)
     start = 1.0 - (middle.ln() - half - half * half / 2.0) / ln_2
-    slope = u32(in_units(2.0 * (half + half * half) / ln_2, 1 << 32))
-    bend = u32(in_units(2.0 * half * half / ln_2, Int(slope) + 1))
-    step = Step { start: u64(in_units(start - table_error, 1 << 41)), slope, bend }
+    step = Step {
+      start: u64(in_units(start - table_error, 0, 1 << 41)),
+      slope: u32(in_units(2.0 * (half + half * half) / ln_2, 1 << 30, 1 << 32)),
+      bend: u32(in_units(2.0 * half * half / ln_2, 0, 1 << 30)),
+    }
   }
 
   found
 }
 
-fn in_units(amount: F64, limit: Size) -> Int {
-  require limit >= 1
-  claim 0 <= result < limit
+fn in_units(amount: F64, least: Size, limit: Size) -> Int {
+  require least < limit
+  claim least <= result < limit
 
-  (amount * halving_unit).round().to_int(0, limit - 1) else panic("the table's numbers are small")
+  (amount * halving_unit).round().to_int(least, limit - 1)
+    else panic("the table's numbers are in range")
 }
 
 // Estimates -log2(fraction(bits)), with 40 bits after the point. It's never too high, and is too
