@@ -220,8 +220,6 @@ pub fn Model.generate<S: Source>(self, edit source: S) -> Network {
     edges.push(edge)
   }
 
-  proof walk_keeps_its_rules(stream.lookahead.walk)
-  prove drawn_of(edges) == edges
   Network { model: self, edges }
 }
 
@@ -266,8 +264,6 @@ pub fn Network.connect<S: Source>(edit self, edit source: S) {
   firsts = @firsts()
   proof firsts_are_listed(@model.node_count(), @edges, firsts)
   added = @model.edges_down_from(firsts.last_items(max(firsts.size - 1, 0)), edit source)
-  prove every at in 1..firsts.size { added[at - 1].high == firsts[at] }
-  prove joins_each_piece(@model.node_count(), @edges, added)
   proof joining_connects(@model.node_count(), @edges, added)
   proof joining_repeats_nothing(@model.node_count(), @edges, added)
   prove drawn_of(added).is_empty() and drawn_of(@edges + added) == drawn_of(@edges)

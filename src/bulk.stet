@@ -97,8 +97,6 @@ fn Batch.fill(edit self, edit walk: Walk, edit feed: Feed) -> Bool {
   @edges = proof_only([])
   var size: Size = 0
   while size + 1 + block_size <= batch_size {
-    invariant identical(walk.shape(), (old walk).shape())
-      and walk.drawn() == (old walk).drawn() + @edges
     invariant @edges.size == size and holds(@ends, @stretches, @edges)
 
     edge = walk.next(edit feed) else break

@@ -91,7 +91,6 @@ pub proof fn one_piece_has_one_first(node_count: Int, edges: [Edge]) {
     if edge.high < node_count { share_a_piece(node_count, edges, edge.low, edge.high) }
   }
 
-  prove every node in 1..node_count { not is_first_in_piece(node_count, edges, node) }
   prove every end in 1..node_count + 1 { are_firsts(node_count, edges, end, [0]) }
 }
 

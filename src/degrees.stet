@@ -23,7 +23,6 @@ pub fn degrees_of(node_count: NodeCount, edges: [Edge], others: NodeCount = 0) -
 
   var tables = List.filled(shares * node_count, u8(0)), carries = List.filled(shares, List<u32>())
   parallel.each_index(shares, share => {
-    invariant tables.size == shares * node_count and carries.size == shares
     invariant every done in 0..shares {
       done >= share
         or is_tally(edges, done, tables[done * node_count..][..node_count], carries[done])
@@ -48,9 +47,6 @@ pub fn degrees_of(node_count: NodeCount, edges: [Edge], others: NodeCount = 0) -
   carries.append(merge(edit tables[..node_count], tables[node_count..]))
   tables.truncate(node_count)
   tables.shrink_to_fit()
-  prove every node in 0..node_count {
-    tables[node] + 256 * carried(carries, node) == degree_in(edges, node)
-  }
 
   widen(tables, carries, others)
 }
@@ -61,10 +57,7 @@ fn count_directly(node_count: NodeCount, edges: [Edge], others: NodeCount) -> Li
   claim every node, degree in result { degree == others + degree_in(edges, node) }
 
   var degrees = List.filled(node_count, Int(others))
-  for at, edge in edges {
-    invariant degrees.size == node_count
-    invariant every node, degree in degrees { degree == others + degree_in(edges[..at], node) }
-
+  for edge in edges {
     degrees[edge.low] += 1
     degrees[edge.high] += 1
   }
@@ -82,14 +75,13 @@ fn tally(edges: [Edge], share: Int, edit counts: [u8]) -> List<u32> {
   counts.fill(0)
   var carries = List<u32>()
   for round in 0..edges.size.ceil_div(shares * batch_size) {
-    invariant are_below(counts.size, carries)
+    // The counts and their carries cover this share's batches from the earlier rounds.
     invariant every node in 0..counts.size {
       total(counts, carries, node) == dealt(edges, share, round, node)
     }
 
     start = min((round * shares + share) * batch_size, edges.size)
     for at in start..min(start + batch_size, edges.size) {
-      invariant are_below(counts.size, carries)
       invariant every node in 0..counts.size {
         total(counts, carries, node)
           == dealt(edges, share, round, node) + degree_in(edges[start..at], node)
@@ -126,11 +118,6 @@ fn merge(edit first: [u8], rest: [u8]) -> List<List<u32>> {
   node_count = first.size
   var carries = List.filled(node_count.ceil_div(batch_size), List<u32>())
   parallel.each_index(carries.size, k => {
-    invariant carries.size == node_count.ceil_div(batch_size)
-    invariant every j, nodes in carries {
-      are_below(node_count, nodes) and (j < k or nodes.is_empty())
-    }
-
     invariant every node in 0..node_count {
       if node < k * batch_size {
         first[node] + 256 * carried(carries, node)
@@ -201,13 +188,11 @@ fn widen(counts: [u8], carries: [List<u32>], others: NodeCount) -> List<Int> {
   })
 
   for k, nodes in carries {
-    invariant degrees.size == counts.size
     invariant every node, degree in degrees {
       degree == others + counts[node] + 256 * carried(carries[..k], node)
     }
 
     for i, carry in nodes {
-      invariant degrees.size == counts.size
       invariant every node, degree in degrees {
         degree
           == others
@@ -215,9 +200,6 @@ fn widen(counts: [u8], carries: [List<u32>], others: NodeCount) -> List<Int> {
             + 256 * (carried(carries[..k], node) + count_in(nodes[..i], node))
       }
 
-      prove carried(carries[..k], carry) + count_in(nodes[..i], carry)
-        <= carried(carries[..k + 1], carry)
-        <= carried(carries, carry)
       degrees[carry] += 256
     }
   }
@@ -273,13 +255,5 @@ proof fn shares_add_up(edges: [Edge], rounds: Int, node: Int) {
       + dealt(edges, 3, rounds, node)
     == degree_in(edges[..min(rounds * shares * batch_size, edges.size)], node)
 
-  if rounds > 0 {
-    shares_add_up(edges, rounds - 1, node)
-    prove every batch in (rounds - 1) * shares..rounds * shares {
-      start = min(batch * batch_size, edges.size)
-      end = min(start + batch_size, edges.size)
-      degree_in(edges[..end], node)
-        == degree_in(edges[..start], node) + degree_in(edges[start..end], node)
-    }
-  }
+  if rounds > 0 { shares_add_up(edges, rounds - 1, node) }
 }

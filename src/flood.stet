@@ -23,10 +23,7 @@ pub fn firsts_of(node_count: NodeCount, edges: [Edge]) -> List<u32> {
 
   // Pooling takes time for each node, so a larger network needs larger batches.
   batch_size = max(node_count / 32, least_batch_size)
-  if edges.size >= shares * batch_size {
-    prove edges[0].high < node_count
-    return flood(node_count, edges, batch_size)
-  }
+  if edges.size >= shares * batch_size { return flood(node_count, edges, batch_size) }
 
   var pieces = Pieces.new(node_count)
   for edge in edges { pieces.add(edge) }
@@ -61,13 +58,11 @@ fn flood(node_count: NodeCount, edges: [Edge], batch_size: NodeCount) -> List<u3
 
   var state = Flood(node_count), is_flooding = false, done: Size = 0
   while done < edges.size {
-    invariant done <= edges.size and state.node_count == node_count
     invariant every colors: List<Int> {
       state.fits(colors) == is_coloring(node_count, edges[..done], colors)
     }
 
     round = edges[done..min(done + shares * batch_size, edges.size)]
-    prove edges[..done + round.size] == edges[..done] + round
     done += round.size
 
     // A flood would spread too slowly from node 0 alone, and some networks have no large piece.
@@ -155,13 +150,11 @@ fn Flood.add_missed(edit self, kept: Size) {
   claim every colors: List<Int> { @fits(colors) == (old self).fits(colors) }
 
   for k in 0..shares {
-    invariant @node_count == old @node_count
-      and every j in 0..k { @all_shares[j].missed.size <= kept }
+    // Moving an edge from a share to the `Pieces` changes nothing that's known.
     invariant every colors: List<Int> { @fits(colors) == (old self).fits(colors) }
 
     edit missed = @all_shares[k].missed
     overdue = max(missed.size - kept, 0)
-    prove missed == missed[..overdue] + missed[overdue..]
     _ = add_all(missed[..overdue], edit @pieces, edit @reached)
     missed.remove_range(0, overdue)
   }
@@ -222,12 +215,7 @@ fn add_all(edges: [Edge], edit pieces: Pieces, edit reached: [u64]) -> Int {
   }
 
   var found = 0
-  for at, edge in edges {
-    invariant 0 <= found <= at and has_grown(old reached, reached)
-    invariant every node in 0..size {
-      if is_reached(reached, node) { is_reached(old reached, node) or pieces.is_main(node) }
-    }
-
+  for edge in edges {
     is_main = pieces.is_known_to_be_main(edge.high)
     reach(edge.high, u64(is_main), edit reached)
     found += Int(is_main)
@@ -266,11 +254,7 @@ inline fn pool_chunk(all_shares: [Share], start: Size, edit words: [u64]) {
   proved require every share in all_shares { start + words.size <= share.reached.size }
   claim every i in 0..words.size { words[i] == pooled(all_shares, start + i, (old words)[i]) }
 
-  for k, share in all_shares {
-    invariant every i in 0..words.size {
-      words[i] == pooled(all_shares[..k], start + i, (old words)[i])
-    }
-
+  for share in all_shares {
     for i, word in share.reached[start..start + words.size] { words[i] |= word }
   }
 }

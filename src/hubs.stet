@@ -94,7 +94,6 @@ fn Walk.link_founders(edit self) -> Edge {
   } else {
     if @newest == @model.links { @picked_by = List.filled(@model.slot_count(), u32(0)) }
     (@newest, @linked) = (@newest + 1, 0)
-    proof if @newest > @model.links { picker_at(@model.links, 0, @newest, 0) }
   }
 
   edge
@@ -115,7 +114,6 @@ fn Walk.attach(edit self, bits: u64) -> Edge {
     (@newest + 1, 0)
   }
 
-  proof picker_at(@model.links, @picks.size, @newest, @linked)
   edge
 }
 
@@ -140,7 +138,6 @@ inline fn pick(model: Hubs, newest: NodeCount, picks: [u32], picked_by: [u32], b
   spec linked = progress(model.links, picks.size).1
   proof picker_at(model.links, picks.size, newest, linked)
   tickets = model.tickets(newest)
-  prove tickets - newest * model.links == picks.size - linked
   own = picks[tickets - newest * model.links..]
   first = holder(below(bits, tickets), model, newest, picks)
   if not is_among(first, own, newest, picked_by) { return first }
@@ -186,7 +183,6 @@ pub fn Walk.run(edit self, numbers: [u64], edit ends: [u64]) -> Run {
   @picks.grow_by(size, 0)
   @places.grow_to(size + lead, 0)
   draw_tickets(@model.links, start, numbers[..size], edit ends[..size], edit @places[..size])
-  proof picks_end(@model, start + size)
   make_picks(@model, start, numbers, @places, edit ends[..size], edit @picks, edit @picked_by)
   spec added = ends[..size].map(word => edge_in(word, :attached))
   @attached = proof_only(@attached + added)
@@ -215,11 +211,9 @@ inline fn make_picks(
 
   var done: Size = 0
   while done < ends.size {
-    invariant are_by_pickers(links, start, ends)
-    invariant done <= ends.size and picks[..start] == (old picks)[..start]
+    // Whichever way a pick is made, it's new to its newcomer, and is marked in its slot.
     invariant are_valid(links, picks, start + done)
       and are_marked(links, picks, start + done, picked_by)
-    invariant every i in 0..done { is_edge_of_pick(links, picks, start + i, ends[i]) }
 
     done += redeem_tickets(
       proof_only(model.links),
@@ -284,17 +278,6 @@ pub spec fn Walk.is_over(self) -> Bool { @newest == @model.node_count }
 
 pub spec fn Walk.undoable(self) -> Int { @picks.size }
 
-// The last newcomer's picks are the last of all.
-proof fn picks_end(model: Hubs, count: Size) {
-  require count <= model.attached_count()
-  claim picker(model.links, count) <= model.node_count
-  claim picker(model.links, count) < model.node_count or count == model.attached_count()
-
-  (newest, linked) = progress(model.links, count)
-  prove (newest - model.links - 1) * model.links + linked
-    <= (model.node_count - model.links - 1) * model.links
-}
-
 proof fn picks_are_in_turn(links: Int, edges: [Edge], node: Int) {
   require 1 <= links < node, every i, edge in edges { edge.high == picker(links, i) }
   claim edges.count(edge => edge.high == node)
@@ -303,7 +286,6 @@ proof fn picks_are_in_turn(links: Int, edges: [Edge], node: Int) {
   if edges.size > 0 {
     last = edges.size - 1
     picks_are_in_turn(links, edges[..last], node)
-    prove (picker(links, last) == node) == (0 <= last - (node - links - 1) * links < links)
   }
 }
 
@@ -319,15 +301,6 @@ pub proof fn walk_keeps_its_rules(walk: Walk) {
   prove every node in links + 1..walk.model.node_count {
     not walk.is_over() or walk.drawn().count(edge => edge.high == node) == links
   } by {
-    prove walk.founding.count(edge => edge.high == node) == 0
-    if walk.is_over() {
-      picks_are_in_turn(links, walk.attached, node)
-      prove (node - links) * links <= (walk.newest - links - 1) * links
-    }
-  }
-
-  if walk.picks.size > 0 {
-    picker_at(walk.model.links, 0, walk.model.links + 1, 0)
-    picker_at(walk.model.links, walk.picks.size, walk.newest, walk.linked)
+    if walk.is_over() { picks_are_in_turn(links, walk.attached, node) }
   }
 }

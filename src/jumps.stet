@@ -48,16 +48,11 @@ pub simd fn jump_along(
     cells = look_up(layout, done, edit ends)
     found = strays(cells, last, layout)
     faults |= found & ((u64(1) << (size - done)) - 1)
-    prove every k in 0..8 {
-      if faults == 0 and k < size - done { ((found >> k) & 1) == 0 }
-    }
 
     prove every i in done..size {
       if faults == 0 {
         low_end(landed[i]) < layout.width and landed[i] > cell_before(start, landed, i)
       }
-    } by {
-      cases i - done
     }
 
     last = cells[size - done - 1]

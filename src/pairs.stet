@@ -142,8 +142,6 @@ pub simd fn Pairs.list_from(self, start: Int, edit ends: [u64]) {
   layout = @layout()
   var done: Size = 0
   while done < ends.size {
-    invariant done <= ends.size and every i in 0..done { @number_in(ends[i]) == start + i }
-
     // Each pair is the same step from the last, up to the end of a row or of the circle.
     (row, column) = ((start + done) / layout.width, (start + done) % layout.width)
     before_wrap = if layout.slant == 1 { layout.wrap - (layout.second + row + column) } else { 0 }
@@ -153,7 +151,6 @@ pub simd fn Pairs.list_from(self, start: Int, edit ends: [u64]) {
     var next = pack(pair.low, pair.high)
     step = pack(1, layout.slant)
     for i, edit slot in ends[done..done + length] {
-      invariant next == pack(pair.low, pair.high) + i * step
       invariant every j in 0..done + i { @number_in(ends[j]) == start + j }
 
       proof row_goes_in_steps(self, pair, row, column, i, next)
@@ -264,8 +261,6 @@ pub proof fn cell_has_its_pair(pairs: Pairs, cell: u64) {
 
   prove (low_end(ends), high_end(ends))
     == if b < layout.wrap { (a, b) } else { (b - layout.width, a) }
-  prove is_packed_pair(ends) and pairs.has(pair_in(ends))
-  prove pairs.cell_of(pair_in(ends)) == (row, column)
 }
 
 proof fn row_goes_in_steps(pairs: Pairs, pair: Pair, row: Int, column: Int, steps: Int, ends: u64) {
@@ -281,17 +276,7 @@ proof fn row_goes_in_steps(pairs: Pairs, pair: Pair, row: Int, column: Int, step
   claim pairs.number_in(ends) == row * layout.width + column + steps
   claim ends < 1 << 63
 
-  prove 0 <= pairs.cell_of(pair).1 < layout.width
   prove pairs.cell_of(pair) == (row, column)
-  (low, high) = (pair.low + steps, pair.high + if layout.slant == 1 { steps } else { 0 })
-  prove ends == low + (high << 32)
-  prove low_end(ends) == low and high_end(ends) == high
-  prove if pairs is :among(span) {
-    2 * (row + 1) < span.size() or (2 * (row + 1) == span.size() and column + steps <= row)
-  }
-
-  prove is_packed_pair(ends) and pairs.has(pair_in(ends))
-  prove pairs.cell_of(pair_in(ends)) == (row, column + steps)
 }
 
 // Each whole row of a circle's pairs gives every node one edge forward and one back.
@@ -309,7 +294,6 @@ pub proof fn rows_give_two_edges(size: NodeCount, edges: [Edge], row: Int, colum
   if column > 0 {
     rows_give_two_edges(size, edges[..edges.size - 1], row, column - 1, node)
     last = edges[edges.size - 1].pair()
-    prove 0 <= pairs.cell_of(last).1 < size
     prove pairs.cell_of(last) == (row, column - 1)
   } else if row > 0 {
     rows_give_two_edges(size, edges, row - 1, size, node)

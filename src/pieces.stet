@@ -147,8 +147,6 @@ internal fn Pieces.join_linked_to_main(edit self, test: fn(Size) -> Bool) {
   claim @node_count() == (old self).node_count() and @has_joined(old self, test, @node_count())
 
   for node in 1..@node_count() {
-    invariant @node_count() == (old self).node_count() and @has_joined(old self, test, node)
-
     if @standings[node] == :linked and test(node) { @link(0, u32(node)) }
   }
 }

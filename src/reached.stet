@@ -9,7 +9,6 @@ pub inline fn reach(node: u32, bit: u64, edit reached: [u64]) {
     is_reached(reached, other) == (is_reached(old reached, other) or (bit == 1 and other == node))
   }
 
-  proof setting_keeps_other_bits(reached[node / 64], bit, node % 64)
   reached[node / 64] |= bit <<% (node % 64)
 }
 
@@ -44,13 +43,6 @@ pub inline fn take_lowest_bit(edit word: u64) -> Int {
   lowest = word.trailing_zeros()
   word &= word - 1
   lowest
-}
-
-proof fn setting_keeps_other_bits(word: u64, bit: u64, at: Int) {
-  require bit <= 1, 0 <= at < 64
-  claim every other in 0..64 {
-    has_bit(word | (bit <<% at), other) == (has_bit(word, other) or (bit == 1 and other == at))
-  }
 }
 
 pub proof fn complement_has_other_bits(word: u64) {

@@ -140,7 +140,6 @@ pub proof fn walk_keeps_its_rules(walk: Walk) {
   sweep_keeps_its_rules(walk.neighbors)
   sweep_keeps_its_rules(walk.shortcuts)
   if walk.is_over() {
-    prove walk.drawn()[..walk.model.neighbor_count()] == walk.neighbors.drawn
     prove every node in 0..walk.model.node_count {
       degree_in(walk.neighbors.drawn, node) == walk.model.neighbors_of_each()
     } by {

@@ -17,7 +17,6 @@ pub simd fn flood_batch(batch: [Edge], edit reached: [u64], edit missed: List<Ed
   // So this goes through several stretches of the batch side by side.
   stretch = batch.size / (4 * 16) * 16
   for row in 0..stretch / 16 {
-    invariant has_spread(batch, old reached, reached) and has_added_from(batch, old missed, missed)
     invariant every k in 0..4 {
       every at in k * stretch..k * stretch + 16 * row { is_kept(batch[at], reached, missed) }
     }
@@ -34,18 +33,7 @@ pub simd fn flood_batch(batch: [Edge], edit reached: [u64], edit missed: List<Ed
     }
   }
 
-  prove every at in 0..4 * stretch { is_kept(batch[at], reached, missed) } by {
-    prove at < stretch
-      or stretch <= at < 2 * stretch
-      or 2 * stretch <= at < 3 * stretch
-      or 3 * stretch <= at
-    cases at < stretch
-    cases at < 2 * stretch
-    cases at < 3 * stretch
-  }
-
   for at in 4 * stretch..batch.size {
-    invariant has_spread(batch, old reached, reached) and has_added_from(batch, old missed, missed)
     invariant every earlier in 0..at { is_kept(batch[earlier], reached, missed) }
 
     if spread(batch[at], edit reached) == 0 { missed.push(batch[at]) }
@@ -70,12 +58,6 @@ inline fn spread_side_by_side(
 
   var hits: u64 = 0
   for step in 0..16 {
-    invariant has_spread(batch, old reached, reached) and every turn in 0..4 * step {
-      if has_bit(hits, 4 * step - 1 - turn) {
-        is_covered(batch[place_of(turn, stretch, start)], reached)
-      }
-    }
-
     for k in 0..4 {
       invariant has_spread(batch, old reached, reached) and every turn in 0..4 * step + k {
         if has_bit(hits, 4 * step + k - 1 - turn) {

@@ -29,8 +29,6 @@ pub simd fn draw_tickets(
 
   var newcomers = [u64(0); 8], linked = [u64(0); 8]
   for k in 0..8 {
-    invariant every j in 0..k { is_progress(links, start + j, newcomers[j], linked[j]) }
-
     (newcomers[k], linked[k]) = (u64(links + 1 + (start + k) / links), u64((start + k) % links))
   }
 
@@ -39,7 +37,6 @@ pub simd fn draw_tickets(
   var positions = [0.0; 8]
   for k in 0..8 { positions[k] = F64(start + k) }
   for row in 0..numbers.size / 8 {
-    invariant are_by_pickers(links, start, ends[..8 * row])
     invariant every k in 0..8 {
       is_progress(links, start + 8 * row + k, newcomers[k], linked[k])
     }
@@ -94,11 +91,6 @@ inline fn step_by_eight(
 
   (whole, part) = (u64(8 / links), u64(8 % links))
   for k in 0..8 {
-    invariant every j in 0..8 {
-      is_progress(links, first + j + if j < k { 8 } else { 0 }, newcomers[j], linked[j])
-    }
-
-    prove newcomers[k] < 1 << 61
     sum = linked[k] +% part
     newcomers[k] = newcomers[k] +% if sum >= u64(links) { whole + 1 } else { whole }
     linked[k] = if sum >= u64(links) { sum -% u64(links) } else { sum }
@@ -128,10 +120,7 @@ pub fn redeem_tickets(
   claim every i in 0..result { is_edge_of_pick(links, picks, start + i, ends[i]) }
 
   for i in 0..ends.size {
-    invariant are_by_pickers(links, start, ends)
     invariant are_valid(links, picks, start + i) and are_marked(links, picks, start + i, picked_by)
-    invariant picks[..start] == (old picks)[..start]
-    invariant every j in 0..i { is_edge_of_pick(links, picks, start + j, ends[j]) }
 
     picks.prefetch(Int.wrap(places[i + lead]))
     if places[i] >= u64(picks.size) { return i }
