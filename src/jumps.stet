@@ -58,6 +58,7 @@ pub simd fn jump_along(
     last = cells[size - done - 1]
   }
 
+  // If the floats went wrong, the run is dropped, and the sweep draws its edges one at a time.
   if faults != 0 or layout.number_of(last) >= end { return (0, at) }
   proof cells_give_rising_pairs(pairs, start, landed, ends[..size])
   (size, layout.number_of(last) + 1)

@@ -115,3 +115,16 @@ test "a run in a narrow table stops before its rows overflow a float" {
   expect fast.run(List.filled(64, 2.0), edit ends).size == 7
   for pair in ends[..7] { expect slow.next(edit source) == unpack(pair, :between) }
 }
+
+// A slip in the floats would only drop runs, and so make sweeps slow.
+test "no run is dropped, wherever it is in a table" (seed: u32) {
+  var rng = random.new(seed), ends = List.filled(64, u64(0))
+  pairs = any_pairs()
+  from = rng.below(pairs.size())
+  var sweep = begun(Sweep.part(pairs, from, pairs.size(), 0.5, :within))
+
+  // Each jump is three pairs long, and a sweep has no run for its last few pairs.
+  left = pairs.size() - from - 1
+  expect sweep.run(List.filled(64, 2.5), edit ends).size
+    == if left < 6 { 0 } else { min(left / 3, 64) }
+}
