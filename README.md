@@ -91,22 +91,48 @@ A long stream keeps about 130 KB, and one of hubs also keeps 4 bytes an edge. `P
 
 ## What's proved
 
-These hold whatever numbers the source supplies. The first three are in proved.stet, and the last in planted.stet.
+These hold whatever numbers the source supplies, for networks of any size, for each call that returns. proved.stet states most of them in terms of your own arguments, and the rest are on the calls in planted.stet.
 
+Of a model:
+
+- It's refused exactly when its numbers are invalid.
 - The labels of communities follow the sizes that you gave.
-- A model is refused exactly when its numbers are invalid.
-- If you give a network's edges to a `Pieces`, then `connecting_edges` leaves it in one piece, repeats no edge, and returns exactly one fewer edge than there were pieces, each marked `:added`.
-- `connect` keeps the drawn edges, and only appends edges that are marked `:added`. Which ones it appends is only tested.
 
-Drawing communities or a ring one edge at a time is also proved to repeat no pair, to give each edge the right kind, and to be exact for chances of 0 and 1. But a large network's edges are mostly drawn in runs, which aren't proved, so for a stream or a whole network those rules are only tested.
+Of the edges that are drawn, whether by `generate` or by a stream, and even if you use the source between a stream's edges:
+
+- None is repeated, joins a node to itself or names a node that isn't there, and each has the right kind.
+- Communities with a link chance of zero get no drawn edges between them, and a chance of one gives them all. That goes for the inside of a community and for a ring's shortcuts too.
+- A ring has all of its neighbor edges. The founders of a hub network are all linked, and each newcomer makes exactly `links` edges.
+
+Of a whole network, before or after it's connected:
+
+- `piece_count` is the number of pieces, `degrees` has each node's number of edges, and `count_of` is the number of that kind.
+
+Of connecting:
+
+- `connect` keeps the drawn edges, leaves one piece, repeats no edge, and appends exactly one fewer edge than there were pieces, each marked `:added`. With no nodes, it appends none.
+- `connecting_edges` returns such edges too, if you gave the network's edges to its `Pieces`.
+- An addition stays inside one community, unless its higher node is the first of its own.
+
+No index, sum or conversion in the package can panic.
+
+### Where the proofs stop
+
+- They say nothing of which edges are drawn at a chance between 0 and 1, which earlier nodes a newcomer picks, or which of the allowed nodes an addition goes to.
+- Large networks' jumps and picks are worked out in floats, which aren't proved. Proved code checks each result as it runs, and draws that edge the slow way if the result could break a rule. So a slip there could change a seed's network or cost time, but couldn't break a rule above.
+- They assume Stet's own libraries, and that work on several cores gives a plain loop's result.
+
+## What's checked as it runs
+
+- Passing the package a node or a community that isn't there, or the `Pieces` of another size of network, panics. So does making an `Edge` whose `low` isn't below its `high`.
+- Working out a `random.Rng`'s numbers ahead would panic if its state became all zeros, which that generator never does.
 
 ## What's only tested
 
-- That every edge, label, degree and piece count is the same as in a plain version of the package (tests/plain.tests), and that the same numbers are taken from the source. So the same numbers give the same network, streamed or whole.
-- That no drawn edge is repeated, joins a node to itself or names a node that isn't there, and that each has the right kind.
-- That communities with a link chance of zero get no drawn edges between them, and a chance of one gives them all. That goes for the inside of a community and for a ring's shortcuts too. A ring has all of its neighbor edges, and the founders of a hub network are all linked.
-- That `connect` leaves one piece, repeats no edge and adds exactly one fewer edge than there were pieces, and that `piece_count` is right.
+- That a seed goes on giving the same network. tests/recorded.tests has the edges that some seeds gave before the package was tuned, for each kind of model: written out for small networks, and hashed for large ones.
+- That every edge is the same as in a plain version of the package (tests/plain.tests), and that the same numbers are taken from the source. So the same numbers give the same network, streamed or whole.
 - That edges come with the right probabilities, by comparing frequencies with chances that are worked out the slow way.
-- The expected counts and `count_of`, that each newcomer to a hub network makes exactly `links` edges, and that additions stay in their community where they can.
+- The expected counts.
 - That generating ends, even on a source that's stuck on one number, and how few random numbers it takes.
-- That nothing panics. Indexes and sums that aren't proved safe are checked as the code runs. Passing the package a node or a community that isn't there, or the `Pieces` of another size of network, is checked on every call, and panics.
+- That real threads and vector instructions give the same answers as a stream that uses neither. test/large.stet tries ten networks of a million nodes, including a matrix and some with many separate pieces.
+- That a program which imports the package can be released (test/importer.sh).

@@ -30,7 +30,8 @@ fn draw<S: Source>(edit source: S) {
   var stream = model.stream(), pieces = Pieces.new(model.node_count())
   while stream.next(edit source) is some(edge) { pieces.add(edge) }
   added = model.connecting_edges(pieces, edit source)
-  Console.print("{network.edges.size} {network.piece_count()} {network.degrees()[999]} {added.size}")
+  degree = network.degrees()[999]
+  Console.print("{network.edges.size} {network.piece_count()} {degree} {added.size}")
 }
 
 fn main() {
