@@ -122,6 +122,13 @@ test "large networks are the plain ones, from a source of the caller's own" {
   expect_same_network(recipe, Counting { rng: random.new(4) })
 }
 
+// Numbers are worked out 4096 at a time, and each newcomer here takes exactly one.
+test "the generator is left in the right place when a network ends near the end of a block" {
+  newcomers = 13 * 4096 + each(-1, 0, 1)
+  expect_same_stream(:hubs(2 + newcomers, 1), random.new(8))
+  expect_same_network(:hubs(2 + newcomers, 1), random.new(8))
+}
+
 test "a caller can take numbers from the generator between edges" {
   set_time_limit(120s)
   expect_same_stream(large_recipes()[each(1, 6, 7, 9)], random.new(5), period: each(1, 100, 45_001))
