@@ -2,6 +2,9 @@
 # Adds the package to a new project, and releases a program that uses it. That release proves the
 # guards in each generic function again, for the program's own Source, and gets little help from the
 # package's claims. So it can refuse a guard that `stet prove` accepts here.
+#
+# It also proves many of the package's claims again, and on a user's machine it has neither our
+# proofs/found/ nor our cache to help it. `--fresh` keeps the cache out of this test.
 
 set -eu
 package=$PWD
@@ -41,6 +44,6 @@ fn main() {
 }
 END
 
-stet release
+stet release --fresh
 test "$(out/main)" = "259501 1 399 1
 259501 1 399 1"
