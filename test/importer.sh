@@ -47,3 +47,10 @@ END
 stet release --fresh
 test "$(out/main)" = "259501 1 399 1
 259501 1 399 1"
+
+# A search's length varies with the importer's code, so one that's long here may fail for another
+# program. A release saves each long one, under its function's name. Give that proof a step.
+if [ -d proofs/found ]; then
+  echo "These proofs take an importer a long search:" $(ls proofs/found)
+  exit 1
+fi
