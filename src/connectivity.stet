@@ -111,4 +111,30 @@ pub proof fn firsts_are_listed(node_count: Int, edges: [Edge], firsts: [u32]) {
       any first in firsts { first == node }
     }
   }
+
+  firsts_are_counted(node_count, edges, firsts)
+  if node_count > 0 { node_0_comes_first(node_count, edges, firsts) }
+}
+
+proof fn firsts_are_counted(node_count: Int, edges: [Edge], firsts: [u32]) {
+  require node_count >= 0, are_firsts(node_count, edges, node_count, firsts)
+  claim firsts.size == number_of_pieces(node_count, edges)
+}
+
+proof fn node_0_comes_first(node_count: Int, edges: [Edge], firsts: [u32]) {
+  require node_count > 0, are_firsts(node_count, edges, node_count, firsts)
+  claim firsts.first() == 0
+
+  prove is_first_in_piece(node_count, edges, 0)
+  prove range_list(0, node_count) == [0] + range_list(1, node_count)
+  prove firsts.map(node => Int(node)).first() == 0
+}
+
+pub proof fn no_new_firsts(node_count: Int, edges: [Edge], start: Int, end: Int, firsts: [u32]) {
+  require 0 <= start <= end, are_firsts(node_count, edges, start, firsts)
+  require every node in start..end { not is_first_in_piece(node_count, edges, node) }
+  claim are_firsts(node_count, edges, end, firsts)
+  decreases end
+
+  if start < end { no_new_firsts(node_count, edges, start, end - 1, firsts) }
 }

@@ -5,7 +5,7 @@
 // they pool the nodes that they've reached, and the few edges that the flood missed go to a
 // `Pieces`.
 
-import ./connectivity { are_firsts, are_within, is_coloring }
+import ./connectivity { are_firsts, are_within, is_coloring, no_new_firsts }
 import ./edge { Edge, NodeCount }
 import ./pieces { Pieces, firsts_are_right, firsts_are_right_but_for }
 import ./reached { has_bit, has_grown, is_flooded, is_reached, reach }
@@ -100,29 +100,55 @@ fn Flood.flood_round(edit self, round: [Edge], batch_size: NodeCount) {
     @fits(colors) == ((old self).fits(colors) and is_coloring(@node_count, round, colors))
   }
 
-  @all_shares.parallel_each((k, edit share) => {
-    invariant @all_shares.size == shares and every j in 0..shares {
-      if j < k {
-        @all_shares[j].has_flooded(
-          (old @all_shares)[j],
-          batch_of(round, j, batch_size),
-          @reached,
-          @node_count,
-        )
-      } else {
-        @all_shares[j] == (old @all_shares)[j]
-      }
-    }
-
-    share.flood(batch_of(round, k, batch_size), @reached, @node_count)
-  })
-
+  flood_batches(round, batch_size, @reached, @node_count, edit @all_shares)
   prove round
     == batch_of(round, 0, batch_size)
       + batch_of(round, 1, batch_size)
       + batch_of(round, 2, batch_size)
       + batch_of(round, 3, batch_size)
   pool(@all_shares, edit @reached)
+}
+
+// Has each share flood its own batch of the round, on a thread of its own.
+fn flood_batches(
+  round: [Edge],
+  batch_size: NodeCount,
+  reached: [u64],
+  node_count: NodeCount,
+  edit all_shares: [Share],
+) {
+  proved require all_shares.size == shares
+    and node_count <= 64 * reached.size
+    and are_within(node_count, round)
+  proved require every share in all_shares {
+    share.reached.size == reached.size and are_within(node_count, share.missed)
+  }
+
+  claim every k in 0..shares {
+    all_shares[k].has_flooded(
+      (old all_shares)[k],
+      batch_of(round, k, batch_size),
+      reached,
+      node_count,
+    )
+  }
+
+  all_shares.parallel_each((k, edit share) => {
+    invariant every j in 0..shares {
+      if j < k {
+        all_shares[j].has_flooded(
+          (old all_shares)[j],
+          batch_of(round, j, batch_size),
+          reached,
+          node_count,
+        )
+      } else {
+        all_shares[j] == (old all_shares)[j]
+      }
+    }
+
+    share.flood(batch_of(round, k, batch_size), reached, node_count)
+  })
 }
 
 inline fn batch_of(round: [Edge], share: Int, batch_size: NodeCount) -> [Edge] {
@@ -180,7 +206,7 @@ fn firsts_left(edit pieces: Pieces, reached: [u64], edges: ProofOnly<[Edge]>) ->
     (start, end) = (max(number * 64, 1), min(number * 64 + 64, pieces.node_count()))
     if word == u64.max_value() {
       prove every node in start..end { is_reached(reached, node) }
-      prove every node in start..end + 1 { are_firsts(size, edges, node, firsts) }
+      proof no_new_firsts(size, edges, start, end, firsts)
       continue
     }
 

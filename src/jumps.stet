@@ -47,7 +47,9 @@ pub simd fn jump_along(
   if done < size {
     cells = look_up(layout, done, edit ends)
     found = strays(cells, last, layout)
+    spec earlier = faults
     faults |= found & ((u64(1) << (size - done)) - 1)
+    prove faults != 0 or earlier == 0
 
     prove every i in done..size {
       if faults == 0 {
@@ -55,6 +57,7 @@ pub simd fn jump_along(
       }
     }
 
+    proof if faults == 0 { order_goes_on(layout, start, landed, done, size) }
     last = cells[size - done - 1]
   }
 
@@ -183,6 +186,15 @@ spec fn are_in_order(layout: Layout, start: u64, cells: [u64], count: Int) -> Bo
   every i in 0..count {
     low_end(cells[i]) < layout.width and cells[i] > cell_before(start, cells, i)
   }
+}
+
+proof fn order_goes_on(layout: Layout, start: u64, cells: [u64], done: Int, count: Int) {
+  require 0 <= done <= count <= cells.size, are_in_order(layout, start, cells, done)
+  require every i in done..count {
+    low_end(cells[i]) < layout.width and cells[i] > cell_before(start, cells, i)
+  }
+
+  claim are_in_order(layout, start, cells, count)
 }
 
 proof fn later_cell_has_higher_number(layout: Layout, a: u64, b: u64) {

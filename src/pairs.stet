@@ -230,6 +230,27 @@ pub proof fn numbers_differ(pairs: Pairs, a: Pair, b: Pair) {
 pub proof fn numbers_are_in_range(pairs: Pairs) {
   claim every pair: Pair {
     if pairs.has(pair) { 0 <= pairs.index_of(pair) < pairs.size() }
+  } by {
+    if pairs.has(pair) { number_is_in_range(pairs, pair) }
+  }
+}
+
+proof fn number_is_in_range(pairs: Pairs, pair: Pair) {
+  require pairs.has(pair)
+  claim 0 <= pairs.index_of(pair) < pairs.size()
+
+  (row, column) = pairs.cell_of(pair)
+  prove row >= 0 and 0 <= column < pairs.width()
+  match pairs {
+    :across(grid) => {
+      prove (row + 1) * grid.lows.size() <= grid.highs.size() * grid.lows.size()
+    }
+    :among(span) => {
+      // If the circle has opposite nodes, the last row is half as long as the others.
+      size = span.size()
+      prove 2 * (row + 1) < size or (2 * (row + 1) == size and column <= row)
+      prove 2 * (row * size + column + 1) <= size * (size - 1)
+    }
   }
 }
 
