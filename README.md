@@ -96,6 +96,7 @@ These hold whatever numbers the source supplies, for networks of any size, for e
 Of a model:
 
 - It's refused exactly when its numbers are invalid.
+- It has as many nodes and communities as you asked for. Hubs and rings have one community.
 - The labels of communities follow the sizes that you gave.
 
 Of the edges that are drawn, whether by `generate` or by a stream, and even if you use the source between a stream's edges:

@@ -38,6 +38,34 @@ spec fn respects(sizes: [Int], a: Int, b: Int, chance: F64, edges: [Edge]) -> Bo
     }
 }
 
+spec fn has_counts(model: Model, node_count: Int, community_count: Int) -> Bool {
+  model.node_count() == node_count and model.community_count() == community_count
+}
+
+pub fn two_chances_model(sizes: [Int], within: F64, between: F64) -> Model {
+  claim if succeeds { has_counts(result, sizes.sum(), sizes.size) }
+
+  planted.communities(sizes, within, between)
+}
+
+pub fn matrix_model(sizes: [Int], chances: [List<F64>]) -> Model {
+  claim if succeeds { has_counts(result, sizes.sum(), sizes.size) }
+
+  planted.communities_by_matrix(sizes, chances)
+}
+
+pub fn hubs_model(node_count: Int, links: Int) -> Model {
+  claim if succeeds { has_counts(result, node_count, 1) }
+
+  planted.hubs(node_count, links)
+}
+
+pub fn ring_model(node_count: Int, reach: Int, chance: F64) -> Model {
+  claim if succeeds { has_counts(result, node_count, 1) }
+
+  planted.ring(node_count, reach, chance)
+}
+
 pub fn labels(sizes: [Int], within: F64, between: F64) -> List<Size> {
   claim if succeeds {
     result.size == sizes.sum() and every node, label in result { is_member(sizes, label, node) }

@@ -19,6 +19,7 @@ test "each node makes all its links" (links: Links, newcomers: Newcomers, number
   expect source.used == newcomers * links
 
   expect model.expected_edges() == F64(edges.size)
+  expect model.community_count() == 1 and model.expected_edges_between(0, 0) == F64(edges.size)
   for kind in planted.Kind.all {
     expect model.expected_edges_of(kind) == F64(edges.count(edge => edge.kind == kind))
   }
