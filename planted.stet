@@ -209,7 +209,6 @@ pub fn Model.generate<S: Source>(self, edit source: S) -> Network {
   expected = @expected_edges()
   if expected >= least_bulk_edges
       and draw_in_bulk(@shape.walk(), expected, edit source) is some(edges) {
-    prove drawn_of(edges) == edges
     return Network { model: self, edges }
   }
 

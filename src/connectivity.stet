@@ -125,9 +125,7 @@ proof fn node_0_comes_first(node_count: Int, edges: [Edge], firsts: [u32]) {
   require node_count > 0, are_firsts(node_count, edges, node_count, firsts)
   claim firsts.first() == 0
 
-  prove is_first_in_piece(node_count, edges, 0)
   prove range_list(0, node_count) == [0] + range_list(1, node_count)
-  prove firsts.map(node => Int(node)).first() == 0
 }
 
 pub proof fn no_new_firsts(node_count: Int, edges: [Edge], start: Int, end: Int, firsts: [u32]) {

@@ -127,13 +127,10 @@ fn merge(edit first: [u8], rest: [u8]) -> List<List<u32>> {
       }
     }
 
-    spec before = carries
-    prove before[k].is_empty()
+    // The chunk's carries replace none.
+    prove carries[k].is_empty()
     carries[k] =
       merge_chunk(edit first.chunk_up_to(k, batch_size), k * batch_size, rest, node_count)
-    prove every node in 0..node_count {
-      carried(carries, node) == carried(before, node) + count_in(carries[k], node)
-    }
   })
 
   carries

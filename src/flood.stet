@@ -134,19 +134,6 @@ fn flood_batches(
   }
 
   all_shares.parallel_each((k, edit share) => {
-    invariant every j in 0..shares {
-      if j < k {
-        all_shares[j].has_flooded(
-          (old all_shares)[j],
-          batch_of(round, j, batch_size),
-          reached,
-          node_count,
-        )
-      } else {
-        all_shares[j] == (old all_shares)[j]
-      }
-    }
-
     share.flood(batch_of(round, k, batch_size), reached, node_count)
   })
 }
@@ -201,6 +188,7 @@ fn firsts_left(edit pieces: Pieces, reached: [u64], edges: ProofOnly<[Edge]>) ->
   proof firsts_are_right_but_for(pieces, edges, node => is_reached(reached, node))
   var firsts: List<u32> = [0]
   for number, word in reached {
+    // The list is complete for the nodes of the earlier words.
     invariant are_firsts(size, edges, max(min(number * 64, size), 1), firsts)
 
     (start, end) = (max(number * 64, 1), min(number * 64 + 64, pieces.node_count()))

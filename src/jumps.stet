@@ -57,7 +57,6 @@ pub simd fn jump_along(
       }
     }
 
-    proof if faults == 0 { order_goes_on(layout, start, landed, done, size) }
     last = cells[size - done - 1]
   }
 
@@ -186,15 +185,6 @@ spec fn are_in_order(layout: Layout, start: u64, cells: [u64], count: Int) -> Bo
   every i in 0..count {
     low_end(cells[i]) < layout.width and cells[i] > cell_before(start, cells, i)
   }
-}
-
-proof fn order_goes_on(layout: Layout, start: u64, cells: [u64], done: Int, count: Int) {
-  require 0 <= done <= count <= cells.size, are_in_order(layout, start, cells, done)
-  require every i in done..count {
-    low_end(cells[i]) < layout.width and cells[i] > cell_before(start, cells, i)
-  }
-
-  claim are_in_order(layout, start, cells, count)
 }
 
 proof fn later_cell_has_higher_number(layout: Layout, a: u64, b: u64) {

@@ -243,12 +243,16 @@ proof fn number_is_in_range(pairs: Pairs, pair: Pair) {
   prove row >= 0 and 0 <= column < pairs.width()
   match pairs {
     :across(grid) => {
+      // The pair's row ends no later than the table does.
       prove (row + 1) * grid.lows.size() <= grid.highs.size() * grid.lows.size()
     }
     :among(span) => {
-      // If the circle has opposite nodes, the last row is half as long as the others.
       size = span.size()
+
+      // If the circle has opposite nodes, the last row is half as long as the others.
       prove 2 * (row + 1) < size or (2 * (row + 1) == size and column <= row)
+
+      // Either way, the rows before the pair's and its own part of a row fit in the table.
       prove 2 * (row * size + column + 1) <= size * (size - 1)
     }
   }
