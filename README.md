@@ -85,9 +85,9 @@ bench/main.stet draws five networks of 10 million nodes and 50 million edges. On
 | Hubs | 0.6 | 0.5 | 0 | 0.08 |
 | Ring | 0.2 | 0.13 | 0 | 0.04 |
 
-A stream uses one core. For a large network, `generate`, `connect`, `piece_count`, `degrees` and `labels` use several, and give the same answers on any number of them.
+A stream uses one core. For a large network, `generate`, `connect`, `piece_count`, `degrees` and `labels` use several, and give the same answers on any number of them. `connect` and `piece_count` are only that quick if most nodes are in node 0's piece. Otherwise, as with large communities and `between: 0.0`, they do most of their work on one core, and can take ten times as long.
 
-A long stream keeps about 130 KB, and one of hubs also keeps 4 bytes an edge. `Pieces` keeps up to 5 bytes a node, and a `Network` 9 bytes an edge.
+A long stream keeps about 130 KB, and one of hubs also keeps 4 bytes an edge. `Pieces` keeps up to 5 bytes a node, and a `Network` 9 bytes an edge. Each stream and each network also has its own copy of the model, which takes 4 bytes a community, and 8 bytes for each chance in a matrix.
 
 ## What's proved
 
@@ -115,7 +115,7 @@ Of connecting:
 - `connecting_edges` returns such edges too, if you gave the network's edges to its `Pieces`.
 - An addition stays inside one community, unless its higher node is the first of its own.
 
-No index, sum or conversion in the package can panic.
+No index, sum or conversion in the package can panic. A network that's too large for memory still stops the program.
 
 ### Where the proofs stop
 
@@ -136,4 +136,4 @@ No index, sum or conversion in the package can panic.
 - The expected counts.
 - That generating ends, even on a source that's stuck on one number, and how few random numbers it takes.
 - That real threads and vector instructions give the same answers as a stream that uses neither. test/large.stet tries ten networks of a million nodes, including a matrix and some with many separate pieces.
-- That a program which imports the package can be released (test/importer.sh).
+- That a program which imports the package can be released on a new machine (test/importer.sh, and slow/importers.sh for the examples above). Its first release proves many of the package's claims again, which can take most of a minute.
