@@ -127,10 +127,15 @@ fn merge(edit first: [u8], rest: [u8]) -> List<List<u32>> {
       }
     }
 
-    // The chunk's carries replace none.
-    prove carries[k].is_empty()
+    spec before = carries
+    prove before[k].is_empty()
     carries[k] =
       merge_chunk(edit first.chunk_up_to(k, batch_size), k * batch_size, rest, node_count)
+
+    // The chunk's carries replace none, so they just add to those of the earlier chunks.
+    prove every node in 0..node_count {
+      carried(carries, node) == carried(before, node) + count_in(carries[k], node)
+    }
   })
 
   carries
