@@ -1,21 +1,25 @@
 # Notes
 
 ## Open questions about the spec
-- Does a network with no nodes count as connected? It has no pieces, and "one fewer" would be -1, so connecting it adds nothing.
-- Do a ring's shortcuts replace ring edges, or come on top of them? They come on top, so that the planted neighborhoods stay whole.
-- May a connecting edge go where the link chance is zero, even if the network could be connected another way? The spec forbids only *drawn* edges there, so it may. With `within: 0.0`, additions go inside the communities, so a bipartite network is no longer bipartite once it's connected. And a community's first node may be joined to any earlier community, whatever their chance. Preferring pairs whose chance isn't zero would change the additions that a seed gives.
-- Do chances below about 1e-15 have to be fair to each pair? A jump is worked out from 52 random bits, so counts are still right there, but some pairs are favored. At 1e-18, between two communities of about 2^30 nodes, 69% of edges have an even lower node. Mending that would take a second number for each such edge, and change the networks that those seeds give.
+None.
 
 ## Rules that must always hold
 1. No edge is repeated or joins a node to itself, whatever random numbers I supply.
 2. Communities with a link chance of zero get no drawn edges between them, and a chance of one gives them all.
-3. Connecting a network leaves it in one piece, keeps what was drawn, and adds exactly one fewer edge than there were pieces, each marked as an addition.
+3. Connecting a network leaves it in one piece, keeps what was drawn, repeats no edge, and adds exactly one fewer edge than there were pieces, each marked as an addition.
 4. The truth that I'm given is the truth that was planted: labels, edge kinds and expected counts describe how the edges were really drawn.
-5. The same model and the same random numbers give me the same network.
+5. The same model and the same random numbers give me the same network, streamed or whole.
 6. A sparse network is cheap: I pay for the edges that are there, and not for those that are absent.
+7. Connecting joins a pair whose chance is zero only as often as it has to, whatever random numbers I supply.
 
 ## Other rules that a user would notice
-- A connecting edge goes from a piece's lowest node to a random earlier node of the same community, even if that community's own chance is zero. From a community's first node, it goes to any earlier node.
+- For connecting, any chance above zero counts as allowed, however small, and an empty community is no bridge. Where the chances leave no other way, a pair whose chance is zero is still joined, so connecting never fails.
+- Communities stay sharp. Of the communities that have nodes and whose own chance is above zero, if there are any, fewer additions go from one to another than there are such communities.
+- Additions go to random nodes, and don't pile up on one or form a long path.
+- For hubs, rings, communities with no chance of zero, and communities whose chances between them are all zero, a connecting edge goes from a piece's lowest node to a random earlier node of the same community. From a community's first node, it goes to any earlier node.
+- Connecting a network with no nodes adds nothing.
+- A ring's shortcuts come on top of its neighbor edges.
+- Chances below about 1e-15 needn't be fair to each pair.
 - Expected counts leave out connecting edges.
 - A community may be empty, and communities or a ring may have no nodes. Hubs need `1 <= links < node_count`.
 - A matrix has to be exactly symmetric. Two chances that differ only by rounding, as `c * w[a] * w[b]` and `c * w[b] * w[a]` can, are refused.
