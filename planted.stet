@@ -262,21 +262,23 @@ pub fn Network.connect<S: Source>(edit self, edit source: S) {
 
   firsts = @firsts()
   proof firsts_are_listed(@model.node_count(), @edges, firsts)
-  added = @model.edges_down_from(firsts.last_items(max(firsts.size - 1, 0)), edit source)
-  proof joining_connects(@model.node_count(), @edges, added)
-  proof joining_repeats_nothing(@model.node_count(), @edges, added)
-  prove drawn_of(added).is_empty() and drawn_of(@edges + added) == drawn_of(@edges)
-  @edges.append(added)
+  @model.add_edges_down(firsts.last_items(max(firsts.size - 1, 0)), edit @edges, edit source)
+  spec added = @edges[before.size..]
+  proof joining_connects(@model.node_count(), before, added)
+  proof joining_repeats_nothing(@model.node_count(), before, added)
+  prove drawn_of(added).is_empty() and drawn_of(before + added) == drawn_of(before)
 }
 
-fn Model.edges_down_from<S: Source>(self, nodes: [u32], edit source: S) -> List<Edge> {
+fn Model.add_edges_down<S: Source>(self, nodes: [u32], edit edges: List<Edge>, edit source: S) {
+  spec start = (old edges).size
   proved require every node in nodes { 1 <= node < @node_count() }
-  claim result.size == nodes.size
-  claim every at, edge in result {
+  claim (old edges).is_prefix_of(edges) and edges.size == start + nodes.size
+  claim every at, edge in edges[start..] {
     edge.high == nodes[at] and edge.kind == :added and @stays_home(edge)
   }
 
-  nodes.map(node => @edge_down_from(node, source.bits()))
+  edges.reserve_exact(nodes.size)
+  for node in nodes { edges.push(@edge_down_from(node, source.bits())) }
 }
 
 // Returns the lowest node of each piece, in order.

@@ -1,51 +1,42 @@
 // Finds the pieces of a whole network, on several cores.
 //
-// Threads can't share a `Pieces`, but they can each flood a batch of edges: an edge with one end
+// Threads can't share a `Forest`, but they can each flood a batch of edges: an edge with one end
 // that's known to be in node 0's piece puts its other end there too. After each round of batches
 // they pool the nodes that they've reached, and the few edges that the flood missed go to a
-// `Pieces`.
+// `Forest`.
 
 import ./connectivity { are_firsts, are_within, is_coloring, no_new_firsts }
 import ./edge { Edge, NodeCount }
-import ./pieces { Pieces, firsts_are_right, firsts_are_right_but_for }
+import ./forest { Forest, firsts_are_right_but_for }
 import ./reached { has_bit, has_grown, is_flooded, is_reached, reach }
 import ./spreading { flood_batch }
 
 const shares = 4
 
-// With fewer edges than this in a batch, threads don't pay.
+// With fewer edges than this in a batch, threads don't pay. The first round never uses them.
 const least_batch_size = 1 << 14
+
+// An edge's memory is asked for this many edges before it's linked.
+const prefetch_distance = 24
 
 // Returns the lowest node of each piece, in order.
 pub fn firsts_of(node_count: NodeCount, edges: [Edge]) -> List<u32> {
   proved require are_within(node_count, edges)
   claim are_firsts(node_count, edges, node_count, result)
 
+  if node_count == 0 { return [] }
+
   // Pooling takes time for each node, so a larger network needs larger batches.
-  batch_size = max(node_count / 32, least_batch_size)
-  if edges.size >= shares * batch_size { return flood(node_count, edges, batch_size) }
-
-  var pieces = Pieces.new(node_count)
-  for edge in edges { pieces.add(edge) }
-  proof firsts_are_right(pieces, edges)
-  var firsts = List<u32>()
-  firsts.reserve_exact(pieces.count)
-  for node in 0..node_count {
-    invariant are_firsts(node_count, edges, node, firsts)
-
-    if pieces.is_first(node) { firsts.push(u32(node)) }
-  }
-
-  firsts
+  flood(node_count, edges, max(node_count / 32, least_batch_size))
 }
 
 // `reached` has a bit for each node, and `missed` has edges with neither end reached, oldest first.
 data Share { reached: List<u64>, missed: List<Edge> = [] }
 
-// What's known of the pieces so far: those in `pieces`, the nodes that have been reached, and the
+// What's known of the pieces so far: those in `forest`, the nodes that have been reached, and the
 // edges that the shares have missed.
-type Flood { node_count: NodeCount, pieces: Pieces, reached: List<u64>, all_shares: List<Share> }
-  claim @node_count >= 1 and @pieces.node_count() == @node_count and @all_shares.size == shares
+type Flood { node_count: NodeCount, forest: Forest, reached: List<u64>, all_shares: List<Share> }
+  claim @node_count >= 1 and @forest.node_count() == @node_count and @all_shares.size == shares
   claim @reached.size == @node_count.ceil_div(64)
   claim every share in @all_shares {
     share.reached.size == @reached.size and are_within(@node_count, share.missed)
@@ -67,7 +58,7 @@ fn flood(node_count: NodeCount, edges: [Edge], batch_size: NodeCount) -> List<u3
 
     // A flood would spread too slowly from node 0 alone, and some networks have no large piece.
     if not is_flooding {
-      is_flooding = 8 * add_all(round, edit state.pieces, edit state.reached) > round.size
+      is_flooding = 8 * add_all(round, edit state.forest, edit state.reached) > round.size
       continue
     }
 
@@ -79,7 +70,7 @@ fn flood(node_count: NodeCount, edges: [Edge], batch_size: NodeCount) -> List<u3
   }
 
   state.add_missed(0)
-  firsts_left(edit state.pieces, state.reached, proof_only(edges))
+  firsts_left(edit state.forest, state.reached, proof_only(edges))
 }
 
 fn Flood.new(node_count: NodeCount) -> Flood {
@@ -90,7 +81,7 @@ fn Flood.new(node_count: NodeCount) -> Flood {
   var reached = List.filled(node_count.ceil_div(64), u64(0))
   reach(0, 1, edit reached)
   all_shares = List.filled(shares, Share { reached })
-  Flood { node_count, pieces: Pieces.new(node_count), reached, all_shares }
+  Flood { node_count, forest: Forest.new(node_count), reached, all_shares }
 }
 
 fn Flood.flood_round(edit self, round: [Edge], batch_size: NodeCount) {
@@ -157,82 +148,111 @@ fn Share.flood(edit self, batch: [Edge], reached: [u64], node_count: NodeCount) 
   flood_batch(waiting, edit @reached, edit @missed)
 }
 
-// Gives each share's missed edges to the `Pieces`, but for the newest few.
+// Gives each share's missed edges to the `Forest`, but for the newest few.
 fn Flood.add_missed(edit self, kept: Size) {
   claim @node_count == old @node_count and every share in @all_shares { share.missed.size <= kept }
   claim every colors: List<Int> { @fits(colors) == (old self).fits(colors) }
 
   for k in 0..shares {
-    // Moving an edge from a share to the `Pieces` changes nothing that's known.
+    // Moving an edge from a share to the `Forest` changes nothing that's known.
     invariant every colors: List<Int> { @fits(colors) == (old self).fits(colors) }
 
     edit missed = @all_shares[k].missed
     overdue = max(missed.size - kept, 0)
-    _ = add_all(missed[..overdue], edit @pieces, edit @reached)
+    _ = add_all(missed[..overdue], edit @forest, edit @reached)
     missed.remove_range(0, overdue)
   }
 }
 
 // Returns node 0, and the first node of each piece that the flood hasn't touched.
-fn firsts_left(edit pieces: Pieces, reached: [u64], edges: ProofOnly<[Edge]>) -> List<u32> {
-  spec size = (old pieces).node_count()
-  proved require pieces.node_count() >= 1 and reached.size == pieces.node_count().ceil_div(64)
+fn firsts_left(edit forest: Forest, reached: [u64], edges: ProofOnly<[Edge]>) -> List<u32> {
+  spec size = (old forest).node_count()
+  proved require forest.node_count() >= 1 and reached.size == forest.node_count().ceil_div(64)
   proved require every colors: List<Int> {
-    (pieces.fits(colors) and is_flooded(reached, colors))
-      == is_coloring(pieces.node_count(), edges, colors)
+    (forest.fits(colors) and is_flooded(reached, colors))
+      == is_coloring(forest.node_count(), edges, colors)
   }
 
   claim are_firsts(size, edges, size, result)
 
-  pieces.join_linked_to_main(node => is_reached(reached, node))
-  proof firsts_are_right_but_for(pieces, edges, node => is_reached(reached, node))
+  join_later_nodes(edit forest, reached)
+  proof firsts_are_right_but_for(forest, edges, node => is_reached(reached, node))
   var firsts: List<u32> = [0]
+  firsts.reserve_exact(forest.count + 64)
   for number, word in reached {
     // The list is complete for the nodes of the earlier words.
     invariant are_firsts(size, edges, max(min(number * 64, size), 1), firsts)
 
-    (start, end) = (max(number * 64, 1), min(number * 64 + 64, pieces.node_count()))
+    (start, end) = (max(number * 64, 1), min(number * 64 + 64, forest.node_count()))
     if word == u64.max_value() {
       prove every node in start..end { is_reached(reached, node) }
       proof no_new_firsts(size, edges, start, end, firsts)
       continue
     }
 
+    // Which nodes are first can't be predicted, so each is stored, and only a first one is kept.
+    var found = firsts.size
+    firsts.grow_by(64, 0)
     for node in start..end {
-      invariant are_firsts(size, edges, node, firsts)
+      invariant found + end - node <= firsts.size and are_firsts(size, edges, node, firsts[..found])
 
-      if not is_reached(reached, node) and pieces.is_first(node) { firsts.push(u32(node)) }
+      firsts[found] = u32(node)
+      found += Int(forest.is_first(node) & (not has_bit(word, node % 64)))
     }
+
+    firsts.truncate(found)
   }
 
   firsts
 }
 
+// Joins each node that has been reached to node 0, unless it's the first of its piece.
+fn join_later_nodes(edit forest: Forest, reached: [u64]) {
+  spec size = (old forest).node_count()
+  proved require reached.size == forest.node_count().ceil_div(64)
+  claim forest.node_count() == size and forest.has_joined(node => is_reached(reached, node), size)
+  claim has_same_floods(old forest, forest, reached)
+
+  for number, word in reached {
+    invariant forest.node_count() == size and has_same_floods(old forest, forest, reached)
+    invariant forest.has_joined(node => is_reached(reached, node), number * 64)
+
+    if word == 0 { continue }
+    for node in number * 64..min(number * 64 + 64, forest.node_count()) {
+      invariant forest.node_count() == size and has_same_floods(old forest, forest, reached)
+      invariant forest.has_joined(other => is_reached(reached, other), node)
+
+      if not forest.is_first(node) and is_reached(reached, node) { _ = forest.link(0, u32(node)) }
+    }
+  }
+}
+
 // Returns how many of the edges were found to be in node 0's piece.
-fn add_all(edges: [Edge], edit pieces: Pieces, edit reached: [u64]) -> Int {
-  spec size = (old pieces).node_count()
-  proved require are_within(pieces.node_count(), edges) and pieces.node_count() <= 64 * reached.size
-  claim pieces.node_count() == size and 0 <= result <= edges.size
+fn add_all(edges: [Edge], edit forest: Forest, edit reached: [u64]) -> Int {
+  spec size = (old forest).node_count()
+  proved require are_within(forest.node_count(), edges) and forest.node_count() <= 64 * reached.size
+  claim forest.node_count() == size and 0 <= result <= edges.size
   claim every colors: List<Int> {
-    (pieces.fits(colors) and is_flooded(reached, colors))
-      == ((old pieces).fits(colors)
+    (forest.fits(colors) and is_flooded(reached, colors))
+      == ((old forest).fits(colors)
         and is_flooded(old reached, colors)
         and is_coloring(size, edges, colors))
   }
 
+  var found = 0
   for at, edge in edges {
-    invariant pieces.node_count() == size and every colors: List<Int> {
-      pieces.fits(colors) == ((old pieces).fits(colors) and is_coloring(size, edges[..at], colors))
+    invariant forest.node_count() == size and every colors: List<Int> {
+      (forest.fits(colors) and is_flooded(reached, colors))
+        == ((old forest).fits(colors)
+          and is_flooded(old reached, colors)
+          and is_coloring(size, edges[..at], colors))
     }
 
-    pieces.add(edge)
-  }
-
-  var found = 0
-  for edge in edges {
-    is_main = pieces.is_known_to_be_main(edge.high)
-    reach(edge.high, u64(is_main), edit reached)
-    found += Int(is_main)
+    if edges.get(at + prefetch_distance) is some(later) { forest.prefetch(later) }
+    if forest.link(edge.low, edge.high) == 0 {
+      reach(edge.high, 1, edit reached)
+      found += 1
+    }
   }
 
   found
@@ -276,9 +296,16 @@ inline fn pool_chunk(all_shares: [Share], start: Size, edit words: [u64]) {
 // The proof follows the colorings that fit what's known, which stay just those of the edges so far.
 
 spec fn Flood.fits(self, colors: [Int]) -> Bool {
-  @pieces.fits(colors)
+  @forest.fits(colors)
     and is_flooded(@reached, colors)
     and every share in @all_shares { is_coloring(@node_count, share.missed, colors) }
+}
+
+// Whether the two forests make the same pieces, once the nodes that were reached are joined.
+spec fn has_same_floods(before: Forest, after: Forest, reached: [u64]) -> Bool {
+  every colors: List<Int> {
+    if is_flooded(reached, colors) { after.fits(colors) == before.fits(colors) }
+  }
 }
 
 // Whether the share now knows just what it had missed, the batch, and the nodes that were reached.

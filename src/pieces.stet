@@ -135,22 +135,6 @@ pub fn Pieces.is_first(self, node: Size) -> Bool {
   }
 }
 
-internal fn Pieces.is_known_to_be_main(self, node: Size) -> Bool {
-  require node < @node_count()
-  claim if result { @is_main(node) }
-
-  @standings[node] == :main
-}
-
-// Joins each node that has an edge and passes the test to node 0.
-internal fn Pieces.join_linked_to_main(edit self, test: fn(Size) -> Bool) {
-  claim @node_count() == (old self).node_count() and @has_joined(old self, test, @node_count())
-
-  for node in 1..@node_count() {
-    if @standings[node] == :linked and test(node) { @link(0, u32(node)) }
-  }
-}
-
 // This halves the path that it follows, so that later searches are short.
 inline fn first_of_piece(standings: [Standing], edit parents: [u32], start: u32) -> u32 {
   proved require is_forest(standings, parents) and start < parents.size
@@ -187,31 +171,6 @@ pub spec fn Pieces.fits(self, colors: [Int]) -> Bool { follows(colors, @standing
 // Whether these are the pieces that the edges make.
 pub spec fn Pieces.describes(self, edges: [Edge]) -> Bool {
   every colors: List<Int> { @fits(colors) == is_coloring(@node_count(), edges, colors) }
-}
-
-// Whether this node is in node 0's piece.
-pub spec fn Pieces.is_main(self, node: Int) -> Bool {
-  0 <= node < @node_count() and every colors: List<Int> {
-    if @fits(colors) { colors[node] == colors[0] }
-  }
-}
-
-// Whether the nodes that pass the test all have node 0's color.
-pub spec fn are_like_node_0(colors: [Int], test: fn(Size) -> Bool) -> Bool {
-  every node in 0..min(colors.size, max_nodes) {
-    if test(node) { colors[node] == colors[0] }
-  }
-}
-
-// Whether each node below `end` that passes the test is alone or in node 0's piece, and nothing
-// else has been joined since `before`.
-pub spec fn Pieces.has_joined(self, before: Pieces, test: fn(Size) -> Bool, end: Int) -> Bool {
-  (every node in 0..min(end, @node_count()) {
-    not test(node) or @standings[node] == :alone or @is_main(node)
-  })
-    and every colors: List<Int> {
-      if are_like_node_0(colors, test) { @fits(colors) == before.fits(colors) }
-    }
 }
 
 // The number of pieces that have a node below `end`.
@@ -322,34 +281,4 @@ pub proof fn firsts_are_right(pieces: Pieces, edges: [Edge]) {
   prove every node in 0..size {
     pieces.is_first(node) or share_a_piece(size, edges, pieces.parents[node], node)
   }
-}
-
-// Like `firsts_are_right`, where the nodes that pass the test are also known to be in node 0's
-// piece.
-pub proof fn firsts_are_right_but_for(pieces: Pieces, edges: [Edge], test: fn(Size) -> Bool) {
-  spec size = pieces.node_count()
-
-  require pieces.has_joined(pieces, test, size)
-  require every colors: List<Int> {
-    (pieces.fits(colors) and are_like_node_0(colors, test)) == is_coloring(size, edges, colors)
-  }
-
-  claim every node in 1..size {
-    (not test(node) and pieces.is_first(node)) == is_first_in_piece(size, edges, node)
-  }
-
-  roots = range_list(0, size).map(node => root(pieces.standings, pieces.parents, node))
-  prove pieces.fits(roots)
-  colors = range_list(0, size).map(node => if test(node) { 0 } else { roots[node] })
-  prove every node in 0..size {
-    pieces.standings[node] == :alone or colors[node] == roots[node]
-  }
-
-  prove pieces.fits(colors) and are_like_node_0(colors, test)
-  prove is_coloring(size, edges, colors)
-  prove every node in 0..size {
-    pieces.is_first(node) or share_a_piece(size, edges, pieces.parents[node], node)
-  }
-
-  prove every node in 0..size { not test(node) or share_a_piece(size, edges, 0, node) }
 }

@@ -1,6 +1,6 @@
 // The nodes that a flood has reached, with a bit for each.
 
-import ./pieces { are_like_node_0 }
+import ./forest { are_like_node_0 }
 
 // Reaches the node if `bit` is 1.
 pub inline fn reach(node: u32, bit: u64, edit reached: [u64]) {

@@ -1,0 +1,224 @@
+// The pieces of a network, as a tree for each (union-find).
+//
+// A `Pieces` is quicker while nearly all the nodes are in node 0's piece. This is quicker
+// otherwise, since it has one list to look in and few branches to mispredict.
+
+import parallel
+import ./connectivity { is_coloring, is_first_in_piece, share_a_piece }
+import ./edge { Edge, NodeCount, max_nodes }
+
+// With fewer nodes than this, threads don't pay.
+const least_parallel_nodes = 1 << 18
+
+// Each node points to an earlier one in its piece, except for a piece's first node, which points to
+// itself.
+pub type Forest { parents: List<u32>, pub readonly count: Size } where parents.size <= max_nodes
+  claim points_back(@parents)
+  claim @count == firsts_below(@parents, @parents.size)
+
+// Starts with no edges, so that each node is a piece.
+pub fn Forest.new(node_count: NodeCount) -> Forest {
+  claim result.node_count() == node_count
+  claim every colors: List<Int> { result.fits(colors) == (colors.size == node_count) }
+
+  parents = if node_count < least_parallel_nodes {
+    List.filled_by(node_count, node => u32(node))
+  } else {
+    parallel.filled_by(node_count, node => u32(node))
+  }
+
+  Forest { parents, count: node_count }
+}
+
+pub fn Forest.node_count(self) -> Size { @parents.size }
+
+// Whether this node has the lowest number in its piece.
+pub inline fn Forest.is_first(self, node: Size) -> Bool {
+  require node < @node_count()
+
+  @parents[node] == node
+}
+
+// Asks for the memory that linking this edge's ends will read.
+pub inline fn Forest.prefetch(self, edge: Edge) {
+  @parents.prefetch(edge.low)
+  @parents.prefetch(edge.high)
+}
+
+// Puts two nodes in one piece. Returns an early node of that piece, which is usually its first.
+pub inline fn Forest.link(edit self, a: u32, b: u32) -> u32 {
+  require a < @node_count(), b < @node_count()
+  claim @node_count() == (old self).node_count() and result <= min(a, b)
+  claim every colors: List<Int> {
+    if @fits(colors) { colors[result] == colors[a] }
+  }
+
+  claim every node in 0..@node_count() { (old self).is_first(node) or not @is_first(node) }
+  claim every colors: List<Int> {
+    every node in 0..@node_count() {
+      if @fits(colors) and @is_first(node) != (old self).is_first(node) {
+        colors[node] == colors[a]
+      }
+    }
+  }
+
+  claim every colors: List<Int> {
+    @fits(colors) == ((old self).fits(colors) and colors[a] == colors[b])
+  }
+
+  if @parents[a] == @parents[b] { return @parents[a] }
+  (first, were_apart) = join(edit @parents, a, b)
+  @count -= Int(were_apart)
+  first
+}
+
+// Returns the first node of the joined piece, and whether the nodes were in different pieces.
+inline fn join(edit parents: [u32], a: u32, b: u32) -> (u32, Bool) {
+  proved require points_back(parents) and a < parents.size and b < parents.size
+  claim points_back(parents) and result.0 <= min(a, b)
+  claim every node, parent in parents {
+    (parent == node) == ((old parents)[node] == node) or parent == result.0 < node
+  }
+
+  claim firsts_below(parents, parents.size)
+    == firsts_below(old parents, parents.size) - Int(result.1)
+  claim every colors: List<Int> {
+    follows(colors, parents) == (follows(colors, old parents) and colors[a] == colors[b])
+  }
+
+  claim every colors: List<Int> {
+    if follows(colors, parents) { colors[result.0] == colors[a] }
+  }
+
+  one = first_of_piece(edit parents, a)
+  other = first_of_piece(edit parents, b)
+  proof same_firsts(old parents, parents, parents.size)
+  spec before = parents
+  first = min(one, other)
+  parents[max(one, other)] = first
+  proof if one != other {
+    one_fewer_first(before, parents, max(one, other), parents.size)
+  }
+
+  (first, one != other)
+}
+
+// This halves the path that it follows, so that later searches are short.
+inline fn first_of_piece(edit parents: [u32], start: u32) -> u32 {
+  proved require points_back(parents) and start < parents.size
+  claim is_shortened(old parents, parents)
+  claim result <= start and parents[result] == result
+  claim every colors: List<Int> {
+    if follows(colors, parents) { colors[result] == colors[start] }
+  }
+
+  // Two steps are nearly always enough, and taking them untested makes the loop predictable.
+  var node = parents[parents[start]]
+  while parents[node] != node {
+    // Halving changes no piece.
+    invariant node <= start and is_shortened(old parents, parents)
+    decreases node
+
+    grandparent = parents[parents[node]]
+    parents[node] = grandparent
+    node = grandparent
+  }
+
+  parents[start] = node
+  node
+}
+
+// Whether each piece has a single color.
+pub spec fn Forest.fits(self, colors: [Int]) -> Bool { follows(colors, @parents) }
+
+// Whether the nodes that pass the test all have node 0's color.
+pub spec fn are_like_node_0(colors: [Int], test: fn(Size) -> Bool) -> Bool {
+  every node in 0..min(colors.size, max_nodes) {
+    if test(node) { colors[node] == colors[0] }
+  }
+}
+
+// Whether each node below `end` that passes the test is the first of its piece, or is in node 0's.
+pub spec fn Forest.has_joined(self, test: fn(Size) -> Bool, end: Int) -> Bool {
+  every colors: List<Int> {
+    every node in 0..min(end, @node_count()) {
+      if @fits(colors) and test(node) and not @is_first(node) { colors[node] == colors[0] }
+    }
+  }
+}
+
+spec fn points_back(parents: [u32]) -> Bool {
+  every node, parent in parents { parent <= node }
+}
+
+spec fn firsts_below(parents: [u32], end: Int) -> Int {
+  require 0 <= end <= parents.size
+
+  range_list(0, end).count(node => parents[node] == node)
+}
+
+proof fn same_firsts(before: [u32], after: [u32], end: Int) {
+  require before.size == after.size, 0 <= end <= after.size
+  require every node in 0..end { (after[node] == node) == (before[node] == node) }
+  claim firsts_below(after, end) == firsts_below(before, end)
+}
+
+proof fn one_fewer_first(before: [u32], after: [u32], joined: Int, end: Int) {
+  require before.size == after.size, 0 <= joined < after.size, 0 <= end <= after.size
+  require before[joined] == joined
+  require every node, parent in after {
+    (parent == node) == (node != joined and before[node] == node)
+  }
+
+  claim firsts_below(after, end) == firsts_below(before, end) - if joined < end { 1 } else { 0 }
+
+  if end > 0 { one_fewer_first(before, after, joined, end - 1) }
+}
+
+spec fn follows(colors: [Int], parents: [u32]) -> Bool {
+  colors.size == parents.size
+    and every node, parent in parents { parent < colors.size and colors[parent] == colors[node] }
+}
+
+// Whether the two have the same pieces, with the same first nodes.
+spec fn is_shortened(before: [u32], after: [u32]) -> Bool {
+  after.size == before.size
+    and points_back(after)
+    and (every node, parent in after { (parent == node) == (before[node] == node) })
+    and every colors: List<Int> { follows(colors, after) == follows(colors, before) }
+}
+
+spec fn root(parents: [u32], node: Int) -> Int {
+  require points_back(parents), 0 <= node < parents.size
+  claim 0 <= result <= node and parents[result] == result
+  decreases node
+
+  if parents[node] == node { node } else { root(parents, parents[node]) }
+}
+
+// Says which nodes are first, if the edges make the forest's pieces and also put the nodes that
+// pass the test in node 0's.
+pub proof fn firsts_are_right_but_for(forest: Forest, edges: [Edge], test: fn(Size) -> Bool) {
+  spec size = forest.node_count()
+
+  require forest.has_joined(test, size)
+  require every colors: List<Int> {
+    (forest.fits(colors) and are_like_node_0(colors, test)) == is_coloring(size, edges, colors)
+  }
+
+  claim every node in 1..size {
+    (not test(node) and forest.is_first(node)) == is_first_in_piece(size, edges, node)
+  }
+
+  // Coloring each node by the first of its piece tells all the pieces apart.
+  roots = range_list(0, size).map(node => root(forest.parents, node))
+  prove forest.fits(roots)
+  colors = range_list(0, size).map(node => if test(roots[node]) { 0 } else { roots[node] })
+  prove forest.fits(colors) and are_like_node_0(colors, test)
+  prove is_coloring(size, edges, colors)
+  prove every node in 0..size {
+    forest.is_first(node) or share_a_piece(size, edges, forest.parents[node], node)
+  }
+
+  prove every node in 0..size { not test(node) or share_a_piece(size, edges, 0, node) }
+}
