@@ -25,10 +25,25 @@ pub fn firsts_of(node_count: NodeCount, edges: [Edge]) -> List<u32> {
   claim are_firsts(node_count, edges, node_count, result)
 
   if node_count == 0 { return [] }
-
-  // Pooling takes time for each node, so a larger network needs larger batches.
-  flood(node_count, edges, max(node_count / 32, least_batch_size))
+  var state = flood(node_count, edges, batch_size_for(node_count))
+  firsts_left(edit state.forest, state.reached, proof_only(edges))
 }
+
+// Returns the pieces themselves, which takes a little longer.
+pub fn forest_of(node_count: NodeCount, edges: [Edge]) -> Forest {
+  proved require are_within(node_count, edges)
+  claim result.node_count() == node_count
+  claim every colors: List<Int> {
+    result.fits(colors) == is_coloring(node_count, edges, colors)
+  }
+
+  if node_count == 0 { return Forest.new(0) }
+  Flood { forest, reached, .. } = flood(node_count, edges, batch_size_for(node_count))
+  with_all_joined(forest, reached)
+}
+
+// Pooling takes time for each node, so a larger network needs larger batches.
+fn batch_size_for(node_count: NodeCount) -> NodeCount { max(node_count / 32, least_batch_size) }
 
 // `reached` has a bit for each node, and `missed` has edges with neither end reached, oldest first.
 data Share { reached: List<u64>, missed: List<Edge> = [] }
@@ -42,10 +57,14 @@ type Flood { node_count: NodeCount, forest: Forest, reached: List<u64>, all_shar
     share.reached.size == @reached.size and are_within(@node_count, share.missed)
   }
 
-fn flood(node_count: NodeCount, edges: [Edge], batch_size: NodeCount) -> List<u32> {
+// Goes through all the edges, and leaves none missed.
+fn flood(node_count: NodeCount, edges: [Edge], batch_size: NodeCount) -> Flood {
   require node_count >= 1, batch_size >= 1
   proved require are_within(node_count, edges)
-  claim are_firsts(node_count, edges, node_count, result)
+  claim result.node_count == node_count and every colors: List<Int> {
+    (result.forest.fits(colors) and is_flooded(result.reached, colors))
+      == is_coloring(node_count, edges, colors)
+  }
 
   var state = Flood(node_count), is_flooding = false, done: Size = 0
   while done < edges.size {
@@ -70,7 +89,7 @@ fn flood(node_count: NodeCount, edges: [Edge], batch_size: NodeCount) -> List<u3
   }
 
   state.add_missed(0)
-  firsts_left(edit state.forest, state.reached, proof_only(edges))
+  state
 }
 
 fn Flood.new(node_count: NodeCount) -> Flood {
@@ -225,6 +244,20 @@ fn join_later_nodes(edit forest: Forest, reached: [u64]) {
       if not forest.is_first(node) and is_reached(reached, node) { _ = forest.link(0, u32(node)) }
     }
   }
+}
+
+// Joins each node that has been reached to node 0.
+fn with_all_joined(take forest: Forest, reached: [u64]) -> Forest {
+  spec size = (old forest).node_count()
+  claim result.node_count() == size and every colors: List<Int> {
+    result.fits(colors) == ((old forest).fits(colors) and is_flooded(reached, colors))
+  }
+
+  for node in 0..forest.node_count() {
+    if is_reached(reached, node) { _ = forest.link(0, u32(node)) }
+  }
+
+  forest
 }
 
 // Returns how many of the edges were found to be in node 0's piece.

@@ -1,4 +1,5 @@
 import sim
+import ./pieces { Pieces }
 import ../tests/plain
 
 test "a flood finds the plain pieces, whatever the batches" (size: u8, edge_count: u16) {
@@ -9,7 +10,24 @@ test "a flood finds the plain pieces, whatever the batches" (size: u8, edge_coun
   })
 
   for batch_size in [1, 3, 20, 70, 300] {
-    firsts = flood(node_count, edges, batch_size)
-    expect firsts.map(node => Int(node)) == plain.firsts(node_count, edges)
+    expected = plain.firsts(node_count, edges)
+    var state = flood(node_count, edges, batch_size)
+    expect_pieces(with_all_joined(state.forest, state.reached), edges, expected)
+
+    firsts = firsts_left(edit state.forest, state.reached, proof_only(edges[..]))
+    expect firsts.map(node => Int(node)) == expected
   }
+
+  var pieces = Pieces.new(node_count)
+  for edge in edges { pieces.add(edge) }
+  expect_pieces(pieces.forest(), edges, plain.firsts(node_count, edges))
+}
+
+fn expect_pieces(take forest: Forest, edges: [Edge], firsts: [Int]) {
+  nodes = List.filled_by(forest.node_count(), node => node)
+  expect nodes.filter(node => forest.is_first(node)) == firsts
+
+  // No edge joins two of its pieces.
+  for edge in edges { _ = forest.link(edge.low, edge.high) }
+  expect forest.count == firsts.size
 }

@@ -30,6 +30,24 @@ pub fn Forest.new(node_count: NodeCount) -> Forest {
   Forest { parents, count: node_count }
 }
 
+// Makes the trees in which each node has this parent.
+pub fn Forest.of(take parents: List<u32>) -> Forest {
+  require parents.size <= max_nodes
+  proved require points_back(parents)
+  claim result.node_count() == (old parents).size
+    and result.count == firsts_below(old parents, result.node_count())
+  claim every colors: List<Int> { result.fits(colors) == follows(colors, old parents) }
+
+  var count: Size = 0
+  for node, parent in parents {
+    invariant count == firsts_below(parents, node)
+
+    count += Int(parent == node)
+  }
+
+  Forest { parents, count }
+}
+
 pub fn Forest.node_count(self) -> Size { @parents.size }
 
 // Whether this node has the lowest number in its piece.
@@ -147,11 +165,11 @@ pub spec fn Forest.has_joined(self, test: fn(Size) -> Bool, end: Int) -> Bool {
   }
 }
 
-spec fn points_back(parents: [u32]) -> Bool {
+pub spec fn points_back(parents: [u32]) -> Bool {
   every node, parent in parents { parent <= node }
 }
 
-spec fn firsts_below(parents: [u32], end: Int) -> Int {
+pub spec fn firsts_below(parents: [u32], end: Int) -> Int {
   require 0 <= end <= parents.size
 
   range_list(0, end).count(node => parents[node] == node)
@@ -175,7 +193,7 @@ proof fn one_fewer_first(before: [u32], after: [u32], joined: Int, end: Int) {
   if end > 0 { one_fewer_first(before, after, joined, end - 1) }
 }
 
-spec fn follows(colors: [Int], parents: [u32]) -> Bool {
+pub spec fn follows(colors: [Int], parents: [u32]) -> Bool {
   colors.size == parents.size
     and every node, parent in parents { parent < colors.size and colors[parent] == colors[node] }
 }

@@ -5,6 +5,7 @@
 
 import ./connectivity { is_coloring, is_first_in_piece, number_of_pieces, share_a_piece }
 import ./edge { Edge, NodeCount, max_nodes }
+import ./forest { Forest }
 
 // `main` is node 0's piece. A node that's `linked` has an edge, and may or may not be in it.
 type Standing = alone | main | linked
@@ -133,6 +134,21 @@ pub fn Pieces.is_first(self, node: Size) -> Bool {
     :main => node == 0
     :linked => @parents[node] == node
   }
+}
+
+// Returns the same pieces as a `Forest`.
+internal fn Pieces.forest(self) -> Forest {
+  claim result.node_count() == @node_count() and result.count == @count
+  claim every colors: List<Int> { result.fits(colors) == @fits(colors) }
+
+  Forest.of(List.filled_by(@node_count(), node => @parent_of(node)))
+}
+
+// Returns an earlier node of this one's piece, or the node itself if there's none.
+internal inline fn Pieces.parent_of(self, node: Size) -> u32 {
+  require node < @node_count()
+
+  if @standings[node] == :alone { u32(node) } else { @parents[node] }
 }
 
 // This halves the path that it follows, so that later searches are short.
