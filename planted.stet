@@ -8,6 +8,7 @@ pub module
 
 must only panic explicitly
 
+import ./src/additions { additions_for }
 import ./src/bulk { draw_in_bulk, least_bulk_edges }
 import ./src/communities as community_model { Communities }
 import ./src/connectivity {
@@ -16,10 +17,10 @@ import ./src/connectivity {
 }
 import ./src/degrees { degrees_of }
 import ./src/edge as edge_types { degree_in, has_edge, has_no_repeats }
-import ./src/flood { firsts_of }
+import ./src/flood { firsts_of, forest_of }
 import ./src/hubs as hub_model { Hubs }
 import ./src/lookahead { Lookahead }
-import ./src/pieces as piece_types
+import ./src/pieces as piece_types { as_forest }
 import ./src/problem
 import ./src/ring as ring_model { Ring }
 import ./src/source as sources { below }
@@ -153,9 +154,7 @@ pub inline fn Stream.next<S: Source>(edit self, edit source: S) -> Edge? {
 
 // Returns the edges that join these pieces into one, each of the kind `added`. To connect a
 // streamed network, give each of its edges to a `Pieces`, and call this at the end.
-//
-// Each piece but node 0's gets an edge from its first node to a random earlier one, which has to be
-// in another piece. Joining them all to one node, or in a row, would plant a hub or a long path.
+// As few of them as can be join a pair of communities whose chance is zero.
 pub fn Model.connecting_edges<S: Source>(self, pieces: Pieces, edit source: S) -> List<Edge> {
   require pieces.node_count() == @node_count()
   claim every edge in result { edge.high < @node_count() and edge.kind == :added }
@@ -165,6 +164,10 @@ pub fn Model.connecting_edges<S: Source>(self, pieces: Pieces, edit source: S) -
 
   var edges = List<Edge>()
   if pieces.count <= 1 { return edges }
+  if @shape is :communities(model) and model.has_chance_of_zero() and model.has_chance_between() {
+    return additions_for(model, as_forest(pieces), edit source)
+  }
+
   edges.reserve_exact(pieces.count - 1)
   for node in 1..@node_count() {
     invariant edges.size == pieces.count_below(node) - 1
@@ -175,7 +178,9 @@ pub fn Model.connecting_edges<S: Source>(self, pieces: Pieces, edit source: S) -
   edges
 }
 
-// Stays in the node's own community if it can, so as not to blur the communities.
+// Returns an edge from a piece's first node to a random earlier one, which has to be in another
+// piece. Joining them all to one node, or in a row, would plant a hub or a long path. It stays in
+// the node's own community if it can, so as not to blur the communities.
 fn Model.edge_down_from(self, node: Int, bits: u64) -> Edge {
   proved require 1 <= node < @node_count()
   claim result.high == node and result.kind == :added and @stays_home(result)
@@ -259,6 +264,13 @@ pub fn Network.connect<S: Source>(edit self, edit source: S) {
   claim before.is_prefix_of(@edges) and every edge in @edges[before.size..] { edge.kind == :added }
   claim @edges.size - before.size == max(number_of_pieces(@model.node_count(), before) - 1, 0)
   claim every edge in @edges[before.size..] { @model.stays_home(edge) }
+
+  if @model.shape is :communities(model)
+      and model.has_chance_of_zero()
+      and model.has_chance_between() {
+    @edges.append(additions_for(model, forest_of(model.node_count(), @edges), edit source))
+    return
+  }
 
   firsts = @firsts()
   proof firsts_are_listed(@model.node_count(), @edges, firsts)

@@ -113,6 +113,33 @@ fn Communities.chance(self, a: Size, b: Size) -> Chance {
   }
 }
 
+pub fn Communities.may_link(self, a: Size, b: Size) -> Bool {
+  require a < @count(), b < @count()
+
+  @chance(a, b) != 0.0
+}
+
+pub fn Communities.has_chance_of_zero(self) -> Bool {
+  match @chances {
+    :uniform(uniform) => uniform.within == 0.0 or uniform.between == 0.0
+    :matrix(matrix) => matrix.any(row => row.any(chance => chance == 0.0))
+  }
+}
+
+// Whether any chance between two different communities is above zero.
+pub fn Communities.has_chance_between(self) -> Bool {
+  match @chances {
+    :uniform(uniform) => uniform.between != 0.0
+    :matrix(matrix) => {
+      for a, row in matrix {
+        if row[..a].any(chance => chance != 0.0) { return true }
+      }
+
+      false
+    }
+  }
+}
+
 // The expected number of edges with one end in a and the other in b, which may be the same.
 pub fn Communities.expected_edges(self, a: Size, b: Size) -> F64 {
   require a < @count(), b < @count()

@@ -1,5 +1,5 @@
 import sim
-import ./pieces { Pieces }
+import ./pieces { Pieces, as_forest }
 import ../tests/plain
 
 test "a flood finds the plain pieces, whatever the batches" (size: u8, edge_count: u16) {
@@ -20,7 +20,7 @@ test "a flood finds the plain pieces, whatever the batches" (size: u8, edge_coun
 
   var pieces = Pieces.new(node_count)
   for edge in edges { pieces.add(edge) }
-  expect_pieces(pieces.forest(), edges, plain.firsts(node_count, edges))
+  expect_pieces(as_forest(pieces), edges, plain.firsts(node_count, edges))
 }
 
 fn expect_pieces(take forest: Forest, edges: [Edge], firsts: [Int]) {

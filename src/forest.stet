@@ -6,6 +6,7 @@
 import parallel
 import ./connectivity { is_coloring, is_first_in_piece, share_a_piece }
 import ./edge { Edge, NodeCount, max_nodes }
+import ./pairs { Span }
 
 // With fewer nodes than this, threads don't pay.
 const least_parallel_nodes = 1 << 18
@@ -119,6 +120,16 @@ inline fn join(edit parents: [u32], a: u32, b: u32) -> (u32, Bool) {
   }
 
   (first, one != other)
+}
+
+// Returns the first of these nodes that isn't in the anchor's piece, or else their end.
+pub inline fn Forest.first_apart(edit self, nodes: Span, anchor: u32) -> NodeCount {
+  first = first_of_piece(edit @parents, anchor)
+  for node in nodes.start..nodes.end {
+    if @parents[node] != first and first_of_piece(edit @parents, u32(node)) != first { return node }
+  }
+
+  nodes.end
 }
 
 // This halves the path that it follows, so that later searches are short.

@@ -136,12 +136,12 @@ pub fn Pieces.is_first(self, node: Size) -> Bool {
   }
 }
 
-// Returns the same pieces as a `Forest`.
-internal fn Pieces.forest(self) -> Forest {
-  claim result.node_count() == @node_count() and result.count == @count
-  claim every colors: List<Int> { result.fits(colors) == @fits(colors) }
+// Returns the same pieces as a `Forest`. It isn't a method, since the package's users would see it.
+pub fn as_forest(pieces: Pieces) -> Forest {
+  claim result.node_count() == pieces.node_count() and result.count == pieces.count
+  claim every colors: List<Int> { result.fits(colors) == pieces.fits(colors) }
 
-  Forest.of(List.filled_by(@node_count(), node => @parent_of(node)))
+  Forest.of(List.filled_by(pieces.node_count(), node => pieces.parent_of(node)))
 }
 
 // Returns an earlier node of this one's piece, or the node itself if there's none.

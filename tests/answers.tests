@@ -1,18 +1,20 @@
 // Compares everything that the package returns, and the numbers that it uses, with the plain
 // version in plain.tests.
 
-import planted { Model, Pieces, Source }
+import planted { Edge, Pieces, Source }
 import random
 import sim
-import ./helpers { Counting, Repeating }
+import ./helpers { Counting, Repeating, expect_good_additions, model_of }
 import ./plain { Caller, Recipe }
 
-fn model_of(recipe: Recipe) -> Model {
-  match recipe {
-    :two_chances(sizes, within, between) => planted.communities(sizes, within, between)
-    :matrix(sizes, chances) => planted.communities_by_matrix(sizes, chances)
-    :hubs(node_count, links) => planted.hubs(node_count, links)
-    :ring(node_count, reach, chance) => planted.ring(node_count, reach, chance)
+// Where the plain version's additions might join a chance of zero for no reason, it only says how
+// many numbers they take.
+fn expect_same_additions<S: Source>(recipe: Recipe, edges: [Edge], added: [Edge], edit source: S) {
+  expected = plain.connecting_edges(recipe, edges, edit source)
+  if plain.has_plain_additions(recipe) {
+    expect added == expected
+  } else {
+    expect_good_additions(recipe, edges, added)
   }
 }
 
@@ -30,8 +32,8 @@ fn expect_same_stream<S: Source + Copy>(recipe: Recipe, start: S, period: Int = 
 
   expect caller == expected and stream.next(edit source) is none
   expect pieces.count == plain.firsts(model.node_count(), expected.edges).size
-  expect model.connecting_edges(pieces, edit source)
-    == plain.connecting_edges(recipe, expected.edges, edit plain_source)
+  added = model.connecting_edges(pieces, edit source)
+  expect_same_additions(recipe, expected.edges, added, edit plain_source)
   expect source.bits() == plain_source.bits()
 }
 
@@ -44,10 +46,11 @@ fn expect_same_network<S: Source + Copy>(recipe: Recipe, start: S) {
   expect network.edges == expected.edges
   expect network.degrees() == plain.degrees(model.node_count(), expected.edges)
 
-  added = plain.connecting_edges(recipe, expected.edges, edit plain_source)
-  expect network.piece_count() == if model.node_count() == 0 { 0 } else { added.size + 1 }
+  expect network.piece_count() == plain.firsts(model.node_count(), expected.edges).size
   network.connect(edit source)
-  expect network.edges == expected.edges + added
+  drawn = expected.edges
+  expect network.edges[..drawn.size] == drawn
+  expect_same_additions(recipe, drawn, network.edges[drawn.size..], edit plain_source)
   expect network.degrees() == plain.degrees(model.node_count(), network.edges)
   expect model.labels().map(label => Int(label)) == plain.labels(recipe)
   expect source.bits() == plain_source.bits()

@@ -2,7 +2,7 @@
 
 import planted { Edge, Model, Source }
 import random
-import ./plain
+import ./plain { Recipe }
 
 // Supplies the given numbers over and over, however far from random they are. With none, it
 // supplies zeros.
@@ -62,4 +62,28 @@ pub fn near_a_change_of_gap(bits: u64, chance: F64) -> List<u64> {
   }
 
   numbers
+}
+
+pub fn model_of(recipe: Recipe) -> Model {
+  match recipe {
+    :two_chances(sizes, within, between) => planted.communities(sizes, within, between)
+    :matrix(sizes, chances) => planted.communities_by_matrix(sizes, chances)
+    :hubs(node_count, links) => planted.hubs(node_count, links)
+    :ring(node_count, reach, chance) => planted.ring(node_count, reach, chance)
+  }
+}
+
+// Checks the rules for connecting a network of communities that has these edges.
+pub fn expect_good_additions(recipe: Recipe, edges: [Edge], added: [Edge]) {
+  labels = plain.labels(recipe)
+  expect added.size == max(plain.firsts(labels.size, edges).size - 1, 0)
+  expect plain.firsts(labels.size, edges + added).size <= 1
+  expect added.all(edge => edge.kind == :added) and is_simple(labels.size, edges + added)
+
+  ends = added.map(edge => (labels[edge.low], labels[edge.high]))
+  expect ends.count(((a, b)) => plain.chance_of(recipe, a, b) == 0.0)
+    == plain.fewest_zero_pairs(recipe, edges)
+
+  sharp = Set.of(labels.filter(label => plain.chance_of(recipe, label, label) != 0.0))
+  expect ends.count(((a, b)) => a != b and sharp.has(a) and sharp.has(b)) < max(sharp.size, 1)
 }

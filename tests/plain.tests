@@ -169,6 +169,50 @@ fn root(edit parents: [Int], start: Int) -> Int {
   node
 }
 
+// The chance of a link between two communities, or inside one. Hubs and rings have no such chance.
+pub fn chance_of(recipe: Recipe, a: Int, b: Int) -> F64? {
+  match recipe {
+    :two_chances(_, within, between) => if a == b { within } else { between }
+    :matrix(_, chances) => chances[a][b]
+    :hubs(_, _) | :ring(_, _, _) => none
+  }
+}
+
+// The fewest pairs of chance zero that could connect these edges' pieces: as many as it would still
+// take if every other pair were linked.
+pub fn fewest_zero_pairs(recipe: Recipe, edges: [Edge]) -> Int {
+  community = labels(recipe)
+  var linked = copy edges
+  for high in 0..community.size {
+    for low in 0..high {
+      if chance_of(recipe, community[low], community[high]) != 0.0 {
+        linked.push(Edge { low: u32(low), high: u32(high), kind: :added })
+      }
+    }
+  }
+
+  max(firsts(community.size, linked).size - 1, 0)
+}
+
+// Whether a model has to get just the additions that `connecting_edges` gives. It does unless it
+// has both a chance of zero and a chance above zero between two communities.
+pub fn has_plain_additions(recipe: Recipe) -> Bool {
+  match recipe {
+    :two_chances(sizes, within, between) => within != 0.0 or between == 0.0 or sizes.size < 2
+    :matrix(_, chances) => {
+      var has_zero = false, has_link = false
+      for a, row in chances {
+        for b, chance in row {
+          if chance == 0.0 { has_zero = true } else if a != b { has_link = true }
+        }
+      }
+
+      not (has_zero and has_link)
+    }
+    :hubs(_, _) | :ring(_, _, _) => true
+  }
+}
+
 pub fn connecting_edges<S: Source>(recipe: Recipe, edges: [Edge], edit source: S) -> List<Edge> {
   community = labels(recipe)
   var added = List<Edge>()

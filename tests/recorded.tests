@@ -33,7 +33,7 @@ test "small networks have the recorded edges" {
 
   chances: List<List<F64>> = [[0.5, 0.0, 0.2], [0.0, 1.0, 0.1], [0.2, 0.1, 0.0]]
   expect small(planted.communities_by_matrix([4, 2, 3], chances))
-    == "within 0-1 2-3 0-3 0-2 1-3 4-5 between 0-6 added 1-4 6-7 7-8"
+    == "within 0-1 2-3 0-3 0-2 1-3 4-5 between 0-6 added 1-7 4-6 2-8"
   expect small(planted.hubs(7, links: 2))
     == "founding 0-1 0-2 1-2 attached 2-3 0-3 2-4 0-4 0-5 2-5 0-6 4-6"
   expect small(planted.ring(8, reach: 1, shortcut_chance: 0.2))
