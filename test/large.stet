@@ -32,6 +32,33 @@ fn main() {
   run("node 0 apart", planted.communities([1, nodes / 2, nodes / 2], 10.0 * rare, 0.0))
   run("tens apart", planted.communities(List.filled(nodes / 10, 10), 0.9, 0.0))
   run("few shortcuts", planted.ring(nodes, reach: 0, shortcut_chance: 0.6 * rare))
+
+  // Their additions have to avoid a chance of zero.
+  run("two sides", planted.communities([nodes / 2, nodes / 2], 0.0, 5.0 * rare))
+  run("chain of sides", by_matrix(100, nodes, (a, b) => {
+    if (a - b).abs() == 1 { 100.0 * rare } else { 0.0 }
+  }))
+
+  keep_apart("two large sides", planted.communities([5 * nodes, 5 * nodes], 0.0, 0.2 * rare))
+  keep_apart("many small sides", planted.communities(List.filled(nodes, 10), 0.0, 0.1 * rare))
+}
+
+// Connects a network whose communities' own chances are zero, and checks that they stay empty.
+fn keep_apart(name: Str, model: Model) {
+  var rng = random.new(1), network = model.generate(edit rng)
+  piece_count = network.piece_count()
+  start = Clock.monotonic()
+  network.connect(edit rng)
+  Console.print("{name}: {piece_count} pieces connected in {(Clock.monotonic() - start).ms()} ms")
+
+  if network.count_of(:added) != piece_count - 1 or network.piece_count() != 1 {
+    fail Wrong { what: "{name}: {piece_count} pieces became {network.piece_count()}" }
+  }
+
+  labels = model.labels()
+  if network.edges.any(edge => labels[edge.low] == labels[edge.high]) {
+    fail Wrong { what: "{name}: an edge is inside a community" }
+  }
 }
 
 fn by_matrix(count: Int, nodes: Int, chance_of: fn(Int, Int) -> F64) -> Model {

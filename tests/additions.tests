@@ -3,7 +3,7 @@
 import planted { Edge, Model, Network, Pieces }
 import random
 import sim
-import ./helpers { Repeating, expect_good_additions, model_of }
+import ./helpers { Repeating, expect_good_additions, is_likely, model_of }
 import ./plain { Recipe }
 
 // This is above zero, but draws nothing at these sizes.
@@ -87,4 +87,75 @@ test "additions keep the rules, streamed or whole, whatever the numbers" (
     expect network.edges == drawn + added
     expect source.used == added.size and same_source.used == added.size
   }
+}
+
+// Returns the most edges that a node has, and the most steps that it takes to reach one from
+// node 0.
+fn spread_of(network: Network) -> (Int, Int) {
+  var neighbors = List.filled(network.model.node_count(), List<u32>())
+  for edge in network.edges {
+    neighbors[edge.low].push(edge.high)
+    neighbors[edge.high].push(edge.low)
+  }
+
+  var seen = Set.of([u32(0)]), furthest: List<u32> = [0], steps = -1
+  while not furthest.is_empty() {
+    furthest = furthest.flat_map(node => neighbors[node]).filter(node => not seen.has(node))
+    seen.extend(furthest)
+    steps += 1
+  }
+
+  (network.degrees().max() else 0, steps)
+}
+
+test "additions between two sides make no hub and no long path" {
+  model = planted.communities([1000, 1000], within: 0.0, between: tiny)
+  seed = each(1..=20)
+  expect joined_by(model, seed) == List.filled(1999, (Size(0), Size(1)))
+  (degree, steps) = spread_of(connected(model, seed))
+  expect degree <= 40 and steps <= 100
+}
+
+fn linked_where(sizes: [Int], may_link: fn(Int, Int) -> Bool) -> Model {
+  chances = List.filled_by(sizes.size, a => {
+    List.filled_by(sizes.size, b => if may_link(min(a, b), max(a, b)) { tiny } else { 0.0 })
+  })
+
+  planted.communities_by_matrix(sizes, chances)
+}
+
+// In each of these, a tempting way to pick the hosts would give one node hundreds of edges.
+fn lopsided_models() -> List<Model> {
+  ones = List.filled(400, 1)
+  [
+    planted.communities([1, 1000, 1000], within: 0.0, between: tiny),
+    planted.communities(List.filled(2000, 1), within: 0.0, between: tiny),
+    linked_where([1, 1000, 1000], (a, b) => b == a + 1),
+    linked_where([1000, 1, 1000], (a, b) => a != b),
+    linked_where([400] + ones, (a, b) => a == 0 and b != 0),
+    linked_where(ones + [400], (a, b) => b == 400),
+    linked_where([1] + ones + [400], (a, b) => if a == 0 { 1 <= b <= 400 } else { b == 401 }),
+    linked_where(List.filled(400, 5), (a, b) => (a + b) % 2 == 1),
+  ]
+}
+
+test "nor do additions between communities of very different sizes" {
+  set_time_limit(120s)
+  model = lopsided_models()[each(0..8)]
+  for seed in 1..=3 {
+    (degree, steps) = spread_of(connected(model, seed))
+    expect degree <= 40 and steps <= 100
+  }
+}
+
+test "each node of a community is as likely to get another community's addition" {
+  model = linked_where([5, 1, 1], (a, b) => a == 0 and b <= 1)
+  var rng = random.new(3), seen = [0; 5]
+  for _ in 0..4000 {
+    for edge in model.connecting_edges(Pieces.new(7), edit rng) {
+      if edge.high == 5 { seen[edge.low] += 1 }
+    }
+  }
+
+  for count in seen { expect is_likely(count, 4000, 0.2) }
 }

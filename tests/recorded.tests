@@ -73,6 +73,16 @@ test "networks that are drawn in runs have the recorded edges" {
     == (63743, 2350148360032122920)
 }
 
+// These were recorded later, when connecting began to avoid such pairs.
+test "additions that avoid a chance of zero are the recorded ones" {
+  expect large(planted.communities([3000, 2000, 1], within: 0.0, between: 4e-4))
+    == (5000, 4950884412576193947)
+
+  chances: List<List<F64>> = [[1e-3, 0.0, 1e-5], [0.0, 0.0, 0.0], [1e-5, 0.0, 0.0]]
+  expect large(planted.communities_by_matrix([2000, 50, 1000], chances))
+    == (3361, 1232189577502818775)
+}
+
 test "the largest network has the recorded edges" {
   var rng = random.new(3)
   model = planted.communities([1 << 30, (1 << 30) - 1], within: 2e-18, between: 1e-18)
