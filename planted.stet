@@ -8,7 +8,7 @@ pub module
 
 must only panic explicitly
 
-import ./src/additions { additions_for }
+import ./src/additions { additions_for, needs_choosing, needs_choosing_for }
 import ./src/bulk { draw_in_bulk, least_bulk_edges }
 import ./src/communities as community_model { Communities }
 import ./src/connectivity {
@@ -164,7 +164,7 @@ pub fn Model.connecting_edges<S: Source>(self, pieces: Pieces, edit source: S) -
 
   var edges = List<Edge>()
   if pieces.count <= 1 { return edges }
-  if @shape is :communities(model) and model.has_chance_of_zero() and model.has_chance_between() {
+  if @shape is :communities(model) and needs_choosing_for(model, pieces) {
     return additions_for(model, as_forest(pieces), edit source)
   }
 
@@ -265,9 +265,7 @@ pub fn Network.connect<S: Source>(edit self, edit source: S) {
   claim @edges.size - before.size == max(number_of_pieces(@model.node_count(), before) - 1, 0)
   claim every edge in @edges[before.size..] { @model.stays_home(edge) }
 
-  if @model.shape is :communities(model)
-      and model.has_chance_of_zero()
-      and model.has_chance_between() {
+  if @model.shape is :communities(model) and needs_choosing(model) {
     @edges.append(additions_for(model, forest_of(model.node_count(), @edges), edit source))
     return
   }

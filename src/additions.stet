@@ -6,7 +6,36 @@ import ./forest { Forest }
 import ./growth { grow_all }
 import ./joiner { Joiner }
 import ./pairs { Span }
+import ./pieces { Pieces }
 import ./source { Source }
+
+// Whether it matters which communities the additions to a drawn network join. It doesn't if every
+// pair may be linked, or if no pair from two communities may.
+pub fn needs_choosing(model: Communities) -> Bool {
+  model.has_chance_of_zero() and model.has_chance_between()
+}
+
+// Like `needs_choosing`, but the pieces may be made of any edges. One of the caller's own can be a
+// bridge between communities that are never linked.
+pub fn needs_choosing_for(model: Communities, pieces: Pieces) -> Bool {
+  require pieces.node_count() == model.node_count()
+
+  model.has_chance_of_zero() and (model.has_chance_between() or has_bridge(model, pieces))
+}
+
+// Whether any piece has nodes of two communities.
+fn has_bridge(model: Communities, pieces: Pieces) -> Bool {
+  require pieces.node_count() == model.node_count()
+
+  for community in 0..model.count() {
+    members = model.members(community)
+    for node in members.start..members.end {
+      if pieces.parent_of(node) < members.start { return true }
+    }
+  }
+
+  false
+}
 
 // Returns the edges that join the forest's pieces into one. Each takes one number from the source.
 pub fn additions_for<S: Source>(

@@ -159,3 +159,27 @@ test "each node of a community is as likely to get another community's addition"
 
   for count in seen { expect is_likely(count, 4000, 0.2) }
 }
+
+test "an edge of the caller's own can be a bridge between communities that are never linked" {
+  model = planted.communities_by_matrix([1, 2], [[0.0, 0.0], [0.0, tiny]])
+  var rng = random.new(1), pieces = Pieces.new(3)
+  pieces.add(Edge { low: 0, high: 2, kind: :added })
+  expect model.connecting_edges(pieces, edit rng) == [Edge { low: 1, high: 2, kind: :added }]
+}
+
+test "additions keep the rules whatever edges made the pieces" (numbers: List<u64>) {
+  for _ in 0..10 {
+    recipe = any_communities()
+    model = model_of(recipe)
+    var pieces = Pieces.new(model.node_count()), edges = List<Edge>()
+    for high in 1..model.node_count() {
+      if Sim.below(3) != 0 { continue }
+      edge = Edge { low: u32(Sim.below(high)), high: u32(high), kind: :added }
+      pieces.add(edge)
+      edges.push(edge)
+    }
+
+    var source = Repeating { numbers }
+    expect_good_additions(recipe, edges, model.connecting_edges(pieces, edit source))
+  }
+}
