@@ -8,19 +8,27 @@ pub module
 
 must only panic explicitly
 
-import ./src/additions { additions_for, needs_choosing, needs_choosing_for }
+import ./src/additions {
+  additions_for, are_chosen, chosen_edges_connect, has_no_bridge, needs_choosing,
+  needs_choosing_for,
+}
 import ./src/bulk { draw_in_bulk, least_bulk_edges }
+import ./src/choices {
+  chosen_edges_are_good, chosen_for_pieces, going_down_is_good, has_fewest_zeros,
+  no_edge_is_a_bridge, stays_sharp,
+}
 import ./src/communities as community_model { Communities }
 import ./src/connectivity {
-  are_firsts, are_within, firsts_are_listed, is_connected, joining_connects,
+  are_firsts, are_within, firsts_are_listed, is_coloring, is_connected, joining_connects,
   joining_repeats_nothing, joins_each_piece, number_of_pieces, one_piece_has_one_first,
 }
 import ./src/degrees { degrees_of }
 import ./src/edge as edge_types { degree_in, has_edge, has_no_repeats }
 import ./src/flood { firsts_of, forest_of }
+import ./src/forest { count_is_right }
 import ./src/hubs as hub_model { Hubs }
 import ./src/lookahead { Lookahead }
-import ./src/pieces as piece_types { as_forest }
+import ./src/pieces as piece_types { as_forest, firsts_are_right }
 import ./src/problem
 import ./src/ring as ring_model { Ring }
 import ./src/source as sources { below }
@@ -159,15 +167,14 @@ pub fn Model.connecting_edges<S: Source>(self, pieces: Pieces, edit source: S) -
   require pieces.node_count() == @node_count()
   claim every edge in result { edge.high < @node_count() and edge.kind == :added }
   claim result.size == max(pieces.count - 1, 0)
-  claim joins_firsts(pieces, result, @node_count())
-  claim every edge in result { @stays_home(edge) }
+  claim @are_additions_for(pieces, result)
 
   var edges = List<Edge>()
-  if pieces.count <= 1 { return edges }
   if @shape is :communities(model) and needs_choosing_for(model, pieces) {
     return additions_for(model, as_forest(pieces), edit source)
   }
 
+  if pieces.count <= 1 { return edges }
   edges.reserve_exact(pieces.count - 1)
   for node in 1..@node_count() {
     invariant edges.size == pieces.count_below(node) - 1
@@ -263,10 +270,17 @@ pub fn Network.connect<S: Source>(edit self, edit source: S) {
   claim identical(@model, old @model) and is_connected(@model.node_count(), @edges)
   claim before.is_prefix_of(@edges) and every edge in @edges[before.size..] { edge.kind == :added }
   claim @edges.size - before.size == max(number_of_pieces(@model.node_count(), before) - 1, 0)
-  claim every edge in @edges[before.size..] { @model.stays_home(edge) }
+  claim @model.are_additions_to(before, @edges[before.size..])
 
   if @model.shape is :communities(model) and needs_choosing(model) {
-    @edges.append(additions_for(model, forest_of(model.node_count(), @edges), edit source))
+    forest = forest_of(model.node_count(), @edges)
+    proof count_is_right(forest, @edges)
+    chosen = additions_for(model, forest, edit source)
+    proof chosen_edges_connect(model, @edges, chosen)
+    prove drawn_of(chosen).is_empty() and drawn_of(@edges + chosen) == drawn_of(@edges)
+    spec appended = chosen
+    @edges.append(chosen)
+    prove @edges[before.size..] == appended
     return
   }
 
@@ -312,6 +326,42 @@ pub spec fn Model.must_link(self, pair: Pair) -> Bool { @shape.must_link(pair) }
 // Whether these edges are a whole network that keeps all of the model's rules.
 pub spec fn Model.can_give(self, edges: [Edge]) -> Bool { @shape.can_give(edges) }
 
+// Whether the chance for these two communities is above zero. Hubs and rings have no such chance.
+pub spec fn Model.may_link(self, a: Int, b: Int) -> Bool {
+  @shape is :communities(model)
+    and 0 <= a < model.count()
+    and 0 <= b < model.count()
+    and model.may_link(a, b)
+}
+
+// Whether the additions to a network of communities join as few pairs whose chance is zero as any
+// could, and keep the communities sharp.
+pub spec fn Model.keeps_what_was_planted(self, edges: [Edge], added: [Edge]) -> Bool {
+  if @shape is :communities(model) {
+    has_fewest_zeros(model, edges, added) and stays_sharp(model, added)
+  }
+}
+
+// Whether `connect` could add these to a network with these edges.
+pub spec fn Model.are_additions_to(self, edges: [Edge], added: [Edge]) -> Bool {
+  if @shape is :communities(model) and needs_choosing(model) {
+    are_chosen(model, colors => is_coloring(@node_count(), edges, colors), added)
+  } else {
+    joins_each_piece(@node_count(), edges, added) and every edge in added { @stays_home(edge) }
+  }
+}
+
+// Whether `connecting_edges` could return these for these pieces.
+pub spec fn Model.are_additions_for(self, pieces: Pieces, added: [Edge]) -> Bool {
+  if @shape is :communities(model)
+      and model.has_chance_of_zero()
+      and (model.has_chance_between() or not has_no_bridge(model, pieces)) {
+    are_chosen(model, colors => pieces.fits(colors), added)
+  } else {
+    joins_firsts(pieces, added, @node_count()) and every edge in added { @stays_home(edge) }
+  }
+}
+
 // Whether the edge is inside one community, or else its high node is the first of its own.
 pub spec fn Model.stays_home(self, edge: Edge) -> Bool {
   edge.high < @node_count()
@@ -344,4 +394,78 @@ pub spec fn joins_firsts(pieces: Pieces, edges: [Edge], end: Int) -> Bool {
         any edge in edges { edge.high == node }
       }
     }
+}
+
+// These two are for proved.stet. They aren't claims on the calls, which each importer proves again.
+
+pub proof fn connect_keeps_what_was_planted(model: Model, drawn: [Edge], added: [Edge]) {
+  require model.can_give(drawn), model.are_additions_to(drawn, added)
+  require added.size == max(number_of_pieces(model.node_count(), drawn) - 1, 0)
+  claim model.keeps_what_was_planted(drawn, added)
+
+  if model.shape is :communities(inner) {
+    prove every edge in drawn { inner.allows(edge) }
+    prove are_within(inner.node_count(), drawn)
+    if not needs_choosing(inner) {
+      prove inner.has_chance_between() or every edge in drawn { inner.is_inside(edge) }
+      staying_home_is_good(model, inner, drawn, added)
+    } else {
+      chosen_edges_are_good(inner, drawn, added)
+    }
+  }
+}
+
+proof fn staying_home_is_good(model: Model, inner: Communities, edges: [Edge], added: [Edge]) {
+  require model.shape is :communities(same) and identical(same, inner)
+  require joins_each_piece(model.node_count(), edges, added),
+    every edge in added { model.stays_home(edge) }
+  require not inner.has_chance_of_zero()
+    or (not inner.has_chance_between() and every edge in edges { inner.is_inside(edge) })
+  require are_within(model.node_count(), edges),
+    added.size == max(number_of_pieces(model.node_count(), edges) - 1, 0)
+  claim has_fewest_zeros(inner, edges, added) and stays_sharp(inner, added)
+
+  prove every edge in added {
+    inner.is_inside(edge) or edge.high == inner.members(inner.community_of(edge.high)).start
+  } by {
+    prove model.community_of(inner.members(inner.community_of(edge.high)).start)
+      == model.community_of(edge.high)
+  }
+
+  going_down_is_good(inner, edges, added)
+}
+
+pub proof fn connecting_edges_keep_the_rules(
+  model: Model,
+  pieces: Pieces,
+  edges: [Edge],
+  added: [Edge],
+) {
+  spec size = model.node_count()
+
+  require pieces.node_count() == size, are_within(size, edges), pieces.describes(edges)
+  require model.are_additions_for(pieces, added), added.size == max(pieces.count - 1, 0)
+
+  claim is_connected(size, edges + added) and model.keeps_what_was_planted(edges, added)
+  claim if has_no_repeats(edges) { has_no_repeats(edges + added) }
+
+  firsts_are_right(pieces, edges)
+  if model.shape is :communities(inner)
+      and inner.has_chance_of_zero()
+      and (inner.has_chance_between() or not has_no_bridge(inner, pieces)) {
+    prove are_chosen(inner, colors => pieces.fits(colors), added)
+    chosen_for_pieces(inner, pieces, edges, added)
+    chosen_edges_connect(inner, edges, added)
+    chosen_edges_are_good(inner, edges, added)
+    return
+  }
+
+  prove joins_firsts(pieces, added, size)
+  prove joins_each_piece(size, edges, added)
+  joining_connects(size, edges, added)
+  if has_no_repeats(edges) { joining_repeats_nothing(size, edges, added) }
+  if model.shape is :communities(inner) {
+    if inner.has_chance_of_zero() { no_edge_is_a_bridge(inner, pieces, edges) }
+    staying_home_is_good(model, inner, edges, added)
+  }
 }

@@ -2,9 +2,7 @@
 // would, and its claims say what comes out, in terms of the caller's own arguments.
 
 import ./planted { Edge, Model, Pair, Pieces, Source, drawn_of, max_nodes }
-import ./src/connectivity {
-  is_connected, joining_connects, joining_repeats_nothing, number_of_pieces,
-}
+import ./src/connectivity { is_connected, number_of_pieces }
 import ./src/edge { has_edge, has_no_repeats }
 import ./src/pieces { firsts_are_right }
 
@@ -44,12 +42,24 @@ spec fn has_counts(model: Model, node_count: Int, community_count: Int) -> Bool 
 
 pub fn two_chances_model(sizes: [Int], within: F64, between: F64) -> Model {
   claim if succeeds { has_counts(result, sizes.sum(), sizes.size) }
+  claim if succeeds {
+    every a in 0..sizes.size {
+      every b in 0..sizes.size {
+        result.may_link(a, b) == ((if a == b { within } else { between }) != 0.0)
+      }
+    }
+  }
 
   planted.communities(sizes, within, between)
 }
 
 pub fn matrix_model(sizes: [Int], chances: [List<F64>]) -> Model {
   claim if succeeds { has_counts(result, sizes.sum(), sizes.size) }
+  claim if succeeds {
+    is_valid_matrix(sizes.size, chances) and every a in 0..sizes.size {
+      every b in 0..sizes.size { result.may_link(a, b) == (chances[a][b] != 0.0) }
+    }
+  }
 
   planted.communities_by_matrix(sizes, chances)
 }
@@ -221,6 +231,7 @@ pub fn connect_whole<S: Source>(model: Model, edit source: S) -> (Size, List<Edg
   claim is_connected(model.node_count(), result.1) and is_simple(model.node_count(), result.1)
   claim model.can_give(drawn) and result.0 == number_of_pieces(model.node_count(), drawn)
   claim result.1.size == drawn.size + max(result.0 - 1, 0)
+  claim drawn.size <= result.1.size and model.keeps_what_was_planted(drawn, result.1[drawn.size..])
 
   var network = model.generate(edit source)
   spec before = network.edges
@@ -229,6 +240,7 @@ pub fn connect_whole<S: Source>(model: Model, edit source: S) -> (Size, List<Edg
   prove network.edges == before + network.edges[before.size..]
   prove drawn_of(before) == before
   prove drawn_of(network.edges[before.size..]).is_empty()
+  proof planted.connect_keeps_what_was_planted(model, before, network.edges[before.size..])
   (piece_count, network.edges)
 }
 
@@ -239,12 +251,12 @@ pub fn connect_streamed<S: Source>(model: Model, drawn: [Edge], edit source: S) 
   claim result.size == max(number_of_pieces(model.node_count(), drawn) - 1, 0)
   claim every edge in result { edge.kind == :added }
   claim if has_no_repeats(drawn) { is_simple(model.node_count(), drawn + result) }
+  claim model.keeps_what_was_planted(drawn, result)
 
   tracked = pieces_of(model.node_count(), drawn)
   added = model.connecting_edges(tracked, edit source)
   proof firsts_are_right(tracked, drawn)
-  proof joining_connects(model.node_count(), drawn, added)
-  proof if has_no_repeats(drawn) { joining_repeats_nothing(model.node_count(), drawn, added) }
+  proof planted.connecting_edges_keep_the_rules(model, tracked, drawn, added)
   added
 }
 

@@ -13,6 +13,11 @@ pub type Communities { bounds: List<NodeCount>, chances: Chances } where bounds.
   claim if @chances is :matrix(matrix) {
     matrix.size == @bounds.size - 1 and every row in matrix { row.size == matrix.size }
   }
+  claim if @chances is :matrix(matrix) {
+    every a in 0..matrix.size {
+      every b in 0..a { matrix[a][b] == matrix[b][a] }
+    }
+  }
 
 type Chances = uniform(Uniform) | matrix(List<List<Chance>>)
 data Uniform { within: Chance, between: Chance }
@@ -120,24 +125,30 @@ pub fn Communities.may_link(self, a: Size, b: Size) -> Bool {
 }
 
 pub fn Communities.has_chance_of_zero(self) -> Bool {
+  claim result != every a in 0..@count() {
+    every b in 0..@count() { @may_link(a, b) }
+  }
+
   match @chances {
-    :uniform(uniform) => uniform.within == 0.0 or uniform.between == 0.0
+    :uniform(_) => (@count() > 0 and not @may_link(0, 0)) or (@count() > 1 and not @may_link(1, 0))
     :matrix(matrix) => matrix.any(row => row.any(chance => chance == 0.0))
   }
 }
 
 // Whether any chance between two different communities is above zero.
 pub fn Communities.has_chance_between(self) -> Bool {
-  match @chances {
-    :uniform(uniform) => uniform.between != 0.0
-    :matrix(matrix) => {
-      for a, row in matrix {
-        if row[..a].any(chance => chance != 0.0) { return true }
-      }
+  claim result != every a in 0..@count() {
+    every b in 0..@count() { a == b or not @may_link(a, b) }
+  }
 
-      false
+  if @chances is :uniform(_) { return @count() > 1 and @may_link(1, 0) }
+  for a in 0..@count() {
+    for b in 0..a {
+      if @may_link(a, b) { return true }
     }
   }
+
+  false
 }
 
 // The expected number of edges with one end in a and the other in b, which may be the same.
@@ -278,6 +289,23 @@ spec fn Communities.kind_of(self, pair: Pair) -> Kind {
   require pair.high < @node_count()
 
   if @community_of(pair.low) == @community_of(pair.high) { :within } else { :between }
+}
+
+// Whether the chance for these two nodes' communities is above zero.
+pub spec fn Communities.can_link(self, a: Int, b: Int) -> Bool {
+  0 <= a < @node_count()
+    and 0 <= b < @node_count()
+    and @may_link(@community_of(a), @community_of(b))
+}
+
+pub spec fn Communities.is_inside(self, edge: Edge) -> Bool {
+  edge.high < @node_count() and @community_of(edge.low) == @community_of(edge.high)
+}
+
+pub proof fn links_go_both_ways(model: Communities) {
+  claim every a in 0..model.count() {
+    every b in 0..model.count() { model.may_link(a, b) == model.may_link(b, a) }
+  }
 }
 
 pub spec fn Communities.allows(self, edge: Edge) -> Bool {

@@ -3,7 +3,7 @@
 // It's said with colors and not with paths: two nodes are in one piece if there's no way to color
 // them differently while giving both ends of each edge the same color.
 
-import ./edge { Edge, has_no_repeats }
+import ./edge { Edge, NodeCount, has_no_repeats, max_nodes }
 
 pub spec fn are_within(node_count: Int, edges: [Edge]) -> Bool {
   every edge in edges { edge.high < node_count }
@@ -135,4 +135,89 @@ pub proof fn no_new_firsts(node_count: Int, edges: [Edge], start: Int, end: Int,
   decreases end
 
   if start < end { no_new_firsts(node_count, edges, start, end - 1, firsts) }
+}
+
+// It takes one fewer edge than there are pieces to connect them, or more.
+pub proof fn connecting_takes_enough(node_count: NodeCount, edges: [Edge], added: [Edge]) {
+  require are_within(node_count, edges), are_within(node_count, added)
+  require is_connected(node_count, edges + added)
+  claim added.size >= number_of_pieces(node_count, edges) - 1
+  decreases added.size
+
+  if added.size == 0 {
+    prove edges + added == edges
+    connected_is_one_piece(node_count, edges)
+  } else {
+    prove (edges + [added[0]]) + added[1..] == edges + added
+    connecting_takes_enough(node_count, edges + [added[0]], added[1..])
+    an_edge_joins_two_pieces(node_count, edges, added[0])
+  }
+}
+
+proof fn connected_is_one_piece(node_count: NodeCount, edges: [Edge]) {
+  require is_connected(node_count, edges)
+  claim number_of_pieces(node_count, edges) <= 1
+
+  if node_count > 0 {
+    prove range_list(0, node_count) == [0] + range_list(1, node_count)
+    prove every node in 1..node_count { not is_first_in_piece(node_count, edges, node) }
+  }
+}
+
+proof fn an_edge_joins_two_pieces(node_count: NodeCount, edges: [Edge], edge: Edge) {
+  require are_within(node_count, edges), edge.high < node_count
+  claim number_of_pieces(node_count, edges + [edge]) >= number_of_pieces(node_count, edges) - 1
+
+  // Coloring each node by the first of its piece, but for one piece, tells the others apart.
+  (a, b) = (first_of(node_count, edges, edge.low), first_of(node_count, edges, edge.high))
+  firsts = range_list(0, node_count).map(node => first_of(node_count, edges, node))
+  prove every old_edge in edges { firsts[old_edge.low] == firsts[old_edge.high] } by {
+    same_piece_same_first(node_count, edges, old_edge.low, old_edge.high)
+  }
+
+  colors = firsts.map(first => if first == max(a, b) { min(a, b) } else { first })
+  prove is_coloring(node_count, edges + [edge], colors)
+  prove every node in 0..node_count { colors[node] <= node }
+  prove every node in 0..node_count {
+    if node != max(a, b) and is_first_in_piece(node_count, edges, node) {
+      colors[node] == node and is_first_in_piece(node_count, edges + [edge], node)
+    }
+  }
+
+  counts_differ_by_one(
+    node_count,
+    max(a, b),
+    node => is_first_in_piece(node_count, edges, node),
+    node => is_first_in_piece(node_count, edges + [edge], node),
+  )
+}
+
+proof fn counts_differ_by_one(
+  end: Int,
+  lost: Int,
+  before: fn(Int) -> Bool,
+  after: fn(Int) -> Bool,
+) {
+  require 0 <= end <= max_nodes,
+    every node in 0..end { node == lost or not before(node) or after(node) }
+  claim range_list(0, end).count(after) >= range_list(0, end).count(before) - Int(lost < end)
+
+  if end > 0 { counts_differ_by_one(end - 1, lost, before, after) }
+}
+
+spec fn first_of(node_count: Int, edges: [Edge], node: Int) -> Int {
+  require 0 <= node < node_count
+  claim 0 <= result <= node and share_a_piece(node_count, edges, result, node)
+  claim every earlier in 0..result { not share_a_piece(node_count, edges, earlier, node) }
+
+  range_list(0, node).find_where(earlier => share_a_piece(node_count, edges, earlier, node))
+    else node
+}
+
+proof fn same_piece_same_first(node_count: Int, edges: [Edge], a: Int, b: Int) {
+  require share_a_piece(node_count, edges, a, b)
+  claim first_of(node_count, edges, a) == first_of(node_count, edges, b)
+
+  prove share_a_piece(node_count, edges, first_of(node_count, edges, a), b)
+  prove share_a_piece(node_count, edges, first_of(node_count, edges, b), a)
 }

@@ -4,7 +4,7 @@
 // otherwise, since it has one list to look in and few branches to mispredict.
 
 import parallel
-import ./connectivity { is_coloring, is_first_in_piece, share_a_piece }
+import ./connectivity { is_coloring, is_first_in_piece, number_of_pieces, share_a_piece }
 import ./edge { Edge, NodeCount, max_nodes }
 import ./pairs { Span }
 
@@ -85,6 +85,8 @@ pub inline fn Forest.link(edit self, a: u32, b: u32) -> u32 {
     @fits(colors) == ((old self).fits(colors) and colors[a] == colors[b])
   }
 
+  claim @count == old @count - if (old self).are_joined(a, b) { 0 } else { 1 }
+
   if @parents[a] == @parents[b] { return @parents[a] }
   (first, were_apart) = join(edit @parents, a, b)
   @count -= Int(were_apart)
@@ -94,6 +96,7 @@ pub inline fn Forest.link(edit self, a: u32, b: u32) -> u32 {
 // Returns the first node of the joined piece, and whether the nodes were in different pieces.
 inline fn join(edit parents: [u32], a: u32, b: u32) -> (u32, Bool) {
   proved require points_back(parents) and a < parents.size and b < parents.size
+  proved require parents.size <= max_nodes
   claim points_back(parents) and result.0 <= min(a, b)
   claim every node, parent in parents {
     (parent == node) == ((old parents)[node] == node) or parent == result.0 < node
@@ -109,8 +112,11 @@ inline fn join(edit parents: [u32], a: u32, b: u32) -> (u32, Bool) {
     if follows(colors, parents) { colors[result.0] == colors[a] }
   }
 
+  claim result.1 != share_a_tree(old parents, a, b)
+
   one = first_of_piece(edit parents, a)
   other = first_of_piece(edit parents, b)
+  proof firsts_are_apart(parents, one, other)
   proof same_firsts(old parents, parents, parents.size)
   spec before = parents
   first = min(one, other)
@@ -124,9 +130,40 @@ inline fn join(edit parents: [u32], a: u32, b: u32) -> (u32, Bool) {
 
 // Returns the first of these nodes that isn't in the anchor's piece, or else their end.
 pub inline fn Forest.first_apart(edit self, nodes: Span, anchor: u32) -> NodeCount {
-  first = first_of_piece(edit @parents, anchor)
+  require nodes.end <= @node_count(), anchor < @node_count()
+  claim @node_count() == (old self).node_count() and @count == old @count
+  claim nodes.start <= result <= nodes.end
+    and (result > anchor or result == nodes.end or nodes.start != anchor)
+  claim every colors: List<Int> { @fits(colors) == (old self).fits(colors) }
+  claim @holds(Span { start: nodes.start, end: result }, anchor)
+
+  found = first_in_other_tree(edit @parents, nodes, anchor)
+  proof same_firsts(old @parents, @parents, @parents.size)
+  found
+}
+
+inline fn first_in_other_tree(edit parents: [u32], nodes: Span, anchor: u32) -> NodeCount {
+  proved require points_back(parents) and nodes.end <= parents.size and anchor < parents.size
+  claim is_shortened(old parents, parents)
+  claim nodes.start <= result <= nodes.end
+    and (result > anchor or result == nodes.end or nodes.start != anchor)
+  claim every colors: List<Int> {
+    if follows(colors, parents) {
+      every node in nodes.start..result { colors[node] == colors[anchor] }
+    }
+  }
+
+  first = first_of_piece(edit parents, anchor)
   for node in nodes.start..nodes.end {
-    if @parents[node] != first and first_of_piece(edit @parents, u32(node)) != first { return node }
+    invariant is_shortened(old parents, parents)
+      and (node > nodes.start or parents[anchor] == first)
+    invariant every colors: List<Int> {
+      if follows(colors, parents) {
+        every earlier in nodes.start..node { colors[earlier] == colors[anchor] }
+      }
+    }
+
+    if parents[node] != first and first_of_piece(edit parents, u32(node)) != first { return node }
   }
 
   nodes.end
@@ -136,7 +173,7 @@ pub inline fn Forest.first_apart(edit self, nodes: Span, anchor: u32) -> NodeCou
 inline fn first_of_piece(edit parents: [u32], start: u32) -> u32 {
   proved require points_back(parents) and start < parents.size
   claim is_shortened(old parents, parents)
-  claim result <= start and parents[result] == result
+  claim result <= start and parents[result] == result and parents[start] == result
   claim every colors: List<Int> {
     if follows(colors, parents) { colors[result] == colors[start] }
   }
@@ -159,6 +196,17 @@ inline fn first_of_piece(edit parents: [u32], start: u32) -> u32 {
 
 // Whether each piece has a single color.
 pub spec fn Forest.fits(self, colors: [Int]) -> Bool { follows(colors, @parents) }
+
+pub spec fn Forest.are_joined(self, a: Int, b: Int) -> Bool { share_a_tree(@parents, a, b) }
+
+// Whether these nodes are all in the anchor's piece.
+pub spec fn Forest.holds(self, nodes: Span, anchor: Int) -> Bool {
+  nodes.end <= @node_count() and 0 <= anchor < @node_count() and every colors: List<Int> {
+    if @fits(colors) {
+      every node in nodes.start..nodes.end { colors[node] == colors[anchor] }
+    }
+  }
+}
 
 // Whether the nodes that pass the test all have node 0's color.
 pub spec fn are_like_node_0(colors: [Int], test: fn(Size) -> Bool) -> Bool {
@@ -209,6 +257,12 @@ pub spec fn follows(colors: [Int], parents: [u32]) -> Bool {
     and every node, parent in parents { parent < colors.size and colors[parent] == colors[node] }
 }
 
+spec fn share_a_tree(parents: [u32], a: Int, b: Int) -> Bool {
+  0 <= a < parents.size and 0 <= b < parents.size and every colors: List<Int> {
+    if follows(colors, parents) { colors[a] == colors[b] }
+  }
+}
+
 // Whether the two have the same pieces, with the same first nodes.
 spec fn is_shortened(before: [u32], after: [u32]) -> Bool {
   after.size == before.size
@@ -223,6 +277,65 @@ spec fn root(parents: [u32], node: Int) -> Int {
   decreases node
 
   if parents[node] == node { node } else { root(parents, parents[node]) }
+}
+
+proof fn firsts_are_apart(parents: [u32], a: Int, b: Int) {
+  require points_back(parents),
+    parents.size <= max_nodes,
+    0 <= a < parents.size,
+    0 <= b < parents.size
+  require parents[a] == a, parents[b] == b
+  claim share_a_tree(parents, a, b) == (a == b)
+
+  // Coloring each node by the first of its piece tells all the pieces apart.
+  roots = range_list(0, parents.size).map(node => root(parents, node))
+  prove follows(roots, parents) and roots[a] == a and roots[b] == b
+}
+
+pub proof fn count_is_right(forest: Forest, edges: [Edge]) {
+  spec size = forest.node_count()
+
+  require every colors: List<Int> { forest.fits(colors) == is_coloring(size, edges, colors) }
+
+  claim forest.count == number_of_pieces(size, edges)
+
+  firsts_are_right_but_for(forest, edges, _ => false)
+  prove every node in 0..size {
+    forest.is_first(node) == is_first_in_piece(size, edges, node)
+  }
+}
+
+pub proof fn node_0_is_counted(forest: Forest) {
+  require forest.node_count() >= 1
+  claim forest.count >= 1
+  claim if forest.count == 1 { forest.holds(Span { start: 0, end: forest.node_count() }, 0) }
+
+  size = forest.node_count()
+  prove range_list(0, size) == [0] + range_list(1, size)
+  if forest.count == 1 {
+    prove range_list(1, size).count(node => forest.parents[node] == node) == 0
+    prove every node in 1..size { forest.parents[node] < node } by {
+      prove range_list(1, size)[node - 1] == node
+    }
+
+    prove every colors: List<Int> {
+      if forest.fits(colors) {
+        every node in 0..size { colors[node] == colors[0] }
+      }
+    }
+  }
+}
+
+pub proof fn one_piece_is_counted_once(forest: Forest) {
+  require forest.holds(Span { start: 0, end: forest.node_count() }, 0)
+  claim forest.count == 1
+
+  size = forest.node_count()
+  prove every node in 1..size { not forest.is_first(node) } by {
+    if forest.is_first(node) { firsts_are_apart(forest.parents, node, 0) }
+  }
+
+  prove range_list(0, size) == [0] + range_list(1, size)
 }
 
 // Says which nodes are first, if the edges make the forest's pieces and also put the nodes that
