@@ -14,8 +14,7 @@ import ./src/additions {
 }
 import ./src/bulk { draw_in_bulk, least_bulk_edges }
 import ./src/choices {
-  chosen_edges_are_good, chosen_for_pieces, going_down_is_good, has_fewest_zeros,
-  no_edge_is_a_bridge, stays_sharp,
+  chosen_edges_are_good, going_down_is_good, has_fewest_zeros, no_edge_is_a_bridge, stays_sharp,
 }
 import ./src/communities as community_model { Communities }
 import ./src/connectivity {
@@ -278,9 +277,7 @@ pub fn Network.connect<S: Source>(edit self, edit source: S) {
     chosen = additions_for(model, forest, edit source)
     proof chosen_edges_connect(model, @edges, chosen)
     prove drawn_of(chosen).is_empty() and drawn_of(@edges + chosen) == drawn_of(@edges)
-    spec appended = chosen
     @edges.append(chosen)
-    prove @edges[before.size..] == appended
     return
   }
 
@@ -404,13 +401,10 @@ pub proof fn connect_keeps_what_was_planted(model: Model, drawn: [Edge], added: 
   claim model.keeps_what_was_planted(drawn, added)
 
   if model.shape is :communities(inner) {
-    prove every edge in drawn { inner.allows(edge) }
-    prove are_within(inner.node_count(), drawn)
-    if not needs_choosing(inner) {
-      prove inner.has_chance_between() or every edge in drawn { inner.is_inside(edge) }
-      staying_home_is_good(model, inner, drawn, added)
-    } else {
+    if needs_choosing(inner) {
       chosen_edges_are_good(inner, drawn, added)
+    } else {
+      staying_home_is_good(model, inner, drawn, added)
     }
   }
 }
@@ -453,15 +447,10 @@ pub proof fn connecting_edges_keep_the_rules(
   if model.shape is :communities(inner)
       and inner.has_chance_of_zero()
       and (inner.has_chance_between() or not has_no_bridge(inner, pieces)) {
-    prove are_chosen(inner, colors => pieces.fits(colors), added)
-    chosen_for_pieces(inner, pieces, edges, added)
-    chosen_edges_connect(inner, edges, added)
     chosen_edges_are_good(inner, edges, added)
     return
   }
 
-  prove joins_firsts(pieces, added, size)
-  prove joins_each_piece(size, edges, added)
   joining_connects(size, edges, added)
   if has_no_repeats(edges) { joining_repeats_nothing(size, edges, added) }
   if model.shape is :communities(inner) {

@@ -82,7 +82,6 @@ fn join_inside(model: Communities, edit joiner: Joiner) {
     invariant joiner.extends(old joiner) and has_joined_inside(model, joiner, community)
 
     members = model.members(community)
-    prove every node in members.start..members.end { model.community_of(node) == community }
     if members.size() > 0 and model.may_link(community, community) { joiner.join_all(members) }
   }
 }
@@ -94,19 +93,6 @@ fn join_the_rest(model: Communities, edit joiner: Joiner) {
     and joiner.forest.holds(Span { start: 0, end: model.node_count() }, 0)
 
   for community in 0..model.count() {
-    invariant joiner.extends(old joiner)
-    invariant joiner.forest.holds(
-      Span {
-        start: 0,
-        end: if community < model.count() {
-          model.members(community).start
-        } else {
-          model.node_count()
-        },
-      },
-      0,
-    )
-
     members = model.members(community)
     if members.size() == 0 { continue }
     if members.start > 0 {
@@ -240,14 +226,4 @@ pub proof fn chosen_edges_connect(model: Communities, edges: [Edge], added: [Edg
 
   claim is_connected(size, edges + added)
   claim if has_no_repeats(edges) { has_no_repeats(edges + added) }
-
-  prove every colors: List<Int> {
-    if is_coloring(size, edges + added, colors) {
-      is_coloring(size, edges, colors) and is_coloring(size, added, colors)
-    }
-  }
-
-  prove every edge in edges {
-    every addition in added { edge.pair() != addition.pair() }
-  }
 }

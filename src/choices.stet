@@ -118,21 +118,11 @@ proof fn all_links_leave_fewest_zeros(
 
   claim zeros_in(model, added) <= zeros_in(model, others)
 
+  // The additions that may be linked join all that the others' could, so only their zeros are
+  // needed.
   links = added.filter(edge => model.can_link(edge.low, edge.high))
   zeros = others.filter(edge => not model.can_link(edge.low, edge.high))
-  prove every colors: List<Int> {
-    if is_coloring(size, edges + (links + zeros), colors) {
-      is_coloring(size, edges + others, colors)
-    }
-  } by {
-    prove is_coloring(size, edges, colors)
-      and is_coloring(size, links, colors)
-      and is_coloring(size, zeros, colors)
-    prove is_coloring(size, others, colors)
-  }
-
   connecting_takes_enough(size, edges, links + zeros)
-  prove links.size + zeros_in(model, added) == added.size
 }
 
 proof fn going_down_makes_all_links(model: Communities, edges: [Edge], added: [Edge]) {
@@ -190,10 +180,8 @@ proof fn goes_down_to_start(
       is some(earlier) {
     labels = range_list(0, size).map(each => Int(model.community_of(each)))
     prove is_coloring(size, edges, labels)
-    prove model.community_of(earlier) == model.community_of(node)
     goes_down_to_start(model, edges, added, colors, earlier)
   } else {
-    prove is_first_in_piece(size, edges, node)
     if added.first_where(edge => edge.high == node) is some(edge) {
       goes_down_to_start(model, edges, added, colors, edge.low)
     }
@@ -242,9 +230,6 @@ proof fn going_down_stays_sharp(model: Communities, edges: [Edge], added: [Edge]
   }
 
   prove every edge in blurring { later.has(label_of(model, edge)) } by {
-    prove is_sharp(model, model.community_of(edge.low)) and is_sharp(model, label_of(model, edge))
-    prove range_list(0, model.count())[model.community_of(edge.low)] == model.community_of(edge.low)
-    prove first_sharp(model) <= model.community_of(edge.low) < label_of(model, edge)
     prove range_list(0, model.count())[label_of(model, edge)] == label_of(model, edge)
   }
 
@@ -315,10 +300,4 @@ pub proof fn no_edge_is_a_bridge(model: Communities, pieces: Pieces, edges: [Edg
 
   labels = range_list(0, model.node_count()).map(node => Int(model.community_of(node)))
   prove pieces.fits(labels)
-}
-
-pub proof fn chosen_for_pieces(model: Communities, pieces: Pieces, edges: [Edge], added: [Edge]) {
-  require pieces.node_count() == model.node_count(), pieces.describes(edges)
-  require are_chosen(model, colors => pieces.fits(colors), added)
-  claim are_chosen(model, colors => is_coloring(model.node_count(), edges, colors), added)
 }

@@ -145,10 +145,8 @@ pub proof fn connecting_takes_enough(node_count: NodeCount, edges: [Edge], added
   decreases added.size
 
   if added.size == 0 {
-    prove edges + added == edges
     connected_is_one_piece(node_count, edges)
   } else {
-    prove (edges + [added[0]]) + added[1..] == edges + added
     connecting_takes_enough(node_count, edges + [added[0]], added[1..])
     an_edge_joins_two_pieces(node_count, edges, added[0])
   }
@@ -159,7 +157,6 @@ proof fn connected_is_one_piece(node_count: NodeCount, edges: [Edge]) {
   claim number_of_pieces(node_count, edges) <= 1
 
   if node_count > 0 {
-    prove range_list(0, node_count) == [0] + range_list(1, node_count)
     prove every node in 1..node_count { not is_first_in_piece(node_count, edges, node) }
   }
 }

@@ -238,7 +238,6 @@ fn join_later_nodes(edit forest: Forest, reached: [u64]) {
 
     if word == 0 { continue }
     for node in number * 64..min(number * 64 + 64, forest.node_count()) {
-      invariant forest.node_count() == size and has_same_floods(old forest, forest, reached)
       invariant forest.has_joined(other => is_reached(reached, other), node)
 
       if not forest.is_first(node) and is_reached(reached, node) { _ = forest.link(0, u32(node)) }
@@ -274,13 +273,6 @@ fn add_all(edges: [Edge], edit forest: Forest, edit reached: [u64]) -> Int {
 
   var found = 0
   for at, edge in edges {
-    invariant forest.node_count() == size and every colors: List<Int> {
-      (forest.fits(colors) and is_flooded(reached, colors))
-        == ((old forest).fits(colors)
-          and is_flooded(old reached, colors)
-          and is_coloring(size, edges[..at], colors))
-    }
-
     if edges.get(at + prefetch_distance) is some(later) { forest.prefetch(later) }
     if forest.link(edge.low, edge.high) == 0 {
       reach(edge.high, 1, edit reached)

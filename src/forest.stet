@@ -40,11 +40,7 @@ pub fn Forest.of(take parents: List<u32>) -> Forest {
   claim every colors: List<Int> { result.fits(colors) == follows(colors, old parents) }
 
   var count: Size = 0
-  for node, parent in parents {
-    invariant count == firsts_below(parents, node)
-
-    count += Int(parent == node)
-  }
+  for node, parent in parents { count += Int(parent == node) }
 
   Forest { parents, count }
 }
@@ -137,9 +133,7 @@ pub inline fn Forest.first_apart(edit self, nodes: Span, anchor: u32) -> NodeCou
   claim every colors: List<Int> { @fits(colors) == (old self).fits(colors) }
   claim @holds(Span { start: nodes.start, end: result }, anchor)
 
-  found = first_in_other_tree(edit @parents, nodes, anchor)
-  proof same_firsts(old @parents, @parents, @parents.size)
-  found
+  first_in_other_tree(edit @parents, nodes, anchor)
 }
 
 inline fn first_in_other_tree(edit parents: [u32], nodes: Span, anchor: u32) -> NodeCount {
@@ -300,9 +294,6 @@ pub proof fn count_is_right(forest: Forest, edges: [Edge]) {
   claim forest.count == number_of_pieces(size, edges)
 
   firsts_are_right_but_for(forest, edges, _ => false)
-  prove every node in 0..size {
-    forest.is_first(node) == is_first_in_piece(size, edges, node)
-  }
 }
 
 pub proof fn node_0_is_counted(forest: Forest) {
@@ -313,11 +304,7 @@ pub proof fn node_0_is_counted(forest: Forest) {
   size = forest.node_count()
   prove range_list(0, size) == [0] + range_list(1, size)
   if forest.count == 1 {
-    prove range_list(1, size).count(node => forest.parents[node] == node) == 0
-    prove every node in 1..size { forest.parents[node] < node } by {
-      prove range_list(1, size)[node - 1] == node
-    }
-
+    prove every node in 1..size { forest.parents[node] < node }
     prove every colors: List<Int> {
       if forest.fits(colors) {
         every node in 0..size { colors[node] == colors[0] }

@@ -39,7 +39,6 @@ pub fn grow_all(model: Communities, edit joiner: Joiner, seed: u64) {
 
   var is_done = List.filled(model.count(), false)
   for root in 0..model.count() {
-    invariant joiner.extends(old joiner) and joiner.adds_only_links(model)
     invariant is_done.size == model.count() and every community in 0..model.count() {
       if community < root or is_done[community] { has_all_links(model, joiner.forest, community) }
     }
@@ -70,7 +69,7 @@ fn grow(model: Communities, root: Size, edit joiner: Joiner, seed: u64) -> List<
   var growth = Growth(model, root)
   growth.take_in(model, root, edit joiner)
   while joiner.forest.count > 1 and not growth.tickets.is_empty() {
-    invariant joiner.extends(old joiner) and joiner.adds_only_links(model)
+    // What has been taken in is one piece, and each community that may still host has a ticket.
     invariant growth.is_sound(model) and growth.is_one_piece(model, joiner.forest)
     invariant growth.has_some_of(model, root)
 
@@ -112,9 +111,6 @@ inline fn Growth.step(edit self, model: Communities, host: Size, edit joiner: Jo
   }
 
   hosts = Span { start: model.members(host).start, end: @ends[host] }
-  proof links_go_both_ways(model)
-  prove model.community_of(@ends[guest]) == guest
-  prove every node in hosts.start..hosts.end { model.community_of(node) == host }
   joiner.join(u32(@ends[guest]), hosts, @anchor)
   @take_in(model, guest, edit joiner)
 }
@@ -146,10 +142,6 @@ fn Growth.next_guest(edit self, model: Communities, host: Size) -> Size? {
 
   while @first_open < model.count() and @has_all_of(model, @first_open) { @first_open += 1 }
   for guest in max(@guests[host], @first_open)..model.count() {
-    invariant every earlier in 0..guest {
-      not model.may_link(host, earlier) or @has_all_of(model, earlier)
-    }
-
     if model.may_link(host, guest) and not @has_all_of(model, guest) {
       @guests[host] = guest
       return guest

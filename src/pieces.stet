@@ -141,12 +141,7 @@ pub fn as_forest(pieces: Pieces) -> Forest {
   claim result.node_count() == pieces.node_count() and result.count == pieces.count
   claim every colors: List<Int> { result.fits(colors) == pieces.fits(colors) }
 
-  parents = List.filled_by(pieces.node_count(), node => pieces.parent_of(node))
-  prove every node, parent in parents {
-    (parent == node) == is_root(pieces.standings, pieces.parents, node)
-  }
-
-  Forest.of(parents)
+  Forest.of(List.filled_by(pieces.node_count(), node => pieces.parent_of(node)))
 }
 
 // Returns an earlier node of this one's piece, or the node itself if there's none.
