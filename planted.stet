@@ -160,8 +160,8 @@ pub inline fn Stream.next<S: Source>(edit self, edit source: S) -> Edge? {
 }
 
 // Returns the edges that join these pieces into one, each of the kind `added`. To connect a
-// streamed network, give each of its edges to a `Pieces`, and call this at the end.
-// As few of them as can be join a pair of communities whose chance is zero.
+// streamed network, give each of its edges to a `Pieces`, and call this at the end. They join
+// as few pairs whose chance is zero as they can.
 pub fn Model.connecting_edges<S: Source>(self, pieces: Pieces, edit source: S) -> List<Edge> {
   require pieces.node_count() == @node_count()
   claim every edge in result { edge.high < @node_count() and edge.kind == :added }
@@ -169,11 +169,11 @@ pub fn Model.connecting_edges<S: Source>(self, pieces: Pieces, edit source: S) -
   claim @are_additions_for(pieces, result)
 
   var edges = List<Edge>()
+  if pieces.count <= 1 { return edges }
   if @shape is :communities(model) and needs_choosing_for(model, pieces) {
     return additions_for(model, as_forest(pieces), edit source)
   }
 
-  if pieces.count <= 1 { return edges }
   edges.reserve_exact(pieces.count - 1)
   for node in 1..@node_count() {
     invariant edges.size == pieces.count_below(node) - 1
@@ -263,7 +263,7 @@ pub fn Network.piece_count(self) -> Size {
 }
 
 // Leaves the network in one piece, by appending as few edges as that takes, each of the kind
-// `added`.
+// `added`. They join as few pairs whose chance is zero as they can.
 pub fn Network.connect<S: Source>(edit self, edit source: S) {
   spec before = old @edges
   claim identical(@model, old @model) and is_connected(@model.node_count(), @edges)
@@ -351,6 +351,7 @@ pub spec fn Model.are_additions_to(self, edges: [Edge], added: [Edge]) -> Bool {
 // Whether `connecting_edges` could return these for these pieces.
 pub spec fn Model.are_additions_for(self, pieces: Pieces, added: [Edge]) -> Bool {
   if @shape is :communities(model)
+      and pieces.count > 1
       and model.has_chance_of_zero()
       and (model.has_chance_between() or not has_no_bridge(model, pieces)) {
     are_chosen(model, colors => pieces.fits(colors), added)
@@ -445,6 +446,7 @@ pub proof fn connecting_edges_keep_the_rules(
 
   firsts_are_right(pieces, edges)
   if model.shape is :communities(inner)
+      and pieces.count > 1
       and inner.has_chance_of_zero()
       and (inner.has_chance_between() or not has_no_bridge(inner, pieces)) {
     chosen_edges_are_good(inner, edges, added)
@@ -453,7 +455,7 @@ pub proof fn connecting_edges_keep_the_rules(
 
   joining_connects(size, edges, added)
   if has_no_repeats(edges) { joining_repeats_nothing(size, edges, added) }
-  if model.shape is :communities(inner) {
+  if model.shape is :communities(inner) and pieces.count > 1 {
     if inner.has_chance_of_zero() { no_edge_is_a_bridge(inner, pieces, edges) }
     staying_home_is_good(model, inner, edges, added)
   }

@@ -43,6 +43,8 @@ pub fn grow_all(model: Communities, edit joiner: Joiner, seed: u64) {
       if community < root or is_done[community] { has_all_links(model, joiner.forest, community) }
     }
 
+    proof if model.node_count() > 0 { node_0_is_counted(joiner.forest) }
+    if joiner.forest.count == 1 { return }
     if is_done[root] or model.members(root).size() == 0 { continue }
     ends = grow(model, root, edit joiner, seed)
     is_done = List.filled_by(model.count(), community => {

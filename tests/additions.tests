@@ -183,3 +183,18 @@ test "additions keep the rules whatever edges made the pieces" (numbers: List<u6
     expect_good_additions(recipe, edges, model.connecting_edges(pieces, edit source))
   }
 }
+
+// This would run out of time if each community that's left then looked at all the others.
+test "connecting many communities stops once there's one piece" {
+  model = planted.communities(List.filled(200_000, 1), within: 0.0, between: tiny)
+  var rng = random.new(1), pieces = Pieces.new(200_000)
+  for high in 2..200_000 { pieces.add(Edge { low: 1, high: u32(high), kind: :between }) }
+  expect model.connecting_edges(pieces, edit rng) == [Edge { low: 0, high: 1, kind: :added }]
+}
+
+test "many communities whose chances are all zero are cheap, even with a bridge" {
+  model = planted.communities(List.filled(200_000, 1), within: 0.0, between: 0.0)
+  var rng = random.new(1), pieces = Pieces.new(200_000)
+  pieces.add(Edge { low: 0, high: 1, kind: :added })
+  expect model.connecting_edges(pieces, edit rng).size == 199_998
+}
