@@ -1,7 +1,7 @@
 # Notes
 
 ## Open questions about the spec
-None.
+- If I add edges of my own to a `Pieces`, and the communities' chances between them are all zero, should the additions be the old ones or the fewest of chance zero? They can differ once one of my edges joins two communities. Rule 7 wins there, so the additions may change. Drawn edges never do that.
 
 ## Rules that must always hold
 1. No edge is repeated or joins a node to itself, whatever random numbers I supply.
@@ -15,8 +15,9 @@ None.
 ## Other rules that a user would notice
 - For connecting, any chance above zero counts as allowed, however small, and an empty community is no bridge. Where the chances leave no other way, a pair whose chance is zero is still joined, so connecting never fails.
 - Communities stay sharp. Of the communities that have nodes and whose own chance is above zero, if there are any, fewer additions go from one to another than there are such communities.
-- Additions go to random nodes, and don't pile up on one or form a long path.
+- Additions go to random nodes, and don't pile up on one or form a long path, unless avoiding a chance of zero forces that.
 - For hubs, rings, communities with no chance of zero, and communities whose chances between them are all zero, a connecting edge goes from a piece's lowest node to a random earlier node of the same community. From a community's first node, it goes to any earlier node.
+- For other communities, pieces are first joined inside each community whose own chance is above zero, then between communities that may be linked, and only then on pairs whose chance is zero. Additions come in that order.
 - Connecting a network with no nodes adds nothing.
 - A ring's shortcuts come on top of its neighbor edges.
 - Chances below about 1e-15 needn't be fair to each pair.
@@ -25,5 +26,5 @@ None.
 - A matrix has to be exactly symmetric. Two chances that differ only by rounding, as `c * w[a] * w[b]` and `c * w[b] * w[a]` can, are refused.
 - A ring's reach may be 0, which leaves only shortcuts. One that reaches halfway around or further gives the complete graph.
 - Chances of 0 and 1, and the edges that a model always has, use no random numbers. Any other drawn or added edge uses one, and one more may end each run of pairs that share a chance.
-- If a newcomer to a hub network picks a node twice, its further tries come from a generator that's seeded by the supplied number, so that a poor source can't make it loop forever.
+- If a newcomer to a hub network picks a node twice, its further tries come from a generator that's seeded by the supplied number, so that a poor source can't make it loop forever. Likewise, the communities that additions go between are picked by a generator that's seeded by the last addition's number.
 - `generate` takes the memory for a large network's expected edges at the start if its source is a `random.Rng`, so a network that's far too large for the machine may fail at once.

@@ -44,6 +44,16 @@ Nodes are numbered from 0, and there can be up to 2^31 - 1. Edges have no direct
 
 Node numbers follow the structure: communities are runs of numbers, a ring is in order, and hubs tend to be low. If your algorithm could profit from that, rename the nodes and shuffle the edges first.
 
+Chances below about 1e-15 aren't fair to each pair. The counts of edges are still right, but a jump is worked out from 52 random bits, so some pairs are favored.
+
+## Connecting
+
+Connecting adds one fewer edge than there are pieces, and undoes as little as it can of what you planted:
+
+- It joins a pair whose chance is zero only where there's no other way. So two sides with `within: 0.0` stay two sides, and a chain of communities stays a chain. Any chance above zero will do, however small.
+- Communities stay sharp. Among those that have nodes and whose own chance is above zero, fewer additions go from one to another than there are such communities.
+- Additions go to random nodes, and make no hub and no long path, unless the chances force one.
+
 ## Streaming, and your own random numbers
 
 A stream gives one edge at a time. Wherever a `random.Rng` goes, so can any `Source` of 64 random bits.
@@ -85,9 +95,11 @@ bench/main.stet draws five networks of 10 million nodes and 50 million edges. On
 | Hubs | 0.6 | 0.5 | 0 | 0.08 |
 | Ring | 0.2 | 0.13 | 0 | 0.04 |
 
-A stream uses one core. For a large network, `generate`, `connect`, `piece_count`, `degrees` and `labels` use several, and give the same answers on any number of them. `connect` and `piece_count` are only that quick if most nodes are in node 0's piece. Otherwise, as with large communities and `between: 0.0`, they do most of their work on one core, and can take ten times as long.
+A stream uses one core. For a large network, `generate`, `connect`, `piece_count`, `degrees` and `labels` use several, and give the same answers on any number of them. `connect` and `piece_count` are only that quick if most nodes are in node 0's piece. Otherwise, as with large communities and `between: 0.0`, they do most of their work on one core, and take two to six times as long.
 
-A long stream keeps about 130 KB, and one of hubs also keeps 4 bytes an edge. `Pieces` keeps up to 5 bytes a node, and a `Network` 9 bytes an edge. Each stream and each network also has its own copy of the model, which takes 4 bytes a community, and 8 bytes for each chance in a matrix.
+Additions take more work if communities have both a chance of zero and a chance above zero between two of them. With 10 million nodes and as many edges, `connect` took about 1 s for two sides, and 1.5 s for a million communities. With no drawn edges at all, it took up to 2.5 s.
+
+A long stream keeps about 130 KB, and one of hubs also keeps 4 bytes an edge. `Pieces` keeps up to 5 bytes a node, and a `Network` 9 bytes an edge. Each stream and each network also has its own copy of the model, which takes 4 bytes a community, and 8 bytes for each chance in a matrix. While it runs, `connect` takes about 5 bytes a node. Where additions take more work, it and `connecting_edges` take about 12 bytes a node, and 17 for each addition.
 
 ## What's proved
 
@@ -113,13 +125,15 @@ Of connecting:
 
 - `connect` keeps the drawn edges, leaves one piece, repeats no edge, and appends exactly one fewer edge than there were pieces, each marked `:added`. With no nodes, it appends none.
 - `connecting_edges` returns such edges too, if you gave the network's edges to its `Pieces`.
-- An addition stays inside one community, unless its higher node is the first of its own.
+- For communities, no way of connecting the same pieces joins fewer pairs whose chance is zero. With `connecting_edges`, that holds whatever edges you gave to its `Pieces`.
+- If any communities have nodes and a chance above zero of their own, fewer additions go from one of them to another than there are such communities.
+- In a drawn network whose communities have no chance of zero, or only zeros between them, an addition stays inside one community, unless its higher node is the first of its own.
 
 No index, sum or conversion in the package can panic. A network that's too large for memory still stops the program.
 
 ### Where the proofs stop
 
-- They say nothing of which edges are drawn at a chance between 0 and 1, which earlier nodes a newcomer picks, or which of the allowed nodes an addition goes to.
+- They say nothing of which edges are drawn at a chance between 0 and 1, which earlier nodes a newcomer picks, or which of the allowed nodes an addition goes to. Nor do they say that `connect` and `connecting_edges` pick the same ones.
 - Large networks' jumps and picks are worked out in floats, which aren't proved. Proved code checks each result as it runs, and draws that edge the slow way if the result could break a rule. So a slip there could change a seed's network or cost time, but couldn't break a rule above.
 - They assume Stet's own libraries, and that work on several cores gives a plain loop's result.
 
@@ -131,9 +145,12 @@ No index, sum or conversion in the package can panic. A network that's too large
 ## What's only tested
 
 - That a seed goes on giving the same network. tests/recorded.tests has the edges that some seeds gave before the package was tuned, for each kind of model: written out for small networks, and hashed for large ones.
-- That every edge is the same as in a plain version of the package (tests/plain.tests), and that the same numbers are taken from the source. So the same numbers give the same network, streamed or whole.
+- That every edge is the same as in a plain version of the package (tests/plain.tests), and that the same numbers are taken from the source. Additions that have to avoid a chance of zero are checked against the rules instead, and have a record of their own.
+- That the same numbers give the same network and the same additions, streamed or whole.
+- That additions don't pile up on a node or form a long path, even among communities of very different sizes.
+- That a stream from a `random.Rng` works most of its edges out ahead.
 - That edges come with the right probabilities, by comparing frequencies with chances that are worked out the slow way.
 - The expected counts.
-- That generating ends, even on a source that's stuck on one number, and how few random numbers it takes.
-- That real threads and vector instructions give the same answers as a stream that uses neither. test/large.stet tries ten networks of a million nodes, including a matrix and some with many separate pieces.
+- That generating and connecting end, even on a source that's stuck on one number, and how few random numbers they take.
+- That real threads and vector instructions give the same answers as a stream that uses neither. test/large.stet tries twelve networks of a million nodes, including matrices and some with many separate pieces. It also connects two of ten million.
 - That a program which imports the package can be released on a new machine (test/importer.sh, and slow/importers.sh for the examples above). Its first release proves many of the package's claims again, which can take most of a minute.

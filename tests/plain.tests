@@ -1,5 +1,6 @@
 // The package as it was before it was tuned, written as plainly as it can be. A seed has to go on
-// giving the network that it gives here, so this shares no code with the package.
+// giving the network that it gives here, so this shares no code with the package. The exception is
+// the additions that have to avoid a chance of zero, for which it only says how well they can do.
 
 import planted { Edge, Kind, Source }
 import random
