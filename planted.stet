@@ -341,7 +341,7 @@ pub spec fn Model.keeps_what_was_planted(self, edges: [Edge], added: [Edge]) -> 
 
 // Whether `connect` could add these to a network with these edges.
 pub spec fn Model.are_additions_to(self, edges: [Edge], added: [Edge]) -> Bool {
-  if @shape is :communities(model) and needs_choosing(model) {
+  if @shape is :communities(model) and model.has_chance_of_zero() and model.has_chance_between() {
     are_chosen(model, colors => is_coloring(@node_count(), edges, colors), added)
   } else {
     joins_each_piece(@node_count(), edges, added) and every edge in added { @stays_home(edge) }
