@@ -28,7 +28,8 @@ import ./src/forest { count_is_right }
 import ./src/hubs as hub_model { Hubs }
 import ./src/lookahead { Lookahead }
 import ./src/pieces as piece_types { as_forest, firsts_are_right }
-import ./src/problem
+import ./src/power_law { PowerLaw }
+import ./src/problem { checked_node_count }
 import ./src/ring as ring_model { Ring }
 import ./src/source as sources { below }
 import ./src/walk { Shape, each_node_links_down, walk_keeps_its_rules }
@@ -72,6 +73,18 @@ pub fn hubs(node_count: Int, links: Int) -> Model fails Problem {
 // on either side. Each other pair gets a shortcut with the chance `shortcut_chance`.
 pub fn ring(node_count: Int, reach: Int, shortcut_chance: F64) -> Model fails Problem {
   Model { shape: :ring(Ring(node_count, reach, shortcut_chance)) }
+}
+
+// Draws weights for `with_weights`. Each is from 1 to `top`, with a density in proportion to
+// weight^-exponent, and takes one number from the source.
+pub fn power_law_weights<S: Source>(
+  count: Int,
+  exponent: F64,
+  top: F64,
+  edit source: S,
+) -> List<F64> fails Problem {
+  law = PowerLaw(exponent, top)
+  List.filled_by(checked_node_count(count), _ => law.weight_for(source.bits()))
 }
 
 pub fn Model.node_count(self) -> NodeCount { @shape.node_count() }

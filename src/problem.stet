@@ -1,4 +1,4 @@
-// Why a model was refused.
+// Why a model or its weights were refused.
 
 import ./edge { NodeCount, max_nodes }
 import ./sweep { Chance }
@@ -10,6 +10,8 @@ pub type Problem =
   | wrong_matrix_size
   | not_symmetric(Int, Int)  // It holds the two communities that disagree.
   | links_out_of_range(Int)
+  | exponent_out_of_range(F64)
+  | top_out_of_range(F64)
 
 pub Problem is Shown {
   fn text(self) -> Text {
@@ -21,6 +23,9 @@ pub Problem is Shown {
       :not_symmetric(a, b) => "chances[{a}][{b}] has to equal chances[{b}][{a}]"
       :links_out_of_range(links) =>
         "links has to be from 1 to one fewer than the nodes, not {links}"
+      :exponent_out_of_range(exponent) =>
+        "a power law's exponent has to be finite and above 1, not {exponent}"
+      :top_out_of_range(top) => "a power law's top has to be finite and at least 1, not {top}"
     }
   }
 }
