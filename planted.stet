@@ -75,6 +75,14 @@ pub fn ring(node_count: Int, reach: Int, shortcut_chance: F64) -> Model fails Pr
   Model { shape: :ring(Ring(node_count, reach, shortcut_chance)) }
 }
 
+// Returns the same communities with these weights, one for each node, in place of any that they
+// had. Each community's are scaled to average 1. Two nodes whose scaled weights are a and b, and
+// whose communities have the chance p, are then linked with the chance 1 - (1 - p)^(a * b).
+pub fn Model.with_weights(self, weights: [F64]) -> Model fails Problem {
+  :communities(model) = @shape else fail :weights_need_communities
+  Model { shape: :communities(model.with_weights(weights)) }
+}
+
 // Draws weights for `with_weights`. Each is from 1 to `top`, with a density in proportion to
 // weight^-exponent, and takes one number from the source.
 pub fn power_law_weights<S: Source>(
@@ -103,6 +111,13 @@ pub fn Model.community_of(self, node: Int) -> Size {
 // Returns each node's community.
 pub fn Model.labels(self) -> List<Size> {
   if @shape is :communities(model) { model.labels() } else { List.filled(@node_count(), Size(0)) }
+}
+
+// The node's weight, over the average weight in its community. Without weights, that's 1.
+pub fn Model.scaled_weight_of(self, node: Int) -> F64 {
+  require 0 <= node < @node_count()
+
+  if @shape is :communities(model) { model.scaled_weight_of(node) } else { 1.0 }
 }
 
 // The number of edges that are drawn, on average over all the networks that the model can give.

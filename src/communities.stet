@@ -6,9 +6,17 @@ import ./pairs { Grid, Pairs, Span }
 import ./problem { Problem, checked_chance, checked_node_count }
 import ./source { Source }
 import ./sweep { Chance, Sweep, sweep_keeps_its_rules }
+import ./weights { Weights }
 
 // Community c has the nodes from bounds[c] up to bounds[c + 1].
-pub type Communities { bounds: List<NodeCount>, chances: Chances } where bounds.size >= 1
+pub type Communities {
+  bounds: List<NodeCount>,
+  chances: Chances,
+
+  // Each stream and each network has a copy of the model, and they all share these.
+  weights: Frozen<Weights>? = none,
+} where bounds.size >= 1
+  claim if @weights is some(weights) { weights.scaled.size == @bounds[@bounds.size - 1] }
   claim @bounds[0] == 0 and is_rising(@bounds)
   claim if @chances is :matrix(matrix) {
     matrix.size == @bounds.size - 1 and every row in matrix { row.size == matrix.size }
@@ -80,6 +88,11 @@ fn bounds_of(sizes: [Int]) -> List<NodeCount> fails Problem {
   bounds
 }
 
+pub fn Communities.with_weights(self, given: [F64]) -> Communities fails Problem {
+  weights = Weights.of(@bounds, given).map(found => Frozen.of(found))
+  Communities { bounds: @bounds, chances: @chances, weights }
+}
+
 pub fn Communities.count(self) -> Size { @bounds.size - 1 }
 
 pub fn Communities.node_count(self) -> NodeCount { @bounds[@count()] }
@@ -107,6 +120,12 @@ pub fn Communities.labels(self) -> List<Size> {
   bounds = @bounds.map(bound => Int(bound))
   parallel.parts(edit labels, bounds, (community, edit members) => members.fill(community))
   labels
+}
+
+pub fn Communities.scaled_weight_of(self, node: Int) -> F64 {
+  require 0 <= node < @node_count()
+
+  if @weights is some(weights) { weights.scaled[node] } else { 1.0 }
 }
 
 fn Communities.chance(self, a: Size, b: Size) -> Chance {

@@ -10,6 +10,9 @@ pub type Problem =
   | wrong_matrix_size
   | not_symmetric(Int, Int)  // It holds the two communities that disagree.
   | links_out_of_range(Int)
+  | weights_need_communities
+  | wrong_weight_count(Int, Int)  // It holds the number of weights, and the number of nodes.
+  | not_a_weight(Int, F64)        // It holds the node, and what it was given.
   | exponent_out_of_range(F64)
   | top_out_of_range(F64)
 
@@ -23,6 +26,11 @@ pub Problem is Shown {
       :not_symmetric(a, b) => "chances[{a}][{b}] has to equal chances[{b}][{a}]"
       :links_out_of_range(links) =>
         "links has to be from 1 to one fewer than the nodes, not {links}"
+      :weights_need_communities => "only communities can have weights, and not hubs or a ring"
+      :wrong_weight_count(count, node_count) =>
+        "there has to be one weight for each node, so {node_count} and not {count}"
+      :not_a_weight(node, number) =>
+        "a weight has to be finite and above 0, but node {node}'s is {number}"
       :exponent_out_of_range(exponent) =>
         "a power law's exponent has to be finite and above 1, not {exponent}"
       :top_out_of_range(top) => "a power law's top has to be finite and at least 1, not {top}"
