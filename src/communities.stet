@@ -1,9 +1,10 @@
 // Communities with link chances between them, also known as the stochastic block model.
 
 import parallel
-import ./edge { Edge, Kind, NodeCount, Pair, Run, has_edge, has_no_repeats }
+import ./edge { Edge, Kind, NodeCount, Pair, Run, has_edge, has_no_repeats, max_nodes }
 import ./pairs { Grid, Pairs, Span }
 import ./problem { Problem, checked_chance, checked_node_count }
+import ./ruler { Ruler }
 import ./source { Source }
 import ./sweep { Chance, Sweep, sweep_keeps_its_rules }
 import ./weights { Weights }
@@ -137,6 +138,11 @@ fn Communities.chance(self, a: Size, b: Size) -> Chance {
   }
 }
 
+// Weights make no difference to a chance of 0 or 1.
+fn Communities.ruler_for(self, chance: Chance) -> read Ruler? {
+  if 0.0 < chance < 1.0 and @weights is some(weights) { weights.ruler } else { none }
+}
+
 pub fn Communities.may_link(self, a: Size, b: Size) -> Bool {
   require a < @count(), b < @count()
 
@@ -211,6 +217,10 @@ pub type Walk {
   community: Size = 0,
   partner: Size = 0,
 
+  // With weights, a community's own pairs are swept in rows, one for each node's pairs with the
+  // earlier members. This many rows have been started.
+  rows: NodeCount = 0,
+
   // The edges of the earlier sweeps.
   earlier: ProofOnly<List<Edge>> = proof_only([]),
 } where partner <= community <= model.count()
@@ -244,9 +254,9 @@ pub fn Walk.next<S: Source>(edit self, edit source: S) -> Edge? {
 
   loop {
     invariant @drawn() == (old self).drawn() and (@is_over() or not (old self).is_over())
-    decreases (@model.count() - @community, @community - @partner)
+    decreases (@model.count() - @community, @community - @partner, max_nodes - @rows)
 
-    if @sweep.next(edit source) is some(edge) { return edge }
+    if @sweep.next(edit source, @model.ruler_for(@sweep.chance)) is some(edge) { return edge }
     if @community == @model.count() { return none }
     @start_next_sweep()
   }
@@ -257,6 +267,7 @@ pub fn Walk.run(edit self, halvings: [F64], edit ends: [u64]) -> Run {
   claim identical(@model, old @model) and result.extends((old self).drawn(), @drawn(), ends)
   claim result.is_certain or (result.size <= halvings.size and result.size <= @undoable())
 
+  if @model.ruler_for(@sweep.chance) is not none { return Run {} }
   @sweep.run(halvings, edit ends)
 }
 
@@ -273,22 +284,31 @@ fn Walk.start_next_sweep(edit self) {
   require @community < @model.count()
   proved require @sweep.is_over()
   claim identical(@model, old @model) and @drawn() == (old self).drawn()
-  claim @community > old @community or (@community == old @community and @partner > old @partner)
+  claim (@community, @partner, @rows) > (old @community, old @partner, old @rows)
 
   proof sweep_keeps_its_rules(@sweep)
   @earlier = proof_only(@earlier + @sweep.drawn)
   members = @model.members(@community)
   chance = @model.chance(@partner, @community)
-  if @partner == @community {
-    @sweep = Sweep(:among(members), chance, :within)
-    (@community, @partner) = (@community + 1, 0)
-  } else {
+  if @partner < @community {
     // If all the earlier communities have the same chance, one sweep covers them. Otherwise a
     // million small communities would need half a trillion sweeps.
     partners_end = if @model.chances is :uniform(_) { @community } else { @partner + 1 }
     partners = Span { start: @model.bounds[@partner], end: @model.bounds[partners_end] }
     @sweep = Sweep(:across(Grid { lows: partners, highs: members }), chance, :between)
     @partner = partners_end
+  } else if @model.ruler_for(chance) is none {
+    @sweep = Sweep(:among(members), chance, :within)
+    (@community, @partner) = (@community + 1, 0)
+  } else if @rows < members.size() {
+    node = members.start + @rows
+    lows = Span { start: members.start, end: node }
+    @sweep =
+      Sweep(:across(Grid { lows, highs: Span { start: node, end: node + 1 } }), chance, :within)
+    @rows += 1
+  } else {
+    @sweep = Sweep.empty()
+    (@community, @partner, @rows) = (@community + 1, 0, 0)
   }
 }
 
@@ -339,7 +359,7 @@ pub spec fn Communities.must_link(self, pair: Pair) -> Bool {
 
 spec fn Walk.is_in_later_sweep(self, pair: Pair) -> Bool {
   @community < @model.count()
-    and @model.bounds[@community] <= pair.high < @model.node_count()
+    and @model.bounds[@community] + @rows <= pair.high < @model.node_count()
     and (pair.high >= @model.bounds[@community + 1] or pair.low >= @model.bounds[@partner])
 }
 

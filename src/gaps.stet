@@ -49,6 +49,9 @@ pub inline fn Gaps.of(self, bits: u64) -> Int {
   }
 }
 
+// The gap before it's rounded down. It has an exponential distribution.
+pub fn Gaps.unrounded(self, bits: u64) -> F64 { fraction(bits).ln() / @log_of_miss }
+
 fn exact_gap(bits: u64, log_of_miss: F64) -> Int {
   claim result >= 0
 

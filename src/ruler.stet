@@ -5,7 +5,7 @@
 // light nodes late in a large network would lose their share.
 
 import ./edge { NodeCount, max_nodes }
-import ./pairs { Span }
+import ./pairs { Grid, Span }
 
 // A weight of 1 is 2^62 units long.
 const unit_bits = 62
@@ -50,6 +50,32 @@ pub fn Ruler.node_at(self, nodes: Span, distance: F64) -> NodeCount? {
   whole = Int(position >> unit_bits)
   (first, last) = (Int(@guide[whole]), Int(@guide[whole + 1]))
   first + @marks[first + 1..last + 1].partition_point(mark => mark <= position)
+}
+
+// With the ruler along both sides of a grid, each pair is a rectangle whose area is the product of
+// its weights. Starts at the pair numbered `at`, and returns how many pairs fit whole in this area,
+// or none if all the rest do.
+pub fn Ruler.pairs_within(self, grid: Grid, at: Int, area: F64) -> Int? {
+  require grid.highs.end <= @node_count(), 0 <= at < grid.lows.size() * grid.highs.size()
+
+  Grid { lows, highs } = grid
+  var high = highs.start + at / lows.size(), low = lows.start + at % lows.size(), left = area
+  loop {
+    decreases highs.end - high
+
+    rest_of_row = Span { start: low, end: lows.end }
+    height = @length_of(Span { start: high, end: high + 1 })
+    if @node_at(rest_of_row, left / height) is some(found) {
+      return (high - highs.start) * lows.size() + (found - lows.start) - at
+    }
+
+    // Whole rows are passed in one step. Rounding can take a little more than is left.
+    left = max(left - height * @length_of(rest_of_row), 0.0)
+    width = @length_of(lows)
+    next = try @node_at(Span { start: high + 1, end: highs.end }, left / width)
+    left = max(left - width * @length_of(Span { start: high + 1, end: next }), 0.0)
+    (high, low) = (next, lows.start)
+  }
 }
 
 // Rounds down. Returns none for a NaN, or a length that's longer than any network.

@@ -1,11 +1,15 @@
 // Links each of a run of pairs with the same chance, without visiting the pairs that it leaves out.
 // The number of absent edges before the next one has a geometric distribution, so one random number
 // decides the whole jump (Batagelj and Brandes, "Efficient generation of large random networks").
+//
+// With weights a and b, a pair is left out as often as a * b plain pairs in a row would be. So it
+// takes up that much of a jump, and one number still decides the whole jump.
 
 import ./edge { Edge, Kind, Pair, Run, edge_in, has_edge, has_no_repeats }
 import ./gaps { Gaps }
 import ./jumps { jump_along, most_per_halving }
 import ./pairs { Pairs, Span, numbers_are_in_range, numbers_differ }
+import ./ruler { Ruler }
 import ./source { Source }
 
 pub type Chance = F64 where 0.0 <= it <= 1.0
@@ -53,8 +57,8 @@ pub fn Sweep.part(pairs: Pairs, start: Int, end: Int, chance: Chance, kind: Kind
 
 pub fn Sweep.empty() -> Sweep { Sweep(:among(Span { start: 0, end: 0 }), 0.0, :within) }
 
-// Returns the next edge, or none if there are no more.
-pub fn Sweep.next<S: Source>(edit self, edit source: S) -> Edge? {
+// Returns the next edge, or none if there are no more. `ruler` has the nodes' weights, if any.
+pub fn Sweep.next<S: Source>(edit self, edit source: S, ruler: read Ruler? = none) -> Edge? {
   claim @is_same_sweep_as(old self)
   claim if result is some(edge) {
     @drawn == old @drawn + [edge] and not (old self).is_over()
@@ -62,7 +66,7 @@ pub fn Sweep.next<S: Source>(edit self, edit source: S) -> Edge? {
     @drawn == old @drawn and @is_over()
   }
 
-  gap = @draw_gap(edit source) else {
+  gap = @draw_gap(edit source, ruler) else {
     @at = @end
     return none
   }
@@ -76,13 +80,19 @@ pub fn Sweep.next<S: Source>(edit self, edit source: S) -> Edge? {
 
 // Returns how many pairs to leave out before the next edge, or none to leave out all the rest.
 // Chances of 0 and 1 are decided without arithmetic, so that no rounding can affect them.
-fn Sweep.draw_gap<S: Source>(self, edit source: S) -> Int? {
+fn Sweep.draw_gap<S: Source>(self, edit source: S, ruler: read Ruler?) -> Int? {
   claim if result is some(gap) { 0 <= gap < @end - @at }
 
   if @at == @end or @chance == 0.0 { return none }
   if @chance == 1.0 { return 0 }
-  gap = @gaps.of(source.bits())
+  bits = source.bits()
+  gap = if ruler is some(weights) { try @weighted_gap(weights, bits) } else { @gaps.of(bits) }
   if gap < @end - @at { gap } else { none }
+}
+
+fn Sweep.weighted_gap(self, ruler: Ruler, bits: u64) -> Int? {
+  :across(grid) = @pairs else panic("with weights, a community is swept a row at a time")
+  ruler.pairs_within(grid, @at, @gaps.unrounded(bits))
 }
 
 pub fn Sweep.is_over(self) -> Bool { @at == @end }

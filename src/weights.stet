@@ -3,8 +3,9 @@
 import math
 import ./edge { NodeCount }
 import ./problem { Problem }
+import ./ruler { Ruler }
 
-pub type Weights { pub readonly scaled: List<F64> }
+pub type Weights { pub readonly scaled: List<F64>, pub readonly ruler: Ruler }
 
 // Community c has the nodes from bounds[c] up to bounds[c + 1]. Returns none if the weights inside
 // each community are all equal, since they then change nothing.
@@ -23,7 +24,7 @@ pub fn Weights.of(bounds: [NodeCount], given: [F64]) -> Weights? fails Problem {
   }
 
   if scaled.all(weight => weight == 1.0) { return none }
-  Weights { scaled }
+  Weights { ruler: Ruler(scaled), scaled }
 }
 
 // Dividing by the largest first keeps the sum finite, and makes equal weights exactly 1.

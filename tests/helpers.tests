@@ -2,6 +2,7 @@
 
 import planted { Edge, Model, Source }
 import random
+import sim
 import ./plain { Recipe }
 
 // Supplies the given numbers over and over, however far from random they are. With none, it
@@ -72,6 +73,22 @@ pub fn model_of(recipe: Recipe) -> Model {
     :ring(node_count, reach, chance) => planted.ring(node_count, reach, chance)
   }
 }
+
+// Returns small communities, from two chances or from a matrix. The last has two nodes or more, so
+// that their weights can differ.
+pub fn any_weighted_recipe() -> Recipe {
+  var sizes = List.filled_by(Sim.below(5), _ => sim.one_of([0, 1, 2, Sim.below(30)]))
+  sizes.push(2 + Sim.below(30))
+  if Sim.below(2) == 0 { return :two_chances(sizes, any_chance(), any_chance()) }
+  count = sizes.size
+  lower = List.filled_by(count, a => List.filled_by(a + 1, _ => any_chance()))
+  :matrix(
+    sizes,
+    List.filled_by(count, a => List.filled_by(count, b => lower[max(a, b)][min(a, b)])),
+  )
+}
+
+fn any_chance() -> F64 { sim.one_of([0.0, 1.0, 0.5, 0.999, 0.1, 0.02, 1e-4, 1e-13]) }
 
 // Checks the rules for connecting a network of communities that has these edges.
 pub fn expect_good_additions(recipe: Recipe, edges: [Edge], added: [Edge]) {

@@ -179,6 +179,88 @@ pub fn chance_of(recipe: Recipe, a: Int, b: Int) -> F64? {
   }
 }
 
+pub fn scaled_weights(recipe: Recipe, weights: [F64]) -> List<F64> {
+  community = labels(recipe)
+  var totals = Map<Int, F64>(), sizes = Map<Int, Int>()
+  for node, weight in weights {
+    totals.get_or_insert(community[node], 0.0) += weight
+    sizes.increment(community[node])
+  }
+
+  List.filled_by(weights.size, node => {
+    weights[node] / totals[community[node]] * F64(sizes[community[node]])
+  })
+}
+
+// 1 - (1 - chance)^product, in a form that stays accurate when that's small.
+pub fn weighted_chance(chance: F64, product: F64) -> F64 {
+  if chance == 1.0 { 1.0 } else { -(product * (-chance).log1p()).expm1() }
+}
+
+// Draws communities whose weights aren't all equal, and visits every pair to do it.
+pub fn draw_weighted<S: Source>(recipe: Recipe, weights: [F64], edit source: S) -> List<Edge> {
+  (sizes, is_matrix) = match recipe {
+    :two_chances(sizes, _, _) => (sizes, false)
+    :matrix(sizes, _) => (sizes, true)
+    :hubs(_, _) | :ring(_, _, _) => panic("only communities have weights")
+  }
+
+  scaled = scaled_weights(recipe, weights)
+  var caller = Caller {}, start = 0
+  for a, size in sizes {
+    var earlier = 0
+    for b in 0..if is_matrix { a } else { min(a, 1) } {
+      lows = (earlier, if is_matrix { sizes[b] } else { start })
+      chance = chance_of(recipe, a, b) else panic("it has communities")
+      visit_pairs(lows, (start, size), chance, scaled, :between, edit caller, edit source)
+      earlier += sizes[b]
+    }
+
+    own = chance_of(recipe, a, a) else panic("it has communities")
+    if own == 1.0 {
+      among((start, size), 0, pair_count(size), own, :within, edit caller, edit source)
+    } else {
+      for row in 0..size {
+        visit_pairs((start, row), (start + row, 1), own, scaled, :within, edit caller, edit source)
+      }
+    }
+
+    start += size
+  }
+
+  caller.edges
+}
+
+// A pair is linked once the chance of having missed it, and all since the last edge, is down to a
+// random fraction.
+fn visit_pairs<S: Source>(
+  lows: (Int, Int),
+  highs: (Int, Int),
+  chance: F64,
+  scaled: [F64],
+  kind: Kind,
+  edit caller: Caller,
+  edit source: S,
+) {
+  if chance == 0.0 { return }
+  var limit: F64? = none, log_of_missing = 0.0
+  for high in highs.0..highs.0 + highs.1 {
+    for low in lows.0..lows.0 + lows.1 {
+      if chance < 1.0 {
+        if limit is none {
+          limit = ((F64(Int(source.bits() >> 12)) + 0.5) * F64.epsilon()).ln()
+        }
+
+        log_of_missing += scaled[low] * scaled[high] * (-chance).log1p()
+        if limit is some(least) and log_of_missing >= least { continue }
+      }
+
+      caller.receive(Edge { low: u32(low), high: u32(high), kind }, edit source)
+      (limit, log_of_missing) = (none, 0.0)
+    }
+  }
+}
+
 // The fewest pairs of chance zero that could connect these edges' pieces: as many as it would still
 // take if every other pair were linked.
 pub fn fewest_zero_pairs(recipe: Recipe, edges: [Edge]) -> Int {
