@@ -4,6 +4,7 @@ import parallel
 import ./edge { Edge, Kind, NodeCount, Pair, Run, has_edge, has_no_repeats, max_nodes }
 import ./pairs { Grid, Pairs, Span }
 import ./problem { Problem, checked_chance, checked_node_count }
+import ./profile { rate_of, sum_between }
 import ./ruler { Ruler }
 import ./source { Source }
 import ./sweep { Chance, Sweep, sweep_keeps_its_rules }
@@ -139,8 +140,10 @@ fn Communities.chance(self, a: Size, b: Size) -> Chance {
 }
 
 // Weights make no difference to a chance of 0 or 1.
+fn heeds_weights(chance: Chance) -> Bool { 0.0 < chance < 1.0 }
+
 fn Communities.ruler_for(self, chance: Chance) -> read Ruler? {
-  if 0.0 < chance < 1.0 and @weights is some(weights) { weights.ruler } else { none }
+  if heeds_weights(chance) and @weights is some(weights) { weights.ruler } else { none }
 }
 
 pub fn Communities.may_link(self, a: Size, b: Size) -> Bool {
@@ -180,13 +183,19 @@ pub fn Communities.has_chance_between(self) -> Bool {
 pub fn Communities.expected_edges(self, a: Size, b: Size) -> F64 {
   require a < @count(), b < @count()
 
+  chance = @chance(a, b)
+  if @weights is some(weights) and heeds_weights(chance) {
+    if a == b { return weights.profiles[a].sum_among(rate_of(chance)) }
+    return weights.profiles[min(a, b)].sum_across(weights.profiles[max(a, b)], rate_of(chance))
+  }
+
   pairs = if a == b {
     Pairs.among(@members(a))
   } else {
     Pairs.across(Grid { lows: @members(min(a, b)), highs: @members(max(a, b)) })
   }
 
-  F64(pairs.size()) * @chance(a, b)
+  F64(pairs.size()) * chance
 }
 
 pub fn Communities.expected_within(self) -> F64 {
@@ -196,6 +205,12 @@ pub fn Communities.expected_within(self) -> F64 {
 }
 
 pub fn Communities.expected_between(self) -> F64 {
+  if @weights is some(weights)
+      and @chances is :uniform(uniform)
+      and heeds_weights(uniform.between) {
+    return sum_between(weights.profiles, rate_of(uniform.between))
+  }
+
   var total = 0.0
   for community in 0..@count() {
     members = @members(community)

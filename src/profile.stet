@@ -6,6 +6,9 @@
 
 import math { pi }
 
+// At this rate, 1 - e^(-rate * a * b) is 1 - (1 - chance)^(a * b).
+pub fn rate_of(chance: F64) -> F64 { -(-chance).log1p() }
+
 // Stands for `count` nodes of this weight. A stand-in's count needn't be whole, or above zero.
 data Point { weight: F64, count: F64 }
 

@@ -14,7 +14,7 @@ fn plain_among(weights: [F64], rate: F64) -> F64 {
   total
 }
 
-// The ticket for weights allows ten times as much.
+// Expected counts may be off by ten times as much.
 fn is_close(found: F64, expected: F64) -> Bool { found.is_near(expected, 1e-7 * expected) }
 
 // Returns weights that are spread over a narrow or a wide range, perhaps with one that's far above.

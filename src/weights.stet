@@ -3,9 +3,15 @@
 import math
 import ./edge { NodeCount }
 import ./problem { Problem }
+import ./profile { Profile }
 import ./ruler { Ruler }
 
-pub type Weights { pub readonly scaled: List<F64>, pub readonly ruler: Ruler }
+// The ruler is for drawing edges, and the communities' profiles are for expected counts.
+pub type Weights {
+  pub readonly scaled: List<F64>,
+  pub readonly ruler: Ruler,
+  pub readonly profiles: List<Profile>,
+}
 
 // Community c has the nodes from bounds[c] up to bounds[c + 1]. Returns none if the weights inside
 // each community are all equal, since they then change nothing.
@@ -24,7 +30,11 @@ pub fn Weights.of(bounds: [NodeCount], given: [F64]) -> Weights? fails Problem {
   }
 
   if scaled.all(weight => weight == 1.0) { return none }
-  Weights { ruler: Ruler(scaled), scaled }
+  profiles = List.filled_by(bounds.size - 1, community => {
+    Profile.of(scaled[bounds[community]..bounds[community + 1]])
+  })
+
+  Weights { ruler: Ruler(scaled), profiles, scaled }
 }
 
 // Dividing by the largest first keeps the sum finite, and makes equal weights exactly 1.
