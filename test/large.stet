@@ -39,6 +39,13 @@ fn main() {
     if (a - b).abs() == 1 { 100.0 * rare } else { 0.0 }
   }))
 
+  var rng = random.new(2)
+  weights = planted.power_law_weights(nodes / 10 * 10, exponent: 2.1, top: 10_000.0, edit rng)
+  run(
+    "weights",
+    planted.communities(List.filled(10, nodes / 10), 40.0 * rare, rare).with_weights(weights),
+  )
+
   keep_apart("two large sides", planted.communities([5 * nodes, 5 * nodes], 0.0, 0.2 * rare))
   keep_apart("many small sides", planted.communities(List.filled(nodes, 10), 0.0, 0.1 * rare))
 }
