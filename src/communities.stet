@@ -271,7 +271,13 @@ pub fn Walk.next<S: Source>(edit self, edit source: S) -> Edge? {
     invariant @drawn() == (old self).drawn() and (@is_over() or not (old self).is_over())
     decreases (@model.count() - @community, @community - @partner, max_nodes - @rows)
 
-    if @sweep.next(edit source, @model.ruler_for(@sweep.chance)) is some(edge) { return edge }
+    next = if @model.ruler_for(@sweep.chance) is some(ruler) {
+      @sweep.next_by_weight(ruler, edit source)
+    } else {
+      @sweep.next(edit source)
+    }
+
+    if next is some(edge) { return edge }
     if @community == @model.count() { return none }
     @start_next_sweep()
   }

@@ -57,8 +57,8 @@ pub fn Sweep.part(pairs: Pairs, start: Int, end: Int, chance: Chance, kind: Kind
 
 pub fn Sweep.empty() -> Sweep { Sweep(:among(Span { start: 0, end: 0 }), 0.0, :within) }
 
-// Returns the next edge, or none if there are no more. `ruler` has the nodes' weights, if any.
-pub fn Sweep.next<S: Source>(edit self, edit source: S, ruler: read Ruler? = none) -> Edge? {
+// Returns the next edge, or none if there are no more.
+pub fn Sweep.next<S: Source>(edit self, edit source: S) -> Edge? {
   claim @is_same_sweep_as(old self)
   claim if result is some(edge) {
     @drawn == old @drawn + [edge] and not (old self).is_over()
@@ -66,7 +66,32 @@ pub fn Sweep.next<S: Source>(edit self, edit source: S, ruler: read Ruler? = non
     @drawn == old @drawn and @is_over()
   }
 
-  gap = @draw_gap(edit source, ruler) else {
+  @jump(@draw_gap(edit source))
+}
+
+// Like `next`, but for nodes that have the ruler's weights.
+pub fn Sweep.next_by_weight<S: Source>(edit self, ruler: Ruler, edit source: S) -> Edge? {
+  proved require @can_use(ruler)
+  claim @is_same_sweep_as(old self)
+  claim if result is some(edge) {
+    @drawn == old @drawn + [edge] and not (old self).is_over()
+  } else {
+    @drawn == old @drawn and @is_over()
+  }
+
+  if @at == @end { return none }
+  @jump(@weighted_gap(ruler, source.bits()))
+}
+
+// Leaves out this many pairs and links the next, or with none, leaves out all the rest.
+inline fn Sweep.jump(edit self, skipped: Int?) -> Edge? {
+  proved require if skipped is some(gap) {
+    0 <= gap < @end - @at and @chance != 0.0 and (@chance != 1.0 or gap == 0)
+  } else {
+    @chance != 1.0 or @at == @end
+  }
+
+  gap = skipped else {
     @at = @end
     return none
   }
@@ -80,18 +105,20 @@ pub fn Sweep.next<S: Source>(edit self, edit source: S, ruler: read Ruler? = non
 
 // Returns how many pairs to leave out before the next edge, or none to leave out all the rest.
 // Chances of 0 and 1 are decided without arithmetic, so that no rounding can affect them.
-fn Sweep.draw_gap<S: Source>(self, edit source: S, ruler: read Ruler?) -> Int? {
+fn Sweep.draw_gap<S: Source>(self, edit source: S) -> Int? {
   claim if result is some(gap) { 0 <= gap < @end - @at }
 
   if @at == @end or @chance == 0.0 { return none }
   if @chance == 1.0 { return 0 }
-  bits = source.bits()
-  gap = if ruler is some(weights) { try @weighted_gap(weights, bits) } else { @gaps.of(bits) }
+  gap = @gaps.of(source.bits())
   if gap < @end - @at { gap } else { none }
 }
 
 fn Sweep.weighted_gap(self, ruler: Ruler, bits: u64) -> Int? {
-  :across(grid) = @pairs else panic("with weights, a community is swept a row at a time")
+  proved require @can_use(ruler) and @at < @end
+  claim if result is some(gap) { 0 <= gap < @end - @at }
+
+  :across(grid) = @pairs else panic("`can_use` says that it's a grid")
   ruler.pairs_within(grid, @at, @gaps.unrounded(bits))
 }
 
@@ -148,6 +175,14 @@ pub fn Sweep.take_back(edit self, count: Size, last_kept: u64) {
 
   @at = @pairs.find(last_kept) + 1
   @drawn = proof_only(@drawn[..@drawn.size - count])
+}
+
+// Whether this sweeps a whole grid of the ruler's nodes, with a chance that weights can change.
+pub spec fn Sweep.can_use(self, ruler: Ruler) -> Bool {
+  0.0 < @chance < 1.0
+    and @end == @pairs.size()
+    and @pairs is :across(grid)
+    and grid.highs.end <= ruler.node_count()
 }
 
 pub spec fn Sweep.number_of(self, edge: Edge) -> Int { @pairs.index_of(edge.pair()) }
