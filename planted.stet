@@ -351,6 +351,13 @@ pub spec fn Model.must_link(self, pair: Pair) -> Bool { @shape.must_link(pair) }
 // Whether these edges are a whole network that keeps all of the model's rules.
 pub spec fn Model.can_give(self, edges: [Edge]) -> Bool { @shape.can_give(edges) }
 
+// Whether `with_weights` takes these.
+pub spec fn Model.accepts(self, weights: [F64]) -> Bool {
+  @shape is :communities(_)
+    and weights.size == @node_count()
+    and every weight in weights { weight.is_finite() and weight > 0.0 }
+}
+
 // Whether the chance for these two communities is above zero. Hubs and rings have no such chance.
 pub spec fn Model.may_link(self, a: Int, b: Int) -> Bool {
   @shape is :communities(model)

@@ -169,6 +169,153 @@ pub fn matrix<S: Source>(
   draw(model, way, edit source)
 }
 
+spec fn are_weights_for(sizes: [Int], weights: [F64]) -> Bool {
+  weights.size == sizes.sum() and every weight in weights { weight.is_finite() and weight > 0.0 }
+}
+
+pub fn two_chances_with_weights<S: Source>(
+  sizes: [Int],
+  within: F64,
+  between: F64,
+  weights: [F64],
+  way: Way,
+  edit source: S,
+) -> List<Edge> {
+  claim succeeds
+    == (are_valid(sizes)
+      and is_chance(within)
+      and is_chance(between)
+      and are_weights_for(sizes, weights))
+  claim if succeeds { is_simple(sizes.sum(), result) }
+  claim if succeeds {
+    every a in 0..sizes.size {
+      every b in 0..sizes.size {
+        respects(sizes, a, b, if a == b { within } else { between }, result)
+      }
+    }
+  }
+
+  draw_with_weights(planted.communities(sizes, within, between), weights, way, edit source)
+}
+
+pub fn matrix_with_weights<S: Source>(
+  sizes: [Int],
+  chances: [List<F64>],
+  weights: [F64],
+  way: Way,
+  edit source: S,
+) -> List<Edge> {
+  claim succeeds
+    == (are_valid(sizes)
+      and is_valid_matrix(sizes.size, chances)
+      and are_weights_for(sizes, weights))
+  claim if succeeds { is_simple(sizes.sum(), result) }
+  claim if succeeds {
+    every a in 0..sizes.size {
+      every b in 0..sizes.size { respects(sizes, a, b, chances[a][b], result) }
+    }
+  }
+
+  model = planted.communities_by_matrix(sizes, chances)
+  prove every community in 0..sizes.size {
+    every node in 0..model.node_count() {
+      if is_member(sizes, community, node) { model.community_of(node) == community }
+    }
+  }
+
+  draw_with_weights(model, weights, way, edit source)
+}
+
+// What's drawn with weights keeps every rule of the model that they were given to.
+fn draw_with_weights<S: Source>(
+  model: Model,
+  weights: [F64],
+  way: Way,
+  edit source: S,
+) -> List<Edge> {
+  claim succeeds == model.accepts(weights)
+  claim if succeeds { model.can_give(result) }
+
+  draw(model.with_weights(weights), way, edit source)
+}
+
+// Connecting goes by `may_link`, so it pays no heed to weights.
+pub fn weighted_model(model: Model, weights: [F64]) -> Model {
+  claim if succeeds {
+    has_counts(result, model.node_count(), model.community_count())
+  }
+
+  claim if succeeds {
+    every node in 0..model.node_count() { result.community_of(node) == model.community_of(node) }
+  }
+
+  claim if succeeds {
+    every a in 0..model.community_count() {
+      every b in 0..model.community_count() { result.may_link(a, b) == model.may_link(a, b) }
+    }
+  }
+
+  model.with_weights(weights)
+}
+
+spec fn are_even(model: Model, weights: [F64]) -> Bool {
+  weights.size == model.node_count() and every u in 0..weights.size {
+    every v in 0..weights.size {
+      if model.community_of(u) == model.community_of(v) { weights[u] == weights[v] }
+    }
+  }
+}
+
+// Returns a model without weights, and the same after it's been given some and then even ones.
+pub fn even_weights(
+  sizes: [Int],
+  within: F64,
+  between: F64,
+  first: [F64],
+  last: [F64],
+) -> (Model, Model) {
+  claim if succeeds and are_even(result.0, last) { identical(result.0, result.1) }
+
+  model = planted.communities(sizes, within, between)
+  (model, model.with_weights(first).with_weights(last))
+}
+
+pub fn even_weights_by_matrix(
+  sizes: [Int],
+  chances: [List<F64>],
+  first: [F64],
+  last: [F64],
+) -> (Model, Model) {
+  claim if succeeds and are_even(result.0, last) { identical(result.0, result.1) }
+
+  model = planted.communities_by_matrix(sizes, chances)
+  (model, model.with_weights(first).with_weights(last))
+}
+
+pub fn hubs_with_weights(node_count: Int, links: Int, weights: [F64]) -> Model {
+  claim fails
+
+  planted.hubs(node_count, links).with_weights(weights)
+}
+
+pub fn ring_with_weights(node_count: Int, reach: Int, chance: F64, weights: [F64]) -> Model {
+  claim fails
+
+  planted.ring(node_count, reach, chance).with_weights(weights)
+}
+
+pub fn power_law<S: Source>(count: Int, exponent: F64, top: F64, edit source: S) -> List<F64> {
+  claim succeeds
+    == (0 <= count <= max_nodes
+      and exponent.is_finite()
+      and exponent > 1.0
+      and top.is_finite()
+      and top >= 1.0)
+  claim if succeeds { result.size == count }
+
+  planted.power_law_weights(count, exponent, top, edit source)
+}
+
 spec fn steps_apart(node_count: Int, pair: Pair) -> Int {
   min(pair.high - pair.low, pair.low + node_count - pair.high)
 }

@@ -14,6 +14,10 @@ test "the claims about drawn edges hold for small networks" (numbers: List<u64>,
   between = any_chance()
   chances: List<List<F64>> = [[any_chance(), between], [between, any_chance()]]
   expect matrix(sizes, chances, way, edit source).size <= 15
+  weights = List.filled_by(sizes.sum(), _ => sim.one_of([1e-300, 1.0, 3.0, 1e300]))
+  expect two_chances_with_weights(sizes, any_chance(), between, weights, way, edit source).size
+    <= 15
+  expect matrix_with_weights(sizes, chances, weights, way, edit source).size <= 15
   expect ring(Sim.below(7), Sim.below(4), any_chance(), way, edit source).size <= 15
   expect hubs(6, 1 + Sim.below(5), way, edit source).size <= 15
 }

@@ -18,7 +18,7 @@ pub type Communities {
   // Each stream and each network has a copy of the model, and they all share these.
   weights: Frozen<Weights>? = none,
 } where bounds.size >= 1
-  claim if @weights is some(weights) { weights.scaled.size == @bounds[@bounds.size - 1] }
+  claim if @weights is some(weights) { weights.fit(@bounds) }
   claim @bounds[0] == 0 and is_rising(@bounds)
   claim if @chances is :matrix(matrix) {
     matrix.size == @bounds.size - 1 and every row in matrix { row.size == matrix.size }
@@ -247,6 +247,11 @@ pub type Walk {
         and @sweep.kind == @model.kind_of(pair)
     }
   }
+  claim if @model.ruler_for(@sweep.chance) is some(ruler) { @sweep.can_use(ruler) }
+  claim @rows == 0
+    or (@partner == @community < @model.count()
+      and @rows <= @model.members(@community).size()
+      and @model.ruler_for(@model.chance(@community, @community)) is not none)
   claim has_no_repeats(@earlier)
   claim every edge in @earlier { @model.allows(edge) and not @is_ahead(edge.pair()) }
   claim every pair: Pair {
@@ -333,7 +338,7 @@ fn Walk.start_next_sweep(edit self) {
   }
 }
 
-spec fn is_rising(bounds: [NodeCount]) -> Bool {
+pub spec fn is_rising(bounds: [NodeCount]) -> Bool {
   every j in 0..bounds.size {
     every i in 0..j { bounds[i] <= bounds[j] }
   }

@@ -11,20 +11,43 @@ import ./pairs { Grid, Span }
 const unit_bits = 62
 const units_in_one = F64(1 << unit_bits)
 
+// No node is longer than this, so no sum overflows.
+const longest = i128(max_nodes + 2) << unit_bits
+
 // Node v runs from marks[v] up to marks[v + 1]. guide[d] is the node that's at the distance d, or
 // the number of nodes if that's past the end. Weights average 1, so it leaves little to search.
 pub type Ruler { marks: List<i128>, guide: List<u32> } where 1 <= marks.size <= max_nodes + 1
+  claim are_marks(@marks)
+    and @guide.size >= 1
+    and @marks[@marks.size - 1] <= (@guide.size - 1) << unit_bits
+  claim every whole, node in @guide { is_node_at(@marks, whole << unit_bits, node) }
 
 pub fn Ruler.new(weights: [F64]) -> Ruler {
   require weights.size <= max_nodes
+  claim result.node_count() == weights.size
 
   var marks: List<i128> = [0], guide = List<u32>(), end: i128 = 0
   marks.reserve_exact(weights.size)
   guide.reserve_exact(weights.size + 2)
   for node, weight in weights {
+    invariant marks.size == node + 1 and marks[node] == end and are_marks(marks)
+    invariant (guide.size - 1) << unit_bits < end <= guide.size << unit_bits
+    invariant every whole, found in guide {
+      found < node and is_node_at(marks, whole << unit_bits, found)
+    }
+
     end += units_of(weight) else panic("a scaled weight is at most its community's size")
     marks.push(end)
-    while i128(guide.size) << unit_bits < end { guide.push(u32(node)) }
+    while i128(guide.size) << unit_bits < end {
+      invariant (guide.size - 1) << unit_bits < end and marks[node] <= guide.size << unit_bits
+      invariant every whole, found in guide {
+        found <= node and is_node_at(marks, whole << unit_bits, found)
+      }
+
+      decreases end - (guide.size << unit_bits)
+
+      guide.push(u32(node))
+    }
   }
 
   guide.push(u32(weights.size))
@@ -44,9 +67,17 @@ pub fn Ruler.length_of(self, nodes: Span) -> F64 {
 // Returns the node that's this far from the start of these nodes, or none if they end first.
 pub fn Ruler.node_at(self, nodes: Span, distance: F64) -> NodeCount? {
   require nodes.end <= @node_count()
+  claim if result is some(node) { nodes.has(node) }
 
   position = @marks[nodes.start] + try units_of(distance)
   if position >= @marks[nodes.end] { return none }
+  @node_under(position)
+}
+
+fn Ruler.node_under(self, position: i128) -> NodeCount {
+  proved require 0 <= position < @marks[@node_count()]
+  claim result < @node_count() and is_node_at(@marks, position, result)
+
   whole = Int(position >> unit_bits)
   (first, last) = (Int(@guide[whole]), Int(@guide[whole + 1]))
   first + @marks[first + 1..last + 1].partition_point(mark => mark <= position)
@@ -57,10 +88,13 @@ pub fn Ruler.node_at(self, nodes: Span, distance: F64) -> NodeCount? {
 // or none if all the rest do.
 pub fn Ruler.pairs_within(self, grid: Grid, at: Int, area: F64) -> Int? {
   require grid.highs.end <= @node_count(), 0 <= at < grid.lows.size() * grid.highs.size()
+  claim if result is some(count) { 0 <= count < grid.lows.size() * grid.highs.size() - at }
 
   Grid { lows, highs } = grid
   var high = highs.start + at / lows.size(), low = lows.start + at % lows.size(), left = area
   loop {
+    invariant highs.has(high) and lows.has(low)
+    invariant (high - highs.start) * lows.size() + (low - lows.start) >= at
     decreases highs.end - high
 
     rest_of_row = Span { start: low, end: lows.end }
@@ -80,7 +114,22 @@ pub fn Ruler.pairs_within(self, grid: Grid, at: Int, area: F64) -> Int? {
 
 // Rounds down. Returns none for a NaN, or a length that's longer than any network.
 fn units_of(length: F64) -> i128? {
+  claim if result is some(units) { 0 <= units <= longest }
+
   whole = try length.to_int(0, max_nodes + 1)
   rest = try ((length - F64(whole)) * units_in_one).to_int(0, 1 << unit_bits)
   (i128(whole) << unit_bits) + rest
+}
+
+spec fn are_marks(marks: [i128]) -> Bool {
+  (every node, mark in marks { 0 <= mark <= node * longest }) and every j in 0..marks.size {
+    every i in 0..j { marks[i] <= marks[j] }
+  }
+}
+
+// Whether this node covers the position, or is the number of nodes and none does.
+spec fn is_node_at(marks: [i128], position: Int, node: Int) -> Bool {
+  0 <= node < marks.size
+    and marks[node] <= position
+    and (node + 1 == marks.size or position < marks[node + 1])
 }

@@ -41,6 +41,7 @@ pub type Sweep {
 // Sweeps all of the pairs.
 pub fn Sweep.new(pairs: Pairs, chance: Chance, kind: Kind) -> Sweep {
   claim result.chance == chance and result.kind == kind and result.drawn.is_empty()
+  claim result.pairs == pairs and result.end == pairs.size()
   claim every pair: Pair { result.covers(pair) == pairs.has(pair) }
 
   // No pair's number falls outside the sweep.

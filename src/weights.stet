@@ -1,6 +1,7 @@
 // The weights of a model's nodes, scaled so that each community's average 1.
 
 import math
+import ./communities { is_rising }
 import ./edge { NodeCount }
 import ./problem { Problem }
 import ./profile { Profile }
@@ -11,30 +12,50 @@ pub type Weights {
   pub readonly scaled: List<F64>,
   pub readonly ruler: Ruler,
   pub readonly profiles: List<Profile>,
-}
+} where scaled.size == ruler.node_count()
 
 // Community c has the nodes from bounds[c] up to bounds[c + 1]. Returns none if the weights inside
 // each community are all equal, since they then change nothing.
 pub fn Weights.of(bounds: [NodeCount], given: [F64]) -> Weights? fails Problem {
-  require bounds.size >= 1
+  proved require bounds.size >= 1 and is_rising(bounds)
+  claim succeeds
+    == (given.size == bounds[bounds.size - 1] and every weight in given { is_weight(weight) })
+  claim if succeeds { (result is none) == are_even(bounds, given) }
+  claim if succeeds and result is some(weights) { weights.fit(bounds) }
 
   node_count = bounds[bounds.size - 1]
   if given.size != node_count { fail :wrong_weight_count(given.size, node_count) }
-  if given.find_where(weight => not (weight.is_finite() and weight > 0.0)) is some(node) {
+  if given.find_where(weight => not is_weight(weight)) is some(node) {
     fail :not_a_weight(node, given[node])
   }
+
+  if is_each_even(bounds, given) { return none }
 
   var scaled = copy given
   for community in 0..bounds.size - 1 {
     scale(edit scaled[bounds[community]..bounds[community + 1]])
   }
 
-  if scaled.all(weight => weight == 1.0) { return none }
   profiles = List.filled_by(bounds.size - 1, community => {
     Profile.of(scaled[bounds[community]..bounds[community + 1]])
   })
 
   Weights { ruler: Ruler(scaled), profiles, scaled }
+}
+
+fn is_weight(number: F64) -> Bool { number.is_finite() and number > 0.0 }
+
+fn is_each_even(bounds: [NodeCount], weights: [F64]) -> Bool {
+  proved require bounds.size >= 1 and is_rising(bounds) and weights.size == bounds[bounds.size - 1]
+  claim result == are_even(bounds, weights)
+
+  for community in 0..bounds.size - 1 {
+    for node in bounds[community]..bounds[community + 1] {
+      if weights[node] != weights[bounds[community]] { return false }
+    }
+  }
+
+  true
 }
 
 // Dividing by the largest first keeps the sum finite, and makes equal weights exactly 1.
@@ -43,4 +64,18 @@ fn scale(edit weights: [F64]) {
   for edit weight in weights { weight /= largest }
   factor = F64(weights.size) / math.exact_sum(weights)
   for edit weight in weights { weight *= factor }
+}
+
+// Whether there's a weight for each of these communities' nodes, and a profile for each of them.
+pub spec fn Weights.fit(self, bounds: [NodeCount]) -> Bool {
+  @profiles.size == bounds.size - 1 and @scaled.size == bounds[bounds.size - 1]
+}
+
+// Whether each node has the same weight as the first of its community.
+pub spec fn are_even(bounds: [NodeCount], weights: [F64]) -> Bool {
+  every community in 0..bounds.size - 1 {
+    every node in bounds[community]..bounds[community + 1] {
+      weights[node] == weights[bounds[community]]
+    }
+  }
 }
