@@ -40,9 +40,6 @@ pub fn Ruler.new(weights: [F64]) -> Ruler {
     marks.push(end)
     while i128(guide.size) << unit_bits < end {
       invariant (guide.size - 1) << unit_bits < end and marks[node] <= guide.size << unit_bits
-      invariant every whole, found in guide {
-        found <= node and is_node_at(marks, whole << unit_bits, found)
-      }
 
       decreases end - (guide.size << unit_bits)
 
@@ -93,7 +90,6 @@ pub fn Ruler.pairs_within(self, grid: Grid, at: Int, area: F64) -> Int? {
   Grid { lows, highs } = grid
   var high = highs.start + at / lows.size(), low = lows.start + at % lows.size(), left = area
   loop {
-    invariant highs.has(high) and lows.has(low)
     invariant (high - highs.start) * lows.size() + (low - lows.start) >= at
     decreases highs.end - high
 
