@@ -143,7 +143,7 @@ fn Communities.chance(self, a: Size, b: Size) -> Chance {
 fn heeds_weights(chance: Chance) -> Bool { 0.0 < chance < 1.0 }
 
 fn Communities.ruler_for(self, chance: Chance) -> read Ruler? {
-  if heeds_weights(chance) and @weights is some(weights) { weights.ruler } else { none }
+  if @weights is some(weights) and heeds_weights(chance) { weights.ruler } else { none }
 }
 
 pub fn Communities.may_link(self, a: Size, b: Size) -> Bool {

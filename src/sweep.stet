@@ -5,6 +5,7 @@
 // With weights a and b, a pair is left out as often as a * b plain pairs in a row would be. So it
 // takes up that much of a jump, and one number still decides the whole jump.
 
+import hint
 import ./edge { Edge, Kind, Pair, Run, edge_in, has_edge, has_no_repeats }
 import ./gaps { Gaps }
 import ./jumps { jump_along, most_per_halving }
@@ -67,7 +68,9 @@ pub fn Sweep.next<S: Source>(edit self, edit source: S) -> Edge? {
     @drawn == old @drawn and @is_over()
   }
 
-  @jump(@draw_gap(edit source))
+  if @draw_gap(edit source) is some(gap) { return @link_after(gap) }
+  @at = @end
+  none
 }
 
 // Like `next`, but for nodes that have the ruler's weights.
@@ -80,22 +83,16 @@ pub fn Sweep.next_by_weight<S: Source>(edit self, ruler: Ruler, edit source: S) 
     @drawn == old @drawn and @is_over()
   }
 
+  hint.no_inline()  // It would crowd the loop that draws edges without weights.
   if @at == @end { return none }
-  @jump(@weighted_gap(ruler, source.bits()))
+  if @weighted_gap(ruler, source.bits()) is some(gap) { return @link_after(gap) }
+  @at = @end
+  none
 }
 
-// Leaves out this many pairs and links the next, or with none, leaves out all the rest.
-inline fn Sweep.jump(edit self, skipped: Int?) -> Edge? {
-  proved require if skipped is some(gap) {
-    0 <= gap < @end - @at and @chance != 0.0 and (@chance != 1.0 or gap == 0)
-  } else {
-    @chance != 1.0 or @at == @end
-  }
-
-  gap = skipped else {
-    @at = @end
-    return none
-  }
+// Leaves out this many pairs, and links the next.
+inline fn Sweep.link_after(edit self, gap: Int) -> Edge {
+  proved require 0 <= gap < @end - @at and @chance != 0.0 and (@chance != 1.0 or gap == 0)
 
   pair = @pairs.at(@at + gap)
   @at += gap + 1
