@@ -83,6 +83,19 @@ test "additions that avoid a chance of zero are the recorded ones" {
     == (3361, 1232189577502818775)
 }
 
+// These were recorded when weights were added.
+test "networks with weights have the recorded edges" {
+  var rng = random.new(5)
+  weights = planted.power_law_weights(21_000, exponent: 2.1, top: 1000.0, edit rng)
+  expect small(planted.communities([4, 0, 5], 0.4, 0.1).with_weights(weights[..9]))
+    == "within 0-3 1-3 2-3 between 2-4 within 6-7 6-8 7-8 added 4-5 5-6"
+  expect large(planted.communities([9000, 5000, 7000], 8e-4, 3e-5).with_weights(weights))
+    == (64758, 4593091641502162544)
+
+  matrix = uneven_matrix()
+  expect large(matrix.with_weights(weights[..matrix.node_count()])) == (73479, 252486460170472290)
+}
+
 test "the largest network has the recorded edges" {
   var rng = random.new(3)
   model = planted.communities([1 << 30, (1 << 30) - 1], within: 2e-18, between: 1e-18)
