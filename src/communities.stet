@@ -91,7 +91,7 @@ fn bounds_of(sizes: [Int]) -> List<NodeCount> fails Problem {
 }
 
 pub fn Communities.with_weights(self, given: [F64]) -> Communities fails Problem {
-  weights = Weights.of(@bounds, given).map(found => Frozen.of(found))
+  weights = Weights.of(@bounds, given)
   Communities { bounds: @bounds, chances: @chances, weights }
 }
 

@@ -26,11 +26,10 @@ pub fn Profile.of(weights: [F64]) -> Profile {
     return Profile.of(weights[..half]).merged(Profile.of(weights[half..]))
   }
 
-  condensed(weights.filter_map(weight => if weight > 0.0 {
-    Point { weight, count: 1.0 }
-  } else {
-    none
-  }))
+  // A weight that was scaled down to 0 is in no octave.
+  var points = weights.map(weight => Point { weight, count: 1.0 })
+  points.retain(point => point.weight > 0.0)
+  condensed(points)
 }
 
 fn Profile.merged(self, other: Profile) -> Profile { condensed(@points + other.points) }

@@ -16,7 +16,7 @@ pub type Weights {
 
 // Community c has the nodes from bounds[c] up to bounds[c + 1]. Returns none if the weights inside
 // each community are all equal, since they then change nothing.
-pub fn Weights.of(bounds: [NodeCount], given: [F64]) -> Weights? fails Problem {
+pub fn Weights.of(bounds: [NodeCount], given: [F64]) -> Frozen<Weights>? fails Problem {
   proved require bounds.size >= 1 and is_rising(bounds)
   claim succeeds
     == (given.size == bounds[bounds.size - 1] and every weight in given { is_weight(weight) })
@@ -40,7 +40,7 @@ pub fn Weights.of(bounds: [NodeCount], given: [F64]) -> Weights? fails Problem {
     Profile.of(scaled[bounds[community]..bounds[community + 1]])
   })
 
-  Weights { ruler: Ruler(scaled), profiles, scaled }
+  Frozen.of(Weights { ruler: Ruler(scaled), profiles, scaled })
 }
 
 fn is_weight(number: F64) -> Bool { number.is_finite() and number > 0.0 }
