@@ -55,7 +55,8 @@ import random
 fn main() {
   var rng = random.new(7)
   matrix = planted.communities_by_matrix([60, 40], [[0.1, 0.0], [0.0, 0.2]])
-  for model in [matrix, planted.ring(100, reach: 2, shortcut_chance: 0.01)] {
+  weighted = matrix.with_weights(planted.power_law_weights(100, 2.5, 50.0, edit rng))
+  for model in [matrix, weighted, planted.ring(100, reach: 2, shortcut_chance: 0.01)] {
     var network = model.generate(edit rng)
     network.connect(edit rng)
     Console.print("{model.labels()} {network.degrees()} {network.count_of(:added)}")

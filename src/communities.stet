@@ -276,8 +276,8 @@ pub fn Walk.next<S: Source>(edit self, edit source: S) -> Edge? {
     invariant @drawn() == (old self).drawn() and (@is_over() or not (old self).is_over())
     decreases (@model.count() - @community, @community - @partner, max_nodes - @rows)
 
-    next = if @model.ruler_for(@sweep.chance) is some(ruler) {
-      @sweep.next_by_weight(ruler, edit source)
+    next = if @model.ruler_for(@sweep.chance) is some(ruler) and not @sweep.is_over() {
+      @sweep.next_by_weight(ruler, source.bits())
     } else {
       @sweep.next(edit source)
     }

@@ -73,9 +73,10 @@ pub fn Sweep.next<S: Source>(edit self, edit source: S) -> Edge? {
   none
 }
 
-// Like `next`, but for nodes that have the ruler's weights.
-pub fn Sweep.next_by_weight<S: Source>(edit self, ruler: Ruler, edit source: S) -> Edge? {
-  proved require @can_use(ruler)
+// Like `next`, but for nodes that have the ruler's weights. It takes a number and not a source,
+// since an importer's release can't prove these guards again in a generic function.
+pub fn Sweep.next_by_weight(edit self, ruler: Ruler, bits: u64) -> Edge? {
+  proved require @can_use(ruler) and not @is_over()
   claim @is_same_sweep_as(old self)
   claim if result is some(edge) {
     @drawn == old @drawn + [edge] and not (old self).is_over()
@@ -84,8 +85,8 @@ pub fn Sweep.next_by_weight<S: Source>(edit self, ruler: Ruler, edit source: S) 
   }
 
   hint.no_inline()  // It would crowd the loop that draws edges without weights.
-  if @at == @end { return none }
-  if @weighted_gap(ruler, source.bits()) is some(gap) { return @link_after(gap) }
+  :across(grid) = @pairs else panic("`can_use` says that it's a grid")
+  if ruler.pairs_within(grid, @at, @gaps.unrounded(bits)) is some(gap) { return @link_after(gap) }
   @at = @end
   none
 }
@@ -110,14 +111,6 @@ fn Sweep.draw_gap<S: Source>(self, edit source: S) -> Int? {
   if @chance == 1.0 { return 0 }
   gap = @gaps.of(source.bits())
   if gap < @end - @at { gap } else { none }
-}
-
-fn Sweep.weighted_gap(self, ruler: Ruler, bits: u64) -> Int? {
-  proved require @can_use(ruler) and @at < @end
-  claim if result is some(gap) { 0 <= gap < @end - @at }
-
-  :across(grid) = @pairs else panic("`can_use` says that it's a grid")
-  ruler.pairs_within(grid, @at, @gaps.unrounded(bits))
 }
 
 pub fn Sweep.is_over(self) -> Bool { @at == @end }

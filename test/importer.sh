@@ -26,7 +26,8 @@ SystemRandom is Source {
 }
 
 fn draw<S: Source>(edit source: S) {
-  model = planted.communities([600, 400], within: 1.0, between: 0.0)
+  weights = planted.power_law_weights(1000, exponent: 2.5, top: 100.0, edit source)
+  model = planted.communities([600, 400], within: 1.0, between: 0.0).with_weights(weights)
   var network = model.generate(edit source)
   network.connect(edit source)
 
