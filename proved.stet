@@ -266,18 +266,20 @@ spec fn are_even(model: Model, weights: [F64]) -> Bool {
   }
 }
 
-// Returns a model without weights, and the same after it's been given some and then even ones.
+// Returns a model without weights, the same with `last`, and the same with `first` and then `last`.
 pub fn even_weights(
   sizes: [Int],
   within: F64,
   between: F64,
   first: [F64],
   last: [F64],
-) -> (Model, Model) {
-  claim if succeeds and are_even(result.0, last) { identical(result.0, result.1) }
+) -> (Model, Model, Model) {
+  claim if succeeds and are_even(result.0, last) {
+    identical(result.0, result.1) and identical(result.0, result.2)
+  }
 
   model = planted.communities(sizes, within, between)
-  (model, model.with_weights(first).with_weights(last))
+  (model, model.with_weights(last), model.with_weights(first).with_weights(last))
 }
 
 pub fn even_weights_by_matrix(
@@ -285,11 +287,13 @@ pub fn even_weights_by_matrix(
   chances: [List<F64>],
   first: [F64],
   last: [F64],
-) -> (Model, Model) {
-  claim if succeeds and are_even(result.0, last) { identical(result.0, result.1) }
+) -> (Model, Model, Model) {
+  claim if succeeds and are_even(result.0, last) {
+    identical(result.0, result.1) and identical(result.0, result.2)
+  }
 
   model = planted.communities_by_matrix(sizes, chances)
-  (model, model.with_weights(first).with_weights(last))
+  (model, model.with_weights(last), model.with_weights(first).with_weights(last))
 }
 
 pub fn hubs_with_weights(node_count: Int, links: Int, weights: [F64]) -> Model {
