@@ -1,6 +1,6 @@
 # planted
 
-A Stet package that generates large sparse random graphs whose structure you already know: communities, hubs or ring neighborhoods. Use it to test a graph algorithm against the truth. It jumps over absent edges, so you pay only for those that are there.
+A Stet package that generates large sparse random graphs whose structure you already know: communities, hubs, both at once, or ring neighborhoods. Use it to test a graph algorithm against the truth. It jumps over absent edges, so you pay only for those that are there.
 
 Add it to a project with `stet add PATH/TO/THIS/FOLDER graphs/planted`, and then:
 
@@ -38,6 +38,7 @@ Nodes are numbered from 0, and there can be up to 2^31 - 1. Edges have no direct
 | For | Call |
 |-|-|
 | Labels | `model.labels()`, `model.community_of(node)`, `model.community_count()`. Hubs and rings are one community |
+| Weights | `model.with_weights(weights)`, `model.scaled_weight_of(node)`, `power_law_weights(count, exponent, top, edit rng)` |
 | Expected counts of drawn edges | `model.expected_edges()`, `model.expected_edges_of(kind)`, `model.expected_edges_between(a, b)` |
 | What was drawn | `network.edges`, `network.count_of(kind)`, `network.degrees()`, `network.piece_count()` |
 | One connected piece | `network.connect(edit rng)`, which appends edges of the kind `:added` |
@@ -45,6 +46,39 @@ Nodes are numbered from 0, and there can be up to 2^31 - 1. Edges have no direct
 Node numbers follow the structure: communities are runs of numbers, a ring is in order, and hubs tend to be low. If your algorithm could profit from that, rename the nodes and shuffle the edges first.
 
 Chances below about 1e-15 aren't fair to each pair. The counts of edges are still right, but a jump is worked out from 52 random bits, so some pairs are favored.
+
+## Communities with hubs
+
+Give a model of communities one weight for each node, and its heavy nodes become hubs. Here the busiest node has 3,621 edges, where without weights it would have about 40.
+
+```stet
+import graphs/planted
+import random
+
+fn main() {
+  var rng = random.new(7)
+  weights = planted.power_law_weights(100_000, exponent: 2.5, top: 1000.0, edit rng)
+  even = planted.communities(List.filled(10, 10_000), within: 0.0016, between: 0.00004)
+  model = even.with_weights(weights)
+  network = model.generate(edit rng)
+  Console.print("{network.edges.size} edges drawn, {model.expected_edges().round()} expected")
+
+  for node, degree in network.degrees() {
+    if degree > 2000 {
+      weight = model.scaled_weight_of(node).round()
+      Console.print("{node} in {model.community_of(node)}: weight {weight}, {degree} edges")
+    }
+  }
+}
+```
+
+- A weight is any finite number above zero. `with_weights` returns a new model, in which they replace any old ones. Hubs and rings refuse weights.
+- Only proportions matter, since each community's weights are scaled to average 1. If they're all equal inside each community, you get the very network that you'd get without them.
+- Two nodes whose scaled weights are a and b, and whose communities have the chance p, are linked with the chance 1 − (1 − p)^(a × b), independently of every other pair. So in a sparse network, twice the weight brings about twice the edges.
+- The expected counts follow the weights, to one part in a million. Labels, edge kinds and connecting are as without weights.
+- `power_law_weights` draws weights from 1 to `top`, with a density in proportion to weight^−exponent. The exponent has to be above 1 and the top at least 1, both finite.
+
+Weights that are up to a million million (1e12) times apart are drawn fairly. Beyond that, it starts to matter that drawing rounds each scaled weight down to a multiple of 2^−62, or about 2e-19. A node that's lighter than that gets no drawn edges, except at a chance of one. The limit on chances below 1e-15 applies too, to each pair's own chance.
 
 ## Connecting
 
@@ -99,6 +133,8 @@ A stream uses one core. For a large network, `generate`, `connect`, `piece_count
 
 Additions take more work if communities have both a chance of zero and a chance above zero between two of them. With 10 million nodes and as many edges, `connect` took about 1 s for two sides, and 1.5 s for a million communities. With no drawn edges at all, it took up to 2.5 s.
 
+Weights make each edge far dearer, since finding it takes a search, on one core, whatever the source. With a million nodes and 8 million edges, `with_weights` took under 0.1 s and `generate` 1.5 s. With 10 million nodes and 48 million edges, they took 0.8 s and 16 s. The time grows with the nodes and the edges, whatever the weights are and however they're ordered. Expected counts take milliseconds for a few large communities, but about 0.5 s for 200,000 small ones and 1 s for a matrix of 1,000. They're worked out for each call, and `generate` asks once. Weights take 28 bytes a node, and small communities up to 16 more, and about 40 each. A model's streams and networks share them.
+
 A long stream keeps about 130 KB, and one of hubs also keeps 4 bytes an edge. `Pieces` keeps up to 5 bytes a node, and a `Network` 9 bytes an edge. Each stream and each network also has its own copy of the model, which takes 4 bytes a community, and 8 bytes for each chance in a matrix. While it runs, `connect` takes about 5 bytes a node. Where additions take more work, it and `connecting_edges` take about 12 bytes a node, and 17 for each addition.
 
 ## What's proved
@@ -110,6 +146,13 @@ Of a model:
 - It's refused exactly when its numbers are invalid.
 - It has as many nodes and communities as you asked for. Hubs and rings have one community.
 - The labels of communities follow the sizes that you gave.
+
+Of weights:
+
+- They're refused exactly when one isn't finite and above zero, there isn't one for each node, or the model is hubs or a ring.
+- They leave the counts of nodes and communities, the labels, and which chances are zero as they were. All that's proved below holds with any weights too.
+- If they're equal inside each community, the model is the very one that you had before you gave it any weights.
+- A power law is refused exactly when its numbers are invalid, and otherwise gives as many weights as you asked for.
 
 Of the edges that are drawn, whether by `generate` or by a stream, and even if you use the source between a stream's edges:
 
@@ -133,24 +176,29 @@ No index, sum or conversion in the package can panic. A network that's too large
 
 ### Where the proofs stop
 
-- They say nothing of which edges are drawn at a chance between 0 and 1, which earlier nodes a newcomer picks, or which of the allowed nodes an addition goes to. Nor do they say that `connect` and `connecting_edges` pick the same ones.
+- They say nothing of which edges are drawn at a chance between 0 and 1, and so nothing of how weights change that. Nor do they say which earlier nodes a newcomer picks, or which of the allowed nodes an addition goes to, or that `connect` and `connecting_edges` pick the same ones.
 - Large networks' jumps and picks are worked out in floats, which aren't proved. Proved code checks each result as it runs, and draws that edge the slow way if the result could break a rule. So a slip there could change a seed's network or cost time, but couldn't break a rule above.
 - They assume Stet's own libraries, and that work on several cores gives a plain loop's result.
 
 ## What's checked as it runs
 
 - Passing the package a node or a community that isn't there, or the `Pieces` of another size of network, panics. So does making an `Edge` whose `low` isn't below its `high`.
+- `with_weights` would panic if a scaled weight came out larger than any network, which scaling never gives.
 - Working out a `random.Rng`'s numbers ahead would panic if its state became all zeros, which that generator never does.
 
 ## What's only tested
 
-- That a seed goes on giving the same network. tests/recorded.tests has the edges that some seeds gave before the package was tuned, for each kind of model: written out for small networks, and hashed for large ones.
+- That a seed goes on giving the same network. tests/recorded.tests has the edges that some seeds gave before the package was tuned, for each kind of model: written out for small networks, and hashed for large ones. Weights have been recorded since they were added.
 - That every edge is the same as in a plain version of the package (tests/plain.tests), and that the same numbers are taken from the source. Additions that have to avoid a chance of zero are checked against the rules instead, and have a record of their own.
 - That the same numbers give the same network and the same additions, streamed or whole.
 - That additions don't pile up on a node or form a long path, even among communities of very different sizes.
 - That a stream from a `random.Rng` works most of its edges out ahead.
 - That edges come with the right probabilities, by comparing frequencies with chances that are worked out the slow way.
 - The expected counts.
+- With weights, that each pair has the chance that they give it, independently. Frequencies are compared with those chances, and edges with a plain version that visits every pair.
+- The scaled weights, that new weights replace old ones, and that the expected counts follow them, which is checked against sums over every pair.
+- That drawn weights are from 1 to the top, and follow their power law.
+- That sparse networks with weights stay cheap. test/weighted.stet tries ten of a million nodes or more, with weights in different orders, a few huge hubs, and many small communities.
 - That generating and connecting end, even on a source that's stuck on one number, and how few random numbers they take.
-- That real threads and vector instructions give the same answers as a stream that uses neither. test/large.stet tries twelve networks of a million nodes, including matrices and some with many separate pieces. It also connects two of ten million.
+- That real threads and vector instructions give the same answers as a stream that uses neither. test/large.stet tries thirteen networks of a million nodes, including matrices, one with weights, and some with many separate pieces. It also connects two of ten million.
 - That a program which imports the package can be released on a new machine (test/importer.sh, and slow/importers.sh for the examples above). Its first release proves many of the package's claims again, which can take most of a minute.
