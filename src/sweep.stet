@@ -5,7 +5,6 @@
 // With weights a and b, a pair is left out as often as a * b plain pairs in a row would be. So it
 // takes up that much of a jump, and one number still decides the whole jump.
 
-import hint
 import ./edge { Edge, Kind, Pair, Run, edge_in, has_edge, has_no_repeats }
 import ./gaps { Gaps }
 import ./jumps { jump_along, most_per_halving }
@@ -84,7 +83,6 @@ pub fn Sweep.next_by_weight(edit self, ruler: Ruler, bits: u64) -> Edge? {
     @drawn == old @drawn and @is_over()
   }
 
-  hint.no_inline()  // It would crowd the loop that draws edges without weights.
   :across(grid) = @pairs else panic("`can_use` says that it's a grid")
   if ruler.pairs_within(grid, @at, @gaps.unrounded(bits)) is some(gap) { return @link_after(gap) }
   @at = @end
