@@ -32,6 +32,8 @@ pub fn Ruler.new(weights: [F64]) -> Ruler {
   for node, weight in weights {
     invariant marks.size == node + 1 and marks[node] == end and are_marks(marks)
     invariant (guide.size - 1) << unit_bits < end <= guide.size << unit_bits
+
+    // The guide only names nodes that are already laid, so a new mark can't make it wrong.
     invariant every whole, found in guide {
       found < node and is_node_at(marks, whole << unit_bits, found)
     }
@@ -39,8 +41,6 @@ pub fn Ruler.new(weights: [F64]) -> Ruler {
     end += units_of(weight) else panic("a scaled weight is at most its community's size")
     marks.push(end)
     while i128(guide.size) << unit_bits < end {
-      invariant (guide.size - 1) << unit_bits < end and marks[node] <= guide.size << unit_bits
-
       decreases end - (guide.size << unit_bits)
 
       guide.push(u32(node))
