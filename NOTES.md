@@ -13,6 +13,8 @@ None.
 7. Connecting joins a pair whose chance is zero only as often as it has to, whatever random numbers I supply. That wins over keeping the usual additions when I give a `Pieces` edges of my own.
 8. With weights, each pair is linked with just the chance that its weights give it, and the expected counts describe those chances to one part in a million. Two nodes whose scaled weights are a and b, and whose communities have the chance p, are linked with the chance 1 − (1 − p)^(a × b), independently of every other pair.
 9. If the weights inside each community are all equal, I get the very network that I'd get without them.
+10. Shuffling changes only numbers and order. Whatever random numbers I supply, no node or edge is lost, gained or repeated.
+11. The same network and random numbers give me the same shuffled network.
 
 ## Other rules that a user would notice
 - For connecting, any chance above zero counts as allowed, however small, and an empty community is no bridge. Where the chances leave no other way, a pair whose chance is zero is still joined, so connecting never fails.
@@ -21,12 +23,16 @@ None.
 - Additions go to random nodes, and don't pile up on one or form a long path, unless avoiding a chance of zero forces that.
 - For hubs, rings, communities with no chance of zero, and communities whose chances between them are all zero, a connecting edge goes from a piece's lowest node to a random earlier node of the same community. From a community's first node, it goes to any earlier node.
 - For other communities, pieces are first joined inside each community whose own chance is above zero, then between communities that may be linked, and only then on pairs whose chance is zero. Additions come in that order.
+- A shuffled network is connected by the two rules above, in the numbers that its nodes were drawn with. Its additions then get the new numbers, and come last in a random order, since their usual order would give the truth away.
 - Connecting a network with no nodes adds nothing.
 - A ring's shortcuts come on top of its neighbor edges.
 - Chances below about 1e-15 needn't be fair to each pair.
 - A weight is any finite number above zero, and each community's are scaled to average 1. A scaled weight that's too small for an F64 is given as 0.
 - Giving weights returns a new model, in which they replace any old ones. Hubs and rings refuse them, even an empty list.
 - Each weight that's drawn by a power law uses one random number, even if the top is 1. A refused call uses none.
+- A model always goes by the numbers that nodes are drawn with, even if it's a shuffled network's `model`. What's drawn from that model isn't shuffled.
+- Shuffling uses one random number for each node but one, and then one for each edge but one. Connecting a shuffled network uses one more than usual for each addition but one.
+- A shuffle's numbering depends only on the random numbers and the count of nodes, and not on any earlier shuffle.
 - Expected counts leave out connecting edges.
 - A community may be empty, and communities or a ring may have no nodes. Hubs need `1 <= links < node_count`.
 - A matrix has to be exactly symmetric. Two chances that differ only by rounding, as `c * w[a] * w[b]` and `c * w[b] * w[a]` can, are refused.
