@@ -27,6 +27,7 @@ import ./src/flood { firsts_of, forest_of }
 import ./src/forest { count_is_right }
 import ./src/hubs as hub_model { Hubs }
 import ./src/lookahead { Lookahead }
+import ./src/numbering { Numbering, renumber, shuffle_items }
 import ./src/pieces as piece_types { as_forest, firsts_are_right }
 import ./src/power_law { PowerLaw }
 import ./src/problem { checked_node_count }
@@ -46,8 +47,15 @@ pub type Problem = problem.Problem
 // A `random.Rng` is a Source, and a type of your own can be one.
 pub trait Source = sources.Source
 
-// Says how a network is drawn, and holds the truth that's planted in it.
-pub type Model { shape: Shape }
+// Says how a network is drawn, and holds the truth that's planted in it. It always goes by the
+// numbers that nodes are drawn with.
+pub type Model {
+  shape: Shape,
+
+  // Only a shuffled network's model has this, and only the network reads it. It isn't a field of
+  // `Network`, since a third one there would break callers that take a network apart.
+  numbering: Frozen<Numbering>? = none,
+}
 
 // Plants communities of these sizes. The first has the lowest node numbers, and so on. Two nodes
 // are linked with the chance `within` if they share a community, and otherwise with `between`.
@@ -151,7 +159,7 @@ pub fn Model.expected_edges_between(self, a: Int, b: Int) -> F64 {
 pub type Stream { lookahead: Lookahead }
 
 pub fn Model.stream(self) -> Stream {
-  claim identical(result.model(), self)
+  claim identical(result.model(), @unshuffled())
   claim result.given().is_empty()
   claim every pair: Pair { result.is_pending(pair) == (pair.high < @node_count()) }
 
@@ -232,12 +240,14 @@ fn Model.edge_down_from(self, node: Int, bits: u64) -> Edge {
 // A whole network in memory, with the model that it was drawn from.
 pub type Network { pub readonly model: Model, pub readonly edges: List<Edge> }
   claim are_within(@model.node_count(), @edges) and has_no_repeats(@edges)
-  // It starts with what was drawn, and any other edges are additions.
-  claim @model.can_give(drawn_of(@edges)) and drawn_of(@edges).is_prefix_of(@edges)
+  // Until it's shuffled, it starts with what was drawn, and any other edges are additions.
+  claim if @model.numbering is none {
+    @model.can_give(drawn_of(@edges)) and drawn_of(@edges).is_prefix_of(@edges)
+  }
 
 // Draws the edges that a stream would, and keeps them.
 pub fn Model.generate<S: Source>(self, edit source: S) -> Network {
-  claim identical(result.model, self) and has_no_repeats(result.edges)
+  claim identical(result.model, @unshuffled()) and has_no_repeats(result.edges)
   claim every edge in result.edges { @allows(edge) and edge.kind != :added }
   claim every pair: Pair {
     if @must_link(pair) { has_edge(result.edges, pair) }
@@ -248,17 +258,42 @@ pub fn Model.generate<S: Source>(self, edit source: S) -> Network {
   expected = @expected_edges()
   if expected >= least_bulk_edges
       and draw_in_bulk(@shape.walk(), expected, edit source) is some(edges) {
-    return Network { model: self, edges }
+    return Network { model: @unshuffled(), edges }
   }
 
   var stream = @stream(), edges = List<Edge>()
   while stream.next(edit source) is some(edge) {
-    invariant identical(stream.model(), self) and edges == stream.given()
+    invariant identical(stream.model(), @unshuffled()) and edges == stream.given()
 
     edges.push(edge)
   }
 
-  Network { model: self, edges }
+  Network { model: @unshuffled(), edges }
+}
+
+fn Model.unshuffled(self) -> Model { Model { shape: @shape } }
+
+// Gives the nodes new numbers, and puts the edges in a random order, so that neither gives the
+// truth away. Every numbering is equally likely, and so is every order.
+pub fn Network.shuffle<S: Source>(edit self, edit source: S) {
+  if @model.numbering is some(earlier) { renumber(edit @edges, earlier.drawn) }
+  numbering = Numbering.random(@model.node_count(), edit source)
+  renumber(edit @edges, numbering.current)
+  shuffle_items(edit @edges, edit source)
+  @model.numbering = Frozen.of(numbering)
+}
+
+// The number that this node was drawn with, which is the one that the model knows it by.
+pub fn Network.drawn_number_of(self, node: Int) -> Size {
+  require 0 <= node < @model.node_count()
+
+  if @model.numbering is some(numbering) { numbering.drawn[node] } else { node }
+}
+
+// Returns each node's community, under the number that the node has now.
+pub fn Network.labels(self) -> List<Size> {
+  some(numbering) = @model.numbering else return @model.labels()
+  numbering.drawn.map(number => @model.community_of(number))
 }
 
 pub fn Network.count_of(self, kind: Kind) -> Size {
@@ -272,7 +307,7 @@ pub fn Network.degrees(self) -> List<Int> {
   claim result.size == @model.node_count()
   claim every node, degree in result { degree == degree_in(@edges, node) }
 
-  if @model.shape is :ring(model) {
+  if @model.shape is :ring(model) and @model.numbering is none {
     // The neighbors' edges come first, and each node has the same number of them.
     prove @edges == drawn_of(@edges)[..model.neighbor_count()] + @edges[model.neighbor_count()..]
     degrees_of(model.node_count, @edges[model.neighbor_count()..], model.neighbors_of_each())
@@ -334,7 +369,10 @@ fn Model.add_edges_down<S: Source>(self, nodes: [u32], edit edges: List<Edge>, e
 fn Network.firsts(self) -> List<u32> {
   claim are_firsts(@model.node_count(), @edges, @model.node_count(), result)
 
-  if not @model.shape.is_always_one_piece() { return firsts_of(@model.node_count(), @edges) }
+  if @model.numbering is not none or not @model.shape.is_always_one_piece() {
+    return firsts_of(@model.node_count(), @edges)
+  }
+
   proof each_node_links_down(@model.shape, drawn_of(@edges))
   proof one_piece_has_one_first(@model.node_count(), @edges)
   [0]

@@ -1,0 +1,166 @@
+import planted { Edge, Model, Network }
+import random
+import ./helpers { Repeating, is_likely, is_simple, streamed }
+import ./plain
+
+fn shuffled(model: Model, seed: Int) -> Network {
+  var rng = random.new(seed), network = model.generate(edit rng)
+  network.shuffle(edit rng)
+  network
+}
+
+fn drawn_numbers(network: Network) -> List<Int> {
+  List.filled_by(network.model.node_count(), node => network.drawn_number_of(node))
+}
+
+// Returns the edges in the order that they have now, but under the numbers they were drawn with.
+fn as_drawn(network: Network) -> List<Edge> {
+  network.edges.map(edge => {
+    (a, b) = (network.drawn_number_of(edge.low), network.drawn_number_of(edge.high))
+    Edge { low: u32(min(a, b)), high: u32(max(a, b)), kind: edge.kind }
+  })
+}
+
+fn in_order(edges: [Edge]) -> List<Edge> { edges.sorted_by(edge => (edge.low, edge.high)) }
+
+// Checks that a network is another that hasn't been shuffled, but for its numbers and its order.
+fn expect_same_but_shuffled(network: Network, before: Network) {
+  numbers = drawn_numbers(network)
+  expect numbers.sorted() == List.filled_by(before.model.node_count(), node => node)
+  expect is_simple(numbers.size, network.edges)
+  expect in_order(as_drawn(network)) == in_order(before.edges)
+
+  (labels, degrees) = (before.model.labels(), plain.degrees(numbers.size, before.edges))
+  expect network.labels() == numbers.map(number => labels[number])
+  expect network.degrees() == numbers.map(number => degrees[number])
+  expect network.piece_count() == plain.firsts(numbers.size, before.edges).size
+  expect planted.Kind.all.all(kind => network.count_of(kind) == before.count_of(kind))
+}
+
+fn models() -> List<Model> {
+  [
+    planted.communities([9, 0, 12, 1, 8], within: 0.15, between: 0.01),
+    planted.communities([3, 2], within: 0.5, between: 0.2).with_weights([1.0, 5.0, 1.0, 2.0, 9.0]),
+    planted.communities_by_matrix([4, 5], [[0.0, 0.2], [0.2, 1.0]]),
+    planted.hubs(12, links: 2),
+    planted.ring(30, reach: 0, shortcut_chance: 0.04),
+    planted.ring(20, reach: 2, shortcut_chance: 0.1),
+  ]
+}
+
+test "shuffling changes only numbers and order" (seed: u32, numbers: List<u64>) {
+  var rng = random.new(seed), source = Repeating { numbers }
+  for model in models() {
+    var network = model.generate(edit rng)
+    if seed % 2 == 0 { network.connect(edit rng) }
+    before = copy network
+    network.shuffle(edit source)
+    expect_same_but_shuffled(network, before)
+    network.shuffle(edit rng)
+    expect_same_but_shuffled(network, before)
+  }
+}
+
+test "until a network is shuffled, each node has the number that it was drawn with" {
+  var rng = random.new(1)
+  network = planted.communities([3, 2], within: 1.0, between: 0.0).generate(edit rng)
+  expect drawn_numbers(network) == [0, 1, 2, 3, 4] and network.labels() == [0, 0, 0, 1, 1]
+}
+
+test "two cliques stay two cliques" (numbers: List<u64>) {
+  var source = Repeating { numbers }
+  var network = planted.communities([3, 2], within: 1.0, between: 0.0).generate(edit source)
+  network.shuffle(edit source)
+  expect network.edges.size == 4 and network.count_of(:within) == 4 and network.piece_count() == 2
+
+  labels = network.labels()
+  expect labels.sorted() == [0, 0, 0, 1, 1]
+  expect network.degrees() == labels.map(label => 2 - label)
+  expect is_simple(5, network.edges)
+  expect network.edges.all(edge => labels[edge.low] == labels[edge.high])
+}
+
+test "each numbering of a ring is as likely, and so is each order of its edges" {
+  model = planted.ring(4, reach: 1, shortcut_chance: 0.0)
+  var numberings = Map<List<Int>, Int>(), orders = Map<List<(u32, u32)>, Int>()
+  var both = Map<(List<Int>, List<(u32, u32)>), Int>()
+  for seed in 0..24_000 {
+    network = shuffled(model, seed)
+    order = as_drawn(network).map(edge => (edge.low, edge.high))
+    expect order.sorted() == [(0, 1), (0, 3), (1, 2), (2, 3)]
+    numberings.increment(drawn_numbers(network))
+    orders.increment(order)
+    both.increment((drawn_numbers(network), order))
+  }
+
+  expect numberings.size == 24 and numberings.all((_, count) => 850 <= count <= 1150)
+  expect orders.size == 24 and orders.all((_, count) => 850 <= count <= 1150)
+
+  // Neither tells anything about the other.
+  expect both.size == 576 and both.all((_, count) => is_likely(count, 24_000, 1.0 / 576.0))
+}
+
+test "hubs keep their edges and degrees through two shuffles, and a seed repeats them" {
+  model = planted.hubs(1000, links: 3)
+  var rng = random.new(7), network = model.generate(edit rng)
+  before = copy network
+  network.shuffle(edit rng)
+  expect network.count_of(:founding) == 6 and network.count_of(:attached) == 2988
+  expect_same_but_shuffled(network, before)
+
+  again = shuffled(model, 7)
+  expect again.edges == network.edges and drawn_numbers(again) == drawn_numbers(network)
+
+  network.shuffle(edit rng)
+  expect_same_but_shuffled(network, before)
+  expect drawn_numbers(network) != drawn_numbers(again)
+}
+
+test "neither numbers nor order give ten communities away" {
+  set_time_limit(120s)
+  var model = planted.communities(List.filled(10, 10_000), within: 0.0016, between: 0.00004)
+  has_weights = each(false, true)
+  if has_weights {
+    model = model.with_weights(List.filled_by(100_000, node => F64(1 + node % 7)))
+  }
+
+  network = shuffled(model, 1)
+  labels = network.labels()
+
+  guessed = List.filled_by(100_000, node => node).count(node => labels[node] == node / 10_000)
+  expect 9000 <= guessed <= 11_000
+  expect 1600 <= network.edges[..10_000].count(edge => edge.kind == :between) <= 2100
+  expect network.edges.all(
+    edge => (edge.kind == :within) == (labels[edge.low] == labels[edge.high])
+  )
+}
+
+test "a network of no nodes, or of one, is as it was" {
+  node_count = each(0, 1)
+  model = each(planted.communities([0, node_count], 1.0, 1.0), planted.ring(node_count, 1, 1.0))
+  network = shuffled(model, 1)
+  expect network.edges.is_empty() and network.piece_count() == node_count
+  expect drawn_numbers(network) == List.filled(node_count, 0) and network.labels() == model.labels()
+  expect network.degrees() == List.filled(node_count, 0)
+}
+
+test "shuffling ends on a source that's stuck" {
+  var rng = random.new(7), network = planted.hubs(1000, links: 3).generate(edit rng)
+  var source = Repeating { numbers: [each(u64(0), u64.max_value())] }
+  before = copy network
+  network.shuffle(edit source)
+  expect_same_but_shuffled(network, before)
+  expect source.used == 999 + 2993
+}
+
+test "a shuffled network's model is as it was, and draws networks that aren't shuffled" {
+  for model in models() {
+    kept = shuffled(model, 1).model
+    var first = random.new(2), second = random.new(2), third = random.new(2)
+    network = kept.generate(edit first)
+    expect network.edges == model.generate(edit second).edges
+    expect network.edges == streamed(kept, edit third)
+    expect drawn_numbers(network) == List.filled_by(model.node_count(), node => node)
+    expect network.labels() == model.labels() and kept.labels() == model.labels()
+  }
+}
