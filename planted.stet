@@ -320,7 +320,12 @@ pub fn Network.degrees(self) -> List<Int> {
 pub fn Network.piece_count(self) -> Size {
   claim result == number_of_pieces(@model.node_count(), @edges)
 
-  firsts = @firsts()
+  firsts = if @model.numbering is none {
+    @model.firsts(@edges)
+  } else {
+    firsts_of(@model.node_count(), @edges)
+  }
+
   proof firsts_are_listed(@model.node_count(), @edges, firsts)
   firsts.size
 }
@@ -332,24 +337,39 @@ pub fn Network.connect<S: Source>(edit self, edit source: S) {
   claim identical(@model, old @model) and is_connected(@model.node_count(), @edges)
   claim before.is_prefix_of(@edges) and every edge in @edges[before.size..] { edge.kind == :added }
   claim @edges.size - before.size == max(number_of_pieces(@model.node_count(), before) - 1, 0)
-  claim @model.are_additions_to(before, @edges[before.size..])
+  claim if @model.numbering is none { @model.are_additions_to(before, @edges[before.size..]) }
 
-  if @model.shape is :communities(model) and needs_choosing(model) {
-    forest = forest_of(model.node_count(), @edges)
-    proof count_is_right(forest, @edges)
+  some(numbering) = @model.numbering else return @model.connect(edit @edges, edit source)
+
+  // The model only knows the numbers that the nodes were drawn with.
+  start = @edges.size
+  renumber(edit @edges, numbering.drawn)
+  @model.connect(edit @edges, edit source)
+  renumber(edit @edges, numbering.current)
+
+  // The additions come in the order of those numbers, which would give them away.
+  shuffle_items(edit @edges[start..], edit source)
+}
+
+fn Model.connect<S: Source>(self, edit edges: List<Edge>, edit source: S) {
+  spec before = old edges
+
+  if @shape is :communities(model) and needs_choosing(model) {
+    forest = forest_of(model.node_count(), edges)
+    proof count_is_right(forest, edges)
     chosen = additions_for(model, forest, edit source)
-    proof chosen_edges_connect(model, @edges, chosen)
-    prove drawn_of(chosen).is_empty() and drawn_of(@edges + chosen) == drawn_of(@edges)
-    @edges.append(chosen)
+    proof chosen_edges_connect(model, edges, chosen)
+    prove drawn_of(chosen).is_empty() and drawn_of(edges + chosen) == drawn_of(edges)
+    edges.append(chosen)
     return
   }
 
-  firsts = @firsts()
-  proof firsts_are_listed(@model.node_count(), @edges, firsts)
-  @model.add_edges_down(firsts.last_items(max(firsts.size - 1, 0)), edit @edges, edit source)
-  spec added = @edges[before.size..]
-  proof joining_connects(@model.node_count(), before, added)
-  proof joining_repeats_nothing(@model.node_count(), before, added)
+  firsts = @firsts(edges)
+  proof firsts_are_listed(@node_count(), edges, firsts)
+  @add_edges_down(firsts.last_items(max(firsts.size - 1, 0)), edit edges, edit source)
+  spec added = edges[before.size..]
+  proof joining_connects(@node_count(), before, added)
+  proof joining_repeats_nothing(@node_count(), before, added)
   prove drawn_of(added).is_empty() and drawn_of(before + added) == drawn_of(before)
 }
 
@@ -365,16 +385,13 @@ fn Model.add_edges_down<S: Source>(self, nodes: [u32], edit edges: List<Edge>, e
   for node in nodes { edges.push(@edge_down_from(node, source.bits())) }
 }
 
-// Returns the lowest node of each piece, in order.
-fn Network.firsts(self) -> List<u32> {
-  claim are_firsts(@model.node_count(), @edges, @model.node_count(), result)
+// Returns the lowest node of each piece, in order, for edges that have the model's own numbers.
+fn Model.firsts(self, edges: [Edge]) -> List<u32> {
+  claim are_firsts(@node_count(), edges, @node_count(), result)
 
-  if @model.numbering is not none or not @model.shape.is_always_one_piece() {
-    return firsts_of(@model.node_count(), @edges)
-  }
-
-  proof each_node_links_down(@model.shape, drawn_of(@edges))
-  proof one_piece_has_one_first(@model.node_count(), @edges)
+  if not @shape.is_always_one_piece() { return firsts_of(@node_count(), edges) }
+  proof each_node_links_down(@shape, drawn_of(edges))
+  proof one_piece_has_one_first(@node_count(), edges)
   [0]
 }
 

@@ -3,11 +3,8 @@
 import planted { Edge, Model, Network, Pieces }
 import random
 import sim
-import ./helpers { Repeating, expect_good_additions, is_likely, model_of }
+import ./helpers { Repeating, any_communities, expect_good_additions, is_likely, model_of, tiny }
 import ./plain { Recipe }
-
-// This is above zero, but draws nothing at these sizes.
-const tiny = 1e-15
 
 fn connected(model: Model, seed: Int) -> Network {
   var rng = random.new(seed), network = model.generate(edit rng)
@@ -53,20 +50,6 @@ test "a chance of zero is joined where there's no other way" (seed: u32) {
 test "the smallest chance above zero is allowed, and minus zero isn't" {
   expect joined_by(planted.communities([2, 2], -0.0, 5e-324), 1) == [(0, 1), (0, 1), (0, 1)]
 }
-
-fn any_communities() -> Recipe {
-  sizes = List.filled_by(Sim.below(8), _ => sim.one_of([0, 1, 1, 2, 3, Sim.below(12)]))
-  zeros = Sim.below(12)
-  if zeros == 0 { return :two_chances(sizes, any_chance(2), any_chance(2)) }
-  lower = List.filled_by(sizes.size, a => List.filled_by(a + 1, _ => any_chance(zeros - 1)))
-  count = sizes.size
-  :matrix(
-    sizes,
-    List.filled_by(count, a => List.filled_by(count, b => lower[max(a, b)][min(a, b)])),
-  )
-}
-
-fn any_chance(zeros: Int) -> F64 { sim.one_of(List.filled(zeros, 0.0) + [tiny, tiny, 0.1, 1.0]) }
 
 test "additions keep the rules, streamed or whole, whatever the numbers" (
   seed: u32,

@@ -90,6 +90,29 @@ pub fn any_weighted_recipe() -> Recipe {
 
 fn any_chance() -> F64 { sim.one_of([0.0, 1.0, 0.5, 0.999, 0.1, 0.02, 1e-4, 1e-13]) }
 
+// This is above zero, but draws nothing in a small network.
+pub const tiny = 1e-15
+
+// Returns small communities, many of whose chances may be zero.
+pub fn any_communities() -> Recipe {
+  sizes = List.filled_by(Sim.below(8), _ => sim.one_of([0, 1, 1, 2, 3, Sim.below(12)]))
+  zeros = Sim.below(12)
+  if zeros == 0 {
+    return :two_chances(sizes, chance_or_zero(2), chance_or_zero(2))
+  }
+
+  lower = List.filled_by(sizes.size, a => List.filled_by(a + 1, _ => chance_or_zero(zeros - 1)))
+  count = sizes.size
+  :matrix(
+    sizes,
+    List.filled_by(count, a => List.filled_by(count, b => lower[max(a, b)][min(a, b)])),
+  )
+}
+
+fn chance_or_zero(zeros: Int) -> F64 {
+  sim.one_of(List.filled(zeros, 0.0) + [tiny, tiny, 0.1, 1.0])
+}
+
 // Checks the rules for connecting a network of communities that has these edges.
 pub fn expect_good_additions(recipe: Recipe, edges: [Edge], added: [Edge]) {
   labels = plain.labels(recipe)

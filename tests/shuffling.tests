@@ -1,6 +1,8 @@
 import planted { Edge, Model, Network }
 import random
-import ./helpers { Repeating, is_likely, is_simple, streamed }
+import ./helpers {
+  Repeating, any_communities, expect_good_additions, is_likely, is_simple, model_of, streamed,
+}
 import ./plain
 
 fn shuffled(model: Model, seed: Int) -> Network {
@@ -163,4 +165,64 @@ test "a shuffled network's model is as it was, and draws networks that aren't sh
     expect drawn_numbers(network) == List.filled_by(model.node_count(), node => node)
     expect network.labels() == model.labels() and kept.labels() == model.labels()
   }
+}
+
+test "a ring of shortcuts is connected, whether it's shuffled first or last" {
+  model = planted.ring(1000, reach: 0, shortcut_chance: 0.001)
+  var rng = random.new(1), network = model.generate(edit rng)
+  (drawn_count, pieces) = (network.edges.size, network.piece_count())
+  is_shuffled_first = each(true, false)
+  if is_shuffled_first { network.shuffle(edit rng) }
+  network.connect(edit rng)
+  if not is_shuffled_first { network.shuffle(edit rng) }
+
+  expect network.piece_count() == 1 and plain.firsts(1000, network.edges) == [0]
+  expect pieces > 1 and network.count_of(:added) == pieces - 1
+  expect network.edges.size == drawn_count + pieces - 1 and is_simple(1000, network.edges)
+
+  edges = network.edges
+  network.connect(edit rng)
+  expect network.edges == edges
+}
+
+test "a shuffled network gets the additions that it would have got" (
+  seed: u32,
+  numbers: List<u64>,
+) {
+  var rng = random.new(seed)
+  for model in models() {
+    var network = model.generate(edit rng), unshuffled = copy network
+    network.shuffle(edit rng)
+    before = network.edges
+
+    var source = Repeating { numbers }, same_source = Repeating { numbers }
+    network.connect(edit source)
+    unshuffled.connect(edit same_source)
+    expect network.edges[..before.size] == before
+    expect_same_but_shuffled(network, unshuffled)
+    expect source.used == same_source.used + max(network.count_of(:added) - 1, 0)
+  }
+}
+
+test "additions to shuffled communities keep the rules" (seed: u32, numbers: List<u64>) {
+  for _ in 0..10 {
+    recipe = any_communities()
+    var network = shuffled(model_of(recipe), seed), source = Repeating { numbers }
+    drawn = as_drawn(network)
+    network.connect(edit source)
+    expect_good_additions(recipe, drawn, as_drawn(network)[drawn.size..])
+  }
+}
+
+test "the order of a shuffled network's additions gives nothing away" {
+  model = planted.ring(4, reach: 0, shortcut_chance: 0.0)
+  var orders = Map<List<u32>, Int>()
+  for seed in 0..3000 {
+    var rng = random.new(seed), network = model.generate(edit rng)
+    network.shuffle(edit rng)
+    network.connect(edit rng)
+    orders.increment(as_drawn(network).map(edge => edge.high))
+  }
+
+  expect orders.size == 6 and orders.all((_, count) => is_likely(count, 3000, 1.0 / 6.0))
 }
