@@ -309,3 +309,26 @@ pub fn connecting_edges<S: Source>(recipe: Recipe, edges: [Edge], edit source: S
 
   added
 }
+
+// Returns the number that each node of a shuffled network was drawn with, and the network's edges.
+pub fn shuffled<S: Source>(
+  node_count: Int,
+  edges: [Edge],
+  edit source: S,
+) -> (List<Int>, List<Edge>) {
+  drawn = random_order(node_count, edit source)
+  current = Map.of(List.filled_by(node_count, node => node), node => (drawn[node], u32(node)))
+  moved = random_order(edges.size, edit source).map(at => {
+    (a, b) = (current[Int(edges[at].low)], current[Int(edges[at].high)])
+    Edge { low: min(a, b), high: max(a, b), kind: edges[at].kind }
+  })
+
+  (drawn, moved)
+}
+
+// Draws the numbers from a hat, and fills the last place first.
+fn random_order<S: Source>(count: Int, edit source: S) -> List<Int> {
+  var hat = List.filled_by(count, number => number), picked = List<Int>()
+  while hat.size > 1 { picked.push(hat.swap_remove(below(source.bits(), hat.size))) }
+  hat + picked.reversed()
+}

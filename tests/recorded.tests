@@ -96,6 +96,16 @@ test "networks with weights have the recorded edges" {
   expect large(matrix.with_weights(weights[..matrix.node_count()])) == (73479, 252486460170472290)
 }
 
+// This was recorded when shuffling was added.
+test "a shuffled network has the recorded numbers and edges" {
+  var rng = random.new(7)
+  var network = planted.communities([4, 0, 5], within: 0.4, between: 0.05).generate(edit rng)
+  network.shuffle(edit rng)
+  network.connect(edit rng)
+  expect List.filled_by(9, node => network.drawn_number_of(node)) == [1, 3, 0, 8, 2, 7, 6, 5, 4]
+  expect written(network.edges) == "between 2-8 1-8 within 3-8 2-4 0-1 5-7 0-2 1-2 added 7-8 6-8"
+}
+
 test "the largest network has the recorded edges" {
   var rng = random.new(3)
   model = planted.communities([1 << 30, (1 << 30) - 1], within: 2e-18, between: 1e-18)

@@ -63,6 +63,15 @@ test "shuffling changes only numbers and order" (seed: u32, numbers: List<u64>) 
   }
 }
 
+test "the numbers and the order are the plain version's" (seed: u32) {
+  for model in models() {
+    var rng = random.new(seed), network = model.generate(edit rng), plain_rng = copy rng
+    expected = plain.shuffled(model.node_count(), network.edges, edit plain_rng)
+    network.shuffle(edit rng)
+    expect (drawn_numbers(network), network.edges) == expected and rng.next() == plain_rng.next()
+  }
+}
+
 test "until a network is shuffled, each node has the number that it was drawn with" {
   var rng = random.new(1)
   network = planted.communities([3, 2], within: 1.0, between: 0.0).generate(edit rng)
