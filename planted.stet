@@ -27,11 +27,15 @@ import ./src/flood { firsts_of, forest_of }
 import ./src/forest { count_is_right }
 import ./src/hubs as hub_model { Hubs }
 import ./src/lookahead { Lookahead }
-import ./src/numbering { Numbering, renumber, shuffle_items }
+import ./src/numbering { Numbering, renumber, renumbered, shuffle_items, with_numbers }
 import ./src/pieces as piece_types { as_forest, firsts_are_right }
 import ./src/power_law { PowerLaw }
 import ./src/problem { checked_node_count }
 import ./src/ring as ring_model { Ring }
+import ./src/sameness {
+  renumbering_keeps_edges, renumbering_keeps_pieces, reordering_keeps_edges,
+  reordering_keeps_pieces, reordering_keeps_the_rules,
+}
 import ./src/source as sources { below }
 import ./src/walk { Shape, each_node_links_down, walk_keeps_its_rules }
 
@@ -240,6 +244,8 @@ fn Model.edge_down_from(self, node: Int, bits: u64) -> Edge {
 // A whole network in memory, with the model that it was drawn from.
 pub type Network { pub readonly model: Model, pub readonly edges: List<Edge> }
   claim are_within(@model.node_count(), @edges) and has_no_repeats(@edges)
+  claim if @model.numbering is some(numbering) { numbering.drawn.size == @model.node_count() }
+  claim @model.can_hold(@model.as_drawn(@edges))
   // Until it's shuffled, it starts with what was drawn, and any other edges are additions.
   claim if @model.numbering is none {
     @model.can_give(drawn_of(@edges)) and drawn_of(@edges).is_prefix_of(@edges)
@@ -271,15 +277,25 @@ pub fn Model.generate<S: Source>(self, edit source: S) -> Network {
   Network { model: @unshuffled(), edges }
 }
 
-fn Model.unshuffled(self) -> Model { Model { shape: @shape } }
+internal fn Model.unshuffled(self) -> Model { Model { shape: @shape } }
 
 // Gives the nodes new numbers, and puts the edges in a random order, so that neither gives the
 // truth away. Every numbering is equally likely, and so is every order.
 pub fn Network.shuffle<S: Source>(edit self, edit source: S) {
-  if @model.numbering is some(earlier) { renumber(edit @edges, earlier.drawn) }
+  claim identical(@model.unshuffled(), (old @model).unshuffled())
+  claim is_permutation(@model.as_drawn(@edges), (old @model).as_drawn(old @edges))
+
+  if @model.numbering is some(earlier) {
+    proof renumbering_keeps_edges(@edges, earlier.drawn, earlier.current)
+    renumber(edit @edges, earlier.drawn)
+  }
+
+  spec drawn = @edges
   numbering = Numbering.random(@model.node_count(), edit source)
+  proof renumbering_keeps_edges(@edges, numbering.current, numbering.drawn)
   renumber(edit @edges, numbering.current)
   shuffle_items(edit @edges, edit source)
+  proof shuffling_keeps_the_network(@model.shape, numbering, drawn, @edges)
   @model.numbering = Frozen.of(numbering)
 }
 
@@ -292,6 +308,9 @@ pub fn Network.drawn_number_of(self, node: Int) -> Size {
 
 // Returns each node's community, under the number that the node has now.
 pub fn Network.labels(self) -> List<Size> {
+  claim result.size == @model.node_count()
+  claim every node, label in result { label == @model.community_of(@drawn_number_of(node)) }
+
   some(numbering) = @model.numbering else return @model.labels()
   numbering.drawn.map(number => @model.community_of(number))
 }
@@ -337,22 +356,35 @@ pub fn Network.connect<S: Source>(edit self, edit source: S) {
   claim identical(@model, old @model) and is_connected(@model.node_count(), @edges)
   claim before.is_prefix_of(@edges) and every edge in @edges[before.size..] { edge.kind == :added }
   claim @edges.size - before.size == max(number_of_pieces(@model.node_count(), before) - 1, 0)
-  claim if @model.numbering is none { @model.are_additions_to(before, @edges[before.size..]) }
+  claim if @model.numbering is none {
+    @model.are_additions_to(before, @edges[before.size..])
+  } else {
+    @model.are_additions_in_some_order(
+      @model.as_drawn(before),
+      @model.as_drawn(@edges[before.size..]),
+    )
+  }
 
   some(numbering) = @model.numbering else return @model.connect(edit @edges, edit source)
 
   // The model only knows the numbers that the nodes were drawn with.
   start = @edges.size
+  proof renumbering_keeps_edges(@edges, numbering.drawn, numbering.current)
   renumber(edit @edges, numbering.drawn)
   @model.connect(edit @edges, edit source)
+  spec joined = @edges
+  proof renumbering_keeps_edges(@edges, numbering.current, numbering.drawn)
   renumber(edit @edges, numbering.current)
 
   // The additions come in the order of those numbers, which would give them away.
   shuffle_items(edit @edges[start..], edit source)
+  proof shuffled_additions_connect(@model, numbering, before, joined, @edges)
 }
 
 fn Model.connect<S: Source>(self, edit edges: List<Edge>, edit source: S) {
   spec before = old edges
+  proved require @can_hold(edges)
+  claim @connects(before, edges) and drawn_of(edges) == drawn_of(before)
 
   if @shape is :communities(model) and needs_choosing(model) {
     forest = forest_of(model.node_count(), edges)
@@ -387,6 +419,7 @@ fn Model.add_edges_down<S: Source>(self, nodes: [u32], edit edges: List<Edge>, e
 
 // Returns the lowest node of each piece, in order, for edges that have the model's own numbers.
 fn Model.firsts(self, edges: [Edge]) -> List<u32> {
+  proved require @can_hold(edges)
   claim are_firsts(@node_count(), edges, @node_count(), result)
 
   if not @shape.is_always_one_piece() { return firsts_of(@node_count(), edges) }
@@ -405,6 +438,20 @@ pub spec fn Model.must_link(self, pair: Pair) -> Bool { @shape.must_link(pair) }
 
 // Whether these edges are a whole network that keeps all of the model's rules.
 pub spec fn Model.can_give(self, edges: [Edge]) -> Bool { @shape.can_give(edges) }
+
+// Whether these edges are a whole network and its additions, in any order.
+pub spec fn Model.can_hold(self, edges: [Edge]) -> Bool { can_hold(@shape, edges) }
+
+spec fn can_hold(shape: Shape, edges: [Edge]) -> Bool {
+  are_within(shape.node_count(), edges)
+    and has_no_repeats(edges)
+    and shape.can_give_in_some_order(drawn_of(edges))
+}
+
+// The edges of this model's network, under the numbers that its nodes were drawn with.
+pub spec fn Model.as_drawn(self, edges: [Edge]) -> [Edge] {
+  if @numbering is some(numbering) { renumbered(edges, numbering.drawn) } else { edges }
+}
 
 // Whether `with_weights` takes these.
 pub spec fn Model.accepts(self, weights: [F64]) -> Bool {
@@ -436,6 +483,24 @@ pub spec fn Model.are_additions_to(self, edges: [Edge], added: [Edge]) -> Bool {
   } else {
     joins_each_piece(@node_count(), edges, added) and every edge in added { @stays_home(edge) }
   }
+}
+
+// Whether `connect` could add these, but maybe in another order.
+pub spec fn Model.are_additions_in_some_order(self, edges: [Edge], added: [Edge]) -> Bool {
+  opaque
+  any in_order: List<Edge> {
+    is_permutation(added, in_order) and @are_additions_to(edges, in_order)
+  }
+}
+
+// Whether connecting a network that has the edges `before` could leave it with `after`.
+spec fn Model.connects(self, before: [Edge], after: [Edge]) -> Bool {
+  @can_hold(after)
+    and is_connected(@node_count(), after)
+    and before.is_prefix_of(after)
+    and (every edge in after[before.size..] { edge.kind == :added })
+    and after.size - before.size == max(number_of_pieces(@node_count(), before) - 1, 0)
+    and @are_additions_to(before, after[before.size..])
 }
 
 // Whether `connecting_edges` could return these for these pieces.
@@ -482,6 +547,67 @@ pub spec fn joins_firsts(pieces: Pieces, edges: [Edge], end: Int) -> Bool {
         any edge in edges { edge.high == node }
       }
     }
+}
+
+proof fn shuffling_keeps_the_network(
+  shape: Shape,
+  numbering: Numbering,
+  drawn: [Edge],
+  edges: [Edge],
+) {
+  spec size = shape.node_count()
+  spec moved = renumbered(drawn, numbering.current)
+  spec back = renumbered(edges, numbering.drawn)
+
+  require numbering.drawn.size == size, can_hold(shape, drawn), is_permutation(edges, moved)
+
+  claim are_within(size, edges) and has_no_repeats(edges)
+  claim is_permutation(back, drawn) and can_hold(shape, back)
+
+  renumbering_keeps_edges(drawn, numbering.current, numbering.drawn)
+  reordering_keeps_edges(size, edges, moved)
+  permutation_map(edges, moved, edge => with_numbers(edge, numbering.drawn))
+  reordering_keeps_edges(size, back, drawn)
+  permutation_filter(back, drawn, edge => edge.kind != :added)
+  reordering_keeps_the_rules(shape, drawn_of(back), drawn_of(drawn))
+}
+
+// `joined` is what connecting gave, under the numbers that the nodes were drawn with.
+proof fn shuffled_additions_connect(
+  model: Model,
+  numbering: Numbering,
+  before: [Edge],
+  joined: List<Edge>,
+  after: [Edge],
+) {
+  spec size = model.node_count()
+  spec drawn = renumbered(before, numbering.drawn)
+  spec moved = renumbered(joined, numbering.current)
+  spec start = before.size
+
+  require numbering.drawn.size == size, are_within(size, before), model.connects(drawn, joined)
+  require after.size == joined.size, after[..start] == moved[..start]
+  require is_permutation(after[start..], moved[start..])
+
+  claim are_within(size, after) and has_no_repeats(after) and is_connected(size, after)
+  claim model.can_hold(renumbered(after, numbering.drawn))
+  claim before.is_prefix_of(after) and every edge in after[start..] { edge.kind == :added }
+  claim after.size - start == max(number_of_pieces(size, before) - 1, 0)
+  claim model.are_additions_in_some_order(drawn, renumbered(after[start..], numbering.drawn))
+
+  prove after == after[..start] + after[start..] and moved == moved[..start] + moved[start..]
+  prove is_permutation(after, moved)
+  shuffling_keeps_the_network(model.shape, numbering, joined, after)
+  renumbering_keeps_pieces(joined, numbering.current, numbering.drawn)
+  reordering_keeps_pieces(size, after, moved)
+  renumbering_keeps_pieces(before, numbering.drawn, numbering.current)
+  renumbering_keeps_edges(before, numbering.drawn, numbering.current)
+  prove moved[..start] == renumbered(drawn, numbering.current)
+  prove moved[start..] == renumbered(joined[start..], numbering.current)
+  renumbering_keeps_edges(joined[start..], numbering.current, numbering.drawn)
+  permutation_has_same_items(after[start..], moved[start..])
+  permutation_map(after[start..], moved[start..], edge => with_numbers(edge, numbering.drawn))
+  prove is_permutation(renumbered(after[start..], numbering.drawn), joined[start..])
 }
 
 // These two are for proved.stet. They aren't claims on the calls, which each importer proves again.

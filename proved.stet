@@ -110,7 +110,7 @@ fn draw<S: Source>(model: Model, way: Way, edit source: S) -> List<Edge> {
   if way is :whole { return model.generate(edit source).edges }
   var stream = model.stream(), edges = List<Edge>()
   while stream.next(edit source) is some(edge) {
-    invariant identical(stream.model(), model) and edges == stream.given()
+    invariant identical(stream.model(), model.unshuffled()) and edges == stream.given()
 
     edges.push(edge)
     if way is :interrupted(period) and edges.size % period == 0 { _ = source.bits() }

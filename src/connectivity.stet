@@ -202,7 +202,7 @@ proof fn counts_differ_by_one(
   if end > 0 { counts_differ_by_one(end - 1, lost, before, after) }
 }
 
-spec fn first_of(node_count: Int, edges: [Edge], node: Int) -> Int {
+pub spec fn first_of(node_count: Int, edges: [Edge], node: Int) -> Int {
   require 0 <= node < node_count
   claim 0 <= result <= node and share_a_piece(node_count, edges, result, node)
   claim every earlier in 0..result { not share_a_piece(node_count, edges, earlier, node) }

@@ -1,32 +1,101 @@
 // Puts things in a random order, and gives a network's nodes new numbers.
 
-import ./edge { Edge, NodeCount }
+import ./connectivity { are_within }
+import ./edge { Edge, NodeCount, max_nodes }
 import ./source { Source, below }
 
 // Every order is equally likely. This takes one number for each item but one, whatever they are.
 pub fn shuffle_items<T, S: Source>(edit items: [T], edit source: S) {
-  for last in reverse 1..max(items.size, 1) { items.swap(last, below(source.bits(), last + 1)) }
+  claim is_permutation(items, old items)
+
+  for last in reverse 1..max(items.size, 1) {
+    invariant is_permutation(items, old items)
+
+    items.swap(last, below(source.bits(), last + 1))
+  }
 }
 
 // The node that was drawn as d now has the number current[d], and drawn[current[d]] is d again.
 pub type Numbering { pub readonly current: List<u32>, pub readonly drawn: List<u32> }
+  claim are_inverse(@current, @drawn)
 
 pub fn Numbering.random<S: Source>(node_count: NodeCount, edit source: S) -> Numbering {
+  claim result.drawn.size == node_count
+
   var drawn = List.filled_by(node_count, node => u32(node))
+  spec in_order = drawn
   shuffle_items(edit drawn, edit source)
-  Numbering { current: inverse_of(drawn), drawn }
+  proof any_order_has_each_once(drawn, in_order)
+  Numbering.of(drawn)
 }
 
-fn inverse_of(numbers: [u32]) -> List<u32> {
-  var inverse = List.filled(numbers.size, u32(0))
-  for node, number in numbers { inverse[number] = u32(node) }
-  inverse
+fn Numbering.of(take drawn: List<u32>) -> Numbering {
+  proved require drawn.size <= max_nodes and has_each_once(drawn)
+  claim result.drawn == old drawn
+
+  var current = List.filled(drawn.size, u32(0))
+  for node, number in drawn {
+    invariant current.size == drawn.size and every done in 0..node { current[drawn[done]] == done }
+
+    current[number] = u32(node)
+  }
+
+  Numbering { current, drawn }
 }
 
 // Gives each end of each edge the number that `numbers` has for it.
 pub fn renumber(edit edges: [Edge], numbers: [u32]) {
+  proved require are_within(numbers.size, edges) and are_different(numbers)
+  claim edges == renumbered(old edges, numbers)
+
   for edit edge in edges {
     (a, b) = (numbers[edge.low], numbers[edge.high])
     edge = Edge { low: min(a, b), high: max(a, b), kind: edge.kind }
   }
+}
+
+pub spec fn are_different(numbers: [u32]) -> Bool {
+  every j in 0..numbers.size {
+    every i in 0..j { numbers[i] != numbers[j] }
+  }
+}
+
+// Whether these are the numbers from 0 up to their count, in any order.
+spec fn has_each_once(numbers: [u32]) -> Bool {
+  are_different(numbers)
+    and (every number in numbers { number < numbers.size })
+    and every node in 0..numbers.size {
+      any number in numbers { number == node }
+    }
+}
+
+proof fn any_order_has_each_once(numbers: [u32], in_order: [u32]) {
+  require is_permutation(numbers, in_order), every node, number in in_order { number == node }
+  claim numbers.size == in_order.size and has_each_once(numbers)
+
+  permutation_size(numbers, in_order)
+  permutation_has_same_items(numbers, in_order)
+  permutation_distinct(numbers, in_order, number => number)
+  prove every node in 0..numbers.size {
+    any number in numbers { number == node }
+  } by {
+    prove in_order[node] == node
+  }
+}
+
+// Whether each of two lists of numbers undoes the other.
+pub spec fn are_inverse(there: [u32], back: [u32]) -> Bool {
+  there.size == back.size <= max_nodes
+    and (every node, number in there { number < back.size and back[number] == node })
+    and every number, node in back { node < there.size and there[node] == number }
+}
+
+pub spec fn renumbered(edges: [Edge], numbers: [u32]) -> [Edge] {
+  edges.map(edge => with_numbers(edge, numbers))
+}
+
+pub spec fn with_numbers(edge: Edge, numbers: [u32]) -> Edge {
+  if edge.high >= numbers.size or numbers[edge.low] == numbers[edge.high] { return edge }
+  (a, b) = (numbers[edge.low], numbers[edge.high])
+  Edge { low: min(a, b), high: max(a, b), kind: edge.kind }
 }

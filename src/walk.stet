@@ -139,16 +139,17 @@ pub spec fn Shape.must_link(self, pair: Pair) -> Bool {
 
 // Whether these edges are a whole network that keeps the model's rules.
 pub spec fn Shape.can_give(self, edges: [Edge]) -> Bool {
+  @can_give_in_some_order(edges) and if self is :ring(model) { model.has_neighbors_first(edges) }
+}
+
+// Like `can_give`, but the edges may be in any order.
+pub spec fn Shape.can_give_in_some_order(self, edges: [Edge]) -> Bool {
   has_no_repeats(edges)
     and (every edge in edges { @allows(edge) })
     and (every pair: Pair {
       if @must_link(pair) { has_edge(edges, pair) }
     })
-    and match self {
-      :communities(_) => true
-      :hubs(model) => model.has_all_links(edges)
-      :ring(model) => model.has_neighbors_first(edges)
-    }
+    and if self is :hubs(model) { model.has_all_links(edges) }
 }
 
 pub proof fn walk_keeps_its_rules(walk: Walk) {
@@ -163,7 +164,7 @@ pub proof fn walk_keeps_its_rules(walk: Walk) {
 }
 
 pub proof fn each_node_links_down(shape: Shape, edges: [Edge]) {
-  require shape.is_always_one_piece(), shape.can_give(edges)
+  require shape.is_always_one_piece(), shape.can_give_in_some_order(edges)
   claim shape.node_count() >= 1 and has_edges_down(shape.node_count(), edges)
 
   prove every node in 1..shape.node_count() {
