@@ -14,7 +14,8 @@ import ./src/additions {
 }
 import ./src/bulk { draw_in_bulk, least_bulk_edges }
 import ./src/choices {
-  chosen_edges_are_good, going_down_is_good, has_fewest_zeros, no_edge_is_a_bridge, stays_sharp,
+  chosen_edges_are_good, going_down_is_good, has_fewest_zeros, no_edge_is_a_bridge,
+  order_is_no_matter, stays_sharp,
 }
 import ./src/communities as community_model { Communities }
 import ./src/connectivity {
@@ -33,8 +34,8 @@ import ./src/power_law { PowerLaw }
 import ./src/problem { checked_node_count }
 import ./src/ring as ring_model { Ring }
 import ./src/sameness {
-  renumbering_keeps_edges, renumbering_keeps_pieces, reordering_keeps_edges,
-  reordering_keeps_pieces, reordering_keeps_the_rules,
+  renumbering_keeps_degrees, renumbering_keeps_edges, renumbering_keeps_pieces,
+  reordering_keeps_edges, reordering_keeps_pieces, reordering_keeps_the_rules,
 }
 import ./src/source as sources { below }
 import ./src/walk { Shape, each_node_links_down, walk_keeps_its_rules }
@@ -610,10 +611,10 @@ proof fn shuffled_additions_connect(
   prove is_permutation(renumbered(after[start..], numbering.drawn), joined[start..])
 }
 
-// These two are for proved.stet. They aren't claims on the calls, which each importer proves again.
+// The rest are for proved.stet. They aren't claims on the calls, which each importer proves again.
 
 pub proof fn connect_keeps_what_was_planted(model: Model, drawn: [Edge], added: [Edge]) {
-  require model.can_give(drawn), model.are_additions_to(drawn, added)
+  require model.can_hold(drawn), drawn_of(drawn) == drawn, model.are_additions_to(drawn, added)
   require added.size == max(number_of_pieces(model.node_count(), drawn) - 1, 0)
   claim model.keeps_what_was_planted(drawn, added)
 
@@ -622,6 +623,43 @@ pub proof fn connect_keeps_what_was_planted(model: Model, drawn: [Edge], added: 
       chosen_edges_are_good(inner, drawn, added)
     } else {
       staying_home_is_good(model, inner, drawn, added)
+    }
+  }
+}
+
+pub proof fn any_order_keeps_what_was_planted(model: Model, drawn: [Edge], added: [Edge]) {
+  require model.can_hold(drawn), drawn_of(drawn) == drawn
+  require model.are_additions_in_some_order(drawn, added)
+  require added.size == max(number_of_pieces(model.node_count(), drawn) - 1, 0)
+  claim model.keeps_what_was_planted(drawn, added)
+
+  prove every in_order: List<Edge> {
+    if is_permutation(added, in_order) and model.are_additions_to(drawn, in_order) {
+      model.keeps_what_was_planted(drawn, added)
+    }
+  } by {
+    permutation_size(added, in_order)
+    connect_keeps_what_was_planted(model, drawn, in_order)
+    if model.shape is :communities(inner) { order_is_no_matter(inner, drawn, added, in_order) }
+  }
+}
+
+// A network has the pieces and the degrees that it would have under its drawn numbers.
+pub proof fn numbers_are_no_matter(network: Network) {
+  spec size = network.model.node_count()
+  spec drawn = network.model.as_drawn(network.edges)
+
+  claim number_of_pieces(size, drawn) == number_of_pieces(size, network.edges)
+  claim every node in 0..size {
+    degree_in(drawn, network.drawn_number_of(node)) == degree_in(network.edges, node)
+  }
+
+  if network.model.numbering is some(numbering) {
+    renumbering_keeps_pieces(network.edges, numbering.drawn, numbering.current)
+    prove every node in 0..size {
+      degree_in(drawn, numbering.drawn[node]) == degree_in(network.edges, node)
+    } by {
+      renumbering_keeps_degrees(network.edges, numbering.drawn, numbering.current, node)
     }
   }
 }

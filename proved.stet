@@ -1,10 +1,11 @@
 // This file is only here for its claims. Each function builds a model and draws from it as a caller
 // would, and its claims say what comes out, in terms of the caller's own arguments.
 
-import ./planted { Edge, Model, Pair, Pieces, Source, drawn_of, max_nodes }
+import ./planted { Edge, Model, Network, Pair, Pieces, Source, drawn_of, max_nodes }
 import ./src/connectivity { is_connected, number_of_pieces }
-import ./src/edge { has_edge, has_no_repeats }
+import ./src/edge { degree_in, has_edge, has_no_repeats }
 import ./src/pieces { firsts_are_right }
+import ./src/sameness { reordering_keeps_pieces }
 
 spec fn is_chance(number: F64) -> Bool { 0.0 <= number <= 1.0 }
 
@@ -418,4 +419,88 @@ fn pieces_of(node_count: planted.NodeCount, edges: [Edge]) -> Pieces {
   var tracked = Pieces.new(node_count)
   for edge in edges { tracked.add(edge) }
   tracked
+}
+
+// The network's edges, with each end put back into the number that it was drawn with.
+spec fn put_back(network: Network) -> [Edge] {
+  network.edges.map(edge => {
+    if edge.high >= network.model.node_count() { return edge }
+    (a, b) = (network.drawn_number_of(edge.low), network.drawn_number_of(edge.high))
+    if a == b {
+      edge
+    } else {
+      Edge { low: u32(min(a, b)), high: u32(max(a, b)), kind: edge.kind }
+    }
+  })
+}
+
+proof fn put_back_is_as_drawn(network: Network) {
+  claim put_back(network) == network.model.as_drawn(network.edges)
+}
+
+// The model may be a shuffled network's.
+pub fn not_shuffled<S: Source>(model: Model, edit source: S) -> Network {
+  claim every node in 0..result.model.node_count() { result.drawn_number_of(node) == node }
+
+  var network = model.generate(edit source)
+  if source.bits() % 2 == 0 { network.connect(edit source) }
+  network
+}
+
+// The network may have been shuffled or connected already.
+pub fn shuffle<S: Source>(network: Network, edit source: S) -> Network {
+  spec size = network.model.node_count()
+  claim has_counts(result.model, size, network.model.community_count())
+  claim every node in 0..size {
+    result.model.community_of(node) == network.model.community_of(node)
+  }
+
+  // No two nodes lead back to the same one, so none is lost.
+  claim every node in 0..size {
+    result.drawn_number_of(node) < size and every other in 0..node {
+      result.drawn_number_of(other) != result.drawn_number_of(node)
+    }
+  }
+
+  claim is_simple(size, result.edges) and is_permutation(put_back(result), put_back(network))
+  claim number_of_pieces(size, result.edges) == number_of_pieces(size, network.edges)
+  claim every now in 0..size {
+    every was in 0..size {
+      if result.drawn_number_of(now) == network.drawn_number_of(was) {
+        degree_in(result.edges, now) == degree_in(network.edges, was)
+      }
+    }
+  }
+
+  var shuffled = copy network
+  shuffled.shuffle(edit source)
+  proof put_back_is_as_drawn(network)
+  proof put_back_is_as_drawn(shuffled)
+  proof planted.numbers_are_no_matter(network)
+  proof planted.numbers_are_no_matter(shuffled)
+  proof reordering_keeps_pieces(size, put_back(shuffled), put_back(network))
+  shuffled
+}
+
+// Returns a network that's been shuffled, and the same once it's connected.
+pub fn connect_shuffled<S: Source>(model: Model, edit source: S) -> (Network, Network) {
+  spec drawn = put_back(result.0)
+  claim drawn.is_prefix_of(put_back(result.1))
+  claim model.keeps_what_was_planted(drawn, put_back(result.1)[drawn.size..])
+
+  var network = model.generate(edit source)
+  spec first = network.edges
+  network.shuffle(edit source)
+  before = copy network
+  network.connect(edit source)
+  proof put_back_is_as_drawn(before)
+  proof put_back_is_as_drawn(network)
+  proof planted.numbers_are_no_matter(before)
+  spec back = put_back(before)
+  spec added = network.model.as_drawn(network.edges[back.size..])
+  prove put_back(network) == back + added
+  proof permutation_has_same_items(back, first)
+  prove drawn_of(back) == back
+  proof planted.any_order_keeps_what_was_planted(network.model, back, added)
+  (before, network)
 }
