@@ -60,6 +60,8 @@ fn main() {
     var network = model.generate(edit rng)
     network.connect(edit rng)
     Console.print("{model.labels()} {network.degrees()} {network.count_of(:added)}")
+    network.shuffle(edit rng)
+    Console.print("{network.labels()} {network.degrees()}")
   }
 }
 END

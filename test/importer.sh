@@ -36,6 +36,11 @@ fn draw<S: Source>(edit source: S) {
   added = model.connecting_edges(pieces, edit source)
   degree = network.degrees()[999]
   Console.print("{network.edges.size} {network.piece_count()} {degree} {added.size}")
+
+  network.shuffle(edit source)
+  network.connect(edit source)
+  is_right = network.labels()[0] == model.community_of(network.drawn_number_of(0))
+  Console.print("{network.edges.size} {network.piece_count()} {is_right}")
 }
 
 fn main() {
@@ -47,7 +52,9 @@ END
 
 stet release --fresh
 test "$(out/main)" = "259501 1 399 1
-259501 1 399 1"
+259501 1 true
+259501 1 399 1
+259501 1 true"
 
 # A search's length varies with the importer's code, so one that's long here may fail for another
 # program. A release saves each long one, under its function's name. Give that proof a step.
