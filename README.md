@@ -42,10 +42,36 @@ Nodes are numbered from 0, and there can be up to 2^31 - 1. Edges have no direct
 | Expected counts of drawn edges | `model.expected_edges()`, `model.expected_edges_of(kind)`, `model.expected_edges_between(a, b)` |
 | What was drawn | `network.edges`, `network.count_of(kind)`, `network.degrees()`, `network.piece_count()` |
 | One connected piece | `network.connect(edit rng)`, which appends edges of the kind `:added` |
-
-Node numbers follow the structure: communities are runs of numbers, a ring is in order, and hubs tend to be low. If your algorithm could profit from that, rename the nodes and shuffle the edges first.
+| A fair test | `network.shuffle(edit rng)`, and then `network.labels()`, `network.drawn_number_of(node)` |
 
 Chances below about 1e-15 aren't fair to each pair. The counts of edges are still right, but a jump is worked out from 52 random bits, so some pairs are favored.
+
+## Shuffling
+
+As they're drawn, node numbers give the truth away: communities are runs of numbers, a ring is in order, and hubs tend to be low. The order of the edges tells too. So shuffle a network before you give it to an algorithm.
+
+```stet
+import graphs/planted
+import random
+
+fn main() {
+  model = planted.communities(List.filled(10, 1000), within: 0.016, between: 0.0004)
+  var rng = random.new(7), network = model.generate(edit rng)
+  network.connect(edit rng)  // This is optional.
+  network.shuffle(edit rng)
+
+  labels = network.labels()  // These go by the new numbers, and model.labels() doesn't.
+  inside = network.edges.count(edge => labels[edge.low] == labels[edge.high])
+  Console.print("{inside} of {network.edges.size} edges are inside a community")
+  Console.print("node 0 is in {labels[0]}, and was drawn as {network.drawn_number_of(0)}")
+}
+```
+
+- The nodes get new numbers, still from 0, and the edges are put in a random order. Every numbering is equally likely, and so is every order, as far as your numbers are random. Each edge joins the same two nodes, with the lower first, and keeps its kind, so don't let your algorithm read that.
+- `drawn_number_of(node)` gives a node's place on a ring, or when it arrived, however often you've shuffled. Until you do, it's the node's own number.
+- **A model keeps to the numbers that nodes are drawn with,** and so does `network.model`. To ask it about a shuffled node, write `model.scaled_weight_of(network.drawn_number_of(node))`, and likewise for `community_of`. For the same reason, connect a shuffled network by `network.connect`, and not by `model.connecting_edges`.
+- Degrees, pieces, counts by kind, connecting and shuffling again all work in the new numbers. If you connect after shuffling, the additions come last, in a random order. Shuffle last to mix them in with the rest.
+- Streams aren't shuffled.
 
 ## Communities with hubs
 
@@ -135,6 +161,8 @@ Additions take more work if communities have both a chance of zero and a chance 
 
 Weights make each edge far dearer, since finding it takes a search, on one core, whatever the source. With a million nodes and 8 million edges, `with_weights` took under 0.1 s and `generate` 1.5 s. With 10 million nodes and 48 million edges, they took 0.8 s and 16 s. The time grows with the nodes and the edges, whatever the weights are and however they're ordered. Expected counts take milliseconds for a few large communities, but about 0.5 s for 200,000 small ones and 1 s for a matrix of 1,000. That matrix takes 3 s if each community's weights are spread a million times apart, and up to 15 s if they're spread as far as can be. The counts are worked out for each call, and `generate` asks once. Weights take 28 bytes a node, and small communities up to 16 more, and about 40 each. A model's streams and networks share them.
 
+Shuffling uses one core, and its time grows with the nodes and the edges. It took 0.3 s for a million nodes and 9.8 million edges, and under 4 s for ten times as many. It moves the edges in place, and the network keeps 8 more bytes a node, or twice that while it's shuffled again. Connecting a shuffled network renumbers its edges there and back, which can take as long as the shuffle did.
+
 A long stream keeps about 130 KB, and one of hubs also keeps 4 bytes an edge. `Pieces` keeps up to 5 bytes a node, and a `Network` 9 bytes an edge. Each stream and each network also has its own copy of the model, which takes 4 bytes a community, and 8 bytes for each chance in a matrix. While it runs, `connect` takes about 5 bytes a node. Where additions take more work, it and `connecting_edges` take about 12 bytes a node, and 17 for each addition.
 
 ## What's proved
@@ -160,23 +188,32 @@ Of the edges that are drawn, whether by `generate` or by a stream, and even if y
 - Communities with a link chance of zero get no drawn edges between them, and a chance of one gives them all. That goes for the inside of a community and for a ring's shortcuts too.
 - A ring has all of its neighbor edges. The founders of a hub network are all linked, and each newcomer makes exactly `links` edges.
 
-Of a whole network, before or after it's connected:
+Of a whole network, before or after it's connected or shuffled:
 
 - `piece_count` is the number of pieces, `degrees` has each node's number of edges, and `count_of` is the number of that kind.
+- `labels` has, for each node, the community of the number that it was drawn with. Until the network is shuffled, that's the node's own number.
+
+Of shuffling, even if the network has been connected or shuffled already:
+
+- There are as many nodes as before, and `drawn_number_of` leads each to a different one of the model's nodes.
+- Put back into those numbers, the edges are the ones that it had before, each once and with the same kind. None is repeated or joins a node to itself.
+- Each node has the degree that it had, and there are as many pieces.
 
 Of connecting:
 
-- `connect` keeps the drawn edges, leaves one piece, repeats no edge, and appends exactly one fewer edge than there were pieces, each marked `:added`. With no nodes, it appends none.
+- `connect` keeps the drawn edges, leaves one piece, repeats no edge, and appends exactly one fewer edge than there were pieces, each marked `:added`. With no nodes, it appends none. That goes for a shuffled network too.
 - `connecting_edges` returns such edges too, if you gave the network's edges to its `Pieces`.
 - For communities, no way of connecting the same pieces joins fewer pairs whose chance is zero. With `connecting_edges`, that holds whatever edges you gave to its `Pieces`.
 - If any communities have nodes and a chance above zero of their own, fewer additions go from one of them to another than there are such communities.
-- In a drawn network whose communities have no chance of zero, or only zeros between them, an addition stays inside one community, unless its higher node is the first of its own.
+- Those two also hold if you shuffle a drawn network and then connect it.
+- In a drawn network that isn't shuffled, and whose communities have no chance of zero, or only zeros between them, an addition stays inside one community, unless its higher node is the first of its own.
 
 No index, sum or conversion in the package can panic. A network that's too large for memory still stops the program.
 
 ### Where the proofs stop
 
 - They say nothing of which edges are drawn at a chance between 0 and 1, and so nothing of how weights change that. Nor do they say which earlier nodes a newcomer picks, or which of the allowed nodes an addition goes to, or that `connect` and `connecting_edges` pick the same ones.
+- They don't say which numbers and order a shuffle gives, or that it moves anything at all.
 - Large networks' jumps and picks are worked out in floats, which aren't proved. Proved code checks each result as it runs, and draws that edge the slow way if the result could break a rule. So a slip there could change a seed's network or cost time, but couldn't break a rule above.
 - They assume Stet's own libraries, and that work on several cores gives a plain loop's result.
 
@@ -199,6 +236,9 @@ No index, sum or conversion in the package can panic. A network that's too large
 - The scaled weights, that new weights replace old ones, and that the expected counts follow them, which is checked against sums over every pair.
 - That drawn weights are from 1 to the top, and follow their power law.
 - That sparse networks with weights stay cheap. test/weighted.stet tries ten of a million nodes or more, with weights in different orders, a few huge hubs, and many small communities.
-- That generating and connecting end, even on a source that's stuck on one number, and how few random numbers they take.
+- That each numbering and each order of a shuffle is equally likely, independently, and so is the order of a shuffled network's additions. Frequencies are compared on small networks, and guessing by number or order is scored on a large one.
+- That the same network and numbers give the same shuffle, which is also compared with the plain version and has a record. A shuffled network gets the additions that it would have got unshuffled.
+- That shuffling stays cheap. test/shuffled.stet tries five networks of a million nodes.
+- That generating, connecting and shuffling end, even on a source that's stuck on one number, and how few random numbers they take.
 - That real threads and vector instructions give the same answers as a stream that uses neither. test/large.stet tries thirteen networks of a million nodes, including matrices, one with weights, and some with many separate pieces. It also connects two of ten million.
 - That a program which imports the package can be released on a new machine (test/importer.sh, and slow/importers.sh for the examples above). Its first release proves many of the package's claims again, which can take most of a minute.
