@@ -14,8 +14,7 @@ import ./src/additions {
 }
 import ./src/bulk { draw_in_bulk, least_bulk_edges }
 import ./src/choices {
-  chosen_edges_are_good, going_down_is_good, has_fewest_zeros, no_edge_is_a_bridge,
-  order_is_no_matter, stays_sharp,
+  chosen_edges_are_good, going_down_is_good, has_fewest_zeros, no_edge_is_a_bridge, stays_sharp,
 }
 import ./src/communities as community_model { Communities }
 import ./src/connectivity {
@@ -35,7 +34,7 @@ import ./src/problem { checked_node_count }
 import ./src/ring as ring_model { Ring }
 import ./src/sameness {
   renumbering_keeps_degrees, renumbering_keeps_edges, renumbering_keeps_pieces,
-  reordering_keeps_edges, reordering_keeps_pieces, reordering_keeps_the_rules,
+  reordering_keeps_pieces, reordering_keeps_the_rules,
 }
 import ./src/source as sources { below }
 import ./src/walk { Shape, each_node_links_down, walk_keeps_its_rules }
@@ -370,11 +369,9 @@ pub fn Network.connect<S: Source>(edit self, edit source: S) {
 
   // The model only knows the numbers that the nodes were drawn with.
   start = @edges.size
-  proof renumbering_keeps_edges(@edges, numbering.drawn, numbering.current)
   renumber(edit @edges, numbering.drawn)
   @model.connect(edit @edges, edit source)
   spec joined = @edges
-  proof renumbering_keeps_edges(@edges, numbering.current, numbering.drawn)
   renumber(edit @edges, numbering.current)
 
   // The additions come in the order of those numbers, which would give them away.
@@ -566,10 +563,7 @@ proof fn shuffling_keeps_the_network(
   claim is_permutation(back, drawn) and can_hold(shape, back)
 
   renumbering_keeps_edges(drawn, numbering.current, numbering.drawn)
-  reordering_keeps_edges(size, edges, moved)
   permutation_map(edges, moved, edge => with_numbers(edge, numbering.drawn))
-  reordering_keeps_edges(size, back, drawn)
-  permutation_filter(back, drawn, edge => edge.kind != :added)
   reordering_keeps_the_rules(shape, drawn_of(back), drawn_of(drawn))
 }
 
@@ -597,7 +591,6 @@ proof fn shuffled_additions_connect(
   claim model.are_additions_in_some_order(drawn, renumbered(after[start..], numbering.drawn))
 
   prove after == after[..start] + after[start..] and moved == moved[..start] + moved[start..]
-  prove is_permutation(after, moved)
   shuffling_keeps_the_network(model.shape, numbering, joined, after)
   renumbering_keeps_pieces(joined, numbering.current, numbering.drawn)
   reordering_keeps_pieces(size, after, moved)
@@ -638,9 +631,7 @@ pub proof fn any_order_keeps_what_was_planted(model: Model, drawn: [Edge], added
       model.keeps_what_was_planted(drawn, added)
     }
   } by {
-    permutation_size(added, in_order)
     connect_keeps_what_was_planted(model, drawn, in_order)
-    if model.shape is :communities(inner) { order_is_no_matter(inner, drawn, added, in_order) }
   }
 }
 

@@ -389,8 +389,6 @@ pub fn connect_whole<S: Source>(model: Model, edit source: S) -> (Size, List<Edg
   spec before = network.edges
   piece_count = network.piece_count()
   network.connect(edit source)
-  prove network.edges == before + network.edges[before.size..]
-  prove drawn_of(before) == before
   prove drawn_of(network.edges[before.size..]).is_empty()
   proof planted.connect_keeps_what_was_planted(model, before, network.edges[before.size..])
   (piece_count, network.edges)
@@ -475,7 +473,6 @@ pub fn shuffle<S: Source>(network: Network, edit source: S) -> Network {
   var shuffled = copy network
   shuffled.shuffle(edit source)
   proof put_back_is_as_drawn(network)
-  proof put_back_is_as_drawn(shuffled)
   proof planted.numbers_are_no_matter(network)
   proof planted.numbers_are_no_matter(shuffled)
   proof reordering_keeps_pieces(size, put_back(shuffled), put_back(network))
@@ -500,7 +497,6 @@ pub fn connect_shuffled<S: Source>(model: Model, edit source: S) -> (Network, Ne
   spec added = network.model.as_drawn(network.edges[back.size..])
   prove put_back(network) == back + added
   proof permutation_has_same_items(back, first)
-  prove drawn_of(back) == back
   proof planted.any_order_keeps_what_was_planted(network.model, back, added)
   (before, network)
 }

@@ -83,20 +83,6 @@ pub proof fn going_down_is_good(model: Communities, edges: [Edge], added: [Edge]
   going_down_stays_sharp(model, edges, added)
 }
 
-pub proof fn order_is_no_matter(
-  model: Communities,
-  edges: [Edge],
-  added: [Edge],
-  in_order: [Edge],
-) {
-  require is_permutation(added, in_order)
-  require has_fewest_zeros(model, edges, in_order), stays_sharp(model, in_order)
-  claim has_fewest_zeros(model, edges, added) and stays_sharp(model, added)
-
-  prove zeros_in(model, added) == zeros_in(model, in_order)
-  prove added.count(edge => blurs(model, edge)) == in_order.count(edge => blurs(model, edge))
-}
-
 proof fn all_links_are_enough(model: Communities, edges: [Edge], added: [Edge]) {
   spec size = model.node_count()
 

@@ -8,11 +8,7 @@ import ./source { Source, below }
 pub fn shuffle_items<T, S: Source>(edit items: [T], edit source: S) {
   claim is_permutation(items, old items)
 
-  for last in reverse 1..max(items.size, 1) {
-    invariant is_permutation(items, old items)
-
-    items.swap(last, below(source.bits(), last + 1))
-  }
+  for last in reverse 1..max(items.size, 1) { items.swap(last, below(source.bits(), last + 1)) }
 }
 
 // The node that was drawn as d now has the number current[d], and drawn[current[d]] is d again.
@@ -34,11 +30,7 @@ fn Numbering.of(take drawn: List<u32>) -> Numbering {
   claim result.drawn == old drawn
 
   var current = List.filled(drawn.size, u32(0))
-  for node, number in drawn {
-    invariant current.size == drawn.size and every done in 0..node { current[drawn[done]] == done }
-
-    current[number] = u32(node)
-  }
+  for node, number in drawn { current[number] = u32(node) }
 
   Numbering { current, drawn }
 }
@@ -72,15 +64,6 @@ spec fn has_each_once(numbers: [u32]) -> Bool {
 proof fn any_order_has_each_once(numbers: [u32], in_order: [u32]) {
   require is_permutation(numbers, in_order), every node, number in in_order { number == node }
   claim numbers.size == in_order.size and has_each_once(numbers)
-
-  permutation_size(numbers, in_order)
-  permutation_has_same_items(numbers, in_order)
-  permutation_distinct(numbers, in_order, number => number)
-  prove every node in 0..numbers.size {
-    any number in numbers { number == node }
-  } by {
-    prove in_order[node] == node
-  }
 }
 
 // Whether each of two lists of numbers undoes the other.

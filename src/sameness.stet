@@ -4,7 +4,7 @@ import ./connectivity {
   are_within, first_of, is_coloring, is_connected, is_first_in_piece, number_of_pieces,
   share_a_piece,
 }
-import ./edge { Edge, Pair, degree_in, has_edge, has_no_repeats }
+import ./edge { Edge, degree_in, has_no_repeats }
 import ./numbering { are_different, are_inverse, renumbered, with_numbers }
 import ./walk { Shape }
 
@@ -13,8 +13,6 @@ pub proof fn renumbering_keeps_edges(edges: [Edge], there: [u32], back: [u32]) {
   claim are_different(there) and are_within(there.size, renumbered(edges, there))
   claim renumbered(renumbered(edges, there), back) == edges
   claim if has_no_repeats(edges) { has_no_repeats(renumbered(edges, there)) }
-
-  prove every edge in edges { with_numbers(with_numbers(edge, there), back) == edge }
 }
 
 pub proof fn renumbering_keeps_degrees(edges: [Edge], there: [u32], back: [u32], node: Int) {
@@ -32,6 +30,8 @@ pub proof fn renumbering_keeps_pieces(edges: [Edge], there: [u32], back: [u32]) 
   claim if is_connected(size, edges) { is_connected(size, moved) }
 
   renumbering_keeps_edges(edges, there, back)
+
+  // Renumbering can be undone, so if it never loses a piece, it never gains one either.
   no_piece_is_lost(edges, there, back)
   no_piece_is_lost(moved, back, there)
   if is_connected(size, edges) {
@@ -103,26 +103,10 @@ spec fn new_first(moved: [Edge], there: [u32], node: Int) -> Int {
   }
 }
 
-pub proof fn reordering_keeps_edges(node_count: Int, edges: [Edge], before: [Edge]) {
-  require is_permutation(edges, before)
-  claim edges.size == before.size
-    and are_within(node_count, edges) == are_within(node_count, before)
-  claim has_no_repeats(edges) == has_no_repeats(before)
-
-  permutation_size(edges, before)
-  permutation_has_same_items(edges, before)
-  permutation_distinct(edges, before, edge => edge.pair())
-}
-
 pub proof fn reordering_keeps_pieces(node_count: Int, edges: [Edge], before: [Edge]) {
   require is_permutation(edges, before), node_count >= 0
   claim number_of_pieces(node_count, edges) == number_of_pieces(node_count, before)
   claim is_connected(node_count, edges) == is_connected(node_count, before)
-
-  permutation_has_same_items(edges, before)
-  prove every colors: List<Int> {
-    is_coloring(node_count, edges, colors) == is_coloring(node_count, before, colors)
-  }
 
   prove every node in 0..node_count {
     is_first_in_piece(node_count, edges, node) == is_first_in_piece(node_count, before, node)
@@ -132,7 +116,4 @@ pub proof fn reordering_keeps_pieces(node_count: Int, edges: [Edge], before: [Ed
 pub proof fn reordering_keeps_the_rules(shape: Shape, edges: [Edge], before: [Edge]) {
   require is_permutation(edges, before), shape.can_give_in_some_order(before)
   claim shape.can_give_in_some_order(edges)
-
-  reordering_keeps_edges(0, edges, before)
-  permutation_has_same_items(edges, before)
 }
