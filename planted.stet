@@ -277,6 +277,7 @@ pub fn Model.generate<S: Source>(self, edit source: S) -> Network {
   Network { model: @unshuffled(), edges }
 }
 
+// The same model, without the numbering that a shuffled network keeps in it.
 internal fn Model.unshuffled(self) -> Model { Model { shape: @shape } }
 
 // Gives the nodes new numbers, and puts the edges in a random order, so that neither gives the
