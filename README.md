@@ -161,7 +161,7 @@ Additions take more work if communities have both a chance of zero and a chance 
 
 Weights make each edge far dearer, since finding it takes a search, on one core, whatever the source. With a million nodes and 8 million edges, `with_weights` took under 0.1 s and `generate` 1.5 s. With 10 million nodes and 48 million edges, they took 0.8 s and 16 s. The time grows with the nodes and the edges, whatever the weights are and however they're ordered. Expected counts take milliseconds for a few large communities, but about 0.5 s for 200,000 small ones and 1 s for a matrix of 1,000. That matrix takes 3 s if each community's weights are spread a million times apart, and up to 15 s if they're spread as far as can be. The counts are worked out for each call, and `generate` asks once. Weights take 28 bytes a node, and small communities up to 16 more, and about 40 each. A model's streams and networks share them.
 
-Shuffling uses one core, and its time grows with the nodes and the edges. It took 0.3 s for a million nodes and 9.8 million edges, and under 4 s for ten times as many. It moves the edges in place, and the network keeps 8 more bytes a node, or twice that while it's shuffled again. Connecting a shuffled network renumbers its edges there and back, which can take as long as the shuffle did.
+Shuffling uses one core, and its time grows with the nodes and the edges. It took 0.3 s for a million nodes and 9.8 million edges, under 4 s for ten times as many, and 18 s for 200 million nodes and 218 million edges. It moves the edges in place, and the network keeps 8 more bytes a node, or twice that while it's shuffled again. Connecting a shuffled network renumbers its edges there and back, which adds about as long as the shuffle took.
 
 A long stream keeps about 130 KB, and one of hubs also keeps 4 bytes an edge. `Pieces` keeps up to 5 bytes a node, and a `Network` 9 bytes an edge. Each stream and each network also has its own copy of the model, which takes 4 bytes a community, and 8 bytes for each chance in a matrix. While it runs, `connect` takes about 5 bytes a node. Where additions take more work, it and `connecting_edges` take about 12 bytes a node, and 17 for each addition.
 
