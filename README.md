@@ -167,11 +167,11 @@ A long stream keeps about 130 KB, and one of hubs also keeps 4 bytes an edge. `P
 
 ## What's proved
 
-These hold whatever numbers the source supplies, for networks of any size, for each call that returns. proved.stet states most of them in terms of your own arguments, and the rest are on the calls in planted.stet.
+These rules hold for networks of any size, whatever random numbers you supply, for each call that returns. The claims are in proved.stet and planted.stet.
 
 Of a model:
 
-- It's refused exactly when its numbers are invalid.
+- It's refused exactly when a size or a reach is negative, there are too many nodes, a chance isn't from 0 to 1, a matrix is the wrong size or isn't symmetric, or `links` isn't from 1 to one fewer than the nodes.
 - It has as many nodes and communities as you asked for. Hubs and rings have one community.
 - The labels of communities follow the sizes that you gave.
 
@@ -180,7 +180,7 @@ Of weights:
 - They're refused exactly when one isn't finite and above zero, there isn't one for each node, or the model is hubs or a ring.
 - They leave the counts of nodes and communities, the labels, and which chances are zero as they were. All that's proved below holds with any weights too.
 - If they're equal inside each community, the model is the very one that you had before you gave it any weights.
-- A power law is refused exactly when its numbers are invalid, and otherwise gives as many weights as you asked for.
+- `power_law_weights` is refused exactly when its count, exponent or top is out of range. Otherwise it gives as many weights as you asked for.
 
 Of the edges that are drawn, whether by `generate` or by a stream, and even if you use the source between a stream's edges:
 
@@ -196,25 +196,30 @@ Of a whole network, before or after it's connected or shuffled:
 Of shuffling, even if the network has been connected or shuffled already:
 
 - There are as many nodes as before, and `drawn_number_of` leads each to a different one of the model's nodes.
-- Put back into those numbers, the edges are the ones that it had before, each once and with the same kind. None is repeated or joins a node to itself.
+- Put back into the numbers that they were drawn with, the edges are the same as before, each once and with the same kind. None is repeated or joins a node to itself.
 - Each node has the degree that it had, and there are as many pieces.
 
 Of connecting:
 
 - `connect` keeps the drawn edges, leaves one piece, repeats no edge, and appends exactly one fewer edge than there were pieces, each marked `:added`. With no nodes, it appends none. That goes for a shuffled network too.
-- `connecting_edges` returns such edges too, if you gave the network's edges to its `Pieces`.
-- For communities, no way of connecting the same pieces joins fewer pairs whose chance is zero. With `connecting_edges`, that holds whatever edges you gave to its `Pieces`.
-- If any communities have nodes and a chance above zero of their own, fewer additions go from one of them to another than there are such communities.
-- Those two also hold if you shuffle a drawn network and then connect it.
-- In a drawn network that isn't shuffled, and whose communities have no chance of zero, or only zeros between them, an addition stays inside one community, unless its higher node is the first of its own.
+- `connecting_edges` returns such additions too, if you gave the network's edges to its `Pieces`.
+
+Of connecting communities, by either call:
+
+- The additions join as few pairs whose chance is zero as any way of connecting could.
+- Communities stay sharp. Take the communities that have nodes and whose own chance is above zero. If there are ten of them, at most nine additions go from one of them to another, and likewise for any other number.
+- If no chance is zero, or every chance between communities is, an addition stays inside one community, unless its higher node is that community's first. This is for a drawn network that isn't shuffled.
+
+With `connect`, the first two hold for a shuffled network too. With `connecting_edges`, they hold even for edges of your own, but **only in the numbers that nodes are drawn with**. Given a shuffled network's edges, it still makes one piece, but may join many pairs whose chance is zero and blur the communities.
 
 No index, sum or conversion in the package can panic. A network that's too large for memory still stops the program.
 
 ### Where the proofs stop
 
-- They say nothing of which edges are drawn at a chance between 0 and 1, and so nothing of how weights change that. Nor do they say which earlier nodes a newcomer picks, or which of the allowed nodes an addition goes to, or that `connect` and `connecting_edges` pick the same ones.
-- They don't say which numbers and order a shuffle gives, or that it moves anything at all.
-- Large networks' jumps and picks are worked out in floats, which aren't proved. Proved code checks each result as it runs, and draws that edge the slow way if the result could break a rule. So a slip there could change a seed's network or cost time, but couldn't break a rule above.
+- Nothing is proved about how likely anything is. That leaves out how many edges a chance between 0 and 1 gives and which ones, how weights change that, which earlier nodes a newcomer picks, and which of the allowed nodes an addition goes to.
+- The proofs don't say that a shuffle is fair, or that it moves anything at all.
+- They don't say that `connect` and `connecting_edges` pick the same additions.
+- A large network's edges are worked out in floats, which aren't proved. Proved code checks each result as it runs, and draws that edge the slow way if the result could break a rule. So a slip there could skew the chances, change a seed's network or cost time, but couldn't break a rule above.
 - They assume Stet's own libraries, and that work on several cores gives a plain loop's result.
 
 ## What's checked as it runs
