@@ -83,8 +83,7 @@ fn spread_of(network: Network) -> (Int, Int) {
 
   var seen = Set.of([u32(0)]), furthest: List<u32> = [0], steps = -1
   while not furthest.is_empty() {
-    furthest = furthest.flat_map(node => neighbors[node]).filter(node => not seen.has(node))
-    seen.extend(furthest)
+    furthest = furthest.flat_map(node => neighbors[node]).filter(node => seen.add(node))
     steps += 1
   }
 
@@ -129,6 +128,54 @@ test "nor do additions between communities of very different sizes" {
     (degree, steps) = spread_of(connected(model, seed))
     expect degree <= 40 and steps <= 100
   }
+}
+
+// Puts a core, which may be linked with them all, at the place `core` in a chain of communities.
+fn chain_with_core(sizes: [Int], to_next: F64, core: Int, core_size: Int, to_core: F64) -> Model {
+  chances = List.filled_by(sizes.size + 1, a => List.filled_by(sizes.size + 1, b => {
+    if a == b { return 0.0 }
+    if a == core or b == core { return to_core }
+    if (a - Int(a > core) - (b - Int(b > core))).abs() == 1 { to_next } else { 0.0 }
+  }))
+
+  planted.communities_by_matrix(sizes[..core] + [core_size] + sizes[core..], chances)
+}
+
+fn expect_spread(network: Network, most_edges: Int, most_steps: Int) {
+  (degree, steps) = spread_of(network)
+  expect degree <= most_edges and steps <= most_steps and network.piece_count() == 1
+
+  labels = network.labels()
+  for edge in network.edges {
+    expect network.model.expected_edges_between(labels[edge.low], labels[edge.high]) > 0.0
+  }
+}
+
+test "the core of a sparse chain gets no hubs" {
+  set_time_limit(120s)
+  core = each(1000, 0, 500)
+  model = chain_with_core(List.filled(1000, 100), 0.005, core, core_size: 100, to_core: 0.00001)
+  for seed in 1..=5 {
+    network = connected(model, seed)
+    expect_spread(network, most_edges: 40, most_steps: 200)
+    if core == 1000 and seed == 1 {
+      expect network.count_of(:between) == 49_896 and network.count_of(:added) == 50_324
+    }
+  }
+}
+
+test "a chain with a core and no drawn edges gets no hub and no long path" {
+  set_time_limit(120s)
+  (size, core_size, most_edges) = each((1000, 10, 80), (100, 100, 40))
+  model = chain_with_core(List.filled(400, size), tiny, each(400, 0, 200), core_size, tiny)
+  network = connected(model, each(1..=5))
+  expect network.count_of(:added) == 400 * size + core_size - 1
+  expect_spread(network, most_edges, most_steps: 100)
+}
+
+test "a hub that the chances force is still made" {
+  network = connected(planted.communities([1, 1000], within: 0.0, between: tiny), 1)
+  expect network.count_of(:added) == 1000 and network.edges.all(edge => edge.low == 0)
 }
 
 test "each node of a community is as likely to get another community's addition" {
