@@ -178,6 +178,55 @@ test "a hub that the chances force is still made" {
   expect network.count_of(:added) == 1000 and network.edges.all(edge => edge.low == 0)
 }
 
+type Layout = chain | band | grid | tree | pairs
+
+fn Layout.has_link(self, a: Int, b: Int) -> Bool {
+  match self {
+    :chain => b == a + 1
+    :band => b <= a + 4
+    :grid => b == a + 5 or (b == a + 1 and b % 5 != 0)
+    :tree => a == (b - 1) / 2
+    :pairs => a / 2 == b / 2
+  }
+}
+
+// Numbers the communities at random. `chance_of` gets their places in `sizes`, the lower first.
+fn in_any_order(sizes: [Int], seed: Int, chance_of: fn(Int, Int) -> F64) -> Model {
+  // A layout's own order is the hardest, so it's often kept, but for where it starts.
+  start = Sim.below(sizes.size)
+  var rng = random.new(seed), order = List.filled_by(sizes.size, at => (start + at) % sizes.size)
+  if Sim.below(3) == 1 { rng.shuffle(edit order) }
+  if Sim.below(2) == 1 { order.reverse() }
+  chances = order.map(a => order.map(b => chance_of(min(a, b), max(a, b))))
+  planted.communities_by_matrix(order.map(at => sizes[at]), chances)
+}
+
+test "with a core, no layout of communities gets a hub or a long path" (layout: Layout, seed: u32) {
+  mix = sim.one_of<List<Int>>([[60], [1], [60, 20, 60]])
+  cores = sim.one_of<List<Int>>([[60], [3000], [20, 20, 20], List.filled(60, 1)])
+  (own, cores_own) = (sim.one_of([0.0, tiny]), sim.one_of([0.0, tiny]))
+  model = in_any_order(List.filled_by(300, at => mix[at % mix.size]) + cores, seed, (a, b) => {
+    if a == b {
+      return if a < 300 { own } else { cores_own }
+    }
+
+    if a < 300 and (b >= 300 or layout.has_link(a, b)) { tiny } else { 0.0 }
+  })
+
+  expect_spread(connected(model, seed), most_edges: 50, most_steps: 80)
+}
+
+// Here nearly every addition is inside a community, and joins pieces that reach into others.
+test "nor does one whose drawn edges already link its communities" (layout: Layout, seed: u32) {
+  model = in_any_order(List.filled(300, 50) + [200], seed, (a, b) => {
+    if a == b { return tiny }
+    if b == 300 { return 1e-4 }
+    if layout.has_link(a, b) { 0.002 } else { 0.0 }
+  })
+
+  expect_spread(connected(model, seed), most_edges: 40, most_steps: 150)
+}
+
 test "each node of a community is as likely to get another community's addition" {
   model = linked_where([5, 1, 1], (a, b) => a == 0 and b <= 1)
   var rng = random.new(3), seen = [0; 5]
