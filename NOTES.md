@@ -20,7 +20,7 @@ None.
 - For connecting, any chance above zero counts as allowed, however small, and an empty community is no bridge. Where the chances leave no other way, a pair whose chance is zero is still joined, so connecting never fails.
 - Connecting pays no heed to weights: a pair's chance counts as zero only if its communities' chance is zero.
 - Communities stay sharp. Of the communities that have nodes and whose own chance is above zero, if there are any, fewer additions go from one to another than there are such communities.
-- Additions go to random nodes, and don't pile up on one or form a long path, unless avoiding a chance of zero forces that.
+- Additions go to random nodes, and don't pile up on one or form a long path, however the communities are numbered. Avoiding a chance of zero and keeping communities sharp come first, and the spread needn't be the best possible. README.md gives its limits.
 - For hubs, rings, communities with no chance of zero, and communities whose chances between them are all zero, a connecting edge goes from a piece's lowest node to a random earlier node of the same community. From a community's first node, it goes to any earlier node.
 - For other communities, pieces are first joined inside each community whose own chance is above zero, then between communities that may be linked, and only then on pairs whose chance is zero. Additions come in that order.
 - A shuffled network is connected by the two rules above, in the numbers that its nodes were drawn with. Its additions then get the new numbers, and come last in a random order, since their usual order would give the truth away.

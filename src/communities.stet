@@ -146,6 +146,8 @@ fn Communities.ruler_for(self, chance: Chance) -> read Ruler? {
   if @weights is some(weights) and heeds_weights(chance) { weights.ruler } else { none }
 }
 
+pub fn Communities.has_matrix(self) -> Bool { @chances is :matrix(_) }
+
 pub fn Communities.may_link(self, a: Size, b: Size) -> Bool {
   require a < @count(), b < @count()
 

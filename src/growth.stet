@@ -1,9 +1,10 @@
 // Grows one piece from a community's first node, until it has every node that can be reached over
 // pairs whose chance isn't zero.
 //
-// At each step, a random node of the piece is the host, and takes in the next node of a community
-// that it may be linked with. All the nodes that can still be hosts are equally likely, so edges
-// only pile up on a node, or form a long path, where the chances leave little choice.
+// The piece's communities take turns as the host. In its turn, a host takes in one guest for each
+// node that it has in the piece, each from a random community that it may be linked with. So in a
+// round of turns, a node gains about one edge at most, and a path about one community. Edges only
+// pile up, or form a long path, if it takes many rounds to reach every node.
 
 import random
 import ./communities { Communities, links_go_both_ways }
@@ -15,21 +16,25 @@ import ./source { below }
 
 type Growth {
   anchor: u32,
+  rng: random.Rng,
 
   // The nodes of community c that are below ends[c] have been taken in.
   ends: List<NodeCount>,
 
-  // Community c has no more guests in the communities below guests[c].
-  guests: List<Size>,
+  // The communities that are waiting for a turn. Each that has a node in the piece is here, until
+  // it has no more guests.
+  hosts: Deque<Size> = Deque(),
 
-  // No one has any in those below this. Without it, a million communities would each look at all
-  // the others.
-  first_open: Size = 0,
+  // Each community that has nodes left is here. The others are dropped as they're picked.
+  open: List<Size>,
 
-  // Each node that has been taken in has its community here, until that has no more guests.
-  tickets: List<Size> = [],
-  misses: Size = 0,
+  // A host that seldom finds a guest in `open` has its own such list.
+  guests: Map<Size, List<Size>> = Map(),
 }
+
+// A host only gets its own list after this many misses in a row, since lists for all could take
+// memory for every two communities.
+const most_misses = 16
 
 // Joins all the pieces that pairs whose chance isn't zero can.
 pub fn grow_all(model: Communities, edit joiner: Joiner, seed: u64) {
@@ -64,57 +69,60 @@ fn grow(model: Communities, root: Size, edit joiner: Joiner, seed: u64) -> List<
     }
   }
 
-  // The same numbers, a few steps sooner, say roughly which ticket will be read.
-  var rng = random.stream(seed, root), ahead = copy rng
-  for _ in 0..3 { _ = ahead.next() }
-
-  var growth = Growth(model, root)
+  var growth = Growth(model, root, seed)
   growth.take_in(model, root, edit joiner)
-  while joiner.forest.count > 1 and not growth.tickets.is_empty() {
-    // What has been taken in is one piece, and each community that may still host has a ticket.
+  while joiner.forest.count > 1 and not growth.hosts.is_empty() {
+    // What has been taken in is one piece, and each community that may still host is waiting to.
     invariant growth.is_sound(model) and growth.is_one_piece(model, joiner.forest)
     invariant growth.has_some_of(model, root)
 
-    // A ticket only picks the host's community. The addition's own number picks the node.
-    host = growth.tickets[below(rng.next(), growth.tickets.size)]
-    growth.tickets.prefetch(below(ahead.next(), growth.tickets.size))
-    growth.step(model, host, edit joiner)
+    growth.take_turn(model, edit joiner)
   }
 
   proof growth_is_complete(model, growth, joiner.forest)
   growth.ends
 }
 
-fn Growth.new(model: Communities, root: Size) -> Growth {
+fn Growth.new(model: Communities, root: Size, seed: u64) -> Growth {
   proved require root < model.count()
   claim result.is_sound(model) and result.anchor == model.members(root).start
   claim every community, end in result.ends { end == model.members(community).start }
 
   Growth {
     anchor: u32(model.members(root).start),
+    rng: random.stream(seed, root),
     ends: List.filled_by(model.count(), community => model.members(community).start),
-    guests: List.filled(model.count(), Size(0)),
+    open: List.filled_by(model.count(), community => community),
   }
 }
 
-// Has a node of this community take in a guest, if it has any left.
-inline fn Growth.step(edit self, model: Communities, host: Size, edit joiner: Joiner) {
+// Has the first host take in its guests, and then wait again unless it ran out of them.
+inline fn Growth.take_turn(edit self, model: Communities, edit joiner: Joiner) {
   proved require @is_sound(model) and @is_one_piece(model, joiner.forest)
-  proved require joiner.adds_only_links(model)
-    and host < model.count()
-    and @has_some_of(model, host)
+  proved require joiner.adds_only_links(model) and not @hosts.is_empty()
   claim joiner.extends(old joiner) and joiner.adds_only_links(model)
   claim @is_sound(model) and @is_one_piece(model, joiner.forest)
   claim every community, end in @ends { end >= (old @ends)[community] }
 
-  guest = @next_guest(model, host) else {
-    @count_miss(proof_only(model))
-    return
+  host = @hosts[0]
+  nodes = Span { start: model.members(host).start, end: @ends[host] }
+  for _ in 0..nodes.size() {
+    invariant joiner.extends(old joiner) and joiner.adds_only_links(model)
+    invariant @is_sound(model) and @is_one_piece(model, joiner.forest) and @hosts.first() == host
+    invariant every community, end in @ends { end >= (old @ends)[community] }
+
+    guest = @next_guest(model, host) else {
+      @hosts.pop_front()
+      return
+    }
+
+    // The addition's own number picks one of the host's nodes.
+    joiner.join(u32(@ends[guest]), nodes, @anchor)
+    @take_in(model, guest, edit joiner)
   }
 
-  hosts = Span { start: model.members(host).start, end: @ends[host] }
-  joiner.join(u32(@ends[guest]), hosts, @anchor)
-  @take_in(model, guest, edit joiner)
+  @hosts.pop_front()
+  @hosts.push_back(host)
 }
 
 // Takes in the community's next nodes, for as long as they're in the piece.
@@ -125,53 +133,89 @@ inline fn Growth.take_in(edit self, model: Communities, community: Size, edit jo
   claim joiner.extends(old joiner) and joiner.added == (old joiner).added
   claim @is_sound(model) and @is_one_piece(model, joiner.forest)
   claim every other, end in @ends { end >= (old @ends)[other] }
+  claim (old @hosts).is_empty() or @hosts.first() == (old @hosts).first()
   claim if (old @ends)[community] == @anchor < model.members(community).end {
     @has_some_of(model, community)
   }
 
   waiting = Span { start: @ends[community], end: model.members(community).end }
   @ends[community] = joiner.first_apart(waiting, @anchor)
-  @tickets.grow_by(@ends[community] - waiting.start, community)
+  if model.members(community).start == waiting.start < @ends[community] {
+    @hosts.push_back(community)
+  }
 }
 
-// Returns the first community that may be linked with this one, and has nodes left to take in.
+// Returns a random community that may be linked with this one, and has nodes left to take in.
 fn Growth.next_guest(edit self, model: Communities, host: Size) -> Size? {
-  proved require host < model.count() and @is_sound(model)
-  claim @is_sound(model) and @ends == old @ends and @anchor == old @anchor
+  proved require host < model.count() == @ends.size and @lists_every_guest(model)
+  claim @lists_every_guest(model)
+  claim @ends == old @ends and @anchor == old @anchor and identical(@hosts, old @hosts)
   claim if result is some(guest) {
-    guest < model.count() and model.may_link(host, guest) and not @has_all_of(model, guest)
+    @can_host(model, host, guest)
+  } else {
+    every guest in 0..model.count() { not @can_host(model, host, guest) }
   }
 
-  while @first_open < model.count() and @has_all_of(model, @first_open) { @first_open += 1 }
-  for guest in max(@guests[host], @first_open)..model.count() {
-    if model.may_link(host, guest) and not @has_all_of(model, guest) {
-      @guests[host] = guest
-      return guest
+  if edit @guests.get(host) is some(guests) { return pick(model, @ends, edit guests, edit @rng) }
+  for _ in 0..most_misses {
+    invariant @lists_every_guest(model)
+
+    guest = try pick(model, @ends, edit @open, edit @rng)
+    if model.may_link(host, guest) { return guest }
+  }
+
+  @guests[host] = @open.filter(guest => model.may_link(host, guest))
+  pick(model, @ends, edit @guests[host], edit @rng)
+}
+
+// Returns a random one of these communities that has nodes left, and drops any others that it
+// meets.
+inline fn pick(
+  model: Communities,
+  ends: [NodeCount],
+  edit choices: List<Size>,
+  edit rng: random.Rng,
+) -> Size? {
+  proved require ends.size == model.count() and every choice in choices { choice < ends.size }
+  claim every choice in choices { (old choices).has(choice) }
+  claim every choice in old choices { choices.has(choice) or not is_open(model, ends, choice) }
+  claim if result is some(choice) {
+    choices.has(choice) and is_open(model, ends, choice)
+  } else {
+    choices.is_empty()
+  }
+
+  while not choices.is_empty() {
+    invariant every choice in choices { (old choices).has(choice) }
+    invariant every choice in old choices {
+      choices.has(choice) or not is_open(model, ends, choice)
     }
+
+    decreases choices.size
+
+    // Without a matrix, any two communities may be linked, so one guest is as good as another.
+    // There may be millions, and keeping to the last few spares the cache.
+    reach = if model.has_matrix() { choices.size } else { min(choices.size, 256) }
+    at = choices.size - 1 - below(rng.next(), reach)
+    if is_open(model, ends, choices[at]) { return choices[at] }
+    choices.swap_remove(at)
   }
 
-  @guests[host] = model.count()
   none
 }
 
-// A ticket misses if its community has no more guests. Those are thrown out together, once they've
-// cost about as much time as that takes.
-fn Growth.count_miss(edit self, model: ProofOnly<Communities>) {
-  proved require @is_sound(model)
-  claim @is_sound(model) and @ends == old @ends and @anchor == old @anchor
+// Whether the community has nodes left to take in.
+fn is_open(model: Communities, ends: [NodeCount], community: Size) -> Bool {
+  proved require community < model.count() == ends.size
 
-  if @misses < @tickets.size / 32 {
-    @misses += 1
-  } else {
-    @tickets.retain(host => @guests[host] < @guests.size)
-    @misses = 0
-  }
+  ends[community] < model.members(community).end
 }
 
-fn Growth.has_all_of(self, model: Communities, community: Size) -> Bool {
-  proved require community < model.count() == @ends.size
-
-  @ends[community] == model.members(community).end
+spec fn Growth.can_host(self, model: Communities, host: Int, guest: Int) -> Bool {
+  0 <= host < model.count() == @ends.size
+    and 0 <= guest < model.count()
+    and model.may_link(host, guest)
+    and is_open(model, @ends, guest)
 }
 
 spec fn Growth.has_some_of(self, model: Communities, community: Int) -> Bool {
@@ -180,21 +224,29 @@ spec fn Growth.has_some_of(self, model: Communities, community: Int) -> Bool {
 
 // Whether the fields are as their comments say.
 spec fn Growth.is_sound(self, model: Communities) -> Bool {
-  @ends.size == @guests.size == model.count()
-    and @first_open <= model.count()
+  @lists_every_guest(model)
     and (every community in 0..model.count() {
       model.members(community).start <= @ends[community] <= model.members(community).end
-        and @guests[community] <= model.count()
     })
-    and (every community in 0..@first_open { @has_all_of(model, community) })
-    and (every host in 0..model.count() {
-      every guest in 0..@guests[host] {
-        not model.may_link(host, guest) or @has_all_of(model, guest)
-      }
-    })
-    and (every host in @tickets { @has_some_of(model, host) })
+    and (every host in @hosts { @has_some_of(model, host) })
     and every host in 0..model.count() {
-      if @has_some_of(model, host) and @guests[host] < model.count() { @tickets.has(host) }
+      every guest in 0..model.count() {
+        if @has_some_of(model, host) and @can_host(model, host, guest) { @hosts.has(host) }
+      }
+    }
+}
+
+// Whether `open` and `guests` leave out no guest, and a host's own list has no chance of zero.
+spec fn Growth.lists_every_guest(self, model: Communities) -> Bool {
+  @ends.size == model.count()
+    and (every guest in @open { guest < model.count() })
+    and (every guest in 0..model.count() { @open.has(guest) or not is_open(model, @ends, guest) })
+    and every host, guests in @guests {
+      host < model.count()
+        and (every guest in guests { guest < model.count() and model.may_link(host, guest) })
+        and every guest in 0..model.count() {
+          guests.has(guest) or not @can_host(model, host, guest)
+        }
     }
 }
 
@@ -228,7 +280,7 @@ pub spec fn has_all_links(model: Communities, forest: Forest, community: Int) ->
 
 proof fn growth_is_complete(model: Communities, growth: Growth, forest: Forest) {
   require growth.is_sound(model), growth.is_one_piece(model, forest)
-  require forest.count <= 1 or growth.tickets.is_empty()
+  require forest.count <= 1 or growth.hosts.is_empty()
   claim every community in 0..model.count() {
     if growth.has_some_of(model, community) { has_all_links(model, forest, community) }
   }
@@ -236,15 +288,15 @@ proof fn growth_is_complete(model: Communities, growth: Growth, forest: Forest) 
   node_0_is_counted(forest)
   links_go_both_ways(model)
 
-  // With no tickets left, a's community has taken in all of b's, which has then taken in all of
+  // With no hosts left, a's community has taken in all of b's, which has then taken in all of
   // a's.
   prove every a in 0..model.node_count() {
     every b in 0..model.node_count() {
-      if growth.tickets.is_empty()
+      if growth.hosts.is_empty()
           and growth.has_some_of(model, model.community_of(a))
           and model.can_link(a, b) {
-        growth.has_all_of(model, model.community_of(b))
-          and growth.has_all_of(model, model.community_of(a))
+        not is_open(model, growth.ends, model.community_of(b))
+          and not is_open(model, growth.ends, model.community_of(a))
       }
     }
   }

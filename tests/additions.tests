@@ -268,7 +268,8 @@ test "connecting many communities stops once there's one piece" {
   model = planted.communities(List.filled(200_000, 1), within: 0.0, between: tiny)
   var rng = random.new(1), pieces = Pieces.new(200_000)
   for high in 2..200_000 { pieces.add(Edge { low: 1, high: u32(high), kind: :between }) }
-  expect model.connecting_edges(pieces, edit rng) == [Edge { low: 0, high: 1, kind: :added }]
+  added = model.connecting_edges(pieces, edit rng)
+  expect added.size == 1 and added[0].low == 0 and added[0].kind == :added
 }
 
 test "many communities whose chances are all zero are cheap, even with a bridge" {

@@ -33,7 +33,7 @@ test "small networks have the recorded edges" {
 
   chances: List<List<F64>> = [[0.5, 0.0, 0.2], [0.0, 1.0, 0.1], [0.2, 0.1, 0.0]]
   expect small(planted.communities_by_matrix([4, 2, 3], chances))
-    == "within 0-1 2-3 0-3 0-2 1-3 4-5 between 0-6 added 1-7 4-6 2-8"
+    == "within 0-1 2-3 0-3 0-2 1-3 4-5 between 0-6 added 1-7 0-8 4-7"
   expect small(planted.hubs(7, links: 2))
     == "founding 0-1 0-2 1-2 attached 2-3 0-3 2-4 0-4 0-5 2-5 0-6 4-6"
   expect small(planted.ring(8, reach: 1, shortcut_chance: 0.2))
@@ -73,10 +73,11 @@ test "networks that are drawn in runs have the recorded edges" {
     == (63743, 2350148360032122920)
 }
 
-// These were recorded later, when connecting began to avoid such pairs.
+// Such additions were recorded again, here and in the other tests, when they were spread out
+// better.
 test "additions that avoid a chance of zero are the recorded ones" {
   expect large(planted.communities([3000, 2000, 1], within: 0.0, between: 4e-4))
-    == (5000, 4950884412576193947)
+    == (5000, 4589153739064421304)
 
   chances: List<List<F64>> = [[1e-3, 0.0, 1e-5], [0.0, 0.0, 0.0], [1e-5, 0.0, 0.0]]
   expect large(planted.communities_by_matrix([2000, 50, 1000], chances))
