@@ -112,7 +112,14 @@ Connecting adds one fewer edge than there are pieces, and undoes as little as it
 
 - It joins a pair whose chance is zero only where there's no other way. So two sides with `within: 0.0` stay two sides, and a chain of communities stays a chain. Any chance above zero will do, however small.
 - Communities stay sharp. Among those that have nodes and whose own chance is above zero, fewer additions go from one to another than there are such communities.
-- Additions go to random nodes, and make no hub and no long path, unless the chances force one.
+- After those two, additions are spread over random nodes, so as to make no hub and no long path, however the communities are numbered.
+
+Take a chain of 1,000 communities of 100, and a core of 100 that may be linked with them all. Once it's connected, the busiest node has about 20 edges, as in any random tree of that size. The spread isn't the best possible, and has these limits:
+
+- The chances can force a hub or a long path. With the sizes `[1, 1000]` and `within: 0.0`, every addition ends at node 0, and a chain with no core is as long as its communities make it.
+- Where a few nodes are the only short way round, you get a little of both. If that chain's core is one node, it gets about 60 edges, and some nodes are 60 steps from node 0, or 190 if the communities have chances of their own.
+- A node can gain edges for as long as a community that it may be linked with has nodes left to join. So beside a forced hub, which takes long to join all of its nodes, a small community can get more edges than it had to.
+- Communities whose own chance is above zero are first joined inside, and no addition between them is spent just to shorten a path. So if drawn edges link such communities into a chain, only the core's drawn edges shorten it. With 100 of those, that chain had paths of 300 to 500 steps, or about 1,000 if the core's own chance was zero. With none, it had up to 3,000.
 
 ## Streaming, and your own random numbers
 
@@ -233,7 +240,7 @@ No index, sum or conversion in the package can panic. A network that's too large
 - That a seed goes on giving the same network. tests/recorded.tests has the edges that some seeds gave before the package was tuned, for each kind of model: written out for small networks, and hashed for large ones. Weights have been recorded since they were added.
 - That every edge is the same as in a plain version of the package (tests/plain.tests), and that the same numbers are taken from the source. Additions that have to avoid a chance of zero are checked against the rules instead, and have a record of their own.
 - That the same numbers give the same network and the same additions, streamed or whole.
-- That additions don't pile up on a node or form a long path, even among communities of very different sizes.
+- That additions don't pile up on a node or form a long path, even among communities of very different sizes, or in chains, bands, grids and trees of communities with a core, wherever that's numbered.
 - That a stream from a `random.Rng` works most of its edges out ahead.
 - That edges come with the right probabilities, by comparing frequencies with chances that are worked out the slow way.
 - The expected counts.

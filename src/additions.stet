@@ -1,5 +1,7 @@
 // Connects a network of communities, with as few edges as can be on pairs whose chance is zero.
 
+import random
+import ./choices { is_sharp }
 import ./communities { Communities }
 import ./connectivity { is_coloring, is_connected }
 import ./edge { Edge, has_no_repeats }
@@ -64,7 +66,7 @@ fn additions_from(model: Communities, take forest: Forest, take numbers: List<u6
   var joiner = Joiner(forest, numbers)
 
   // Doing this first keeps the communities sharp.
-  join_inside(model, edit joiner)
+  join_inside(model, edit joiner, seed)
   spec inside = joiner
   if model.has_chance_between() { grow_all(model, edit joiner, seed) }
   spec linked = joiner
@@ -74,16 +76,52 @@ fn additions_from(model: Communities, take forest: Forest, take numbers: List<u6
 }
 
 // Makes one piece of each community whose own chance isn't zero, by edges inside it.
-fn join_inside(model: Communities, edit joiner: Joiner) {
+fn join_inside(model: Communities, edit joiner: Joiner, seed: u64) {
   proved require joiner.added.is_empty() and joiner.forest.node_count() == model.node_count()
-  claim joiner.extends(old joiner) and has_joined_inside(model, joiner, model.count())
+  claim joiner.extends(old joiner) and has_joined_inside(model, joiner)
 
-  for community in 0..model.count() {
-    invariant joiner.extends(old joiner) and has_joined_inside(model, joiner, community)
+  order = joining_order(model, seed)
+  for done, community in order {
+    invariant joiner.extends(old joiner) and adds_only_inside(model, joiner)
+    invariant every earlier in order[..done] {
+      joiner.forest.holds(model.members(earlier), model.members(earlier).start)
+    }
 
-    members = model.members(community)
-    if members.size() > 0 and model.may_link(community, community) { joiner.join_all(members) }
+    joiner.join_all(model.members(community))
   }
+}
+
+// Joining a community's pieces also joins what their drawn edges lead to, so the first communities
+// to be joined carry the paths between the rest. Those that may be linked with the most others come
+// first, and ties are in a random order, since working along a chain would make one path of it.
+fn joining_order(model: Communities, seed: u64) -> List<Size> {
+  claim are_the_sharp_ones(model, result)
+
+  var order = sharp_communities(model)
+  if not model.has_chance_between() { return order }
+  var rng = random.stream(seed, model.count())
+  rng.shuffle(edit order)
+  prove are_the_sharp_ones(model, order)
+
+  // A sample is enough to tell a core from the rest, and spares reading a whole matrix.
+  sample = copy order.first_items(64)
+  prove every other in sample { other < model.count() }
+  order.sort_by(community => -sample.count(other => model.may_link(other, community)))
+  order
+}
+
+// Returns the communities that have nodes and whose own chance isn't zero.
+fn sharp_communities(model: Communities) -> List<Size> {
+  claim are_the_sharp_ones(model, result)
+
+  var found = List<Size>()
+  for community in 0..model.count() {
+    if model.members(community).size() > 0 and model.may_link(community, community) {
+      found.push(community)
+    }
+  }
+
+  found
 }
 
 // Joins each piece that's left to a random earlier node, in its own community if there is one.
@@ -158,29 +196,38 @@ pub spec fn makes_communities_whole(model: Communities, added: [Edge], colors: [
   if (every edge in added {
     if model.is_inside(edge) { colors[edge.low] == colors[edge.high] }
   }) {
-    are_whole(model, colors, model.count())
+    are_whole(model, colors)
   }
 }
 
-// Whether each community below `end` whose own chance is above zero has a single color.
-pub spec fn are_whole(model: Communities, colors: [Int], end: Int) -> Bool {
+// Whether each community whose own chance is above zero has a single color.
+pub spec fn are_whole(model: Communities, colors: [Int]) -> Bool {
   colors.size == model.node_count() and every node in 0..colors.size {
-    if model.community_of(node) < end and model.can_link(node, node) {
+    if model.can_link(node, node) {
       colors[node] == colors[model.members(model.community_of(node)).start]
     }
   }
 }
 
-spec fn has_joined_inside(model: Communities, joiner: Joiner, end: Int) -> Bool {
-  joiner.adds_only_links(model)
-    and (every edge in joiner.added { model.is_inside(edge) })
-    and every colors: List<Int> {
-      if joiner.forest.fits(colors) { are_whole(model, colors, end) }
+spec fn are_the_sharp_ones(model: Communities, listed: [Size]) -> Bool {
+  (every community in listed { is_sharp(model, community) })
+    and every community in 0..model.count() {
+      if is_sharp(model, community) { listed.has(community) }
     }
 }
 
+spec fn adds_only_inside(model: Communities, joiner: Joiner) -> Bool {
+  joiner.adds_only_links(model) and every edge in joiner.added { model.is_inside(edge) }
+}
+
+spec fn has_joined_inside(model: Communities, joiner: Joiner) -> Bool {
+  adds_only_inside(model, joiner) and every colors: List<Int> {
+    if joiner.forest.fits(colors) { are_whole(model, colors) }
+  }
+}
+
 proof fn stages_make_a_choice(model: Communities, inside: Joiner, linked: Joiner, last: Joiner) {
-  require model.node_count() >= 1, has_joined_inside(model, inside, model.count())
+  require model.node_count() >= 1, has_joined_inside(model, inside)
   require linked.extends(inside), linked.adds_only_links(model), last.extends(linked)
   require not model.has_chance_between()
     or every community in 0..model.count() { has_all_links(model, linked.forest, community) }
@@ -202,7 +249,7 @@ proof fn stages_make_a_choice(model: Communities, inside: Joiner, linked: Joiner
     if last.start.fits(colors) { makes_all_links(model, last.added, colors) }
   } by {
     if is_coloring(model.node_count(), linked.added, colors) {
-      prove linked.forest.fits(colors) and are_whole(model, colors, model.count())
+      prove linked.forest.fits(colors) and are_whole(model, colors)
       prove every a in 0..colors.size {
         every b in 0..colors.size {
           if model.can_link(a, b) { colors[a] == colors[b] }

@@ -264,7 +264,7 @@ proof fn whole_communities_stay_sharp(model: Communities, edges: [Edge], added: 
     prove is_coloring(size, edges, colors)
       and is_coloring(size, kept, colors)
       and is_coloring(size, star, colors)
-    prove are_whole(model, colors, model.count())
+    prove are_whole(model, colors)
     prove every node in 0..size {
       if model.can_link(node, node) {
         first < model.count() and colors[node] == colors[model.members(first).start]

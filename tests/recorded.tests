@@ -94,7 +94,7 @@ test "networks with weights have the recorded edges" {
     == (64758, 4593091641502162544)
 
   matrix = uneven_matrix()
-  expect large(matrix.with_weights(weights[..matrix.node_count()])) == (73479, 252486460170472290)
+  expect large(matrix.with_weights(weights[..matrix.node_count()])) == (73479, 11673153944291665599)
 }
 
 // This was recorded when shuffling was added.
