@@ -1,5 +1,8 @@
-import planted { Edge, Model, Network }
+import planted { Edge, Model, Network, Pieces }
 import random
+import runtime
+import sim
+import tasks
 import ./helpers {
   Repeating, any_communities, expect_good_additions, is_likely, is_simple, model_of, streamed,
 }
@@ -174,6 +177,49 @@ test "a shuffled network's model is as it was, and draws networks that aren't sh
     expect drawn_numbers(network) == List.filled_by(model.node_count(), node => node)
     expect network.labels() == model.labels() and kept.labels() == model.labels()
   }
+}
+
+// Asks the network's model for the edges that would connect the network.
+fn additions_by_model(network: Network) -> List<Edge> {
+  var rng = random.new(1), pieces = Pieces.new(network.model.node_count())
+  for edge in network.edges { pieces.add(edge) }
+  network.model.connecting_edges(pieces, edit rng)
+}
+
+// Returns none if the request panics, which has to say to ask the network.
+fn answer_to<T: Copy + Owned>(request: concurrent fn() -> T) -> T? {
+  sim.allow_panics(1000)
+  tasks.isolated(request) catch _ {
+    expect runtime.last_stop() is some(stop) and stop.message.contains("ask the network")
+    return none
+  }
+}
+
+fn two_sides() -> Model { planted.communities([500, 500], within: 0.0, between: 0.001) }
+
+test "the model of two shuffled sides refuses labels and additions, and the network gives them" {
+  var rng = random.new(7), network = two_sides().generate(edit rng)
+  network.shuffle(edit rng)
+  expect answer_to(() => network.model.labels()) is none
+  expect answer_to(() => additions_by_model(network)) is none
+
+  network.connect(edit rng)
+  labels = network.labels()
+  expect network.count_of(:between) == 243 and network.count_of(:added) == 756
+  expect network.edges.all(edge => labels[edge.low] != labels[edge.high])
+}
+
+test "that model's other answers stay, and so do the first model's" {
+  model = two_sides()
+  network = shuffled(model, 7)
+  expect model.labels() == List.filled(500, Size(0)) + List.filled(500, Size(1))
+  expect network.model.node_count() == 1000 and network.model.expected_edges() == 250.0
+  expect drawn_numbers(network).map(number => network.model.community_of(number))
+    == network.labels()
+
+  var rng = random.new(7)
+  again = network.model.generate(edit rng)
+  expect again.model.labels() == model.labels() and additions_by_model(again).size == 756
 }
 
 test "a ring of shortcuts is connected, whether it's shuffled first or last" {
