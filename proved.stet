@@ -396,7 +396,7 @@ pub fn connect_whole<S: Source>(model: Model, edit source: S) -> (Size, List<Edg
 
 // Connects the edges that a stream gave, whatever they are.
 pub fn connect_streamed<S: Source>(model: Model, drawn: [Edge], edit source: S) -> List<Edge> {
-  require drawn.all(edge => edge.high < model.node_count())
+  proved require drawn.all(edge => edge.high < model.node_count())
   claim is_connected(model.node_count(), drawn + result)
   claim result.size == max(number_of_pieces(model.node_count(), drawn) - 1, 0)
   claim every edge in result { edge.kind == :added }
@@ -499,4 +499,57 @@ pub fn connect_shuffled<S: Source>(model: Model, edit source: S) -> (Network, Ne
   proof permutation_has_same_items(back, first)
   proof planted.any_order_keeps_what_was_planted(network.model, back, added)
   (before, network)
+}
+
+// Whether each drawn edge of communities has the kind that its ends' labels give it, and a chance
+// above zero.
+spec fn fit(labels: [Size], network: Network) -> Bool {
+  labels.size == network.model.node_count() and every edge in network.edges {
+    if edge.kind == :within or edge.kind == :between {
+      (edge.kind == :within) == (labels[edge.low] == labels[edge.high])
+        and network.model.may_link(labels[edge.low], labels[edge.high])
+    }
+  }
+}
+
+proof fn drawn_communities_fit(labels: [Size], network: Network) {
+  spec drawn = network.model.as_drawn(network.edges)
+
+  require labels.size == network.model.node_count()
+  require every node, label in labels {
+    label == network.model.community_of(network.drawn_number_of(node))
+  }
+
+  claim fit(labels, network)
+
+  prove every at, edge in network.edges {
+    if edge.kind == :within or edge.kind == :between {
+      (edge.kind == :within) == (labels[edge.low] == labels[edge.high])
+        and network.model.may_link(labels[edge.low], labels[edge.high])
+    }
+  } by {
+    prove drawn_of(drawn).has(drawn[at])
+    prove network.model.allows(drawn[at])
+  }
+}
+
+// Labels fit the network's edges, whether it's shuffled or not, and whichever is asked for them.
+pub fn labels_of(network: Network, asks_model: Bool) -> List<Size> {
+  claim fit(result, network)
+  claim every node, label in result {
+    label == network.model.community_of(network.drawn_number_of(node))
+  }
+
+  given = if asks_model { network.model.labels() } else { network.labels() }
+  proof drawn_communities_fit(given, network)
+  given
+}
+
+// So do the additions that a network's model gives for that network's edges.
+pub fn connect_by_model<S: Source>(network: Network, edit source: S) -> List<Edge> {
+  claim network.model.keeps_what_was_planted(put_back(network), network.model.as_drawn(result))
+
+  added = connect_streamed(network.model, network.edges, edit source)
+  prove put_back(network) == network.edges and network.model.as_drawn(added) == added
+  added
 }

@@ -222,6 +222,27 @@ test "that model's other answers stay, and so do the first model's" {
   expect again.model.labels() == model.labels() and additions_by_model(again).size == 756
 }
 
+type Step = shuffle | connect | draw_again
+type Steps = List<Step> where it.size <= 6
+
+test "a network's model refuses them just while the network is shuffled" (seed: u32, steps: Steps) {
+  for model in models() + [planted.communities([], 0.5, 0.5)] {
+    var rng = random.new(seed), network = model.generate(edit rng), is_shuffled = false
+    for step in steps {
+      match step {
+        :shuffle => network.shuffle(edit rng)
+        :connect => network.connect(edit rng)
+        :draw_again => network = network.model.generate(edit rng)
+      }
+
+      if step != :connect { is_shuffled = step == :shuffle }
+      labels = answer_to(() => network.model.labels())
+      expect if is_shuffled { labels is none } else { labels == network.labels() }
+      expect (answer_to(() => additions_by_model(network)) is none) == is_shuffled
+    }
+  }
+}
+
 test "a ring of shortcuts is connected, whether it's shuffled first or last" {
   model = planted.ring(1000, reach: 0, shortcut_chance: 0.001)
   var rng = random.new(1), network = model.generate(edit rng)
