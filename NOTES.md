@@ -8,13 +8,15 @@ None.
 2. Communities with a link chance of zero get no drawn edges between them, and a chance of one gives them all, however extreme the weights.
 3. Connecting a network leaves it in one piece, keeps what was drawn, repeats no edge, and adds exactly one fewer edge than there were pieces, each marked as an addition.
 4. The truth that I'm given is the truth that was planted: labels, edge kinds and expected counts describe how the edges were really drawn.
-5. The same model, weights and random numbers give me the same network, streamed or whole.
+5. The same model, weights and random numbers give me the same network and the same additions, streamed or whole.
 6. A sparse network is cheap: I pay for the edges that are there, and not for those that are absent.
 7. Connecting joins a pair whose chance is zero only as often as it has to, whatever random numbers I supply. That wins over keeping the usual additions when I give a `Pieces` edges of my own.
 8. With weights, each pair is linked with just the chance that its weights give it, and the expected counts describe those chances to one part in a million. Two nodes whose scaled weights are a and b, and whose communities have the chance p, are linked with the chance 1 − (1 − p)^(a × b), independently of every other pair.
 9. If the weights inside each community are all equal, I get the very network that I'd get without them.
 10. Shuffling changes only numbers and order. Whatever random numbers I supply, no node or edge is lost, gained or repeated.
 11. The same network and random numbers give me the same shuffled network.
+12. A list of labels that I get from a network, or from its model, fits that network's edges.
+13. A seed goes on drawing the same edges, and giving the same shuffle, in later versions.
 
 ## Other rules that a user would notice
 - For connecting, any chance above zero counts as allowed, however small, and an empty community is no bridge. Where the chances leave no other way, a pair whose chance is zero is still joined, so connecting never fails.
@@ -30,7 +32,8 @@ None.
 - A weight is any finite number above zero, and each community's are scaled to average 1. A scaled weight that's too small for an F64 is given as 0.
 - Giving weights returns a new model, in which they replace any old ones. Hubs and rings refuse them, even an empty list.
 - Each weight that's drawn by a power law uses one random number, even if the top is 1. A refused call uses none.
-- A model always goes by the numbers that nodes are drawn with, even if it's a shuffled network's `model`. What's drawn from that model isn't shuffled.
+- A model always goes by the numbers that nodes are drawn with, even if it's a shuffled network's `model`. What's drawn from that model isn't shuffled, and the new model that giving it weights returns belongs to no network, so it refuses nothing.
+- A shuffled network's model refuses labels and connecting edges even where they would be right, as for hubs, a ring or a network that's already one piece.
 - Shuffling uses one random number for each node but one, and then one for each edge but one. Connecting a shuffled network uses one more than usual for each addition but one.
 - A shuffle's numbering depends only on the random numbers and the count of nodes, and not on any earlier shuffle.
 - Expected counts leave out connecting edges.

@@ -69,7 +69,8 @@ fn main() {
 
 - The nodes get new numbers, still from 0, and the edges are put in a random order. Every numbering is equally likely, and so is every order, as far as your numbers are random. Each edge joins the same two nodes, with the lower first, and keeps its kind, so don't let your algorithm read that.
 - `drawn_number_of(node)` gives a node's place on a ring, or when it arrived, however often you've shuffled. Until you do, it's the node's own number.
-- **A model keeps to the numbers that nodes are drawn with,** and so does `network.model`. To ask it about a shuffled node, write `model.scaled_weight_of(network.drawn_number_of(node))`, and likewise for `community_of`. For the same reason, connect a shuffled network by `network.connect`, and not by `model.connecting_edges`.
+- **A model keeps to the numbers that nodes are drawn with,** and so does `network.model`. To ask it about a shuffled node, write `model.scaled_weight_of(network.drawn_number_of(node))`, and likewise for `community_of`.
+- **Ask a shuffled network itself for labels and additions,** by `network.labels()` and `network.connect`. Its `network.model` panics if it's asked for `labels` or `connecting_edges`. The model that you first made knows nothing of the shuffle, so it still answers, in the old numbers.
 - Degrees, pieces, counts by kind, connecting and shuffling again all work in the new numbers. If you connect after shuffling, the additions come last, in a random order. Shuffle last to mix them in with the rest.
 - Streams aren't shuffled.
 
@@ -199,6 +200,7 @@ Of a whole network, before or after it's connected or shuffled:
 
 - `piece_count` is the number of pieces, `degrees` has each node's number of edges, and `count_of` is the number of that kind.
 - `labels` has, for each node, the community of the number that it was drawn with. Until the network is shuffled, that's the node's own number.
+- Any labels that you get from the network, or from `network.model`, fit its edges. An edge of the kind `:within` has one label at both ends, one of the kind `:between` has two, and the chance for those labels is above zero.
 
 Of shuffling, even if the network has been connected or shuffled already:
 
@@ -217,7 +219,7 @@ Of connecting communities, by either call:
 - Communities stay sharp. Take the communities that have nodes and whose own chance is above zero. If there are ten of them, at most nine additions go from one of them to another, and likewise for any other number.
 - If no chance is zero, or every chance between communities is, an addition stays inside one community, unless its higher node is that community's first. This is for a drawn network that isn't shuffled.
 
-With `connect`, the first two hold for a shuffled network too. With `connecting_edges`, they hold even for edges of your own, but **only in the numbers that nodes are drawn with**. Given a shuffled network's edges, it still makes one piece, but may join many pairs whose chance is zero and blur the communities.
+With `connect`, the first two hold for a shuffled network too. With `connecting_edges`, they hold even for edges of your own, but **only in the numbers that nodes are drawn with**. So they hold for any additions that `network.model` gives for that network's edges. If you give a shuffled network's edges to the model that you first made, it still makes one piece, but may join many pairs whose chance is zero and blur the communities.
 
 No index, sum or conversion in the package can panic. A network that's too large for memory still stops the program.
 
@@ -232,6 +234,7 @@ No index, sum or conversion in the package can panic. A network that's too large
 ## What's checked as it runs
 
 - Passing the package a node or a community that isn't there, or the `Pieces` of another size of network, panics. So does making an `Edge` whose `low` isn't below its `high`.
+- Asking a shuffled network's model for `labels` or `connecting_edges` panics, and says to ask the network. That no other model refuses them is only tested.
 - `with_weights` would panic if a scaled weight came out larger than any network, which scaling never gives.
 - Working out a `random.Rng`'s numbers ahead would panic if its state became all zeros, which that generator never does.
 

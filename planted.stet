@@ -52,12 +52,12 @@ pub type Problem = problem.Problem
 pub trait Source = sources.Source
 
 // Says how a network is drawn, and holds the truth that's planted in it. It always goes by the
-// numbers that nodes are drawn with.
+// numbers that nodes are drawn with, so a shuffled network's model gives no labels or additions.
 pub type Model {
   shape: Shape,
 
-  // Only a shuffled network's model has this, and only the network reads it. It isn't a field of
-  // `Network`, since a third one there would break callers that take a network apart.
+  // Only a shuffled network's model has this. It isn't a field of `Network`, since a third one
+  // there would break callers that take a network apart.
   numbering: Frozen<Numbering>? = none,
 }
 
@@ -120,8 +120,12 @@ pub fn Model.community_of(self, node: Int) -> Size {
   if @shape is :communities(model) { model.community_of(node) } else { 0 }
 }
 
-// Returns each node's community.
+// Returns each node's community. A shuffled network's model panics, so ask the network.
 pub fn Model.labels(self) -> List<Size> {
+  if @numbering is not none {
+    panic("this model's network is shuffled, so ask the network, by network.labels()")
+  }
+
   if @shape is :communities(model) { model.labels() } else { List.filled(@node_count(), Size(0)) }
 }
 
@@ -201,12 +205,17 @@ pub inline fn Stream.next<S: Source>(edit self, edit source: S) -> Edge? {
 
 // Returns the edges that join these pieces into one, each of the kind `added`. To connect a
 // streamed network, give each of its edges to a `Pieces`, and call this at the end. They join
-// as few pairs whose chance is zero as they can.
+// as few pairs whose chance is zero as they can. A shuffled network's model panics, so ask the
+// network to `connect`.
 pub fn Model.connecting_edges<S: Source>(self, pieces: Pieces, edit source: S) -> List<Edge> {
   require pieces.node_count() == @node_count()
   claim every edge in result { edge.high < @node_count() and edge.kind == :added }
   claim result.size == max(pieces.count - 1, 0)
   claim @are_additions_for(pieces, result)
+
+  if @numbering is not none {
+    panic("this model's network is shuffled, so ask the network, by network.connect(edit source)")
+  }
 
   var edges = List<Edge>()
   if pieces.count <= 1 { return edges }

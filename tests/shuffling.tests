@@ -175,7 +175,8 @@ test "a shuffled network's model is as it was, and draws networks that aren't sh
     expect network.edges == model.generate(edit second).edges
     expect network.edges == streamed(kept, edit third)
     expect drawn_numbers(network) == List.filled_by(model.node_count(), node => node)
-    expect network.labels() == model.labels() and kept.labels() == model.labels()
+    expect network.labels() == model.labels()
+    expect List.filled_by(model.node_count(), node => kept.community_of(node)) == model.labels()
   }
 }
 
