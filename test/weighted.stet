@@ -1,7 +1,8 @@
 // Gives large models weights, and checks that what's drawn is what was expected. It prints the time
-// that each step takes, and fails if a model takes far longer than a few seconds.
+// that each step takes, and fails if a model takes far longer than a few seconds, or if a whole
+// network takes far longer than its stream.
 
-import planted { Model, Network }
+import planted { Edge, Model, Network }
 import random
 
 data Wrong { what: Text }
@@ -42,6 +43,42 @@ fn main() {
 
   matrix = run("a matrix", planted.communities_by_matrix(List.filled(1000, 1000), chances), drawn)
   check_each_two(matrix.model)
+
+  large = even_matrix(5000, 200, within: 0.04, between: 2e-6)
+  for (exponent, top, edge_count) in [(2.1, 10_000.0, 3_578_866), (1.1, 1e6, 2_356_298)] {
+    rng = random.new(7)
+    weights = planted.power_law_weights(1_000_000, exponent, top, edit rng)
+    found = race("a large matrix, exponent {exponent}", large.with_weights(weights), rng)
+    if found != edge_count { fail Wrong { what: "{found} edges should be {edge_count}" } }
+  }
+}
+
+fn even_matrix(count: Int, size: Int, within: F64, between: F64) -> Model {
+  chances =
+    List.filled_by(count, a => List.filled_by(count, b => if a == b { within } else { between }))
+  planted.communities_by_matrix(List.filled(count, size), chances)
+}
+
+// Checks that a whole network has its stream's edges, and takes at most twice as long as collecting
+// them. A busy machine can spoil a try, so there are several. Returns the number of edges.
+fn race(name: Str, model: Model, first_rng: random.Rng) -> Size {
+  for _ in 0..5 {
+    start = Clock.monotonic()
+    var rng = copy first_rng, stream = model.stream(), edges = List<Edge>()
+    while stream.next(edit rng) is some(edge) { edges.push(edge) }
+    middle = Clock.monotonic()
+    rng = first_rng
+    network = model.generate(edit rng)
+    (streamed, whole) = (middle - start, Clock.monotonic() - middle)
+
+    Console.print("{name}: streamed in {streamed.ms()} ms, and whole in {whole.ms()} ms")
+    if network.edges != edges { fail Wrong { what: "{name}: the edges aren't the stream's" } }
+
+    // Shorter times than this are mostly noise.
+    if whole <= streamed * 2 or whole < 50ms { return edges.size }
+  }
+
+  fail Wrong { what: "{name}: a whole network is far slower than a stream" }
 }
 
 fn million(weight_of: fn(Int) -> F64) -> List<F64> { List.filled_by(1_000_000, weight_of) }
