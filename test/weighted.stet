@@ -51,6 +51,25 @@ fn main() {
     found = race("a large matrix, exponent {exponent}", large.with_weights(weights), rng)
     if found != edge_count { fail Wrong { what: "{found} edges should be {edge_count}" } }
   }
+
+  race_every_shape()
+}
+
+// However the communities and the weights are laid out, `generate` pays only for drawing.
+fn race_every_shape() {
+  var rng = random.new(9)
+  for spread in [2.0, 1e6, 1e300] {
+    weights = million(_ => spread.pow(rng.float()))
+    for count in [1, 10, 100, 1000, 10_000, 500_000] {
+      (name, size) = ("{count} communities, weights {spread} times apart", 1_000_000 / count)
+      even = planted.communities(List.filled(count, size), within: 1e-6, between: 1e-7)
+      _ = race(name, even.with_weights(weights), rng)
+      if count <= 1000 {
+        matrix = even_matrix(count, size, within: 1e-6, between: 1e-7)
+        _ = race("a matrix of {name}", matrix.with_weights(weights), rng)
+      }
+    }
+  }
 }
 
 fn even_matrix(count: Int, size: Int, within: F64, between: F64) -> Model {
