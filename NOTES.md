@@ -42,4 +42,4 @@ None.
 - A ring's reach may be 0, which leaves only shortcuts. One that reaches halfway around or further gives the complete graph.
 - Chances of 0 and 1, and the edges that a model always has, use no random numbers. Any other drawn or added edge uses one, and one more may end each run of pairs that share a chance. With weights, each node's pairs with the earlier nodes of its own community are such a run.
 - If a newcomer to a hub network picks a node twice, its further tries come from a generator that's seeded by the supplied number, so that a poor source can't make it loop forever. Likewise, the order in which communities are joined inside, and the communities that additions go between, are picked by a generator that's seeded by the last addition's number.
-- `generate` takes the memory for a large network's expected edges at the start if its source is a `random.Rng`, so a network that's far too large for the machine may fail at once.
+- `generate` takes the memory for a large network's expected edges at the start if its source is a `random.Rng`, so a network that's far too large for the machine may fail at once. With weights, it only does so where the expected counts are quick, and otherwise takes memory as the edges come.

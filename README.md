@@ -165,13 +165,13 @@ bench/main.stet draws five networks of 10 million nodes and 50 million edges. On
 
 A stream uses one core. For a large network, `generate`, `connect`, `piece_count`, `degrees` and `labels` use several, and give the same answers on any number of them. `connect` and `piece_count` are only that quick if most nodes are in node 0's piece. Otherwise, as with large communities and `between: 0.0`, they do most of their work on one core, and take two to six times as long.
 
-Additions take more work if communities have both a chance of zero and a chance above zero between two of them. With 10 million nodes and as many edges, `connect` took about 1 s for two sides, and 1.5 s for a million communities. With no drawn edges at all, it took up to 2.5 s.
+Additions take more work if communities have both a chance of zero and a chance above zero between two of them. With 10 million nodes, and as many edges or none, `connect` took under 1 s for two sides, for a million communities and for a matrix of 5,000. It may read all of a matrix, which took 0.03 s at that size.
 
-Weights make each edge far dearer, since finding it takes a search, on one core, whatever the source. With a million nodes and 8 million edges, `with_weights` took under 0.1 s and `generate` 1.5 s. With 10 million nodes and 48 million edges, they took 0.8 s and 16 s. The time grows with the nodes and the edges, whatever the weights are and however they're ordered. Expected counts take milliseconds for a few large communities, but about 0.5 s for 200,000 small ones and 1 s for a matrix of 1,000. That matrix takes 3 s if each community's weights are spread a million times apart, and up to 15 s if they're spread as far as can be. The counts are worked out for each call, and `generate` asks once. Weights take 28 bytes a node, and small communities up to 16 more, and about 40 each. A model's streams and networks share them.
+Weights make each edge far dearer, since finding it takes a search, on one core, whatever the source. With a million nodes and 8 million edges, `with_weights` took under 0.1 s and `generate` 1.5 s. With 10 million nodes and 48 million edges, they took 0.8 s and 16 s. The time grows with the nodes and the edges, whatever the weights are and however they're ordered. Expected counts take milliseconds for a few large communities, but about 0.5 s for 200,000 small ones and 1 s for a matrix of 1,000. That matrix takes 3 s if each community's weights are spread a million times apart, and up to 15 s if they're spread as far as can be. The counts are worked out for each call. `generate` only asks for them where they're quick, as for a few large communities, so it takes about as long as collecting a stream's edges. That was about 1.2 s for a million nodes in a matrix of 5,000. Weights take 28 bytes a node, and small communities up to 16 more, and about 40 each. A model's streams and networks share them.
 
 Shuffling uses one core, and its time grows with the nodes and the edges. It took 0.3 s for a million nodes and 9.8 million edges, under 4 s for ten times as many, and 18 s for 200 million nodes and 218 million edges. It moves the edges in place, and the network keeps 8 more bytes a node, or twice that while it's shuffled again. Connecting a shuffled network renumbers its edges there and back, which adds about as long as the shuffle took.
 
-A long stream keeps about 130 KB, and one of hubs also keeps 4 bytes an edge. `Pieces` keeps up to 5 bytes a node, and a `Network` 9 bytes an edge. Each stream and each network also has its own copy of the model, which takes 4 bytes a community, and 8 bytes for each chance in a matrix. While it runs, `connect` takes about 5 bytes a node. Where additions take more work, it and `connecting_edges` take about 12 bytes a node, and 17 for each addition.
+A long stream keeps about 130 KB, and one of hubs also keeps 4 bytes an edge. `Pieces` keeps up to 5 bytes a node, and a `Network` 9 bytes an edge. Each stream and each network also has its own copy of the model, which takes 4 bytes a community, and 8 bytes for each chance in a matrix. While it runs, `connect` takes about 5 bytes a node. Where additions take more work, it and `connecting_edges` take about 4 bytes a node, 30 a community and 17 for each addition. A matrix that's mostly zeros adds 8 for each chance above zero.
 
 ## What's proved
 
@@ -250,7 +250,7 @@ No index, sum or conversion in the package can panic. A network that's too large
 - With weights, that each pair has the chance that they give it, independently. Frequencies are compared with those chances, and edges with a plain version that visits every pair.
 - The scaled weights, that new weights replace old ones, and that the expected counts follow them, which is checked against sums over every pair.
 - That drawn weights are from 1 to the top, and follow their power law.
-- That sparse networks with weights stay cheap. test/weighted.stet tries ten of a million nodes or more, with weights in different orders, a few huge hubs, and many small communities.
+- That sparse networks with weights stay cheap. test/weighted.stet tries ten of a million nodes or more, with weights in different orders, a few huge hubs, and many small communities. For 32 more, it checks that a whole network takes at most twice as long as its stream.
 - That each numbering and each order of a shuffle is equally likely, independently, and so is the order of a shuffled network's additions. Frequencies are compared on small networks, and guessing by number or order is scored on a large one.
 - That the same network and numbers give the same shuffle, which is also compared with the plain version and has a record. A shuffled network gets the additions that it would have got unshuffled.
 - That shuffling stays cheap. test/shuffled.stet tries five networks of a million nodes.

@@ -270,10 +270,12 @@ pub fn Model.generate<S: Source>(self, edit source: S) -> Network {
 
   claim @can_give(result.edges)
 
-  expected = @expected_edges()
-  if expected >= least_bulk_edges
-      and draw_in_bulk(@shape.walk(), expected, edit source) is some(edges) {
-    return Network { model: @unshuffled(), edges }
+  if @shape.is_quick_to_count() {
+    expected = @expected_edges()
+    if expected >= least_bulk_edges
+        and draw_in_bulk(@shape.walk(), expected, edit source) is some(edges) {
+      return Network { model: @unshuffled(), edges }
+    }
   }
 
   var stream = @stream(), edges = List<Edge>()

@@ -226,6 +226,14 @@ pub fn Communities.expected_between(self) -> F64 {
   total
 }
 
+// With weights, the expected counts may visit each point of each profile once for every community.
+// That's quick if it comes to no more than a step for each node.
+pub fn Communities.is_quick_to_count(self) -> Bool {
+  some(weights) = @weights else return true
+  points = weights.profiles.sum(profile => F64(profile.point_count()))
+  points * F64(@count()) <= F64(@node_count())
+}
+
 // Takes each community in turn, and sweeps its pairs with each earlier community and then its own
 // pairs. The sweep that follows the current one is of `community` with `partner`.
 pub type Walk {

@@ -32,6 +32,8 @@ pub fn Profile.of(weights: [F64]) -> Profile {
   condensed(points)
 }
 
+pub fn Profile.point_count(self) -> Size { @points.size }
+
 fn Profile.merged(self, other: Profile) -> Profile { condensed(@points + other.points) }
 
 // The sum over the pairs of this profile's nodes.

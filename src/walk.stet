@@ -27,6 +27,11 @@ pub fn Shape.is_always_one_piece(self) -> Bool {
   }
 }
 
+// Whether working out the expected counts is sure to cost little beside drawing the edges.
+pub fn Shape.is_quick_to_count(self) -> Bool {
+  if self is :communities(model) { model.is_quick_to_count() } else { true }
+}
+
 pub fn Shape.walk(self) -> Walk {
   claim identical(result.shape(), self) and result.drawn().is_empty()
   claim not result.is_over() or every pair: Pair { pair.high >= @node_count() }
