@@ -140,7 +140,7 @@ fn main() {
   var source = SystemRandom {}, stream = model.stream(), pieces = Pieces.new(model.node_count())
   while stream.next(edit source) is some(edge) {
     Console.print("{edge.low} {edge.high} {edge.kind}")
-    pieces.add(edge)  // This is only needed for connecting.
+    pieces.add(edge)  // This is only for connecting, which needs every edge.
   }
 
   for edge in model.connecting_edges(pieces, edit source) {
@@ -149,7 +149,38 @@ fn main() {
 }
 ```
 
+**The pieces need every edge.** They know only the edges that you add to them, and the package can't tell a forgotten edge from one that was never drawn. If you leave edges out, there's no warning: you can get more additions than were needed, and they can repeat drawn edges. One network of 1,000 nodes needed 2 additions, but pieces that were given no edges got 999, of which 472 were repeats.
+
 A stream takes each number from the source as it gives that number's edge, so you can use the same source for other things in between.
+
+**All 64 bits have to be random,** and the high ones matter most. Any numbers give a valid network, so there's no warning, but with only the low 32 bits random it's a useless one. The model below then draws 117 edges where 2,715 are expected, additions pile up on a few nodes, and a shuffle just moves the numbers along by one. To make a proper source from a 32-bit generator, join two of its numbers:
+
+```stet
+import graphs/planted { Source }
+import random
+
+// This stands for your own 32-bit generator.
+data Generator32 { rng: random.Rng }
+
+fn Generator32.next(edit self) -> u32 { u32(@rng.next() >> 32) }
+
+data Wide { generator: Generator32 }
+
+Wide is Source {
+  fn bits(edit self) -> u64 {
+    high = u64(@generator.next())
+    low = u64(@generator.next())
+    (high << 32) | low
+  }
+}
+
+fn main() {
+  model = planted.communities([600, 400], within: 0.01, between: 0.0005)
+  var source = Wide { generator: Generator32 { rng: random.new(7) } }
+  network = model.generate(edit source)
+  Console.print("{network.edges.size} edges drawn, {model.expected_edges().round()} expected")
+}
+```
 
 ## Speed and memory
 
