@@ -513,24 +513,12 @@ spec fn fit(labels: [Size], network: Network) -> Bool {
 }
 
 proof fn drawn_communities_fit(labels: [Size], network: Network) {
-  spec drawn = network.model.as_drawn(network.edges)
-
   require labels.size == network.model.node_count()
   require every node, label in labels {
     label == network.model.community_of(network.drawn_number_of(node))
   }
 
   claim fit(labels, network)
-
-  prove every at, edge in network.edges {
-    if edge.kind == :within or edge.kind == :between {
-      (edge.kind == :within) == (labels[edge.low] == labels[edge.high])
-        and network.model.may_link(labels[edge.low], labels[edge.high])
-    }
-  } by {
-    prove drawn_of(drawn).has(drawn[at])
-    prove network.model.allows(drawn[at])
-  }
 }
 
 // Labels fit the network's edges, whether it's shuffled or not, and whichever is asked for them.

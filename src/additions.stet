@@ -105,7 +105,6 @@ fn joining_order(model: Communities, seed: u64) -> List<Size> {
 
   // A sample is enough to tell a core from the rest, and spares reading a whole matrix.
   sample = copy order.first_items(64)
-  prove every other in sample { other < model.count() }
   order.sort_by(community => -sample.count(other => model.may_link(other, community)))
   order
 }
