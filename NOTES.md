@@ -16,7 +16,7 @@ None.
 10. Shuffling changes only numbers and order. Whatever random numbers I supply, no node or edge is lost, gained or repeated.
 11. The same network and random numbers give me the same shuffled network.
 12. A list of labels that I get from a network, or from its model, fits that network's edges.
-13. A seed goes on drawing the same edges, and giving the same shuffle, in later versions.
+13. A seed goes on drawing the same edges, and giving the same shuffle, as the package changes.
 
 ## Other rules that a user would notice
 - For connecting, any chance above zero counts as allowed, however small, and an empty community is no bridge. Where the chances leave no other way, a pair whose chance is zero is still joined, so connecting never fails.

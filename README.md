@@ -120,7 +120,8 @@ Take a chain of 1,000 communities of 100, and a core of 100 that may be linked w
 - The chances can force a hub or a long path. With the sizes `[1, 1000]` and `within: 0.0`, every addition ends at node 0, and a chain with no core is as long as its communities make it.
 - Where a few nodes are the only short way round, you get a little of both. If that chain's core is one node, it gets about 60 edges, and some nodes are 60 steps from node 0, or 190 if the communities have chances of their own.
 - A node can gain edges for as long as a community that it may be linked with has nodes left to join. So beside a forced hub, which takes long to join all of its nodes, a small community can get more edges than it had to.
-- Communities whose own chance is above zero are first joined inside, and no addition between them is spent just to shorten a path. So if drawn edges link such communities into a chain, only the core's drawn edges shorten it. With 100 of those, that chain had paths of 300 to 500 steps, or about 1,000 if the core's own chance was zero. With none, it had up to 3,000.
+- Communities whose own chance is above zero are first joined inside, and no addition between them is spent just to shorten a path. So if drawn edges link such communities into a chain, only the core's drawn edges shorten it. With 100 of those, that chain had paths of 300 to 500 steps, or about 1,000 if the core's own chance was zero. With none, it had paths of thousands.
+- If no chance is zero, communities are joined inside in the order of their numbers, so such a chain can get a long path even though its core has drawn edges.
 
 ## Streaming, and your own random numbers
 
