@@ -39,6 +39,12 @@ test "any numbers give weights from 1 to the top" (bits: u64) {
   }
 }
 
+// Rounding alone would give 56.00000000000002.
+test "the largest number gives a weight of exactly the top" {
+  var source = Repeating { numbers: [u64.max_value()] }
+  expect power_law_weights(1, exponent: 1.2, top: 56.0, edit source) == [56.0]
+}
+
 test "each weight takes one number, and a refusal takes none" {
   var source = Counting { rng: random.new(1) }
   expect power_law_weights(5, 2.0, 1.0, edit source) == List.filled(5, 1.0)

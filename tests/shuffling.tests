@@ -130,6 +130,15 @@ test "hubs keep their edges and degrees through two shuffles, and a seed repeats
   expect drawn_numbers(network) != drawn_numbers(again)
 }
 
+test "a shuffle's numbering depends on neither the model nor an earlier shuffle" {
+  var rng = random.new(1)
+  ring = planted.ring(6, reach: 1, shortcut_chance: 0.0).generate(edit rng)
+  var network = each(ring, shuffled(planted.hubs(6, links: 2), 1))
+  rng = random.new(3)
+  network.shuffle(edit rng)
+  expect drawn_numbers(network) == [2, 5, 1, 0, 3, 4]
+}
+
 test "neither numbers nor order give ten communities away" {
   set_time_limit(120s)
   var model = planted.communities(List.filled(10, 10_000), within: 0.0016, between: 0.00004)
@@ -221,6 +230,23 @@ test "that model's other answers stay, and so do the first model's" {
   var rng = random.new(7)
   again = network.model.generate(edit rng)
   expect again.model.labels() == model.labels() and additions_by_model(again).size == 756
+}
+
+test "a shuffle that moves nothing still has the network's model refuse labels" {
+  var source = Repeating { numbers: [u64.max_value()] }
+  var network = planted.ring(6, reach: 1, shortcut_chance: 0.0).generate(edit source)
+  network.shuffle(edit source)
+  expect drawn_numbers(network) == [0, 1, 2, 3, 4, 5]
+  expect answer_to(() => network.model.labels()) is none
+}
+
+test "giving a shuffled network's model weights returns one that answers in the drawn numbers" {
+  network = shuffled(planted.communities([3, 2], within: 1.0, between: 0.0), 1)
+  model = network.model.with_weights([1.0, 1.0, 4.0, 1.0, 3.0])
+  expect model.labels() == [0, 0, 0, 1, 1] and model.scaled_weight_of(2) == 2.0
+
+  var rng = random.new(1)
+  expect model.connecting_edges(Pieces.new(5), edit rng).size == 4
 }
 
 type Step = shuffle | connect | draw_again
