@@ -12,6 +12,10 @@ import ./walk { Walk, walk_keeps_its_rules }
 // With fewer edges than this, threads don't pay.
 pub const least_bulk_edges = 50_000.0
 
+// The list has room for this many standard deviations more edges than are expected, so that it all
+// but never has to grow. The count's standard deviation is at most the square root of its mean.
+const spare_deviations = 8.0
+
 // Draws all of the walk's edges, or returns none if the source isn't a `random.Rng`.
 pub fn draw_in_bulk<S: Source>(take walk: Walk, expected: F64, edit source: S) -> List<Edge>? {
   proved require walk.drawn().is_empty()
@@ -19,7 +23,7 @@ pub fn draw_in_bulk<S: Source>(take walk: Walk, expected: F64, edit source: S) -
 
   rng = try source.copy_of_generator_()
   var edges = List<Edge>()
-  edges.reserve_exact((expected + 8.0 * expected.sqrt()).to_int() else 0)
+  edges.reserve_exact((expected + spare_deviations * expected.sqrt()).to_int() else 0)
   source.replace_generator_(draw_rest(edit walk, rng, edit edges))
   proof walk_keeps_its_rules(walk)
   edges

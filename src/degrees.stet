@@ -10,6 +10,10 @@ const shares = 4
 // The shares take batches in turn, since some stretches of a network are slower to count.
 const batch_size = 1 << 15
 
+// The count for an edge's low node is asked for this many edges early, so that it's in the cache in
+// time. High nodes are mostly drawn in order, so theirs already are.
+const prefetch_distance = 48
+
 // Returns each node's number of these edges, plus `others`.
 pub fn degrees_of(node_count: NodeCount, edges: [Edge], others: NodeCount = 0) -> List<Int> {
   proved require are_within(node_count, edges)
@@ -87,7 +91,7 @@ fn tally(edges: [Edge], share: Int, edit counts: [u8]) -> List<u32> {
           == dealt(edges, share, round, node) + degree_in(edges[start..at], node)
       }
 
-      if edges.get(at + 48) is some(later) { counts.prefetch(later.low) }
+      if edges.get(at + prefetch_distance) is some(later) { counts.prefetch(later.low) }
       count_end(edges[at].low, edit counts, edit carries)
       count_end(edges[at].high, edit counts, edit carries)
     }

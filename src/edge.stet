@@ -13,7 +13,7 @@ pub type Kind =
   | neighbor  // It joins two nodes that are within reach of each other on a ring.
   | shortcut  // It was drawn between two nodes of a ring that aren't.
   | founding  // It joins two of the nodes that a growing network starts with.
-  | attached  // Its high node picked its low one on arriving in a growing network.
+  | attached  // One of its nodes picked the other on arriving in a growing network.
   | added     // It wasn't drawn from the model, but was added to connect the network.
 
 // An edge has no direction, so its smaller node always comes first.

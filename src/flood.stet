@@ -19,6 +19,13 @@ const least_batch_size = 1 << 14
 // An edge's memory is asked for this many edges before it's linked.
 const prefetch_distance = 24
 
+// A flood only starts once more than one in this many of a round's edges are in node 0's piece.
+const start_one_in = 8
+
+// A flood is given up once the missed edges that are waiting would fill this many batches. At most
+// eight can be waiting: the round's four, and one that each share kept from earlier rounds.
+const most_missed_batches = 7
+
 // Returns the lowest node of each piece, in order.
 pub fn firsts_of(node_count: NodeCount, edges: [Edge]) -> List<u32> {
   proved require are_within(node_count, edges)
@@ -77,14 +84,16 @@ fn flood(node_count: NodeCount, edges: [Edge], batch_size: NodeCount) -> Flood {
 
     // A flood would spread too slowly from node 0 alone, and some networks have no large piece.
     if not is_flooding {
-      is_flooding = 8 * add_all(round, edit state.forest, edit state.reached) > round.size
+      found = add_all(round, edit state.forest, edit state.reached)
+      is_flooding = start_one_in * found > round.size
       continue
     }
 
     state.flood_round(round, batch_size)
 
     // A missed edge is tried again in later rounds, unless too many are waiting.
-    is_flooding = state.all_shares.sum(share => share.missed.size) < 7 * round.size / 4
+    waiting = state.all_shares.sum(share => share.missed.size)
+    is_flooding = waiting < most_missed_batches * round.size / shares
     state.add_missed(batch_size)
   }
 

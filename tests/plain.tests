@@ -1,6 +1,6 @@
-// The package as it was before it was tuned, written as plainly as it can be. A seed has to go on
-// giving the network that it gives here, so this shares no code with the package. The exception is
-// the additions that have to avoid a chance of zero, for which it only says how well they can do.
+// A slow version of drawing, weights, connecting and shuffling, written as plainly as it can be. A
+// seed has to give the network that it gives here, so this shares no code with the package. For the
+// additions that have to avoid a chance of zero, it only says how well they can do.
 
 import planted { Edge, Kind, Source }
 import random

@@ -1,5 +1,6 @@
-// What some seeds gave when the package was first published. Users rely on getting the same
-// networks again, so a failure here means that the code has to change back, and not the record.
+// What some seeds give: drawn edges with and without weights, additions and a shuffle. Users rely
+// on getting the same networks again, so a failure here means that the code has to change back, and
+// not the record.
 
 import planted { Edge, Model }
 import random
@@ -73,8 +74,6 @@ test "networks that are drawn in runs have the recorded edges" {
     == (63743, 2350148360032122920)
 }
 
-// Such additions were recorded again, here and in the other tests, when they were spread out
-// better.
 test "additions that avoid a chance of zero are the recorded ones" {
   expect large(planted.communities([3000, 2000, 1], within: 0.0, between: 4e-4))
     == (5000, 4589153739064421304)
@@ -84,7 +83,6 @@ test "additions that avoid a chance of zero are the recorded ones" {
     == (3361, 1232189577502818775)
 }
 
-// These were recorded when weights were added.
 test "networks with weights have the recorded edges" {
   var rng = random.new(5)
   weights = planted.power_law_weights(21_000, exponent: 2.1, top: 1000.0, edit rng)
@@ -97,7 +95,6 @@ test "networks with weights have the recorded edges" {
   expect large(matrix.with_weights(weights[..matrix.node_count()])) == (73479, 11673153944291665599)
 }
 
-// This was recorded when shuffling was added.
 test "a shuffled network has the recorded numbers and edges" {
   var rng = random.new(7)
   var network = planted.communities([4, 0, 5], within: 0.4, between: 0.05).generate(edit rng)
