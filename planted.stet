@@ -17,6 +17,7 @@ import ./src/choices {
   chosen_edges_are_good, going_down_is_good, has_fewest_zeros, no_edge_is_a_bridge, stays_sharp,
 }
 import ./src/communities as community_model { Communities }
+import ./src/community_counts
 import ./src/connectivity {
   are_firsts, are_within, firsts_are_listed, is_coloring, is_connected, joining_connects,
   joining_repeats_nothing, joins_each_piece, number_of_pieces, one_piece_has_one_first,
@@ -146,8 +147,8 @@ pub fn Model.expected_edges(self) -> F64 {
 // Like `expected_edges`, but for just one kind.
 pub fn Model.expected_edges_of(self, kind: Kind) -> F64 {
   match (@shape, kind) {
-    (:communities(model), :within) => model.expected_within()
-    (:communities(model), :between) => model.expected_between()
+    (:communities(model), :within) => community_counts.expected_within(model)
+    (:communities(model), :between) => community_counts.expected_between(model)
     (:hubs(model), :founding) => F64(model.founding_count())
     (:hubs(model), :attached) => F64(model.attached_count())
     (:ring(model), :neighbor) => F64(model.neighbor_count())
@@ -160,7 +161,11 @@ pub fn Model.expected_edges_of(self, kind: Kind) -> F64 {
 pub fn Model.expected_edges_between(self, a: Int, b: Int) -> F64 {
   require 0 <= a < @community_count(), 0 <= b < @community_count()
 
-  if @shape is :communities(model) { model.expected_edges(a, b) } else { @expected_edges() }
+  if @shape is :communities(model) {
+    community_counts.expected_edges(model, a, b)
+  } else {
+    @expected_edges()
+  }
 }
 
 // Draws one network, an edge at a time.

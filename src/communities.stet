@@ -1,22 +1,21 @@
-// Communities with link chances between them, also known as the stochastic block model.
+// Communities with link chances between them, also known as the stochastic block model. This is
+// only the model: community_walk.stet draws its edges, and community_counts.stet says how many to
+// expect.
 
 import parallel
-import ./edge { Edge, Kind, NodeCount, Pair, Run, has_edge, has_no_repeats, max_nodes }
-import ./pairs { Grid, Pairs, Span }
-import ./problem { Problem, checked_chance, checked_node_count }
-import ./profile { rate_of, sum_between }
-import ./ruler { Ruler }
-import ./source { Source }
-import ./sweep { Chance, Sweep, sweep_keeps_its_rules }
+import ./bounds { bounds_of, is_rising }
+import ./edge { Chance, Edge, Kind, NodeCount, Pair }
+import ./pairs { Span }
+import ./problem { Problem, checked_chance }
 import ./weights { Weights }
 
 // Community c has the nodes from bounds[c] up to bounds[c + 1].
 pub type Communities {
-  bounds: List<NodeCount>,
+  pub readonly bounds: List<NodeCount>,
   chances: Chances,
 
   // Each stream and each network has a copy of the model, and they all share these.
-  weights: Frozen<Weights>? = none,
+  pub readonly weights: Frozen<Weights>? = none,
 } where bounds.size >= 1
   claim if @weights is some(weights) { weights.fit(@bounds) }
   claim @bounds[0] == 0 and is_rising(@bounds)
@@ -72,24 +71,6 @@ pub fn Communities.by_matrix(sizes: [Int], chances: [List<F64>]) -> Communities 
   Communities { bounds: bounds_of(sizes), chances: :matrix(matrix) }
 }
 
-fn bounds_of(sizes: [Int]) -> List<NodeCount> fails Problem {
-  claim if succeeds {
-    result.size == sizes.size + 1
-      and is_rising(result)
-      and every at, bound in result { bound == sizes[..at].sum() }
-  }
-
-  var bounds: List<NodeCount> = [0], total: NodeCount = 0
-  for done, size in sizes {
-    invariant bounds.size == done + 1 and bounds[done] == total and is_rising(bounds)
-
-    total = checked_node_count(total + checked_node_count(size))
-    bounds.push(total)
-  }
-
-  bounds
-}
-
 pub fn Communities.with_weights(self, given: [F64]) -> Communities fails Problem {
   weights = Weights.of(@bounds, given)
   Communities { bounds: @bounds, chances: @chances, weights }
@@ -130,7 +111,7 @@ pub fn Communities.scaled_weight_of(self, node: Int) -> F64 {
   if @weights is some(weights) { weights.scaled[node] } else { 1.0 }
 }
 
-fn Communities.chance(self, a: Size, b: Size) -> Chance {
+pub fn Communities.chance(self, a: Size, b: Size) -> Chance {
   require a < @count(), b < @count()
 
   match @chances {
@@ -139,11 +120,14 @@ fn Communities.chance(self, a: Size, b: Size) -> Chance {
   }
 }
 
-// Weights make no difference to a chance of 0 or 1.
-fn heeds_weights(chance: Chance) -> Bool { 0.0 < chance < 1.0 }
+// Returns the chance between every two communities, unless a matrix gives each two their own.
+pub fn Communities.chance_between_all(self) -> Chance? {
+  if @chances is :uniform(uniform) { uniform.between } else { none }
+}
 
-fn Communities.ruler_for(self, chance: Chance) -> read Ruler? {
-  if @weights is some(weights) and heeds_weights(chance) { weights.ruler } else { none }
+// Returns the weights if they change this chance. They make no difference to one of 0 or 1.
+pub fn Communities.weights_for(self, chance: Chance) -> read Weights? {
+  if @weights is some(weights) and 0.0 < chance < 1.0 { weights } else { none }
 }
 
 pub fn Communities.has_matrix(self) -> Bool { @chances is :matrix(_) }
@@ -181,186 +165,13 @@ pub fn Communities.has_chance_between(self) -> Bool {
   false
 }
 
-// The expected number of edges with one end in a and the other in b, which may be the same.
-pub fn Communities.expected_edges(self, a: Size, b: Size) -> F64 {
-  require a < @count(), b < @count()
-
-  chance = @chance(a, b)
-  if @weights is some(weights) and heeds_weights(chance) {
-    if a == b { return weights.profiles[a].sum_among(rate_of(chance)) }
-    return weights.profiles[min(a, b)].sum_across(weights.profiles[max(a, b)], rate_of(chance))
-  }
-
-  pairs = if a == b {
-    Pairs.among(@members(a))
-  } else {
-    Pairs.across(Grid { lows: @members(min(a, b)), highs: @members(max(a, b)) })
-  }
-
-  F64(pairs.size()) * chance
-}
-
-pub fn Communities.expected_within(self) -> F64 {
-  var total = 0.0
-  for community in 0..@count() { total += @expected_edges(community, community) }
-  total
-}
-
-pub fn Communities.expected_between(self) -> F64 {
-  if @weights is some(weights)
-      and @chances is :uniform(uniform)
-      and heeds_weights(uniform.between) {
-    return sum_between(weights.profiles, rate_of(uniform.between))
-  }
-
-  var total = 0.0
-  for community in 0..@count() {
-    members = @members(community)
-    if @chances is :uniform(uniform) {
-      total += F64(members.start * members.size()) * uniform.between
-    } else {
-      for earlier in 0..community { total += @expected_edges(earlier, community) }
-    }
-  }
-
-  total
-}
-
-// With weights, the expected counts may visit each point of each profile once for every community.
-// That's quick if it comes to no more than a step for each node.
-pub fn Communities.is_quick_to_count(self) -> Bool {
-  some(weights) = @weights else return true
-  points = weights.profiles.sum(profile => F64(profile.point_count()))
-  points * F64(@count()) <= F64(@node_count())
-}
-
-// Takes each community in turn, and sweeps its pairs with each earlier community and then its own
-// pairs. The sweep that follows the current one is of `community` with `partner`.
-pub type Walk {
-  pub readonly model: Communities,
-  sweep: Sweep = Sweep.empty(),
-  community: Size = 0,
-  partner: Size = 0,
-
-  // With weights, a community's own pairs are swept in rows, one for each node's pairs with the
-  // earlier members. This many rows have been started.
-  rows: NodeCount = 0,
-
-  // The edges of the earlier sweeps.
-  earlier: ProofOnly<List<Edge>> = proof_only([]),
-} where partner <= community <= model.count()
-  claim every pair: Pair {
-    if @sweep.covers(pair) {
-      pair.high < @model.node_count()
-        and not @is_in_later_sweep(pair)
-        and @sweep.chance == @model.chance_of(pair)
-        and @sweep.kind == @model.kind_of(pair)
-    }
-  }
-  claim if @model.ruler_for(@sweep.chance) is some(ruler) { @sweep.can_use(ruler) }
-  claim @rows == 0
-    or (@partner == @community < @model.count()
-      and @rows <= @model.members(@community).size()
-      and @model.ruler_for(@model.chance(@community, @community)) is not none)
-  claim has_no_repeats(@earlier)
-  claim every edge in @earlier { @model.allows(edge) and not @is_ahead(edge.pair()) }
-  claim every pair: Pair {
-    if @model.must_link(pair) { @is_ahead(pair) or has_edge(@earlier, pair) }
-  }
-
-pub fn Communities.walk(self) -> Walk {
-  claim identical(result.model, self) and result.drawn().is_empty()
-
-  Walk { model: self }
-}
-
-pub fn Walk.next<S: Source>(edit self, edit source: S) -> Edge? {
-  claim identical(@model, old @model)
-  claim if result is some(edge) {
-    @drawn() == (old self).drawn() + [edge] and not (old self).is_over()
-  } else {
-    @drawn() == (old self).drawn() and @is_over()
-  }
-
-  loop {
-    invariant @drawn() == (old self).drawn() and (@is_over() or not (old self).is_over())
-    decreases (@model.count() - @community, @community - @partner, max_nodes - @rows)
-
-    next = if @model.ruler_for(@sweep.chance) is some(ruler) and not @sweep.is_over() {
-      @sweep.next_by_weight(ruler, source.bits())
-    } else {
-      @sweep.next(edit source)
-    }
-
-    if next is some(edge) { return edge }
-    if @community == @model.count() { return none }
-    @start_next_sweep()
-  }
-}
-
-pub fn Walk.run(edit self, halvings: [F64], edit ends: [u64]) -> Run {
-  require halvings.size <= ends.size
-  claim identical(@model, old @model) and result.extends((old self).drawn(), @drawn(), ends)
-  claim result.is_certain or (result.size <= halvings.size and result.size <= @undoable())
-
-  if @model.ruler_for(@sweep.chance) is not none { return Run {} }
-  @sweep.run(halvings, edit ends)
-}
-
-pub fn Walk.take_back(edit self, count: Size, last_kept: u64) {
-  proved require 0 < count <= @undoable()
-    and @drawn()[@drawn().size - count - 1].is_packed_in(last_kept)
-  claim identical(@model, old @model)
-    and @drawn() == (old self).drawn()[..(old self).drawn().size - count]
-
-  @sweep.take_back(count, last_kept)
-}
-
-fn Walk.start_next_sweep(edit self) {
-  require @community < @model.count()
-  proved require @sweep.is_over()
-  claim identical(@model, old @model) and @drawn() == (old self).drawn()
-  claim (@community, @partner, @rows) > (old @community, old @partner, old @rows)
-
-  proof sweep_keeps_its_rules(@sweep)
-  @earlier = proof_only(@earlier + @sweep.drawn)
-  members = @model.members(@community)
-  chance = @model.chance(@partner, @community)
-  if @partner < @community {
-    // If all the earlier communities have the same chance, one sweep covers them. Otherwise a
-    // million small communities would need half a trillion sweeps.
-    partners_end = if @model.chances is :uniform(_) { @community } else { @partner + 1 }
-    partners = Span { start: @model.bounds[@partner], end: @model.bounds[partners_end] }
-    @sweep = Sweep(:across(Grid { lows: partners, highs: members }), chance, :between)
-    @partner = partners_end
-  } else if @model.ruler_for(chance) is none {
-    @sweep = Sweep(:among(members), chance, :within)
-    (@community, @partner) = (@community + 1, 0)
-  } else if @rows < members.size() {
-    node = members.start + @rows
-    lows = Span { start: members.start, end: node }
-    @sweep =
-      Sweep(:across(Grid { lows, highs: Span { start: node, end: node + 1 } }), chance, :within)
-    @rows += 1
-  } else {
-    @sweep = Sweep.empty()
-    (@community, @partner, @rows) = (@community + 1, 0, 0)
-  }
-}
-
-pub spec fn is_rising(bounds: [NodeCount]) -> Bool {
-  every j in 0..bounds.size {
-    every i in 0..j { bounds[i] <= bounds[j] }
-  }
-}
-
-spec fn Communities.chance_of(self, pair: Pair) -> F64 {
+pub spec fn Communities.chance_of(self, pair: Pair) -> F64 {
   require pair.high < @node_count()
 
   @chance(@community_of(pair.low), @community_of(pair.high))
 }
 
-spec fn Communities.kind_of(self, pair: Pair) -> Kind {
+pub spec fn Communities.kind_of(self, pair: Pair) -> Kind {
   require pair.high < @node_count()
 
   if @community_of(pair.low) == @community_of(pair.high) { :within } else { :between }
@@ -391,28 +202,4 @@ pub spec fn Communities.allows(self, edge: Edge) -> Bool {
 
 pub spec fn Communities.must_link(self, pair: Pair) -> Bool {
   pair.high < @node_count() and @chance_of(pair) == 1.0
-}
-
-spec fn Walk.is_in_later_sweep(self, pair: Pair) -> Bool {
-  @community < @model.count()
-    and @model.bounds[@community] + @rows <= pair.high < @model.node_count()
-    and (pair.high >= @model.bounds[@community + 1] or pair.low >= @model.bounds[@partner])
-}
-
-// Whether this pair is in the current sweep or a later one.
-spec fn Walk.is_ahead(self, pair: Pair) -> Bool { @sweep.covers(pair) or @is_in_later_sweep(pair) }
-
-pub spec fn Walk.drawn(self) -> [Edge] { @earlier + @sweep.drawn }
-
-pub spec fn Walk.is_over(self) -> Bool { @community == @model.count() and @sweep.is_over() }
-
-pub spec fn Walk.undoable(self) -> Int { max(@sweep.drawn.size - 1, 0) }
-
-pub proof fn walk_keeps_its_rules(walk: Walk) {
-  claim has_no_repeats(walk.drawn()) and every edge in walk.drawn() { walk.model.allows(edge) }
-  claim every pair: Pair {
-    if walk.is_over() and walk.model.must_link(pair) { has_edge(walk.drawn(), pair) }
-  }
-
-  sweep_keeps_its_rules(walk.sweep)
 }

@@ -6,6 +6,9 @@ pub const max_nodes = 2_147_483_647
 
 pub type NodeCount = Int where 0 <= it <= max_nodes
 
+// How likely a pair of nodes is to be linked.
+pub type Chance = F64 where 0.0 <= it <= 1.0
+
 // Says why an edge is there.
 pub type Kind =
   | within    // It was drawn between two members of one community.

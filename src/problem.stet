@@ -1,7 +1,6 @@
 // Why a model or its weights were refused.
 
-import ./edge { NodeCount, max_nodes }
-import ./sweep { Chance }
+import ./edge { Chance, NodeCount, max_nodes }
 
 pub type Problem =
   | negative_count(Int)

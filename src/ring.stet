@@ -1,11 +1,11 @@
 // A ring of neighborhoods with random shortcuts, after Newman and Watts. The shortcuts come on top
 // of the ring, so that no neighborhood loses an edge.
 
-import ./edge { Edge, NodeCount, Pair, Run, degree_in, has_edge, has_no_repeats }
+import ./edge { Chance, Edge, NodeCount, Pair, Run, degree_in, has_edge, has_no_repeats }
 import ./pairs { Pairs, Span, nearest_come_first, numbers_are_in_range, rows_give_two_edges }
 import ./problem { Problem, checked_chance, checked_node_count }
 import ./source { Source }
-import ./sweep { Chance, Sweep, sweep_keeps_its_rules }
+import ./sweep { Sweep, sweep_keeps_its_rules }
 
 pub type Ring { pub readonly node_count: NodeCount, reach: NodeCount, shortcut_chance: Chance }
 

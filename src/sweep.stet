@@ -5,14 +5,12 @@
 // With weights a and b, a pair is left out as often as a * b plain pairs in a row would be. So it
 // takes up that much of a jump, and one number still decides the whole jump.
 
-import ./edge { Edge, Kind, Pair, Run, edge_in, has_edge, has_no_repeats }
+import ./edge { Chance, Edge, Kind, Pair, Run, edge_in, has_edge, has_no_repeats }
 import ./gaps { Gaps }
 import ./jumps { jump_along, most_per_halving }
 import ./pairs { Pairs, Span, numbers_are_in_range, numbers_differ }
 import ./ruler { Ruler }
 import ./source { Source }
-
-pub type Chance = F64 where 0.0 <= it <= 1.0
 
 // It covers the pairs that are numbered from start up to end. Those from at on are still to be
 // decided.

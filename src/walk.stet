@@ -1,6 +1,8 @@
 // A model's way through its edges, either one at a time or in runs.
 
 import ./communities { Communities }
+import ./community_counts
+import ./community_walk
 import ./connectivity { has_edges_down }
 import ./edge { Edge, NodeCount, Pair, Run, has_edge, has_no_repeats }
 import ./hubs { Hubs }
@@ -9,7 +11,7 @@ import ./source { Source }
 
 pub type Shape = communities(Communities) | hubs(Hubs) | ring(Ring)
 
-pub type Walk = communities(communities.Walk) | hubs(hubs.Walk) | ring(ring.Walk)
+pub type Walk = communities(community_walk.Walk) | hubs(hubs.Walk) | ring(ring.Walk)
 
 pub fn Shape.node_count(self) -> NodeCount {
   match self {
@@ -29,7 +31,7 @@ pub fn Shape.is_always_one_piece(self) -> Bool {
 
 // Whether working out the expected counts is sure to cost little beside drawing the edges.
 pub fn Shape.is_quick_to_count(self) -> Bool {
-  if self is :communities(model) { model.is_quick_to_count() } else { true }
+  if self is :communities(model) { community_counts.is_quick_to_count(model) } else { true }
 }
 
 pub fn Shape.walk(self) -> Walk {
@@ -37,7 +39,7 @@ pub fn Shape.walk(self) -> Walk {
   claim not result.is_over() or every pair: Pair { pair.high >= @node_count() }
 
   match self {
-    :communities(model) => :communities(model.walk())
+    :communities(model) => :communities(community_walk.Walk(model))
     :hubs(model) => :hubs(model.walk())
     :ring(model) => :ring(model.walk())
   }
@@ -162,7 +164,7 @@ pub proof fn walk_keeps_its_rules(walk: Walk) {
   claim if walk.is_over() { walk.shape().can_give(walk.drawn()) }
 
   match walk {
-    :communities(inner) => communities.walk_keeps_its_rules(inner)
+    :communities(inner) => community_walk.walk_keeps_its_rules(inner)
     :hubs(inner) => hubs.walk_keeps_its_rules(inner)
     :ring(inner) => ring.walk_keeps_its_rules(inner)
   }

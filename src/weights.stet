@@ -1,10 +1,10 @@
 // The weights of a model's nodes, scaled so that each community's average 1.
 
 import math
-import ./communities { is_rising }
-import ./edge { NodeCount }
+import ./bounds { is_rising }
+import ./edge { Chance, NodeCount }
 import ./problem { Problem }
-import ./profile { Profile }
+import ./profile { Profile, rate_of, sum_between }
 import ./ruler { Ruler }
 
 // The ruler is for drawing edges, and the communities' profiles are for expected counts.
@@ -14,8 +14,7 @@ pub type Weights {
   pub readonly profiles: List<Profile>,
 } where scaled.size == ruler.node_count()
 
-// Community c has the nodes from bounds[c] up to bounds[c + 1]. Returns none if the weights inside
-// each community are all equal, since they then change nothing.
+// Returns none if the weights inside each community are all equal, since they then change nothing.
 pub fn Weights.of(bounds: [NodeCount], given: [F64]) -> Frozen<Weights>? fails Problem {
   proved require bounds.size >= 1 and is_rising(bounds)
   claim succeeds
@@ -41,6 +40,26 @@ pub fn Weights.of(bounds: [NodeCount], given: [F64]) -> Frozen<Weights>? fails P
   })
 
   Frozen.of(Weights { ruler: Ruler(scaled), profiles, scaled })
+}
+
+// The expected number of edges with one end in community a and the other in b, at this chance.
+pub fn Weights.expected_edges(self, a: Size, b: Size, chance: Chance) -> F64 {
+  require a < @profiles.size, b < @profiles.size
+
+  if a == b { return @profiles[a].sum_among(rate_of(chance)) }
+  @profiles[min(a, b)].sum_across(@profiles[max(a, b)], rate_of(chance))
+}
+
+// The expected number of edges between different communities, if each two have this chance.
+pub fn Weights.expected_between(self, chance: Chance) -> F64 {
+  sum_between(@profiles, rate_of(chance))
+}
+
+// The expected counts may visit each point of each profile once for every community. That's quick
+// if it comes to no more than a step for each node.
+pub fn Weights.is_quick_to_count(self) -> Bool {
+  points = @profiles.sum(profile => F64(profile.point_count()))
+  points * F64(@profiles.size) <= F64(@scaled.size)
 }
 
 fn is_weight(number: F64) -> Bool { number.is_finite() and number > 0.0 }
