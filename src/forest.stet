@@ -1,4 +1,4 @@
-// The pieces of a network, as a tree for each (union-find).
+// The pieces of a network, as the trees that trees.stet describes.
 //
 // A `Pieces` is quicker while nearly all the nodes are in node 0's piece. This is quicker
 // otherwise, since it has one list to look in and few branches to mispredict.
@@ -7,12 +7,14 @@ import parallel
 import ./connectivity { is_coloring, is_first_in_piece, number_of_pieces, share_a_piece }
 import ./edge { Edge, NodeCount, max_nodes }
 import ./pairs { Span }
+import ./trees {
+  firsts_are_apart, firsts_below, follows, is_shortened, one_fewer_first, points_back, root,
+  same_firsts, share_a_tree,
+}
 
 // With fewer nodes than this, threads don't pay.
 const least_parallel_nodes = 1 << 18
 
-// Each node points to an earlier one in its piece, except for a piece's first node, which points to
-// itself.
 pub type Forest { parents: List<u32>, pub readonly count: Size } where parents.size <= max_nodes
   claim points_back(@parents)
   claim @count == firsts_below(@parents, @parents.size)
@@ -216,74 +218,6 @@ pub spec fn Forest.has_joined(self, test: fn(Size) -> Bool, end: Int) -> Bool {
       if @fits(colors) and test(node) and not @is_first(node) { colors[node] == colors[0] }
     }
   }
-}
-
-pub spec fn points_back(parents: [u32]) -> Bool {
-  every node, parent in parents { parent <= node }
-}
-
-pub spec fn firsts_below(parents: [u32], end: Int) -> Int {
-  require 0 <= end <= parents.size
-
-  range_list(0, end).count(node => parents[node] == node)
-}
-
-proof fn same_firsts(before: [u32], after: [u32], end: Int) {
-  require before.size == after.size, 0 <= end <= after.size
-  require every node in 0..end { (after[node] == node) == (before[node] == node) }
-  claim firsts_below(after, end) == firsts_below(before, end)
-}
-
-proof fn one_fewer_first(before: [u32], after: [u32], joined: Int, end: Int) {
-  require before.size == after.size, 0 <= joined < after.size, 0 <= end <= after.size
-  require before[joined] == joined
-  require every node, parent in after {
-    (parent == node) == (node != joined and before[node] == node)
-  }
-
-  claim firsts_below(after, end) == firsts_below(before, end) - if joined < end { 1 } else { 0 }
-
-  if end > 0 { one_fewer_first(before, after, joined, end - 1) }
-}
-
-pub spec fn follows(colors: [Int], parents: [u32]) -> Bool {
-  colors.size == parents.size
-    and every node, parent in parents { parent < colors.size and colors[parent] == colors[node] }
-}
-
-spec fn share_a_tree(parents: [u32], a: Int, b: Int) -> Bool {
-  0 <= a < parents.size and 0 <= b < parents.size and every colors: List<Int> {
-    if follows(colors, parents) { colors[a] == colors[b] }
-  }
-}
-
-// Whether the two have the same pieces, with the same first nodes.
-spec fn is_shortened(before: [u32], after: [u32]) -> Bool {
-  after.size == before.size
-    and points_back(after)
-    and (every node, parent in after { (parent == node) == (before[node] == node) })
-    and every colors: List<Int> { follows(colors, after) == follows(colors, before) }
-}
-
-spec fn root(parents: [u32], node: Int) -> Int {
-  require points_back(parents), 0 <= node < parents.size
-  claim 0 <= result <= node and parents[result] == result
-  decreases node
-
-  if parents[node] == node { node } else { root(parents, parents[node]) }
-}
-
-proof fn firsts_are_apart(parents: [u32], a: Int, b: Int) {
-  require points_back(parents),
-    parents.size <= max_nodes,
-    0 <= a < parents.size,
-    0 <= b < parents.size
-  require parents[a] == a, parents[b] == b
-  claim share_a_tree(parents, a, b) == (a == b)
-
-  // Coloring each node by the first of its piece tells all the pieces apart.
-  roots = range_list(0, parents.size).map(node => root(parents, node))
-  prove follows(roots, parents) and roots[a] == a and roots[b] == b
 }
 
 pub proof fn count_is_right(forest: Forest, edges: [Edge]) {

@@ -1,17 +1,19 @@
-// Tracks which nodes are connected as edges go by, in five bytes a node (union-find).
+// Tracks which nodes are connected as edges go by, in five bytes a node.
 //
-// In most networks, one piece soon takes in node 0 and nearly all of the others. So a byte for each
-// node says whether it's known to be in that piece, and most edges need look no further.
+// It keeps the trees that trees.stet describes, as a `Forest` does. But in most networks, one piece
+// soon takes in node 0 and nearly all of the others. So a byte for each node says whether it's
+// known to be in that piece, and most edges need look no further.
 
 import ./connectivity { is_coloring, is_first_in_piece, number_of_pieces, share_a_piece }
 import ./edge { Edge, NodeCount, max_nodes }
 import ./forest { Forest }
+import ./trees { firsts_below, follows, is_shortened, one_fewer_first, root, same_firsts }
 
 // `main` is node 0's piece. A node that's `linked` has an edge, and may or may not be in it.
 type Standing = alone | main | linked
 
-// A node that isn't alone points to an earlier one in its piece, except for a piece's first node,
-// which points to itself. The others point to node 0 already, in case they join it.
+// A node that's alone is its own parent, but `parents` has node 0 for it already, in case it joins
+// the main piece.
 pub type Pieces {
   standings: List<Standing>,
   parents: List<u32>,
@@ -22,7 +24,7 @@ pub type Pieces {
 }
   claim @standings.size <= max_nodes and is_forest(@standings, @parents)
   claim @settled <= @standings.size and every node in 0..@settled { @standings[node] == :main }
-  claim @count == firsts_below(@standings, @parents, @standings.size)
+  claim @count == firsts_below(trees_of(@standings, @parents), @standings.size)
 
 // Starts with no edges, so that each node is a piece.
 pub fn Pieces.new(node_count: NodeCount) -> Pieces {
@@ -70,17 +72,13 @@ inline fn Pieces.link(edit self, low: u32, high: u32) {
   if (a | b) == Int(Standing.main) {
     @standings[low] = :main
     @standings[high] = :main
+    spec before = trees_of(old @standings, @parents)
+    spec after = trees_of(@standings, @parents)
     proof if a == b {
-      same_firsts(old @standings, @parents, @standings, @parents, @parents.size)
+      same_firsts(before, after, @parents.size)
     } else {
-      one_fewer_first(
-        old @standings,
-        @parents,
-        @standings,
-        @parents,
-        if a == 0 { low } else { high },
-        @parents.size,
-      )
+      joined = if a == 0 { low } else { high }
+      one_fewer_first(before, after, joined, @parents.size)
     }
 
     @count -= a ^ b
@@ -97,22 +95,22 @@ fn join(edit standings: [Standing], edit parents: [u32], low: u32, high: u32) ->
     standings[node] == standing or (standing != :main and (node == low or node == high))
   }
 
-  claim firsts_below(standings, parents, parents.size)
-    == firsts_below(old standings, old parents, parents.size) - Int(result)
+  claim firsts_below(trees_of(standings, parents), parents.size)
+    == firsts_below(trees_of(old standings, old parents), parents.size) - Int(result)
   claim every colors: List<Int> {
-    follows(colors, standings, parents)
-      == (follows(colors, old standings, old parents) and colors[low] == colors[high])
+    follows(colors, trees_of(standings, parents))
+      == (follows(colors, trees_of(old standings, old parents)) and colors[low] == colors[high])
   }
 
   a = first_of_piece(standings, edit parents, low)
   b = first_of_piece(standings, edit parents, high)
-  proof same_firsts(standings, old parents, standings, parents, parents.size)
-  spec before = parents
+  spec before = trees_of(standings, parents)
+  proof same_firsts(trees_of(standings, old parents), before, parents.size)
   (parents[a], parents[b]) = (min(a, b), min(a, b))
   promote(edit standings[low], parents[low])
   promote(edit standings[high], parents[high])
   proof if a != b {
-    one_fewer_first(old standings, before, standings, parents, max(a, b), parents.size)
+    one_fewer_first(before, trees_of(standings, parents), max(a, b), parents.size)
   }
 
   a != b
@@ -127,7 +125,7 @@ inline fn promote(edit standing: Standing, parent: u32) {
 // Whether this node has the lowest number in its piece.
 pub fn Pieces.is_first(self, node: Size) -> Bool {
   require node < @node_count()
-  claim result == is_root(@standings, @parents, node)
+  claim result == (trees_of(@standings, @parents)[node] == node)
 
   match @standings[node] {
     :alone => true
@@ -154,13 +152,14 @@ internal inline fn Pieces.parent_of(self, node: Size) -> u32 {
 // This halves the path that it follows, so that later searches are short.
 inline fn first_of_piece(standings: [Standing], edit parents: [u32], start: u32) -> u32 {
   proved require is_forest(standings, parents) and start < parents.size
-  claim is_shortened(standings, old parents, parents)
-  claim result <= start and is_root(standings, parents, result)
-  claim (result == start) == is_root(standings, parents, start)
+  claim is_forest(standings, parents)
+    and is_shortened(trees_of(standings, old parents), trees_of(standings, parents))
+  claim result <= start and trees_of(standings, parents)[result] == result
+  claim (result == start) == (trees_of(standings, parents)[start] == start)
   claim standings[result] != :alone or result == start
   claim if standings[start] == :main { result == 0 }
   claim every colors: List<Int> {
-    if follows(colors, standings, parents) { colors[result] == colors[start] }
+    if follows(colors, trees_of(standings, parents)) { colors[result] == colors[start] }
   }
 
   if standings[start] != :linked { return start * u32(standings[start] == :alone) }
@@ -169,7 +168,8 @@ inline fn first_of_piece(standings: [Standing], edit parents: [u32], start: u32)
     // Halving changes no piece.
     invariant node <= start
       and standings[node] != :alone
-      and is_shortened(standings, old parents, parents)
+      and is_forest(standings, parents)
+      and is_shortened(trees_of(standings, old parents), trees_of(standings, parents))
 
     decreases node
 
@@ -182,7 +182,9 @@ inline fn first_of_piece(standings: [Standing], edit parents: [u32], start: u32)
 }
 
 // Whether each piece has a single color.
-pub spec fn Pieces.fits(self, colors: [Int]) -> Bool { follows(colors, @standings, @parents) }
+pub spec fn Pieces.fits(self, colors: [Int]) -> Bool {
+  follows(colors, trees_of(@standings, @parents))
+}
 
 // Whether these are the pieces that the edges make.
 pub spec fn Pieces.describes(self, edges: [Edge]) -> Bool {
@@ -193,91 +195,23 @@ pub spec fn Pieces.describes(self, edges: [Edge]) -> Bool {
 pub spec fn Pieces.count_below(self, end: Int) -> Int {
   require 0 <= end <= @node_count()
 
-  firsts_below(@standings, @parents, end)
+  firsts_below(trees_of(@standings, @parents), end)
+}
+
+// Each node's real parent.
+spec fn trees_of(standings: [Standing], parents: [u32]) -> [u32] {
+  require standings.size == parents.size <= max_nodes
+
+  range_list(0, parents.size)
+    .map(node => if standings[node] == :alone { u32(node) } else { parents[node] })
 }
 
 spec fn is_forest(standings: [Standing], parents: [u32]) -> Bool {
-  standings.size == parents.size
+  standings.size == parents.size <= max_nodes
     and (standings.size == 0 or standings[0] == :main)
     and every node, parent in parents {
       parent <= node and standings[parent] != :alone and (standings[node] == :linked or parent == 0)
     }
-}
-
-spec fn is_root(standings: [Standing], parents: [u32], node: Int) -> Bool {
-  require standings.size == parents.size, 0 <= node < parents.size
-
-  standings[node] == :alone or parents[node] == node
-}
-
-spec fn firsts_below(standings: [Standing], parents: [u32], end: Int) -> Int {
-  require standings.size == parents.size, 0 <= end <= parents.size
-
-  range_list(0, end).count(node => is_root(standings, parents, node))
-}
-
-proof fn same_firsts(
-  old_standings: [Standing],
-  old_parents: [u32],
-  standings: [Standing],
-  parents: [u32],
-  end: Int,
-) {
-  require old_standings.size == old_parents.size == standings.size == parents.size
-  require 0 <= end <= parents.size
-  require every node in 0..end {
-    is_root(standings, parents, node) == is_root(old_standings, old_parents, node)
-  }
-
-  claim firsts_below(standings, parents, end) == firsts_below(old_standings, old_parents, end)
-}
-
-proof fn one_fewer_first(
-  old_standings: [Standing],
-  old_parents: [u32],
-  standings: [Standing],
-  parents: [u32],
-  joined: Int,
-  end: Int,
-) {
-  require old_standings.size == old_parents.size == standings.size == parents.size
-  require 0 <= joined < parents.size, 0 <= end <= parents.size
-  require is_root(old_standings, old_parents, joined)
-  require every node in 0..parents.size {
-    is_root(standings, parents, node)
-      == (node != joined and is_root(old_standings, old_parents, node))
-  }
-
-  claim firsts_below(standings, parents, end)
-    == firsts_below(old_standings, old_parents, end) - if joined < end { 1 } else { 0 }
-
-  if end > 0 {
-    one_fewer_first(old_standings, old_parents, standings, parents, joined, end - 1)
-  }
-}
-
-spec fn follows(colors: [Int], standings: [Standing], parents: [u32]) -> Bool {
-  colors.size == parents.size and standings.size == parents.size and every node, parent in parents {
-    standings[node] == :alone or (parent < colors.size and colors[parent] == colors[node])
-  }
-}
-
-// Whether the two have the same pieces, with the same first nodes.
-spec fn is_shortened(standings: [Standing], before: [u32], after: [u32]) -> Bool {
-  after.size == before.size
-    and is_forest(standings, after)
-    and (every node, parent in after { (parent == node) == (before[node] == node) })
-    and every colors: List<Int> {
-      follows(colors, standings, after) == follows(colors, standings, before)
-    }
-}
-
-spec fn root(standings: [Standing], parents: [u32], node: Int) -> Int {
-  require is_forest(standings, parents), 0 <= node < parents.size
-  claim 0 <= result <= node
-  decreases node
-
-  if is_root(standings, parents, node) { node } else { root(standings, parents, parents[node]) }
 }
 
 pub proof fn firsts_are_right(pieces: Pieces, edges: [Edge]) {
@@ -291,7 +225,7 @@ pub proof fn firsts_are_right(pieces: Pieces, edges: [Edge]) {
   size = pieces.node_count()
 
   // Coloring each node by the first of its piece tells all the pieces apart.
-  colors = range_list(0, size).map(node => root(pieces.standings, pieces.parents, node))
+  colors = range_list(0, size).map(node => root(trees_of(pieces.standings, pieces.parents), node))
   prove pieces.fits(colors)
   prove is_coloring(size, edges, colors)
   prove every node in 0..size {
