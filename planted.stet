@@ -8,12 +8,12 @@ pub module
 
 must only panic explicitly
 
-import ./src/additions {
+import ./src/connecting/choosing {
   additions_for, are_chosen, chosen_edges_connect, has_no_bridge, needs_choosing,
   needs_choosing_for,
 }
 import ./src/bulk { draw_in_bulk, least_bulk_edges }
-import ./src/choices {
+import ./src/connecting/rules {
   chosen_edges_are_good, going_down_is_good, has_fewest_zeros, no_edge_is_a_bridge, stays_sharp,
 }
 import ./src/communities as community_model { Communities }

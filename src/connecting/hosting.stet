@@ -1,5 +1,5 @@
-// Grows one piece from a community's first node, until it has every node that can be reached over
-// pairs whose chance isn't zero.
+// The second stage of choosing additions. It adds to the piece of a community's first node, until
+// that has every node that can be reached over pairs whose chance isn't zero.
 //
 // The piece's communities take turns as the host. In its turn, a host takes in one guest for each
 // node that it has in the piece, each from a random community that it may be linked with. So in a
@@ -7,14 +7,14 @@
 // pile up, or form a long path, if it takes many rounds to reach every node.
 
 import random
-import ./communities { Communities, links_go_both_ways }
-import ./edge { NodeCount }
-import ./forest { Forest, node_0_is_counted }
+import ../communities { Communities, links_go_both_ways }
+import ../edge { NodeCount }
+import ../forest { Forest, node_0_is_counted }
 import ./joiner { Joiner }
-import ./pairs { Span }
-import ./source { below }
+import ../pairs { Span }
+import ../source { below }
 
-type Growth {
+type Hosting {
   anchor: u32,
   rng: random.Rng,
 
@@ -37,7 +37,7 @@ type Growth {
 const most_misses = 16
 
 // Joins all the pieces that pairs whose chance isn't zero can.
-pub fn grow_all(model: Communities, edit joiner: Joiner, seed: u64) {
+pub fn join_between(model: Communities, edit joiner: Joiner, seed: u64) {
   proved require joiner.adds_only_links(model)
   claim joiner.extends(old joiner) and joiner.adds_only_links(model)
   claim every community in 0..model.count() { has_all_links(model, joiner.forest, community) }
@@ -51,7 +51,7 @@ pub fn grow_all(model: Communities, edit joiner: Joiner, seed: u64) {
     proof if model.node_count() > 0 { node_0_is_counted(joiner.forest) }
     if joiner.forest.count == 1 { return }
     if is_done[root] or model.members(root).size() == 0 { continue }
-    ends = grow(model, root, edit joiner, seed)
+    ends = host_from(model, root, edit joiner, seed)
     is_done = List.filled_by(model.count(), community => {
       is_done[community] or ends[community] > model.members(community).start
     })
@@ -59,7 +59,7 @@ pub fn grow_all(model: Communities, edit joiner: Joiner, seed: u64) {
 }
 
 // Returns where the nodes that were taken in end, for each community.
-fn grow(model: Communities, root: Size, edit joiner: Joiner, seed: u64) -> List<NodeCount> {
+fn host_from(model: Communities, root: Size, edit joiner: Joiner, seed: u64) -> List<NodeCount> {
   proved require root < model.count() and model.members(root).size() > 0
   proved require joiner.adds_only_links(model)
   claim joiner.extends(old joiner) and joiner.adds_only_links(model)
@@ -69,26 +69,26 @@ fn grow(model: Communities, root: Size, edit joiner: Joiner, seed: u64) -> List<
     }
   }
 
-  var growth = Growth(model, root, seed)
-  growth.take_in(model, root, edit joiner)
-  while joiner.forest.count > 1 and not growth.hosts.is_empty() {
+  var hosting = Hosting(model, root, seed)
+  hosting.take_in(model, root, edit joiner)
+  while joiner.forest.count > 1 and not hosting.hosts.is_empty() {
     // What has been taken in is one piece, and each community that may still host is waiting to.
-    invariant growth.is_sound(model) and growth.is_one_piece(model, joiner.forest)
-    invariant growth.has_some_of(model, root)
+    invariant hosting.is_sound(model) and hosting.is_one_piece(model, joiner.forest)
+    invariant hosting.has_some_of(model, root)
 
-    growth.take_turn(model, edit joiner)
+    hosting.take_turn(model, edit joiner)
   }
 
-  proof growth_is_complete(model, growth, joiner.forest)
-  growth.ends
+  proof hosting_is_complete(model, hosting, joiner.forest)
+  hosting.ends
 }
 
-fn Growth.new(model: Communities, root: Size, seed: u64) -> Growth {
+fn Hosting.new(model: Communities, root: Size, seed: u64) -> Hosting {
   proved require root < model.count()
   claim result.is_sound(model) and result.anchor == model.members(root).start
   claim every community, end in result.ends { end == model.members(community).start }
 
-  Growth {
+  Hosting {
     anchor: u32(model.members(root).start),
     rng: random.stream(seed, root),
     ends: List.filled_by(model.count(), community => model.members(community).start),
@@ -97,7 +97,7 @@ fn Growth.new(model: Communities, root: Size, seed: u64) -> Growth {
 }
 
 // Has the first host take in its guests, and then wait again unless it ran out of them.
-inline fn Growth.take_turn(edit self, model: Communities, edit joiner: Joiner) {
+inline fn Hosting.take_turn(edit self, model: Communities, edit joiner: Joiner) {
   proved require @is_sound(model) and @is_one_piece(model, joiner.forest)
   proved require joiner.adds_only_links(model) and not @hosts.is_empty()
   claim joiner.extends(old joiner) and joiner.adds_only_links(model)
@@ -126,7 +126,7 @@ inline fn Growth.take_turn(edit self, model: Communities, edit joiner: Joiner) {
 }
 
 // Takes in the community's next nodes, for as long as they're in the piece.
-inline fn Growth.take_in(edit self, model: Communities, community: Size, edit joiner: Joiner) {
+inline fn Hosting.take_in(edit self, model: Communities, community: Size, edit joiner: Joiner) {
   proved require community < model.count()
     and @is_sound(model)
     and @is_one_piece(model, joiner.forest)
@@ -146,7 +146,7 @@ inline fn Growth.take_in(edit self, model: Communities, community: Size, edit jo
 }
 
 // Returns a random community that may be linked with this one, and has nodes left to take in.
-fn Growth.next_guest(edit self, model: Communities, host: Size) -> Size? {
+fn Hosting.next_guest(edit self, model: Communities, host: Size) -> Size? {
   proved require host < model.count() == @ends.size and @lists_every_guest(model)
   claim @lists_every_guest(model)
   claim @ends == old @ends and @anchor == old @anchor and identical(@hosts, old @hosts)
@@ -211,19 +211,19 @@ fn is_open(model: Communities, ends: [NodeCount], community: Size) -> Bool {
   ends[community] < model.members(community).end
 }
 
-spec fn Growth.can_host(self, model: Communities, host: Int, guest: Int) -> Bool {
+spec fn Hosting.can_host(self, model: Communities, host: Int, guest: Int) -> Bool {
   0 <= host < model.count() == @ends.size
     and 0 <= guest < model.count()
     and model.may_link(host, guest)
     and is_open(model, @ends, guest)
 }
 
-spec fn Growth.has_some_of(self, model: Communities, community: Int) -> Bool {
+spec fn Hosting.has_some_of(self, model: Communities, community: Int) -> Bool {
   0 <= community < model.count() == @ends.size and @ends[community] > model.members(community).start
 }
 
 // Whether the fields are as their comments say.
-spec fn Growth.is_sound(self, model: Communities) -> Bool {
+spec fn Hosting.is_sound(self, model: Communities) -> Bool {
   @lists_every_guest(model)
     and (every community in 0..model.count() {
       model.members(community).start <= @ends[community] <= model.members(community).end
@@ -237,7 +237,7 @@ spec fn Growth.is_sound(self, model: Communities) -> Bool {
 }
 
 // Whether `open` and `guests` leave out no guest, and a host's own list has no chance of zero.
-spec fn Growth.lists_every_guest(self, model: Communities) -> Bool {
+spec fn Hosting.lists_every_guest(self, model: Communities) -> Bool {
   @ends.size == model.count()
     and (every guest in @open { guest < model.count() })
     and (every guest in 0..model.count() { @open.has(guest) or not is_open(model, @ends, guest) })
@@ -251,7 +251,7 @@ spec fn Growth.lists_every_guest(self, model: Communities) -> Bool {
 }
 
 // Whether all the nodes that have been taken in are in the anchor's piece.
-spec fn Growth.is_one_piece(self, model: Communities, forest: Forest) -> Bool {
+spec fn Hosting.is_one_piece(self, model: Communities, forest: Forest) -> Bool {
   @ends.size == model.count()
     and @anchor < forest.node_count() == model.node_count()
     and every colors: List<Int> {
@@ -278,11 +278,11 @@ pub spec fn has_all_links(model: Communities, forest: Forest, community: Int) ->
   }
 }
 
-proof fn growth_is_complete(model: Communities, growth: Growth, forest: Forest) {
-  require growth.is_sound(model), growth.is_one_piece(model, forest)
-  require forest.count <= 1 or growth.hosts.is_empty()
+proof fn hosting_is_complete(model: Communities, hosting: Hosting, forest: Forest) {
+  require hosting.is_sound(model), hosting.is_one_piece(model, forest)
+  require forest.count <= 1 or hosting.hosts.is_empty()
   claim every community in 0..model.count() {
-    if growth.has_some_of(model, community) { has_all_links(model, forest, community) }
+    if hosting.has_some_of(model, community) { has_all_links(model, forest, community) }
   }
 
   node_0_is_counted(forest)
@@ -292,11 +292,11 @@ proof fn growth_is_complete(model: Communities, growth: Growth, forest: Forest) 
   // a's.
   prove every a in 0..model.node_count() {
     every b in 0..model.node_count() {
-      if growth.hosts.is_empty()
-          and growth.has_some_of(model, model.community_of(a))
+      if hosting.hosts.is_empty()
+          and hosting.has_some_of(model, model.community_of(a))
           and model.can_link(a, b) {
-        not is_open(model, growth.ends, model.community_of(b))
-          and not is_open(model, growth.ends, model.community_of(a))
+        not is_open(model, hosting.ends, model.community_of(b))
+          and not is_open(model, hosting.ends, model.community_of(a))
       }
     }
   }

@@ -4,14 +4,14 @@
 // Both proofs swap some of the additions for other edges. The network is then still connected,
 // which fewer edges than there were additions couldn't manage.
 
-import ./additions { are_chosen, are_whole, has_no_bridge, makes_all_links }
-import ./communities { Communities }
-import ./connectivity {
+import ./choosing { are_chosen, are_whole, has_no_bridge, makes_all_links }
+import ../communities { Communities }
+import ../connectivity {
   are_within, connecting_takes_enough, is_coloring, is_connected, is_first_in_piece,
   joining_connects, joins_each_piece, number_of_pieces, share_a_piece,
 }
-import ./edge { Edge }
-import ./pieces { Pieces }
+import ../edge { Edge }
+import ../pieces { Pieces }
 
 // Whether no way of connecting the edges' pieces joins fewer pairs whose chance is zero.
 pub spec fn has_fewest_zeros(model: Communities, edges: [Edge], added: [Edge]) -> Bool {

@@ -1,16 +1,16 @@
 // Connects a network of communities, with as few edges as can be on pairs whose chance is zero.
 
 import random
-import ./choices { is_sharp }
-import ./communities { Communities }
-import ./connectivity { is_coloring, is_connected }
-import ./edge { Edge, has_no_repeats }
-import ./forest { Forest, node_0_is_counted, one_piece_is_counted_once }
-import ./growth { grow_all, has_all_links }
+import ./rules { is_sharp }
+import ../communities { Communities }
+import ../connectivity { is_coloring, is_connected }
+import ../edge { Edge, has_no_repeats }
+import ../forest { Forest, node_0_is_counted, one_piece_is_counted_once }
+import ./hosting { join_between, has_all_links }
 import ./joiner { Joiner }
-import ./pairs { Span }
-import ./pieces { Pieces }
-import ./source { Source }
+import ../pairs { Span }
+import ../pieces { Pieces }
+import ../source { Source }
 
 // Whether it matters which communities the additions to a drawn network join. It doesn't if every
 // pair may be linked, or if no pair from two communities may.
@@ -68,7 +68,7 @@ fn additions_from(model: Communities, take forest: Forest, take numbers: List<u6
   // Doing this first keeps the communities sharp.
   join_inside(model, edit joiner, seed)
   spec inside = joiner
-  if model.has_chance_between() { grow_all(model, edit joiner, seed) }
+  if model.has_chance_between() { join_between(model, edit joiner, seed) }
   spec linked = joiner
   if joiner.forest.count > 1 { join_the_rest(model, edit joiner) }
   proof stages_make_a_choice(model, inside, linked, joiner)

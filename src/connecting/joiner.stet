@@ -1,11 +1,11 @@
 // Adds edges to a network one at a time, and only ever between two different pieces.
 
-import ./communities { Communities }
-import ./connectivity { is_coloring }
-import ./edge { Edge, NodeCount, has_no_repeats }
-import ./forest { Forest, node_0_is_counted }
-import ./pairs { Span }
-import ./source { below }
+import ../communities { Communities }
+import ../connectivity { is_coloring }
+import ../edge { Edge, NodeCount, has_no_repeats }
+import ../forest { Forest, node_0_is_counted }
+import ../pairs { Span }
+import ../source { below }
 
 // `numbers` has a random number for each edge that it takes to make one piece of `start`.
 pub type Joiner {
