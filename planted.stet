@@ -23,7 +23,7 @@ import ./src/connectivity {
   joining_repeats_nothing, joins_each_piece, number_of_pieces, one_piece_has_one_first,
 }
 import ./src/degrees { degrees_of }
-import ./src/edge as edge_types { degree_in, has_edge, has_no_repeats }
+import ./src/edge as edge_types { degree_in, has_edge, has_no_repeats, without_additions }
 import ./src/flood { firsts_of, forest_of }
 import ./src/forest { count_is_right }
 import ./src/hubs as hub_model { Hubs }
@@ -38,7 +38,8 @@ import ./src/sameness {
   reordering_keeps_pieces, reordering_keeps_the_rules,
 }
 import ./src/source as sources { below }
-import ./src/walk { Shape, each_node_links_down, walk_keeps_its_rules }
+import ./src/walk { walk_keeps_its_rules }
+import ./src/shape { Shape }
 
 pub const max_nodes = edge_types.max_nodes
 
@@ -118,7 +119,7 @@ pub fn Model.community_count(self) -> Size {
 pub fn Model.community_of(self, node: Int) -> Size {
   require 0 <= node < @node_count()
 
-  if @shape is :communities(model) { model.community_of(node) } else { 0 }
+  @shape.community_of(node)
 }
 
 // Returns each node's community. A shuffled network's model panics, so ask the network.
@@ -127,7 +128,7 @@ pub fn Model.labels(self) -> List<Size> {
     panic("this model's network is shuffled, so ask the network, by network.labels()")
   }
 
-  if @shape is :communities(model) { model.labels() } else { List.filled(@node_count(), Size(0)) }
+  @shape.labels()
 }
 
 // The node's weight, over the average weight in its community. Without weights, that's 1.
@@ -262,7 +263,7 @@ pub type Network { pub readonly model: Model, pub readonly edges: List<Edge> }
   claim @model.can_hold(@model.as_drawn(@edges))
   // Until it's shuffled, it starts with what was drawn, and any other edges are additions.
   claim if @model.numbering is none {
-    @model.can_give(drawn_of(@edges)) and drawn_of(@edges).is_prefix_of(@edges)
+    @model.can_give(without_additions(@edges)) and without_additions(@edges).is_prefix_of(@edges)
   }
 
 // Draws the edges that a stream would, and keeps them.
@@ -345,7 +346,8 @@ pub fn Network.degrees(self) -> List<Int> {
 
   if @model.shape is :ring(model) and @model.numbering is none {
     // The neighbors' edges come first, and each node has the same number of them.
-    prove @edges == drawn_of(@edges)[..model.neighbor_count()] + @edges[model.neighbor_count()..]
+    prove @edges
+      == without_additions(@edges)[..model.neighbor_count()] + @edges[model.neighbor_count()..]
     degrees_of(model.node_count, @edges[model.neighbor_count()..], model.neighbors_of_each())
   } else {
     degrees_of(@model.node_count(), @edges)
@@ -357,7 +359,7 @@ pub fn Network.piece_count(self) -> Size {
   claim result == number_of_pieces(@model.node_count(), @edges)
 
   firsts = if @model.numbering is none {
-    @model.firsts(@edges)
+    @model.shape.firsts(@edges)
   } else {
     firsts_of(@model.node_count(), @edges)
   }
@@ -399,25 +401,27 @@ pub fn Network.connect<S: Source>(edit self, edit source: S) {
 fn Model.connect<S: Source>(self, edit edges: List<Edge>, edit source: S) {
   spec before = old edges
   proved require @can_hold(edges)
-  claim @connects(before, edges) and drawn_of(edges) == drawn_of(before)
+  claim @connects(before, edges) and without_additions(edges) == without_additions(before)
 
   if @shape is :communities(model) and needs_choosing(model) {
     forest = forest_of(model.node_count(), edges)
     proof count_is_right(forest, edges)
     chosen = additions_for(model, forest, edit source)
     proof chosen_edges_connect(model, edges, chosen)
-    prove drawn_of(chosen).is_empty() and drawn_of(edges + chosen) == drawn_of(edges)
+    prove without_additions(chosen).is_empty()
+      and without_additions(edges + chosen) == without_additions(edges)
     edges.append(chosen)
     return
   }
 
-  firsts = @firsts(edges)
+  firsts = @shape.firsts(edges)
   proof firsts_are_listed(@node_count(), edges, firsts)
   @add_edges_down(firsts.last_items(max(firsts.size - 1, 0)), edit edges, edit source)
   spec added = edges[before.size..]
   proof joining_connects(@node_count(), before, added)
   proof joining_repeats_nothing(@node_count(), before, added)
-  prove drawn_of(added).is_empty() and drawn_of(before + added) == drawn_of(before)
+  prove without_additions(added).is_empty()
+    and without_additions(before + added) == without_additions(before)
 }
 
 fn Model.add_edges_down<S: Source>(self, nodes: [u32], edit edges: List<Edge>, edit source: S) {
@@ -432,17 +436,6 @@ fn Model.add_edges_down<S: Source>(self, nodes: [u32], edit edges: List<Edge>, e
   for node in nodes { edges.push(@edge_down_from(node, source.bits())) }
 }
 
-// Returns the lowest node of each piece, in order, for edges that have the model's own numbers.
-fn Model.firsts(self, edges: [Edge]) -> List<u32> {
-  proved require @can_hold(edges)
-  claim are_firsts(@node_count(), edges, @node_count(), result)
-
-  if not @shape.is_always_one_piece() { return firsts_of(@node_count(), edges) }
-  proof each_node_links_down(@shape, drawn_of(edges))
-  proof one_piece_has_one_first(@node_count(), edges)
-  [0]
-}
-
 // The claims above are written in terms of these definitions, which are never compiled.
 
 // Whether the model can draw this edge, with this kind.
@@ -455,13 +448,7 @@ pub spec fn Model.must_link(self, pair: Pair) -> Bool { @shape.must_link(pair) }
 pub spec fn Model.can_give(self, edges: [Edge]) -> Bool { @shape.can_give(edges) }
 
 // Whether these edges are a whole network and its additions, in any order.
-pub spec fn Model.can_hold(self, edges: [Edge]) -> Bool { can_hold(@shape, edges) }
-
-spec fn can_hold(shape: Shape, edges: [Edge]) -> Bool {
-  are_within(shape.node_count(), edges)
-    and has_no_repeats(edges)
-    and shape.can_give_in_some_order(drawn_of(edges))
-}
+pub spec fn Model.can_hold(self, edges: [Edge]) -> Bool { @shape.can_hold(edges) }
 
 // The edges of this model's network, under the numbers that its nodes were drawn with.
 pub spec fn Model.as_drawn(self, edges: [Edge]) -> [Edge] {
@@ -537,8 +524,6 @@ pub spec fn Model.stays_home(self, edge: Edge) -> Bool {
       or every earlier in 0..edge.high { @community_of(earlier) != @community_of(edge.high) })
 }
 
-pub spec fn drawn_of(edges: [Edge]) -> [Edge] { edges.filter(edge => edge.kind != :added) }
-
 pub spec fn Stream.model(self) -> Model { Model { shape: @lookahead.walk.shape() } }
 
 // The edges that the stream has given, in order.
@@ -574,14 +559,14 @@ proof fn shuffling_keeps_the_network(
   spec moved = renumbered(drawn, numbering.current)
   spec back = renumbered(edges, numbering.drawn)
 
-  require numbering.drawn.size == size, can_hold(shape, drawn), is_permutation(edges, moved)
+  require numbering.drawn.size == size, shape.can_hold(drawn), is_permutation(edges, moved)
 
   claim are_within(size, edges) and has_no_repeats(edges)
-  claim is_permutation(back, drawn) and can_hold(shape, back)
+  claim is_permutation(back, drawn) and shape.can_hold(back)
 
   renumbering_keeps_edges(drawn, numbering.current, numbering.drawn)
   permutation_map(edges, moved, edge => with_numbers(edge, numbering.drawn))
-  reordering_keeps_the_rules(shape, drawn_of(back), drawn_of(drawn))
+  reordering_keeps_the_rules(shape, without_additions(back), without_additions(drawn))
 }
 
 // `joined` is what connecting gave, under the numbers that the nodes were drawn with.
@@ -624,7 +609,9 @@ proof fn shuffled_additions_connect(
 // The rest are for proved.stet. They aren't claims on the calls, which each importer proves again.
 
 pub proof fn connect_keeps_what_was_planted(model: Model, drawn: [Edge], added: [Edge]) {
-  require model.can_hold(drawn), drawn_of(drawn) == drawn, model.are_additions_to(drawn, added)
+  require model.can_hold(drawn),
+    without_additions(drawn) == drawn,
+    model.are_additions_to(drawn, added)
   require added.size == max(number_of_pieces(model.node_count(), drawn) - 1, 0)
   claim model.keeps_what_was_planted(drawn, added)
 
@@ -638,7 +625,7 @@ pub proof fn connect_keeps_what_was_planted(model: Model, drawn: [Edge], added: 
 }
 
 pub proof fn any_order_keeps_what_was_planted(model: Model, drawn: [Edge], added: [Edge]) {
-  require model.can_hold(drawn), drawn_of(drawn) == drawn
+  require model.can_hold(drawn), without_additions(drawn) == drawn
   require model.are_additions_in_some_order(drawn, added)
   require added.size == max(number_of_pieces(model.node_count(), drawn) - 1, 0)
   claim model.keeps_what_was_planted(drawn, added)

@@ -1,9 +1,9 @@
 // This file is only here for its claims. Each function builds a model and draws from it as a caller
 // would, and its claims say what comes out, in terms of the caller's own arguments.
 
-import ./planted { Edge, Model, Network, Pair, Pieces, Source, drawn_of, max_nodes }
+import ./planted { Edge, Model, Network, Pair, Pieces, Source, max_nodes }
 import ./src/connectivity { is_connected, number_of_pieces }
-import ./src/edge { degree_in, has_edge, has_no_repeats }
+import ./src/edge { degree_in, has_edge, has_no_repeats, without_additions }
 import ./src/pieces { firsts_are_right }
 import ./src/sameness { reordering_keeps_pieces }
 
@@ -379,7 +379,7 @@ pub fn hubs<S: Source>(node_count: Int, links: Int, way: Way, edit source: S) ->
 
 // Returns the number of pieces that a network was drawn in, and its edges once it's connected.
 pub fn connect_whole<S: Source>(model: Model, edit source: S) -> (Size, List<Edge>) {
-  spec drawn = drawn_of(result.1)
+  spec drawn = without_additions(result.1)
   claim is_connected(model.node_count(), result.1) and is_simple(model.node_count(), result.1)
   claim model.can_give(drawn) and result.0 == number_of_pieces(model.node_count(), drawn)
   claim result.1.size == drawn.size + max(result.0 - 1, 0)
@@ -389,7 +389,7 @@ pub fn connect_whole<S: Source>(model: Model, edit source: S) -> (Size, List<Edg
   spec before = network.edges
   piece_count = network.piece_count()
   network.connect(edit source)
-  prove drawn_of(network.edges[before.size..]).is_empty()
+  prove without_additions(network.edges[before.size..]).is_empty()
   proof planted.connect_keeps_what_was_planted(model, before, network.edges[before.size..])
   (piece_count, network.edges)
 }

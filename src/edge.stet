@@ -89,6 +89,8 @@ pub spec fn has_no_repeats(edges: [Edge]) -> Bool {
   }
 }
 
+pub spec fn without_additions(edges: [Edge]) -> [Edge] { edges.filter(edge => edge.kind != :added) }
+
 pub spec fn degree_in(edges: [Edge], node: Int) -> Int {
   edges.count(edge => edge.low == node or edge.high == node)
 }

@@ -4,7 +4,7 @@
 import ./communities { Communities }
 import ./hubs { Hubs }
 import ./ring { Ring }
-import ./walk { Shape }
+import ./shape { Shape }
 
 // Returns how many edges a stream gives, and how many of those it had worked out ahead.
 fn count_edges(shape: Shape) -> (Int, Int) {

@@ -6,7 +6,7 @@ import ./connectivity {
 }
 import ./edge { Edge, degree_in, has_no_repeats }
 import ./numbering { are_different, are_inverse, renumbered, with_numbers }
-import ./walk { Shape }
+import ./shape { Shape }
 
 pub proof fn renumbering_keeps_edges(edges: [Edge], there: [u32], back: [u32]) {
   require are_inverse(there, back), are_within(there.size, edges)
