@@ -8,28 +8,21 @@ pub module
 
 must only panic explicitly
 
-import ./src/connecting/choosing {
-  additions_for, are_chosen, chosen_edges_connect, has_no_bridge, needs_choosing,
-  needs_choosing_for,
-}
 import ./src/bulk { draw_in_bulk, least_bulk_edges }
-import ./src/connecting/rules {
-  chosen_edges_are_good, going_down_is_good, has_fewest_zeros, no_edge_is_a_bridge, stays_sharp,
-}
 import ./src/communities as community_model { Communities }
 import ./src/community_counts
-import ./src/connectivity {
-  are_firsts, are_within, firsts_are_listed, is_coloring, is_connected, joining_connects,
-  joining_repeats_nothing, joins_each_piece, number_of_pieces, one_piece_has_one_first,
+import ./src/connecting/rules
+import ./src/connecting/ways {
+  are_additions_for, are_additions_in_some_order, are_additions_to, connects,
 }
+import ./src/connectivity { are_within, firsts_are_listed, is_connected, number_of_pieces }
 import ./src/degrees { degrees_of }
 import ./src/edge as edge_types { degree_in, has_edge, has_no_repeats, without_additions }
-import ./src/flood { firsts_of, forest_of }
-import ./src/forest { count_is_right }
+import ./src/flood { firsts_of }
 import ./src/hubs as hub_model { Hubs }
 import ./src/lookahead { Lookahead }
 import ./src/numbering { Numbering, renumber, renumbered, shuffle_items, with_numbers }
-import ./src/pieces as piece_types { as_forest, firsts_are_right }
+import ./src/pieces as piece_types
 import ./src/power_law { PowerLaw }
 import ./src/problem { checked_node_count }
 import ./src/ring as ring_model { Ring }
@@ -37,7 +30,7 @@ import ./src/sameness {
   renumbering_keeps_degrees, renumbering_keeps_edges, renumbering_keeps_pieces,
   reordering_keeps_pieces, reordering_keeps_the_rules,
 }
-import ./src/source as sources { below }
+import ./src/source as sources
 import ./src/walk { walk_keeps_its_rules }
 import ./src/shape { Shape }
 
@@ -56,7 +49,7 @@ pub trait Source = sources.Source
 // Says how a network is drawn, and holds the truth that's planted in it. It always goes by the
 // numbers that nodes are drawn with, so a shuffled network's model gives no labels or additions.
 pub type Model {
-  shape: Shape,
+  internal readonly shape: Shape,
 
   // Only a shuffled network's model has this. It isn't a field of `Network`, since a third one
   // there would break callers that take a network apart.
@@ -217,43 +210,13 @@ pub fn Model.connecting_edges<S: Source>(self, pieces: Pieces, edit source: S) -
   require pieces.node_count() == @node_count()
   claim every edge in result { edge.high < @node_count() and edge.kind == :added }
   claim result.size == max(pieces.count - 1, 0)
-  claim @are_additions_for(pieces, result)
+  claim are_additions_for(@shape, pieces, result)
 
   if @numbering is not none {
     panic("this model's network is shuffled, so ask the network, by network.connect(edit source)")
   }
 
-  var edges = List<Edge>()
-  if pieces.count <= 1 { return edges }
-  if @shape is :communities(model) and needs_choosing_for(model, pieces) {
-    return additions_for(model, as_forest(pieces), edit source)
-  }
-
-  edges.reserve_exact(pieces.count - 1)
-  for node in 1..@node_count() {
-    invariant edges.size == pieces.count_below(node) - 1
-
-    if pieces.is_first(node) { edges.push(@edge_down_from(node, source.bits())) }
-  }
-
-  edges
-}
-
-// Returns an edge from a piece's first node to a random earlier one, which has to be in another
-// piece. Joining them all to one node, or in a row, would plant a hub or a long path. It stays in
-// the node's own community if it can, so as not to blur the communities.
-fn Model.edge_down_from(self, node: Int, bits: u64) -> Edge {
-  proved require 1 <= node < @node_count()
-  claim result.high == node and result.kind == :added and @stays_home(result)
-
-  start = if @shape is :communities(model) {
-    model.members(model.community_of(node)).start
-  } else {
-    0
-  }
-
-  lowest = if start < node { start } else { 0 }
-  Edge { low: u32(lowest + below(bits, node - lowest)), high: u32(node), kind: :added }
+  ways.connecting_edges(@shape, pieces, edit source)
 }
 
 // A whole network in memory, with the model that it was drawn from.
@@ -376,64 +339,28 @@ pub fn Network.connect<S: Source>(edit self, edit source: S) {
   claim before.is_prefix_of(@edges) and every edge in @edges[before.size..] { edge.kind == :added }
   claim @edges.size - before.size == max(number_of_pieces(@model.node_count(), before) - 1, 0)
   claim if @model.numbering is none {
-    @model.are_additions_to(before, @edges[before.size..])
+    are_additions_to(@model.shape, before, @edges[before.size..])
   } else {
-    @model.are_additions_in_some_order(
+    are_additions_in_some_order(
+      @model.shape,
       @model.as_drawn(before),
       @model.as_drawn(@edges[before.size..]),
     )
   }
 
-  some(numbering) = @model.numbering else return @model.connect(edit @edges, edit source)
+  some(numbering) =
+    @model.numbering else return ways.connect(@model.shape, edit @edges, edit source)
 
   // The model only knows the numbers that the nodes were drawn with.
   start = @edges.size
   renumber(edit @edges, numbering.drawn)
-  @model.connect(edit @edges, edit source)
+  ways.connect(@model.shape, edit @edges, edit source)
   spec joined = @edges
   renumber(edit @edges, numbering.current)
 
   // The additions come in the order of those numbers, which would give them away.
   shuffle_items(edit @edges[start..], edit source)
   proof shuffled_additions_connect(@model, numbering, before, joined, @edges)
-}
-
-fn Model.connect<S: Source>(self, edit edges: List<Edge>, edit source: S) {
-  spec before = old edges
-  proved require @can_hold(edges)
-  claim @connects(before, edges) and without_additions(edges) == without_additions(before)
-
-  if @shape is :communities(model) and needs_choosing(model) {
-    forest = forest_of(model.node_count(), edges)
-    proof count_is_right(forest, edges)
-    chosen = additions_for(model, forest, edit source)
-    proof chosen_edges_connect(model, edges, chosen)
-    prove without_additions(chosen).is_empty()
-      and without_additions(edges + chosen) == without_additions(edges)
-    edges.append(chosen)
-    return
-  }
-
-  firsts = @shape.firsts(edges)
-  proof firsts_are_listed(@node_count(), edges, firsts)
-  @add_edges_down(firsts.last_items(max(firsts.size - 1, 0)), edit edges, edit source)
-  spec added = edges[before.size..]
-  proof joining_connects(@node_count(), before, added)
-  proof joining_repeats_nothing(@node_count(), before, added)
-  prove without_additions(added).is_empty()
-    and without_additions(before + added) == without_additions(before)
-}
-
-fn Model.add_edges_down<S: Source>(self, nodes: [u32], edit edges: List<Edge>, edit source: S) {
-  spec start = (old edges).size
-  proved require every node in nodes { 1 <= node < @node_count() }
-  claim (old edges).is_prefix_of(edges) and edges.size == start + nodes.size
-  claim every at, edge in edges[start..] {
-    edge.high == nodes[at] and edge.kind == :added and @stays_home(edge)
-  }
-
-  edges.reserve_exact(nodes.size)
-  for node in nodes { edges.push(@edge_down_from(node, source.bits())) }
 }
 
 // The claims above are written in terms of these definitions, which are never compiled.
@@ -473,55 +400,7 @@ pub spec fn Model.may_link(self, a: Int, b: Int) -> Bool {
 // Whether the additions to a network of communities join as few pairs whose chance is zero as any
 // could, and keep the communities sharp.
 pub spec fn Model.keeps_what_was_planted(self, edges: [Edge], added: [Edge]) -> Bool {
-  if @shape is :communities(model) {
-    has_fewest_zeros(model, edges, added) and stays_sharp(model, added)
-  }
-}
-
-// Whether `connect` could add these to a network with these edges.
-pub spec fn Model.are_additions_to(self, edges: [Edge], added: [Edge]) -> Bool {
-  if @shape is :communities(model) and model.has_chance_of_zero() and model.has_chance_between() {
-    are_chosen(model, colors => is_coloring(@node_count(), edges, colors), added)
-  } else {
-    joins_each_piece(@node_count(), edges, added) and every edge in added { @stays_home(edge) }
-  }
-}
-
-// Whether `connect` could add these, but maybe in another order.
-pub spec fn Model.are_additions_in_some_order(self, edges: [Edge], added: [Edge]) -> Bool {
-  opaque
-  any in_order: List<Edge> {
-    is_permutation(added, in_order) and @are_additions_to(edges, in_order)
-  }
-}
-
-// Whether connecting a network that has the edges `before` could leave it with `after`.
-spec fn Model.connects(self, before: [Edge], after: [Edge]) -> Bool {
-  @can_hold(after)
-    and is_connected(@node_count(), after)
-    and before.is_prefix_of(after)
-    and (every edge in after[before.size..] { edge.kind == :added })
-    and after.size - before.size == max(number_of_pieces(@node_count(), before) - 1, 0)
-    and @are_additions_to(before, after[before.size..])
-}
-
-// Whether `connecting_edges` could return these for these pieces.
-pub spec fn Model.are_additions_for(self, pieces: Pieces, added: [Edge]) -> Bool {
-  if @shape is :communities(model)
-      and pieces.count > 1
-      and model.has_chance_of_zero()
-      and (model.has_chance_between() or not has_no_bridge(model, pieces)) {
-    are_chosen(model, colors => pieces.fits(colors), added)
-  } else {
-    joins_firsts(pieces, added, @node_count()) and every edge in added { @stays_home(edge) }
-  }
-}
-
-// Whether the edge is inside one community, or else its high node is the first of its own.
-pub spec fn Model.stays_home(self, edge: Edge) -> Bool {
-  edge.high < @node_count()
-    and (@community_of(edge.low) == @community_of(edge.high)
-      or every earlier in 0..edge.high { @community_of(earlier) != @community_of(edge.high) })
+  rules.keeps_what_was_planted(@shape, edges, added)
 }
 
 pub spec fn Stream.model(self) -> Model { Model { shape: @lookahead.walk.shape() } }
@@ -532,21 +411,6 @@ pub spec fn Stream.given(self) -> [Edge] { @lookahead.given }
 // Whether the stream has neither given this pair's edge nor come to its end.
 pub spec fn Stream.is_pending(self, pair: Pair) -> Bool {
   pair.high < @model().node_count() and not has_edge(@given(), pair) and not @lookahead.is_over()
-}
-
-// Whether there's one edge down from each piece's first node that's in 1..end, and no others.
-pub spec fn joins_firsts(pieces: Pieces, edges: [Edge], end: Int) -> Bool {
-  (every edge in edges {
-    edge.high < min(end, pieces.node_count()) and pieces.is_first(edge.high)
-  })
-    and (every j in 0..edges.size {
-      every i in 0..j { edges[i].high < edges[j].high }
-    })
-    and every node in 1..min(end, pieces.node_count()) {
-      if pieces.is_first(node) {
-        any edge in edges { edge.high == node }
-      }
-    }
 }
 
 proof fn shuffling_keeps_the_network(
@@ -582,7 +446,9 @@ proof fn shuffled_additions_connect(
   spec moved = renumbered(joined, numbering.current)
   spec start = before.size
 
-  require numbering.drawn.size == size, are_within(size, before), model.connects(drawn, joined)
+  require numbering.drawn.size == size,
+    are_within(size, before),
+    connects(model.shape, drawn, joined)
   require after.size == joined.size, after[..start] == moved[..start]
   require is_permutation(after[start..], moved[start..])
 
@@ -590,7 +456,7 @@ proof fn shuffled_additions_connect(
   claim model.can_hold(renumbered(after, numbering.drawn))
   claim before.is_prefix_of(after) and every edge in after[start..] { edge.kind == :added }
   claim after.size - start == max(number_of_pieces(size, before) - 1, 0)
-  claim model.are_additions_in_some_order(drawn, renumbered(after[start..], numbering.drawn))
+  claim are_additions_in_some_order(model.shape, drawn, renumbered(after[start..], numbering.drawn))
 
   prove after == after[..start] + after[start..] and moved == moved[..start] + moved[start..]
   shuffling_keeps_the_network(model.shape, numbering, joined, after)
@@ -607,37 +473,6 @@ proof fn shuffled_additions_connect(
 }
 
 // The rest are for proved.stet. They aren't claims on the calls, which each importer proves again.
-
-pub proof fn connect_keeps_what_was_planted(model: Model, drawn: [Edge], added: [Edge]) {
-  require model.can_hold(drawn),
-    without_additions(drawn) == drawn,
-    model.are_additions_to(drawn, added)
-  require added.size == max(number_of_pieces(model.node_count(), drawn) - 1, 0)
-  claim model.keeps_what_was_planted(drawn, added)
-
-  if model.shape is :communities(inner) {
-    if needs_choosing(inner) {
-      chosen_edges_are_good(inner, drawn, added)
-    } else {
-      staying_home_is_good(model, inner, drawn, added)
-    }
-  }
-}
-
-pub proof fn any_order_keeps_what_was_planted(model: Model, drawn: [Edge], added: [Edge]) {
-  require model.can_hold(drawn), without_additions(drawn) == drawn
-  require model.are_additions_in_some_order(drawn, added)
-  require added.size == max(number_of_pieces(model.node_count(), drawn) - 1, 0)
-  claim model.keeps_what_was_planted(drawn, added)
-
-  prove every in_order: List<Edge> {
-    if is_permutation(added, in_order) and model.are_additions_to(drawn, in_order) {
-      model.keeps_what_was_planted(drawn, added)
-    }
-  } by {
-    connect_keeps_what_was_planted(model, drawn, in_order)
-  }
-}
 
 // A network has the pieces and the degrees that it would have under its drawn numbers.
 pub proof fn numbers_are_no_matter(network: Network) {
@@ -656,56 +491,5 @@ pub proof fn numbers_are_no_matter(network: Network) {
     } by {
       renumbering_keeps_degrees(network.edges, numbering.drawn, numbering.current, node)
     }
-  }
-}
-
-proof fn staying_home_is_good(model: Model, inner: Communities, edges: [Edge], added: [Edge]) {
-  require model.shape is :communities(same) and identical(same, inner)
-  require joins_each_piece(model.node_count(), edges, added),
-    every edge in added { model.stays_home(edge) }
-  require not inner.has_chance_of_zero()
-    or (not inner.has_chance_between() and every edge in edges { inner.is_inside(edge) })
-  require are_within(model.node_count(), edges),
-    added.size == max(number_of_pieces(model.node_count(), edges) - 1, 0)
-  claim has_fewest_zeros(inner, edges, added) and stays_sharp(inner, added)
-
-  prove every edge in added {
-    inner.is_inside(edge) or edge.high == inner.members(inner.community_of(edge.high)).start
-  } by {
-    prove model.community_of(inner.members(inner.community_of(edge.high)).start)
-      == model.community_of(edge.high)
-  }
-
-  going_down_is_good(inner, edges, added)
-}
-
-pub proof fn connecting_edges_keep_the_rules(
-  model: Model,
-  pieces: Pieces,
-  edges: [Edge],
-  added: [Edge],
-) {
-  spec size = model.node_count()
-
-  require pieces.node_count() == size, are_within(size, edges), pieces.describes(edges)
-  require model.are_additions_for(pieces, added), added.size == max(pieces.count - 1, 0)
-
-  claim is_connected(size, edges + added) and model.keeps_what_was_planted(edges, added)
-  claim if has_no_repeats(edges) { has_no_repeats(edges + added) }
-
-  firsts_are_right(pieces, edges)
-  if model.shape is :communities(inner)
-      and pieces.count > 1
-      and inner.has_chance_of_zero()
-      and (inner.has_chance_between() or not has_no_bridge(inner, pieces)) {
-    chosen_edges_are_good(inner, edges, added)
-    return
-  }
-
-  joining_connects(size, edges, added)
-  if has_no_repeats(edges) { joining_repeats_nothing(size, edges, added) }
-  if model.shape is :communities(inner) and pieces.count > 1 {
-    if inner.has_chance_of_zero() { no_edge_is_a_bridge(inner, pieces, edges) }
-    staying_home_is_good(model, inner, edges, added)
   }
 }

@@ -2,6 +2,9 @@
 // would, and its claims say what comes out, in terms of the caller's own arguments.
 
 import ./planted { Edge, Model, Network, Pair, Pieces, Source, max_nodes }
+import ./src/connecting/ways {
+  any_order_keeps_what_was_planted, connect_keeps_what_was_planted, connecting_edges_keep_the_rules,
+}
 import ./src/connectivity { is_connected, number_of_pieces }
 import ./src/edge { degree_in, has_edge, has_no_repeats, without_additions }
 import ./src/pieces { firsts_are_right }
@@ -390,7 +393,7 @@ pub fn connect_whole<S: Source>(model: Model, edit source: S) -> (Size, List<Edg
   piece_count = network.piece_count()
   network.connect(edit source)
   prove without_additions(network.edges[before.size..]).is_empty()
-  proof planted.connect_keeps_what_was_planted(model, before, network.edges[before.size..])
+  proof connect_keeps_what_was_planted(model.shape, before, network.edges[before.size..])
   (piece_count, network.edges)
 }
 
@@ -406,7 +409,7 @@ pub fn connect_streamed<S: Source>(model: Model, drawn: [Edge], edit source: S) 
   tracked = pieces_of(model.node_count(), drawn)
   added = model.connecting_edges(tracked, edit source)
   proof firsts_are_right(tracked, drawn)
-  proof planted.connecting_edges_keep_the_rules(model, tracked, drawn, added)
+  proof connecting_edges_keep_the_rules(model.shape, tracked, drawn, added)
   added
 }
 
@@ -497,7 +500,7 @@ pub fn connect_shuffled<S: Source>(model: Model, edit source: S) -> (Network, Ne
   spec added = network.model.as_drawn(network.edges[back.size..])
   prove put_back(network) == back + added
   proof permutation_has_same_items(back, first)
-  proof planted.any_order_keeps_what_was_planted(network.model, back, added)
+  proof any_order_keeps_what_was_planted(network.model.shape, back, added)
   (before, network)
 }
 

@@ -1,48 +1,25 @@
-// Connects a network of communities, with as few edges as can be on pairs whose chance is zero.
+// The careful way to connect communities: it chooses additions so that as few as can be are on
+// pairs whose chance is zero. It joins pieces inside communities, then between those that may be
+// linked, and then wherever it has to. ways.stet says when this is needed.
 
 import random
-import ./rules { is_sharp }
 import ../communities { Communities }
-import ../connectivity { is_coloring, is_connected }
+import ../connectivity {
+  are_within, connecting_takes_enough, is_coloring, is_connected, number_of_pieces,
+}
 import ../edge { Edge, has_no_repeats }
 import ../forest { Forest, node_0_is_counted, one_piece_is_counted_once }
-import ./hosting { join_between, has_all_links }
-import ./joiner { Joiner }
 import ../pairs { Span }
-import ../pieces { Pieces }
 import ../source { Source }
-
-// Whether it matters which communities the additions to a drawn network join. It doesn't if every
-// pair may be linked, or if no pair from two communities may.
-pub fn needs_choosing(model: Communities) -> Bool {
-  model.has_chance_of_zero() and model.has_chance_between()
-}
-
-// Like `needs_choosing`, but the pieces may be made of any edges. One of the caller's own can be a
-// bridge between communities that are never linked.
-pub fn needs_choosing_for(model: Communities, pieces: Pieces) -> Bool {
-  require pieces.node_count() == model.node_count()
-
-  model.has_chance_of_zero() and (model.has_chance_between() or has_bridge(model, pieces))
-}
-
-// Whether any piece has nodes of two communities.
-fn has_bridge(model: Communities, pieces: Pieces) -> Bool {
-  require pieces.node_count() == model.node_count()
-  claim result != has_no_bridge(model, pieces)
-
-  for community in 0..model.count() {
-    members = model.members(community)
-    for node in members.start..members.end {
-      if pieces.parent_of(node) < members.start { return true }
-    }
-  }
-
-  false
+import ./hosting { has_all_links, join_between }
+import ./joiner { Joiner }
+import ./rules {
+  all_links_are_enough, blurs, few_enough_stay_sharp, first_sharp, has_fewest_zeros, is_sharp,
+  later_sharp, makes_all_links, stays_sharp,
 }
 
 // Returns the edges that join the forest's pieces into one. Each takes one number from the source.
-pub fn additions_for<S: Source>(
+pub fn choose_additions<S: Source>(
   model: Communities,
   take forest: Forest,
   edit source: S,
@@ -140,13 +117,6 @@ fn join_the_rest(model: Communities, edit joiner: Joiner) {
   }
 }
 
-// Whether each piece is inside one community.
-pub spec fn has_no_bridge(model: Communities, pieces: Pieces) -> Bool {
-  pieces.node_count() == model.node_count() and every node in 0..model.node_count() {
-    model.community_of(pieces.parent_of(node)) == model.community_of(node)
-  }
-}
-
 // Whether these additions are new edges, and do all that they should for the pieces that `fits`
 // tells of.
 pub spec fn are_chosen(model: Communities, fits: fn(List<Int>) -> Bool, added: [Edge]) -> Bool {
@@ -167,29 +137,14 @@ pub spec fn are_chosen(model: Communities, fits: fn(List<Int>) -> Bool, added: [
 }
 
 // Whether colors that the additions keep are all the same.
-pub spec fn makes_one_piece(added: [Edge], colors: [Int]) -> Bool {
+spec fn makes_one_piece(added: [Edge], colors: [Int]) -> Bool {
   if is_coloring(colors.size, added, colors) {
     every color in colors { color == colors[0] }
   }
 }
 
-// Whether the additions whose chance is above zero join all that such pairs could.
-pub spec fn makes_all_links(model: Communities, added: [Edge], colors: [Int]) -> Bool {
-  require colors.size == model.node_count()
-
-  if (every edge in added {
-    if model.can_link(edge.low, edge.high) { colors[edge.low] == colors[edge.high] }
-  }) {
-    every a in 0..colors.size {
-      every b in 0..colors.size {
-        if model.can_link(a, b) { colors[a] == colors[b] }
-      }
-    }
-  }
-}
-
 // Whether the additions inside communities make one piece of each whose own chance is above zero.
-pub spec fn makes_communities_whole(model: Communities, added: [Edge], colors: [Int]) -> Bool {
+spec fn makes_communities_whole(model: Communities, added: [Edge], colors: [Int]) -> Bool {
   require colors.size == model.node_count()
 
   if (every edge in added {
@@ -200,7 +155,7 @@ pub spec fn makes_communities_whole(model: Communities, added: [Edge], colors: [
 }
 
 // Whether each community whose own chance is above zero has a single color.
-pub spec fn are_whole(model: Communities, colors: [Int]) -> Bool {
+spec fn are_whole(model: Communities, colors: [Int]) -> Bool {
   colors.size == model.node_count() and every node in 0..colors.size {
     if model.can_link(node, node) {
       colors[node] == colors[model.members(model.community_of(node)).start]
@@ -272,4 +227,69 @@ pub proof fn chosen_edges_connect(model: Communities, edges: [Edge], added: [Edg
 
   claim is_connected(size, edges + added)
   claim if has_no_repeats(edges) { has_no_repeats(edges + added) }
+}
+
+pub proof fn chosen_edges_are_good(model: Communities, edges: [Edge], added: [Edge]) {
+  spec size = model.node_count()
+
+  require are_within(size, edges), added.size == max(number_of_pieces(size, edges) - 1, 0)
+  require are_chosen(model, colors => is_coloring(size, edges, colors), added)
+
+  claim has_fewest_zeros(model, edges, added) and stays_sharp(model, added)
+
+  all_links_are_enough(model, edges, added)
+  whole_communities_stay_sharp(model, edges, added)
+}
+
+// The additions that blur two communities could be swapped for a star among those communities.
+proof fn whole_communities_stay_sharp(model: Communities, edges: [Edge], added: [Edge]) {
+  spec size = model.node_count()
+
+  require are_within(size, edges), added.size == max(number_of_pieces(size, edges) - 1, 0)
+  require are_chosen(model, colors => is_coloring(size, edges, colors), added)
+
+  claim stays_sharp(model, added)
+
+  first = first_sharp(model)
+  later = later_sharp(model, first)
+  prove every community in later {
+    is_sharp(model, first) and is_sharp(model, community) and first < community
+  }
+
+  star = later.map(community => spoke(model, first, community))
+  kept = added.filter(edge => not blurs(model, edge))
+  prove every colors: List<Int> {
+    if is_coloring(size, edges + (kept + star), colors) { is_coloring(size, edges + added, colors) }
+  } by {
+    prove is_coloring(size, edges, colors)
+      and is_coloring(size, kept, colors)
+      and is_coloring(size, star, colors)
+    prove are_whole(model, colors)
+    prove every node in 0..size {
+      if model.can_link(node, node) {
+        first < model.count() and colors[node] == colors[model.members(first).start]
+      }
+    } by {
+      community = model.community_of(node)
+      prove is_sharp(model, community) and range_list(0, model.count())[community] == community
+      prove community == first or later.has(community)
+      prove community == first or star.has(spoke(model, first, community))
+    }
+
+    prove is_coloring(size, added, colors)
+  }
+
+  prove is_connected(size, edges + added)
+  connecting_takes_enough(size, edges, kept + star)
+  prove kept.size + added.count(edge => blurs(model, edge)) == added.size
+  few_enough_stay_sharp(model, added)
+}
+
+// An edge between the first nodes of two sharp communities.
+spec fn spoke(model: Communities, a: Int, b: Int) -> Edge {
+  if is_sharp(model, a) and is_sharp(model, b) and a < b {
+    Edge { low: u32(model.members(a).start), high: u32(model.members(b).start), kind: :added }
+  } else {
+    Edge { low: 0, high: 1, kind: :added }
+  }
 }

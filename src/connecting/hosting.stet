@@ -10,9 +10,9 @@ import random
 import ../communities { Communities, links_go_both_ways }
 import ../edge { NodeCount }
 import ../forest { Forest, node_0_is_counted }
-import ./joiner { Joiner }
 import ../pairs { Span }
 import ../source { below }
+import ./joiner { Joiner }
 
 type Hosting {
   anchor: u32,
