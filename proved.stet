@@ -7,6 +7,7 @@ import ./src/connecting/ways {
 }
 import ./src/connectivity { is_connected, number_of_pieces }
 import ./src/edge { degree_in, has_edge, has_no_repeats, without_additions }
+import ./src/numbering { numbers_are_no_matter }
 import ./src/pieces { firsts_are_right }
 import ./src/sameness { reordering_keeps_pieces }
 
@@ -435,8 +436,8 @@ spec fn put_back(network: Network) -> [Edge] {
   })
 }
 
-proof fn put_back_is_as_drawn(network: Network) {
-  claim put_back(network) == network.model.as_drawn(network.edges)
+proof fn put_back_is_in_drawn_numbers(network: Network) {
+  claim put_back(network) == network.model.in_drawn_numbers(network.edges)
 }
 
 // The model may be a shuffled network's.
@@ -475,9 +476,9 @@ pub fn shuffle<S: Source>(network: Network, edit source: S) -> Network {
 
   var shuffled = copy network
   shuffled.shuffle(edit source)
-  proof put_back_is_as_drawn(network)
-  proof planted.numbers_are_no_matter(network)
-  proof planted.numbers_are_no_matter(shuffled)
+  proof put_back_is_in_drawn_numbers(network)
+  proof numbers_are_no_matter(network.model.numbering, network.model.shape, network.edges)
+  proof numbers_are_no_matter(shuffled.model.numbering, shuffled.model.shape, shuffled.edges)
   proof reordering_keeps_pieces(size, put_back(shuffled), put_back(network))
   shuffled
 }
@@ -493,11 +494,11 @@ pub fn connect_shuffled<S: Source>(model: Model, edit source: S) -> (Network, Ne
   network.shuffle(edit source)
   before = copy network
   network.connect(edit source)
-  proof put_back_is_as_drawn(before)
-  proof put_back_is_as_drawn(network)
-  proof planted.numbers_are_no_matter(before)
+  proof put_back_is_in_drawn_numbers(before)
+  proof put_back_is_in_drawn_numbers(network)
+  proof numbers_are_no_matter(before.model.numbering, before.model.shape, before.edges)
   spec back = put_back(before)
-  spec added = network.model.as_drawn(network.edges[back.size..])
+  spec added = network.model.in_drawn_numbers(network.edges[back.size..])
   prove put_back(network) == back + added
   proof permutation_has_same_items(back, first)
   proof any_order_keeps_what_was_planted(network.model.shape, back, added)
@@ -538,9 +539,12 @@ pub fn labels_of(network: Network, asks_model: Bool) -> List<Size> {
 
 // So do the additions that a network's model gives for that network's edges.
 pub fn connect_by_model<S: Source>(network: Network, edit source: S) -> List<Edge> {
-  claim network.model.keeps_what_was_planted(put_back(network), network.model.as_drawn(result))
+  claim network.model.keeps_what_was_planted(
+    put_back(network),
+    network.model.in_drawn_numbers(result),
+  )
 
   added = connect_streamed(network.model, network.edges, edit source)
-  prove put_back(network) == network.edges and network.model.as_drawn(added) == added
+  prove put_back(network) == network.edges and network.model.in_drawn_numbers(added) == added
   added
 }

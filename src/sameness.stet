@@ -5,7 +5,7 @@ import ./connectivity {
   share_a_piece,
 }
 import ./edge { Edge, degree_in, has_no_repeats }
-import ./numbering { are_different, are_inverse, renumbered, with_numbers }
+import ./permutation { are_different, are_inverse, renumbered, with_numbers }
 import ./shape { Shape }
 
 pub proof fn renumbering_keeps_edges(edges: [Edge], there: [u32], back: [u32]) {

@@ -1,15 +1,21 @@
 // Any of the three kinds of model. A shape knows nothing of shuffling, so every node and edge here
 // has its drawn number.
 
+import ./bulk { draw_in_bulk, least_bulk_edges }
 import ./communities { Communities }
 import ./community_counts
 import ./community_walk
-import ./connectivity { are_firsts, are_within, has_edges_down, one_piece_has_one_first }
-import ./edge { Edge, NodeCount, Pair, has_edge, has_no_repeats, without_additions }
+import ./connectivity {
+  are_firsts, are_within, firsts_are_listed, has_edges_down, number_of_pieces,
+  one_piece_has_one_first,
+}
+import ./edge { Edge, Kind, NodeCount, Pair, has_edge, has_no_repeats, without_additions }
 import ./flood { firsts_of }
 import ./hubs { Hubs }
+import ./lookahead { Lookahead }
 import ./ring { Ring }
-import ./walk { Walk }
+import ./walk { Walk, walk_keeps_its_rules }
+import ./source { Source }
 
 pub type Shape = communities(Communities) | hubs(Hubs) | ring(Ring)
 
@@ -37,12 +43,11 @@ pub fn Shape.firsts(self, edges: [Edge]) -> List<u32> {
   claim are_firsts(@node_count(), edges, @node_count(), result)
 
   if not @is_always_one_piece() { return firsts_of(@node_count(), edges) }
-  proof each_node_links_down(self, without_additions(edges))
-  proof one_piece_has_one_first(@node_count(), edges)
+  proof always_one_piece(self, edges)
   [0]
 }
 
-fn Shape.is_always_one_piece(self) -> Bool {
+pub fn Shape.is_always_one_piece(self) -> Bool {
   match self {
     :communities(_) => false
     :hubs(_) => true
@@ -50,8 +55,26 @@ fn Shape.is_always_one_piece(self) -> Bool {
   }
 }
 
+pub fn Shape.expected_edges(self) -> F64 {
+  var total = 0.0
+  for kind in Kind.all { total += @expected_edges_of(kind) }
+  total
+}
+
+pub fn Shape.expected_edges_of(self, kind: Kind) -> F64 {
+  match (self, kind) {
+    (:communities(model), :within) => community_counts.expected_within(model)
+    (:communities(model), :between) => community_counts.expected_between(model)
+    (:hubs(model), :founding) => F64(model.founding_count())
+    (:hubs(model), :attached) => F64(model.attached_count())
+    (:ring(model), :neighbor) => F64(model.neighbor_count())
+    (:ring(model), :shortcut) => model.expected_shortcuts()
+    else => 0.0
+  }
+}
+
 // Whether working out the expected counts is sure to cost little beside drawing the edges.
-pub fn Shape.is_quick_to_count(self) -> Bool {
+fn Shape.is_quick_to_count(self) -> Bool {
   if self is :communities(model) { community_counts.is_quick_to_count(model) } else { true }
 }
 
@@ -64,6 +87,29 @@ pub fn Shape.walk(self) -> Walk {
     :hubs(model) => :hubs(model.walk())
     :ring(model) => :ring(model.walk())
   }
+}
+
+// Draws the edges that a stream would, and keeps them.
+pub fn Shape.draw<S: Source>(self, edit source: S) -> List<Edge> {
+  claim @can_give(result)
+
+  if @is_quick_to_count() {
+    expected = @expected_edges()
+    if expected >= least_bulk_edges
+        and draw_in_bulk(@walk(), expected, edit source) is some(edges) {
+      return edges
+    }
+  }
+
+  var lookahead = Lookahead(@walk()), edges = List<Edge>()
+  while lookahead.next(edit source) is some(edge) {
+    invariant identical(lookahead.walk.shape(), self) and edges == lookahead.given
+
+    edges.push(edge)
+  }
+
+  proof walk_keeps_its_rules(lookahead.walk)
+  edges
 }
 
 pub spec fn Shape.allows(self, edge: Edge) -> Bool {
@@ -102,6 +148,18 @@ pub spec fn Shape.can_hold(self, edges: [Edge]) -> Bool {
   are_within(@node_count(), edges)
     and has_no_repeats(edges)
     and @can_give_in_some_order(without_additions(edges))
+}
+
+pub proof fn always_one_piece(shape: Shape, edges: [Edge]) {
+  spec size = shape.node_count()
+
+  require shape.is_always_one_piece(), shape.can_hold(edges)
+
+  claim are_firsts(size, edges, size, [0]) and number_of_pieces(size, edges) == 1
+
+  each_node_links_down(shape, without_additions(edges))
+  one_piece_has_one_first(size, edges)
+  firsts_are_listed(size, edges, [0])
 }
 
 proof fn each_node_links_down(shape: Shape, edges: [Edge]) {

@@ -4,7 +4,6 @@ import planted { Edge, Model, Network, Pieces }
 import random
 import sim
 import ./helpers { Repeating, any_communities, expect_good_additions, is_likely, model_of, tiny }
-import ./plain { Recipe }
 
 fn connected(model: Model, seed: Int) -> Network {
   var rng = random.new(seed), network = model.generate(edit rng)

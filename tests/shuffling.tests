@@ -19,7 +19,7 @@ fn drawn_numbers(network: Network) -> List<Int> {
 }
 
 // Returns the edges in the order that they have now, but under the numbers they were drawn with.
-fn as_drawn(network: Network) -> List<Edge> {
+fn in_drawn_numbers(network: Network) -> List<Edge> {
   network.edges.map(edge => {
     (a, b) = (network.drawn_number_of(edge.low), network.drawn_number_of(edge.high))
     Edge { low: u32(min(a, b)), high: u32(max(a, b)), kind: edge.kind }
@@ -33,7 +33,7 @@ fn expect_same_but_shuffled(network: Network, before: Network) {
   numbers = drawn_numbers(network)
   expect numbers.sorted() == List.filled_by(before.model.node_count(), node => node)
   expect is_simple(numbers.size, network.edges)
-  expect in_order(as_drawn(network)) == in_order(before.edges)
+  expect in_order(in_drawn_numbers(network)) == in_order(before.edges)
 
   (labels, degrees) = (before.model.labels(), plain.degrees(numbers.size, before.edges))
   expect network.labels() == numbers.map(number => labels[number])
@@ -100,7 +100,7 @@ test "each numbering of a ring is as likely, and so is each order of its edges" 
   var both = Map<(List<Int>, List<(u32, u32)>), Int>()
   for seed in 0..24_000 {
     network = shuffled(model, seed)
-    order = as_drawn(network).map(edge => (edge.low, edge.high))
+    order = in_drawn_numbers(network).map(edge => (edge.low, edge.high))
     expect order.sorted() == [(0, 1), (0, 3), (1, 2), (2, 3)]
     numberings.increment(drawn_numbers(network))
     orders.increment(order)
@@ -311,9 +311,9 @@ test "additions to shuffled communities keep the rules" (seed: u32, numbers: Lis
   for _ in 0..10 {
     recipe = any_communities()
     var network = shuffled(model_of(recipe), seed), source = Repeating { numbers }
-    drawn = as_drawn(network)
+    drawn = in_drawn_numbers(network)
     network.connect(edit source)
-    expect_good_additions(recipe, drawn, as_drawn(network)[drawn.size..])
+    expect_good_additions(recipe, drawn, in_drawn_numbers(network)[drawn.size..])
   }
 }
 
@@ -324,7 +324,7 @@ test "the order of a shuffled network's additions gives nothing away" {
     var rng = random.new(seed), network = model.generate(edit rng)
     network.shuffle(edit rng)
     network.connect(edit rng)
-    orders.increment(as_drawn(network).map(edge => edge.high))
+    orders.increment(in_drawn_numbers(network).map(edge => edge.high))
   }
 
   expect orders.size == 6 and orders.all((_, count) => is_likely(count, 3000, 1.0 / 6.0))

@@ -34,7 +34,7 @@ pub fn add_edges_down<S: Source>(
 
 // Returns an edge down from the first node of each piece but node 0's.
 pub fn edges_down_for<S: Source>(shape: Shape, pieces: Pieces, edit source: S) -> List<Edge> {
-  proved require pieces.node_count() == shape.node_count() and pieces.count > 1
+  require pieces.node_count() == shape.node_count(), pieces.count > 1
   claim result.size == pieces.count - 1 and joins_firsts(pieces, result, shape.node_count())
   claim every edge in result { edge.kind == :added and goes_down(shape, edge) }
 

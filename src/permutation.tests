@@ -21,12 +21,12 @@ test "each order of five items is as likely" {
   expect seen.size == 120 and seen.all((_, count) => is_likely(count, 60_000, 1.0 / 120.0))
 }
 
-test "a numbering leads there and back" (node_count: u8, numbers: List<u64>) {
+test "a permutation leads there and back" (node_count: u8, numbers: List<u64>) {
   var source = Repeating { numbers }
-  numbering = Numbering.random(node_count, edit source)
+  permutation = Permutation.random(node_count, edit source)
   nodes = List.filled_by(node_count, node => u32(node))
-  expect numbering.current.map(number => numbering.drawn[number]) == nodes
-  expect numbering.drawn.map(number => numbering.current[number]) == nodes
+  expect permutation.to_new.map(number => permutation.to_drawn[number]) == nodes
+  expect permutation.to_drawn.map(number => permutation.to_new[number]) == nodes
 }
 
 test "a renumbered edge keeps its kind, and has its lower end first" {
