@@ -3,22 +3,28 @@
 import random
 import sim
 import ./tests/helpers { Repeating, pairs_of }
-
-fn any_chance() -> F64 { sim.one_of([0.0, 0.3, 1.0]) }
+import ./tests/inputs { any_chance }
 
 test "the claims about drawn edges hold for small networks" (numbers: List<u64>, way: Way) {
   var source = Repeating { numbers }
   sizes = List.filled_by(2, _ => Sim.below(4))
-  expect two_chances(sizes, any_chance(), any_chance(), way, edit source).size <= 15
+  expect two_chances(sizes, any_chance(least: 0.3), any_chance(least: 0.3), way, edit source).size
+    <= 15
 
-  between = any_chance()
-  chances: List<List<F64>> = [[any_chance(), between], [between, any_chance()]]
+  between = any_chance(least: 0.3)
+  chances: List<List<F64>> = [[any_chance(least: 0.3), between], [between, any_chance(least: 0.3)]]
   expect matrix(sizes, chances, way, edit source).size <= 15
   weights = List.filled_by(sizes.sum(), _ => sim.one_of([1e-300, 1.0, 3.0, 1e300]))
-  expect two_chances_with_weights(sizes, any_chance(), between, weights, way, edit source).size
-    <= 15
+  expect two_chances_with_weights(
+    sizes,
+    any_chance(least: 0.3),
+    between,
+    weights,
+    way,
+    edit source,
+  ).size <= 15
   expect matrix_with_weights(sizes, chances, weights, way, edit source).size <= 15
-  expect ring(Sim.below(7), Sim.below(4), any_chance(), way, edit source).size <= 15
+  expect ring(Sim.below(7), Sim.below(4), any_chance(least: 0.3), way, edit source).size <= 15
   expect hubs(6, 1 + Sim.below(5), way, edit source).size <= 15
 }
 

@@ -3,7 +3,8 @@
 import planted { Edge, Model, Network, Pieces }
 import random
 import sim
-import ./helpers { Repeating, any_communities, expect_good_additions, is_likely, model_of, tiny }
+import ./helpers { Repeating, expect_good_additions, is_likely }
+import ./inputs { any_communities, model_of, symmetric, tiny }
 
 fn connected(model: Model, seed: Int) -> Network {
   var rng = random.new(seed), network = model.generate(edit rng)
@@ -98,10 +99,7 @@ test "additions between two sides make no hub and no long path" {
 }
 
 fn linked_where(sizes: [Int], may_link: fn(Int, Int) -> Bool) -> Model {
-  chances = List.filled_by(sizes.size, a => {
-    List.filled_by(sizes.size, b => if may_link(min(a, b), max(a, b)) { tiny } else { 0.0 })
-  })
-
+  chances = symmetric(sizes.size, (a, b) => if may_link(a, b) { tiny } else { 0.0 })
   planted.communities_by_matrix(sizes, chances)
 }
 

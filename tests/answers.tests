@@ -3,8 +3,8 @@
 
 import planted { Edge, Pieces, Source }
 import random
-import sim
-import ./helpers { Counting, Repeating, expect_good_additions, model_of }
+import ./helpers { Counting, Repeating, expect_good_additions }
+import ./inputs { any_recipe, mixed_chances, model_of }
 import ./plain { Caller, Recipe }
 
 // Where the plain version's additions might join a chance of zero for no reason, it only says how
@@ -56,30 +56,6 @@ fn expect_same_network<S: Source + Copy>(recipe: Recipe, start: S) {
   expect source.bits() == plain_source.bits()
 }
 
-fn any_chance() -> F64 {
-  sim.one_of([0.0, 1.0, 0.5, 0.999, 0.1, 0.02, 1e-4, 1e-13, 1e-300])
-}
-
-fn any_recipe() -> Recipe {
-  sizes = List.filled_by(Sim.below(6), _ => sim.one_of([0, 1, 2, Sim.below(8), Sim.below(40)]))
-  match Sim.below(4) {
-    0 => :two_chances(sizes, any_chance(), any_chance())
-    1 => {
-      lower = List.filled_by(sizes.size, a => List.filled_by(a + 1, _ => any_chance()))
-      row = sizes.size
-      :matrix(
-        sizes,
-        List.filled_by(row, a => List.filled_by(row, b => lower[max(a, b)][min(a, b)])),
-      )
-    }
-    2 => {
-      links = 1 + Sim.below(sim.one_of([3, 40]))
-      :hubs(links + 1 + Sim.below(60), links)
-    }
-    else => :ring(Sim.below(70), Sim.below(sim.one_of([3, 40])), any_chance())
-  }
-}
-
 test "small networks are the plain ones, from a generator" (seed: u32, period: u8) {
   recipe = any_recipe()
   expect_same_stream(recipe, random.new(seed), Int(period) + 1)
@@ -93,8 +69,6 @@ test "small networks are the plain ones, from any numbers" (numbers: List<u64>, 
 }
 
 fn large_recipes() -> List<Recipe> {
-  mixed = [0.0, 0.002, 0.03, 1.0, 1e-9, 0.01, 0.005]
-  chances = List.filled_by(50, a => List.filled_by(50, b => mixed[(a * b + a + b) % 7]))
   [
     :two_chances(List.filled(4, 10_000), 8e-4, 7e-5),
     :two_chances(List.filled(400, 100), 0.08, 5e-5),
@@ -102,7 +76,7 @@ fn large_recipes() -> List<Recipe> {
     :two_chances([1, 30_000, 30_000], 1e-4, 0.0),
     :two_chances(List.filled(300, 30), 1.0, 0.002),
     :two_chances([120_000], 1e-5, 0.0),
-    :matrix(List.filled_by(50, community => community * 7 % 60), chances),
+    :matrix(List.filled_by(50, community => community * 7 % 60), mixed_chances(50)),
     :hubs(40_000, 5),
     :hubs(100_000, 1),
     :hubs(2500, 60),

@@ -1,6 +1,7 @@
 import planted { max_nodes }
 import random
 import ./helpers { Counting, Repeating, is_likely, is_simple, pairs_of, streamed }
+import ./inputs { symmetric }
 
 type Few = Int where 0 <= it <= 5
 type Sizes = List<Few> where it.size <= 5
@@ -16,10 +17,6 @@ fn plain_labels(sizes: [Int]) -> List<Int> {
   var labels = List<Int>()
   for community, size in sizes { labels.grow_by(size, community) }
   labels
-}
-
-fn symmetric(size: Int, odds: [[Odds; 5]; 5]) -> List<List<F64>> {
-  List.filled_by(size, a => List.filled_by(size, b => odds[min(a, b)][max(a, b)].chance))
 }
 
 // Looks at every pair of nodes, and expects what the spec promises whatever the random numbers.
@@ -47,7 +44,7 @@ test "two chances keep the rules" (few: Sizes, within: Odds, between: Odds, numb
 
 test "a matrix keeps the rules" (few: Sizes, odds: [[Odds; 5]; 5], numbers: List<u64>) {
   sizes = few.map(size => Int(size))
-  chances = symmetric(sizes.size, odds)
+  chances = symmetric(sizes.size, (a, b) => odds[a][b].chance)
   var source = Repeating { numbers }
   edges = streamed(planted.communities_by_matrix(sizes, chances), edit source)
   expect_rules_hold(sizes, edges, (a, b) => chances[a][b])
@@ -115,7 +112,7 @@ test "expected counts are sums of two chances" (few: Sizes, within: Odds, betwee
 
 test "expected counts are sums of a matrix's chances" (few: Sizes, odds: [[Odds; 5]; 5]) {
   sizes = few.map(size => Int(size))
-  chances = symmetric(sizes.size, odds)
+  chances = symmetric(sizes.size, (a, b) => odds[a][b].chance)
   expect_counts(planted.communities_by_matrix(sizes, chances), sizes, (a, b) => chances[a][b])
 }
 

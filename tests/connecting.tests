@@ -1,6 +1,7 @@
 import planted { Edge, Model, Pieces }
 import random
 import ./helpers { Repeating, is_likely, is_simple }
+import ./inputs { small_models }
 import ./plain
 
 // Gives each node a color, and repaints one of two pieces whenever an edge joins them.
@@ -14,21 +15,9 @@ fn plain_piece_count(node_count: Int, edges: [Edge]) -> Int {
   Set.of(colors).size
 }
 
-fn models() -> List<Model> {
-  [
-    planted.communities([1], within: 0.5, between: 0.5),
-    planted.communities([9, 0, 12, 1, 8], within: 0.15, between: 0.01),
-    planted.communities([4, 4, 4], within: 1.0, between: 0.0),
-    planted.communities([8, 8], within: 0.0, between: 0.1),
-    planted.hubs(12, links: 1),
-    planted.ring(30, reach: 0, shortcut_chance: 0.04),
-    planted.ring(12, reach: 1, shortcut_chance: 0.0),
-  ]
-}
-
 test "connecting adds one fewer edge than there are pieces" (seed: u32, numbers: List<u64>) {
   var rng = random.new(seed), source = Repeating { numbers }
-  for model in models() {
+  for model in small_models() {
     var network = model.generate(edit rng)
     drawn = network.edges
     pieces = plain_piece_count(model.node_count(), drawn)
@@ -47,7 +36,7 @@ test "connecting adds one fewer edge than there are pieces" (seed: u32, numbers:
 }
 
 test "a streamed network is connected just as a whole one is" (seed: u32) {
-  for model in models() {
+  for model in small_models() {
     var rng = random.new(seed), stream = model.stream(), pieces = Pieces.new(model.node_count())
     var edges = List<Edge>()
     while stream.next(edit rng) is some(edge) {

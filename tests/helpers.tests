@@ -2,7 +2,6 @@
 
 import planted { Edge, Model, Source }
 import random
-import sim
 import ./plain { Recipe }
 
 // Supplies the given numbers over and over, however far from random they are. With none, it
@@ -63,54 +62,6 @@ pub fn near_a_change_of_gap(bits: u64, chance: F64) -> List<u64> {
   }
 
   numbers
-}
-
-pub fn model_of(recipe: Recipe) -> Model {
-  match recipe {
-    :two_chances(sizes, within, between) => planted.communities(sizes, within, between)
-    :matrix(sizes, chances) => planted.communities_by_matrix(sizes, chances)
-    :hubs(node_count, links) => planted.hubs(node_count, links)
-    :ring(node_count, reach, chance) => planted.ring(node_count, reach, chance)
-  }
-}
-
-// Returns small communities, from two chances or from a matrix. The last has two nodes or more, so
-// that their weights can differ.
-pub fn any_weighted_recipe() -> Recipe {
-  var sizes = List.filled_by(Sim.below(5), _ => sim.one_of([0, 1, 2, Sim.below(30)]))
-  sizes.push(2 + Sim.below(30))
-  if Sim.below(2) == 0 { return :two_chances(sizes, any_chance(), any_chance()) }
-  count = sizes.size
-  lower = List.filled_by(count, a => List.filled_by(a + 1, _ => any_chance()))
-  :matrix(
-    sizes,
-    List.filled_by(count, a => List.filled_by(count, b => lower[max(a, b)][min(a, b)])),
-  )
-}
-
-fn any_chance() -> F64 { sim.one_of([0.0, 1.0, 0.5, 0.999, 0.1, 0.02, 1e-4, 1e-13]) }
-
-// This is above zero, but draws nothing in a small network.
-pub const tiny = 1e-15
-
-// Returns small communities, many of whose chances may be zero.
-pub fn any_communities() -> Recipe {
-  sizes = List.filled_by(Sim.below(8), _ => sim.one_of([0, 1, 1, 2, 3, Sim.below(12)]))
-  zeros = Sim.below(12)
-  if zeros == 0 {
-    return :two_chances(sizes, chance_or_zero(2), chance_or_zero(2))
-  }
-
-  lower = List.filled_by(sizes.size, a => List.filled_by(a + 1, _ => chance_or_zero(zeros - 1)))
-  count = sizes.size
-  :matrix(
-    sizes,
-    List.filled_by(count, a => List.filled_by(count, b => lower[max(a, b)][min(a, b)])),
-  )
-}
-
-fn chance_or_zero(zeros: Int) -> F64 {
-  sim.one_of(List.filled(zeros, 0.0) + [tiny, tiny, 0.1, 1.0])
 }
 
 // Checks the rules for connecting a network of communities that has these edges.

@@ -1,17 +1,10 @@
 import planted { Model }
 import random
 import ./helpers { streamed }
-
-fn models() -> List<Model> {
-  [
-    planted.communities([30, 20], within: 0.3, between: 0.02),
-    planted.hubs(50, links: 3),
-    planted.ring(50, reach: 2, shortcut_chance: 0.05),
-  ]
-}
+import ./inputs { varied_models }
 
 test "the same numbers give the same network, streamed or whole" (seed: u32) {
-  for model in models() {
+  for model in varied_models() {
     var first = random.new(seed), second = random.new(seed)
     edges = model.generate(edit first).edges
     expect edges == streamed(model, edit second)

@@ -5,6 +5,7 @@
 import planted { Edge, Model }
 import random
 import ./helpers { streamed }
+import ./inputs { mixed_chances }
 
 // Each kind is named where it starts, as in "within 0-1 0-2 between 1-3".
 fn written(edges: [Edge]) -> Text {
@@ -57,9 +58,10 @@ fn large(model: Model) -> (Int, u64) {
 }
 
 fn uneven_matrix() -> Model {
-  mixed = [0.0, 0.002, 0.03, 1.0, 1e-9, 0.01, 0.005]
-  chances = List.filled_by(30, a => List.filled_by(30, b => mixed[(a * b + a + b) % 7]))
-  planted.communities_by_matrix(List.filled_by(30, community => community * 7 % 80), chances)
+  planted.communities_by_matrix(
+    List.filled_by(30, community => community * 7 % 80),
+    mixed_chances(30),
+  )
 }
 
 test "networks that are drawn in runs have the recorded edges" {

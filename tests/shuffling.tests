@@ -3,9 +3,8 @@ import random
 import runtime
 import sim
 import tasks
-import ./helpers {
-  Repeating, any_communities, expect_good_additions, is_likely, is_simple, model_of, streamed,
-}
+import ./helpers { Repeating, expect_good_additions, is_likely, is_simple, streamed }
+import ./inputs { any_communities, model_of, small_models }
 import ./plain
 
 fn shuffled(model: Model, seed: Int) -> Network {
@@ -42,20 +41,9 @@ fn expect_same_but_shuffled(network: Network, before: Network) {
   expect planted.Kind.all.all(kind => network.count_of(kind) == before.count_of(kind))
 }
 
-fn models() -> List<Model> {
-  [
-    planted.communities([9, 0, 12, 1, 8], within: 0.15, between: 0.01),
-    planted.communities([3, 2], within: 0.5, between: 0.2).with_weights([1.0, 5.0, 1.0, 2.0, 9.0]),
-    planted.communities_by_matrix([4, 5], [[0.0, 0.2], [0.2, 1.0]]),
-    planted.hubs(12, links: 2),
-    planted.ring(30, reach: 0, shortcut_chance: 0.04),
-    planted.ring(20, reach: 2, shortcut_chance: 0.1),
-  ]
-}
-
 test "shuffling changes only numbers and order" (seed: u32, numbers: List<u64>) {
   var rng = random.new(seed), source = Repeating { numbers }
-  for model in models() {
+  for model in small_models() {
     var network = model.generate(edit rng)
     if seed % 2 == 0 { network.connect(edit rng) }
     before = copy network
@@ -67,7 +55,7 @@ test "shuffling changes only numbers and order" (seed: u32, numbers: List<u64>) 
 }
 
 test "the numbers and the order are the plain version's" (seed: u32) {
-  for model in models() {
+  for model in small_models() {
     var rng = random.new(seed), network = model.generate(edit rng), plain_rng = copy rng
     expected = plain.shuffled(model.node_count(), network.edges, edit plain_rng)
     network.shuffle(edit rng)
@@ -177,7 +165,7 @@ test "shuffling ends on a source that's stuck" {
 }
 
 test "a shuffled network's model is as it was, and draws networks that aren't shuffled" {
-  for model in models() {
+  for model in small_models() {
     kept = shuffled(model, 1).model
     var first = random.new(2), second = random.new(2), third = random.new(2)
     network = kept.generate(edit first)
@@ -253,7 +241,7 @@ type Step = shuffle | connect | draw_again
 type Steps = List<Step> where it.size <= 6
 
 test "a network's model refuses them just while the network is shuffled" (seed: u32, steps: Steps) {
-  for model in models() + [planted.communities([], 0.5, 0.5)] {
+  for model in small_models() + [planted.communities([], 0.5, 0.5)] {
     var rng = random.new(seed), network = model.generate(edit rng), is_shuffled = false
     for step in steps {
       match step {
@@ -293,7 +281,7 @@ test "a shuffled network gets the additions that it would have got" (
   numbers: List<u64>,
 ) {
   var rng = random.new(seed)
-  for model in models() {
+  for model in small_models() {
     var network = model.generate(edit rng), unshuffled = copy network
     network.shuffle(edit rng)
     before = network.edges

@@ -3,7 +3,7 @@
 import planted { Model }
 import random
 import sim
-import ./helpers { any_weighted_recipe, model_of }
+import ./inputs { any_weighted_recipe, model_of }
 import ./plain
 
 fn is_close(found: F64, expected: F64) -> Bool { found.is_near(expected, 1e-6 * expected) }

@@ -4,9 +4,9 @@ import planted { Edge, Model, Pieces }
 import random
 import sim
 import ./helpers {
-  Counting, Repeating, any_weighted_recipe, expect_good_additions, is_likely, model_of, pairs_of,
-  is_simple, streamed,
+  Counting, Repeating, expect_good_additions, is_likely, is_simple, pairs_of, streamed,
 }
+import ./inputs { any_weighted_recipe, model_of }
 import ./plain { Recipe }
 
 // Counts the seeds from 1 to 20,000 that link each pair.
