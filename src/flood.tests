@@ -1,5 +1,6 @@
 import sim
-import ./pieces { Pieces, as_forest }
+import ./pieces { as_forest }
+import ../tests/helpers { pieces_of }
 import ../tests/plain
 
 test "a flood finds the plain pieces, whatever the batches" (size: u8, edge_count: u16) {
@@ -18,9 +19,7 @@ test "a flood finds the plain pieces, whatever the batches" (size: u8, edge_coun
     expect firsts.map(node => Int(node)) == expected
   }
 
-  var pieces = Pieces.new(node_count)
-  for edge in edges { pieces.add(edge) }
-  expect_pieces(as_forest(pieces), edges, plain.firsts(node_count, edges))
+  expect_pieces(as_forest(pieces_of(node_count, edges)), edges, plain.firsts(node_count, edges))
 }
 
 fn expect_pieces(take forest: Forest, edges: [Edge], firsts: [Int]) {

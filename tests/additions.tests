@@ -3,7 +3,7 @@
 import planted { Edge, Model, Network, Pieces }
 import random
 import sim
-import ./helpers { Repeating, expect_good_additions, is_likely }
+import ./helpers { Repeating, expect_good_additions, is_likely, pieces_of }
 import ./inputs { any_communities, model_of, symmetric, tiny }
 
 fn connected(model: Model, seed: Int) -> Network {
@@ -59,8 +59,7 @@ test "additions keep the rules, streamed or whole, whatever the numbers" (
     recipe = any_communities()
     model = model_of(recipe)
     var rng = random.new(seed), network = model.generate(edit rng)
-    var pieces = Pieces.new(model.node_count())
-    for edge in network.edges { pieces.add(edge) }
+    pieces = pieces_of(model.node_count(), network.edges)
 
     var source = Repeating { numbers }, same_source = Repeating { numbers }
     drawn = network.edges
@@ -247,14 +246,13 @@ test "additions keep the rules whatever edges made the pieces" (numbers: List<u6
   for _ in 0..10 {
     recipe = any_communities()
     model = model_of(recipe)
-    var pieces = Pieces.new(model.node_count()), edges = List<Edge>()
+    var edges = List<Edge>()
     for high in 1..model.node_count() {
       if Sim.below(3) != 0 { continue }
-      edge = Edge { low: u32(Sim.below(high)), high: u32(high), kind: :added }
-      pieces.add(edge)
-      edges.push(edge)
+      edges.push(Edge { low: u32(Sim.below(high)), high: u32(high), kind: :added })
     }
 
+    pieces = pieces_of(model.node_count(), edges)
     var source = Repeating { numbers }
     expect_good_additions(recipe, edges, model.connecting_edges(pieces, edit source))
   }

@@ -1,6 +1,8 @@
 import planted { max_nodes }
 import random
-import ./helpers { Counting, Repeating, is_likely, is_simple, pairs_of, streamed }
+import ./helpers {
+  Counting, Repeating, expect_frequencies, is_likely, is_simple, pairs_of, streamed,
+}
 import ./inputs { symmetric }
 
 type Few = Int where 0 <= it <= 5
@@ -50,29 +52,26 @@ test "a matrix keeps the rules" (few: Sizes, odds: [[Odds; 5]; 5], numbers: List
   expect_rules_hold(sizes, edges, (a, b) => chances[a][b])
 }
 
-fn expect_frequencies(model: planted.Model, sizes: [Int], chance_of: fn(Int, Int) -> F64) {
-  var rng = random.new(3), seen = Map<(Int, Int), Int>()
-  for _ in 0..4000 {
-    for pair in pairs_of(streamed(model, edit rng)) { seen.increment(pair) }
-  }
-
+fn expect_community_chances(model: planted.Model, sizes: [Int], chance_of: fn(Int, Int) -> F64) {
   labels = plain_labels(sizes)
-  for high in 0..labels.size {
-    for low in 0..high {
-      expect is_likely(seen.get((low, high)) else 0, 4000, chance_of(labels[low], labels[high]))
-    }
-  }
+  var rng = random.new(3)
+  expect_frequencies(
+    labels.size,
+    4000,
+    _ => streamed(model, edit rng),
+    (low, high) => { chance_of(labels[low], labels[high]) },
+  )
 }
 
 test "each pair is linked as often as its two chances say" {
   model = planted.communities([4, 0, 3, 2], within: 0.6, between: 0.15)
-  expect_frequencies(model, [4, 0, 3, 2], (a, b) => if a == b { 0.6 } else { 0.15 })
+  expect_community_chances(model, [4, 0, 3, 2], (a, b) => if a == b { 0.6 } else { 0.15 })
 }
 
 test "each pair is linked as often as its matrix says" {
   chances: List<List<F64>> = [[0.7, 0.05, 0.4], [0.05, 0.2, 0.9], [0.4, 0.9, 0.55]]
   model = planted.communities_by_matrix([4, 3, 2], chances)
-  expect_frequencies(model, [4, 3, 2], (a, b) => chances[a][b])
+  expect_community_chances(model, [4, 3, 2], (a, b) => chances[a][b])
 }
 
 test "labels follow the sizes, even with empty communities" (few: Sizes) {

@@ -1,6 +1,6 @@
 import planted { Edge, Model, Pieces }
 import random
-import ./helpers { Repeating, is_likely, is_simple }
+import ./helpers { Repeating, is_likely, is_simple, pieces_of, streamed }
 import ./inputs { small_models }
 import ./plain
 
@@ -37,14 +37,8 @@ test "connecting adds one fewer edge than there are pieces" (seed: u32, numbers:
 
 test "a streamed network is connected just as a whole one is" (seed: u32) {
   for model in small_models() {
-    var rng = random.new(seed), stream = model.stream(), pieces = Pieces.new(model.node_count())
-    var edges = List<Edge>()
-    while stream.next(edit rng) is some(edge) {
-      pieces.add(edge)
-      edges.push(edge)
-    }
-
-    edges.append(model.connecting_edges(pieces, edit rng))
+    var rng = random.new(seed), edges = streamed(model, edit rng)
+    edges.append(model.connecting_edges(pieces_of(model.node_count(), edges), edit rng))
 
     rng = random.new(seed)
     var network = model.generate(edit rng)

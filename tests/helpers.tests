@@ -1,6 +1,6 @@
 // What the tests of several modules share.
 
-import planted { Edge, Model, Source }
+import planted { Edge, Model, Pieces, Source }
 import random
 import ./plain { Recipe }
 
@@ -39,6 +39,30 @@ pub fn streamed<S: Source>(model: Model, edit source: S) -> List<Edge> {
   edges
 }
 
+pub fn pieces_of(node_count: Int, edges: [Edge]) -> Pieces {
+  var pieces = Pieces.new(node_count)
+  for edge in edges { pieces.add(edge) }
+  pieces
+}
+
+// A connected network's edges, and the number that its source has next.
+pub data Outcome { drawn: List<Edge>, added: List<Edge>, next_number: u64 }
+
+// Draws and connects a whole network, and checks that a stream gives the same one.
+pub fn outcome_of<S: Source + Copy>(model: Model, start: S) -> Outcome {
+  var source = copy start, network = model.generate(edit source), same_source = copy start
+  drawn = streamed(model, edit same_source)
+  expect network.edges == drawn
+
+  network.connect(edit source)
+  added = model.connecting_edges(pieces_of(model.node_count(), drawn), edit same_source)
+  next_number = source.bits()
+  expect network.edges == drawn + added and next_number == same_source.bits()
+  expect network.piece_count() <= 1
+  expect network.degrees() == plain.degrees(model.node_count(), network.edges)
+  Outcome { drawn, added, next_number }
+}
+
 pub fn pairs_of(edges: [Edge]) -> Set<(Int, Int)> {
   Set.of(edges.map(edge => (Int(edge.low), Int(edge.high))))
 }
@@ -46,6 +70,27 @@ pub fn pairs_of(edges: [Edge]) -> Set<(Int, Int)> {
 // Whether each edge joins two different nodes of the network, and no two join the same ones.
 pub fn is_simple(node_count: Int, edges: [Edge]) -> Bool {
   edges.all(edge => edge.low < edge.high < node_count) and pairs_of(edges).size == edges.size
+}
+
+// Draws a network for each trial from 1 on, and checks that each pair is linked about as often as
+// its chance says.
+pub fn expect_frequencies(
+  node_count: Int,
+  trials: Int,
+  draw: fn(Int) -> List<Edge>,
+  chance_of: fn(Int, Int) -> F64,
+) {
+  var seen = Map<(Int, Int), Int>()
+  for trial in 1..=trials {
+    for pair in pairs_of(draw(trial)) { seen.increment(pair) }
+  }
+
+  expect seen.all((pair, _) => pair.1 < node_count)
+  for high in 0..node_count {
+    for low in 0..high {
+      expect is_likely(seen.get((low, high)) else 0, trials, chance_of(low, high))
+    }
+  }
 }
 
 // Returns `bits`, and numbers at all distances on both sides of the next one whose gap is shorter.

@@ -2,7 +2,7 @@
 
 import planted { Pieces, Source }
 import random
-import ./helpers { is_simple, pairs_of, streamed }
+import ./helpers { is_simple, pairs_of, pieces_of, streamed }
 
 data Generator32 { rng: random.Rng }
 
@@ -39,13 +39,10 @@ test "a 32-bit generator draws far too few edges, until it's made into a 64-bit 
 
 test "additions only avoid the edges that the pieces were given" {
   model = planted.communities(List.filled(100, 10), within: 0.5, between: 0.001)
-  var rng = random.new(7), pieces = Pieces.new(1000)
+  var rng = random.new(7)
   drawn = streamed(model, edit rng)
   are_given = each(true, false)
-  if are_given {
-    for edge in drawn { pieces.add(edge) }
-  }
-
+  pieces = if are_given { pieces_of(1000, drawn) } else { Pieces.new(1000) }
   added = model.connecting_edges(pieces, edit rng)
   repeats = pairs_of(added).intersection(pairs_of(drawn)).size
   expect (added.size, repeats) == if are_given { (2, 0) } else { (999, 472) }

@@ -4,7 +4,7 @@
 
 import planted { Edge, Model }
 import random
-import ./helpers { streamed }
+import ./helpers { Outcome, outcome_of, streamed }
 import ./inputs { mixed_chances }
 
 // Each kind is named where it starts, as in "within 0-1 0-2 between 1-3".
@@ -18,16 +18,10 @@ fn written(edges: [Edge]) -> Text {
   words.join(" ")
 }
 
-// Returns the edges of a connected network, and the number that the generator has next.
-fn connected(model: Model, seed: Int) -> (List<Edge>, u64) {
-  var rng = random.new(seed), stream_rng = random.new(seed)
-  var network = model.generate(edit rng)
-  expect network.edges == streamed(model, edit stream_rng)
-  network.connect(edit rng)
-  (network.edges, rng.next())
+fn small(model: Model) -> Text {
+  Outcome { drawn, added, .. } = outcome_of(model, random.new(7))
+  written(drawn + added)
 }
-
-fn small(model: Model) -> Text { written(connected(model, 7).0) }
 
 test "small networks have the recorded edges" {
   expect small(planted.communities([4, 0, 5], within: 0.4, between: 0.05))
@@ -46,7 +40,8 @@ test "small networks have the recorded edges" {
 
 // Returns the number of edges, and a hash of them all and of the generator's next number.
 fn large(model: Model) -> (Int, u64) {
-  (edges, next_number) = connected(model, 11)
+  Outcome { drawn, added, next_number } = outcome_of(model, random.new(11))
+  edges = drawn + added
   var hash = next_number
   for edge in edges {
     for part in [Int(edge.low), Int(edge.high), Int(edge.kind)] {

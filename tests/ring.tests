@@ -1,6 +1,6 @@
 import planted { max_nodes }
 import random
-import ./helpers { Counting, Repeating, is_likely, is_simple, pairs_of, streamed }
+import ./helpers { Counting, Repeating, expect_frequencies, is_simple, pairs_of, streamed }
 
 type Few = Int where 0 <= it <= 12
 
@@ -54,15 +54,15 @@ test "a ring's expected counts are sums of its pairs' chances" (node_count: Few,
 test "each distant pair is as likely to get a shortcut" {
   node_count = each(9, 10)
   model = planted.ring(node_count, reach: 2, shortcut_chance: 0.2)
-  var rng = random.new(6), seen = Map<(Int, Int), Int>()
-  for _ in 0..3000 {
-    for pair in pairs_of(streamed(model, edit rng)) { seen.increment(pair) }
-  }
-
-  expect seen.size == node_count * (node_count - 1) / 2
-  for (low, high), count in seen {
-    expect is_likely(count, 3000, if are_neighbors(node_count, 2, low, high) { 1.0 } else { 0.2 })
-  }
+  var rng = random.new(6)
+  expect_frequencies(
+    node_count,
+    3000,
+    _ => streamed(model, edit rng),
+    (low, high) => {
+      if are_neighbors(node_count, 2, low, high) { 1.0 } else { 0.2 }
+    },
+  )
 }
 
 test "only shortcuts cost random numbers" {

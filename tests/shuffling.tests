@@ -3,7 +3,7 @@ import random
 import runtime
 import sim
 import tasks
-import ./helpers { Repeating, expect_good_additions, is_likely, is_simple, streamed }
+import ./helpers { Repeating, expect_good_additions, is_likely, is_simple, pieces_of, streamed }
 import ./inputs { any_communities, model_of, small_models }
 import ./plain
 
@@ -179,9 +179,8 @@ test "a shuffled network's model is as it was, and draws networks that aren't sh
 
 // Asks the network's model for the edges that would connect the network.
 fn additions_by_model(network: Network) -> List<Edge> {
-  var rng = random.new(1), pieces = Pieces.new(network.model.node_count())
-  for edge in network.edges { pieces.add(edge) }
-  network.model.connecting_edges(pieces, edit rng)
+  var rng = random.new(1)
+  network.model.connecting_edges(pieces_of(network.model.node_count(), network.edges), edit rng)
 }
 
 // Returns none if the request panics, which has to say to ask the network.

@@ -1,49 +1,48 @@
 // Which edges are drawn, and added, in communities that have weights.
 
-import planted { Edge, Model, Pieces }
+import planted { Edge, Model }
 import random
 import sim
 import ./helpers {
-  Counting, Repeating, expect_good_additions, is_likely, is_simple, pairs_of, streamed,
+  Counting, Outcome, Repeating, expect_frequencies, expect_good_additions, is_likely, is_simple,
+  outcome_of, pairs_of, streamed,
 }
 import ./inputs { any_weighted_recipe, model_of }
 import ./plain { Recipe }
 
-// Counts the seeds from 1 to 20,000 that link each pair.
-fn times_linked(model: Model) -> Map<(Int, Int), Int> {
-  var seen = Map<(Int, Int), Int>()
-  for seed in 1..=20_000 {
-    var rng = random.new(seed)
-    for pair in pairs_of(model.generate(edit rng).edges) { seen.increment(pair) }
-  }
-
-  seen
-}
-
-fn expect_chances(model: Model, chance_of: fn(Int, Int) -> F64) {
-  seen = times_linked(model)
-  for high in 0..model.node_count() {
-    for low in 0..high {
-      expect is_likely(seen.get((low, high)) else 0, 20_000, chance_of(low, high))
-    }
-  }
+fn edges_of(model: Model, seed: Int) -> List<Edge> {
+  var rng = random.new(seed)
+  model.generate(edit rng).edges
 }
 
 test "a pair inside a community is linked as often as its weights say" {
   scale = each(1.0, 10.0)
   model = planted.communities([3], 0.9375, 0.0).with_weights([scale, scale, 4.0 * scale])
-  expect_chances(model, (_, high) => if high == 1 { 0.5 } else { 0.9375 })
+  expect_frequencies(
+    3,
+    20_000,
+    seed => edges_of(model, seed),
+    (_, high) => {
+      if high == 1 { 0.5 } else { 0.9375 }
+    },
+  )
 }
 
 test "so is a pair between communities, from two chances or from a matrix" {
   chances = List.filled_by(3, a => List.filled_by(3, b => if a == b { 0.0 } else { 0.9375 }))
-  model = each(
+  bare = each(
     planted.communities([2, 0, 2], 0.0, 0.9375),
     planted.communities_by_matrix([2, 0, 2], chances),
   )
-  expect_chances(model.with_weights([1.0, 3.0, 5.0, 5.0]), (low, high) => {
-    if low / 2 == high / 2 { 0.0 } else if low == 0 { 0.75 } else { 0.984375 }
-  })
+  model = bare.with_weights([1.0, 3.0, 5.0, 5.0])
+  expect_frequencies(
+    4,
+    20_000,
+    seed => edges_of(model, seed),
+    (low, high) => {
+      if low / 2 == high / 2 { 0.0 } else if low == 0 { 0.75 } else { 0.984375 }
+    },
+  )
 }
 
 test "pairs are linked independently" {
@@ -105,27 +104,13 @@ test "chances of 0 and 1 are exact, however extreme the weights" (numbers: List<
   expect inside.count_of(:added) == 1 and across.count_of(:added) == 0
 }
 
-// Returns the drawn edges and the additions, having checked that a stream gives the same ones.
-fn connected<S: planted.Source + Copy>(model: Model, start: S) -> (List<Edge>, List<Edge>) {
-  var source = copy start, network = model.generate(edit source)
-  network.connect(edit source)
-  expect network.piece_count() <= 1
-
-  var same_source = copy start, pieces = Pieces.new(model.node_count())
-  drawn = streamed(model, edit same_source)
-  for edge in drawn { pieces.add(edge) }
-  added = model.connecting_edges(pieces, edit same_source)
-  expect network.edges == drawn + added and source.bits() == same_source.bits()
-  expect network.degrees() == plain.degrees(model.node_count(), network.edges)
-  (drawn, added)
-}
-
 test "any weights and any numbers keep the rules" (numbers: List<u64>) {
   recipe = any_weighted_recipe()
   labels = plain.labels(recipe)
   weights =
     labels.map(_ => sim.one_of([5e-324, 1e-300, 1e-18, 1.0, 1.0, 3.0, 1e300, F64.max_value()]))
-  (drawn, added) = connected(model_of(recipe).with_weights(weights), Repeating { numbers })
+  Outcome { drawn, added, .. } =
+    outcome_of(model_of(recipe).with_weights(weights), Repeating { numbers })
   expect_good_additions(recipe, drawn, added)
   expect drawn.all(
     edge => edge.kind == if labels[edge.low] == labels[edge.high] { :within } else { :between }
@@ -161,13 +146,13 @@ test "so are those of a network that's drawn in bulk, and a stream gives them to
   var rng = random.new(1)
   weights = planted.power_law_weights(plain.labels(recipe).size, 2.5, 1000.0, edit rng)
   expect_plain_edges(recipe, weights, 2)
-  expect connected(model_of(recipe).with_weights(weights), rng).0.size > 60_000
+  expect outcome_of(model_of(recipe).with_weights(weights), rng).drawn.size > 60_000
 }
 
 test "two sides with weights stay two sides" {
   weights = List.filled_by(600, node => F64(1 + node % 10))
   model = planted.communities([300, 300], within: 0.0, between: 0.002).with_weights(weights)
-  (drawn, added) = connected(model, random.new(each(1..=20)))
+  Outcome { drawn, added, .. } = outcome_of(model, random.new(each(1..=20)))
   expect added.size > 0 and (drawn + added).all(edge => edge.low < 300 <= edge.high)
   expect plain.firsts(600, drawn + added).size == 1
 }
