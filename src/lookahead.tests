@@ -24,7 +24,7 @@ test "a stream of hubs works out most of its edges ahead" {
   expect given == 499_985 and ahead > given * 9 / 10
 }
 
-test "so does a stream of communities, or of a ring's shortcuts" {
+test "a stream of communities, or of a ring's shortcuts, works out most of its edges ahead" {
   communities = Shape.communities(Communities.uniform([10_000, 10_000], 1e-3, 1e-4))
   (given, ahead) = count_edges(each(communities, Shape.ring(Ring(20_000, 0, 5e-4))))
   expect ahead > given * 9 / 10

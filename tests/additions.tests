@@ -117,7 +117,7 @@ fn lopsided_models() -> List<Model> {
   ]
 }
 
-test "nor do additions between communities of very different sizes" {
+test "additions between communities of very different sizes make no hub and no long path" {
   set_time_limit(120s)
   model = lopsided_models()[each(0..8)]
   for seed in 1..=3 {
@@ -213,7 +213,10 @@ test "with a core, no layout of communities gets a hub or a long path" (layout: 
 }
 
 // Here nearly every addition is inside a community, and joins pieces that reach into others.
-test "nor does one whose drawn edges already link its communities" (layout: Layout, seed: u32) {
+test "with a core, communities that drawn edges already link get no hub and no long path" (
+  layout: Layout,
+  seed: u32,
+) {
   model = in_any_order(List.filled(300, 50) + [200], seed, (a, b) => {
     if a == b { return tiny }
     if b == 300 { return 1e-4 }

@@ -16,7 +16,7 @@ test "a million weights follow their law, and a seed repeats them" {
   expect weights[..10] != drawn(10, 2.0, 100.0, seed: 2)
 }
 
-test "other exponents have their own shares" {
+test "the share of weights below a limit follows the exponent" {
   exponent = each(1.2, 2.1, 3.5)
   limit = each(1.5, 4.0, 15.0)
   share = (1.0 - limit.pow(1.0 - exponent)) / (1.0 - 20.0.pow(1.0 - exponent))

@@ -54,7 +54,7 @@ test "shuffling changes only numbers and order" (seed: u32, numbers: List<u64>) 
   }
 }
 
-test "the numbers and the order are the plain version's" (seed: u32) {
+test "a shuffle's numbers and order are the plain version's" (seed: u32) {
   for model in small_models() {
     var rng = random.new(seed), network = model.generate(edit rng), plain_rng = copy rng
     expected = plain.shuffled(model.node_count(), network.edges, edit plain_rng)
@@ -69,7 +69,7 @@ test "until a network is shuffled, each node has the number that it was drawn wi
   expect drawn_numbers(network) == [0, 1, 2, 3, 4] and network.labels() == [0, 0, 0, 1, 1]
 }
 
-test "two cliques stay two cliques" (numbers: List<u64>) {
+test "two cliques stay two cliques when they're shuffled" (numbers: List<u64>) {
   var source = Repeating { numbers }
   var network = planted.communities([3, 2], within: 1.0, between: 0.0).generate(edit source)
   network.shuffle(edit source)
@@ -146,7 +146,7 @@ test "neither numbers nor order give ten communities away" {
   )
 }
 
-test "a network of no nodes, or of one, is as it was" {
+test "shuffling leaves a network of no nodes, or of one, as it was" {
   node_count = each(0, 1)
   model = each(planted.communities([0, node_count], 1.0, 1.0), planted.ring(node_count, 1, 1.0))
   network = shuffled(model, 1)
@@ -206,7 +206,7 @@ test "the model of two shuffled sides refuses labels and additions, and the netw
   expect network.edges.all(edge => labels[edge.low] != labels[edge.high])
 }
 
-test "that model's other answers stay, and so do the first model's" {
+test "a shuffled network's model still gives counts and communities, and the first model labels" {
   model = two_sides()
   network = shuffled(model, 7)
   expect model.labels() == List.filled(500, Size(0)) + List.filled(500, Size(1))
@@ -239,7 +239,10 @@ test "giving a shuffled network's model weights returns one that answers in the 
 type Step = shuffle | connect | draw_again
 type Steps = List<Step> where it.size <= 6
 
-test "a network's model refuses them just while the network is shuffled" (seed: u32, steps: Steps) {
+test "a network's model refuses labels and additions just while the network is shuffled" (
+  seed: u32,
+  steps: Steps,
+) {
   for model in small_models() + [planted.communities([], 0.5, 0.5)] {
     var rng = random.new(seed), network = model.generate(edit rng), is_shuffled = false
     for step in steps {

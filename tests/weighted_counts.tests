@@ -20,7 +20,7 @@ test "one community's count follows its weights" {
   expect_totals(model, within: 2.375, between: 0.0)
 }
 
-test "so does the count between two, from two chances or from a matrix" {
+test "the count between two communities follows their weights, from two chances or from a matrix" {
   chances = List.filled_by(3, a => List.filled_by(3, b => if a == b { 0.0 } else { 0.9375 }))
   bare = each(
     planted.communities([2, 0, 2], 0.0, 0.9375),
@@ -44,7 +44,7 @@ test "chances of 0 and 1 have exact counts, however extreme the weights" {
   expect planted.communities([2, 2], 0.0, 1.0).with_weights(weights).expected_edges() == 4.0
 }
 
-test "each count is the sum of its pairs' chances" (seed: u32) {
+test "with weights, each expected count is the sum of its pairs' chances" (seed: u32) {
   recipe = any_weighted_recipe()
   labels = plain.labels(recipe)
   spread = sim.one_of([1.001, 3.0, 100.0, 1e6, 1e40])

@@ -28,7 +28,7 @@ test "a pair inside a community is linked as often as its weights say" {
   )
 }
 
-test "so is a pair between communities, from two chances or from a matrix" {
+test "a pair between communities is linked as often as its weights say, with or without a matrix" {
   chances = List.filled_by(3, a => List.filled_by(3, b => if a == b { 0.0 } else { 0.9375 }))
   bare = each(
     planted.communities([2, 0, 2], 0.0, 0.9375),
@@ -45,7 +45,7 @@ test "so is a pair between communities, from two chances or from a matrix" {
   )
 }
 
-test "pairs are linked independently" {
+test "with weights, pairs are linked independently" {
   model = planted.communities([2, 2], 0.4, 0.3).with_weights([1.0, 3.0, 3.0, 1.0])
   var rng = random.new(1), seen = [0; 64]
   pairs = [(0, 1), (0, 2), (0, 3), (1, 2), (1, 3), (2, 3)]
@@ -132,14 +132,14 @@ fn expect_plain_edges(recipe: Recipe, weights: [F64], seed: Int) {
   expect rng.next() == plain_rng.next()
 }
 
-test "the edges are those that a visit to every pair gives" (seed: u32) {
+test "with weights, the edges are those that a visit to every pair gives" (seed: u32) {
   recipe = any_weighted_recipe()
   spread = sim.one_of([1.001, 10.0, 1e6, 1e12])
   var rng = random.stream(u64(seed), 1)
   expect_plain_edges(recipe, plain.labels(recipe).map(_ => spread.pow(rng.float())), seed)
 }
 
-test "so are those of a network that's drawn in bulk, and a stream gives them too" {
+test "a large network with weights has the edges that a visit to every pair gives, streamed or whole" {
   set_time_limit(120s)
   chances: List<List<F64>> = [[0.2, 1e-3, 1.0], [1e-3, 0.1, 0.0], [1.0, 0.0, 1.0]]
   recipe = each(Recipe.two_chances([900, 700], 0.2, 0.01), Recipe.matrix([700, 800, 60], chances))

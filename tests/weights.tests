@@ -17,7 +17,7 @@ test "each community's weights are scaled to average 1" {
   expect scaled(weighted([2, 0, 2], [1.0, 3.0, 5.0, 5.0])) == [0.5, 1.5, 1.0, 1.0]
 }
 
-test "the largest and smallest weights are scaled too" {
+test "even the largest and smallest weights are scaled to average 1" {
   expect scaled(weighted([2, 2], [1e-300, 1e300, 1e308, 1e308])) == [0.0, 2.0, 1.0, 1.0]
   expect scaled(weighted([3], [5e-324, 5e-324, 2e-323])) == [0.5, 0.5, 2.0]
 }
