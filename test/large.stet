@@ -4,15 +4,10 @@
 
 import planted { Edge, Model, Pieces, Source }
 import random
-
-data Wrong { what: Text }
+import ./checks { Wrong, connect_and_check, wanted_node_count }
 
 fn main() {
-  nodes = if Env.args().first() is some(argument) {
-    argument.to_int() else fail Wrong { what: "the argument has to be a number of nodes" }
-  } else {
-    1_000_000
-  }
+  nodes = wanted_node_count()
 
   // Each has about five edges for every node.
   rare = 2.0 / F64(nodes)
@@ -53,14 +48,8 @@ fn main() {
 // Connects a network whose communities' own chances are zero, and checks that they stay empty.
 fn keep_apart(name: Str, model: Model) {
   var rng = random.new(1), network = model.generate(edit rng)
-  piece_count = network.piece_count()
-  start = Clock.monotonic()
-  network.connect(edit rng)
-  Console.print("{name}: {piece_count} pieces connected in {(Clock.monotonic() - start).ms()} ms")
-
-  if network.count_of(:added) != piece_count - 1 or network.piece_count() != 1 {
-    fail Wrong { what: "{name}: {piece_count} pieces became {network.piece_count()}" }
-  }
+  taken = connect_and_check(name, edit network, edit rng)
+  Console.print("{name}: {network.count_of(:added)} edges added in {taken.ms()} ms")
 
   labels = model.labels()
   if network.edges.any(edge => labels[edge.low] == labels[edge.high]) {
@@ -114,11 +103,7 @@ fn run(name: Str, model: Model) {
 
 fn compare_whole(name: Str, model: Model, added: [Edge]) {
   var rng = random.new(1), network = model.generate(edit rng)
-  piece_count = network.piece_count()
-  network.connect(edit rng)
-  if piece_count != added.size + 1 or network.piece_count() != 1 {
-    fail Wrong { what: "{name}: {piece_count} pieces became {network.piece_count()}" }
-  }
+  _ = connect_and_check(name, edit network, edit rng)
 
   var source = Hidden { rng: random.new(1) }, stream = model.stream(), edges = List<Edge>()
   while stream.next(edit source) is some(edge) { edges.push(edge) }

@@ -4,18 +4,13 @@
 
 import planted { Model, Network }
 import random
-
-data Wrong { what: Text }
+import ./checks { Wrong, connect_and_check, wanted_node_count }
 
 // This leaves room for a slow machine.
 const time_limit = 20s
 
 fn main() {
-  nodes = if Env.args().first() is some(argument) {
-    argument.to_int() else fail Wrong { what: "the argument has to be a number of nodes" }
-  } else {
-    1_000_000
-  }
+  nodes = wanted_node_count()
 
   rare = 4.0 / F64(nodes)
   run("ten communities", planted.communities(List.filled(10, nodes / 10), 40.0 * rare, rare))
@@ -48,12 +43,8 @@ fn run(name: Str, model: Model) {
     }
   }
 
-  checked = Clock.monotonic()
-  network.connect(edit rng)
-  Console.print("  {piece_count} pieces connected in {(Clock.monotonic() - checked).ms()} ms")
-  if network.count_of(:added) != piece_count - 1 or network.piece_count() != 1 {
-    fail Wrong { what: "{name}: {piece_count} pieces became {network.piece_count()}" }
-  }
+  connecting = connect_and_check(name, edit network, edit rng)
+  Console.print("  {piece_count} pieces connected in {connecting.ms()} ms")
 }
 
 // Hashes the edges under the numbers that they were drawn with, whatever their order.

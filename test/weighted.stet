@@ -4,8 +4,7 @@
 
 import planted { Edge, Model, Network }
 import random
-
-data Wrong { what: Text }
+import ./checks { Wrong, connect_and_check }
 
 // This leaves room for a slow machine. A step for each pair would take hours.
 const time_limit = 60s
@@ -111,20 +110,18 @@ fn run(name: Str, bare: Model, weights: [F64]) -> Network {
   var rng = random.new(1), network = model.generate(edit rng)
   drawn = network.edges.size
   generated = Clock.monotonic()
-  network.connect(edit rng)
-  connected = Clock.monotonic()
+  connecting = connect_and_check(name, edit network, edit rng)
 
   Console.print("{name}: {drawn} edges, {expected.round()} expected")
   Console.print(
-    "  weights {(weighted - start).ms()}, counts {(counted - weighted).ms()}, generate {(generated - counted).ms()}, connect {(connected - generated).ms()} ms"
+    "  weights {(weighted - start).ms()}, counts {(counted - weighted).ms()}, generate {(generated - counted).ms()}, connect {connecting.ms()} ms"
   )
 
   if not F64(drawn).is_near(expected, 0.005 * expected) {
     fail Wrong { what: "{name}: the count is off" }
   }
 
-  if network.piece_count() != 1 { fail Wrong { what: "{name}: it isn't one piece" } }
-  if connected - start > time_limit { fail Wrong { what: "{name}: it's too slow" } }
+  if generated - start + connecting > time_limit { fail Wrong { what: "{name}: it's too slow" } }
   network
 }
 
