@@ -25,7 +25,8 @@ Models:
 Connecting:
 - For hubs, rings, communities with no chance of zero, and communities whose chances between them are all zero, an addition goes from a piece's lowest node to a random earlier node of the same community. From a community's first node, it goes to any earlier node. Rule 3 comes first if an edge of my own joins communities that are never linked.
 - For other communities, pieces are first joined inside each community whose own chance is above zero, then between communities that may be linked, and only then on pairs whose chance is zero. Additions come in that order. An empty community is no bridge.
-- A shuffled network is connected by those two rules, in the numbers that its nodes were drawn with, and its additions then get the new numbers.
+- Avoiding a chance of zero and keeping communities sharp both come before spreading the additions, which has to work however the communities are numbered.
+- A shuffled network is connected by those rules, in the numbers that its nodes were drawn with, and its additions then get the new numbers. They come last, in a random order, since their usual order would give the truth away.
 
 Shuffling:
 - A shuffle's numbering depends only on the random numbers and the count of nodes, and not on any earlier shuffle.

@@ -36,6 +36,24 @@ for number in $(seq "$(grep -c '^```stet' "$package/README.md")"); do
   readme_example "$number" | release "README's example $number" || status=1
 done
 
+release "a network that isn't shuffled" <<'END' || status=1
+import graphs/planted
+import random
+
+fn main() {
+  model = planted.communities([600, 400], within: 0.01, between: 0.0005)
+  var rng = random.new(7)
+  var network = model.generate(edit rng)
+  Console.print("{network.edges.size} edges drawn, {model.expected_edges().round()} expected")
+
+  network.connect(edit rng)
+  labels = model.labels()
+  for edge in network.edges {
+    if edge.kind == :added { Console.print("added {edge.low}-{edge.high} in {labels[edge.high]}") }
+  }
+}
+END
+
 release "only a stream" <<'END' || status=1
 import graphs/planted
 import random
