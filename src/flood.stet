@@ -243,7 +243,6 @@ fn join_later_nodes(edit forest: Forest, reached: [u64]) {
 
   for number, word in reached {
     invariant forest.node_count() == size and has_same_floods(old forest, forest, reached)
-    invariant forest.has_joined(node => is_reached(reached, node), number * 64)
 
     if word == 0 { continue }
     for node in number * 64..min(number * 64 + 64, forest.node_count()) {

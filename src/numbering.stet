@@ -149,7 +149,6 @@ proof fn shuffling_keeps_the_network(
   claim is_permutation(back, unshuffled) and shape.can_hold(back)
 
   renumbering_keeps_edges(unshuffled, permutation.to_new, permutation.to_drawn)
-  permutation_map(edges, moved, edge => with_numbers(edge, permutation.to_drawn))
   reordering_keeps_the_rules(shape, without_additions(back), without_additions(unshuffled))
 }
 
@@ -182,7 +181,6 @@ proof fn shuffled_additions_connect(
     renumbered(after[start..], permutation.to_drawn),
   )
 
-  prove after == after[..start] + after[start..] and moved == moved[..start] + moved[start..]
   shuffling_keeps_the_network(shape, permutation, joined, after)
   renumbering_keeps_pieces(joined, permutation.to_new, permutation.to_drawn)
   reordering_keeps_pieces(size, after, moved)
@@ -193,5 +191,4 @@ proof fn shuffled_additions_connect(
   renumbering_keeps_edges(joined[start..], permutation.to_new, permutation.to_drawn)
   permutation_has_same_items(after[start..], moved[start..])
   permutation_map(after[start..], moved[start..], edge => with_numbers(edge, permutation.to_drawn))
-  prove is_permutation(renumbered(after[start..], permutation.to_drawn), joined[start..])
 }

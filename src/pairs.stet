@@ -240,7 +240,6 @@ proof fn number_is_in_range(pairs: Pairs, pair: Pair) {
   claim 0 <= pairs.index_of(pair) < pairs.size()
 
   (row, column) = pairs.cell_of(pair)
-  prove row >= 0 and 0 <= column < pairs.width()
   match pairs {
     :across(grid) => {
       // The pair's row ends no later than the table does.

@@ -191,9 +191,6 @@ proof fn stages_make_a_choice(model: Communities, inside: Joiner, linked: Joiner
 
   node_0_is_counted(last.forest)
   one_piece_is_counted_once(last.forest)
-  prove every colors: List<Int> {
-    if last.start.fits(colors) { makes_one_piece(last.added, colors) }
-  }
 
   prove every colors: List<Int> {
     if last.start.fits(colors) { makes_communities_whole(model, last.added, colors) }

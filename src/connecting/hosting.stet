@@ -286,6 +286,8 @@ proof fn hosting_is_complete(model: Communities, hosting: Hosting, forest: Fores
   }
 
   node_0_is_counted(forest)
+
+  // A guest may host in turn, since the chances are symmetric.
   links_go_both_ways(model)
 
   // With no hosts left, a's community has taken in all of b's, which has then taken in all of

@@ -74,8 +74,9 @@ pub fn Joiner.join_all(edit self, nodes: Span) {
   anchor = u32(nodes.start)
   var done = nodes.start + 1
   while done < nodes.end {
-    // The nodes that are done make one piece, so any of them can be the next one's host.
     invariant nodes.start < done <= nodes.end and @extends(old self)
+
+    // The nodes that are done make one piece, so any of them can be the next one's host.
     invariant @forest.holds(Span { start: nodes.start, end: done }, anchor)
 
     node = @first_apart(Span { start: done, end: nodes.end }, anchor)
